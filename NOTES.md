@@ -1,0 +1,18 @@
+# Notes
+
+## Open questions
+- **When does a survey cover the boundary?** The spec doesn't say. Here a survey covers the convex
+  hull of its points, since that is what its triangles span. So a gap or a bay between the points,
+  however wide, is bridged by long triangles and isn't reported. Refusing those would take a limit
+  on a triangle's side, which only the owner can choose.
+
+## Rules that must always hold
+1. Cut and fill never cancel. Where the surfaces cross, each side of that line counts in full.
+2. All of the ground inside the boundary is counted once, and none outside it, even if the boundary
+   is concave.
+3. Swapping the surveys swaps cut and fill.
+4. Moving the whole job to other map coordinates doesn't change the answer.
+5. If a survey doesn't cover the boundary, I'm told where, and I get no volumes.
+6. If a survey gives one spot two heights, I'm told where, and I get no volumes.
+7. Ground that was measured the same both times shows no cut and no fill, whatever the order of the
+   lines in the files.
