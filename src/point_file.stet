@@ -1,0 +1,75 @@
+// Reads the text of a survey or a boundary, which has one point on each line.
+import ./geometry { Spot }
+import ./length { Length }
+
+// A measured point of a survey, and the line of the file that gave it.
+pub data Reading { spot: Spot, height: Length, line: Int }
+
+// A corner of a boundary, and the line of the file that gave it.
+pub data Corner { spot: Spot, line: Int }
+
+pub data BadLine { line: Int, reason: Reason }
+
+pub type Reason =
+  | survey_columns(found: Int)
+  | boundary_columns(found: Int)
+  | not_a_number(column: Int)
+  | out_of_range(column: Int)
+
+pub fn parse_survey(text: Str) -> List<Reading> {
+  var readings = List<Reading>()
+  for_each_row(text, (line, numbers) => {
+    [x, y, height] = numbers else fail BadLine { line, reason: :survey_columns(numbers.size) }
+    readings.push(Reading { spot: Spot { x, y }, height, line })
+  })
+
+  readings
+}
+
+// Outlines are often exported with heights, so a third column is allowed, and isn't used.
+pub fn parse_boundary(text: Str) -> List<Corner> {
+  var corners = List<Corner>()
+  for_each_row(text, (line, numbers) => {
+    match numbers {
+      [x, y] | [x, y, _] => corners.push(Corner { spot: Spot { x, y }, line })
+      else => fail BadLine { line, reason: :boundary_columns(numbers.size) }
+    }
+  })
+
+  corners
+}
+
+// Passes on each line's number and its numbers. Skips comments, blank lines and a header.
+fn for_each_row(text: Str, handle: fn(Int, [Length]) fails BadLine) {
+  var is_first = true
+  for index, whole_line in text.trim_prefix("\u{feff}").lines() {
+    content = whole_line.cut('#').0.trim()
+    if content.is_empty() { continue }
+
+    // A header has no digits, so a mistyped first point can't be taken for one.
+    is_header = is_first and not content.bytes.any(byte => byte.is_digit())
+    is_first = false
+    if not is_header { handle(index + 1, parse_numbers(content, index + 1)) }
+  }
+}
+
+// A line is split by commas or by spaces, never by both, so that a decimal comma is an error and
+// not a column.
+fn parse_numbers(content: Str, line: Int) -> List<Length> {
+  fields = if content.has(',') { content.split(',').list() } else { content.words().list() }
+  var numbers = List<Length>()
+  for index, field in fields {
+    number = length.parse(field.trim()) catch e {
+      reason: Reason = match e {
+        :not_a_number => :not_a_number(index + 1)
+        :out_of_range => :out_of_range(index + 1)
+      }
+
+      fail BadLine { line, reason }
+    }
+
+    numbers.push(number)
+  }
+
+  numbers
+}
