@@ -1,4 +1,5 @@
 // Places on the map, and exact tests on them.
+import big { Integer }
 import ./length { Length }
 
 // A place on the map. Spots are ordered by x, and then by y.
@@ -7,3 +8,63 @@ pub data Spot { x: Length, y: Length }
 pub Spot is Ordered
 
 pub fn Spot.text(self) -> Text { "({length.text(@x)}, {length.text(@y)})" }
+
+pub spec fn exact_turn(a: Spot, b: Spot, c: Spot) -> Int {
+  a.x * (b.y - c.y) + b.x * (c.y - a.y) + c.x * (a.y - b.y)
+}
+
+// Twice the area of the triangle abc. It's positive if c is left of the line from a to b, negative
+// if c is right of it, and zero only if the three are exactly in line.
+pub fn turn(a: Spot, b: Spot, c: Spot) -> i128 {
+  claim never panics
+  claim result == exact_turn(a, b, c)
+
+  i128(b.x - a.x) * (c.y - a.y) - i128(b.y - a.y) * (c.x - a.x)
+}
+
+// Whether d is inside the circle through a, b and c, which must run counterclockwise.
+//
+// Every square of a grid has four spots on one circle, and so two diagonals that are equally good.
+// The tie is broken as if the greatest spot were just outside the circle of the other three. That
+// depends on those four spots alone, so two surveys that share a square always split it alike.
+pub fn is_in_circle(a: Spot, b: Spot, c: Spot, d: Spot) -> Bool {
+  if d == a or d == b or d == c { return false }
+
+  side = estimated_circle_side(a, b, c, d) else exact_circle_side(a, b, c, d)
+  if side != 0 { return side > 0 }
+
+  if a > b and a > c and a > d { return turn(d, b, c) > 0 }
+  if b > c and b > d { return turn(a, d, c) > 0 }
+  c > d and turn(a, b, d) > 0
+}
+
+// 1 if d is inside the circle, -1 if it's outside, and 0 if it's on it.
+fn exact_circle_side(a: Spot, b: Spot, c: Spot, d: Spot) -> Int {
+  circle_term(a, b, c, d).add(circle_term(b, c, a, d)).add(circle_term(c, a, b, d)).sign()
+}
+
+fn circle_term(a: Spot, b: Spot, c: Spot, d: Spot) -> Integer {
+  Integer.from_i128(squared_distance(a, d)).mul(Integer.from_i128(turn(d, b, c)))
+}
+
+fn squared_distance(a: Spot, b: Spot) -> i128 {
+  i128(b.x - a.x) * (b.x - a.x) + i128(b.y - a.y) * (b.y - a.y)
+}
+
+// Rounding moves the estimate by under 2e-15 of the sum of its terms' sizes.
+const circle_error_bound = 1e-13
+
+// The same answer from floats, or none if it's close enough for their rounding to matter.
+fn estimated_circle_side(a: Spot, b: Spot, c: Spot, d: Spot) -> Int? {
+  var estimate = 0.0, size = 0.0
+  for (p, q, r) in [(a, b, c), (b, c, a), (c, a, b)] {
+    (across, up) = (F64(p.x - d.x), F64(p.y - d.y))
+    lift = across * across + up * up
+    left = F64(q.x - d.x) * F64(r.y - d.y)
+    right = F64(q.y - d.y) * F64(r.x - d.x)
+    estimate += lift * (left - right)
+    size += lift * (left.abs() + right.abs())
+  }
+
+  if estimate.abs() <= circle_error_bound * size { none } else if estimate > 0.0 { 1 } else { -1 }
+}
