@@ -1,0 +1,60 @@
+// Turns a survey's readings into one height for each spot.
+import ./geometry { Spot }
+import ./length { Length }
+import ./point_file { Reading }
+
+pub data Point { spot: Spot, height: Length }
+
+// A later reading that disagrees with the first one at its spot.
+pub data Conflict { first: Reading, later: Reading }
+
+pub spec fn has_one_height_per_spot(readings: [Reading]) -> Bool {
+  every a in readings {
+    every b in readings { a.spot != b.spot or a.height == b.height }
+  }
+}
+
+spec fn is_conflict_in(readings: [Reading], conflict: Conflict) -> Bool {
+  readings.has(conflict.first)
+    and readings.has(conflict.later)
+    and conflict.first.spot == conflict.later.spot
+    and conflict.first.height != conflict.later.height
+}
+
+pub fn find_conflicts(readings: [Reading]) -> List<Conflict> {
+  claim result.is_empty() == has_one_height_per_spot(readings)
+
+  // What's reported is really in the file, and really is a conflict.
+  claim every conflict in result { is_conflict_in(readings, conflict) }
+
+  var first_readings = Map<Spot, Reading>(), conflicts = List<Conflict>()
+  for at, reading in readings {
+    invariant every spot, first in first_readings { first.spot == spot and readings.has(first) }
+    invariant every conflict in conflicts { is_conflict_in(readings, conflict) }
+    invariant if conflicts.is_empty() {
+      every done in readings[..at] {
+        first_readings.get(done.spot) is some(first) and first.height == done.height
+      }
+    }
+
+    if first_readings.get(reading.spot) is some(first) {
+      if first.height != reading.height { conflicts.push(Conflict { first, later: reading }) }
+    } else {
+      first_readings[reading.spot] = reading
+    }
+  }
+
+  prove if not conflicts.is_empty() { is_conflict_in(readings, conflicts[0]) }
+  conflicts
+}
+
+// Returns one point for each spot, in the order of the spots.
+pub fn distinct_points(readings: [Reading]) -> List<Point> {
+  // Otherwise this would be choosing between heights.
+  proved require has_one_height_per_spot(readings)
+
+  var points = readings.map(reading => Point { spot: reading.spot, height: reading.height })
+  points.sort_by(point => point.spot)
+  points.dedup()
+  points
+}
