@@ -1,0 +1,129 @@
+// Polygons on the map that can be cut along any line with no rounding at all.
+import big { Integer }
+import ./geometry { Spot }
+
+// The function ax + by + c. It also stands for the line where it's zero.
+pub data Linear { a: Integer, b: Integer, c: Integer }
+
+// The place (x/w, y/w), which may lie between ticks. w is always positive.
+pub data Vertex { x: Integer, y: Integer, w: Integer }
+
+// A new vertex is worked out from two lines, and never from other vertices, so its numbers don't
+// grow as a region is cut again and again.
+pub data Edge { start: Vertex, line: Linear }
+
+// The edges run counterclockwise. Where a concave region falls into parts, they stay joined by
+// pairs of edges that run along the cut and back, and so enclose nothing.
+pub data Region { edges: List<Edge> }
+
+// The function that's zero on the line from one spot to another, and positive on its left.
+pub fn left_of(from: Spot, to: Spot) -> Linear {
+  Linear {
+    a: Integer.from_int(from.y - to.y),
+    b: Integer.from_int(to.x - from.x),
+    c: Integer.from_i128(i128(from.x) * to.y - i128(from.y) * to.x),
+  }
+}
+
+pub spec fn Linear.exactly_at(self, vertex: Vertex) -> Int {
+  @a.value() * vertex.x.value() + @b.value() * vertex.y.value() + @c.value() * vertex.w.value()
+}
+
+// The function's value at a vertex, times the vertex's w.
+pub fn Linear.at(self, vertex: Vertex) -> Integer {
+  claim result.value() == @exactly_at(vertex)
+
+  @a.mul(vertex.x).add(@b.mul(vertex.y)).add(@c.mul(vertex.w))
+}
+
+// Where two lines meet. They mustn't be parallel.
+fn Linear.crossing(self, other: Linear) -> Vertex {
+  claim @exactly_at(result) == 0 and other.exactly_at(result) == 0
+  claim result.w.value() >= 0
+
+  x = @b.mul(other.c).sub(@c.mul(other.b))
+  y = @c.mul(other.a).sub(@a.mul(other.c))
+  w = @a.mul(other.b).sub(@b.mul(other.a))
+  if w.sign() < 0 { Vertex { x: x.neg(), y: y.neg(), w: w.neg() } } else { Vertex { x, y, w } }
+}
+
+// The spots must run counterclockwise.
+pub fn Region.of(spots: [Spot]) -> Region {
+  edges = List.filled_by(spots.size, at => {
+    spot = spots[at]
+    (x, y) = (Integer.from_int(spot.x), Integer.from_int(spot.y))
+    line = left_of(spot, spots[(at + 1) % spots.size])
+    Edge { start: Vertex { x, y, w: Integer.from_int(1) }, line }
+  })
+
+  Region { edges }
+}
+
+pub fn Region.is_empty(self) -> Bool { @edges.is_empty() }
+
+// Returns the part where `keep` is positive, by Sutherland and Hodgman's method.
+pub fn Region.clip(self, keep: Linear) -> Region {
+  // Nothing on the wrong side is kept.
+  claim every edge in result.edges { keep.exactly_at(edge.start) >= 0 }
+
+  signs = @edges.map(edge => keep.at(edge.start).sign())
+  var kept = List<Edge>()
+  if not signs.any(sign => sign > 0) { return Region { edges: kept } }
+
+  for at, edge in @edges {
+    (here, next) = (signs[at], signs[(at + 1) % signs.size])
+    if here > 0 or (here == 0 and next >= 0) { kept.push(edge) }
+    if here >= 0 and next < 0 {
+      kept.push(Edge {
+        start: if here == 0 { edge.start } else { edge.line.crossing(keep) },
+        line: keep,
+      })
+    }
+
+    if here < 0 and next > 0 {
+      kept.push(Edge { start: edge.line.crossing(keep), line: edge.line })
+    }
+  }
+
+  Region { edges: kept }
+}
+
+pub data Fraction { numerator: Integer, denominator: Integer }
+
+fn Fraction.add(self, other: Fraction) -> Fraction {
+  Fraction {
+    numerator: @numerator.mul(other.denominator).add(other.numerator.mul(@denominator)),
+    denominator: @denominator.mul(other.denominator),
+  }
+}
+
+// The integral of `height` over the region, which is the volume under it.
+//
+// The region is a fan of triangles from its first vertex, and each adds its signed area times the
+// mean of its three heights. The factors that they all share are divided out at the end.
+pub fn Region.integral(self, height: Linear) -> Fraction {
+  var sum = Fraction { numerator: Integer.from_int(0), denominator: Integer.from_int(1) }
+  if @edges.size < 3 { return sum }
+
+  heights = @edges.map(edge => height.at(edge.start))
+  apex = @edges[0].start
+  for at in 2..@edges.size {
+    (p, q) = (@edges[at - 1].start, @edges[at].start)
+    w = p.w.mul(q.w)
+    far_heights = heights[at - 1].mul(q.w).add(heights[at].mul(p.w))
+    all_heights = heights[0].mul(w).add(far_heights.mul(apex.w))
+    sum = sum.add(Fraction {
+      numerator: determinant(apex, p, q).mul(all_heights),
+      denominator: w.mul(w),
+    })
+  }
+
+  Fraction { ..sum, denominator: sum.denominator.mul(apex.w.mul(apex.w).mul_int(6)) }
+}
+
+// Twice the signed area of a triangle, times the w of each vertex.
+fn determinant(a: Vertex, b: Vertex, c: Vertex) -> Integer {
+  a.x.mul(b.y.mul(c.w).sub(b.w.mul(c.y)))
+    .add(a.y.mul(b.w.mul(c.x).sub(b.x.mul(c.w))))
+    .add(a.w.mul(b.x.mul(c.y).sub(b.y.mul(c.x))))
+}
