@@ -66,11 +66,16 @@ pub fn Region.clip(self, keep: Linear) -> Region {
   // Nothing on the wrong side is kept.
   claim every edge in result.edges { keep.exactly_at(edge.start) >= 0 }
 
+  // Something is kept just if there's something to keep.
+  claim result.is_empty() == every edge in @edges { keep.exactly_at(edge.start) <= 0 }
+
   signs = @edges.map(edge => keep.at(edge.start).sign())
   var kept = List<Edge>()
   if not signs.any(sign => sign > 0) { return Region { edges: kept } }
 
   for at, edge in @edges {
+    invariant not kept.is_empty() or every done in 0..at { signs[done] <= 0 }
+
     (here, next) = (signs[at], signs[(at + 1) % signs.size])
     if here > 0 or (here == 0 and next >= 0) { kept.push(edge) }
     if here >= 0 and next < 0 {
