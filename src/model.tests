@@ -37,3 +37,90 @@ fn has_none_below(spots: [(Int, Int)], lifts: [Integer], a: Int, b: Int, c: Int)
 
   true
 }
+
+type Place = (F64, F64)
+type Triangle = [(F64, F64, F64); 3]
+
+// Returns the cut and the fill, in floats. Each survey's points must be in order.
+//
+// The boundary is a fan of triangles, some of which count against the others. Each is tried with
+// every pair of the surveys' triangles.
+pub fn volumes(
+  before: [(Int, Int, Int)],
+  after: [(Int, Int, Int)],
+  boundary: [(Int, Int)],
+) -> (F64, F64) {
+  (old_triangles, new_triangles) = (triangles_of(before), triangles_of(after))
+  var cut = 0.0, fill = 0.0, area = 0
+  for at in 2..boundary.size {
+    blade = [boundary[0], boundary[at - 1], boundary[at]].map(((x, y)) => (F64(x), F64(y)))
+    area += cross(boundary[0], boundary[at - 1], boundary[at])
+    for old_one in old_triangles {
+      for new_one in new_triangles {
+        shared = inside(new_one, inside(old_one, blade))
+        cut += positive_volume(shared, place => height(old_one, place) - height(new_one, place))
+        fill += positive_volume(shared, place => height(new_one, place) - height(old_one, place))
+      }
+    }
+  }
+
+  if area > 0 { (cut, fill) } else { (-cut, -fill) }
+}
+
+fn triangles_of(points: [(Int, Int, Int)]) -> List<Triangle> {
+  floats = points.map(((x, y, z)) => (F64(x), F64(y), F64(z)))
+  delaunay(points.map(((x, y, _)) => (x, y))).map(([a, b, c]) => [floats[a], floats[b], floats[c]])
+}
+
+fn signed_area(a: Place, b: Place, c: Place) -> F64 {
+  ((b.0 - a.0) * (c.1 - a.1) - (b.1 - a.1) * (c.0 - a.0)) / 2.0
+}
+
+// How much one corner counts toward a place: 1 at that corner, and 0 along the opposite side.
+fn weight(triangle: Triangle, corner: Int, place: Place) -> F64 {
+  (a, b, c) = (triangle[corner], triangle[(corner + 1) % 3], triangle[(corner + 2) % 3])
+  signed_area(place, (b.0, b.1), (c.0, c.1)) / signed_area((a.0, a.1), (b.0, b.1), (c.0, c.1))
+}
+
+fn height(triangle: Triangle, place: Place) -> F64 {
+  var total = 0.0
+  for corner in 0..3 {
+    total += weight(triangle, corner, place) * triangle[corner].2
+  }
+
+  total
+}
+
+fn inside(triangle: Triangle, polygon: [Place]) -> List<Place> {
+  var part = copy polygon
+  for corner in 0..3 {
+    part = where_positive(part, place => weight(triangle, corner, place))
+  }
+
+  part
+}
+
+fn where_positive(polygon: [Place], f: fn(Place) -> F64) -> List<Place> {
+  var part = List<Place>()
+  for at, p in polygon {
+    q = polygon[(at + 1) % polygon.size]
+    if f(p) > 0.0 { part.push(p) }
+    if (f(p) > 0.0) != (f(q) > 0.0) {
+      share = f(p) / (f(p) - f(q))
+      part.push((p.0 + share * (q.0 - p.0), p.1 + share * (q.1 - p.1)))
+    }
+  }
+
+  part
+}
+
+fn positive_volume(polygon: [Place], depth: fn(Place) -> F64) -> F64 {
+  part = where_positive(polygon, depth)
+  var total = 0.0
+  for at in 2..part.size {
+    (a, b, c) = (part[0], part[at - 1], part[at])
+    total += signed_area(a, b, c) * (depth(a) + depth(b) + depth(c)) / 3.0
+  }
+
+  total
+}

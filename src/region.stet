@@ -17,7 +17,7 @@ pub data Edge { start: Vertex, line: Linear }
 pub data Region { edges: List<Edge> }
 
 // The function that's zero on the line from one spot to another, and positive on its left.
-pub fn left_of(from: Spot, to: Spot) -> Linear {
+fn left_of(from: Spot, to: Spot) -> Linear {
   Linear {
     a: Integer.from_int(from.y - to.y),
     b: Integer.from_int(to.x - from.x),
@@ -91,6 +91,13 @@ pub fn Region.clip(self, keep: Linear) -> Region {
   }
 
   Region { edges: kept }
+}
+
+// Returns the part inside a convex polygon, whose corners run counterclockwise.
+pub fn Region.clip_to_convex(self, corners: [Spot]) -> Region {
+  var part = @clip(left_of(corners[corners.size - 1], corners[0]))
+  for at in 1..corners.size { part = part.clip(left_of(corners[at - 1], corners[at])) }
+  part
 }
 
 pub data Fraction { numerator: Integer, denominator: Integer }

@@ -1,0 +1,118 @@
+import big { Nat }
+import random
+import ./model
+import ./point_file { Corner }
+import ./survey { Point }
+
+type Ground = List<(Int, Int, Int)>
+
+// Two surveys and a boundary, in whole units, inside a square that both surveys cover.
+type Job { before: Ground, after: Ground, outline: List<(Int, Int)> }
+
+// A small square makes points coincide and line up, and a large one puts them in general position.
+table Square | side: Int {
+  crowded    | 4
+  medium     | 12
+  roomy      | 200
+}
+
+fn random_job(seed: Int, square: Square) -> Job {
+  var rng = random.new(seed)
+  before = random_ground(edit rng, square.side)
+  after = random_ground(edit rng, square.side)
+  Job { before, after, outline: random_outline(edit rng, square.side) }
+}
+
+fn random_ground(edit rng: random.Rng, side: Int) -> Ground {
+  var pairs = Set.of([(0, 0), (side, 0), (0, side), (side, side)])
+  for _ in 0..rng.below(14) { pairs.add((rng.below(side + 1), rng.below(side + 1))) }
+  pairs.keys().sorted().map(((x, y)) => (x, y, rng.below(5) - 2))
+}
+
+// Puts each new corner into any side where the outline stays simple, so it's usually concave.
+fn random_outline(edit rng: random.Rng, side: Int) -> List<(Int, Int)> {
+  var outline: List<(Int, Int)> = [(0, 0), (side, 1), (1, side)]
+  for _ in 0..rng.below(30) {
+    var tried = copy outline
+    tried.insert(rng.below(outline.size), (rng.below(side + 1), rng.below(side + 1)))
+    _ = boundary_at(tried, Placing {}) catch _ { continue }
+    outline = tried
+  }
+
+  if rng.chance(0.5) { outline.reversed() } else { outline }
+}
+
+// Where a job's origin is on the map, and how many ticks make one of its units.
+type Placing { x: Int = 0, y: Int = 0, height: Int = 0, unit: Int = 1_000_000_000 }
+
+fn Placing.spot(self, x: Int, y: Int) -> Spot { Spot { x: @x + x * @unit, y: @y + y * @unit } }
+
+fn boundary_at(outline: [(Int, Int)], placing: Placing) -> Boundary {
+  Boundary.new(outline.map(((x, y)) => Corner { spot: placing.spot(x, y), line: 1 }))
+}
+
+fn surface_at(ground: Ground, placing: Placing) -> Surface {
+  Surface.new(ground.map(((x, y, z)) => {
+    Point { spot: placing.spot(x, y), height: placing.height + z * placing.unit }
+  }))
+}
+
+fn Job.volumes(self, placing: Placing = Placing {}) -> Volumes {
+  (before, after) = (surface_at(@before, placing), surface_at(@after, placing))
+  measure(before, after, boundary_at(@outline, placing))
+}
+
+fn cubic_units(volume: Nat) -> F64 { (volume.to_integer().to_float() else panic("finite")) / 1e27 }
+
+test "the volumes match the model's" (seed: Int, square: Square) {
+  job = random_job(seed, square)
+  volumes = job.volumes()
+  (cut, fill) = model.volumes(job.before, job.after, job.outline)
+  expect (cubic_units(volumes.cut) - cut).abs() < 1e-8
+  expect (cubic_units(volumes.fill) - fill).abs() < 1e-8
+}
+
+test "swapping the surveys swaps the totals, to the last cubic tick" (seed: Int, square: Square) {
+  job = random_job(seed, square)
+  forward = job.volumes()
+  expect Job { ..job, before: job.after, after: job.before }.volumes()
+    == Volumes { cut: forward.fill, fill: forward.cut }
+}
+
+type Offset = Int where -3_999_999_000_000_000_000 <= it <= 3_999_999_000_000_000_000
+
+test "moving the job changes nothing" (seed: Int, square: Square, x: Offset, y: Offset, z: Offset) {
+  job = random_job(seed, square)
+  expect job.volumes(Placing { x, y, height: z }) == job.volumes()
+}
+
+test "an even layer's volume is its depth times the boundary's area" (seed: Int, square: Square) {
+  job = random_job(seed, square)
+  before = job.before.map(((x, y, _)) => (x, y, x - 2 * y + 2))
+  after = job.after.map(((x, y, _)) => (x, y, x - 2 * y))
+  volumes = Job { ..job, before, after }.volumes()
+  exact = boundary_at(job.outline, Placing {}).doubled_area().mul_int(1_000_000_000)
+
+  // Each prism is rounded up by less than a cubic tick, and there are under 34 x 34 of them.
+  expect volumes.cut.to_integer().sub(exact).to_int() is some(excess) and 0 <= excess < 34 * 34
+  expect volumes.fill.is_zero()
+}
+
+test "a grid that's unchanged inside the boundary has no cut or fill" (seed: Int) {
+  var rng = random.new(seed)
+  before = List.filled_by(49, at => (at / 7, at % 7, rng.below(9)))
+  after = before.filter(((x, y, _)) => (x < 6 and y < 6) or rng.chance(0.5))
+  expect Job { before, after, outline: random_outline(edit rng, 5) }.volumes() == Volumes.zero()
+}
+
+test "a job that fills the whole map doesn't overflow" {
+  corners = [(-1, -1), (-1, 1), (1, 1), (1, -1)]
+  before = corners.sorted().map(((x, y)) => (x, y, x))
+  after = corners.sorted().map(((x, y)) => (x, y, -x))
+  far = 4_000_000_000_000_000_000
+
+  // Each wedge is two prisms, of 1/3 and 5/3 of far cubed. Rounding both up adds one cubic tick.
+  wedge = Nat.from_u64(u64(far)).pow(3).shl(1).add(Nat.from_u64(1))
+  expect Job { before, after, outline: corners }.volumes(Placing { unit: far })
+    == Volumes { cut: wedge, fill: wedge }
+}

@@ -1,0 +1,48 @@
+// A survey's points, joined into triangles.
+import ./box_tree { BoxTree, Bounds }
+import ./delaunay
+import ./geometry { Spot, turn }
+import ./prism { Plane }
+import ./region { Region }
+import ./survey { Point }
+
+// One triangle of a surface. Its corners run counterclockwise.
+pub data Facet { a: Point, b: Point, c: Point }
+
+// The tree's entries are positions in `facets`.
+pub type Surface { pub readonly facets: List<Facet>, pub readonly tree: BoxTree }
+
+// The points must be in order of their spots, with none repeated, and not all in one line.
+pub fn Surface.new(points: [Point]) -> Surface {
+  facets = delaunay.triangulate(points.map(point => point.spot))
+    .map(([a, b, c]) => Facet { a: points[a], b: points[b], c: points[c] })
+  tree = box_tree.build(facets.map(facet => facet.bounds()))
+  Surface { facets, tree }
+}
+
+// The facets that share some area with `other`, and don't just touch it.
+pub fn Surface.overlapping(self, other: Facet) -> List<Facet> {
+  @tree.search(other.bounds())
+    .map(index => @facets[index])
+    .filter(facet => not facet.shuts_out(other) and not other.shuts_out(facet))
+}
+
+pub fn Facet.plane(self) -> Plane { Plane.through(@a, @b, @c) }
+
+// The part of `area` that this facet covers.
+pub fn Facet.clip(self, area: Region) -> Region { area.clip_to_convex([@a.spot, @b.spot, @c.spot]) }
+
+fn Facet.bounds(self) -> Bounds {
+  Bounds.of(@a.spot).union(Bounds.of(@b.spot)).union(Bounds.of(@c.spot))
+}
+
+// Whether one of this facet's sides has all of `other` on its outside.
+fn Facet.shuts_out(self, other: Facet) -> Bool {
+  other.is_right_of(@a.spot, @b.spot)
+    or other.is_right_of(@b.spot, @c.spot)
+    or other.is_right_of(@c.spot, @a.spot)
+}
+
+fn Facet.is_right_of(self, from: Spot, to: Spot) -> Bool {
+  [@a, @b, @c].all(corner => turn(from, to, corner.spot) <= 0)
+}
