@@ -1,0 +1,67 @@
+// Decides whether a job's volumes can be given, and works them out if so.
+import parallel
+import ./boundary { Boundary }
+import ./geometry { Spot }
+import ./hull
+import ./overlay
+import ./point_file { Corner, Reading }
+import ./prism { Volumes }
+import ./surface { Surface }
+import ./survey { Conflict, has_one_height_per_spot }
+
+pub data Job { before: List<Reading>, after: List<Reading>, corners: List<Corner> }
+
+pub data Measurement { boundary: Boundary, before: SurveySize, after: SurveySize, volumes: Volumes }
+
+pub data SurveySize { points: Int, triangles: Int }
+
+// Why the volumes are withheld. It has all that's wrong, so that one visit to the files can mend
+// it.
+pub data Withheld { boundary: boundary.Fault?, before: List<Problem>, after: List<Problem> }
+
+pub type Problem = conflict(Conflict) | encloses_nothing | misses(corner: Corner, distance: F64)
+
+// A hull is convex, so if it holds a boundary's corners, it holds all of the ground inside them.
+spec fn covers(readings: [Reading], corners: [Corner]) -> Bool {
+  hull.around(spots_of(readings)) is some(ground)
+    and every corner in corners { ground.holds(corner.spot) }
+}
+
+pub fn Job.measure(self) -> Measurement {
+  claim if succeeds {
+    has_one_height_per_spot(@before) and has_one_height_per_spot(@after)
+  }
+
+  claim if succeeds { covers(@before, @corners) and covers(@after, @corners) }
+
+  before_problems = find_problems(@before, @corners)
+  after_problems = find_problems(@after, @corners)
+  outline = Boundary.new(@corners) catch fault {
+    fail Withheld { boundary: fault, before: before_problems, after: after_problems }
+  }
+
+  if not before_problems.is_empty() or not after_problems.is_empty() {
+    fail Withheld { boundary: none, before: before_problems, after: after_problems }
+  }
+
+  (before_points, after_points) = (survey.distinct_points(@before), survey.distinct_points(@after))
+  (before, after) =
+    parallel.both_complete(() => Surface.new(before_points), () => Surface.new(after_points))
+  Measurement {
+    before: SurveySize { points: before_points.size, triangles: before.facets.size },
+    after: SurveySize { points: after_points.size, triangles: after.facets.size },
+    volumes: overlay.measure(before, after, outline),
+    boundary: outline,
+  }
+}
+
+fn find_problems(readings: [Reading], corners: [Corner]) -> List<Problem> {
+  claim result.is_empty() == (has_one_height_per_spot(readings) and covers(readings, corners))
+
+  conflicts = survey.find_conflicts(readings).map(conflict => Problem.conflict(conflict))
+  ground = hull.around(spots_of(readings)) else return conflicts + [Problem.encloses_nothing]
+  missed = corners.filter(corner => not ground.covers(corner.spot))
+  conflicts + missed.map(corner => Problem.misses(corner, ground.distance_to(corner.spot)))
+}
+
+fn spots_of(readings: [Reading]) -> List<Spot> { readings.map(reading => reading.spot) }

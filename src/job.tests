@@ -1,0 +1,52 @@
+import random
+import ./point_file { parse_boundary, parse_survey }
+
+const level = "0 0 5\n10 0 5\n10 10 5\n0 10 5\n"
+const square = "0 0\n10 0\n10 10\n0 10\n"
+
+fn job(before: Str, after: Str, outline: Str) -> Job {
+  Job { before: parse_survey(before), after: parse_survey(after), corners: parse_boundary(outline) }
+}
+
+fn Job.withheld(self) -> Withheld {
+  _ = @measure() catch withheld { return withheld }
+  panic("the volumes were given")
+}
+
+test "a boundary may run along the very edge of the surveys" {
+  measurement = job(level, level + "5 5 2\n5 5 2", square).measure()
+  expect measurement.after == SurveySize { points: 5, triangles: 4 }
+  expect measurement.volumes.cut.decimal() == "100" + "0".repeat(27)
+}
+
+test "a corner one tick outside a survey withholds the volumes" {
+  short = "0 0 5\n10 0 5\n10 9.999999999 5\n0 10 5"
+  expect job(short, level, square).withheld().before is [:misses(Corner { line: 3, .. }, _)]
+  expect job(level, short, square).withheld().after is [:misses(Corner { line: 3, .. }, _)]
+}
+
+test "a conflict withholds the volumes, even outside the boundary" {
+  torn = level + "20 20 1\n20 20 2"
+  expect job(torn, level, square).withheld().before is [:conflict(_)]
+  expect job(level, torn, square).withheld().after is [:conflict(_)]
+}
+
+test "a survey that encloses no ground covers nothing" {
+  thin = each("", "1 1 1", "0 0 1\n5 5 1\n10 10 1")
+  expect job(thin, level, square).withheld().before is [:encloses_nothing]
+}
+
+test "all the problems are found in one run" {
+  withheld = job(level + "0 0 6", "0 0 1\n4 0 1\n0 4 1\n0 4 2", "0 0\n9 9\n9 0\n0 9").withheld()
+  expect withheld.boundary is some(:meets_itself(_, _))
+  expect withheld.before is [:conflict(_)]
+  expect withheld.after is [:conflict(_), :misses(_, _), :misses(_, _), :misses(_, _)]
+}
+
+test "the same grid in another order has no cut or fill" (seed: Int) {
+  var rng = random.new(seed)
+  var lines = List.filled_by(36, at => "{at / 6 * 2} {at % 6 * 2} {rng.below(9)}")
+  before = lines.join("\n")
+  rng.shuffle(edit lines)
+  expect job(before, lines.join("\n"), square).measure().volumes == Volumes.zero()
+}
