@@ -1,0 +1,99 @@
+// The words and the layout of all that the program prints.
+import big { Integer }
+import unicode
+import ./boundary { Fault, Side }
+import ./job { Measurement, Problem, SurveySize, Withheld }
+import ./length
+import ./point_file { BadLine }
+
+// The files' names, as the user gave them.
+pub data Names { before: Text, after: Text, boundary: Text }
+
+const places = 3
+
+pub fn volumes(names: Names, measurement: Measurement) -> Text {
+  unit = Integer.from_int(length.ticks_per_unit)
+  area = figure(measurement.boundary.doubled_area(), unit.pow(2).mul_int(2))
+  corners = measurement.boundary.spots.size
+  inputs: List<List<Text>> = [
+    ["Before", names.before, size_text(measurement.before)],
+    ["After", names.after, size_text(measurement.after)],
+    ["Boundary", names.boundary, "{corners} corners, {area} square units"],
+  ]
+
+  totals: List<List<Text>> = [
+    ["Cut", "{figure(measurement.volumes.cut.to_integer(), unit.pow(3))} cubic units"],
+    ["Fill", "{figure(measurement.volumes.fill.to_integer(), unit.pow(3))} cubic units"],
+  ]
+
+  unicode.format_table(inputs, []) + "\n" + unicode.format_table(totals, [:left, :right])
+}
+
+fn size_text(size: SurveySize) -> Text {
+  "{size.points} points, {size.triangles} {if size.triangles == 1 { "triangle" } else { "triangles" }}"
+}
+
+// Shows `amount / per_unit`, which isn't negative, to the nearest last place.
+fn figure(amount: Integer, per_unit: Integer) -> Text {
+  count = amount.mul_int(10.pow(places)).div_rounded(per_unit, :half_up) else panic("a unit is 0")
+  digits = count.decimal().pad_start(places + 1, '0')
+  "{digits[..digits.size - places]}.{digits[digits.size - places..]}"
+}
+
+// One line for each problem, which begins with the file and the line to look at.
+pub fn problems(names: Names, withheld: Withheld) -> List<Text> {
+  var lines = List<Text>()
+  if withheld.boundary is some(fault) { lines.push(fault_text(names.boundary, fault)) }
+  for problem in withheld.before {
+    lines.push(problem_text(names.before, names.boundary, problem))
+  }
+
+  for problem in withheld.after {
+    lines.push(problem_text(names.after, names.boundary, problem))
+  }
+
+  lines
+}
+
+fn fault_text(file: Str, fault: Fault) -> Text {
+  match fault {
+    :too_few_corners => "{file}: a boundary needs at least three different corners"
+    :meets_itself(a, b) =>
+      "{file}:{a.from.line}: the boundary crosses or touches itself: the side {side_text(a)} "
+        + "meets the side {side_text(b)}, which starts on line {b.from.line}"
+  }
+}
+
+fn side_text(side: Side) -> Text { "from {side.from.spot.text()} to {side.to.spot.text()}" }
+
+fn problem_text(file: Str, boundary_file: Str, problem: Problem) -> Text {
+  match problem {
+    :conflict(conflict) => {
+      (first, later) = (conflict.first, conflict.later)
+      "{file}:{later.line}: conflicting heights at {later.spot.text()}: "
+        + "{length.text(later.height)} here, but {length.text(first.height)} on line {first.line}"
+    }
+    :encloses_nothing =>
+      "{file}: covers none of the boundary, as it doesn't have three points that are out of line"
+    :misses(corner, distance) =>
+      "{boundary_file}:{corner.line}: the corner at {corner.spot.text()} isn't covered by {file}, "
+        + "which stops {distance_text(distance)} short of it"
+  }
+}
+
+fn distance_text(distance: F64) -> Text {
+  if distance < 0.0005 { "less than 0.001" } else { distance.to_fixed(places) }
+}
+
+pub fn bad_line(file: Str, bad: BadLine) -> Text {
+  reason = match bad.reason {
+    :survey_columns(found) => "expected 3 numbers (x, y and height), but found {found}"
+    :boundary_columns(found) =>
+      "expected 2 or 3 numbers (x, y and perhaps height), but found {found}"
+    :not_a_number(column) => "column {column} isn't a number"
+    :out_of_range(column) =>
+      "column {column} is more than {length.max_units.with_commas()} from zero"
+  }
+
+  "{file}:{bad.line}: {reason}"
+}
