@@ -34,6 +34,14 @@ pub fn Job.measure(self) -> Measurement {
 
   claim if succeeds { covers(@before, @corners) and covers(@after, @corners) }
 
+  // Good surveys are only ever refused for a fault in the boundary itself.
+  claim if has_one_height_per_spot(@before)
+      and has_one_height_per_spot(@after)
+      and covers(@before, @corners)
+      and covers(@after, @corners) {
+    succeeds or fails Withheld { boundary: some(_), .. }
+  }
+
   before_problems = find_problems(@before, @corners)
   after_problems = find_problems(@after, @corners)
   outline = Boundary.new(@corners) catch fault {
@@ -57,6 +65,14 @@ pub fn Job.measure(self) -> Measurement {
 
 fn find_problems(readings: [Reading], corners: [Corner]) -> List<Problem> {
   claim result.is_empty() == (has_one_height_per_spot(readings) and covers(readings, corners))
+
+  // Each corner that the survey misses is named.
+  claim if hull.around(spots_of(readings)) is some(ground) {
+    every corner in corners {
+      ground.holds(corner.spot)
+        or any problem in result { problem is :misses(named, _) and named == corner }
+    }
+  }
 
   conflicts = survey.find_conflicts(readings).map(conflict => Problem.conflict(conflict))
   ground = hull.around(spots_of(readings)) else return conflicts + [Problem.encloses_nothing]

@@ -53,6 +53,11 @@ pub fn distinct_points(readings: [Reading]) -> List<Point> {
   // Otherwise this would be choosing between heights.
   proved require has_one_height_per_spot(readings)
 
+  // No measurement is lost.
+  claim every reading in readings {
+    result.has(Point { spot: reading.spot, height: reading.height })
+  }
+
   var points = readings.map(reading => Point { spot: reading.spot, height: reading.height })
   points.sort_by(point => point.spot)
   points.dedup()
