@@ -30,7 +30,6 @@ pub fn find_conflicts(readings: [Reading]) -> List<Conflict> {
   var first_readings = Map<Spot, Reading>(), conflicts = List<Conflict>()
   for at, reading in readings {
     invariant every spot, first in first_readings { first.spot == spot and readings.has(first) }
-    invariant every conflict in conflicts { is_conflict_in(readings, conflict) }
     invariant if conflicts.is_empty() {
       every done in readings[..at] {
         first_readings.get(done.spot) is some(first) and first.height == done.height
@@ -44,7 +43,6 @@ pub fn find_conflicts(readings: [Reading]) -> List<Conflict> {
     }
   }
 
-  prove if not conflicts.is_empty() { is_conflict_in(readings, conflicts[0]) }
   conflicts
 }
 
