@@ -5,6 +5,8 @@
   hull of its points, since that is what its triangles span. So a gap or a bay between the points,
   however wide, is bridged by long triangles and isn't reported. Refusing those would take a limit
   on a triangle's side, which only the owner can choose.
+- **Should two shots of one spot be allowed to differ a little?** Here any difference is a conflict,
+  as the spec gives no tolerance and an average would hide a mistake.
 
 ## Rules that must always hold
 1. Cut and fill never cancel. Where the surfaces cross, each side of that line counts in full.
@@ -16,3 +18,13 @@
 6. If a survey gives one spot two heights, I'm told where, and I get no volumes.
 7. Ground that was measured the same both times shows no cut and no fill, whatever the order of the
    lines in the files.
+
+## Other rules
+- Spots are the same only if they're equal to nine places. Coverage has no tolerance either.
+- A conflict withholds the volumes even if it's outside the boundary.
+- A boundary may run along the very edge of a survey.
+- A number that's halfway between two billionths is rounded toward the greater, whatever its sign.
+- A total that's halfway between two thousandths is rounded up.
+- A line that isn't a point stops the run at once, so only the first is reported. Otherwise one run
+  reports every conflict, every corner that isn't covered, and the boundary's first fault.
+- A header's words aren't read, so all three files need their columns in the same order.
