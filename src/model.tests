@@ -1,8 +1,68 @@
 // A slow and obvious version of the program, on whole units. It calls none of the real code.
 import big { Integer }
+import random
 
 pub fn cross(a: (Int, Int), b: (Int, Int), c: (Int, Int)) -> Int {
   (b.0 - a.0) * (c.1 - a.1) - (b.1 - a.1) * (c.0 - a.0)
+}
+
+type Segment = ((Int, Int), (Int, Int))
+
+// How much two segments have in common.
+type Contact = apart | one_place | stretch
+
+// Solves a + t(b - a) = c + u(d - c), where the program asks which side of a line each end is on.
+fn contact(one: Segment, other: Segment) -> Contact {
+  ((a, b), (c, d)) = (one, other)
+  divisor = (b.0 - a.0) * (d.1 - c.1) - (b.1 - a.1) * (d.0 - c.0)
+  if divisor != 0 {
+    (t, u) = (cross(a, c, d) * divisor.sign(), cross(a, c, b) * divisor.sign())
+    return if 0 <= t <= divisor.abs() and 0 <= u <= divisor.abs() { :one_place } else { :apart }
+  }
+
+  if cross(a, b, c) != 0 { return :apart }
+
+  [end, from, to] = [b, c, d].map(((x, y)) => (x - a.0) * (b.0 - a.0) + (y - a.1) * (b.1 - a.1))
+    else panic("three ends")
+  shared = min(end, max(from, to)) - max(0, min(from, to))
+  if shared > 0 { :stretch } else if shared == 0 { :one_place } else { :apart }
+}
+
+// Each side with any length, and the position of the corner that it starts at.
+pub fn sides_of(outline: [(Int, Int)]) -> List<(Int, Segment)> {
+  List
+    .filled_by(outline.size, at => (at, (outline[at], outline[(at + 1) % outline.size])))
+    .filter(((_, (from, to))) => from != to)
+}
+
+// Where each two sides start that share more than they should, with the earlier one first.
+pub fn clashes(outline: [(Int, Int)]) -> List<(Int, Int)> {
+  sides = sides_of(outline)
+  var found = List<(Int, Int)>()
+  for j, (later, other) in sides {
+    for i, (earlier, one) in sides[..j] {
+      allowed: Contact = if j - i == 1 or j - i == sides.size - 1 { :one_place } else { :apart }
+      if contact(one, other) != allowed { found.push((earlier, later)) }
+    }
+  }
+
+  found
+}
+
+pub fn is_simple(outline: [(Int, Int)]) -> Bool {
+  sides_of(outline).size >= 3 and clashes(outline).is_empty()
+}
+
+// Puts each new corner into any side where the outline stays simple, so it's usually concave.
+pub fn random_outline(edit rng: random.Rng, side: Int, tries: Int) -> List<(Int, Int)> {
+  var outline: List<(Int, Int)> = [(0, 0), (side, 1), (1, side)]
+  for _ in 0..tries {
+    var tried = copy outline
+    tried.insert(rng.below(outline.size), (rng.below(side + 1), rng.below(side + 1)))
+    if is_simple(tried) { outline = tried }
+  }
+
+  if rng.chance(0.5) { outline.reversed() } else { outline }
 }
 
 // Lifts each spot onto a bowl, and keeps each triangle that has all the other spots above its

@@ -29,17 +29,9 @@ fn random_ground(edit rng: random.Rng, side: Int) -> Ground {
   pairs.keys().sorted().map(((x, y)) => (x, y, rng.below(5) - 2))
 }
 
-// Puts each new corner into any side where the outline stays simple, so it's usually concave.
 fn random_outline(edit rng: random.Rng, side: Int) -> List<(Int, Int)> {
-  var outline: List<(Int, Int)> = [(0, 0), (side, 1), (1, side)]
-  for _ in 0..rng.below(30) {
-    var tried = copy outline
-    tried.insert(rng.below(outline.size), (rng.below(side + 1), rng.below(side + 1)))
-    _ = boundary_at(tried, Placing {}) catch _ { continue }
-    outline = tried
-  }
-
-  if rng.chance(0.5) { outline.reversed() } else { outline }
+  tries = rng.below(30)
+  model.random_outline(edit rng, side, tries)
 }
 
 // Where a job's origin is on the map, and how many ticks make one of its units.
