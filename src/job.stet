@@ -27,6 +27,27 @@ spec fn covers(readings: [Reading], corners: [Corner]) -> Bool {
     and every corner in corners { ground.holds(corner.spot) }
 }
 
+// Of any two readings that disagree, at least one is among the problems.
+spec fn names_each_conflict(problems: [Problem], readings: [Reading]) -> Bool {
+  every a in readings {
+    every b in readings {
+      if a.spot == b.spot and a.height != b.height {
+        any problem in problems {
+          problem is :conflict(named) and (named.later == a or named.later == b)
+        }
+      }
+    }
+  }
+}
+
+spec fn names_each_miss(problems: [Problem], readings: [Reading], corners: [Corner]) -> Bool {
+  ground = hull.around(spots_of(readings)) else return problems.has(:encloses_nothing)
+  every corner in corners {
+    ground.holds(corner.spot)
+      or any problem in problems { problem is :misses(named, _) and named == corner }
+  }
+}
+
 pub fn Job.measure(self) -> Measurement {
   claim if succeeds {
     has_one_height_per_spot(@before) and has_one_height_per_spot(@after)
@@ -40,6 +61,14 @@ pub fn Job.measure(self) -> Measurement {
       and covers(@before, @corners)
       and covers(@after, @corners) {
     succeeds or fails Withheld { boundary: some(_), .. }
+  }
+
+  // A refusal has all that's wrong with each survey, whatever else is wrong.
+  claim if fails Withheld { before, after, .. } {
+    names_each_conflict(before, @before)
+      and names_each_conflict(after, @after)
+      and names_each_miss(before, @before, @corners)
+      and names_each_miss(after, @after, @corners)
   }
 
   before_problems = find_problems(@before, @corners)
@@ -65,14 +94,7 @@ pub fn Job.measure(self) -> Measurement {
 
 fn find_problems(readings: [Reading], corners: [Corner]) -> List<Problem> {
   claim result.is_empty() == (has_one_height_per_spot(readings) and covers(readings, corners))
-
-  // Each corner that the survey misses is named.
-  claim if hull.around(spots_of(readings)) is some(ground) {
-    every corner in corners {
-      ground.holds(corner.spot)
-        or any problem in result { problem is :misses(named, _) and named == corner }
-    }
-  }
+  claim names_each_conflict(result, readings) and names_each_miss(result, readings, corners)
 
   conflicts = survey.find_conflicts(readings).map(conflict => Problem.conflict(conflict))
   ground = hull.around(spots_of(readings)) else return conflicts + [Problem.encloses_nothing]

@@ -27,6 +27,9 @@ fn load<T: Owned>(file: cli.File, parse: fn(Str) -> List<T> fails BadLine) -> Li
 fn run(options: Options) {
   claim before io.write_stdout(_) { Job.measure returned _ }
 
+  // A refusal is put into words whole.
+  claim after Job.measure(_) failed withheld { report.problems(_, withheld) called }
+
   names = Names {
     before: options.before.text(),
     after: options.after.text(),
@@ -44,6 +47,11 @@ fn run(options: Options) {
 }
 
 fn main() -> u8 {
+  // Every line about a problem is printed.
+  claim after report.problems(_, _) returned lines {
+    every line in lines { io.print_error(line) called }
+  }
+
   options = cli.read<Options>("benchvol") catch e { return cli.report(e) }
   run(options) catch failure {
     return match failure {

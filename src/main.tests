@@ -56,6 +56,34 @@ test "a conflict is named, with both lines and both heights" with scenarios {
   })
 }
 
+// Each survey is a strip that ends at x = 10, and every corner but the first two is east of that.
+test "however many problems there are, each is printed once and in order" with scenarios {
+  count = each(1, 6, 300)
+  var before = "0 0 5\n10 0 5\n10 999 5\n0 999 5\n", after = copy before
+  var outline = "0 999\n0 0\n", old_conflicts = List<Text>(), new_conflicts = List<Text>()
+  var old_misses = List<Text>(), new_misses = List<Text>()
+  for at in 0..count {
+    before.add("1 {at} 5\n1 {at} 6\n")
+    after.add("0 0 {at + 6}\n")
+    outline.add("{11 + at % 2} {at}\n")
+    old_conflicts.push(
+      "old:{2 * at + 6}: conflicting heights at (1, {at}): 6 here, but 5 on line {2 * at + 5}"
+    )
+
+    new_conflicts.push(
+      "new:{at + 5}: conflicting heights at (0, 0): {at + 6} here, but 5 on line 1"
+    )
+    corner = "edge:{at + 3}: the corner at ({11 + at % 2}, {at}) isn't covered by"
+    old_misses.push("{corner} old, which stops {1 + at % 2}.000 short of it")
+    new_misses.push("{corner} new, which stops {1 + at % 2}.000 short of it")
+  }
+
+  lines = old_conflicts + old_misses + new_conflicts + new_misses
+  with_files(before, after, outline, () => {
+    expect run_command("old new edge") == withheld(lines.map(line => line[..]))
+  })
+}
+
 test "an empty survey and an empty boundary are both named" with scenarios {
   with_files(level, "", "", () => {
     expect run_command("old new edge") == withheld([

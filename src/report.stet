@@ -42,6 +42,15 @@ fn figure(amount: Integer, per_unit: Integer) -> Text {
 
 // One line for each problem, which begins with the file and the line to look at.
 pub fn problems(names: Names, withheld: Withheld) -> List<Text> {
+  claim if withheld.boundary is some(fault) { result.has(fault_text(names.boundary, fault)) }
+  claim every problem in withheld.before {
+    result.has(problem_text(names.before, names.boundary, problem))
+  }
+
+  claim every problem in withheld.after {
+    result.has(problem_text(names.after, names.boundary, problem))
+  }
+
   var lines = List<Text>()
   if withheld.boundary is some(fault) { lines.push(fault_text(names.boundary, fault)) }
   for problem in withheld.before {

@@ -27,13 +27,21 @@ pub fn find_conflicts(readings: [Reading]) -> List<Conflict> {
   // What's reported is really in the file, and really is a conflict.
   claim every conflict in result { is_conflict_in(readings, conflict) }
 
+  // Of any two readings that disagree, at least one is reported.
+  claim every a in readings {
+    every b in readings {
+      if a.spot == b.spot and a.height != b.height {
+        any conflict in result { conflict.later == a or conflict.later == b }
+      }
+    }
+  }
+
   var first_readings = Map<Spot, Reading>(), conflicts = List<Conflict>()
   for at, reading in readings {
     invariant every spot, first in first_readings { first.spot == spot and readings.has(first) }
-    invariant if conflicts.is_empty() {
-      every done in readings[..at] {
-        first_readings.get(done.spot) is some(first) and first.height == done.height
-      }
+    invariant every done in readings[..at] {
+      first_readings.get(done.spot) is some(first)
+        and (first.height == done.height or any conflict in conflicts { conflict.later == done })
     }
 
     if first_readings.get(reading.spot) is some(first) {
