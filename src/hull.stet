@@ -2,30 +2,56 @@
 import ./geometry { Spot, exact_turn, turn }
 import ./length
 
+part proofs/chain
+
 // The sides run counterclockwise, so the hull is on the left of each.
 pub type Hull { pub readonly sides: List<(Spot, Spot)> }
 
 // Returns none if the spots enclose no ground, because there are too few or they're all in line.
 pub fn around(spots: [Spot]) -> Hull? {
+  // No spot is left out.
+  claim if result is some(hull) {
+    every spot in spots { hull.holds(spot) }
+  }
+
   in_order = spots.sorted()
-  sides = half_hull(in_order) + half_hull(in_order.reversed())
+  lower = half_hull(in_order, proof_only(true))
+  upper = half_hull(in_order.reversed(), proof_only(false))
+  sides = sides_along(lower) + sides_along(upper)
   if sides.size < 3 { none } else { Hull { sides } }
 }
 
-// Andrew's monotone chain: the sides from the first spot to the last, with all others to the left.
-fn half_hull(spots: [Spot]) -> List<(Spot, Spot)> {
+// Andrew's monotone chain: the corners from the first spot to the last, with all others to the
+// left.
+fn half_hull(spots: [Spot], is_rising: ProofOnly<Bool>) -> List<Spot> {
+  proved require is_in_order(spots, is_rising)
+  claim is_half_hull(result, spots, is_rising)
+
   var chain = List<Spot>()
-  for spot in spots {
+  for at, spot in spots {
+    invariant is_half_hull(chain, spots[..at], is_rising)
+
+    proof starts_reaching(chain, spots[..at], spot, is_rising)
     while chain.size >= 2 and turn(chain[chain.size - 2], chain[chain.size - 1], spot) <= 0 {
+      invariant reaches(chain, spots[..at], spot, is_rising)
+
+      proof pop_keeps_reaching(chain, spots[..at], spot, is_rising)
       _ = chain.pop()
     }
 
+    proof push_completes(chain, spots[..at], spot, is_rising)
+    prove spots[..at + 1] == spots[..at] + [spot]
     chain.push(spot)
   }
 
-  var sides = List<(Spot, Spot)>()
-  for at in 1..chain.size { sides.push((chain[at - 1], chain[at])) }
-  sides
+  chain
+}
+
+fn sides_along(chain: [Spot]) -> List<(Spot, Spot)> {
+  claim result.size == max(chain.size - 1, 0)
+  claim every at in 0..result.size { result[at] == (chain[at], chain[at + 1]) }
+
+  List.filled_by(max(chain.size - 1, 0), at => (chain[at], chain[at + 1]))
 }
 
 pub spec fn Hull.holds(self, spot: Spot) -> Bool {
