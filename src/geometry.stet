@@ -2,6 +2,8 @@
 import big { Integer }
 import ./length { Length }
 
+part proofs/turns
+
 // A place on the map. Spots are ordered by x, and then by y.
 pub data Spot { x: Length, y: Length }
 
@@ -20,6 +22,14 @@ pub fn turn(a: Spot, b: Spot, c: Spot) -> i128 {
   claim result == exact_turn(a, b, c)
 
   i128(b.x - a.x) * (c.y - a.y) - i128(b.y - a.y) * (c.x - a.x)
+}
+
+// The triangle runs counterclockwise, and has the spot inside it or on its edge.
+pub spec fn triangle_holds(a: Spot, b: Spot, c: Spot, spot: Spot) -> Bool {
+  exact_turn(a, b, c) > 0
+    and exact_turn(a, b, spot) >= 0
+    and exact_turn(b, c, spot) >= 0
+    and exact_turn(c, a, spot) >= 0
 }
 
 // Whether d is inside the circle through a, b and c, which must run counterclockwise.

@@ -1,24 +1,58 @@
 // The ground that a survey covers, which is the convex hull of its spots.
-import ./geometry { Spot, exact_turn, turn }
+import ./geometry { Spot, exact_turn, triangle_holds, turn }
 import ./length
 
-part proofs/chain
+part proofs/chain, proofs/enclosure
 
 // The sides run counterclockwise, so the hull is on the left of each.
 pub type Hull { pub readonly sides: List<(Spot, Spot)> }
 
+// Three of the spots are out of line.
+pub spec fn enclose_ground(spots: [Spot]) -> Bool {
+  any a in spots {
+    any b in spots {
+      any c in spots { exact_turn(a, b, c) > 0 }
+    }
+  }
+}
+
+// Three of the spots make a triangle that holds `target`. This is what it means to be in their
+// hull.
+pub spec fn surround(spots: [Spot], target: Spot) -> Bool {
+  any a in spots {
+    any b in spots {
+      any c in spots { triangle_holds(a, b, c, target) }
+    }
+  }
+}
+
 // Returns none if the spots enclose no ground, because there are too few or they're all in line.
 pub fn around(spots: [Spot]) -> Hull? {
-  // No spot is left out.
+  claim (result is not none) == enclose_ground(spots)
+
+  // It holds all the ground that the spots surround, and no other.
   claim if result is some(hull) {
-    every spot in spots { hull.holds(spot) }
+    every target: Spot { hull.holds(target) == surround(spots, target) }
+  }
+
+  // No spot is left out, and each corner is one of them.
+  claim if result is some(hull) {
+    (every spot in spots { hull.holds(spot) })
+      and every side in hull.sides { spots.has(side.0) and spots.has(side.1) }
   }
 
   in_order = spots.sorted()
   lower = half_hull(in_order, proof_only(true))
   upper = half_hull(in_order.reversed(), proof_only(false))
   sides = sides_along(lower) + sides_along(upper)
-  if sides.size < 3 { none } else { Hull { sides } }
+  proof halves_join(spots, in_order, lower, upper, sides)
+  if sides.size < 3 { return none }
+
+  prove every target: Spot { is_left_of_all(sides, target) == surround(spots, target) } by {
+    ring_is_hull(sides, spots, target)
+  }
+
+  Hull { sides }
 }
 
 // Andrew's monotone chain: the corners from the first spot to the last, with all others to the
@@ -48,15 +82,16 @@ fn half_hull(spots: [Spot], is_rising: ProofOnly<Bool>) -> List<Spot> {
 }
 
 fn sides_along(chain: [Spot]) -> List<(Spot, Spot)> {
-  claim result.size == max(chain.size - 1, 0)
-  claim every at in 0..result.size { result[at] == (chain[at], chain[at + 1]) }
+  claim are_sides_of(result, chain)
 
   List.filled_by(max(chain.size - 1, 0), at => (chain[at], chain[at + 1]))
 }
 
-pub spec fn Hull.holds(self, spot: Spot) -> Bool {
-  every side in @sides { exact_turn(side.0, side.1, spot) >= 0 }
+spec fn is_left_of_all(sides: [(Spot, Spot)], spot: Spot) -> Bool {
+  every side in sides { exact_turn(side.0, side.1, spot) >= 0 }
 }
+
+pub spec fn Hull.holds(self, spot: Spot) -> Bool { is_left_of_all(@sides, spot) }
 
 // A spot on the hull's edge is covered.
 pub fn Hull.covers(self, spot: Spot) -> Bool {

@@ -1,7 +1,6 @@
 // Decides whether a job's volumes can be given, and works them out if so.
 import parallel
 import ./boundary { Boundary }
-import ./geometry { Spot }
 import ./hull
 import ./overlay
 import ./point_file { Corner, Reading }
@@ -23,8 +22,8 @@ pub type Problem = conflict(Conflict) | encloses_nothing | misses(corner: Corner
 
 // A hull is convex, so if it holds a boundary's corners, it holds all of the ground inside them.
 spec fn covers(readings: [Reading], corners: [Corner]) -> Bool {
-  hull.around(spots_of(readings)) is some(ground)
-    and every corner in corners { ground.holds(corner.spot) }
+  spots = readings.map(reading => reading.spot)
+  hull.enclose_ground(spots) and every corner in corners { hull.surround(spots, corner.spot) }
 }
 
 // Of any two readings that disagree, at least one is among the problems.
@@ -41,9 +40,11 @@ spec fn names_each_conflict(problems: [Problem], readings: [Reading]) -> Bool {
 }
 
 spec fn names_each_miss(problems: [Problem], readings: [Reading], corners: [Corner]) -> Bool {
-  ground = hull.around(spots_of(readings)) else return problems.has(:encloses_nothing)
+  spots = readings.map(reading => reading.spot)
+  if not hull.enclose_ground(spots) { return problems.has(:encloses_nothing) }
+
   every corner in corners {
-    ground.holds(corner.spot)
+    hull.surround(spots, corner.spot)
       or any problem in problems { problem is :misses(named, _) and named == corner }
   }
 }
@@ -96,10 +97,16 @@ fn find_problems(readings: [Reading], corners: [Corner]) -> List<Problem> {
   claim result.is_empty() == (has_one_height_per_spot(readings) and covers(readings, corners))
   claim names_each_conflict(result, readings) and names_each_miss(result, readings, corners)
 
+  // No corner is blamed that the survey covers.
+  claim every problem in result {
+    if problem is :misses(corner, _) {
+      corners.has(corner) and not hull.surround(readings.map(reading => reading.spot), corner.spot)
+    }
+  }
+
   conflicts = survey.find_conflicts(readings).map(conflict => Problem.conflict(conflict))
-  ground = hull.around(spots_of(readings)) else return conflicts + [Problem.encloses_nothing]
+  ground = hull.around(readings.map(reading => reading.spot))
+    else return conflicts + [Problem.encloses_nothing]
   missed = corners.filter(corner => not ground.covers(corner.spot))
   conflicts + missed.map(corner => Problem.misses(corner, ground.distance_to(corner.spot)))
 }
-
-fn spots_of(readings: [Reading]) -> List<Spot> { readings.map(reading => reading.spot) }
