@@ -2,9 +2,11 @@
 import ./box_tree { BoxTree, Bounds }
 import ./delaunay
 import ./geometry { Spot, turn }
+import ./hull
 import ./prism { Plane }
 import ./region { Region }
 import ./survey { Point }
+import ./tiling
 
 // One triangle of a surface. Its corners run counterclockwise.
 pub data Facet { a: Point, b: Point, c: Point }
@@ -14,8 +16,14 @@ pub type Surface { pub readonly facets: List<Facet>, pub readonly tree: BoxTree 
 
 // The points must be in order of their spots, with none repeated, and not all in one line.
 pub fn Surface.new(points: [Point]) -> Surface {
-  facets = delaunay.triangulate(points.map(point => point.spot))
-    .map(([a, b, c]) => Facet { a: points[a], b: points[b], c: points[c] })
+  spots = points.map(point => point.spot)
+  ground = hull.around(spots) else panic("the points are all in one line")
+  triangles = delaunay.triangulate(spots)
+  if not tiling.tiles(triangles, spots, ground) {
+    panic("a survey's triangles don't cover its ground just once, so no volumes can be given")
+  }
+
+  facets = triangles.map(([a, b, c]) => Facet { a: points[a], b: points[b], c: points[c] })
   tree = box_tree.build(facets.map(facet => facet.bounds()))
   Surface { facets, tree }
 }
