@@ -32,6 +32,18 @@ pub spec fn triangle_holds(a: Spot, b: Spot, c: Spot, spot: Spot) -> Bool {
     and exact_turn(c, a, spot) >= 0
 }
 
+// The spot is inside the triangle, which runs counterclockwise, and isn't on its edge.
+pub spec fn is_well_inside(a: Spot, b: Spot, c: Spot, spot: Spot) -> Bool {
+  exact_turn(a, b, spot) > 0 and exact_turn(b, c, spot) > 0 and exact_turn(c, a, spot) > 0
+}
+
+// Whether an edge passes south of a spot: 1 if it does so going east, and -1 if going west. Added
+// up around a ring, that's how many times the ring goes counterclockwise around the spot.
+pub spec fn winding(from: Spot, to: Spot, spot: Spot) -> Int {
+  if from <= spot and spot < to and exact_turn(from, to, spot) >= 0 { return 1 }
+  if to <= spot and spot < from and exact_turn(from, to, spot) <= 0 { -1 } else { 0 }
+}
+
 // Whether d is inside the circle through a, b and c, which must run counterclockwise.
 //
 // Every square of a grid has four spots on one circle, and so two diagonals that are equally good.

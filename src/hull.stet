@@ -1,11 +1,27 @@
 // The ground that a survey covers, which is the convex hull of its spots.
-import ./geometry { Spot, exact_turn, triangle_holds, turn }
+import ./geometry { Spot, exact_turn, triangle_holds, turn, winding }
 import ./length
 
-part proofs/chain, proofs/enclosure
+part proofs/chain, proofs/enclosure, proofs/winding
 
 // The sides run counterclockwise, so the hull is on the left of each.
 pub type Hull { pub readonly sides: List<(Spot, Spot)> }
+  claim every side in @sides { side.0 != side.1 }
+  claim every target: Spot { goes_once_around(@sides, target) }
+
+pub spec fn winding_of(sides: [(Spot, Spot)], target: Spot) -> Int {
+  sides.sum(side => winding(side.0, side.1, target))
+}
+
+// The target is within the sides, and isn't on any of them.
+pub spec fn is_well_within(sides: [(Spot, Spot)], target: Spot) -> Bool {
+  every side in sides { exact_turn(side.0, side.1, target) > 0 }
+}
+
+spec fn goes_once_around(sides: [(Spot, Spot)], target: Spot) -> Bool {
+  winding_of(sides, target) <= 1
+    and if is_well_within(sides, target) { winding_of(sides, target) == 1 }
+}
 
 // Three of the spots are out of line.
 pub spec fn enclose_ground(spots: [Spot]) -> Bool {
@@ -52,6 +68,11 @@ pub fn around(spots: [Spot]) -> Hull? {
     ring_is_hull(sides, spots, target)
   }
 
+  prove every target: Spot { goes_once_around(sides, target) } by {
+    halves_go_once_around(in_order, lower, upper, sides, target)
+  }
+
+  proof sides_have_length(in_order, lower, upper, sides)
   Hull { sides }
 }
 

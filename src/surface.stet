@@ -1,7 +1,7 @@
 // A survey's points, joined into triangles.
 import ./box_tree { BoxTree, Bounds }
 import ./delaunay
-import ./geometry { Spot, turn }
+import ./geometry { Spot, is_well_inside, triangle_holds, turn }
 import ./hull
 import ./prism { Plane }
 import ./region { Region }
@@ -13,9 +13,27 @@ pub data Facet { a: Point, b: Point, c: Point }
 
 // The tree's entries are positions in `facets`.
 pub type Surface { pub readonly facets: List<Facet>, pub readonly tree: BoxTree }
+  // No ground is inside two facets.
+  claim every target: Spot {
+    @facets.count(facet => is_well_inside(facet.a.spot, facet.b.spot, facet.c.spot, target)) <= 1
+  }
 
 // The points must be in order of their spots, with none repeated, and not all in one line.
 pub fn Surface.new(points: [Point]) -> Surface {
+  claim every facet in result.facets {
+    points.has(facet.a) and points.has(facet.b) and points.has(facet.c)
+  }
+
+  // All the ground inside the points' hull is in a facet.
+  claim every target: Spot {
+    if hull.around(points.map(point => point.spot)) is some(ground)
+        and hull.is_well_within(ground.sides, target) {
+      any facet in result.facets {
+        triangle_holds(facet.a.spot, facet.b.spot, facet.c.spot, target)
+      }
+    }
+  }
+
   spots = points.map(point => point.spot)
   ground = hull.around(spots) else panic("the points are all in one line")
   triangles = delaunay.triangulate(spots)
@@ -24,8 +42,26 @@ pub fn Surface.new(points: [Point]) -> Surface {
   }
 
   facets = triangles.map(([a, b, c]) => Facet { a: points[a], b: points[b], c: points[c] })
+  prove every target: Spot {
+    facets.count(facet => is_well_inside(facet.a.spot, facet.b.spot, facet.c.spot, target))
+      == triangles.count(corners => tiling.has_well_inside(corners, spots, target))
+  } by {
+    counts_agree(facets, triangles, spots, target)
+  }
+
   tree = box_tree.build(facets.map(facet => facet.bounds()))
   Surface { facets, tree }
+}
+
+proof fn counts_agree(facets: [Facet], triangles: [[Int; 3]], spots: [Spot], target: Spot) {
+  require facets.size == triangles.size
+  require every at, facet in facets {
+    is_well_inside(facet.a.spot, facet.b.spot, facet.c.spot, target)
+      == tiling.has_well_inside(triangles[at], spots, target)
+  }
+
+  claim facets.count(facet => is_well_inside(facet.a.spot, facet.b.spot, facet.c.spot, target))
+    == triangles.count(corners => tiling.has_well_inside(corners, spots, target))
 }
 
 // The facets that share some area with `other`, and don't just touch it.

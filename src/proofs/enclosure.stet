@@ -25,6 +25,22 @@ spec fn bends(sides: [(Spot, Spot)]) -> Bool {
   any at in 1..sides.size { exact_turn(sides[at - 1].0, sides[at].0, sides[at].1) > 0 }
 }
 
+// The sides run along the lower half hull of the spots, and back along the upper.
+spec fn joins_halves(
+  sides: [(Spot, Spot)],
+  lower: [Spot],
+  upper: [Spot],
+  in_order: [Spot],
+) -> Bool {
+  join = max(lower.size - 1, 0)
+  is_in_order(in_order, true)
+    and is_half_hull(lower, in_order, true)
+    and is_half_hull(upper, in_order.reversed(), false)
+    and sides.size >= join
+    and are_sides_of(sides[..join], lower)
+    and are_sides_of(sides[join..], upper)
+}
+
 proof fn halves_join(
   spots: [Spot],
   in_order: [Spot],
@@ -32,11 +48,7 @@ proof fn halves_join(
   upper: [Spot],
   sides: [(Spot, Spot)],
 ) {
-  require is_permutation(in_order, spots), is_in_order(in_order, true)
-  require is_half_hull(lower, in_order, true), is_half_hull(upper, in_order.reversed(), false)
-  require sides.size == max(lower.size - 1, 0) + max(upper.size - 1, 0)
-  require are_sides_of(sides[..max(lower.size - 1, 0)], lower)
-  require are_sides_of(sides[max(lower.size - 1, 0)..], upper)
+  require is_permutation(in_order, spots), joins_halves(sides, lower, upper, in_order)
   claim (sides.size >= 3) == enclose_ground(spots)
   claim if sides.size >= 3 { is_ring_around(sides, spots) and bends(sides) }
 
@@ -52,6 +64,15 @@ proof fn halves_join(
     }
 
     prove is_closed(sides)
+    prove every at in 0..sides.size { spots.has(sides[at].0) and spots.has(sides[at].1) } by {
+      if at < join {
+        prove in_order.has(lower[at]) and in_order.has(lower[at + 1])
+      } else {
+        prove in_order.reversed().has(upper[at - join])
+        prove in_order.reversed().has(upper[at - join + 1])
+      }
+    }
+
     prove every side in sides { spots.has(side.0) and spots.has(side.1) }
     prove every spot in spots { is_left_of_all(sides, spot) }
     if sides.size >= 3 {

@@ -36,3 +36,52 @@ pub proof fn stay_in_line(from: Spot, to: Spot, a: Spot, b: Spot, c: Spot) {
       + exact_turn(from, to, b) * (a.y - c.y)
       + exact_turn(from, to, c) * (b.y - a.y)
 }
+
+// A number that orders spots as `<` does, and that changes evenly along any line.
+spec fn rank(spot: Spot) -> Int { spot.x * (1 << 64) + spot.y }
+
+// A triangle goes once around each spot that's inside it, and not at all around any that's outside.
+pub proof fn triangle_winds_once(a: Spot, b: Spot, c: Spot, spot: Spot) {
+  require exact_turn(a, b, c) >= 0
+
+  spec total = winding(a, b, spot) + winding(b, c, spot) + winding(c, a, spot)
+  claim total == 0 or (total == 1 and triangle_holds(a, b, c, spot))
+  claim if is_well_inside(a, b, c, spot) { total == 1 }
+
+  spec da = rank(a) - rank(spot)
+  spec db = rank(b) - rank(spot)
+  spec dc = rank(c) - rank(spot)
+  spec wa = exact_turn(b, c, spot)
+  spec wb = exact_turn(c, a, spot)
+  spec wc = exact_turn(a, b, spot)
+  prove (a <= spot) == (da <= 0) and (b <= spot) == (db <= 0) and (c <= spot) == (dc <= 0)
+  prove (spot < a) == (da > 0) and (spot < b) == (db > 0) and (spot < c) == (dc > 0)
+  prove wa * da + wb * db + wc * dc == 0
+  prove wa + wb + wc == exact_turn(a, b, c)
+  prove if da == 0 { a == spot and wb == 0 and wc == 0 }
+  prove if db == 0 { b == spot and wa == 0 and wc == 0 }
+  prove if dc == 0 { c == spot and wa == 0 and wb == 0 }
+  sign_of_product(wa, da)
+  sign_of_product(wb, db)
+  sign_of_product(wc, dc)
+}
+
+proof fn sign_of_product(a: Int, b: Int) {
+  claim (a * b > 0) == ((a > 0 and b > 0) or (a < 0 and b < 0))
+  claim (a * b == 0) == (a == 0 or b == 0)
+}
+
+// Two edges along one line wind as one edge would.
+pub proof fn windings_join(start: Spot, end: Spot, a: Spot, b: Spot) {
+  require start != end, exact_turn(start, end, a) == 0, exact_turn(start, end, b) == 0
+  claim every spot: Spot {
+    winding(start, a, spot) + winding(a, b, spot) == winding(start, b, spot)
+  }
+
+  stay_in_line(start, end, start, a, b)
+  prove every spot: Spot {
+    winding(start, a, spot) + winding(a, b, spot) == winding(start, b, spot)
+  } by {
+    triangle_winds_once(start, a, b, spot)
+  }
+}
