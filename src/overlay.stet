@@ -33,7 +33,8 @@ fn measure_facet(facet: Facet, after: Surface, area: Region) -> Volumes {
 
   plane = facet.plane()
   sum(
-    after.overlapping(facet).map(other => prism.measure(other.clip(inside), plane, other.plane()))
+    after.overlapping(facet)
+      .map(other => prism.measure(other.clip(inside), plane, other.plane()).volumes())
   )
 }
 

@@ -1,7 +1,8 @@
 // The cut and fill in one vertical prism, whose top and bottom are planes.
 import big { Integer, Nat }
 import ./geometry { turn }
-import ./region { Linear, Region, Vertex }
+import ./ratio { Ratio }
+import ./region { Fraction, Linear, Region, Slope, Vertex }
 import ./survey { Point }
 
 // In cubic ticks.
@@ -17,8 +18,9 @@ pub fn Volumes.add(edit self, other: Volumes) {
   @fill = @fill.add(other.fill)
 }
 
-// The plane whose height is `scaled_height` divided by `scale`, which is positive.
-pub data Plane { scaled_height: Linear, scale: Integer }
+// The plane whose height is `scaled_height` divided by `scale`.
+pub type Plane { scaled_height: Linear, scale: Integer }
+  claim @scale.value() > 0
 
 pub spec fn Plane.passes_through(self, point: Point) -> Bool {
   height = @scaled_height
@@ -29,7 +31,6 @@ pub spec fn Plane.passes_through(self, point: Point) -> Bool {
 pub fn Plane.through(p: Point, q: Point, r: Point) -> Plane {
   require turn(p.spot, q.spot, r.spot) > 0
 
-  claim result.scale.value() > 0
   claim result.passes_through(p) and result.passes_through(q) and result.passes_through(r)
 
   (q_rise, r_rise) = (i128(q.height - p.height), i128(r.height - p.height))
@@ -46,8 +47,37 @@ pub spec fn Plane.is_above(self, other: Plane, vertex: Vertex) -> Bool {
     > other.scaled_height.exactly_at(vertex) * @scale.value()
 }
 
+spec fn Plane.height_at(self, vertex: Vertex) -> Ratio {
+  @scaled_height.slope().at(vertex).over(@scale.value())
+}
+
 // How far `upper` is above `lower`, times both of their scales.
+spec fn scaled_depth(upper: Plane, lower: Plane) -> Slope {
+  claim every vertex: Vertex {
+    if vertex.w.value() > 0 {
+      result.at(vertex)
+        .over(upper.scale.value() * lower.scale.value())
+        .equals(upper.height_at(vertex).minus(lower.height_at(vertex)))
+    }
+  }
+
+  (high, low) = (upper.scaled_height.slope(), lower.scaled_height.slope())
+  (high_scale, low_scale) = (upper.scale.value(), lower.scale.value())
+  Slope {
+    a: high.a * low_scale - low.a * high_scale,
+    b: high.b * low_scale - low.b * high_scale,
+    c: high.c * low_scale - low.c * high_scale,
+  }
+}
+
+// The volume that stands on `base`, between two planes.
+pub spec fn exact_volume(base: Region, upper: Plane, lower: Plane) -> Ratio {
+  region.volume_over(base.edges, scaled_depth(upper, lower))
+    .over(upper.scale.value() * lower.scale.value())
+}
+
 fn scaled_gap(upper: Plane, lower: Plane) -> Linear {
+  claim result.slope() == scaled_depth(upper, lower)
   claim every vertex: Vertex {
     upper.is_above(lower, vertex) == (result.exactly_at(vertex) > 0)
       and lower.is_above(upper, vertex) == (result.exactly_at(vertex) < 0)
@@ -61,43 +91,77 @@ fn scaled_gap(upper: Plane, lower: Plane) -> Linear {
   }
 }
 
-// The volume that's below `upper` and above `lower`. Where the planes cross, the footprint is split
-// along that line, and the side where they're the other way up is left out.
+// The part of a prism that's below one plane and above the other. Its volume is in cubic ticks.
+pub data Wedge { base: Region, volume: Nat }
+
+// The wedge has no corner where `lower` is the higher plane, so cut and fill can't cancel. Its
+// volume is the exact one, rounded up.
+pub spec fn Wedge.lies_between(self, upper: Plane, lower: Plane) -> Bool {
+  exact_volume(@base, upper, lower).rounds_up_to(@volume.value())
+    and every edge in @base.edges { not lower.is_above(upper, edge.start) }
+}
+
+// The wedge has each corner of the footprint where `upper` is above `lower`. If the planes don't
+// cross, a wedge that has any of the footprint has all of it.
+spec fn Wedge.takes_its_share(self, footprint: Region, upper: Plane, lower: Plane) -> Bool {
+  (every edge in footprint.edges {
+    not upper.is_above(lower, edge.start) or @base.edges.has(edge)
+  })
+    and if every edge in footprint.edges { not lower.is_above(upper, edge.start) } {
+      @base.edges.is_empty() or @base.edges == footprint.edges
+    }
+}
+
+// Where the planes cross, the footprint is split along that line, and the side where they're the
+// other way up is left out.
 //
-// This is the one place where geometry is rounded, and by less than a cubic tick. It's rounded up
+// This is the one place where a volume is rounded, and by less than a cubic tick. It's rounded up
 // so that a total that's exactly halfway between two printed figures can't slip just below that.
-fn volume_between(footprint: Region, upper: Plane, lower: Plane) -> Nat {
+fn wedge_between(footprint: Region, upper: Plane, lower: Plane) -> Wedge {
+  claim result.lies_between(upper, lower)
+  claim result.takes_its_share(footprint, upper, lower)
   claim if every edge in footprint.edges { not upper.is_above(lower, edge.start) } {
-    result.is_zero()
+    result.volume.is_zero()
   }
 
   gap = scaled_gap(upper, lower)
-  part = footprint.clip(gap)
+  base = footprint.clip(gap)
+  if base.is_empty() { return Wedge { base, volume: Nat.zero() } }
 
-  // Cut and fill can't cancel, as the part that's measured has no corner on the other's side.
-  prove every edge in part.edges { not lower.is_above(upper, edge.start) }
-  if part.is_empty() { return Nat.zero() }
-
-  scaled = part.integral(gap)
-  divisor = scaled.denominator.mul(upper.scale.mul(lower.scale))
-  volume = scaled.numerator.div_rounded(divisor, :ceiling) else panic("no scale is zero")
-  if volume.negative { panic("a footprint runs counterclockwise") }
-  volume.magnitude
+  scaled = base.integral(gap)
+  scale = upper.scale.mul(lower.scale)
+  proof ratio.equal_quotients(
+    scaled.value(),
+    region.volume_over(base.edges, gap.slope()),
+    scale.value(),
+  )
+  volume = Fraction { ..scaled, denominator: scaled.denominator.mul(scale) }
+  rounded = volume.round_up()
+  proof ratio.equals_round_alike(volume.value(), exact_volume(base, upper, lower), rounded.value())
+  Wedge { base, volume: rounded }
 }
 
-pub fn measure(footprint: Region, before: Plane, after: Plane) -> Volumes {
+pub data Prism { cut: Wedge, fill: Wedge }
+
+pub fn Prism.volumes(self) -> Volumes { Volumes { cut: @cut.volume, fill: @fill.volume } }
+
+pub fn measure(footprint: Region, before: Plane, after: Plane) -> Prism {
+  claim result.cut.lies_between(before, after) and result.fill.lies_between(after, before)
+  claim result.cut.takes_its_share(footprint, before, after)
+    and result.fill.takes_its_share(footprint, after, before)
+
   // Nobody is paid for cut where the ground didn't go down, or for fill where it didn't rise.
   claim if every edge in footprint.edges { not before.is_above(after, edge.start) } {
-    result.cut.is_zero()
+    result.cut.volume.is_zero()
   }
 
   claim if every edge in footprint.edges { not after.is_above(before, edge.start) } {
-    result.fill.is_zero()
+    result.fill.volume.is_zero()
   }
 
-  Volumes {
-    cut: volume_between(footprint, before, after),
-    fill: volume_between(footprint, after, before),
+  Prism {
+    cut: wedge_between(footprint, before, after),
+    fill: wedge_between(footprint, after, before),
   }
 }
 

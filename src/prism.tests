@@ -12,7 +12,7 @@ fn plane(a: Int, b: Int, c: Int) -> Plane {
 
 fn over_square(side: Int, before: Plane, after: Plane) -> (Text, Text) {
   corners = [(0, 0), (side, 0), (side, side), (0, side)].map(((x, y)) => Spot { x, y })
-  volumes = measure(Region.of(corners), before, after)
+  volumes = measure(Region.of(corners), before, after).volumes()
   ("{volumes.cut}", "{volumes.fill}")
 }
 

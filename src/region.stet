@@ -1,6 +1,9 @@
 // Polygons on the map that can be cut along any line with no rounding at all.
-import big { Integer }
+import big { Integer, Nat }
 import ./geometry { Spot }
+import ./ratio { Ratio }
+
+part proofs/integral
 
 // The function ax + by + c. It also stands for the line where it's zero.
 pub data Linear { a: Integer, b: Integer, c: Integer }
@@ -14,7 +17,8 @@ pub data Edge { start: Vertex, line: Linear }
 
 // The edges run counterclockwise. Where a concave region falls into parts, they stay joined by
 // pairs of edges that run along the cut and back, and so enclose nothing.
-pub data Region { edges: List<Edge> }
+pub type Region { pub readonly edges: List<Edge> }
+  claim every edge in @edges { edge.start.w.value() > 0 }
 
 // The function that's zero on the line from one spot to another, and positive on its left.
 fn left_of(from: Spot, to: Spot) -> Linear {
@@ -39,11 +43,12 @@ pub fn Linear.at(self, vertex: Vertex) -> Integer {
 // Where two lines meet. They mustn't be parallel.
 fn Linear.crossing(self, other: Linear) -> Vertex {
   claim @exactly_at(result) == 0 and other.exactly_at(result) == 0
-  claim result.w.value() >= 0
+  claim result.w.value() > 0
 
   x = @b.mul(other.c).sub(@c.mul(other.b))
   y = @c.mul(other.a).sub(@a.mul(other.c))
   w = @a.mul(other.b).sub(@b.mul(other.a))
+  if w.is_zero() { panic("an edge that crosses a line isn't parallel to it") }
   if w.sign() < 0 { Vertex { x: x.neg(), y: y.neg(), w: w.neg() } } else { Vertex { x, y, w } }
 }
 
@@ -69,14 +74,23 @@ pub fn Region.clip(self, keep: Linear) -> Region {
   // Something is kept just if there's something to keep.
   claim result.is_empty() == every edge in @edges { keep.exactly_at(edge.start) <= 0 }
 
-  signs = @edges.map(edge => keep.at(edge.start).sign())
+  // No vertex on the right side is lost, and a region that's all on that side is kept whole.
+  claim every edge in @edges { keep.exactly_at(edge.start) <= 0 or result.edges.has(edge) }
+  claim if every edge in @edges { keep.exactly_at(edge.start) >= 0 } {
+    result.edges.is_empty() or result.edges == @edges
+  }
+
+  signs = @sides_of(keep)
   var kept = List<Edge>()
   if not signs.any(sign => sign > 0) { return Region { edges: kept } }
 
   for at, edge in @edges {
     invariant not kept.is_empty() or every done in 0..at { signs[done] <= 0 }
+    invariant every done in 0..at { signs[done] <= 0 or kept.has(@edges[done]) }
+    invariant if every each in @edges { keep.exactly_at(each.start) >= 0 } { kept == @edges[..at] }
 
-    (here, next) = (signs[at], signs[(at + 1) % signs.size])
+    following = if at + 1 < signs.size { at + 1 } else { 0 }
+    (here, next) = (signs[at], signs[following])
     if here > 0 or (here == 0 and next >= 0) { kept.push(edge) }
     if here >= 0 and next < 0 {
       kept.push(Edge {
@@ -93,6 +107,14 @@ pub fn Region.clip(self, keep: Linear) -> Region {
   Region { edges: kept }
 }
 
+// The sign of `line` at each vertex.
+fn Region.sides_of(self, line: Linear) -> List<Int> {
+  claim result.size == @edges.size
+  claim every at in 0..result.size { result[at] == line.exactly_at(@edges[at].start).sign() }
+
+  @edges.map(edge => line.at(edge.start).sign())
+}
+
 // Returns the part inside a convex polygon, whose corners run counterclockwise.
 pub fn Region.clip_to_convex(self, corners: [Spot]) -> Region {
   var part = @clip(left_of(corners[corners.size - 1], corners[0]))
@@ -102,11 +124,62 @@ pub fn Region.clip_to_convex(self, corners: [Spot]) -> Region {
 
 pub data Fraction { numerator: Integer, denominator: Integer }
 
+pub spec fn Fraction.value(self) -> Ratio {
+  Ratio { top: @numerator.value(), bottom: @denominator.value() }
+}
+
 fn Fraction.add(self, other: Fraction) -> Fraction {
+  claim result.value() == @value().plus(other.value())
+
   Fraction {
     numerator: @numerator.mul(other.denominator).add(other.numerator.mul(@denominator)),
     denominator: @denominator.mul(other.denominator),
   }
+}
+
+// Every area and volume is of a region that runs counterclockwise, so none is negative.
+pub fn Fraction.round_up(self) -> Nat {
+  claim if @denominator.value() > 0 { @value().rounds_up_to(result.value()) }
+
+  rounded = @numerator.div_rounded(@denominator, :ceiling) else panic("no denominator is zero")
+  if rounded.negative { panic("a region runs counterclockwise") }
+  rounded.magnitude
+}
+
+// The height ax + by + c, for claims.
+pub spec data Slope { a: Int, b: Int, c: Int }
+
+pub spec fn Linear.slope(self) -> Slope { Slope { a: @a.value(), b: @b.value(), c: @c.value() } }
+
+pub spec fn Slope.at(self, vertex: Vertex) -> Ratio {
+  w = vertex.w.value()
+  Ratio { top: @a * vertex.x.value() + @b * vertex.y.value() + @c * w, bottom: w }
+}
+
+spec fn Vertex.east(self) -> Ratio { Ratio { top: @x.value(), bottom: @w.value() } }
+spec fn Vertex.north(self) -> Ratio { Ratio { top: @y.value(), bottom: @w.value() } }
+
+// It's negative if the corners run clockwise.
+spec fn triangle_area(a: Vertex, b: Vertex, c: Vertex) -> Ratio {
+  opaque
+  left = b.east().minus(a.east()).times(c.north().minus(a.north()))
+  right = b.north().minus(a.north()).times(c.east().minus(a.east()))
+  left.minus(right).over(2)
+}
+
+// The volume under a plane and over a triangle is its area times its mean height.
+spec fn column_volume(a: Vertex, b: Vertex, c: Vertex, height: Slope) -> Ratio {
+  opaque
+  triangle_area(a, b, c).times(height.at(a).plus(height.at(b)).plus(height.at(c)).over(3))
+}
+
+// A polygon is a fan of triangles from its first vertex.
+pub spec fn volume_over(edges: [Edge], height: Slope) -> Ratio {
+  if edges.size < 3 { return ratio.whole(0) }
+
+  last = edges.size - 1
+  volume_over(edges[..last], height)
+    .plus(column_volume(edges[0].start, edges[last - 1].start, edges[last].start, height))
 }
 
 // The integral of `height` over the region, which is the volume under it.
@@ -114,20 +187,34 @@ fn Fraction.add(self, other: Fraction) -> Fraction {
 // The region is a fan of triangles from its first vertex, and each adds its signed area times the
 // mean of its three heights. The factors that they all share are divided out at the end.
 pub fn Region.integral(self, height: Linear) -> Fraction {
+  claim result.value().equals(volume_over(@edges, height.slope()))
+
   var sum = Fraction { numerator: Integer.from_int(0), denominator: Integer.from_int(1) }
   if @edges.size < 3 { return sum }
 
   heights = @edges.map(edge => height.at(edge.start))
   apex = @edges[0].start
+  spec shared = 6 * apex.w.value() * apex.w.value()
   for at in 2..@edges.size {
+    invariant sum.value().over(shared).equals(volume_over(@edges[..at], height.slope()))
+
     (p, q) = (@edges[at - 1].start, @edges[at].start)
     w = p.w.mul(q.w)
     far_heights = heights[at - 1].mul(q.w).add(heights[at].mul(p.w))
     all_heights = heights[0].mul(w).add(far_heights.mul(apex.w))
-    sum = sum.add(Fraction {
-      numerator: determinant(apex, p, q).mul(all_heights),
-      denominator: w.mul(w),
-    })
+    term = Fraction { numerator: determinant(apex, p, q).mul(all_heights), denominator: w.mul(w) }
+    spec column = column_volume(apex, p, q, height.slope())
+    proof column_is_term(apex, p, q, height.slope(), term.value())
+    proof add_term(
+      sum.value(),
+      term.value(),
+      shared,
+      volume_over(@edges[..at], height.slope()),
+      column,
+    )
+    prove volume_over(@edges[..at + 1], height.slope())
+      == volume_over(@edges[..at], height.slope()).plus(column)
+    sum = sum.add(term)
   }
 
   Fraction { ..sum, denominator: sum.denominator.mul(apex.w.mul(apex.w).mul_int(6)) }
@@ -135,6 +222,8 @@ pub fn Region.integral(self, height: Linear) -> Fraction {
 
 // Twice the signed area of a triangle, times the w of each vertex.
 fn determinant(a: Vertex, b: Vertex, c: Vertex) -> Integer {
+  claim result.value() == exact_determinant(a, b, c)
+
   a.x.mul(b.y.mul(c.w).sub(b.w.mul(c.y)))
     .add(a.y.mul(b.w.mul(c.x).sub(b.x.mul(c.w))))
     .add(a.w.mul(b.x.mul(c.y).sub(b.y.mul(c.x))))

@@ -1,0 +1,61 @@
+// Why the shortcuts in `Region.integral` give the sum of its columns.
+part of region
+
+spec fn exact_determinant(a: Vertex, b: Vertex, c: Vertex) -> Int {
+  (ax, ay, aw) = (a.x.value(), a.y.value(), a.w.value())
+  (bx, by, bw) = (b.x.value(), b.y.value(), b.w.value())
+  (cx, cy, cw) = (c.x.value(), c.y.value(), c.w.value())
+  ax * (by * cw - bw * cy) + ay * (bw * cx - bx * cw) + aw * (bx * cy - by * cx)
+}
+
+proof fn area_is_determinant(a: Vertex, b: Vertex, c: Vertex) {
+  require a.w.value() > 0, b.w.value() > 0, c.w.value() > 0
+  claim Ratio { top: exact_determinant(a, b, c), bottom: b.w.value() * c.w.value() }.over(
+    2 * a.w.value()
+  ).equals(triangle_area(a, b, c))
+
+  spec (aw, bw, cw) = (a.w.value(), b.w.value(), c.w.value())
+  spec left = b.east().minus(a.east()).times(c.north().minus(a.north()))
+  spec right = b.north().minus(a.north()).times(c.east().minus(a.east()))
+  prove left.bottom == aw * aw * bw * cw and right.bottom == left.bottom
+  prove left.top - right.top == exact_determinant(a, b, c) * aw
+  difference_reduces(left, right, exact_determinant(a, b, c), aw, bw * cw)
+}
+
+proof fn difference_reduces(left: Ratio, right: Ratio, top: Int, apex: Int, rest: Int) {
+  require apex > 0, rest > 0, left.bottom == apex * apex * rest, right.bottom == left.bottom
+  require left.top - right.top == top * apex
+  claim Ratio { top, bottom: rest }.over(2 * apex).equals(left.minus(right).over(2))
+
+  prove left.minus(right).top == top * apex * left.bottom
+}
+
+proof fn column_is_term(a: Vertex, b: Vertex, c: Vertex, height: Slope, term: Ratio) {
+  require a.w.value() > 0, b.w.value() > 0, c.w.value() > 0
+
+  spec (aw, bw, cw) = (a.w.value(), b.w.value(), c.w.value())
+  spec heights = height.at(a).top * bw * cw + (height.at(b).top * cw + height.at(c).top * bw) * aw
+
+  require term.top == exact_determinant(a, b, c) * heights, term.bottom == bw * cw * bw * cw
+
+  claim term.over(6 * aw * aw).equals(column_volume(a, b, c, height))
+
+  spec area = Ratio { top: exact_determinant(a, b, c), bottom: bw * cw }.over(2 * aw)
+  spec mean = height.at(a).plus(height.at(b)).plus(height.at(c)).over(3)
+  area_is_determinant(a, b, c)
+  prove mean.equals(mean)
+  ratio.equal_products(area, mean, triangle_area(a, b, c), mean)
+  prove term.over(6 * aw * aw) == area.times(mean)
+}
+
+// A divisor that all the terms share can be left until the end.
+proof fn add_term(sum: Ratio, term: Ratio, divisor: Int, total: Ratio, column: Ratio) {
+  require divisor > 0, sum.over(divisor).equals(total), term.over(divisor).equals(column)
+  claim sum.plus(term).over(divisor).equals(total.plus(column))
+
+  spec separately = sum.over(divisor).plus(term.over(divisor))
+  prove sum.bottom > 0 and term.bottom > 0
+  ratio.equal_sums(sum.over(divisor), term.over(divisor), total, column)
+  prove sum.plus(term).over(divisor).equals(separately)
+  ratio.equals_is_transitive(sum.plus(term).over(divisor), separately, total.plus(column))
+}
