@@ -101,12 +101,15 @@ pub spec fn Wedge.lies_between(self, upper: Plane, lower: Plane) -> Bool {
     and every edge in @base.edges { not lower.is_above(upper, edge.start) }
 }
 
-// The wedge has each corner of the footprint where `upper` is above `lower`. If the planes don't
-// cross, a wedge that has any of the footprint has all of it.
-spec fn Wedge.takes_its_share(self, footprint: Region, upper: Plane, lower: Plane) -> Bool {
-  (every edge in footprint.edges {
-    not upper.is_above(lower, edge.start) or @base.edges.has(edge)
+// The wedge stays within the footprint, and has each of its corners where `upper` is above `lower`.
+// If the planes don't cross, a wedge that has any of the footprint has all of it.
+pub spec fn Wedge.takes_its_share(self, footprint: Region, upper: Plane, lower: Plane) -> Bool {
+  (every side: Slope {
+    if footprint.is_within(side) { @base.is_within(side) }
   })
+    and (every edge in footprint.edges {
+      not upper.is_above(lower, edge.start) or @base.edges.has(edge)
+    })
     and if every edge in footprint.edges { not lower.is_above(upper, edge.start) } {
       @base.edges.is_empty() or @base.edges == footprint.edges
     }

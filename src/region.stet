@@ -1,9 +1,9 @@
 // Polygons on the map that can be cut along any line with no rounding at all.
 import big { Integer, Nat }
-import ./geometry { Spot }
+import ./geometry { Spot, exact_turn }
 import ./ratio { Ratio }
 
-part proofs/integral
+part proofs/clipping, proofs/integral
 
 // The function ax + by + c. It also stands for the line where it's zero.
 pub data Linear { a: Integer, b: Integer, c: Integer }
@@ -18,10 +18,26 @@ pub data Edge { start: Vertex, line: Linear }
 // The edges run counterclockwise. Where a concave region falls into parts, they stay joined by
 // pairs of edges that run along the cut and back, and so enclose nothing.
 pub type Region { pub readonly edges: List<Edge> }
-  claim every edge in @edges { edge.start.w.value() > 0 }
+  claim is_ring(@edges)
+
+// No vertex is where `side` is negative.
+pub spec fn Region.is_within(self, side: Slope) -> Bool {
+  every edge in @edges { side.at(edge.start).top >= 0 }
+}
+
+// The line from one spot to another, with its left side positive.
+pub spec fn side_from(from: Spot, to: Spot) -> Slope {
+  claim every spot: Spot {
+    result.a * spot.x + result.b * spot.y + result.c == exact_turn(from, to, spot)
+  }
+
+  Slope { a: from.y - to.y, b: to.x - from.x, c: from.x * to.y - from.y * to.x }
+}
 
 // The function that's zero on the line from one spot to another, and positive on its left.
 fn left_of(from: Spot, to: Spot) -> Linear {
+  claim result.slope() == side_from(from, to)
+
   Linear {
     a: Integer.from_int(from.y - to.y),
     b: Integer.from_int(to.x - from.x),
@@ -42,7 +58,7 @@ pub fn Linear.at(self, vertex: Vertex) -> Integer {
 
 // Where two lines meet. They mustn't be parallel.
 fn Linear.crossing(self, other: Linear) -> Vertex {
-  claim @exactly_at(result) == 0 and other.exactly_at(result) == 0
+  claim is_only_crossing(self, other, result)
   claim result.w.value() > 0
 
   x = @b.mul(other.c).sub(@c.mul(other.b))
@@ -54,14 +70,25 @@ fn Linear.crossing(self, other: Linear) -> Vertex {
 
 // The spots must run counterclockwise.
 pub fn Region.of(spots: [Spot]) -> Region {
-  edges = List.filled_by(spots.size, at => {
-    spot = spots[at]
-    (x, y) = (Integer.from_int(spot.x), Integer.from_int(spot.y))
-    line = left_of(spot, spots[(at + 1) % spots.size])
-    Edge { start: Vertex { x, y, w: Integer.from_int(1) }, line }
-  })
-
+  edges =
+    List.filled_by(spots.size, at => edge_between(spots[at], spots[following(at, spots.size)]))
   Region { edges }
+}
+
+fn edge_between(from: Spot, to: Spot) -> Edge {
+  claim result.start.place() == Place { x: from.x, y: from.y, w: 1 }
+  claim result.line.exactly_at(result.start) == 0
+  claim every end: Vertex {
+    if end.place() == Place { x: to.x, y: to.y, w: 1 } { result.line.exactly_at(end) == 0 }
+  }
+
+  (x, y) = (Integer.from_int(from.x), Integer.from_int(from.y))
+  Edge { start: Vertex { x, y, w: Integer.from_int(1) }, line: left_of(from, to) }
+}
+
+// The next position around a ring.
+fn following(at: Int, size: Int) -> Int {
+  if at + 1 < size { at + 1 } else { 0 }
 }
 
 pub fn Region.is_empty(self) -> Bool { @edges.is_empty() }
@@ -80,6 +107,11 @@ pub fn Region.clip(self, keep: Linear) -> Region {
     result.edges.is_empty() or result.edges == @edges
   }
 
+  // It never reaches past a line that the region was within.
+  claim every side: Slope {
+    if @is_within(side) { result.is_within(side) }
+  }
+
   signs = @sides_of(keep)
   var kept = List<Edge>()
   if not signs.any(sign => sign > 0) { return Region { edges: kept } }
@@ -89,22 +121,50 @@ pub fn Region.clip(self, keep: Linear) -> Region {
     invariant every done in 0..at { signs[done] <= 0 or kept.has(@edges[done]) }
     invariant if every each in @edges { keep.exactly_at(each.start) >= 0 } { kept == @edges[..at] }
 
-    following = if at + 1 < signs.size { at + 1 } else { 0 }
-    (here, next) = (signs[at], signs[following])
+    invariant every side: Slope {
+      if @is_within(side) {
+        every each in kept { side.at(each.start).top >= 0 }
+      }
+    }
+
+    invariant is_kept_so_far(kept, @edges, keep, at)
+
+    end = following(at, signs.size)
+    (here, next) = (signs[at], signs[end])
+    prove edge.runs_to(@edges[end].start)
     if here > 0 or (here == 0 and next >= 0) { kept.push(edge) }
     if here >= 0 and next < 0 {
       kept.push(Edge {
-        start: if here == 0 { edge.start } else { edge.line.crossing(keep) },
+        start: if here == 0 { edge.start } else { edge.crossing(@edges[end].start, keep) },
         line: keep,
       })
     }
 
     if here < 0 and next > 0 {
-      kept.push(Edge { start: edge.line.crossing(keep), line: edge.line })
+      kept.push(Edge { start: edge.crossing(@edges[end].start, keep), line: edge.line })
     }
   }
 
   Region { edges: kept }
+}
+
+// Where `keep` crosses this edge on its way to `end`.
+fn Edge.crossing(self, _end: Vertex, keep: Linear) -> Vertex {
+  proved require @runs_to(_end), @start.w.value() > 0, _end.w.value() > 0
+  proved require are_opposite(keep.exactly_at(@start), keep.exactly_at(_end))
+  claim @runs_to(result) and keep.exactly_at(result) == 0 and result.w.value() > 0
+  claim every side: Slope {
+    if side.at(@start).top >= 0 and side.at(_end).top >= 0 { side.at(result).top >= 0 }
+  }
+
+  vertex = @line.crossing(keep)
+  prove every side: Slope {
+    if side.at(@start).top >= 0 and side.at(_end).top >= 0 { side.at(vertex).top >= 0 }
+  } by {
+    crossing_is_between(self, _end, keep, vertex, side)
+  }
+
+  vertex
 }
 
 // The sign of `line` at each vertex.
@@ -117,6 +177,12 @@ fn Region.sides_of(self, line: Linear) -> List<Int> {
 
 // Returns the part inside a convex polygon, whose corners run counterclockwise.
 pub fn Region.clip_to_convex(self, corners: [Spot]) -> Region {
+  claim result.is_within(side_from(corners[corners.size - 1], corners[0]))
+  claim every at in 1..corners.size { result.is_within(side_from(corners[at - 1], corners[at])) }
+  claim every side: Slope {
+    if @is_within(side) { result.is_within(side) }
+  }
+
   var part = @clip(left_of(corners[corners.size - 1], corners[0]))
   for at in 1..corners.size { part = part.clip(left_of(corners[at - 1], corners[at])) }
   part

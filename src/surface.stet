@@ -4,7 +4,7 @@ import ./delaunay
 import ./geometry { Spot, is_well_inside, triangle_holds, turn }
 import ./hull
 import ./prism { Plane }
-import ./region { Region }
+import ./region { Region, Slope, side_from }
 import ./survey { Point }
 import ./tiling
 
@@ -74,7 +74,20 @@ pub fn Surface.overlapping(self, other: Facet) -> List<Facet> {
 pub fn Facet.plane(self) -> Plane { Plane.through(@a, @b, @c) }
 
 // The part of `area` that this facet covers.
-pub fn Facet.clip(self, area: Region) -> Region { area.clip_to_convex([@a.spot, @b.spot, @c.spot]) }
+pub fn Facet.clip(self, area: Region) -> Region {
+  claim @contains(result)
+  claim every side: Slope {
+    if area.is_within(side) { result.is_within(side) }
+  }
+
+  area.clip_to_convex([@a.spot, @b.spot, @c.spot])
+}
+
+pub spec fn Facet.contains(self, area: Region) -> Bool {
+  area.is_within(side_from(@a.spot, @b.spot))
+    and area.is_within(side_from(@b.spot, @c.spot))
+    and area.is_within(side_from(@c.spot, @a.spot))
+}
 
 fn Facet.bounds(self) -> Bounds {
   Bounds.of(@a.spot).union(Bounds.of(@b.spot)).union(Bounds.of(@c.spot))
