@@ -23,22 +23,71 @@ pub fn Bounds.meets(self, other: Bounds) -> Bool {
 // An item's bounds, and its position in the list that the tree was built from.
 pub data Entry { bounds: Bounds, index: Int }
 
-pub data BoxTree { bounds: Bounds, contents: Contents }
+pub type BoxTree { pub readonly bounds: Bounds, pub readonly contents: Contents }
+  claim every entry in entries_in(@contents) { @bounds.contains(entry.bounds) }
+
 pub type Contents = leaf(List<Entry>) | branch(List<BoxTree>)
+
+spec fn Bounds.contains(self, other: Bounds) -> Bool {
+  @low.x <= other.low.x
+    and other.high.x <= @high.x
+    and @low.y <= other.low.y
+    and other.high.y <= @high.y
+}
+
+pub spec fn entries_in(contents: Contents) -> [Entry] {
+  match contents {
+    :leaf(entries) => entries
+    :branch(children) => children.flat_map(child => entries_in(child.contents))
+  }
+}
+
+pub spec fn BoxTree.times_listed(self, index: Int) -> Int {
+  entries_in(@contents).count(entry => entry.index == index)
+}
 
 const leaf_size = 8
 
 pub fn build(boxes: [Bounds]) -> BoxTree {
   require not boxes.is_empty()
 
+  // Each box is listed once, under its own index.
+  claim every index: Int {
+    result.times_listed(index) == if 0 <= index < boxes.size { 1 } else { 0 }
+  }
+
+  claim every entry in entries_in(result.contents) { boxes.get(entry.index) == entry.bounds }
+
   var entries = List.filled_by(boxes.size, index => Entry { bounds: boxes[index], index })
-  build_from(edit entries)
+  spec numbered = entries
+  tree = build_from(edit entries)
+  prove every index: Int {
+    tree.times_listed(index) == if 0 <= index < boxes.size { 1 } else { 0 }
+  } by {
+    each_is_numbered_once(numbered, index)
+    prove tree.times_listed(index) == numbered.count(entry => entry.index == index)
+  }
+
+  tree
+}
+
+proof fn each_is_numbered_once(entries: [Entry], index: Int) {
+  require every at, entry in entries { entry.index == at }
+  claim entries.count(entry => entry.index == index)
+    == if 0 <= index < entries.size { 1 } else { 0 }
 }
 
 // Halves the entries across the longer side of their bounds, until few are left.
 fn build_from(edit entries: [Entry]) -> BoxTree {
+  claim entries_in(result.contents) == entries and is_permutation(entries, old entries)
+
   var bounds = entries[0].bounds
-  for entry in entries { bounds = bounds.union(entry.bounds) }
+  for at, entry in entries {
+    invariant every done in entries[..at] { bounds.contains(done.bounds) }
+
+    bounds = bounds.union(entry.bounds)
+  }
+
   if entries.size <= leaf_size { return BoxTree { bounds, contents: :leaf(copy entries) } }
 
   if bounds.high.x - bounds.low.x >= bounds.high.y - bounds.low.y {
@@ -48,23 +97,53 @@ fn build_from(edit entries: [Entry]) -> BoxTree {
   }
 
   half = entries.size / 2
-  halves: List<BoxTree> = [build_from(edit entries[..half]), build_from(edit entries[half..])]
+  spec sorted = entries
+  first = build_from(edit entries[..half])
+  second = build_from(edit entries[half..])
+  prove sorted == sorted[..half] + sorted[half..] and entries == entries[..half] + entries[half..]
+  prove is_permutation(entries[..half], sorted[..half])
+    and is_permutation(entries[half..], sorted[half..])
+  prove is_permutation(entries, sorted)
+  prove is_permutation(entries, old entries)
+  halves: List<BoxTree> = [first, second]
+  prove entries_in(:branch(halves))
+    == entries_in(halves[0].contents) + entries_in(halves[1].contents)
   BoxTree { bounds, contents: :branch(halves) }
+}
+
+spec fn indexes_meeting(entries: [Entry], area: Bounds) -> [Int] {
+  entries.filter(entry => entry.bounds.meets(area)).map(entry => entry.index)
 }
 
 // Returns the index of each item whose bounds meet `area`.
 pub fn BoxTree.search(self, area: Bounds) -> List<Int> {
+  claim every entry in entries_in(@contents) {
+    if entry.bounds.meets(area) { result.has(entry.index) }
+  }
+
+  claim every index: Int { result.count_of(index) <= @times_listed(index) }
+
   var found = List<Int>()
   @collect(area, edit found)
   found
 }
 
 fn BoxTree.collect(self, area: Bounds, edit found: List<Int>) {
+  claim found == old found + indexes_meeting(entries_in(@contents), area)
+
   if not @bounds.meets(area) { return }
 
   match @contents {
-    :branch(children) => for child in children { child.collect(area, edit found) }
-    :leaf(entries) => for entry in entries {
+    :branch(children) => for at, child in children {
+      invariant found
+        == old found
+          + indexes_meeting(children[..at].flat_map(done => entries_in(done.contents)), area)
+
+      child.collect(area, edit found)
+    }
+    :leaf(entries) => for at, entry in entries {
+      invariant found == old found + indexes_meeting(entries[..at], area)
+
       if entry.bounds.meets(area) { found.push(entry.index) }
     }
   }
