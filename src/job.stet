@@ -88,7 +88,7 @@ pub fn Job.measure(self) -> Measurement {
   Measurement {
     before: SurveySize { points: before_points.size, triangles: before.facets.size },
     after: SurveySize { points: after_points.size, triangles: after.facets.size },
-    volumes: overlay.measure(before, after, outline),
+    volumes: overlay.measure(before, after, outline).volumes,
     boundary: outline,
   }
 }

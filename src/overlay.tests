@@ -51,7 +51,7 @@ fn surface_at(ground: Ground, placing: Placing) -> Surface {
 
 fn Job.volumes(self, placing: Placing = Placing {}) -> Volumes {
   (before, after) = (surface_at(@before, placing), surface_at(@after, placing))
-  measure(before, after, boundary_at(@outline, placing))
+  measure(before, after, boundary_at(@outline, placing)).volumes
 }
 
 fn cubic_units(volume: Nat) -> F64 { (volume.to_integer().to_float() else panic("finite")) / 1e27 }
@@ -107,4 +107,34 @@ test "a job that fills the whole map doesn't overflow" {
   wedge = Nat.from_u64(u64(far)).pow(3).shl(1).add(Nat.from_u64(1))
   expect Job { before, after, outline: corners }.volumes(Placing { unit: far })
     == Volumes { cut: wedge, fill: wedge }
+}
+
+// The ground is the same in both surveys half of the time, so that the volumes show nothing wrong.
+test "a triangle that's lost or counted twice is noticed" (
+  seed: Int,
+  square: Square,
+  is_level: Bool,
+) {
+  job = random_job(seed, square)
+  before = surface_at(job.before, Placing {})
+  after = surface_at(if is_level { job.before } else { job.after }, Placing {})
+  outline = boundary_at(job.outline, Placing {})
+  area = Region.of(outline.spots)
+  parts = before.facets.map(facet => measure_facet(facet, after, area))
+  expect sum(parts).accounts_for(outline)
+
+  for at, facet in before.facets {
+    is_outside = facet.clip(area).area().numerator.is_zero()
+    expect sum(parts[..at] + parts[at + 1..]).accounts_for(outline) == is_outside
+    expect sum(parts + [parts[at]]).accounts_for(outline) == is_outside
+  }
+}
+
+test "ground that a survey doesn't reach is noticed, even if it's only a tick wide" {
+  corners = [(0, 0), (0, 999), (999, 0), (999, 999)]
+  ground = surface_at(corners.map(((x, y)) => (x, y, x)), Placing { unit: 1 })
+  east = each(999, 1000)
+  outline = boundary_at([(0, 0), (east, 0), (east, 999), (0, 999)], Placing { unit: 1 })
+  tally = measure_under(ground.tree, ground, ground, Region.of(outline.spots))
+  expect tally.accounts_for(outline) == (east == 999)
 }

@@ -91,8 +91,18 @@ fn scaled_gap(upper: Plane, lower: Plane) -> Linear {
   }
 }
 
-// The part of a prism that's below one plane and above the other. Its volume is in cubic ticks.
-pub data Wedge { base: Region, volume: Nat }
+// The part of a prism that's below one plane and above the other. Its sizes are in ticks.
+pub type Wedge { pub readonly base: Region, pub readonly area: Nat, pub readonly volume: Nat }
+  claim region.area_of(@base.edges).rounds_up_to(@area.value())
+
+fn Wedge.new(take base: Region, take volume: Nat) -> Wedge {
+  if base.is_empty() { return Wedge { base, area: Nat.zero(), volume } }
+
+  exact = base.area()
+  area = exact.round_up()
+  proof ratio.equals_round_alike(exact.value(), region.area_of(base.edges), area.value())
+  Wedge { base, area, volume }
+}
 
 // The wedge has no corner where `lower` is the higher plane, so cut and fill can't cancel. Its
 // volume is the exact one, rounded up.
@@ -129,7 +139,7 @@ fn wedge_between(footprint: Region, upper: Plane, lower: Plane) -> Wedge {
 
   gap = scaled_gap(upper, lower)
   base = footprint.clip(gap)
-  if base.is_empty() { return Wedge { base, volume: Nat.zero() } }
+  if base.is_empty() { return Wedge.new(base, Nat.zero()) }
 
   scaled = base.integral(gap)
   scale = upper.scale.mul(lower.scale)
@@ -141,10 +151,13 @@ fn wedge_between(footprint: Region, upper: Plane, lower: Plane) -> Wedge {
   volume = Fraction { ..scaled, denominator: scaled.denominator.mul(scale) }
   rounded = volume.round_up()
   proof ratio.equals_round_alike(volume.value(), exact_volume(base, upper, lower), rounded.value())
-  Wedge { base, volume: rounded }
+  Wedge.new(base, rounded)
 }
 
-pub data Prism { cut: Wedge, fill: Wedge }
+// If the ground didn't move at all, it's in `level`, so that it can still be accounted for.
+pub data Prism { cut: Wedge, fill: Wedge, level: Wedge }
+
+pub fn Prism.area(self) -> Nat { @cut.area.add(@fill.area).add(@level.area) }
 
 pub fn Prism.volumes(self) -> Volumes { Volumes { cut: @cut.volume, fill: @fill.volume } }
 
@@ -162,9 +175,13 @@ pub fn measure(footprint: Region, before: Plane, after: Plane) -> Prism {
     result.fill.volume.is_zero()
   }
 
+  cut = wedge_between(footprint, before, after)
+  fill = wedge_between(footprint, after, before)
+  is_level = cut.base.is_empty() and fill.base.is_empty()
   Prism {
-    cut: wedge_between(footprint, before, after),
-    fill: wedge_between(footprint, after, before),
+    cut,
+    fill,
+    level: Wedge.new(if is_level { footprint } else { Region.empty() }, Nat.zero()),
   }
 }
 

@@ -91,6 +91,8 @@ fn following(at: Int, size: Int) -> Int {
   if at + 1 < size { at + 1 } else { 0 }
 }
 
+pub fn Region.empty() -> Region { Region { edges: [] } }
+
 pub fn Region.is_empty(self) -> Bool { @edges.is_empty() }
 
 // Returns the part where `keep` is positive, by Sutherland and Hodgman's method.
@@ -240,12 +242,49 @@ spec fn column_volume(a: Vertex, b: Vertex, c: Vertex, height: Slope) -> Ratio {
 }
 
 // A polygon is a fan of triangles from its first vertex.
+pub spec fn area_of(edges: [Edge]) -> Ratio {
+  if edges.size < 3 { return ratio.whole(0) }
+
+  last = edges.size - 1
+  area_of(edges[..last])
+    .plus(triangle_area(edges[0].start, edges[last - 1].start, edges[last].start))
+}
+
 pub spec fn volume_over(edges: [Edge], height: Slope) -> Ratio {
   if edges.size < 3 { return ratio.whole(0) }
 
   last = edges.size - 1
   volume_over(edges[..last], height)
     .plus(column_volume(edges[0].start, edges[last - 1].start, edges[last].start, height))
+}
+
+// In square ticks.
+pub fn Region.area(self) -> Fraction {
+  claim result.value().equals(area_of(@edges))
+
+  var sum = Fraction { numerator: Integer.from_int(0), denominator: Integer.from_int(1) }
+  if @edges.size < 3 { return sum }
+
+  apex = @edges[0].start
+  spec shared = 2 * apex.w.value()
+  for at in 2..@edges.size {
+    invariant sum.value().over(shared).equals(area_of(@edges[..at]))
+
+    (p, q) = (@edges[at - 1].start, @edges[at].start)
+    term = Fraction { numerator: determinant(apex, p, q), denominator: p.w.mul(q.w) }
+    proof area_is_determinant(apex, p, q)
+    proof add_term(
+      sum.value(),
+      term.value(),
+      shared,
+      area_of(@edges[..at]),
+      triangle_area(apex, p, q),
+    )
+    prove area_of(@edges[..at + 1]) == area_of(@edges[..at]).plus(triangle_area(apex, p, q))
+    sum = sum.add(term)
+  }
+
+  Fraction { ..sum, denominator: sum.denominator.mul(apex.w.mul_int(2)) }
 }
 
 // The integral of `height` over the region, which is the volume under it.

@@ -7,7 +7,10 @@ fn linear(a: Int, b: Int, c: Int) -> Linear {
   Linear { a: Integer.from_int(a), b: Integer.from_int(b), c: Integer.from_int(c) }
 }
 
-fn Region.area(self) -> Fraction { @integral(linear(0, 0, 1)) }
+// The area, both as it's worked out by itself and as the volume of a layer one tick deep.
+fn Region.has_area(self, numerator: Int, denominator: Int) -> Bool {
+  [@area(), @integral(linear(0, 0, 1))].all(found => found.equals(numerator, denominator))
+}
 
 fn Fraction.equals(self, numerator: Int, denominator: Int) -> Bool {
   @denominator.sign() > 0 and @numerator.mul_int(denominator) == @denominator.mul_int(numerator)
@@ -19,12 +22,12 @@ fn horseshoe() -> Region {
   polygon([(0, 0), (6, 0), (6, 6), (4, 6), (4, 2), (2, 2), (2, 6), (0, 6)])
 }
 
-expect horseshoe().area().equals(28, 1)
+expect horseshoe().has_area(28, 1)
 expect square().integral(linear(1, 2, 3)).equals(9, 2)
 
 test "a cut between ticks is exact" {
   corner = square().clip(linear(-3, -7, 1))
-  expect corner.area().equals(1, 42)
+  expect corner.has_area(1, 42)
   expect corner.integral(linear(-3, -7, 1)).equals(1, 126)
 }
 
@@ -36,8 +39,8 @@ test "a cut through two vertices, or along an edge, adds no vertex" {
 
 test "a concave region can fall into parts, and the gap between them stays empty" {
   arms = horseshoe().clip(linear(0, 1, -3))
-  expect arms.area().equals(12, 1)
-  expect arms.clip(linear(1, 0, -2)).clip(linear(-1, 0, 4)).area().equals(0, 1)
+  expect arms.has_area(12, 1)
+  expect arms.clip(linear(1, 0, -2)).clip(linear(-1, 0, 4)).has_area(0, 1)
 }
 
 type Cut { a: Small, b: Small, x: Small, y: Small } where a != 3 or b != 3
