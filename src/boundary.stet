@@ -1,7 +1,7 @@
 // The outline that volumes are measured inside.
 import big { Integer }
 import ./box_tree { Bounds }
-import ./geometry { Spot, turn }
+import ./geometry { Spot, exact_turn, turn }
 import ./point_file { Corner }
 
 // An outline that never meets itself. Its spots run counterclockwise, whichever way the file's did.
@@ -20,12 +20,24 @@ pub fn Boundary.new(corners: [Corner]) -> Boundary {
   Boundary { spots: if doubled_area_of(spots).sign() > 0 { spots } else { spots.reversed() } }
 }
 
+// Twice the area of a polygon, as a fan of triangles from its first corner.
+pub spec fn exact_doubled_area(spots: [Spot]) -> Int {
+  if spots.size < 3 { return 0 }
+
+  last = spots.size - 1
+  exact_doubled_area(spots[..last]) + exact_turn(spots[0], spots[last - 1], spots[last])
+}
+
 // Twice the area, in square ticks.
 pub fn Boundary.doubled_area(self) -> Integer { doubled_area_of(@spots) }
 
 fn doubled_area_of(spots: [Spot]) -> Integer {
+  claim result.value() == exact_doubled_area(spots)
+
   var total = Integer.from_int(0)
   for at in 2..spots.size {
+    invariant total.value() == exact_doubled_area(spots[..min(at, spots.size)])
+
     total = total.add(Integer.from_i128(turn(spots[0], spots[at - 1], spots[at])))
   }
 

@@ -2,27 +2,57 @@
 import big { Integer, Nat }
 import parallel
 import ./box_tree { BoxTree, Bounds }
-import ./boundary { Boundary }
+import ./boundary { Boundary, exact_doubled_area }
 import ./geometry { Spot }
-import ./prism { Prism, Volumes }
+import ./prism { Plane, Prism, Volumes }
 import ./region { Region }
 import ./surface { Facet, Surface }
 
-// The totals of some prisms. `area` is the ground that they stand on, in square ticks.
-pub type Tally { pub readonly volumes: Volumes, area: Nat, count: Int }
+// A prism that was counted, with the position and the plane of its facet in each surface.
+pub data Counted { prism: Prism, facets: (Int, Int), planes: (Plane, Plane) }
 
-fn Tally.empty() -> Tally {
-  Tally { volumes: Volumes.zero(), area: Nat.zero(), count: 0 }
+// The prism stands inside both of its facets, and was measured between their planes.
+spec fn Counted.is_between(self, before: Surface, after: Surface) -> Bool {
+  before.facets.get(@facets.0) is some(old_facet)
+    and after.facets.get(@facets.1) is some(new_facet)
+    and old_facet.spans(@prism)
+    and new_facet.spans(@prism)
+    and old_facet.lies_in(@planes.0)
+    and new_facet.lies_in(@planes.1)
+    and @prism.lies_between(@planes.0, @planes.1)
 }
 
-fn Tally.of(prism: Prism) -> Tally {
-  Tally { volumes: prism.volumes(), area: prism.area(), count: 1 }
+// The totals of some prisms. `area` is the ground that they stand on, in square ticks.
+pub type Tally {
+  pub readonly volumes: Volumes,
+  area: Nat,
+  count: Int,
+  prisms: ProofOnly<List<Counted>>,
+}
+  claim @volumes.cut.value() == @prisms.sum(counted => counted.prism.cut.volume.value())
+  claim @volumes.fill.value() == @prisms.sum(counted => counted.prism.fill.volume.value())
+  claim @area.value() == @prisms.sum(counted => counted.prism.total_area())
+  claim @count == @prisms.size
+
+spec fn Tally.is_between(self, before: Surface, after: Surface) -> Bool {
+  every counted in @prisms { counted.is_between(before, after) }
+}
+
+spec fn Tally.times_counted(self, facets: (Int, Int)) -> Int {
+  @prisms.count(counted => counted.facets == facets)
+}
+
+fn Tally.empty() -> Tally {
+  Tally { volumes: Volumes.zero(), area: Nat.zero(), count: 0, prisms: proof_only([]) }
 }
 
 fn Tally.add(edit self, other: Tally) {
+  claim @prisms == old @prisms + other.prisms
+
   @volumes.add(other.volumes)
   @area = @area.add(other.area)
   @count += other.count
+  @prisms = proof_only(@prisms + other.prisms)
 }
 
 // Whether the prisms stand on as much ground as the boundary encloses. Each prism has at most two
@@ -32,10 +62,20 @@ fn Tally.accounts_for(self, boundary: Boundary) -> Bool {
   doubled_excess.sign() >= 0 and doubled_excess.compare(Integer.from_int(4 * @count)) <= 0
 }
 
+// Each prism is between a facet of each surface, no two are between the same facets, and together
+// they stand on the boundary's area, to within two square ticks each.
+pub spec fn Tally.measures(self, before: Surface, after: Surface, boundary: Boundary) -> Bool {
+  @is_between(before, after)
+    and (every facets: (Int, Int) { @times_counted(facets) <= 1 })
+    and 0 <= 2 * @area.value() - exact_doubled_area(boundary.spots) <= 4 * @prisms.size
+}
+
 // Each prism stands on the ground that the boundary shares with one facet of each surface. Its
 // volumes depend on that ground and those two planes alone, and whole numbers add up alike in any
 // order. So the totals don't depend on which survey comes first, or on how the work is divided.
 pub fn measure(before: Surface, after: Surface, boundary: Boundary) -> Tally {
+  claim result.measures(before, after, boundary)
+
   tally = measure_under(before.tree, before, after, Region.of(boundary.spots))
   if not tally.accounts_for(boundary) {
     panic("the ground that was measured isn't the boundary's area, so no volumes can be given")
@@ -47,24 +87,93 @@ pub fn measure(before: Surface, after: Surface, boundary: Boundary) -> Tally {
 // Covers the facets of `before` that are in `tree`. The boundary is trimmed on the way down, so
 // that each facet has only the few sides near it to deal with.
 fn measure_under(tree: BoxTree, before: Surface, after: Surface, area: Region) -> Tally {
+  claim result.is_between(before, after)
+  claim every facets: (Int, Int) { result.times_counted(facets) <= tree.times_listed(facets.0) }
+
   nearby = clip_to_bounds(area, tree.bounds)
   if nearby.is_empty() { return Tally.empty() }
 
-  sum(match tree.contents {
-    :branch(children) =>
-      parallel.map(children, child => measure_under(child, before, after, nearby))
-    :leaf(entries) => entries.map(entry => measure_facet(before.facets[entry.index], after, nearby))
-  })
+  match tree.contents {
+    :branch(children) => {
+      parts = parallel.map(children, child => measure_under(child, before, after, nearby))
+      prove every at in 0..parts.size { parts[at].is_between(before, after) }
+      prove every facets: (Int, Int) {
+        parts.sum(part => part.times_counted(facets)) <= tree.times_listed(facets.0)
+      } by {
+        branches_count_once(parts, children, facets)
+      }
+
+      sum(parts)
+    }
+    :leaf(entries) => {
+      var tally = Tally.empty()
+      for at, entry in entries {
+        invariant tally.is_between(before, after)
+        invariant every facets: (Int, Int) {
+          tally.times_counted(facets) <= entries[..at].count(done => done.index == facets.0)
+        }
+
+        tally.add(measure_facet(entry.index, before, after, nearby))
+      }
+
+      tally
+    }
+  }
 }
 
-fn measure_facet(facet: Facet, after: Surface, area: Region) -> Tally {
+proof fn branches_count_once(parts: [Tally], children: [BoxTree], facets: (Int, Int)) {
+  require parts.size == children.size
+  require every at in 0..parts.size {
+    parts[at].times_counted(facets) <= children[at].times_listed(facets.0)
+  }
+
+  claim parts.sum(part => part.times_counted(facets))
+    <= children
+      .flat_map(child => box_tree.entries_in(child.contents))
+      .count(entry => entry.index == facets.0)
+
+  if parts.size > 0 {
+    branches_count_once(parts[..parts.size - 1], children[..parts.size - 1], facets)
+  }
+}
+
+// Covers the facet of `before` that's at `index`.
+fn measure_facet(index: Int, before: Surface, after: Surface, area: Region) -> Tally {
+  claim result.is_between(before, after)
+  claim every facets: (Int, Int) {
+    result.times_counted(facets) <= if facets.0 == index { 1 } else { 0 }
+  }
+
   var tally = Tally.empty()
+  facet = before.facets[index]
   inside = facet.clip(area)
   if inside.is_empty() { return tally }
 
   plane = facet.plane()
-  for other in after.overlapping(facet) {
-    tally.add(Tally.of(prism.measure(other.clip(inside), plane, other.plane())))
+  others = after.overlapping(facet)
+  for at, other_index in others {
+    invariant tally.is_between(before, after)
+    invariant every facets: (Int, Int) {
+      tally.times_counted(facets)
+        <= if facets.0 == index { others[..at].count_of(facets.1) } else { 0 }
+    }
+
+    other = after.facets[other_index]
+    other_plane = other.plane()
+    found = prism.measure(other.clip(inside), plane, other_plane)
+    spec counted = Counted {
+      prism: found,
+      facets: (index, other_index),
+      planes: (plane, other_plane),
+    }
+
+    prove counted.is_between(before, after)
+    tally.add(Tally {
+      volumes: found.volumes(),
+      area: found.area(),
+      count: 1,
+      prisms: proof_only([counted]),
+    })
   }
 
   tally
@@ -76,7 +185,26 @@ fn clip_to_bounds(area: Region, bounds: Bounds) -> Region {
 }
 
 fn sum(parts: [Tally]) -> Tally {
+  claim every counted in result.prisms {
+    any part in parts { part.prisms.has(counted) }
+  }
+
+  claim every facets: (Int, Int) {
+    result.times_counted(facets) == parts.sum(part => part.times_counted(facets))
+  }
+
   var total = Tally.empty()
-  for part in parts { total.add(part) }
+  for at, part in parts {
+    invariant every counted in total.prisms {
+      any each in parts { each.prisms.has(counted) }
+    }
+
+    invariant every facets: (Int, Int) {
+      total.times_counted(facets) == parts[..at].sum(done => done.times_counted(facets))
+    }
+
+    total.add(part)
+  }
+
   total
 }

@@ -120,7 +120,7 @@ test "a triangle that's lost or counted twice is noticed" (
   after = surface_at(if is_level { job.before } else { job.after }, Placing {})
   outline = boundary_at(job.outline, Placing {})
   area = Region.of(outline.spots)
-  parts = before.facets.map(facet => measure_facet(facet, after, area))
+  parts = List.filled_by(before.facets.size, at => measure_facet(at, before, after, area))
   expect sum(parts).accounts_for(outline)
 
   for at, facet in before.facets {

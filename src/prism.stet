@@ -71,7 +71,7 @@ spec fn scaled_depth(upper: Plane, lower: Plane) -> Slope {
 }
 
 // The volume that stands on `base`, between two planes.
-pub spec fn exact_volume(base: Region, upper: Plane, lower: Plane) -> Ratio {
+spec fn exact_volume(base: Region, upper: Plane, lower: Plane) -> Ratio {
   region.volume_over(base.edges, scaled_depth(upper, lower))
     .over(upper.scale.value() * lower.scale.value())
 }
@@ -106,20 +106,17 @@ fn Wedge.new(take base: Region, take volume: Nat) -> Wedge {
 
 // The wedge has no corner where `lower` is the higher plane, so cut and fill can't cancel. Its
 // volume is the exact one, rounded up.
-pub spec fn Wedge.lies_between(self, upper: Plane, lower: Plane) -> Bool {
+spec fn Wedge.lies_between(self, upper: Plane, lower: Plane) -> Bool {
   exact_volume(@base, upper, lower).rounds_up_to(@volume.value())
     and every edge in @base.edges { not lower.is_above(upper, edge.start) }
 }
 
-// The wedge stays within the footprint, and has each of its corners where `upper` is above `lower`.
-// If the planes don't cross, a wedge that has any of the footprint has all of it.
-pub spec fn Wedge.takes_its_share(self, footprint: Region, upper: Plane, lower: Plane) -> Bool {
-  (every side: Slope {
-    if footprint.is_within(side) { @base.is_within(side) }
+// The wedge has each corner of the footprint where `upper` is above `lower`. If the planes don't
+// cross, a wedge that has any of the footprint has all of it.
+spec fn Wedge.takes_its_share(self, footprint: Region, upper: Plane, lower: Plane) -> Bool {
+  (every edge in footprint.edges {
+    not upper.is_above(lower, edge.start) or @base.edges.has(edge)
   })
-    and (every edge in footprint.edges {
-      not upper.is_above(lower, edge.start) or @base.edges.has(edge)
-    })
     and if every edge in footprint.edges { not lower.is_above(upper, edge.start) } {
       @base.edges.is_empty() or @base.edges == footprint.edges
     }
@@ -133,6 +130,10 @@ pub spec fn Wedge.takes_its_share(self, footprint: Region, upper: Plane, lower: 
 fn wedge_between(footprint: Region, upper: Plane, lower: Plane) -> Wedge {
   claim result.lies_between(upper, lower)
   claim result.takes_its_share(footprint, upper, lower)
+  claim every side: Slope {
+    if footprint.is_within(side) { result.base.is_within(side) }
+  }
+
   claim if every edge in footprint.edges { not upper.is_above(lower, edge.start) } {
     result.volume.is_zero()
   }
@@ -157,12 +158,40 @@ fn wedge_between(footprint: Region, upper: Plane, lower: Plane) -> Wedge {
 // If the ground didn't move at all, it's in `level`, so that it can still be accounted for.
 pub data Prism { cut: Wedge, fill: Wedge, level: Wedge }
 
-pub fn Prism.area(self) -> Nat { @cut.area.add(@fill.area).add(@level.area) }
+// Cut is where `before` is the higher plane, and fill is where `after` is. Ground only counts as
+// level if it is, and if it's in neither of those.
+pub spec fn Prism.lies_between(self, before: Plane, after: Plane) -> Bool {
+  @cut.lies_between(before, after)
+    and @fill.lies_between(after, before)
+    and (@level.base.edges.is_empty()
+      or (@cut.base.edges.is_empty() and @fill.base.edges.is_empty()))
+    and every edge in @level.base.edges {
+      not before.is_above(after, edge.start) and not after.is_above(before, edge.start)
+    }
+}
+
+pub spec fn Prism.is_within(self, side: Slope) -> Bool {
+  @cut.base.is_within(side) and @fill.base.is_within(side) and @level.base.is_within(side)
+}
+
+pub spec fn Prism.total_area(self) -> Int {
+  @cut.area.value() + @fill.area.value() + @level.area.value()
+}
+
+pub fn Prism.area(self) -> Nat {
+  claim result.value() == @total_area()
+
+  @cut.area.add(@fill.area).add(@level.area)
+}
 
 pub fn Prism.volumes(self) -> Volumes { Volumes { cut: @cut.volume, fill: @fill.volume } }
 
 pub fn measure(footprint: Region, before: Plane, after: Plane) -> Prism {
-  claim result.cut.lies_between(before, after) and result.fill.lies_between(after, before)
+  claim result.lies_between(before, after)
+  claim every side: Slope {
+    if footprint.is_within(side) { result.is_within(side) }
+  }
+
   claim result.cut.takes_its_share(footprint, before, after)
     and result.fill.takes_its_share(footprint, after, before)
 

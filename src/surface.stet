@@ -3,7 +3,7 @@ import ./box_tree { BoxTree, Bounds }
 import ./delaunay
 import ./geometry { Spot, is_well_inside, triangle_holds, turn }
 import ./hull
-import ./prism { Plane }
+import ./prism { Plane, Prism }
 import ./region { Region, Slope, side_from }
 import ./survey { Point }
 import ./tiling
@@ -13,6 +13,7 @@ pub data Facet { a: Point, b: Point, c: Point }
 
 // The tree's entries are positions in `facets`.
 pub type Surface { pub readonly facets: List<Facet>, pub readonly tree: BoxTree }
+  claim every index: Int { @tree.times_listed(index) <= 1 }
   // No ground is inside two facets.
   claim every target: Spot {
     @facets.count(facet => is_well_inside(facet.a.spot, facet.b.spot, facet.c.spot, target)) <= 1
@@ -64,14 +65,23 @@ proof fn counts_agree(facets: [Facet], triangles: [[Int; 3]], spots: [Spot], tar
     == triangles.count(corners => tiling.has_well_inside(corners, spots, target))
 }
 
-// The facets that share some area with `other`, and don't just touch it.
-pub fn Surface.overlapping(self, other: Facet) -> List<Facet> {
+// The positions of the facets that share some area with `other`, and don't just touch it.
+pub fn Surface.overlapping(self, other: Facet) -> List<Int> {
+  claim every index: Int { result.count_of(index) <= 1 }
+
   @tree.search(other.bounds())
-    .map(index => @facets[index])
-    .filter(facet => not facet.shuts_out(other) and not other.shuts_out(facet))
+    .filter(index => not @facets[index].shuts_out(other) and not other.shuts_out(@facets[index]))
 }
 
-pub fn Facet.plane(self) -> Plane { Plane.through(@a, @b, @c) }
+pub spec fn Facet.lies_in(self, plane: Plane) -> Bool {
+  plane.passes_through(@a) and plane.passes_through(@b) and plane.passes_through(@c)
+}
+
+pub fn Facet.plane(self) -> Plane {
+  claim @lies_in(result)
+
+  Plane.through(@a, @b, @c)
+}
 
 // The part of `area` that this facet covers.
 pub fn Facet.clip(self, area: Region) -> Region {
@@ -81,6 +91,10 @@ pub fn Facet.clip(self, area: Region) -> Region {
   }
 
   area.clip_to_convex([@a.spot, @b.spot, @c.spot])
+}
+
+pub spec fn Facet.spans(self, prism: Prism) -> Bool {
+  @contains(prism.cut.base) and @contains(prism.fill.base) and @contains(prism.level.base)
 }
 
 pub spec fn Facet.contains(self, area: Region) -> Bool {
