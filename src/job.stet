@@ -1,18 +1,11 @@
 // Decides whether a job's volumes can be given, and works them out if so.
-import parallel
 import ./boundary { Boundary }
 import ./hull
-import ./overlay
 import ./point_file { Corner, Reading }
-import ./prism { Volumes }
-import ./surface { Surface }
+import ./site { Measurement, Site }
 import ./survey { Conflict, has_one_height_per_spot }
 
 pub data Job { before: List<Reading>, after: List<Reading>, corners: List<Corner> }
-
-pub data Measurement { boundary: Boundary, before: SurveySize, after: SurveySize, volumes: Volumes }
-
-pub data SurveySize { points: Int, triangles: Int }
 
 // Why the volumes are withheld. It has all that's wrong, so that one visit to the files can mend
 // it.
@@ -72,6 +65,10 @@ pub fn Job.measure(self) -> Measurement {
       and names_each_miss(after, @after, @corners)
   }
 
+  // What's measured is this job's own points, inside its own boundary.
+  claim if succeeds { result == @site(Boundary.new(@corners)).measure() }
+  claim if fails Withheld { boundary: some(_), .. } { Boundary.new(@corners) fails _ }
+
   before_problems = find_problems(@before, @corners)
   after_problems = find_problems(@after, @corners)
   outline = Boundary.new(@corners) catch fault {
@@ -82,15 +79,13 @@ pub fn Job.measure(self) -> Measurement {
     fail Withheld { boundary: none, before: before_problems, after: after_problems }
   }
 
-  (before_points, after_points) = (survey.distinct_points(@before), survey.distinct_points(@after))
-  (before, after) =
-    parallel.both_complete(() => Surface.new(before_points), () => Surface.new(after_points))
-  Measurement {
-    before: SurveySize { points: before_points.size, triangles: before.facets.size },
-    after: SurveySize { points: after_points.size, triangles: after.facets.size },
-    volumes: overlay.measure(before, after, outline).volumes,
-    boundary: outline,
-  }
+  @site(outline).measure()
+}
+
+fn Job.site(self, take boundary: Boundary) -> Site {
+  proved require has_one_height_per_spot(@before), has_one_height_per_spot(@after)
+
+  Site { before: survey.distinct_points(@before), after: survey.distinct_points(@after), boundary }
 }
 
 fn find_problems(readings: [Reading], corners: [Corner]) -> List<Problem> {
@@ -109,4 +104,19 @@ fn find_problems(readings: [Reading], corners: [Corner]) -> List<Problem> {
     else return conflicts + [Problem.encloses_nothing]
   missed = corners.filter(corner => not ground.covers(corner.spot))
   conflicts + missed.map(corner => Problem.misses(corner, ground.distance_to(corner.spot)))
+}
+
+// Either both jobs are refused, or each one's cut is the other's fill.
+pub proof fn swapping_the_surveys_swaps_the_totals(job: Job, swapped: Job) {
+  require swapped == Job { before: job.after, after: job.before, corners: job.corners }
+  claim if job.measure() returns forward {
+    if swapped.measure() returns backward { backward.volumes == forward.volumes.swapped() }
+  }
+
+  claim if job.measure() returns _ { not swapped.measure() fails _ }
+
+  if job.measure() returns _ and swapped.measure() returns _ {
+    spec outline = Boundary.new(job.corners)
+    site.swapping_swaps_the_totals(job.site(outline), swapped.site(outline))
+  }
 }

@@ -1,5 +1,7 @@
 import random
 import ./point_file { parse_boundary, parse_survey }
+import ./prism { Volumes }
+import ./site { SurveySize }
 
 const level = "0 0 5\n10 0 5\n10 10 5\n0 10 5\n"
 const square = "0 0\n10 0\n10 10\n0 10\n"

@@ -9,7 +9,7 @@ import ./region { Region }
 import ./surface { Facet, Surface }
 
 // A prism that was counted, with the position and the plane of its facet in each surface.
-pub data Counted { prism: Prism, facets: (Int, Int), planes: (Plane, Plane) }
+data Counted { prism: Prism, facets: (Int, Int), planes: (Plane, Plane) }
 
 // The prism stands inside both of its facets, and was measured between their planes.
 spec fn Counted.is_between(self, before: Surface, after: Surface) -> Bool {
@@ -23,12 +23,7 @@ spec fn Counted.is_between(self, before: Surface, after: Surface) -> Bool {
 }
 
 // The totals of some prisms. `area` is the ground that they stand on, in square ticks.
-pub type Tally {
-  pub readonly volumes: Volumes,
-  area: Nat,
-  count: Int,
-  prisms: ProofOnly<List<Counted>>,
-}
+type Tally { volumes: Volumes, area: Nat, count: Int, prisms: ProofOnly<List<Counted>> }
   claim @volumes.cut.value() == @prisms.sum(counted => counted.prism.cut.volume.value())
   claim @volumes.fill.value() == @prisms.sum(counted => counted.prism.fill.volume.value())
   claim @area.value() == @prisms.sum(counted => counted.prism.total_area())
@@ -64,16 +59,38 @@ fn Tally.accounts_for(self, boundary: Boundary) -> Bool {
 
 // Each prism is between a facet of each surface, no two are between the same facets, and together
 // they stand on the boundary's area, to within two square ticks each.
-pub spec fn Tally.measures(self, before: Surface, after: Surface, boundary: Boundary) -> Bool {
+spec fn Tally.measures(self, before: Surface, after: Surface, boundary: Boundary) -> Bool {
   @is_between(before, after)
     and (every facets: (Int, Int) { @times_counted(facets) <= 1 })
     and 0 <= 2 * @area.value() - exact_doubled_area(boundary.spots) <= 4 * @prisms.size
 }
 
+// The same two surfaces are always overlaid the same way round, whichever was surveyed first.
+pub fn volumes(before: Surface, after: Surface, boundary: Boundary) -> Volumes {
+  claim if before.facets == after.facets {
+    result.cut.is_zero() and result.fill.is_zero()
+  } else if leads(before, after) {
+    result == measure(before, after, boundary).volumes
+  } else {
+    result == measure(after, before, boundary).volumes.swapped()
+  }
+
+  if before.facets == after.facets { return Volumes.zero() }
+  if leads(before, after) { return measure(before, after, boundary).volumes }
+  measure(after, before, boundary).volumes.swapped()
+}
+
+// The work is shared among the cores by the facets of the surface that leads, so that's the one
+// with more. A tie is broken by the facets themselves.
+fn leads(surface: Surface, other: Surface) -> Bool {
+  (size, other_size) = (surface.facets.size, other.facets.size)
+  if size == other_size { surface.facets < other.facets } else { size > other_size }
+}
+
 // Each prism stands on the ground that the boundary shares with one facet of each surface. Its
 // volumes depend on that ground and those two planes alone, and whole numbers add up alike in any
-// order. So the totals don't depend on which survey comes first, or on how the work is divided.
-pub fn measure(before: Surface, after: Surface, boundary: Boundary) -> Tally {
+// order. So the totals don't depend on how the work is divided.
+fn measure(before: Surface, after: Surface, boundary: Boundary) -> Tally {
   claim result.measures(before, after, boundary)
 
   tally = measure_under(before.tree, before, after, Region.of(boundary.spots))
@@ -207,4 +224,10 @@ fn sum(parts: [Tally]) -> Tally {
   }
 
   total
+}
+
+pub proof fn swapping_swaps_the_totals(before: Surface, after: Surface, boundary: Boundary) {
+  claim if volumes(before, after, boundary) returns forward {
+    if volumes(after, before, boundary) returns backward { backward == forward.swapped() }
+  }
 }

@@ -64,6 +64,12 @@ test "the volumes match the model's" (seed: Int, square: Square) {
   expect (cubic_units(volumes.fill) - fill).abs() < 1e-8
 }
 
+test "the totals are the same whichever surface leads" (seed: Int, square: Square) {
+  job = random_job(seed, square)
+  (before, after) = (surface_at(job.before, Placing {}), surface_at(job.after, Placing {}))
+  expect volumes(before, after, boundary_at(job.outline, Placing {})) == job.volumes()
+}
+
 test "swapping the surveys swaps the totals, to the last cubic tick" (seed: Int, square: Square) {
   job = random_job(seed, square)
   forward = job.volumes()

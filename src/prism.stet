@@ -10,6 +10,8 @@ pub data Volumes { cut: Nat, fill: Nat }
 
 pub fn Volumes.zero() -> Volumes { Volumes { cut: Nat.zero(), fill: Nat.zero() } }
 
+pub fn Volumes.swapped(self) -> Volumes { Volumes { cut: @fill, fill: @cut } }
+
 pub fn Volumes.add(edit self, other: Volumes) {
   claim @cut.value() == (old @cut).value() + other.cut.value()
   claim @fill.value() == (old @fill).value() + other.fill.value()

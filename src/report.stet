@@ -2,9 +2,10 @@
 import big { Integer }
 import unicode
 import ./boundary { Fault, Side }
-import ./job { Measurement, Problem, SurveySize, Withheld }
+import ./job { Problem, Withheld }
 import ./length
 import ./point_file { BadLine }
+import ./site { Measurement, SurveySize }
 
 // The files' names, as the user gave them.
 pub data Names { before: Text, after: Text, boundary: Text }

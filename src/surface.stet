@@ -11,6 +11,8 @@ import ./tiling
 // One triangle of a surface. Its corners run counterclockwise.
 pub data Facet { a: Point, b: Point, c: Point }
 
+pub Facet is Ordered
+
 // The tree's entries are positions in `facets`.
 pub type Surface { pub readonly facets: List<Facet>, pub readonly tree: BoxTree }
   claim every index: Int { @tree.times_listed(index) <= 1 }

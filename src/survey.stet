@@ -5,6 +5,8 @@ import ./point_file { Reading }
 
 pub data Point { spot: Spot, height: Length }
 
+pub Point is Ordered
+
 // A later reading that disagrees with the first one at its spot.
 pub data Conflict { first: Reading, later: Reading }
 
