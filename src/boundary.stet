@@ -10,8 +10,39 @@ pub type Boundary { pub readonly spots: List<Spot> }
 pub data Side { from: Corner, to: Corner }
 pub type Fault = too_few_corners | meets_itself(Side, Side)
 
+// The sides that start at the first `count` corners, and have some length.
+spec fn sides_of(corners: [Corner], count: Int) -> [Side] {
+  if count <= 0 or count > corners.size { return [] }
+
+  (from, to) = (corners[count - 1], corners[if count < corners.size { count } else { 0 }])
+  sides_of(corners, count - 1) + if from.spot == to.spot { [] } else { [Side { from, to }] }
+}
+
+// The side at `at` doesn't double back along the next one, and meets no later one but its
+// neighbors.
+spec fn is_clear(sides: [Side], at: Int) -> Bool {
+  0 <= at < sides.size
+    and not doubles_back(sides[at], sides[if at + 1 < sides.size { at + 1 } else { 0 }])
+    and every other in at + 2..sides.size {
+      (at == 0 and other == sides.size - 1) or not sides[at].meets(sides[other])
+    }
+}
+
+spec fn is_simple(sides: [Side]) -> Bool {
+  sides.size >= 3 and every at in 0..sides.size { is_clear(sides, at) }
+}
+
+spec fn counterclockwise(spots: [Spot]) -> [Spot] {
+  if exact_doubled_area(spots) > 0 { spots } else { spots.reversed() }
+}
+
 // The last corner joins the first, and a corner that repeats the one before it is ignored.
 pub fn Boundary.new(corners: [Corner]) -> Boundary {
+  claim succeeds == is_simple(sides_of(corners, corners.size))
+  claim if succeeds {
+    result.spots == counterclockwise(sides_of(corners, corners.size).map(side => side.from.spot))
+  }
+
   sides = sides_between(corners)
   if sides.size < 3 { fail Fault.too_few_corners }
   check_simple(sides)
@@ -45,8 +76,12 @@ fn doubled_area_of(spots: [Spot]) -> Integer {
 }
 
 fn sides_between(corners: [Corner]) -> List<Side> {
+  claim result == sides_of(corners, corners.size)
+
   var sides = List<Side>()
   for at, from in corners {
+    invariant sides == sides_of(corners, at)
+
     to = corners[(at + 1) % corners.size]
     if from.spot != to.spot { sides.push(Side { from, to }) }
   }
@@ -56,12 +91,31 @@ fn sides_between(corners: [Corner]) -> List<Side> {
 
 // Fails if any two sides share more than the corner between neighbors.
 fn check_simple(sides: [Side]) {
+  require sides.size >= 3
+  claim succeeds == is_simple(sides)
+
   tree = box_tree.build(sides.map(side => side.bounds()))
   for at, side in sides {
+    invariant every done in 0..at { is_clear(sides, done) }
+
     next = (at + 1) % sides.size
     if doubles_back(side, sides[next]) { fail Fault.meets_itself(side, sides[next]) }
 
-    for other in tree.search(side.bounds()).sorted() {
+    near = tree.search(side.bounds()).sorted()
+    prove every other in 0..sides.size {
+      if side.meets(sides[other]) { near.has(other) }
+    } by {
+      prove tree.times_listed(other) == 1
+      prove any entry in box_tree.entries_in(tree.contents) { entry.index == other }
+    }
+
+    for tried, other in near {
+      invariant every done in near[..tried] {
+        not (at + 1 < done < sides.size)
+          or (at == 0 and done == sides.size - 1)
+          or not side.meets(sides[done])
+      }
+
       are_neighbors = other == next or (other + 1) % sides.size == at
       if other > at and not are_neighbors and side.meets(sides[other]) {
         fail Fault.meets_itself(side, sides[other])
