@@ -1,7 +1,7 @@
 // The outline that volumes are measured inside.
 import big { Integer }
 import ./box_tree { Bounds }
-import ./geometry { Spot, exact_turn, turn }
+import ./geometry { Shift, Spot, exact_turn, turn }
 import ./point_file { Corner }
 
 // An outline that never meets itself. Its spots run counterclockwise, whichever way the file's did.
@@ -49,6 +49,12 @@ pub fn Boundary.new(corners: [Corner]) -> Boundary {
 
   spots = sides.map(side => side.from.spot)
   Boundary { spots: if doubled_area_of(spots).sign() > 0 { spots } else { spots.reversed() } }
+}
+
+pub fn Boundary.seen_from(self, origin: Spot) -> Boundary {
+  claim geometry.all_move_to(result.spots, @spots, Shift { x: origin.x, y: origin.y, height: 0 })
+
+  Boundary { spots: @spots.map(spot => spot.seen_from(origin)) }
 }
 
 // Twice the area of a polygon, as a fan of triangles from its first corner.

@@ -11,6 +11,20 @@ pub Spot is Ordered
 
 pub fn Spot.text(self) -> Text { "({length.text(@x)}, {length.text(@y)})" }
 
+// Where this spot is on a map whose origin is at `origin`. It has to be in range there.
+pub fn Spot.seen_from(self, origin: Spot) -> Spot { Spot { x: @x - origin.x, y: @y - origin.y } }
+
+// A move of a whole job: east, north and up, in ticks.
+pub spec data Shift { x: Int, y: Int, height: Int }
+
+pub spec fn Spot.moves_to(self, moved: Spot, shift: Shift) -> Bool {
+  moved.x == @x + shift.x and moved.y == @y + shift.y
+}
+
+pub spec fn all_move_to(spots: [Spot], moved: [Spot], shift: Shift) -> Bool {
+  moved.size == spots.size and every at in 0..spots.size { spots[at].moves_to(moved[at], shift) }
+}
+
 pub spec fn exact_turn(a: Spot, b: Spot, c: Spot) -> Int {
   a.x * (b.y - c.y) + b.x * (c.y - a.y) + c.x * (a.y - b.y)
 }

@@ -1,4 +1,6 @@
+import big { Nat }
 import random
+import ./length
 import ./point_file { parse_boundary, parse_survey }
 import ./prism { Volumes }
 import ./site { SurveySize }
@@ -51,4 +53,20 @@ test "the same grid in another order has no cut or fill" (seed: Int) {
   before = lines.join("\n")
   rng.shuffle(edit lines)
   expect job(before, lines.join("\n"), square).measure().volumes == Volumes.zero()
+}
+
+// The surveys' width is an odd number of ticks or an even one, and so may have no exact middle.
+test "a job that reaches the limits of the map is still in range once it's centered" {
+  (low, high) =
+    each(("-4e9", "4e9"), ("-4e9", "3999999999.999999999"), ("-3999999999.999999999", "4e9"))
+  corners = ["{low} {low}", "{high} {low}", "{high} {high}", "{low} {high}"]
+  (before, after) = (corners.map(spot => "{spot} {high}"), corners.map(spot => "{spot} {low}"))
+  volumes = job(before.join("\n"), after.join("\n"), corners.join("\n")).measure().volumes
+
+  // Each of the cube's two prisms is rounded up, which adds a cubic tick if its side is odd.
+  side = length.parse(high) - length.parse(low)
+  expect volumes == Volumes {
+    cut: Nat.from_u64(u64(side)).pow(3).add(Nat.from_u64(u64(side % 2))),
+    fill: Nat.zero(),
+  }
 }

@@ -1,5 +1,7 @@
 // These tests run the real main on a simulated machine.
+import random
 import server/scenarios { CommandResult, run_command }
+import ./model
 
 const level = "0 0 5\n10 0 5\n10 10 5\n0 10 5\n"
 const ramp = "0 0 0\n10 0 10\n10 10 10\n0 10 0\n"
@@ -37,6 +39,43 @@ test "a ramp through level ground, inside an L" with scenarios {
     expect run_command("old new edge") == CommandResult { stdout: expected }
     expect run_command("new old edge").stdout
       .ends_with("Cut    50.000 cubic units\nFill  125.000 cubic units\n")
+  })
+}
+
+type Offset = Int where -3_999_999_000 <= it <= 3_999_999_000
+
+// The lines are in any order, and one is repeated.
+fn survey_text(edit rng: random.Rng, ground: [(Int, Int, Int)], origin: [Offset; 3]) -> Text {
+  var lines = ground.map(((x, y, z)) => "{x + origin[0]} {y + origin[1]} {z + origin[2]}")
+  lines.push(copy lines[0])
+  rng.shuffle(edit lines)
+  lines.join("\n")
+}
+
+// The cut and the fill, as they're printed.
+fn printed_totals(command: Str) -> List<F64> {
+  outcome = run_command(command)
+  expect outcome.exit_code == 0
+  outcome.stdout.lines().last_items(2).filter_map(line => (try line.words().get(1)).to_float())
+}
+
+test "the printed totals are the model's, anywhere on the map and either way round" (
+  seed: Int,
+  origin: [Offset; 3],
+) with scenarios {
+  var rng = random.new(seed)
+  before = model.random_ground(edit rng, 12)
+  after = model.random_ground(edit rng, 12)
+  outline = model.random_outline(edit rng, 12, 15)
+  (cut, fill) = model.volumes(before, after, outline)
+
+  before_text = survey_text(edit rng, before, origin)
+  after_text = survey_text(edit rng, after, origin)
+  outline_text = outline.map(((x, y)) => "{x + origin[0]} {y + origin[1]}").join("\n")
+  with_files(before_text, after_text, outline_text, () => {
+    totals = printed_totals("old new edge")
+    expect (totals[0] - cut).abs() < 0.000_500_01 and (totals[1] - fill).abs() < 0.000_500_01
+    expect printed_totals("new old edge") == totals.reversed()
   })
 }
 

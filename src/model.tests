@@ -53,6 +53,13 @@ pub fn is_simple(outline: [(Int, Int)]) -> Bool {
   sides_of(outline).size >= 3 and clashes(outline).is_empty()
 }
 
+// Points in order, which cover a square.
+pub fn random_ground(edit rng: random.Rng, side: Int) -> List<(Int, Int, Int)> {
+  var pairs = Set.of([(0, 0), (side, 0), (0, side), (side, side)])
+  for _ in 0..rng.below(14) { pairs.add((rng.below(side + 1), rng.below(side + 1))) }
+  pairs.keys().sorted().map(((x, y)) => (x, y, rng.below(5) - 2))
+}
+
 // Puts each new corner into any side where the outline stays simple, so it's usually concave.
 pub fn random_outline(edit rng: random.Rng, side: Int, tries: Int) -> List<(Int, Int)> {
   var outline: List<(Int, Int)> = [(0, 0), (side, 1), (1, side)]

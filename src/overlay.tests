@@ -18,15 +18,9 @@ table Square | side: Int {
 
 fn random_job(seed: Int, square: Square) -> Job {
   var rng = random.new(seed)
-  before = random_ground(edit rng, square.side)
-  after = random_ground(edit rng, square.side)
+  before = model.random_ground(edit rng, square.side)
+  after = model.random_ground(edit rng, square.side)
   Job { before, after, outline: random_outline(edit rng, square.side) }
-}
-
-fn random_ground(edit rng: random.Rng, side: Int) -> Ground {
-  var pairs = Set.of([(0, 0), (side, 0), (0, side), (side, side)])
-  for _ in 0..rng.below(14) { pairs.add((rng.below(side + 1), rng.below(side + 1))) }
-  pairs.keys().sorted().map(((x, y)) => (x, y, rng.below(5) - 2))
 }
 
 fn random_outline(edit rng: random.Rng, side: Int) -> List<(Int, Int)> {

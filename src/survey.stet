@@ -1,11 +1,23 @@
 // Turns a survey's readings into one height for each spot.
-import ./geometry { Spot }
+import ./geometry { Shift, Spot }
 import ./length { Length }
 import ./point_file { Reading }
 
 pub data Point { spot: Spot, height: Length }
 
 pub Point is Ordered
+
+pub fn Point.seen_from(self, origin: Point) -> Point {
+  Point { spot: @spot.seen_from(origin.spot), height: @height - origin.height }
+}
+
+pub spec fn Point.moves_to(self, moved: Point, shift: Shift) -> Bool {
+  @spot.moves_to(moved.spot, shift) and moved.height == @height + shift.height
+}
+
+pub spec fn all_move_to(points: [Point], moved: [Point], shift: Shift) -> Bool {
+  moved.size == points.size and every at in 0..points.size { points[at].moves_to(moved[at], shift) }
+}
 
 // A later reading that disagrees with the first one at its spot.
 pub data Conflict { first: Reading, later: Reading }
