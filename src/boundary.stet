@@ -4,6 +4,8 @@ import ./box_tree { Bounds }
 import ./geometry { Shift, Spot, exact_turn, turn }
 import ./point_file { Corner }
 
+part proofs/moved_boundary
+
 // An outline that never meets itself. Its spots run counterclockwise, whichever way the file's did.
 pub type Boundary { pub readonly spots: List<Spot> }
 
@@ -32,16 +34,23 @@ spec fn is_simple(sides: [Side]) -> Bool {
   sides.size >= 3 and every at in 0..sides.size { is_clear(sides, at) }
 }
 
-spec fn counterclockwise(spots: [Spot]) -> [Spot] {
+pub spec fn is_outline(corners: [Corner]) -> Bool { is_simple(sides_of(corners, corners.size)) }
+
+// The start of each side, in counterclockwise order.
+pub spec fn spots_around(corners: [Corner]) -> [Spot] {
+  spots = sides_of(corners, corners.size).map(side => side.from.spot)
   if exact_doubled_area(spots) > 0 { spots } else { spots.reversed() }
+}
+
+pub spec fn corners_move_to(corners: [Corner], moved: [Corner], shift: Shift) -> Bool {
+  moved.size == corners.size
+    and every at in 0..corners.size { corners[at].spot.moves_to(moved[at].spot, shift) }
 }
 
 // The last corner joins the first, and a corner that repeats the one before it is ignored.
 pub fn Boundary.new(corners: [Corner]) -> Boundary {
-  claim succeeds == is_simple(sides_of(corners, corners.size))
-  claim if succeeds {
-    result.spots == counterclockwise(sides_of(corners, corners.size).map(side => side.from.spot))
-  }
+  claim succeeds == is_outline(corners)
+  claim if succeeds { result.spots == spots_around(corners) }
 
   sides = sides_between(corners)
   if sides.size < 3 { fail Fault.too_few_corners }

@@ -1,8 +1,8 @@
 // The ground that a survey covers, which is the convex hull of its spots.
-import ./geometry { Spot, exact_turn, triangle_holds, turn, winding }
+import ./geometry { Shift, Spot, exact_turn, triangle_holds, turn, winding }
 import ./length
 
-part proofs/chain, proofs/enclosure, proofs/winding
+part proofs/chain, proofs/enclosure, proofs/moved_hull, proofs/winding
 
 // The sides run counterclockwise, so the hull is on the left of each.
 pub type Hull { pub readonly sides: List<(Spot, Spot)> }

@@ -1,5 +1,6 @@
 // Decides whether a job's volumes can be given, and works them out if so.
 import ./boundary { Boundary }
+import ./geometry { Shift }
 import ./hull
 import ./point_file { Corner, Reading }
 import ./site { Measurement, Site }
@@ -118,5 +119,70 @@ pub proof fn swapping_the_surveys_swaps_the_totals(job: Job, swapped: Job) {
   if job.measure() returns _ and swapped.measure() returns _ {
     spec outline = Boundary.new(job.corners)
     site.swapping_swaps_the_totals(job.site(outline), swapped.site(outline))
+  }
+}
+
+// Either both jobs are refused, or they have the same totals. The surveys' lines may be in any
+// order, so with a shift of zero, this says that their order doesn't matter.
+pub proof fn moving_the_job_changes_nothing(job: Job, moved: Job, shift: Shift) {
+  require survey.readings_move_to(job.before, moved.before, shift)
+  require survey.readings_move_to(job.after, moved.after, shift)
+  require boundary.corners_move_to(job.corners, moved.corners, shift)
+  claim if job.measure() returns here {
+    if moved.measure() returns there { there.volumes == here.volumes }
+  }
+
+  claim if job.measure() returns _ { not moved.measure() fails _ }
+
+  survey.conflicts_move(job.before, moved.before, shift)
+  survey.conflicts_move(job.after, moved.after, shift)
+  boundary.outlines_move(job.corners, moved.corners, shift)
+  cover_moves(job.before, job.corners, moved.before, moved.corners, shift)
+  cover_moves(job.after, job.corners, moved.after, moved.corners, shift)
+  if job.measure() returns _ and moved.measure() returns _ {
+    spec here = job.site(Boundary.new(job.corners))
+    spec there = moved.site(Boundary.new(moved.corners))
+    survey.distinct_points_move(job.before, moved.before, shift, here.before, there.before)
+    survey.distinct_points_move(job.after, moved.after, shift, here.after, there.after)
+    site.moving_changes_no_total(here, there, shift)
+  }
+}
+
+proof fn cover_moves(
+  readings: [Reading],
+  corners: [Corner],
+  moved: [Reading],
+  moved_corners: [Corner],
+  shift: Shift,
+) {
+  require survey.readings_move_to(readings, moved, shift)
+  require boundary.corners_move_to(corners, moved_corners, shift)
+  claim if covers(readings, corners) { covers(moved, moved_corners) }
+
+  hull.ground_moves(
+    readings.map(reading => reading.spot),
+    moved.map(reading => reading.spot),
+    shift,
+  )
+}
+
+// It's enough that the surveys have the same measurements, whatever the order of their lines.
+pub proof fn unchanged_ground_has_no_cut_or_fill(job: Job) {
+  require survey.readings_move_to(job.before, job.after, Shift { x: 0, y: 0, height: 0 })
+  claim if job.measure() returns found {
+    found.volumes.cut.is_zero() and found.volumes.fill.is_zero()
+  }
+
+  if job.measure() returns _ {
+    spec own = job.site(Boundary.new(job.corners))
+    survey.distinct_points_move(
+      job.before,
+      job.after,
+      Shift { x: 0, y: 0, height: 0 },
+      own.before,
+      own.after,
+    )
+    prove own.before == own.after
+    site.same_points_give_nothing(own)
   }
 }

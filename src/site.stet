@@ -107,3 +107,12 @@ pub proof fn moving_changes_no_total(site: Site, moved: Site, shift: Shift) {
     moved_sites_center_alike(site, moved, shift, site.centered(), moved.centered())
   }
 }
+
+pub proof fn same_points_give_nothing(site: Site) {
+  require site.before == site.after
+  claim if site.measure() returns found {
+    found.volumes.cut.is_zero() and found.volumes.fill.is_zero()
+  }
+
+  if site.measure() returns _ { prove site.centered().before == site.centered().after }
+}

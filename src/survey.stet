@@ -3,6 +3,8 @@ import ./geometry { Shift, Spot }
 import ./length { Length }
 import ./point_file { Reading }
 
+part proofs/moved_survey
+
 pub data Point { spot: Spot, height: Length }
 
 pub Point is Ordered
@@ -68,18 +70,59 @@ pub fn find_conflicts(readings: [Reading]) -> List<Conflict> {
   conflicts
 }
 
+spec fn point_of(reading: Reading) -> Point { Point { spot: reading.spot, height: reading.height } }
+
+// The two lists have the same measurements, once they're moved. Their order and repeats may differ.
+pub spec fn readings_move_to(readings: [Reading], moved: [Reading], shift: Shift) -> Bool {
+  (every reading in readings {
+    any other in moved { point_of(reading).moves_to(point_of(other), shift) }
+  })
+    and every other in moved {
+      any reading in readings { point_of(reading).moves_to(point_of(other), shift) }
+    }
+}
+
+spec fn are_in_order(points: [Point]) -> Bool {
+  every i in 0..points.size {
+    every j in i + 1..points.size { points[i].spot < points[j].spot }
+  }
+}
+
+// No measurement is lost, none is made up, and no spot is there twice.
+pub spec fn are_points_of(points: [Point], readings: [Reading]) -> Bool {
+  (every reading in readings { points.has(point_of(reading)) })
+    and (every point in points {
+      any reading in readings { point == point_of(reading) }
+    })
+    and are_in_order(points)
+}
+
 // Returns one point for each spot, in the order of the spots.
 pub fn distinct_points(readings: [Reading]) -> List<Point> {
   // Otherwise this would be choosing between heights.
   proved require has_one_height_per_spot(readings)
 
-  // No measurement is lost.
-  claim every reading in readings {
-    result.has(Point { spot: reading.spot, height: reading.height })
-  }
+  claim are_points_of(result, readings)
 
   var points = readings.map(reading => Point { spot: reading.spot, height: reading.height })
   points.sort_by(point => point.spot)
   points.dedup()
+  prove every reading in readings { points.has(point_of(reading)) }
+  prove every point in points {
+    any reading in readings { point == point_of(reading) }
+  }
+
+  prove every i in 0..points.size {
+    every j in i..points.size { points[i].spot <= points[j].spot }
+  }
+
+  prove every at in 1..points.size { points[at - 1] != points[at] }
+  prove every at in 1..points.size { points[at - 1].spot < points[at].spot }
+  prove every i in 0..points.size {
+    every j in i + 1..points.size { points[i].spot < points[j].spot }
+  } by {
+    prove points[i].spot <= points[j - 1].spot and points[j - 1].spot < points[j].spot
+  }
+
   points
 }

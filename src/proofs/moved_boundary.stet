@@ -1,0 +1,66 @@
+// Why an outline that's moved gets the same verdict, and runs the same way round.
+part of boundary
+
+spec fn Side.moves_to(self, moved: Side, shift: Shift) -> Bool {
+  @from.spot.moves_to(moved.from.spot, shift) and @to.spot.moves_to(moved.to.spot, shift)
+}
+
+spec fn sides_move_to(sides: [Side], moved: [Side], shift: Shift) -> Bool {
+  moved.size == sides.size and every at in 0..sides.size { sides[at].moves_to(moved[at], shift) }
+}
+
+pub proof fn outlines_move(corners: [Corner], moved: [Corner], shift: Shift) {
+  require corners_move_to(corners, moved, shift)
+  claim is_outline(corners) == is_outline(moved)
+  claim geometry.all_move_to(spots_around(corners), spots_around(moved), shift)
+
+  spec (sides, moved_sides) = (sides_of(corners, corners.size), sides_of(moved, moved.size))
+  sides_move(corners, moved, shift, corners.size)
+  prove every at in 0..sides.size { is_clear(sides, at) == is_clear(moved_sides, at) } by {
+    clear_sides_move(sides, moved_sides, shift, at)
+  }
+
+  area_is_kept(sides.map(side => side.from.spot), moved_sides.map(side => side.from.spot), shift)
+}
+
+proof fn sides_move(corners: [Corner], moved: [Corner], shift: Shift, count: Int) {
+  require corners_move_to(corners, moved, shift), 0 <= count <= corners.size
+  claim sides_move_to(sides_of(corners, count), sides_of(moved, count), shift)
+
+  if count > 0 { sides_move(corners, moved, shift, count - 1) }
+}
+
+proof fn clear_sides_move(sides: [Side], moved: [Side], shift: Shift, at: Int) {
+  require sides_move_to(sides, moved, shift), 0 <= at < sides.size
+  claim is_clear(sides, at) == is_clear(moved, at)
+
+  prove every other in 0..sides.size {
+    sides[at].meets(sides[other]) == moved[at].meets(moved[other])
+  } by {
+    meetings_move(sides[at], sides[other], moved[at], moved[other], shift)
+  }
+
+  spec next = if at + 1 < sides.size { at + 1 } else { 0 }
+  meetings_move(sides[at], sides[next], moved[at], moved[next], shift)
+}
+
+proof fn meetings_move(a: Side, b: Side, moved_a: Side, moved_b: Side, shift: Shift) {
+  require a.moves_to(moved_a, shift), b.moves_to(moved_b, shift)
+  claim a.meets(b) == moved_a.meets(moved_b)
+  claim doubles_back(a, b) == doubles_back(moved_a, moved_b)
+
+  prove a.reaches_line_of(b) == moved_a.reaches_line_of(moved_b)
+  prove b.reaches_line_of(a) == moved_b.reaches_line_of(moved_a)
+}
+
+proof fn area_is_kept(spots: [Spot], moved: [Spot], shift: Shift) {
+  require geometry.all_move_to(spots, moved, shift)
+  claim exact_doubled_area(spots) == exact_doubled_area(moved)
+
+  if spots.size >= 3 {
+    spec last = spots.size - 1
+    area_is_kept(spots[..last], moved[..last], shift)
+    prove exact_turn(spots[0], spots[last - 1], spots[last])
+      == exact_turn(moved[0], moved[last - 1], moved[last])
+  }
+}
