@@ -2,6 +2,7 @@ import big { Nat }
 import random
 import ./model
 import ./point_file { Corner }
+import ./region { Linear }
 import ./survey { Point }
 
 type Ground = List<(Int, Int, Int)>
@@ -123,8 +124,9 @@ test "a triangle that's lost or counted twice is noticed" (
   parts = List.filled_by(before.facets.size, at => measure_facet(at, before, after, area))
   expect sum(parts).accounts_for(outline)
 
+  flat = Linear { a: Integer.from_int(0), b: Integer.from_int(0), c: Integer.from_int(0) }
   for at, facet in before.facets {
-    is_outside = facet.clip(area).area().numerator.is_zero()
+    is_outside = facet.clip(area).integrals(flat).area.numerator.is_zero()
     expect sum(parts[..at] + parts[at + 1..]).accounts_for(outline) == is_outside
     expect sum(parts + [parts[at]]).accounts_for(outline) == is_outside
   }

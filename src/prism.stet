@@ -2,7 +2,7 @@
 import big { Integer, Nat }
 import ./geometry { turn }
 import ./ratio { Ratio }
-import ./region { Fraction, Linear, Region, Slope, Vertex }
+import ./region { Integrals, Linear, Region, Slope, Vertex }
 import ./survey { Point }
 
 // In cubic ticks.
@@ -97,13 +97,29 @@ fn scaled_gap(upper: Plane, lower: Plane) -> Linear {
 pub type Wedge { pub readonly base: Region, pub readonly area: Nat, pub readonly volume: Nat }
   claim region.area_of(@base.edges).rounds_up_to(@area.value())
 
-fn Wedge.new(take base: Region, take volume: Nat) -> Wedge {
-  if base.is_empty() { return Wedge { base, area: Nat.zero(), volume } }
+fn Wedge.empty() -> Wedge {
+  Wedge { base: Region.empty(), area: Nat.zero(), volume: Nat.zero() }
+}
 
-  exact = base.area()
-  area = exact.round_up()
-  proof ratio.equals_round_alike(exact.value(), region.area_of(base.edges), area.value())
-  Wedge { base, area, volume }
+// The wedge's height is `gap` divided by `scale`.
+//
+// This is the one place where a volume is rounded, and by less than a cubic tick. It's rounded up
+// so that a total that's exactly halfway between two printed figures can't slip just below that.
+fn Wedge.new(take base: Region, gap: Linear, scale: Integer) -> Wedge {
+  proved require scale.value() > 0
+  claim result.base == old base
+  claim region.volume_over(result.base.edges, gap.slope())
+    .over(scale.value())
+    .rounds_up_to(result.volume.value())
+
+  spec exact = region.volume_over(base.edges, gap.slope())
+  Integrals { area, volume: scaled } = base.integrals(gap)
+  proof ratio.equal_quotients(scaled.value(), exact, scale.value())
+  volume = scaled.over(scale)
+  (rounded_area, rounded_volume) = (area.round_up(), volume.round_up())
+  proof ratio.equals_round_alike(area.value(), region.area_of(base.edges), rounded_area.value())
+  proof ratio.equals_round_alike(volume.value(), exact.over(scale.value()), rounded_volume.value())
+  Wedge { base, area: rounded_area, volume: rounded_volume }
 }
 
 // The wedge has no corner where `lower` is the higher plane, so cut and fill can't cancel. Its
@@ -126,9 +142,6 @@ spec fn Wedge.takes_its_share(self, footprint: Region, upper: Plane, lower: Plan
 
 // Where the planes cross, the footprint is split along that line, and the side where they're the
 // other way up is left out.
-//
-// This is the one place where a volume is rounded, and by less than a cubic tick. It's rounded up
-// so that a total that's exactly halfway between two printed figures can't slip just below that.
 fn wedge_between(footprint: Region, upper: Plane, lower: Plane) -> Wedge {
   claim result.lies_between(upper, lower)
   claim result.takes_its_share(footprint, upper, lower)
@@ -142,19 +155,7 @@ fn wedge_between(footprint: Region, upper: Plane, lower: Plane) -> Wedge {
 
   gap = scaled_gap(upper, lower)
   base = footprint.clip(gap)
-  if base.is_empty() { return Wedge.new(base, Nat.zero()) }
-
-  scaled = base.integral(gap)
-  scale = upper.scale.mul(lower.scale)
-  proof ratio.equal_quotients(
-    scaled.value(),
-    region.volume_over(base.edges, gap.slope()),
-    scale.value(),
-  )
-  volume = Fraction { ..scaled, denominator: scaled.denominator.mul(scale) }
-  rounded = volume.round_up()
-  proof ratio.equals_round_alike(volume.value(), exact_volume(base, upper, lower), rounded.value())
-  Wedge.new(base, rounded)
+  if base.is_empty() { Wedge.empty() } else { Wedge.new(base, gap, upper.scale.mul(lower.scale)) }
 }
 
 // If the ground didn't move at all, it's in `level`, so that it can still be accounted for.
@@ -208,12 +209,13 @@ pub fn measure(footprint: Region, before: Plane, after: Plane) -> Prism {
 
   cut = wedge_between(footprint, before, after)
   fill = wedge_between(footprint, after, before)
-  is_level = cut.base.is_empty() and fill.base.is_empty()
-  Prism {
-    cut,
-    fill,
-    level: Wedge.new(if is_level { footprint } else { Region.empty() }, Nat.zero()),
+  level = if cut.base.is_empty() and fill.base.is_empty() {
+    Wedge.new(footprint, scaled_gap(before, after), before.scale.mul(after.scale))
+  } else {
+    Wedge.empty()
   }
+
+  Prism { cut, fill, level }
 }
 
 // Nothing calls this. It isn't a lemma because a lemma's calls have to be proved to return.

@@ -196,13 +196,25 @@ pub spec fn Fraction.value(self) -> Ratio {
   Ratio { top: @numerator.value(), bottom: @denominator.value() }
 }
 
-fn Fraction.add(self, other: Fraction) -> Fraction {
-  claim result.value() == @value().plus(other.value())
+fn Fraction.zero() -> Fraction {
+  Fraction { numerator: Integer.from_int(0), denominator: Integer.from_int(1) }
+}
 
-  Fraction {
-    numerator: @numerator.mul(other.denominator).add(other.numerator.mul(@denominator)),
-    denominator: @denominator.mul(other.denominator),
+fn Fraction.add(edit self, take other: Fraction) {
+  claim @value() == (old self).value().plus(other.value())
+
+  if @numerator.is_zero() and @denominator.to_int() == 1 {
+    self = other
+  } else {
+    @numerator = @numerator.mul(other.denominator).add(other.numerator.mul(@denominator))
+    @denominator = @denominator.mul(other.denominator)
   }
+}
+
+pub fn Fraction.over(take self, divisor: Integer) -> Fraction {
+  claim result.value() == (old self).value().over(divisor.value())
+
+  Fraction { ..self, denominator: @denominator.mul(divisor) }
 }
 
 // Every area and volume is of a region that runs counterclockwise, so none is negative.
@@ -258,71 +270,54 @@ pub spec fn volume_over(edges: [Edge], height: Slope) -> Ratio {
     .plus(column_volume(edges[0].start, edges[last - 1].start, edges[last].start, height))
 }
 
-// In square ticks.
-pub fn Region.area(self) -> Fraction {
-  claim result.value().equals(area_of(@edges))
+// In square ticks and cubic ticks.
+pub data Integrals { area: Fraction, volume: Fraction }
 
-  var sum = Fraction { numerator: Integer.from_int(0), denominator: Integer.from_int(1) }
-  if @edges.size < 3 { return sum }
-
-  apex = @edges[0].start
-  spec shared = 2 * apex.w.value()
-  for at in 2..@edges.size {
-    invariant sum.value().over(shared).equals(area_of(@edges[..at]))
-
-    (p, q) = (@edges[at - 1].start, @edges[at].start)
-    term = Fraction { numerator: determinant(apex, p, q), denominator: p.w.mul(q.w) }
-    proof area_is_determinant(apex, p, q)
-    proof add_term(
-      sum.value(),
-      term.value(),
-      shared,
-      area_of(@edges[..at]),
-      triangle_area(apex, p, q),
-    )
-    prove area_of(@edges[..at + 1]) == area_of(@edges[..at]).plus(triangle_area(apex, p, q))
-    sum = sum.add(term)
-  }
-
-  Fraction { ..sum, denominator: sum.denominator.mul(apex.w.mul_int(2)) }
-}
-
-// The integral of `height` over the region, which is the volume under it.
+// The region's area, and the volume under `height`. They're worked out together as they share most
+// of their arithmetic.
 //
 // The region is a fan of triangles from its first vertex, and each adds its signed area times the
 // mean of its three heights. The factors that they all share are divided out at the end.
-pub fn Region.integral(self, height: Linear) -> Fraction {
-  claim result.value().equals(volume_over(@edges, height.slope()))
+pub fn Region.integrals(self, height: Linear) -> Integrals {
+  claim result.area.value().equals(area_of(@edges))
+  claim result.volume.value().equals(volume_over(@edges, height.slope()))
 
-  var sum = Fraction { numerator: Integer.from_int(0), denominator: Integer.from_int(1) }
-  if @edges.size < 3 { return sum }
+  var area = Fraction.zero(), volume = Fraction.zero()
+  if @edges.size < 3 { return Integrals { area, volume } }
 
   heights = @edges.map(edge => height.at(edge.start))
   apex = @edges[0].start
-  spec shared = 6 * apex.w.value() * apex.w.value()
   for at in 2..@edges.size {
-    invariant sum.value().over(shared).equals(volume_over(@edges[..at], height.slope()))
+    invariant is_fan_so_far(area.value(), volume.value(), @edges[..at], height.slope())
 
     (p, q) = (@edges[at - 1].start, @edges[at].start)
-    w = p.w.mul(q.w)
+    base = Fraction { numerator: determinant(apex, p, q), denominator: p.w.mul(q.w) }
     far_heights = heights[at - 1].mul(q.w).add(heights[at].mul(p.w))
-    all_heights = heights[0].mul(w).add(far_heights.mul(apex.w))
-    term = Fraction { numerator: determinant(apex, p, q).mul(all_heights), denominator: w.mul(w) }
-    spec column = column_volume(apex, p, q, height.slope())
-    proof column_is_term(apex, p, q, height.slope(), term.value())
-    proof add_term(
-      sum.value(),
-      term.value(),
-      shared,
-      volume_over(@edges[..at], height.slope()),
-      column,
+    all_heights = heights[0].mul(base.denominator).add(far_heights.mul(apex.w))
+    column = Fraction {
+      numerator: base.numerator.mul(all_heights),
+      denominator: base.denominator.mul(base.denominator),
+    }
+
+    proof area_is_determinant(apex, p, q)
+    proof column_is_term(apex, p, q, height.slope(), column.value())
+    proof fan_grows(
+      area.value(),
+      volume.value(),
+      base.value(),
+      column.value(),
+      @edges[..at + 1],
+      height.slope(),
     )
-    prove volume_over(@edges[..at + 1], height.slope())
-      == volume_over(@edges[..at], height.slope()).plus(column)
-    sum = sum.add(term)
+    prove @edges[..at + 1][..at] == @edges[..at]
+    area.add(base)
+    volume.add(column)
   }
 
-  Fraction { ..sum, denominator: sum.denominator.mul(apex.w.mul(apex.w).mul_int(6)) }
+  Integrals {
+    area: area.over(apex.w.mul_int(2)),
+    volume: volume.over(apex.w.mul(apex.w).mul_int(6)),
+  }
 }
 
 // Twice the signed area of a triangle, times the w of each vertex.

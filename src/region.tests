@@ -9,7 +9,8 @@ fn linear(a: Int, b: Int, c: Int) -> Linear {
 
 // The area, both as it's worked out by itself and as the volume of a layer one tick deep.
 fn Region.has_area(self, numerator: Int, denominator: Int) -> Bool {
-  [@area(), @integral(linear(0, 0, 1))].all(found => found.equals(numerator, denominator))
+  layer = @integrals(linear(0, 0, 1))
+  [layer.area, layer.volume].all(found => found.equals(numerator, denominator))
 }
 
 fn Fraction.equals(self, numerator: Int, denominator: Int) -> Bool {
@@ -23,12 +24,12 @@ fn horseshoe() -> Region {
 }
 
 expect horseshoe().has_area(28, 1)
-expect square().integral(linear(1, 2, 3)).equals(9, 2)
+expect square().integrals(linear(1, 2, 3)).volume.equals(9, 2)
 
 test "a cut between ticks is exact" {
   corner = square().clip(linear(-3, -7, 1))
   expect corner.has_area(1, 42)
-  expect corner.integral(linear(-3, -7, 1)).equals(1, 126)
+  expect corner.integrals(linear(-3, -7, 1)).volume.equals(1, 126)
 }
 
 test "a cut through two vertices, or along an edge, adds no vertex" {
@@ -58,9 +59,9 @@ test "however it's cut up, the parts' volumes add up to the whole's" (cuts: [Cut
 
   var total = Fraction { numerator: Integer.from_int(0), denominator: Integer.from_int(1) }
   for part in parts {
-    volume = part.integral(linear(1, 2, 1))
+    volume = part.integrals(linear(1, 2, 1)).volume
     expect volume.numerator.sign() >= 0
-    total = total.add(volume)
+    total.add(volume)
   }
 
   expect total.equals(264, 1)

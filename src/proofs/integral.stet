@@ -1,4 +1,4 @@
-// Why the shortcuts in `Region.integral` give the sum of its columns.
+// Why the shortcuts in `Region.integrals` give the sums of its triangles and its columns.
 part of region
 
 spec fn exact_determinant(a: Vertex, b: Vertex, c: Vertex) -> Int {
@@ -58,4 +58,41 @@ proof fn add_term(sum: Ratio, term: Ratio, divisor: Int, total: Ratio, column: R
   ratio.equal_sums(sum.over(divisor), term.over(divisor), total, column)
   prove sum.plus(term).over(divisor).equals(separately)
   ratio.equals_is_transitive(sum.plus(term).over(divisor), separately, total.plus(column))
+}
+
+// The sums are the area and the volume of a fan, but for the factors that all their terms share.
+spec fn is_fan_so_far(area: Ratio, volume: Ratio, edges: [Edge], height: Slope) -> Bool {
+  w = edges[0].start.w.value()
+  area.over(2 * w).equals(area_of(edges))
+    and volume.over(6 * w * w).equals(volume_over(edges, height))
+}
+
+proof fn fan_grows(
+  area: Ratio,
+  volume: Ratio,
+  base: Ratio,
+  column: Ratio,
+  edges: [Edge],
+  height: Slope,
+) {
+  require edges.size >= 3, edges[0].start.w.value() > 0
+
+  spec last = edges.size - 1
+  spec (a, b, c) = (edges[0].start, edges[last - 1].start, edges[last].start)
+  spec w = a.w.value()
+
+  require is_fan_so_far(area, volume, edges[..last], height)
+  require base.over(2 * w).equals(triangle_area(a, b, c))
+  require column.over(6 * w * w).equals(column_volume(a, b, c, height))
+
+  claim is_fan_so_far(area.plus(base), volume.plus(column), edges, height)
+
+  add_term(area, base, 2 * w, area_of(edges[..last]), triangle_area(a, b, c))
+  add_term(
+    volume,
+    column,
+    6 * w * w,
+    volume_over(edges[..last], height),
+    column_volume(a, b, c, height),
+  )
 }
