@@ -95,8 +95,24 @@ pub fn Region.empty() -> Region { Region { edges: [] } }
 
 pub fn Region.is_empty(self) -> Bool { @edges.is_empty() }
 
-// Returns the part where `keep` is positive, by Sutherland and Hodgman's method.
-pub fn Region.clip(self, keep: Linear) -> Region {
+// Returns the part where `keep` is positive.
+pub fn Region.clip(self, keep: Linear) -> Region { @clip_by(keep, @sides_of(keep)) }
+
+// The same, in place. It copies nothing if there's nothing to cut off.
+fn Region.trim(edit self, keep: Linear) {
+  claim @is_within(keep.slope())
+  claim every side: Slope {
+    if (old self).is_within(side) { @is_within(side) }
+  }
+
+  signs = @sides_of(keep)
+  if signs.has(-1) or not signs.has(1) { self = @clip_by(keep, signs) }
+}
+
+// Sutherland and Hodgman's method.
+fn Region.clip_by(self, keep: Linear, signs: [Int]) -> Region {
+  proved require @has_signs(keep, signs)
+
   // Nothing on the wrong side is kept.
   claim every edge in result.edges { keep.exactly_at(edge.start) >= 0 }
 
@@ -114,7 +130,6 @@ pub fn Region.clip(self, keep: Linear) -> Region {
     if @is_within(side) { result.is_within(side) }
   }
 
-  signs = @sides_of(keep)
   var kept = List<Edge>()
   if not signs.any(sign => sign > 0) { return Region { edges: kept } }
 
@@ -169,10 +184,14 @@ fn Edge.crossing(self, _end: Vertex, keep: Linear) -> Vertex {
   vertex
 }
 
-// The sign of `line` at each vertex.
+// `signs` has the sign of `line` at each vertex.
+spec fn Region.has_signs(self, line: Linear, signs: [Int]) -> Bool {
+  signs.size == @edges.size
+    and every at in 0..signs.size { signs[at] == line.exactly_at(@edges[at].start).sign() }
+}
+
 fn Region.sides_of(self, line: Linear) -> List<Int> {
-  claim result.size == @edges.size
-  claim every at in 0..result.size { result[at] == line.exactly_at(@edges[at].start).sign() }
+  claim @has_signs(line, result)
 
   @edges.map(edge => line.at(edge.start).sign())
 }
@@ -186,7 +205,7 @@ pub fn Region.clip_to_convex(self, corners: [Spot]) -> Region {
   }
 
   var part = @clip(left_of(corners[corners.size - 1], corners[0]))
-  for at in 1..corners.size { part = part.clip(left_of(corners[at - 1], corners[at])) }
+  for at in 1..corners.size { part.trim(left_of(corners[at - 1], corners[at])) }
   part
 }
 
