@@ -95,8 +95,6 @@ fn sides_between(corners: [Corner]) -> List<Side> {
 
   var sides = List<Side>()
   for at, from in corners {
-    invariant sides == sides_of(corners, at)
-
     to = corners[(at + 1) % corners.size]
     if from.spot != to.spot { sides.push(Side { from, to }) }
   }

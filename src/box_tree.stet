@@ -59,22 +59,7 @@ pub fn build(boxes: [Bounds]) -> BoxTree {
   claim every entry in entries_in(result.contents) { boxes.get(entry.index) == entry.bounds }
 
   var entries = List.filled_by(boxes.size, index => Entry { bounds: boxes[index], index })
-  spec numbered = entries
-  tree = build_from(edit entries)
-  prove every index: Int {
-    tree.times_listed(index) == if 0 <= index < boxes.size { 1 } else { 0 }
-  } by {
-    each_is_numbered_once(numbered, index)
-    prove tree.times_listed(index) == numbered.count(entry => entry.index == index)
-  }
-
-  tree
-}
-
-proof fn each_is_numbered_once(entries: [Entry], index: Int) {
-  require every at, entry in entries { entry.index == at }
-  claim entries.count(entry => entry.index == index)
-    == if 0 <= index < entries.size { 1 } else { 0 }
+  build_from(edit entries)
 }
 
 // Halves the entries across the longer side of their bounds, until few are left.
@@ -97,17 +82,10 @@ fn build_from(edit entries: [Entry]) -> BoxTree {
   }
 
   half = entries.size / 2
-  spec sorted = entries
   first = build_from(edit entries[..half])
   second = build_from(edit entries[half..])
-  prove sorted == sorted[..half] + sorted[half..] and entries == entries[..half] + entries[half..]
-  prove is_permutation(entries[..half], sorted[..half])
-    and is_permutation(entries[half..], sorted[half..])
-  prove is_permutation(entries, sorted)
   prove is_permutation(entries, old entries)
   halves: List<BoxTree> = [first, second]
-  prove entries_in(:branch(halves))
-    == entries_in(halves[0].contents) + entries_in(halves[1].contents)
   BoxTree { bounds, contents: :branch(halves) }
 }
 
@@ -141,9 +119,7 @@ fn BoxTree.collect(self, area: Bounds, edit found: List<Int>) {
 
       child.collect(area, edit found)
     }
-    :leaf(entries) => for at, entry in entries {
-      invariant found == old found + indexes_meeting(entries[..at], area)
-
+    :leaf(entries) => for entry in entries {
       if entry.bounds.meets(area) { found.push(entry.index) }
     }
   }

@@ -84,10 +84,11 @@ fn half_hull(spots: [Spot], is_rising: ProofOnly<Bool>) -> List<Spot> {
 
   var chain = List<Spot>()
   for at, spot in spots {
+    // The chain is the answer for the spots so far.
     invariant is_half_hull(chain, spots[..at], is_rising)
 
-    proof starts_reaching(chain, spots[..at], spot, is_rising)
     while chain.size >= 2 and turn(chain[chain.size - 2], chain[chain.size - 1], spot) <= 0 {
+      // What has been dropped will be inside the side that's about to be added.
       invariant reaches(chain, spots[..at], spot, is_rising)
 
       proof pop_keeps_reaching(chain, spots[..at], spot, is_rising)
@@ -95,7 +96,6 @@ fn half_hull(spots: [Spot], is_rising: ProofOnly<Bool>) -> List<Spot> {
     }
 
     proof push_completes(chain, spots[..at], spot, is_rising)
-    prove spots[..at + 1] == spots[..at] + [spot]
     chain.push(spot)
   }
 

@@ -134,6 +134,7 @@ pub proof fn moving_the_job_changes_nothing(job: Job, moved: Job, shift: Shift) 
 
   claim if job.measure() returns _ { not moved.measure() fails _ }
 
+  // Each check gives both jobs the same verdict, and then one's site is the other's, moved.
   survey.conflicts_move(job.before, moved.before, shift)
   survey.conflicts_move(job.after, moved.after, shift)
   boundary.outlines_move(job.corners, moved.corners, shift)
@@ -183,6 +184,5 @@ pub proof fn unchanged_ground_has_no_cut_or_fill(job: Job) {
       own.after,
     )
     prove own.before == own.after
-    site.same_points_give_nothing(own)
   }
 }

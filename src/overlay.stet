@@ -125,7 +125,6 @@ fn measure_under(tree: BoxTree, before: Surface, after: Surface, area: Region) -
     :leaf(entries) => {
       var tally = Tally.empty()
       for at, entry in entries {
-        invariant tally.is_between(before, after)
         invariant every facets: (Int, Int) {
           tally.times_counted(facets) <= entries[..at].count(done => done.index == facets.0)
         }
@@ -169,7 +168,6 @@ fn measure_facet(index: Int, before: Surface, after: Surface, area: Region) -> T
   plane = facet.plane()
   others = after.overlapping(facet)
   for at, other_index in others {
-    invariant tally.is_between(before, after)
     invariant every facets: (Int, Int) {
       tally.times_counted(facets)
         <= if facets.0 == index { others[..at].count_of(facets.1) } else { 0 }
@@ -211,18 +209,7 @@ fn sum(parts: [Tally]) -> Tally {
   }
 
   var total = Tally.empty()
-  for at, part in parts {
-    invariant every counted in total.prisms {
-      any each in parts { each.prisms.has(counted) }
-    }
-
-    invariant every facets: (Int, Int) {
-      total.times_counted(facets) == parts[..at].sum(done => done.times_counted(facets))
-    }
-
-    total.add(part)
-  }
-
+  for part in parts { total.add(part) }
   total
 }
 

@@ -118,7 +118,6 @@ fn Wedge.new(take base: Region, gap: Linear, scale: Integer) -> Wedge {
   volume = scaled.over(scale)
   (rounded_area, rounded_volume) = (area.round_up(), volume.round_up())
   proof ratio.equals_round_alike(area.value(), region.area_of(base.edges), rounded_area.value())
-  proof ratio.equals_round_alike(volume.value(), exact.over(scale.value()), rounded_volume.value())
   Wedge { base, area: rounded_area, volume: rounded_volume }
 }
 

@@ -30,18 +30,6 @@ pub spec fn Ratio.rounds_up_to(self, number: Int) -> Bool {
   @bottom > 0 and (number - 1) * @bottom < @top <= number * @bottom
 }
 
-pub proof fn equals_is_transitive(a: Ratio, b: Ratio, c: Ratio) {
-  require a.equals(b), b.equals(c)
-  claim a.equals(c)
-
-  prove (a.top * c.bottom - c.top * a.bottom) * b.bottom == 0
-}
-
-pub proof fn equal_sums(a: Ratio, b: Ratio, c: Ratio, d: Ratio) {
-  require a.equals(c), b.equals(d)
-  claim a.plus(b).equals(c.plus(d))
-}
-
 pub proof fn equal_products(a: Ratio, b: Ratio, c: Ratio, d: Ratio) {
   require a.equals(c), b.equals(d)
   claim a.times(b).equals(c.times(d))
@@ -55,7 +43,4 @@ pub proof fn equal_quotients(a: Ratio, b: Ratio, divisor: Int) {
 pub proof fn equals_round_alike(a: Ratio, b: Ratio, number: Int) {
   require a.equals(b), a.rounds_up_to(number)
   claim b.rounds_up_to(number)
-
-  prove (number * b.bottom - b.top) * a.bottom == (number * a.bottom - a.top) * b.bottom
-  prove ((number - 1) * b.bottom - b.top) * a.bottom == ((number - 1) * a.bottom - a.top) * b.bottom
 }

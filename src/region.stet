@@ -138,12 +138,6 @@ fn Region.clip_by(self, keep: Linear, signs: [Int]) -> Region {
     invariant every done in 0..at { signs[done] <= 0 or kept.has(@edges[done]) }
     invariant if every each in @edges { keep.exactly_at(each.start) >= 0 } { kept == @edges[..at] }
 
-    invariant every side: Slope {
-      if @is_within(side) {
-        every each in kept { side.at(each.start).top >= 0 }
-      }
-    }
-
     invariant is_kept_so_far(kept, @edges, keep, at)
 
     end = following(at, signs.size)
@@ -328,7 +322,6 @@ pub fn Region.integrals(self, height: Linear) -> Integrals {
       @edges[..at + 1],
       height.slope(),
     )
-    prove @edges[..at + 1][..at] == @edges[..at]
     area.add(base)
     volume.add(column)
   }

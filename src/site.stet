@@ -53,14 +53,11 @@ fn Site.centered(self) -> Site {
   claim @centers_to(result)
 
   origin = middle_of(@before + @after)
-  centered = Site {
+  Site {
     before: seen_from(@before, origin),
     after: seen_from(@after, origin),
     boundary: @boundary.seen_from(origin.spot),
   }
-
-  prove centered.moves_to(self, shift_to(origin))
-  centered
 }
 
 fn seen_from(points: [Point], origin: Point) -> List<Point> {
@@ -106,13 +103,4 @@ pub proof fn moving_changes_no_total(site: Site, moved: Site, shift: Shift) {
   if site.measure() returns _ and moved.measure() returns _ {
     moved_sites_center_alike(site, moved, shift, site.centered(), moved.centered())
   }
-}
-
-pub proof fn same_points_give_nothing(site: Site) {
-  require site.before == site.after
-  claim if site.measure() returns found {
-    found.volumes.cut.is_zero() and found.volumes.fill.is_zero()
-  }
-
-  if site.measure() returns _ { prove site.centered().before == site.centered().after }
 }

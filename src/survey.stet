@@ -112,17 +112,5 @@ pub fn distinct_points(readings: [Reading]) -> List<Point> {
     any reading in readings { point == point_of(reading) }
   }
 
-  prove every i in 0..points.size {
-    every j in i..points.size { points[i].spot <= points[j].spot }
-  }
-
-  prove every at in 1..points.size { points[at - 1] != points[at] }
-  prove every at in 1..points.size { points[at - 1].spot < points[at].spot }
-  prove every i in 0..points.size {
-    every j in i + 1..points.size { points[i].spot < points[j].spot }
-  } by {
-    prove points[i].spot <= points[j - 1].spot and points[j - 1].spot < points[j].spot
-  }
-
   points
 }

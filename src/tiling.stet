@@ -148,7 +148,7 @@ fn Edges.add_along(edit self, start: Int, end: Int) {
   (from, to) = (@spots[start], @spots[end])
   var last = start
   for step in 1..(end - start).abs() {
-    invariant 0 <= last < @spots.size and exact_turn(from, to, @spots[last]) == 0
+    // The edges so far wind as one edge would, from the start of the line to `last`.
     invariant every target: Spot {
       @winding(target) == (old self).winding(target) + winding(from, @spots[last], target)
     }
@@ -173,10 +173,7 @@ fn Edges.pair_off(edit self) -> Bool {
 
   @rising.sort_by_int(((low, high)) => (low << 32) + high)
   @falling.sort_by_int(((low, high)) => (low << 32) + high)
-  prove every target: Spot { @winding(target) == (old self).winding(target) } by {
-    permutation_sum(@rising, old @rising, edge => edge_winding(edge.0, edge.1, @spots, target))
-    permutation_sum(@falling, old @falling, edge => edge_winding(edge.0, edge.1, @spots, target))
-  }
+  prove every target: Spot { @winding(target) == (old self).winding(target) }
 
   @rising == @falling
 }

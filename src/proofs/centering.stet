@@ -76,7 +76,6 @@ proof fn moved_sites_center_alike(site: Site, moved: Site, shift: Shift, one: Si
   claim one == other
 
   spec (points, moved_points) = (site.before + site.after, moved.before + moved.after)
-  prove survey.all_move_to(points, moved_points, shift)
   prove every origin: Point {
     every moved_origin: Point {
       if is_middle(origin, points) and is_middle(moved_origin, moved_points) {
@@ -86,10 +85,6 @@ proof fn moved_sites_center_alike(site: Site, moved: Site, shift: Shift, one: Si
   } by {
     middle_moves(points, moved_points, shift, origin, moved_origin)
   }
-
-  prove one.before == other.before
-  prove one.after == other.after
-  prove one.boundary.spots == other.boundary.spots
 }
 
 proof fn swapped_sites_center_alike(site: Site, swapped: Site, one: Site, other: Site) {
@@ -98,8 +93,6 @@ proof fn swapped_sites_center_alike(site: Site, swapped: Site, one: Site, other:
   claim other == Site { before: one.after, after: one.before, boundary: one.boundary }
 
   spec (points, swapped_points) = (site.before + site.after, site.after + site.before)
-  prove every point in points { swapped_points.has(point) }
-  prove every point in swapped_points { points.has(point) }
   prove every origin: Point {
     every swapped_origin: Point {
       if is_middle(origin, points) and is_middle(swapped_origin, swapped_points) {
@@ -109,8 +102,4 @@ proof fn swapped_sites_center_alike(site: Site, swapped: Site, one: Site, other:
   } by {
     middle_moves(points, swapped_points, Shift { x: 0, y: 0, height: 0 }, origin, swapped_origin)
   }
-
-  prove one.before == other.after
-  prove one.after == other.before
-  prove one.boundary.spots == other.boundary.spots
 }

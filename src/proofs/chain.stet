@@ -43,14 +43,6 @@ spec fn reaches(chain: [Spot], spots: [Spot], next: Spot, is_rising: Bool) -> Bo
     }
 }
 
-proof fn starts_reaching(chain: [Spot], spots: [Spot], next: Spot, is_rising: Bool) {
-  require is_half_hull(chain, spots, is_rising), is_in_order(spots, is_rising)
-  require every spot in spots { precedes(spot, next, is_rising) }
-  claim reaches(chain, spots, next, is_rising)
-
-  prove every spot in spots { precedes(spot, spots[spots.size - 1], is_rising) }
-}
-
 proof fn pop_keeps_reaching(chain: [Spot], spots: [Spot], next: Spot, is_rising: Bool) {
   require reaches(chain, spots, next, is_rising), chain.size >= 2
   require exact_turn(chain[chain.size - 2], chain[chain.size - 1], next) <= 0
@@ -58,22 +50,17 @@ proof fn pop_keeps_reaching(chain: [Spot], spots: [Spot], next: Spot, is_rising:
 
   spec a = chain[chain.size - 2]
   spec b = chain[chain.size - 1]
-  prove precedes(a, b, is_rising) and precedes(b, next, is_rising)
   prove every spot in spots {
     if precedes(a, spot, is_rising) { exact_turn(a, next, spot) >= 0 }
   } by {
     shortcut_loses_nothing(a, b, next, spot, is_rising)
   }
-
-  prove wraps(chain[..chain.size - 1], spots, is_rising)
 }
 
 proof fn push_completes(chain: [Spot], spots: [Spot], next: Spot, is_rising: Bool) {
   require reaches(chain, spots, next, is_rising)
   require chain.size < 2 or exact_turn(chain[chain.size - 2], chain[chain.size - 1], next) > 0
   claim is_half_hull(chain + [next], spots + [next], is_rising)
-
-  prove every corner in chain { precedes(corner, next, is_rising) }
 
   if chain.size >= 2 {
     spec a = chain[chain.size - 2]
@@ -88,10 +75,6 @@ proof fn push_completes(chain: [Spot], spots: [Spot], next: Spot, is_rising: Boo
       is_left_of_side(chain, next, i, is_rising)
     }
   }
-
-  prove every spot in spots { exact_turn(chain[chain.size - 1], next, spot) >= 0 }
-  prove is_in_order(chain + [next], is_rising)
-  prove wraps(chain + [next], spots + [next], is_rising)
 }
 
 // A later spot that's left of a convex chain's last side is left of its others.
@@ -108,7 +91,6 @@ proof fn is_left_of_side(chain: [Spot], next: Spot, side: Int, is_rising: Bool) 
     spec a = chain[side - 1]
     spec b = chain[side]
     spec c = chain[side + 1]
-    prove precedes(c, chain[chain.size - 1], is_rising)
     later_spot_stays_left(a, b, c, next, is_rising)
   }
 }
@@ -136,12 +118,11 @@ proof fn shortcut_loses_nothing(a: Spot, b: Spot, next: Spot, spot: Spot, is_ris
   require not precedes(b, spot, is_rising) or exact_turn(b, next, spot) >= 0
   claim exact_turn(a, next, spot) >= 0
 
-  if precedes(b, spot, is_rising) {
-    if b != next {
-      veering_is_transitive(step(spot, next), step(b, next), step(a, next), is_rising)
-    }
-  } else {
+  // The spot is beside one of the two sides that the shortcut replaces.
+  if not precedes(b, spot, is_rising) {
     veering_is_transitive(step(a, next), step(a, b), step(a, spot), is_rising)
+  } else if b != next {
+    veering_is_transitive(step(spot, next), step(b, next), step(a, next), is_rising)
   }
 }
 

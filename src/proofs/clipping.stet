@@ -81,8 +81,6 @@ proof fn same_place_same_side(p: Place, q: Place, one: Slope, other: Slope, side
   claim q.on(side) >= 0
 
   spec (dx, dy) = (p.x * q.w - q.x * p.w, p.y * q.w - q.y * p.w)
-  prove one.a * dx + one.b * dy == p.on(one) * q.w - q.on(one) * p.w
-  prove other.a * dx + other.b * dy == p.on(other) * q.w - q.on(other) * p.w
   only_zero_solves(one, other, dx, dy)
   prove p.on(side) * q.w - q.on(side) * p.w == side.a * dx + side.b * dy
 }
@@ -93,5 +91,4 @@ proof fn only_zero_solves(one: Slope, other: Slope, x: Int, y: Int) {
   claim x == 0 and y == 0
 
   prove (one.a * other.b - one.b * other.a) * x == 0
-  prove (one.a * other.b - one.b * other.a) * y == 0
 }

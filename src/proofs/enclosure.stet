@@ -69,11 +69,9 @@ proof fn halves_join(
         prove in_order.has(lower[at]) and in_order.has(lower[at + 1])
       } else {
         prove in_order.reversed().has(upper[at - join])
-        prove in_order.reversed().has(upper[at - join + 1])
       }
     }
 
-    prove every side in sides { spots.has(side.0) and spots.has(side.1) }
     prove every spot in spots { is_left_of_all(sides, spot) }
     if sides.size >= 3 {
       spec at = if lower.size >= 3 { 1 } else { join + 1 }
@@ -81,9 +79,7 @@ proof fn halves_join(
     } else {
       spec first = in_order[0]
       spec last = in_order[in_order.size - 1]
-      prove sides[0] == (first, last) and sides[1] == (last, first)
       prove every spot in spots { exact_turn(first, last, spot) == 0 }
-      prove every spot in spots { first <= spot and spot <= last }
       prove every a in spots {
         every b in spots {
           every c in spots { exact_turn(a, b, c) == 0 }
@@ -91,10 +87,6 @@ proof fn halves_join(
       } by {
         if first != last { geometry.stay_in_line(first, last, a, b, c) }
       }
-    }
-  } else {
-    prove every a in spots {
-      every b in spots { a == b }
     }
   }
 }

@@ -10,15 +10,13 @@ spec fn exact_determinant(a: Vertex, b: Vertex, c: Vertex) -> Int {
 
 proof fn area_is_determinant(a: Vertex, b: Vertex, c: Vertex) {
   require a.w.value() > 0, b.w.value() > 0, c.w.value() > 0
-  claim Ratio { top: exact_determinant(a, b, c), bottom: b.w.value() * c.w.value() }.over(
-    2 * a.w.value()
-  ).equals(triangle_area(a, b, c))
 
   spec (aw, bw, cw) = (a.w.value(), b.w.value(), c.w.value())
+  spec scaled = Ratio { top: exact_determinant(a, b, c), bottom: bw * cw }
+  claim scaled.over(2 * aw).equals(triangle_area(a, b, c))
+
   spec left = b.east().minus(a.east()).times(c.north().minus(a.north()))
   spec right = b.north().minus(a.north()).times(c.east().minus(a.east()))
-  prove left.bottom == aw * aw * bw * cw and right.bottom == left.bottom
-  prove left.top - right.top == exact_determinant(a, b, c) * aw
   difference_reduces(left, right, exact_determinant(a, b, c), aw, bw * cw)
 }
 
@@ -26,8 +24,6 @@ proof fn difference_reduces(left: Ratio, right: Ratio, top: Int, apex: Int, rest
   require apex > 0, rest > 0, left.bottom == apex * apex * rest, right.bottom == left.bottom
   require left.top - right.top == top * apex
   claim Ratio { top, bottom: rest }.over(2 * apex).equals(left.minus(right).over(2))
-
-  prove left.minus(right).top == top * apex * left.bottom
 }
 
 proof fn column_is_term(a: Vertex, b: Vertex, c: Vertex, height: Slope, term: Ratio) {
@@ -43,7 +39,6 @@ proof fn column_is_term(a: Vertex, b: Vertex, c: Vertex, height: Slope, term: Ra
   spec area = Ratio { top: exact_determinant(a, b, c), bottom: bw * cw }.over(2 * aw)
   spec mean = height.at(a).plus(height.at(b)).plus(height.at(c)).over(3)
   area_is_determinant(a, b, c)
-  prove mean.equals(mean)
   ratio.equal_products(area, mean, triangle_area(a, b, c), mean)
   prove term.over(6 * aw * aw) == area.times(mean)
 }
@@ -52,12 +47,6 @@ proof fn column_is_term(a: Vertex, b: Vertex, c: Vertex, height: Slope, term: Ra
 proof fn add_term(sum: Ratio, term: Ratio, divisor: Int, total: Ratio, column: Ratio) {
   require divisor > 0, sum.over(divisor).equals(total), term.over(divisor).equals(column)
   claim sum.plus(term).over(divisor).equals(total.plus(column))
-
-  spec separately = sum.over(divisor).plus(term.over(divisor))
-  prove sum.bottom > 0 and term.bottom > 0
-  ratio.equal_sums(sum.over(divisor), term.over(divisor), total, column)
-  prove sum.plus(term).over(divisor).equals(separately)
-  ratio.equals_is_transitive(sum.plus(term).over(divisor), separately, total.plus(column))
 }
 
 // The sums are the area and the volume of a fan, but for the factors that all their terms share.
@@ -87,6 +76,7 @@ proof fn fan_grows(
 
   claim is_fan_so_far(area.plus(base), volume.plus(column), edges, height)
 
+  // Each sum gains the fan's last triangle.
   add_term(area, base, 2 * w, area_of(edges[..last]), triangle_area(a, b, c))
   add_term(
     volume,

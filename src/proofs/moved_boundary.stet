@@ -39,9 +39,6 @@ proof fn clear_sides_move(sides: [Side], moved: [Side], shift: Shift, at: Int) {
   } by {
     meetings_move(sides[at], sides[other], moved[at], moved[other], shift)
   }
-
-  spec next = if at + 1 < sides.size { at + 1 } else { 0 }
-  meetings_move(sides[at], sides[next], moved[at], moved[next], shift)
 }
 
 proof fn meetings_move(a: Side, b: Side, moved_a: Side, moved_b: Side, shift: Shift) {
@@ -60,7 +57,5 @@ proof fn area_is_kept(spots: [Spot], moved: [Spot], shift: Shift) {
   if spots.size >= 3 {
     spec last = spots.size - 1
     area_is_kept(spots[..last], moved[..last], shift)
-    prove exact_turn(spots[0], spots[last - 1], spots[last])
-      == exact_turn(moved[0], moved[last - 1], moved[last])
   }
 }

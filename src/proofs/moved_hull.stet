@@ -19,16 +19,6 @@ pub proof fn ground_moves(spots: [Spot], moved: [Spot], shift: Shift) {
   prove every a in spots {
     every b in spots {
       every c in spots {
-        if exact_turn(a, b, c) > 0 { enclose_ground(moved) }
-      }
-    }
-  } by {
-    triangle_moves(a, b, c, moved, shift)
-  }
-
-  prove every a in spots {
-    every b in spots {
-      every c in spots {
         every target: Spot {
           every moved_target: Spot {
             if target.moves_to(moved_target, shift) and triangle_holds(a, b, c, target) {

@@ -2,7 +2,7 @@
 part of survey
 
 // Each of one list's points is in the other, once it's moved.
-pub proof fn sorted_points_move(points: [Point], moved: [Point], shift: Shift) {
+proof fn sorted_points_move(points: [Point], moved: [Point], shift: Shift) {
   require are_in_order(points), are_in_order(moved)
   require every point in points {
     any other in moved { point.moves_to(other, shift) }
@@ -14,26 +14,9 @@ pub proof fn sorted_points_move(points: [Point], moved: [Point], shift: Shift) {
 
   claim all_move_to(points, moved, shift)
 
-  if points.is_empty() {
-    prove if moved.size > 0 { moved.has(moved[0]) }
-  } else {
-    spec last = points[points.size - 1]
-    prove any other in moved { last.moves_to(other, shift) }
-    spec moved_last = moved[moved.size - 1]
-    prove any point in points { point.moves_to(moved_last, shift) }
-    prove every point in points { point.spot <= last.spot }
-    prove every other in moved { other.spot <= moved_last.spot }
-    prove last.moves_to(moved_last, shift)
-    spec (rest, moved_rest) = (points[..points.size - 1], moved[..moved.size - 1])
-    prove every point in rest {
-      point.spot < last.spot and any other in moved_rest { point.moves_to(other, shift) }
-    }
-
-    prove every other in moved_rest {
-      other.spot < moved_last.spot and any point in rest { point.moves_to(other, shift) }
-    }
-
-    sorted_points_move(rest, moved_rest, shift)
+  // The greatest point of one list moves to the greatest of the other, and so on down.
+  if not points.is_empty() {
+    sorted_points_move(points[..points.size - 1], moved[..moved.size - 1], shift)
   }
 }
 

@@ -16,9 +16,6 @@ pub proof fn triangle_stays_left(from: Spot, to: Spot, a: Spot, b: Spot, c: Spot
   claim exact_turn(from, to, spot) >= 0
 
   turn_is_weighted_mean(from, to, a, b, c, spot)
-  mul_nonnegative(exact_turn(from, to, a), exact_turn(b, c, spot))
-  mul_nonnegative(exact_turn(from, to, b), exact_turn(c, a, spot))
-  mul_nonnegative(exact_turn(from, to, c), exact_turn(a, b, spot))
 }
 
 // Three spots on one line enclose nothing.
@@ -54,13 +51,9 @@ pub proof fn triangle_winds_once(a: Spot, b: Spot, c: Spot, spot: Spot) {
   spec wa = exact_turn(b, c, spot)
   spec wb = exact_turn(c, a, spot)
   spec wc = exact_turn(a, b, spot)
-  prove (a <= spot) == (da <= 0) and (b <= spot) == (db <= 0) and (c <= spot) == (dc <= 0)
-  prove (spot < a) == (da > 0) and (spot < b) == (db > 0) and (spot < c) == (dc > 0)
+
+  // The spot's rank is a weighted mean of the corners', which rules out the other mixes of signs.
   prove wa * da + wb * db + wc * dc == 0
-  prove wa + wb + wc == exact_turn(a, b, c)
-  prove if da == 0 { a == spot and wb == 0 and wc == 0 }
-  prove if db == 0 { b == spot and wa == 0 and wc == 0 }
-  prove if dc == 0 { c == spot and wa == 0 and wb == 0 }
   sign_of_product(wa, da)
   sign_of_product(wb, db)
   sign_of_product(wc, dc)

@@ -12,18 +12,13 @@ proof fn halves_go_once_around(
   claim goes_once_around(sides, target)
 
   spec join = lower.size - 1
-  prove sides == sides[..join] + sides[join..]
-  prove winding_of(sides, target)
-    == winding_of(sides[..join], target) + winding_of(sides[join..], target)
   lower_half_winds_once(sides[..join], lower, target)
   upper_half_never_winds(sides[join..], upper, target)
   if is_well_within(sides, target) {
-    prove is_well_within(sides[..join], target) and is_well_within(sides[join..], target)
     spec first = lower[0]
     spec last = lower[join]
     prove upper[0] == last and upper[upper.size - 1] == first
     prove sides[0] == (first, lower[1]) and sides[sides.size - 1] == (upper[upper.size - 2], first)
-    prove sides[join] == (last, upper[1]) and sides[join - 1] == (lower[join - 1], last)
     prove in_order.has(upper[upper.size - 2]) and in_order.reversed().has(lower[join - 1])
     is_past_tip(upper[upper.size - 2], first, lower[1], target, true)
     is_past_tip(lower[join - 1], last, upper[1], target, false)
@@ -40,8 +35,6 @@ proof fn lower_half_winds_once(sides: [(Spot, Spot)], chain: [Spot], target: Spo
 
   if sides.size > 0 {
     lower_half_winds_once(sides[..sides.size - 1], chain[..chain.size - 1], target)
-    prove chain[0] <= chain[chain.size - 2] and chain[chain.size - 2] <= chain[chain.size - 1]
-    prove if is_well_within(sides, target) { is_well_within(sides[..sides.size - 1], target) }
   }
 }
 
@@ -51,11 +44,6 @@ proof fn upper_half_never_winds(sides: [(Spot, Spot)], chain: [Spot], target: Sp
   claim if is_well_within(sides, target) { winding_of(sides, target) == 0 }
 
   prove every side in sides { side.1 <= side.0 }
-  prove every side in sides { winding(side.0, side.1, target) <= 0 }
-
-  if is_well_within(sides, target) {
-    prove every side in sides { winding(side.0, side.1, target) == 0 }
-  }
 }
 
 // A target that's inside both sides at the hull's first corner comes after that corner.
@@ -75,29 +63,13 @@ proof fn sides_have_length(in_order: [Spot], lower: [Spot], upper: [Spot], sides
   require joins_halves(sides, lower, upper, in_order), sides.size >= 3
   claim every side in sides { side.0 != side.1 }
 
-  spec join = lower.size - 1
   corners_differ(lower, in_order, true)
   corners_differ(upper, in_order.reversed(), false)
-  prove lower[0] != lower[join]
-  prove every at in 0..join { sides[at].0 == lower[at] and sides[at].1 == lower[at + 1] }
-  prove every at in join..sides.size {
-    sides[at].0 == upper[at - join] and sides[at].1 == upper[at - join + 1]
-  }
 }
 
 proof fn corners_differ(chain: [Spot], spots: [Spot], is_rising: Bool) {
   require wraps(chain, spots, is_rising)
   claim if chain.size >= 3 {
     chain[0] != chain[chain.size - 1] and every at in 1..chain.size { chain[at - 1] != chain[at] }
-  }
-
-  if chain.size >= 3 {
-    prove exact_turn(chain[0], chain[1], chain[2]) > 0
-    prove every at in 2..chain.size { chain[at - 1] != chain[at] } by {
-      prove exact_turn(chain[at - 2], chain[at - 1], chain[at]) > 0
-    }
-
-    prove precedes(chain[0], chain[1], is_rising)
-      and precedes(chain[1], chain[chain.size - 1], is_rising)
   }
 }
