@@ -85,6 +85,8 @@ pub fn Job.measure(self) -> Measurement {
 
 fn Job.site(self, take boundary: Boundary) -> Site {
   proved require has_one_height_per_spot(@before), has_one_height_per_spot(@after)
+  claim survey.are_points_of(result.before, @before) and survey.are_points_of(result.after, @after)
+  claim result.boundary == old boundary
 
   Site { before: survey.distinct_points(@before), after: survey.distinct_points(@after), boundary }
 }
@@ -111,7 +113,9 @@ fn find_problems(readings: [Reading], corners: [Corner]) -> List<Problem> {
 pub proof fn swapping_the_surveys_swaps_the_totals(job: Job, swapped: Job) {
   require swapped == Job { before: job.after, after: job.before, corners: job.corners }
   claim if job.measure() returns forward {
-    if swapped.measure() returns backward { backward.volumes == forward.volumes.swapped() }
+    if swapped.measure() returns backward {
+      backward.volumes.cut == forward.volumes.fill and backward.volumes.fill == forward.volumes.cut
+    }
   }
 
   claim if job.measure() returns _ { not swapped.measure() fails _ }

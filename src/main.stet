@@ -27,6 +27,12 @@ fn load<T: Owned>(file: cli.File, parse: fn(Str) -> List<T> fails BadLine) -> Li
 fn run(options: Options) {
   claim before io.write_stdout(_) { Job.measure returned _ }
 
+  // The report is of what was measured.
+  claim before report.volumes(_, measurement) { Job.measure returned measurement }
+  claim before io.write_stdout(bytes) {
+    any report.volumes(_, _) returned text { bytes == text.bytes }
+  }
+
   // A refusal is put into words whole.
   claim after Job.measure(_) failed withheld { report.problems(_, withheld) called }
 
