@@ -47,11 +47,21 @@ def comb(teeth):
     return corners, rectangles
 
 
-def planes_give_the_exact_answer():
+def grid(height):
+    """Every square has two equally good diagonals, and hundreds of points lie along each edge."""
+    steps = range(0, SIDE + 1, SIDE // 320)
+    return [(x, y, height(x, y)) for x in steps for y in steps]
+
+
+def four_corners(height):
+    return [(x, y, height(x, y)) for x in (0, SIDE) for y in (0, SIDE)]
+
+
+def planes_give_the_exact_answer(survey_before, survey_after):
     """The ground goes down by `hinge - x`, so each rectangle holds one or two wedges."""
     hinge = 401_003
-    before = scatter(lambda x, y: 2 * y + hinge)
-    after = scatter(lambda x, y: 2 * y + x)
+    before = survey_before(lambda x, y: 2 * y + hinge)
+    after = survey_after(lambda x, y: 2 * y + x)
     corners, rectangles = comb(250)
 
     def wedges(depth):
@@ -80,5 +90,6 @@ def rough_ground_can_be_swapped_moved_and_shuffled():
     expect(measure(after, before, star[::-1], FAR_AWAY), [fill, cut])
 
 
-planes_give_the_exact_answer()
+planes_give_the_exact_answer(scatter, scatter)
+planes_give_the_exact_answer(four_corners, grid)
 rough_ground_can_be_swapped_moved_and_shuffled()
