@@ -39,9 +39,14 @@ A survey covers the convex hull of its points, which is the shape of a string pu
 them. Gaps inside that are bridged by triangles, however wide they are.
 
 The exit code is 0 with volumes, 1 if something in the files withholds them, 2 for a wrong command
-line or a file that can't be read, and 3 if the report can't be written.
+line or a file that can't be read, and 3 if the report can't be written. It's 101, with no volumes,
+if one of the program's checks on its own work fails. That's a bug in the program, not in your files.
 
 ## How it works
+The job is first moved so that the middle of its surveys is at zero, and the survey with more
+triangles always leads the overlay. So the same sums are done wherever the job is on the map, and
+whichever survey is named first.
+
 Each survey becomes a Delaunay triangulation. Where four points share a circle, as on a grid, the
 diagonal avoids the one with the greatest x, and then y. Points that are nearly in line are neither
 snapped nor dropped, and just make thin triangles.
@@ -53,24 +58,54 @@ prism's volume is then rounded up by less than 10⁻²⁷ cubic units, and the t
 On four cores, two surveys of 100,000 points take about 2 seconds, and two of a million points about
 20 seconds and 900 MB.
 
-## What's proved, and what's tested
+## What's proved, what's checked and what's tested
+The proofs start from the points that were read from the files, and stop at the totals in cubic
+billionths and the list of problems. They're about runs that finish: none says that the program
+can't stop at one of the checks below.
+
 Proved, for all inputs:
-- Volumes are only printed if neither survey's points give a spot two heights, and every corner of
-  the boundary is within the hull that was found for each survey. Surveys that pass both checks are
-  only refused for a fault in the boundary itself.
-- Each conflict that's found is real, and each corner outside a hull is in the list of problems.
-  Merging repeated points loses no measurement.
-- A triangle's plane goes through its three points.
-- In one prism, the part that's measured as cut has no corner where the ground rose, and the part
-  that's measured as fill has none where it went down. There's no cut unless the ground went down at
-  some corner, and no fill unless it rose at one. Swapping the two planes swaps cut and fill.
+- **Coverage.** A survey's hull holds a spot just if three of the survey's points surround it.
+  Volumes are only given if neither survey gives a spot two heights, and each surrounds every corner
+  of the boundary. Surveys that pass both checks are only refused for a fault in the boundary itself.
+- **You're told where.** A refusal lists each corner that a survey misses, or that the survey
+  encloses no ground at all, and at least one of any two readings that disagree. No corner is blamed
+  wrongly, and each conflict that's found is real. Every problem in the list gets a line, and every
+  line is printed to standard error.
+- **The boundary** is accepted just if it has three sides, and trying every pair finds none that
+  meet. The test of whether two sides meet is only tested.
+- **The surfaces** are made of the survey's own points. Merging repeated points loses no measurement
+  and invents none, and a triangle's plane goes through its three points.
+- **A prism's cut** is the exact volume between its two planes, over the part that's measured as cut,
+  rounded up by less than 10⁻²⁷ cubic units. That part has every corner of the prism where the ground
+  went down, and none where it rose. If the ground went down somewhere and rose nowhere, it's the
+  whole prism. The same goes for fill, so the two never cancel.
+- **The totals** are the sums of the prisms' cuts and of their fills. Each prism stands inside one
+  triangle of each survey, and is measured between those two. No pair of triangles is counted twice.
+- **Swapping the surveys** swaps the totals exactly. **Moving the job** east, north or up, or
+  reordering or repeating a survey's lines, leaves them exactly as they were. None of those changes
+  whether the job is refused. Two surveys with the same measurements give no cut and no fill. These
+  hold because the program does the same sums each time, as "How it works" says.
+
+Checked on every run, before any volume is printed:
+- Each survey's triangles use all of its points, run counterclockwise, and meet edge to edge out to
+  its hull. It's proved that if they pass, then no spot is inside two of them, and each spot inside
+  the hull is in one. A spot here is any place that can be written to nine decimal places.
+- The ground that was measured, after all clipping and splitting, adds up to the boundary's area, to
+  within 2 × 10⁻¹⁸ square units for each prism. As no ground is in two pairs of triangles, and no pair
+  is counted twice, ground that's lost can't be made up by ground that's doubled. The check is
+  skipped if the two surveys have the same measurements, since nothing is measured then.
+- No area or volume is negative.
 
 Only tested:
-- The size of the volumes, and that all the ground inside the boundary is counted once. The
-  triangulation and the totals are compared with a slow model on generated jobs, and the totals with
-  an exact answer on 100,000 points.
-- That swapping the surveys swaps the totals, that moving the job on the map changes nothing, and
-  that the order of a survey's lines doesn't matter.
-- Reading the files, finding the hull, checking the boundary, and the wording of what's printed.
+- That those checks pass on good jobs, and that they notice a triangle that's lost or doubled.
+- That the ground which is measured lies inside the boundary, and doesn't just have its area. The
+  totals are compared with a slow model on generated jobs, from the files to the printed figures,
+  and with exact answers on 100,000 points.
+- That the triangles are Delaunay's, and that the boundary's verdict is right. Each is compared with
+  an independent model, the boundary on every outline of up to five corners on a grid of nine, and on
+  longer generated ones.
+- That where only part of the ground was measured the same both times, it gets the same triangles.
+- Reading the files, rounding the totals to three places, and the wording of what's printed,
+  including its line numbers and distances.
 
-Checked on every run: no prism's volume is negative.
+`stet prove --list-claims` lists the claims. The longer arguments for them are in src/proofs/.
