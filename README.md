@@ -68,11 +68,11 @@ Proved, for all inputs:
   Volumes are only given if neither survey gives a spot two heights, and each surrounds every corner
   of the boundary. Surveys that pass both checks are only refused for a fault in the boundary itself.
 - **You're told where.** A refusal lists each corner that a survey misses, or that the survey
-  encloses no ground at all, and at least one of any two readings that disagree. No corner is blamed
-  wrongly, and each conflict that's found is real. Every problem in the list gets a line, and every
-  line is printed to standard error.
-- **The boundary** is accepted just if it has three sides, and trying every pair finds none that
-  meet. The test of whether two sides meet is only tested.
+  encloses no ground at all, and at least one of any two readings that disagree. Neither survey is
+  blamed for a problem that it doesn't have. Every problem in the list gets a line, and every line
+  is printed to standard error.
+- **The boundary** is accepted just if it has at least three sides, and trying every pair finds none
+  that share more than the corner between neighbors. The test of one pair is only tested.
 - **The surfaces** are made of the survey's own points. Merging repeated points loses no measurement
   and invents none, and a triangle's plane goes through its three points.
 - **A prism's cut** is the exact volume between its two planes, over the part that's measured as cut,
@@ -91,9 +91,9 @@ Checked on every run, before any volume is printed:
   its hull. It's proved that if they pass, then no spot is inside two of them, and each spot inside
   the hull is in one. A spot here is any place that can be written to nine decimal places.
 - The ground that was measured, after all clipping and splitting, adds up to the boundary's area, to
-  within 2 × 10⁻¹⁸ square units for each prism. As no ground is in two pairs of triangles, and no pair
-  is counted twice, ground that's lost can't be made up by ground that's doubled. The check is
-  skipped if the two surveys have the same measurements, since nothing is measured then.
+  within 2 × 10⁻¹⁸ square units for each prism. As no pair of triangles is counted twice, one that's
+  lost can't be made up for by one that's doubled. This check is skipped if the two surveys have the
+  same measurements, since nothing is measured then.
 - No area or volume is negative.
 
 Only tested:

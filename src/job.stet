@@ -43,6 +43,15 @@ spec fn names_each_miss(problems: [Problem], readings: [Reading], corners: [Corn
   }
 }
 
+spec fn Problem.is_real(self, readings: [Reading], corners: [Corner]) -> Bool {
+  spots = readings.map(reading => reading.spot)
+  match self {
+    :conflict(conflict) => survey.is_conflict_in(readings, conflict)
+    :encloses_nothing => not hull.enclose_ground(spots)
+    :misses(corner, _) => corners.has(corner) and not hull.surround(spots, corner.spot)
+  }
+}
+
 pub fn Job.measure(self) -> Measurement {
   claim if succeeds {
     has_one_height_per_spot(@before) and has_one_height_per_spot(@after)
@@ -64,6 +73,12 @@ pub fn Job.measure(self) -> Measurement {
       and names_each_conflict(after, @after)
       and names_each_miss(before, @before, @corners)
       and names_each_miss(after, @after, @corners)
+  }
+
+  // Neither survey is blamed for a problem that it doesn't have.
+  claim if fails Withheld { before, after, .. } {
+    (every problem in before { problem.is_real(@before, @corners) })
+      and every problem in after { problem.is_real(@after, @corners) }
   }
 
   // What's measured is this job's own points, inside its own boundary.
@@ -94,13 +109,7 @@ fn Job.site(self, take boundary: Boundary) -> Site {
 fn find_problems(readings: [Reading], corners: [Corner]) -> List<Problem> {
   claim result.is_empty() == (has_one_height_per_spot(readings) and covers(readings, corners))
   claim names_each_conflict(result, readings) and names_each_miss(result, readings, corners)
-
-  // No corner is blamed that the survey covers.
-  claim every problem in result {
-    if problem is :misses(corner, _) {
-      corners.has(corner) and not hull.surround(readings.map(reading => reading.spot), corner.spot)
-    }
-  }
+  claim every problem in result { problem.is_real(readings, corners) }
 
   conflicts = survey.find_conflicts(readings).map(conflict => Problem.conflict(conflict))
   ground = hull.around(readings.map(reading => reading.spot))

@@ -30,7 +30,7 @@ pub spec fn has_one_height_per_spot(readings: [Reading]) -> Bool {
   }
 }
 
-spec fn is_conflict_in(readings: [Reading], conflict: Conflict) -> Bool {
+pub spec fn is_conflict_in(readings: [Reading], conflict: Conflict) -> Bool {
   readings.has(conflict.first)
     and readings.has(conflict.later)
     and conflict.first.spot == conflict.later.spot
