@@ -52,6 +52,12 @@ fn run(options: Options) {
   io.write_stdout(report.volumes(names, measurement)) catch e { fail Failure.write_failed(e) }
 }
 
+fn print_problems(problems: [Text]) {
+  claim every problem in problems { io.print_error(problem) called }
+
+  for problem in problems { io.print_error(problem) }
+}
+
 fn main() -> u8 {
   // Every line about a problem is printed.
   claim after report.problems(_, _) returned lines {
@@ -62,7 +68,7 @@ fn main() -> u8 {
   run(options) catch failure {
     return match failure {
       :withheld(problems) => {
-        for problem in problems { io.print_error(problem) }
+        print_problems(problems)
         io.report(1, "benchvol: the volumes are withheld")
       }
       :read_failed(e) => io.report(2, "benchvol: {e}")
