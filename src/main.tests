@@ -179,3 +179,16 @@ test "a damaged file gives either volumes or a reason" (which: u8, position: u8,
     }
   })
 }
+
+// Windows programs print a failed calculation as -1.#IND or 1.#QNAN, and spreadsheets as #N/A.
+test "a value that's missing withholds the volumes" with scenarios {
+  (after, outline, problem) = each(
+    (level + "5 5 -1.#IND", ell, "new:5: column 3 isn't a number"),
+    (level + "#REF!,5,2", ell, "new:5: column 1 isn't a number"),
+    (ramp, "NaN,NaN\n10,0\n10,10\n0,10", "edge:1: column 1 isn't a number"),
+  )
+
+  with_files(level, after, outline, () => {
+    expect run_command("old new edge") == withheld([problem])
+  })
+}
