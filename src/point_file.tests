@@ -35,3 +35,36 @@ test "points read back as they were written" (points: List<(Length, Length, Leng
   readings = parse_survey(lines.join("\n"))
   expect readings.map(reading => (reading.spot.x, reading.spot.y, reading.height)) == points
 }
+
+// What C libraries, Python and spreadsheets write where they have no number.
+const placeholders: List<Text> = [
+  "NaN", "nan", "-nan", "-nan(ind)", "inf", "-inf", "Infinity", "1.#INF", "-1.#IND00", "1.#QNAN",
+  "1.#J", "#N/A", "#REF!", "#VALUE!", "#DIV/0!", "#NUM!", "#NAME?", "#NULL!",
+]
+
+test "a file is refused at the line that lacks a value, wherever the gap is" {
+  separator = each(",", ", ", " ", "\t")
+  for placeholder in placeholders {
+    for row in 0..3 {
+      // Each bit of `gaps` stands for a column.
+      for gaps in 1..8 {
+        fields = List.filled_by(3, at => if (gaps >> at) % 2 == 1 { placeholder[..] } else { "7" })
+        var lines = List.filled(3, ["1", "2", "3"].join(separator))
+        lines[row] = fields.join(separator)
+        text = lines.join("\n")
+        expect parse_survey(text) fails BadLine { line, .. } and line == row + 1
+        expect parse_boundary(text) fails BadLine { line, .. } and line == row + 1
+      }
+    }
+  }
+}
+
+test "no character in or beside a number makes the rest of it go unread" {
+  number = "-12.345"
+  for byte in u8(0)..128 {
+    if byte.is_space() or byte.is_digit() or byte is 'e' | 'E' { continue }
+    for at in 1..=number.size {
+      expect parse_survey("1 2 {number[..at]}{Char(byte)}{number[at..]}") fails _
+    }
+  }
+}
