@@ -21,8 +21,11 @@ height: metres in give cubic metres out.
 - A survey has `x y height` on each line, in any order. A point that's repeated counts once.
 - A boundary has `x y` on each line, in order around the outline, either way. It may be concave, but
   mustn't cross or touch itself. A third column, or a last corner that repeats the first, is ignored.
-- Columns are split by commas, or else by spaces or tabs. Blank lines, comments from `#` on, and a
-  header line with no digits in it are skipped. Remove any column of point numbers or codes.
+- Columns are split by commas, or else by spaces or tabs. Remove any column of point numbers or
+  codes.
+- Blank lines, comments and a header line with no digits in it are skipped. A comment runs from a
+  `#` that starts the line or follows a space or a tab. A missing value, such as `NaN`, `-1.#IND` or
+  `#N/A`, withholds the volumes.
 - Numbers are read to nine decimal places, and can be up to 4,000,000,000 either side of zero.
 
 ## When the volumes are withheld

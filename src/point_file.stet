@@ -43,23 +43,61 @@ pub fn parse_boundary(text: Str) -> List<Corner> {
 fn for_each_row(text: Str, handle: fn(Int, [Length]) fails BadLine) {
   var is_first = true
   for index, whole_line in text.trim_prefix("\u{feff}").lines() {
-    content = whole_line.cut('#').0.trim()
+    content = without_comment(whole_line).trim()
     if content.is_empty() { continue }
 
-    // A header has no digits, so a mistyped first point can't be taken for one.
-    is_header = is_first and not content.bytes.any(byte => byte.is_digit())
+    fields = split_fields(content)
+    is_header = is_first and fields.all(field => is_title(field))
     is_first = false
-    if not is_header { handle(index + 1, parse_numbers(content, index + 1)) }
+    if not is_header { handle(index + 1, parse_numbers(fields, index + 1)) }
   }
+}
+
+// What spreadsheets and other programs write where they have no number.
+const spreadsheet_errors: List<Text> = [
+  "#N/A", "#REF!", "#VALUE!", "#DIV/0!", "#NUM!", "#NAME?", "#NULL!",
+]
+
+const float_errors: List<Text> = ["nan", "nan(ind)", "inf", "infinity"]
+
+fn starts_with_spreadsheet_error(text: Str) -> Bool {
+  spreadsheet_errors.any(error => text.starts_with(error))
+}
+
+// A comment never starts inside a field, or a height of -1.#IND would be read as -1.
+fn without_comment(line: Str) -> Str {
+  for at, byte in line.bytes {
+    if byte == '#'
+        and (at == 0 or line[at - 1].is_space())
+        and not starts_with_spreadsheet_error(line[at..]) {
+      return line[..at]
+    }
+  }
+
+  line
+}
+
+// Whether a field could be in a header, and can't be from a first point that's mistyped or missing.
+fn is_title(field: Str) -> Bool {
+  not field.bytes.any(byte => byte.is_digit())
+    and not starts_with_spreadsheet_error(field)
+    and not float_errors.has(field.trim_prefix("-").lower_ascii())
 }
 
 // A line is split by commas or by spaces, never by both, so that a decimal comma is an error and
 // not a column.
-fn parse_numbers(content: Str, line: Int) -> List<Length> {
-  fields = if content.has(',') { content.split(',').list() } else { content.words().list() }
+fn split_fields(content: Str) -> List<Str> {
+  if content.has(',') {
+    content.split(',').map(field => field.trim())
+  } else {
+    content.words().list()
+  }
+}
+
+fn parse_numbers(fields: [Str], line: Int) -> List<Length> {
   var numbers = List<Length>()
   for index, field in fields {
-    number = length.parse(field.trim()) catch e {
+    number = length.parse(field) catch e {
       reason: Reason = match e {
         :not_a_number => :not_a_number(index + 1)
         :out_of_range => :out_of_range(index + 1)
