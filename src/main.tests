@@ -192,3 +192,9 @@ test "a value that's missing withholds the volumes" with scenarios {
     expect run_command("old new edge") == withheld([problem])
   })
 }
+
+test "a comment ends at a carriage return, and doesn't hide the points after it" with scenarios {
+  with_files(level, level + "# the pit\r5 5 2\r", "0 0\n10 0\n10 10\n0 10", () => {
+    expect printed_totals("old new edge") == [100.0, 0.0]
+  })
+}
