@@ -68,3 +68,34 @@ test "no character in or beside a number makes the rest of it go unread" {
     }
   }
 }
+
+type Row = point(Length, Length, Length) | noted_point(Length, Length, Length) | comment | blank
+
+// A CSV that Python writes on Windows often has two CRs.
+table Ending | text: Str {
+  unix       | "\n"
+  windows    | "\r\n"
+  mac        | "\r"
+  doubled    | "\r\r\n"
+}
+
+test "every point is read, on its own line, however the file is laid out" (
+  rows: List<(Row, Ending)>,
+) {
+  var text = "", expected = List<Reading>()
+  for index, (row, ending) in rows {
+    match row {
+      :point(x, y, height) | :noted_point(x, y, height) => {
+        text.add([x, y, height].map(ticks => length.text(ticks)).join(" "))
+        if row is :noted_point(_, _, _) { text.add(" # peg 4, bent") }
+        expected.push(Reading { spot: Spot { x, y }, height, line: index + 1 })
+      }
+      :comment => text.add("#1 2 3")
+      :blank => text.add(" ")  // With nothing on it, two endings could run together as one.
+    }
+
+    text.add(ending.text)
+  }
+
+  expect parse_survey(text) == expected
+}
