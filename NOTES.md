@@ -25,6 +25,7 @@
 - A boundary may run along the very edge of a survey.
 - A number that's halfway between two billionths is rounded toward the greater, whatever its sign.
 - A total that's halfway between two thousandths is rounded up.
+- A line may end with LF, CR LF or a bare CR, and one file may mix them.
 - A line that isn't a point stops the run at once, so only the first is reported. Otherwise one run
   reports every conflict, every corner that isn't covered, and the boundary's first fault.
 - A header's words aren't read, so all three files need their columns in the same order.

@@ -42,7 +42,7 @@ pub fn parse_boundary(text: Str) -> List<Corner> {
 // Passes on each line's number and its numbers. Skips comments, blank lines and a header.
 fn for_each_row(text: Str, handle: fn(Int, [Length]) fails BadLine) {
   var is_first = true
-  for index, whole_line in text.trim_prefix("\u{feff}").lines() {
+  for index, whole_line in lines_of(text) {
     content = without_comment(whole_line).trim()
     if content.is_empty() { continue }
 
@@ -51,6 +51,18 @@ fn for_each_row(text: Str, handle: fn(Int, [Length]) fails BadLine) {
     is_first = false
     if not is_header { handle(index + 1, parse_numbers(fields, index + 1)) }
   }
+}
+
+// A line ends with LF, with CR, or with any number of CRs and then LF.
+fn lines_of(text: Str) -> List<Str> {
+  var lines = List<Str>()
+  for stretch in text.trim_prefix("\u{feff}").lines() {
+    var end = stretch.size
+    while end > 0 and stretch[end - 1] == '\r' { end -= 1 }
+    for line in stretch[..end].split('\r') { lines.push(line) }
+  }
+
+  lines
 }
 
 // What spreadsheets and other programs write where they have no number.
