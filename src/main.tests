@@ -198,3 +198,10 @@ test "a comment ends at a carriage return, and doesn't hide the points after it"
     expect printed_totals("old new edge") == [100.0, 0.0]
   })
 }
+
+// The third corner was meant to be (9.5, 10).
+test "a decimal comma in a boundary withholds the volumes" with scenarios {
+  with_files(level, ramp, "0,0\n10,0\n9,5,10\n0,10", () => {
+    expect run_command("old new edge") == withheld(["edge:3: has 3 numbers, but line 1 has 2"])
+  })
+}
