@@ -99,3 +99,17 @@ test "every point is read, on its own line, however the file is laid out" (
 
   expect parse_survey(text) == expected
 }
+
+type Digit = Int where 0 <= it <= 9
+
+test "a file is refused if one of its lines gains or loses a column" (digits: [Digit; 4]) {
+  (columns, slipped) = each((2, 1), (2, 3), (3, 2), (3, 4))
+  separator = each(",", " ")
+  line_of = List.filled_by(5, count => digits[..count].map(digit => "{digit}").join(separator))
+  var lines = List.filled(4, line_of[columns])
+  expect parse_boundary(lines.join("\n")).size == 4
+
+  lines[each(0..4)] = line_of[slipped]
+  expect parse_boundary(lines.join("\n")) fails _
+  expect parse_survey(lines.join("\n")) fails _
+}
