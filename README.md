@@ -20,7 +20,8 @@ height: metres in give cubic metres out.
 ## The files
 - A survey has `x y height` on each line, in any order. A point that's repeated counts once.
 - A boundary has `x y` on each line, in order around the outline, either way. It may be concave, but
-  mustn't cross or touch itself. A third column, or a last corner that repeats the first, is ignored.
+  mustn't cross or touch itself. A last corner that repeats the first is ignored. So is a third
+  column, which has to be on every line or on none.
 - Columns are split by commas, or else by spaces or tabs. Remove any column of point numbers or
   codes.
 - Blank lines, comments and a header line with no digits in it are skipped. A comment runs from a

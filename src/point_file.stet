@@ -13,6 +13,7 @@ pub data BadLine { line: Int, reason: Reason }
 pub type Reason =
   | survey_columns(found: Int)
   | boundary_columns(found: Int)
+  | uneven_columns(found: Int, first_line: Int, expected: Int)
   | not_a_number(column: Int)
   | out_of_range(column: Int)
 
@@ -26,13 +27,19 @@ pub fn parse_survey(text: Str) -> List<Reading> {
   readings
 }
 
-// Outlines are often exported with heights, so a third column is allowed, and isn't used.
+// Outlines are often exported with heights, so a third column is allowed, and isn't used. It has to
+// be on every line, or 9,5,10 with its decimal comma would pass for a corner with a height.
 pub fn parse_boundary(text: Str) -> List<Corner> {
-  var corners = List<Corner>()
+  var corners = List<Corner>(), columns = 0
   for_each_row(text, (line, numbers) => {
+    if corners.is_empty() { columns = numbers.size }
     match numbers {
       [x, y] | [x, y, _] => corners.push(Corner { spot: Spot { x, y }, line })
       else => fail BadLine { line, reason: :boundary_columns(numbers.size) }
+    }
+
+    if numbers.size != columns {
+      fail BadLine { line, reason: :uneven_columns(numbers.size, corners[0].line, columns) }
     }
   })
 

@@ -100,6 +100,8 @@ pub fn bad_line(file: Str, bad: BadLine) -> Text {
     :survey_columns(found) => "expected 3 numbers (x, y and height), but found {found}"
     :boundary_columns(found) =>
       "expected 2 or 3 numbers (x, y and perhaps height), but found {found}"
+    :uneven_columns(found, first_line, expected) =>
+      "has {found} numbers, but line {first_line} has {expected}"
     :not_a_number(column) => "column {column} isn't a number"
     :out_of_range(column) =>
       "column {column} is more than {length.max_units.with_commas()} from zero"
