@@ -3,6 +3,7 @@
 import math
 import os
 import random
+import resource
 import subprocess
 from fractions import Fraction
 
@@ -90,6 +91,33 @@ def rough_ground_can_be_swapped_moved_and_shuffled():
     expect(measure(after, before, star[::-1], FAR_AWAY), [fill, cut])
 
 
+def circle(corners):
+    angles = [math.tau * corner / corners for corner in range(corners)]
+    return [(int(SIDE * (0.5 + 0.49 * math.cos(a))), int(SIDE * (0.5 + 0.49 * math.sin(a)))) for a in angles]
+
+
+def processor_seconds(before, after, boundary):
+    start = resource.getrusage(resource.RUSAGE_CHILDREN).ru_utime
+    measure(before, after, boundary, ORIGIN)
+    return resource.getrusage(resource.RUSAGE_CHILDREN).ru_utime - start
+
+
+def patch(count, west, east):
+    """Rough points in one strip, and the four corners."""
+    spots = {(random.randrange(west, east), random.randrange(1, SIDE)) for _ in range(count)}
+    return four_corners(lambda x, y: 0) + [(x, y, random.randrange(2000)) for x, y in sorted(spots)]
+
+
+def a_detailed_boundary_costs_little_more(before, after):
+    """It compares two runs, so that the machine's speed doesn't matter."""
+    plain, detailed = (processor_seconds(before, after, circle(corners)) for corners in (20, 8000))
+    if detailed > 5 * plain:
+        raise SystemExit(f"20 corners took {plain:.1f} s, but 8,000 took {detailed:.1f} s")
+
+
 planes_give_the_exact_answer(scatter, scatter)
 planes_give_the_exact_answer(four_corners, grid)
 rough_ground_can_be_swapped_moved_and_shuffled()
+
+# The larger survey is mostly of the ground next door, and crosses the bench in a few triangles.
+a_detailed_boundary_costs_little_more(patch(30_000, SIDE + 1, 2 * SIDE), patch(25_000, 1, SIDE))
