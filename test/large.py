@@ -1,5 +1,6 @@
 #!/usr/bin/env python3
 """Runs the built program, $PROGRAM, on surveys of 100,000 points."""
+import itertools
 import math
 import os
 import random
@@ -108,16 +109,26 @@ def patch(count, west, east):
     return four_corners(lambda x, y: 0) + [(x, y, random.randrange(2000)) for x, y in sorted(spots)]
 
 
-def a_detailed_boundary_costs_little_more(before, after):
+def wherever_the_points_are_a_detailed_boundary_costs_little_more():
     """It compares two runs, so that the machine's speed doesn't matter."""
-    plain, detailed = (processor_seconds(before, after, circle(corners)) for corners in (20, 8000))
-    if detailed > 5 * plain:
-        raise SystemExit(f"20 corners took {plain:.1f} s, but 8,000 took {detailed:.1f} s")
+    strips = {
+        "all over": (1, SIDE),
+        "in the west": (1, SIDE // 2),
+        "in the east": (SIDE // 2, SIDE),
+        "next door": (SIDE + 1, 2 * SIDE),
+    }
+    # Points that are all next door take no time to overlay, so there'd be nothing to compare with.
+    for larger, smaller in itertools.product(strips, ["all over", "in the west"]):
+        before, after = patch(30_000, *strips[larger]), patch(25_000, *strips[smaller])
+        plain, detailed = (processor_seconds(before, after, circle(corners)) for corners in (20, 8000))
+        if detailed > 5 * plain:
+            raise SystemExit(
+                f"with more points {larger} and fewer {smaller}, "
+                f"20 corners took {plain:.1f} s, but 8,000 took {detailed:.1f} s"
+            )
 
 
 planes_give_the_exact_answer(scatter, scatter)
 planes_give_the_exact_answer(four_corners, grid)
 rough_ground_can_be_swapped_moved_and_shuffled()
-
-# The larger survey is mostly of the ground next door, and crosses the bench in a few triangles.
-a_detailed_boundary_costs_little_more(patch(30_000, SIDE + 1, 2 * SIDE), patch(25_000, 1, SIDE))
+wherever_the_points_are_a_detailed_boundary_costs_little_more()
