@@ -5,7 +5,7 @@ import ./box_tree { BoxTree, Bounds }
 import ./boundary { Boundary, exact_doubled_area }
 import ./geometry { Spot }
 import ./prism { Plane, Prism, Volumes }
-import ./region { Region }
+import ./region { Region, Slope }
 import ./surface { Facet, Surface }
 
 // A prism that was counted, with the position and the plane of its facet in each surface.
@@ -160,13 +160,47 @@ fn measure_facet(index: Int, before: Surface, after: Surface, area: Region) -> T
     result.times_counted(facets) <= if facets.0 == index { 1 } else { 0 }
   }
 
-  var tally = Tally.empty()
   facet = before.facets[index]
   inside = facet.clip(area)
-  if inside.is_empty() { return tally }
+  if inside.is_empty() { return Tally.empty() }
 
-  plane = facet.plane()
-  others = after.overlapping(facet)
+  measure_pairs(index, after.overlapping(facet), before, after, inside)
+}
+
+// With this few edges or facets, trimming a region costs about as much as it saves.
+const few = 8
+
+// Covers the ground in `area` that the facet of `before` at `index` shares with each of `others`,
+// which are positions in `after`. One large facet can have much of the boundary in it, so that's
+// trimmed again for each half of them.
+fn measure_pairs(
+  index: Int,
+  others: [Int],
+  before: Surface,
+  after: Surface,
+  area: Region,
+) -> Tally {
+  proved require before.facets.get(index) is some(facet) and facet.contains(area)
+  claim result.is_between(before, after)
+  claim every facets: (Int, Int) {
+    result.times_counted(facets) <= if facets.0 == index { others.count_of(facets.1) } else { 0 }
+  }
+
+  var tally = Tally.empty()
+  if area.is_empty() { return tally }
+
+  if others.size > few and area.edges.size > few {
+    (first, second) = (others[..others.size / 2], others[others.size / 2..])
+    tally.add(
+      measure_pairs(index, first, before, after, clip_to_bounds(area, after.bounds_of(first)))
+    )
+    tally.add(
+      measure_pairs(index, second, before, after, clip_to_bounds(area, after.bounds_of(second)))
+    )
+    return tally
+  }
+
+  plane = before.facets[index].plane()
   for at, other_index in others {
     invariant every facets: (Int, Int) {
       tally.times_counted(facets)
@@ -175,7 +209,7 @@ fn measure_facet(index: Int, before: Surface, after: Surface, area: Region) -> T
 
     other = after.facets[other_index]
     other_plane = other.plane()
-    found = prism.measure(other.clip(inside), plane, other_plane)
+    found = prism.measure(other.clip(area), plane, other_plane)
     spec counted = Counted {
       prism: found,
       facets: (index, other_index),
@@ -195,6 +229,10 @@ fn measure_facet(index: Int, before: Surface, after: Surface, area: Region) -> T
 }
 
 fn clip_to_bounds(area: Region, bounds: Bounds) -> Region {
+  claim every side: Slope {
+    if area.is_within(side) { result.is_within(side) }
+  }
+
   (low, high) = (bounds.low, bounds.high)
   area.clip_to_convex([low, Spot { x: high.x, y: low.y }, high, Spot { x: low.x, y: high.y }])
 }

@@ -59,6 +59,18 @@ test "the volumes match the model's" (seed: Int, square: Square) {
   expect (cubic_units(volumes.fill) - fill).abs() < 1e-8
 }
 
+// Each of the two facets that lead has enough of the boundary, and of the other surface, to halve.
+test "so do those of a bare survey over a fine one, inside a long outline" (seed: Int) {
+  var rng = random.new(seed)
+  before = [(0, 0), (0, 12), (12, 0), (12, 12)].map(((x, y)) => (x, y, rng.below(5) - 2))
+  after = List.filled_by(25, at => (at / 5 * 3, at % 5 * 3, rng.below(5) - 2))
+  job = Job { before, after, outline: model.random_outline(edit rng, 12, 100) }
+  volumes = job.volumes()
+  (cut, fill) = model.volumes(job.before, job.after, job.outline)
+  expect (cubic_units(volumes.cut) - cut).abs() < 1e-8
+  expect (cubic_units(volumes.fill) - fill).abs() < 1e-8
+}
+
 test "the totals are the same whichever surface leads" (seed: Int, square: Square) {
   job = random_job(seed, square)
   (before, after) = (surface_at(job.before, Placing {}), surface_at(job.after, Placing {}))

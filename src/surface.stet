@@ -67,12 +67,22 @@ proof fn counts_agree(facets: [Facet], triangles: [[Int; 3]], spots: [Spot], tar
     == triangles.count(corners => tiling.has_well_inside(corners, spots, target))
 }
 
-// The positions of the facets that share some area with `other`, and don't just touch it.
+// The positions of the facets that share some area with `other`, and don't just touch it. They
+// come in the tree's order, so those that are close in the list tend to be close on the map.
 pub fn Surface.overlapping(self, other: Facet) -> List<Int> {
   claim every index: Int { result.count_of(index) <= 1 }
 
   @tree.search(other.bounds())
     .filter(index => not @facets[index].shuts_out(other) and not other.shuts_out(@facets[index]))
+}
+
+// The box around the facets at some positions.
+pub fn Surface.bounds_of(self, positions: [Int]) -> Bounds {
+  require not positions.is_empty()
+
+  var bounds = @facets[positions[0]].bounds()
+  for at in positions { bounds = bounds.union(@facets[at].bounds()) }
+  bounds
 }
 
 pub spec fn Facet.lies_in(self, plane: Plane) -> Bool {
