@@ -42,6 +42,25 @@ test "a ramp through level ground, inside an L" with scenarios {
   })
 }
 
+const example_before: [u8] = embed "../example/before.csv"
+const example_after: [u8] = embed "../example/after.csv"
+const example_boundary: [u8] = embed "../example/boundary.csv"
+
+test "the README's example, whose surveys differ in size" with scenarios {
+  with_files(example_before, example_after, example_boundary, () => {
+    expected = """
+      Before    old   8 points, 10 triangles
+      After     new   7 points, 8 triangles
+      Boundary  edge  6 corners, 1125.000 square units
+
+      Cut   504.239 cubic units
+      Fill  288.216 cubic units
+
+      """
+    expect run_command("old new edge") == CommandResult { stdout: expected }
+  })
+}
+
 type Offset = Int where -3_999_999_000 <= it <= 3_999_999_000
 
 // The lines are in any order, and one is repeated.

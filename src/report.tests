@@ -11,4 +11,5 @@ test "figures have three places, and a half goes up" {
 }
 
 expect distance_text(0.000000001) == "less than 0.001"
+expect distance_text(0.000499) == "less than 0.001"
 expect distance_text(0.001) == "0.001"
