@@ -4,9 +4,18 @@
 - **When does a survey cover the boundary?** The spec doesn't say. Here a survey covers the convex
   hull of its points, since that is what its triangles span. So a gap or a bay between the points,
   however wide, is bridged by long triangles and isn't reported. Refusing those would take a limit
-  on a triangle's side, which only the owner can choose.
+  on a triangle's side, which only the owner can choose. Today, a boundary in the crook of an
+  L-shaped survey gets volumes, though none of its ground was measured.
 - **Should two shots of one spot be allowed to differ a little?** Here any difference is a conflict,
-  as the spec gives no tolerance and an average would hide a mistake.
+  as the spec gives no tolerance and an average would hide a mistake. But two shots that are a
+  billionth apart on the map are different spots, and may differ in height by any amount.
+- **May a point outside the boundary change the volumes?** Here it may, as each survey is joined
+  whole and then clipped. Take `0 0 100`, `50 1 103`, `100 0 100` and `50 60 100`, with their hull as
+  the boundary. Adding just `50 -30 100` to the second survey shows a fill of 48.387. Leaving out
+  such points would stop that, but most surveys would then fall short of the boundary.
+- **Should a boundary be allowed a third column?** Here it's taken for a height. So a boundary of
+  `number,x,y` is read as the wrong outline, and on a local grid near zero the surveys may cover
+  that and give volumes. Allowing only two columns would stop it, but refuse outlines with heights.
 
 ## Rules that must always hold
 1. Cut and fill never cancel. Where the surfaces cross, each side of that line counts in full.
@@ -16,8 +25,8 @@
 4. Moving the whole job to other map coordinates doesn't change the answer.
 5. If a survey doesn't cover the boundary, I'm told where, and I get no volumes.
 6. If a survey gives one spot two heights, I'm told where, and I get no volumes.
-7. Ground that was measured the same both times shows no cut and no fill, whatever the order of the
-   lines in the files.
+7. Two surveys with the same measurements show no cut and no fill, whatever the order of the lines
+   in the files.
 
 ## Other rules
 - Spots are the same only if they're equal to nine places. Coverage has no tolerance either.
@@ -29,3 +38,4 @@
 - A line that isn't a point stops the run at once, so only the first is reported. Otherwise one run
   reports every conflict, every corner that isn't covered, and the boundary's first fault.
 - A header's words aren't read, so all three files need their columns in the same order.
+- A first line with no digits is a header, unless it has `NaN`, `inf` or a spreadsheet's error in it.

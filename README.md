@@ -55,12 +55,17 @@ Each survey becomes a Delaunay triangulation. Where four points share a circle, 
 diagonal avoids the one with the greatest x, and then y. Points that are nearly in line are neither
 snapped nor dropped, and just make thin triangles.
 
+All of a survey's points are joined, including those outside the boundary. So a point that only one
+survey has can change the triangles near it, and show cut or fill between points that didn't move.
+
 The ground that the boundary shares with one triangle of each survey is the base of a prism, which
 is split along the line where the two triangles cross. That's all done in exact fractions. Each
 prism's volume is then rounded up by less than 10⁻²⁷ cubic units, and the totals to three places.
 
 On four cores, two surveys of 100,000 points take about 2 seconds, and two of a million points about
-20 seconds and 900 MB.
+20 seconds and 900 MB. A boundary of thousands of corners adds little, unless thousands of its sides
+cross the same edge of a triangle. A zigzag of 8,000 sides across a survey of four points can take
+as long as a million points do.
 
 ## What's proved, what's checked and what's tested
 The proofs start from the points that were read from the files, and stop at the totals in cubic
@@ -108,7 +113,8 @@ Only tested:
 - That the triangles are Delaunay's, and that the boundary's verdict is right. Each is compared with
   an independent model, the boundary on every outline of up to five corners on a grid of nine, and on
   longer generated ones.
-- That where only part of the ground was measured the same both times, it gets the same triangles.
+- That a full grid which both surveys share gets the same triangles, whatever they have beyond it.
+  That isn't so for scattered points, as "How it works" says.
 - Reading the files, rounding the totals to three places, and the wording of what's printed,
   including its line numbers and distances.
 
