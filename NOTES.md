@@ -6,13 +6,6 @@
   however wide, is bridged by long triangles and isn't reported. Refusing those would take a limit
   on a triangle's side, which only the owner can choose. Today, a boundary in the crook of an
   L-shaped survey gets volumes, though none of its ground was measured.
-- **Should two shots of one spot be allowed to differ a little?** Here any difference is a conflict,
-  as the spec gives no tolerance and an average would hide a mistake. But two shots that are a
-  billionth apart on the map are different spots, and may differ in height by any amount.
-- **May a point outside the boundary change the volumes?** Here it may, as each survey is joined
-  whole and then clipped. Take `0 0 100`, `50 1 103`, `100 0 100` and `50 60 100`, with their hull as
-  the boundary. Adding just `50 -30 100` to the second survey shows a fill of 48.387. Leaving out
-  such points would stop that, but most surveys would then fall short of the boundary.
 - **Should a boundary be allowed a third column?** Here it's taken for a height. So a boundary of
   `number,x,y` is read as the wrong outline, and on a local grid near zero the surveys may cover
   that and give volumes. Allowing only two columns would stop it, but refuse outlines with heights.
@@ -30,7 +23,11 @@
 
 ## Other rules
 - Spots are the same only if they're equal to nine places. Coverage has no tolerance either.
+- There's no tolerance between two shots of one spot: any difference in height is a conflict. Shots
+  that are a billionth apart on the map are different spots, and may differ by any amount.
 - A conflict withholds the volumes even if it's outside the boundary.
+- A point outside the boundary may change the triangles inside it, and so the volumes, as each
+  survey is joined whole and then clipped.
 - A boundary may run along the very edge of a survey.
 - A number that's halfway between two billionths is rounded toward the greater, whatever its sign.
 - A total that's halfway between two thousandths is rounded up.
