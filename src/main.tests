@@ -224,3 +224,20 @@ test "a decimal comma in a boundary withholds the volumes" with scenarios {
     expect run_command("old new edge") == withheld(["edge:3: has 3 numbers, but line 1 has 2"])
   })
 }
+
+const high_square = "0,0,10\n100,0,10\n100,100,10\n0,100,10\n"
+const low_square = "0,0,8\n100,0,8\n100,100,8\n0,100,8\n"
+
+test "a boundary with point numbers withholds the volumes" with scenarios {
+  outline = each(
+    "1,10,10\n2,90,10\n3,90,90\n4,10,90\n",
+    "11,10,10\n12,90,10\n15,90,90\n20,10,90\n11,10,10\n",
+  )
+
+  with_files(high_square, low_square, outline, () => {
+    expect run_command("old new edge") == withheld([
+      "edge: the first column looks like point numbers: remove it, "
+        + "or remove the third column if that holds heights",
+    ])
+  })
+}
