@@ -6,9 +6,6 @@
   however wide, is bridged by long triangles and isn't reported. Refusing those would take a limit
   on a triangle's side, which only the owner can choose. Today, a boundary in the crook of an
   L-shaped survey gets volumes, though none of its ground was measured.
-- **Should a boundary be allowed a third column?** Here it's taken for a height. So a boundary of
-  `number,x,y` is read as the wrong outline, and on a local grid near zero the surveys may cover
-  that and give volumes. Allowing only two columns would stop it, but refuse outlines with heights.
 
 ## Rules that must always hold
 1. Cut and fill never cancel. Where the surfaces cross, each side of that line counts in full.
@@ -34,5 +31,8 @@
 - A line may end with LF, CR LF or a bare CR, and one file may mix them.
 - A line that isn't a point stops the run at once, so only the first is reported. Otherwise one run
   reports every conflict, every corner that isn't covered, and the boundary's first fault.
+- A boundary that looks numbered stops the run too, unless a line of any file has already done so.
+  It takes two lines to look numbered, and a last line only repeats the first if all three of its
+  numbers do.
 - A header's words aren't read, so all three files need their columns in the same order.
 - A first line with no digits is a header, unless it has `NaN`, `inf` or a spreadsheet's error in it.

@@ -22,6 +22,10 @@ height: metres in give cubic metres out.
 - A boundary has `x y` on each line, in order around the outline, either way. It may be concave, but
   mustn't cross or touch itself. A last corner that repeats the first is ignored. So is a third
   column, which has to be on every line or on none.
+- A boundary of three columns is refused if its first column rises by a whole number from each line
+  to the next, leaving aside a last line that repeats the first, since that looks like
+  `number,x,y`. If it really is `x,y,height`, remove the heights. Other numberings, such as one that
+  counts down or starts again, aren't noticed, and are read as `x,y,height`.
 - Columns are split by commas, or else by spaces or tabs. Remove any column of point numbers or
   codes.
 - Blank lines, comments and a header line with no digits in it are skipped. A comment runs from a

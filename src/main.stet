@@ -4,7 +4,7 @@
 import cli
 import io
 import ./job { Job }
-import ./point_file { BadLine }
+import ./point_file { BadLine, PointNumbers }
 import ./report { Names }
 
 // Reports the cut and the fill between two surveys, inside a boundary.
@@ -19,9 +19,19 @@ Options is cli.Cli { before as "BEFORE", after as "AFTER", boundary as "BOUNDARY
 type Failure = withheld(problems: List<Text>) | read_failed(io.Error) | write_failed(io.Error)
 
 // Bytes that aren't UTF-8 do no harm in a comment or a header, and anywhere else aren't a number.
-fn load<T: Owned>(file: cli.File, parse: fn(Str) -> List<T> fails BadLine) -> List<T> {
+fn load<T: Owned>(
+  file: cli.File,
+  parse: fn(Str) -> List<T> fails BadLine | PointNumbers,
+) -> List<T> {
   bytes = io.reader(file.path()).read_all() catch e { fail Failure.read_failed(e) }
-  parse(bytes.utf8_lossy()) catch bad { fail Failure.withheld([report.bad_line(file.text(), bad)]) }
+  parse(bytes.utf8_lossy()) catch e {
+    problem = match e {
+      BadLine(bad) => report.bad_line(file.text(), bad)
+      PointNumbers(_) => report.point_numbers(file.text())
+    }
+
+    fail Failure.withheld([problem])
+  }
 }
 
 fn run(options: Options) {

@@ -10,6 +10,9 @@ pub data Corner { spot: Spot, line: Int }
 
 pub data BadLine { line: Int, reason: Reason }
 
+// A boundary's columns seem to be number, x and y, and not x, y and height.
+pub data PointNumbers {}
+
 pub type Reason =
   | survey_columns(found: Int)
   | boundary_columns(found: Int)
@@ -30,7 +33,7 @@ pub fn parse_survey(text: Str) -> List<Reading> {
 // Outlines are often exported with heights, so a third column is allowed, and isn't used. It has to
 // be on every line, or 9,5,10 with its decimal comma would pass for a corner with a height.
 pub fn parse_boundary(text: Str) -> List<Corner> {
-  var corners = List<Corner>(), columns = 0
+  var corners = List<Corner>(), columns = 0, triples = List<[Length; 3]>()
   for_each_row(text, (line, numbers) => {
     if corners.is_empty() { columns = numbers.size }
     match numbers {
@@ -41,9 +44,24 @@ pub fn parse_boundary(text: Str) -> List<Corner> {
     if numbers.size != columns {
       fail BadLine { line, reason: :uneven_columns(numbers.size, corners[0].line, columns) }
     }
+
+    if numbers is [first, second, third] { triples.push([first, second, third]) }
   })
 
+  if look_numbered(triples) { fail PointNumbers {} }
   corners
+}
+
+// Whether the first column rises by a whole number from each row to the next, leaving aside a last
+// row that repeats the first. Only the steps count, so moving the job can't change the verdict.
+fn look_numbered(rows: [[Length; 3]]) -> Bool {
+  count = if rows.size > 1 and rows[rows.size - 1] == rows[0] { rows.size - 1 } else { rows.size }
+  for at in 1..count {
+    rise = rows[at][0] - rows[at - 1][0]
+    if rise <= 0 or rise % length.ticks_per_unit != 0 { return false }
+  }
+
+  count > 1
 }
 
 // Passes on each line's number and its numbers. Skips comments, blank lines and a header.

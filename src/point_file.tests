@@ -140,7 +140,7 @@ test "a numbered boundary is never read as an outline" (
 ) {
   var rows = numbered(start, first, second, rest)
   if each(false, true) { rows.push(copy rows[0]) }
-  expect parse_boundary(each("", "point,x,y\n# Bench 4\n") + text_of(rows)) fails _
+  expect parse_boundary(each("", "point,x,y\n# Bench 4\n") + text_of(rows)) fails PointNumbers {}
 }
 
 test "a boundary is read if one step of its first column isn't a whole rise" (
@@ -166,4 +166,8 @@ test "a rising first column is read if there's no third, or the last line doesn'
   expect parse_boundary("1,10\n2,90\n3,10").size == 3
   last = each("0,10,5", "1,11,5", "1,10,6", "1,10,5\n1,10,5")
   expect parse_boundary("1,10,5\n2,90,5\n3,10,5\n{last}") is [_, _, _, _, ..]
+}
+
+test "one corner has no step to go by" {
+  expect parse_boundary(each("1,10,5", "1,10,5\n1,10,5")) is [_, ..]
 }

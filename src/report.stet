@@ -109,3 +109,8 @@ pub fn bad_line(file: Str, bad: BadLine) -> Text {
 
   "{file}:{bad.line}: {reason}"
 }
+
+pub fn point_numbers(file: Str) -> Text {
+  "{file}: the first column looks like point numbers: remove it, "
+    + "or remove the third column if that holds heights"
+}
