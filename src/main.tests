@@ -241,3 +241,24 @@ test "a boundary with point numbers withholds the volumes" with scenarios {
     ])
   })
 }
+
+const grid =
+  "0,0,10\n0,50,10\n0,100,10\n50,0,10\n50,50,10\n50,100,10\n" + "100,0,10\n100,50,10\n100,100,10\n"
+
+const ell_survey = "0,0,8\n100,0,8\n100,10,8\n10,10,8\n10,100,8\n0,100,8\n"
+const crook = "20,20\n50,20\n50,50\n20,50\n"
+
+test "the report shows the gap that a boundary in the crook of an L rests on" with scenarios {
+  with_files(grid, ell_survey, crook, () => {
+    expected = """
+      Before    old   9 points, 8 triangles, longest side 70.711
+      After     new   6 points, 5 triangles, longest side 127.280
+      Boundary  edge  4 corners, 900.000 square units
+
+      Cut   1800.000 cubic units
+      Fill     0.000 cubic units
+
+      """
+    expect run_command("old new edge") == CommandResult { stdout: expected }
+  })
+}
