@@ -262,3 +262,52 @@ test "the report shows the gap that a boundary in the crook of an L rests on" wi
     expect run_command("old new edge") == CommandResult { stdout: expected }
   })
 }
+
+// Two surveys and an outline, in whole units. They're crowded, so that many triangles only touch
+// the outline, and the surveys reach well past it. Now and then the two surveys are the same.
+type DrawnJob {
+  before: List<(Int, Int, Int)>,
+  after: List<(Int, Int, Int)>,
+  outline: List<(Int, Int)>,
+}
+
+fn DrawnJob.new(edit rng: random.Rng) -> DrawnJob {
+  before = model.random_ground(edit rng, 8)
+  after = if rng.chance(0.2) { copy before } else { model.random_ground(edit rng, 8) }
+  (side, tries) = (2 + rng.below(7), rng.below(15))
+  (east, north) = (rng.below(9 - side), rng.below(9 - side))
+  outline = model.random_outline(edit rng, side, tries).map(((x, y)) => (x + east, y + north))
+  DrawnJob { before, after, outline }
+}
+
+fn DrawnJob.with_files(self, edit rng: random.Rng, origin: [Offset; 3], scene: fn()) {
+  before = survey_text(edit rng, @before, origin)
+  after = survey_text(edit rng, @after, origin)
+  outline = @outline.map(((x, y)) => "{x + origin[0]} {y + origin[1]}").join("\n")
+  with_files(before, after, outline, scene)
+}
+
+fn three_places(thousandths: Int) -> Text {
+  "{thousandths / 1000}.{(thousandths % 1000).zero_pad(3)}"
+}
+
+fn longest_side(ground: [(Int, Int, Int)], outline: [(Int, Int)]) -> Int {
+  model.used_sides(ground, outline).map(side => model.thousandths(side)).max()
+    else panic("some triangle is used")
+}
+
+test "each survey's longest side is the model's, anywhere on the map and either way round" (
+  seed: Int,
+  origin: [Offset; 3],
+) with scenarios {
+  var rng = random.new(seed)
+  drawn = DrawnJob(edit rng)
+  [old_ending, new_ending] = [drawn.before, drawn.after].map(
+    ground => ", longest side {three_places(longest_side(ground, drawn.outline))}"
+  ) else panic("two surveys")
+  drawn.with_files(edit rng, origin, () => {
+    (forward, backward) = (run_command("old new edge").stdout, run_command("new old edge").stdout)
+    expect forward.lines()[0].ends_with(old_ending) and forward.lines()[1].ends_with(new_ending)
+    expect backward.lines()[0].ends_with(new_ending) and backward.lines()[1].ends_with(old_ending)
+  })
+}

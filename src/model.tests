@@ -6,7 +6,7 @@ pub fn cross(a: (Int, Int), b: (Int, Int), c: (Int, Int)) -> Int {
   (b.0 - a.0) * (c.1 - a.1) - (b.1 - a.1) * (c.0 - a.0)
 }
 
-type Segment = ((Int, Int), (Int, Int))
+pub type Segment = ((Int, Int), (Int, Int))
 
 // How much two segments have in common.
 type Contact = apart | one_place | stretch
@@ -103,6 +103,53 @@ fn has_none_below(spots: [(Int, Int)], lifts: [Integer], a: Int, b: Int, c: Int)
   }
 
   true
+}
+
+// Whether a triangle, which runs counterclockwise, shares some area with the inside of an outline.
+// It does if the outline passes through it. If not, it's all in or all out, as its middle is.
+pub fn is_used(triangle: [(Int, Int); 3], outline: [(Int, Int)]) -> Bool {
+  sides = sides_of(outline).map(((_, side)) => side)
+  if sides.any(side => passes_through(side, triangle)) { return true }
+
+  // The map is scaled by three, so that the middle is on whole numbers.
+  middle = (triangle.sum(corner => corner.0), triangle.sum(corner => corner.1))
+  crossings = sides.count(((from, to)) => {
+    a = (3 * from.0, 3 * from.1)
+    b = (3 * to.0, 3 * to.1)
+    (a.1 > middle.1) != (b.1 > middle.1) and (cross(a, b, middle) > 0) == (b.1 > a.1)
+  })
+
+  crossings % 2 == 1
+}
+
+// Only the segment's line, or one of the triangle's, could keep the two apart.
+fn passes_through(segment: Segment, triangle: [(Int, Int); 3]) -> Bool {
+  for at, a in triangle {
+    b = triangle[(at + 1) % 3]
+    if cross(a, b, segment.0) <= 0 and cross(a, b, segment.1) <= 0 { return false }
+  }
+
+  turns = triangle.map(corner => cross(segment.0, segment.1, corner))
+  turns.any(turn => turn > 0) and turns.any(turn => turn < 0)
+}
+
+// Each side of a used triangle, once and in order, with its lesser end first.
+pub fn used_sides(ground: [(Int, Int, Int)], outline: [(Int, Int)]) -> List<Segment> {
+  spots = ground.map(((x, y, _)) => (x, y))
+  var sides = Set<Segment>()
+  for [a, b, c] in delaunay(spots) {
+    if not is_used([spots[a], spots[b], spots[c]], outline) { continue }
+    for (i, j) in [(a, b), (b, c), (c, a)] { sides.add((spots[min(i, j)], spots[max(i, j)])) }
+  }
+
+  sides.keys().sorted()
+}
+
+// The fewest thousandths that are at least as long as a segment.
+pub fn thousandths(segment: Segment) -> Int {
+  (a, b) = segment
+  square = ((b.0 - a.0).pow(2) + (b.1 - a.1).pow(2)) * 1_000_000
+  (square - 1).isqrt() + 1
 }
 
 type Place = (F64, F64)
