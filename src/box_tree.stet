@@ -13,6 +13,11 @@ pub fn Bounds.union(self, other: Bounds) -> Bounds {
   }
 }
 
+// They run counterclockwise.
+pub fn Bounds.corners(self) -> [Spot; 4] {
+  [@low, Spot { x: @high.x, y: @low.y }, @high, Spot { x: @low.x, y: @high.y }]
+}
+
 pub fn Bounds.meets(self, other: Bounds) -> Bool {
   @low.x <= other.high.x
     and other.low.x <= @high.x

@@ -107,7 +107,7 @@ fn measure_under(tree: BoxTree, before: Surface, after: Surface, area: Region) -
   claim result.is_between(before, after)
   claim every facets: (Int, Int) { result.times_counted(facets) <= tree.times_listed(facets.0) }
 
-  nearby = clip_to_bounds(area, tree.bounds)
+  nearby = area.clip_to_bounds(tree.bounds)
   if nearby.is_empty() { return Tally.empty() }
 
   match tree.contents {
@@ -192,10 +192,10 @@ fn measure_pairs(
   if others.size > few and area.edges.size > few {
     (first, second) = (others[..others.size / 2], others[others.size / 2..])
     tally.add(
-      measure_pairs(index, first, before, after, clip_to_bounds(area, after.bounds_of(first)))
+      measure_pairs(index, first, before, after, area.clip_to_bounds(after.bounds_of(first)))
     )
     tally.add(
-      measure_pairs(index, second, before, after, clip_to_bounds(area, after.bounds_of(second)))
+      measure_pairs(index, second, before, after, area.clip_to_bounds(after.bounds_of(second)))
     )
     return tally
   }
@@ -226,15 +226,6 @@ fn measure_pairs(
   }
 
   tally
-}
-
-fn clip_to_bounds(area: Region, bounds: Bounds) -> Region {
-  claim every side: Slope {
-    if area.is_within(side) { result.is_within(side) }
-  }
-
-  (low, high) = (bounds.low, bounds.high)
-  area.clip_to_convex([low, Spot { x: high.x, y: low.y }, high, Spot { x: low.x, y: high.y }])
 }
 
 fn sum(parts: [Tally]) -> Tally {

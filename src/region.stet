@@ -1,5 +1,6 @@
 // Polygons on the map that can be cut along any line with no rounding at all.
 import big { Integer, Nat }
+import ./box_tree { Bounds }
 import ./geometry { Spot, exact_turn }
 import ./ratio { Ratio }
 
@@ -203,6 +204,14 @@ pub fn Region.clip_to_convex(self, corners: [Spot]) -> Region {
   part
 }
 
+pub fn Region.clip_to_bounds(self, bounds: Bounds) -> Region {
+  claim every side: Slope {
+    if @is_within(side) { result.is_within(side) }
+  }
+
+  @clip_to_convex(bounds.corners())
+}
+
 pub data Fraction { numerator: Integer, denominator: Integer }
 
 pub spec fn Fraction.value(self) -> Ratio {
@@ -331,6 +340,30 @@ pub fn Region.integrals(self, height: Linear) -> Integrals {
     volume: volume.over(apex.w.mul(apex.w).mul_int(6)),
   }
 }
+
+// Whether the region has any area. One that isn't empty may still have none, if all that's left of
+// it is edges that run along a cut and back.
+//
+// The exact area takes time as the square of the number of edges. Rounding each triangle of the fan
+// down is quick, and settles all but the tiniest regions.
+pub fn Region.encloses_ground(self) -> Bool {
+  var at_least = Integer.from_int(0)
+  for at in 2..@edges.size {
+    (p, q) = (@edges[at - 1].start, @edges[at].start)
+    term = determinant(@edges[0].start, p, q).div_rem_floor(p.w.mul(q.w)) else panic("no w is zero")
+    at_least = at_least.add(term.quotient)
+  }
+
+  flat = Linear { a: Integer.from_int(0), b: Integer.from_int(0), c: Integer.from_int(0) }
+  at_least.sign() > 0 or @integrals(flat).area.numerator.sign() > 0
+}
+
+// Whether the region is exactly this rectangle, with nothing cut out of it.
+pub fn Region.fills(self, bounds: Bounds) -> Bool {
+  @edges.size == 4 and bounds.corners().all(corner => @edges.any(edge => edge.start.is_at(corner)))
+}
+
+fn Vertex.is_at(self, spot: Spot) -> Bool { @x == @w.mul_int(spot.x) and @y == @w.mul_int(spot.y) }
 
 // Twice the signed area of a triangle, times the w of each vertex.
 fn determinant(a: Vertex, b: Vertex, c: Vertex) -> Integer {

@@ -66,3 +66,13 @@ test "however it's cut up, the parts' volumes add up to the whole's" (cuts: [Cut
 
   expect total.equals(264, 1)
 }
+
+test "a region encloses ground just if it has some area, however little" {
+  expect square().clip(linear(-3_000_000, -7_000_000, 1)).encloses_ground()
+  expect not Region.empty().encloses_ground()
+
+  arms = horseshoe().clip(linear(0, 1, -3))
+  expect arms.encloses_ground()
+  notch = arms.clip(linear(1, 0, -2)).clip(linear(-1, 0, 4))
+  expect not notch.is_empty() and not notch.encloses_ground()
+}

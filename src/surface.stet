@@ -1,4 +1,6 @@
 // A survey's points, joined into triangles.
+import parallel
+import ./boundary { Boundary }
 import ./box_tree { BoxTree, Bounds }
 import ./delaunay
 import ./geometry { Spot, is_well_inside, triangle_holds, turn }
@@ -74,6 +76,26 @@ pub fn Surface.overlapping(self, other: Facet) -> List<Int> {
 
   @tree.search(other.bounds())
     .filter(index => not @facets[index].shuts_out(other) and not other.shuts_out(@facets[index]))
+}
+
+// The positions of the facets that are used: those that share some area with the inside of the
+// boundary, and don't just touch it.
+pub fn Surface.used(self, boundary: Boundary) -> List<Int> {
+  @used_under(@tree, Region.of(boundary.spots))
+}
+
+// The boundary is trimmed on the way down, so that only the facets near its edge are clipped.
+fn Surface.used_under(self, tree: BoxTree, area: Region) -> List<Int> {
+  nearby = area.clip_to_bounds(tree.bounds)
+  if nearby.is_empty() { return [] }
+  if nearby.fills(tree.bounds) { return tree.search(tree.bounds) }
+
+  match tree.contents {
+    :branch(children) =>
+      parallel.map(children, child => @used_under(child, nearby)).flat_map(part => copy part)
+    :leaf(entries) =>
+      entries.map(entry => entry.index).filter(at => @facets[at].clip(nearby).encloses_ground())
+  }
 }
 
 // The box around the facets at some positions.

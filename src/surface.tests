@@ -1,0 +1,66 @@
+import arrays
+import random
+import ./model
+import ./point_file { Corner }
+
+// How many ticks make a unit. At one tick, some facets share less than a square tick.
+table Scale | unit: Int {
+  tiny      | 1
+  usual     | 1_000_000_000
+  vast      | 300_000_000_000_000_000
+}
+
+fn expect_used_as_modeled(pairs: [(Int, Int)], outline: [(Int, Int)], unit: Int) {
+  surface =
+    Surface.new(pairs.map(((x, y)) => Point { spot: Spot { x: x * unit, y: y * unit }, height: 0 }))
+  corners = outline.map(((x, y)) => Corner { spot: Spot { x: x * unit, y: y * unit }, line: 1 })
+  expected = List.filled_by(surface.facets.size, at => at).filter(at => {
+    facet = surface.facets[at]
+    triangle = arrays.map([facet.a, facet.b, facet.c], point => {
+      (point.spot.x / unit, point.spot.y / unit)
+    })
+
+    model.is_used(triangle, outline)
+  })
+
+  expect surface.used(Boundary.new(corners)).sorted() == expected
+}
+
+test "the facets that are used are the model's" (seed: Int, scale: Scale) {
+  var rng = random.new(seed)
+  (side, tries) = (3 + rng.below(10), rng.below(40))
+  pairs = model.random_ground(edit rng, side).map(((x, y, _)) => (x, y))
+  expect_used_as_modeled(pairs, model.random_outline(edit rng, side, tries), scale.unit)
+}
+
+fn full_grid(side: Int) -> List<(Int, Int)> {
+  List.filled_by((side + 1) * (side + 1), at => (at / (side + 1), at % (side + 1)))
+}
+
+// Whole branches of the tree are inside the outline or outside it, and it runs along many sides.
+test "so are those of a fine grid" (seed: Int, scale: Scale) {
+  var rng = random.new(seed)
+  tries = rng.below(20)
+  outline = model.random_outline(edit rng, 4, tries).map(((x, y)) => (3 * x, 3 * y))
+  expect_used_as_modeled(full_grid(12), outline, scale.unit)
+}
+
+// Clipping this outline to anything in its middle leaves edges, but no ground.
+test "ground that the boundary only wraps around isn't used" {
+  outline = [
+    (0, 0),
+    (12, 0),
+    (12, 12),
+    (0, 12),
+    (0, 7),
+    (1, 7),
+    (1, 11),
+    (11, 11),
+    (11, 1),
+    (1, 1),
+    (1, 6),
+    (0, 6),
+  ]
+
+  expect_used_as_modeled(full_grid(12), outline, each(Scale.all).unit)
+}
