@@ -6,8 +6,8 @@ Reports the cut and the fill between two surveys of a mine bench, inside a bound
     tmp/benchvol example/before.csv example/after.csv example/boundary.csv
 
 ```
-Before    example/before.csv    8 points, 10 triangles
-After     example/after.csv     7 points, 8 triangles
+Before    example/before.csv    8 points, 10 triangles, longest side 60.000
+After     example/after.csv     7 points, 8 triangles, longest side 61.503
 Boundary  example/boundary.csv  6 corners, 1125.000 square units
 
 Cut   504.239 cubic units
@@ -33,6 +33,16 @@ height: metres in give cubic metres out.
   `#N/A`, withholds the volumes.
 - Numbers are read to nine decimal places, and can be up to 4,000,000,000 either side of zero.
 
+## Gaps in a survey
+A survey covers the convex hull of its points, which is the shape of a string pulled tight around
+them. Gaps inside that are bridged by triangles, so the report shows the widest gap that the volumes
+rest on, as each survey's longest side.
+
+That's the longest side of any triangle that's *used*, which is one that shares some area with the
+inside of the boundary. Touching it along a line or at a point isn't enough. A side is measured on
+the map, without heights, and whole, even where it runs outside the boundary. Its length is rounded
+up to three places. The counts of points and triangles are of the whole survey.
+
 ## When the volumes are withheld
 If a survey gives one spot two heights, or doesn't cover the boundary, you get no volumes, and a
 line on standard error for each problem:
@@ -42,9 +52,6 @@ before.csv:5: conflicting heights at (10, 0): 5.02 here, but 5 on line 2
 boundary.csv:6: the corner at (0, 10) isn't covered by after.csv, which stops 0.250 short of it
 benchvol: the volumes are withheld
 ```
-
-A survey covers the convex hull of its points, which is the shape of a string pulled tight around
-them. Gaps inside that are bridged by triangles, however wide they are.
 
 The exit code is 0 with volumes, 1 if something in the files withholds them, 2 for a wrong command
 line or a file that can't be read, and 3 if the report can't be written. It's 101, with no volumes,

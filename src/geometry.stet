@@ -83,7 +83,7 @@ fn circle_term(a: Spot, b: Spot, c: Spot, d: Spot) -> Integer {
   Integer.from_i128(squared_distance(a, d)).mul(Integer.from_i128(turn(d, b, c)))
 }
 
-fn squared_distance(a: Spot, b: Spot) -> i128 {
+pub fn squared_distance(a: Spot, b: Spot) -> i128 {
   i128(b.x - a.x) * (b.x - a.x) + i128(b.y - a.y) * (b.y - a.y)
 }
 

@@ -3,6 +3,7 @@ import random
 import ./length
 import ./point_file { parse_boundary, parse_survey }
 import ./prism { Volumes }
+import ./samples { units }
 import ./site { SurveySize }
 
 const level = "0 0 5\n10 0 5\n10 10 5\n0 10 5\n"
@@ -19,7 +20,8 @@ fn Job.withheld(self) -> Withheld {
 
 test "a boundary may run along the very edge of the surveys" {
   measurement = job(level, level + "5 5 2\n5 5 2", square).measure()
-  expect measurement.after == SurveySize { points: 5, triangles: 4 }
+  expect measurement.after
+    == SurveySize { points: 5, triangles: 4, squared_longest_side: i128(units(10)) * units(10) }
   expect measurement.volumes.cut.decimal() == "100" + "0".repeat(27)
 }
 

@@ -28,8 +28,8 @@ fn withheld(problems: [Str]) -> CommandResult {
 test "a ramp through level ground, inside an L" with scenarios {
   with_files(level, ramp, ell, () => {
     expected = """
-      Before    old   4 points, 2 triangles
-      After     new   4 points, 2 triangles
+      Before    old   4 points, 2 triangles, longest side 14.143
+      After     new   4 points, 2 triangles, longest side 14.143
       Boundary  edge  6 corners, 70.000 square units
 
       Cut   125.000 cubic units
@@ -49,8 +49,8 @@ const example_boundary: [u8] = embed "../example/boundary.csv"
 test "the README's example, whose surveys differ in size" with scenarios {
   with_files(example_before, example_after, example_boundary, () => {
     expected = """
-      Before    old   8 points, 10 triangles
-      After     new   7 points, 8 triangles
+      Before    old   8 points, 10 triangles, longest side 60.000
+      After     new   7 points, 8 triangles, longest side 61.503
       Boundary  edge  6 corners, 1125.000 square units
 
       Cut   504.239 cubic units
@@ -309,5 +309,23 @@ test "each survey's longest side is the model's, anywhere on the map and either 
     (forward, backward) = (run_command("old new edge").stdout, run_command("new old edge").stdout)
     expect forward.lines()[0].ends_with(old_ending) and forward.lines()[1].ends_with(new_ending)
     expect backward.lines()[0].ends_with(new_ending) and backward.lines()[1].ends_with(old_ending)
+  })
+}
+
+const level_plot = "0,0,10\n40,0,10\n40,30,10\n0,30,10\n"
+
+// The triangle out to (300, 15) shares only a side with the boundary.
+test "a triangle that only touches the boundary is counted, but not measured" with scenarios {
+  with_files(level_plot, "0,0,9\n40,0,11\n40,30,11\n0,30,9\n300,15,11\n", level_plot, () => {
+    expected = """
+      Before    old   4 points, 2 triangles, longest side 50.000
+      After     new   5 points, 3 triangles, longest side 50.000
+      Boundary  edge  4 corners, 1200.000 square units
+
+      Cut   300.000 cubic units
+      Fill  300.000 cubic units
+
+      """
+    expect run_command("old new edge") == CommandResult { stdout: expected }
   })
 }

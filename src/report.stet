@@ -31,7 +31,17 @@ pub fn volumes(names: Names, measurement: Measurement) -> Text {
 }
 
 fn size_text(size: SurveySize) -> Text {
-  "{size.points} points, {size.triangles} {if size.triangles == 1 { "triangle" } else { "triangles" }}"
+  triangles = "{size.triangles} {if size.triangles == 1 { "triangle" } else { "triangles" }}"
+  "{size.points} points, {triangles}, longest side {length_text(size.squared_longest_side)}"
+}
+
+// Shows the length whose square is `square`, which is above zero. It's rounded up, so that the
+// figure passes as a limit.
+fn length_text(square: i128) -> Text {
+  step = Integer.from_int(length.ticks_per_unit / 10.pow(places))
+  longest_below = Integer.from_i128(square - 1).magnitude.sqrt().to_integer()
+  steps = longest_below.add_int(1).div_rounded(step, :ceiling) else panic("a step is 0")
+  figure(steps, Integer.from_int(10.pow(places)))
 }
 
 // Shows `amount / per_unit`, which isn't negative, to the nearest last place.

@@ -5,6 +5,7 @@ import ./geometry { Shift, Spot }
 import ./length { Length }
 import ./overlay
 import ./prism { Volumes }
+import ./spacing
 import ./surface { Surface }
 import ./survey { Point }
 
@@ -15,7 +16,8 @@ pub data Site { before: List<Point>, after: List<Point>, boundary: Boundary }
 
 pub data Measurement { boundary: Boundary, before: SurveySize, after: SurveySize, volumes: Volumes }
 
-pub data SurveySize { points: Int, triangles: Int }
+// The counts are of the whole survey, and the side is of the triangles that are used.
+pub data SurveySize { points: Int, triangles: Int, squared_longest_side: i128 }
 
 pub fn Site.measure(self) -> Measurement {
   claim @centered() returns _ and @centered().gives(result.volumes)
@@ -25,8 +27,16 @@ pub fn Site.measure(self) -> Measurement {
     parallel.both_complete(() => Surface.new(centered.before), () => Surface.new(centered.after))
   Measurement {
     boundary: @boundary,
-    before: SurveySize { points: @before.size, triangles: before.facets.size },
-    after: SurveySize { points: @after.size, triangles: after.facets.size },
+    before: SurveySize {
+      points: @before.size,
+      triangles: before.facets.size,
+      squared_longest_side: spacing.squared_longest_side(before, centered.boundary),
+    },
+    after: SurveySize {
+      points: @after.size,
+      triangles: after.facets.size,
+      squared_longest_side: spacing.squared_longest_side(after, centered.boundary),
+    },
     volumes: overlay.volumes(before, after, centered.boundary),
   }
 }
