@@ -329,3 +329,13 @@ test "a triangle that only touches the boundary is counted, but not measured" wi
     expect run_command("old new edge") == CommandResult { stdout: expected }
   })
 }
+
+test "a gap that's wider than the limit withholds the volumes" with scenarios {
+  with_files(grid, ell_survey, crook, () => {
+    expect run_command("--max-side 80 old new edge") == withheld([
+      "new: a gap of 90.000 from (10, 10) to (10, 100)",
+      "new: a gap of 90.000 from (10, 10) to (100, 10)",
+      "new: a gap of 127.280 from (10, 100) to (100, 10)",
+    ])
+  })
+}
