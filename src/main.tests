@@ -339,3 +339,45 @@ test "a gap that's wider than the limit withholds the volumes" with scenarios {
     ])
   })
 }
+
+// The line for each used side that's longer than the limit, which is in thousandths.
+fn gap_lines(
+  file: Str,
+  ground: [(Int, Int, Int)],
+  outline: [(Int, Int)],
+  origin: [Offset; 3],
+  limit: Int,
+) -> List<Text> {
+  model.used_sides(ground, outline).filter(side => model.thousandths(side) > limit).map(side => {
+    ends = [side.0, side.1].map(((x, y)) => "({x + origin[0]}, {y + origin[1]})")
+    "{file}: a gap of {three_places(model.thousandths(side))} from {ends[0]} to {ends[1]}"
+  })
+}
+
+// The limit is the length of one of the job's own sides, or just short of it.
+test "a limit either changes nothing, or is refused with just the sides that are over it" (
+  seed: Int,
+  origin: [Offset; 3],
+) with scenarios {
+  var rng = random.new(seed)
+  drawn = DrawnJob(edit rng)
+  (before, after, outline) = (drawn.before, drawn.after, drawn.outline)
+  lengths = (model.used_sides(before, outline) + model.used_sides(after, outline))
+    .map(side => model.thousandths(side))
+    .sorted()
+  chosen = if rng.chance(0.5) { lengths.size - 1 } else { rng.below(lengths.size) }
+  limit = lengths[chosen] - rng.below(2)
+  old_gaps = gap_lines("old", before, outline, origin, limit)
+  new_gaps = gap_lines("new", after, outline, origin, limit)
+
+  drawn.with_files(edit rng, origin, () => {
+    for (files, gaps) in [("old new", old_gaps + new_gaps), ("new old", new_gaps + old_gaps)] {
+      outcome = run_command("{files} edge --max-side {three_places(limit)}")
+      if gaps.is_empty() {
+        expect outcome.exit_code == 0 and outcome == run_command("{files} edge")
+      } else {
+        expect outcome == withheld(gaps.map(line => line[..]))
+      }
+    }
+  })
+}
