@@ -1,11 +1,7 @@
 # Notes
 
 ## Open questions
-- **When does a survey cover the boundary?** The spec doesn't say. Here a survey covers the convex
-  hull of its points, since that is what its triangles span. So a gap or a bay between the points,
-  however wide, is bridged by long triangles and isn't reported. Refusing those would take a limit
-  on a triangle's side, which only the owner can choose. Today, a boundary in the crook of an
-  L-shaped survey gets volumes, though none of its ground was measured.
+None.
 
 ## Rules that must always hold
 1. Cut and fill never cancel. Where the surfaces cross, each side of that line counts in full.
@@ -16,7 +12,12 @@
 5. If a survey doesn't cover the boundary, I'm told where, and I get no volumes.
 6. If a survey gives one spot two heights, I'm told where, and I get no volumes.
 7. Two surveys with the same measurements show no cut and no fill, whatever the order of the lines
-   in the files.
+   in the files. They're held to a limit like any others, and get no volumes if they're over it.
+8. If I give a limit, I get volumes only when no used triangle of either survey has a longer side,
+   and otherwise I'm told each such side. Gaps are only looked for when nothing else is wrong.
+9. A limit that passes never changes the volumes.
+10. Swapping the surveys or moving the job changes neither survey's longest side, nor whether I'm
+    refused.
 
 ## Other rules
 - Spots are the same only if they're equal to nine places. Coverage has no tolerance either.
@@ -26,6 +27,9 @@
 - A point outside the boundary may change the triangles inside it, and so the volumes, as each
   survey is joined whole and then clipped.
 - A boundary may run along the very edge of a survey.
+- A limit has the range of any other number. So a longest side of over 4,000,000,000, which only a
+  survey of much of the map can have, is printed but can't be given back as a limit.
+- Giving `--max-side` twice is a wrong command line, so that one limit can't undo another.
 - A number that's halfway between two billionths is rounded toward the greater, whatever its sign.
 - A total that's halfway between two thousandths is rounded up.
 - A line may end with LF, CR LF or a bare CR, and one file may mix them.

@@ -43,6 +43,19 @@ inside of the boundary. Touching it along a line or at a point isn't enough. A s
 the map, without heights, and whole, even where it runs outside the boundary. Its length is rounded
 up to three places. The counts of points and triangles are of the whole survey.
 
+To limit the gap, give `--max-side LENGTH`, before or after the files. LENGTH is read as a number in
+a file is, and has to be above zero. If a used triangle of either survey has a longer side, the
+volumes are withheld, even if the two surveys are the same, and each such side gets one line:
+
+```
+after.csv: a gap of 127.280 from (10, 100) to (100, 10)
+benchvol: the volumes are withheld
+```
+
+The comparison is exact, so a side that equals the limit passes, and so does the report's own
+figure. The before survey's gaps come first, and each survey's are in order of their ends, by x and
+then y. Gaps are only looked for when nothing else withholds the volumes.
+
 ## When the volumes are withheld
 If a survey gives one spot two heights, or doesn't cover the boundary, you get no volumes, and a
 line on standard error for each problem:

@@ -14,6 +14,9 @@ pub fn Spot.text(self) -> Text { "({length.text(@x)}, {length.text(@y)})" }
 // Where this spot is on a map whose origin is at `origin`. It has to be in range there.
 pub fn Spot.seen_from(self, origin: Spot) -> Spot { Spot { x: @x - origin.x, y: @y - origin.y } }
 
+// The opposite of `seen_from`.
+pub fn Spot.placed_at(self, origin: Spot) -> Spot { Spot { x: @x + origin.x, y: @y + origin.y } }
+
 // A move of a whole job: east, north and up, in ticks.
 pub spec data Shift { x: Int, y: Int, height: Int }
 

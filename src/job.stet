@@ -2,17 +2,23 @@
 import ./boundary { Boundary }
 import ./geometry { Shift }
 import ./hull
+import ./length { Length }
 import ./point_file { Corner, Reading }
 import ./site { Measurement, Site }
+import ./spacing { Span }
 import ./survey { Conflict, has_one_height_per_spot }
 
 pub data Job { before: List<Reading>, after: List<Reading>, corners: List<Corner> }
 
 // Why the volumes are withheld. It has all that's wrong, so that one visit to the files can mend
-// it.
+// it. But gaps are only looked for if nothing else is wrong.
 pub data Withheld { boundary: boundary.Fault?, before: List<Problem>, after: List<Problem> }
 
-pub type Problem = conflict(Conflict) | encloses_nothing | misses(corner: Corner, distance: F64)
+pub type Problem =
+  | conflict(Conflict)
+  | encloses_nothing
+  | misses(corner: Corner, distance: F64)
+  | gap(Span)
 
 // A hull is convex, so if it holds a boundary's corners, it holds all of the ground inside them.
 spec fn covers(readings: [Reading], corners: [Corner]) -> Bool {
@@ -43,24 +49,26 @@ spec fn names_each_miss(problems: [Problem], readings: [Reading], corners: [Corn
   }
 }
 
-spec fn Problem.is_real(self, readings: [Reading], corners: [Corner]) -> Bool {
+spec fn Problem.is_real(self, readings: [Reading], corners: [Corner], max_side: Length?) -> Bool {
   spots = readings.map(reading => reading.spot)
   match self {
     :conflict(conflict) => survey.is_conflict_in(readings, conflict)
     :encloses_nothing => not hull.enclose_ground(spots)
     :misses(corner, _) => corners.has(corner) and not hull.surround(spots, corner.spot)
+    :gap(span) => spots.has(span.from) and spots.has(span.to) and span.is_over(max_side)
   }
 }
 
-pub fn Job.measure(self) -> Measurement {
+pub fn Job.measure(self, max_side: Length?) -> Measurement {
   claim if succeeds {
     has_one_height_per_spot(@before) and has_one_height_per_spot(@after)
   }
 
   claim if succeeds { covers(@before, @corners) and covers(@after, @corners) }
 
-  // Good surveys are only ever refused for a fault in the boundary itself.
-  claim if has_one_height_per_spot(@before)
+  // With no limit, good surveys are only ever refused for a fault in the boundary itself.
+  claim if max_side is none
+      and has_one_height_per_spot(@before)
       and has_one_height_per_spot(@after)
       and covers(@before, @corners)
       and covers(@after, @corners) {
@@ -77,12 +85,12 @@ pub fn Job.measure(self) -> Measurement {
 
   // Neither survey is blamed for a problem that it doesn't have.
   claim if fails Withheld { before, after, .. } {
-    (every problem in before { problem.is_real(@before, @corners) })
-      and every problem in after { problem.is_real(@after, @corners) }
+    (every problem in before { problem.is_real(@before, @corners, max_side) })
+      and every problem in after { problem.is_real(@after, @corners, max_side) }
   }
 
   // What's measured is this job's own points, inside its own boundary.
-  claim if succeeds { result == @site(Boundary.new(@corners)).measure() }
+  claim if succeeds { result == @site(Boundary.new(@corners)).measure(max_side) }
   claim if fails Withheld { boundary: some(_), .. } { Boundary.new(@corners) fails _ }
 
   before_problems = find_problems(@before, @corners)
@@ -95,7 +103,13 @@ pub fn Job.measure(self) -> Measurement {
     fail Withheld { boundary: none, before: before_problems, after: after_problems }
   }
 
-  @site(outline).measure()
+  @site(outline).measure(max_side) catch gaps {
+    fail Withheld {
+      boundary: none,
+      before: gaps.before.map(span => Problem.gap(span)),
+      after: gaps.after.map(span => Problem.gap(span)),
+    }
+  }
 }
 
 fn Job.site(self, take boundary: Boundary) -> Site {
@@ -109,7 +123,7 @@ fn Job.site(self, take boundary: Boundary) -> Site {
 fn find_problems(readings: [Reading], corners: [Corner]) -> List<Problem> {
   claim result.is_empty() == (has_one_height_per_spot(readings) and covers(readings, corners))
   claim names_each_conflict(result, readings) and names_each_miss(result, readings, corners)
-  claim every problem in result { problem.is_real(readings, corners) }
+  claim every problem in result { problem.is_real(readings, corners, none) }
 
   conflicts = survey.find_conflicts(readings).map(conflict => Problem.conflict(conflict))
   ground = hull.around(readings.map(reading => reading.spot))
@@ -119,33 +133,33 @@ fn find_problems(readings: [Reading], corners: [Corner]) -> List<Problem> {
 }
 
 // Either both jobs are refused, or each one's cut is the other's fill.
-pub proof fn swapping_the_surveys_swaps_the_totals(job: Job, swapped: Job) {
+pub proof fn swapping_the_surveys_swaps_the_totals(job: Job, swapped: Job, max_side: Length?) {
   require swapped == Job { before: job.after, after: job.before, corners: job.corners }
-  claim if job.measure() returns forward {
-    if swapped.measure() returns backward {
+  claim if job.measure(max_side) returns forward {
+    if swapped.measure(max_side) returns backward {
       backward.volumes.cut == forward.volumes.fill and backward.volumes.fill == forward.volumes.cut
     }
   }
 
-  claim if job.measure() returns _ { not swapped.measure() fails _ }
+  claim if job.measure(max_side) returns _ { not swapped.measure(max_side) fails _ }
 
-  if job.measure() returns _ and swapped.measure() returns _ {
+  if job.measure(max_side) returns _ and swapped.measure(max_side) returns _ {
     spec outline = Boundary.new(job.corners)
-    site.swapping_swaps_the_totals(job.site(outline), swapped.site(outline))
+    site.swapping_swaps_the_totals(job.site(outline), swapped.site(outline), max_side)
   }
 }
 
 // Either both jobs are refused, or they have the same totals. The surveys' lines may be in any
 // order, so with a shift of zero, this says that their order doesn't matter.
-pub proof fn moving_the_job_changes_nothing(job: Job, moved: Job, shift: Shift) {
+pub proof fn moving_the_job_changes_nothing(job: Job, moved: Job, shift: Shift, max_side: Length?) {
   require survey.readings_move_to(job.before, moved.before, shift)
   require survey.readings_move_to(job.after, moved.after, shift)
   require boundary.corners_move_to(job.corners, moved.corners, shift)
-  claim if job.measure() returns here {
-    if moved.measure() returns there { there.volumes == here.volumes }
+  claim if job.measure(max_side) returns here {
+    if moved.measure(max_side) returns there { there.volumes == here.volumes }
   }
 
-  claim if job.measure() returns _ { not moved.measure() fails _ }
+  claim if job.measure(max_side) returns _ { not moved.measure(max_side) fails _ }
 
   // Each check gives both jobs the same verdict, and then one's site is the other's, moved.
   survey.conflicts_move(job.before, moved.before, shift)
@@ -153,12 +167,12 @@ pub proof fn moving_the_job_changes_nothing(job: Job, moved: Job, shift: Shift) 
   boundary.outlines_move(job.corners, moved.corners, shift)
   cover_moves(job.before, job.corners, moved.before, moved.corners, shift)
   cover_moves(job.after, job.corners, moved.after, moved.corners, shift)
-  if job.measure() returns _ and moved.measure() returns _ {
+  if job.measure(max_side) returns _ and moved.measure(max_side) returns _ {
     spec here = job.site(Boundary.new(job.corners))
     spec there = moved.site(Boundary.new(moved.corners))
     survey.distinct_points_move(job.before, moved.before, shift, here.before, there.before)
     survey.distinct_points_move(job.after, moved.after, shift, here.after, there.after)
-    site.moving_changes_no_total(here, there, shift)
+    site.moving_changes_no_total(here, there, shift, max_side)
   }
 }
 
@@ -181,13 +195,13 @@ proof fn cover_moves(
 }
 
 // It's enough that the surveys have the same measurements, whatever the order of their lines.
-pub proof fn unchanged_ground_has_no_cut_or_fill(job: Job) {
+pub proof fn unchanged_ground_has_no_cut_or_fill(job: Job, max_side: Length?) {
   require survey.readings_move_to(job.before, job.after, Shift { x: 0, y: 0, height: 0 })
-  claim if job.measure() returns found {
+  claim if job.measure(max_side) returns found {
     found.volumes.cut.is_zero() and found.volumes.fill.is_zero()
   }
 
-  if job.measure() returns _ {
+  if job.measure(max_side) returns _ {
     spec own = job.site(Boundary.new(job.corners))
     survey.distinct_points_move(
       job.before,

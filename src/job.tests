@@ -1,5 +1,6 @@
 import big { Nat }
 import random
+import ./geometry { Spot }
 import ./length
 import ./point_file { parse_boundary, parse_survey }
 import ./prism { Volumes }
@@ -13,13 +14,13 @@ fn job(before: Str, after: Str, outline: Str) -> Job {
   Job { before: parse_survey(before), after: parse_survey(after), corners: parse_boundary(outline) }
 }
 
-fn Job.withheld(self) -> Withheld {
-  _ = @measure() catch withheld { return withheld }
+fn Job.withheld(self, max_side: Length? = none) -> Withheld {
+  _ = @measure(max_side) catch withheld { return withheld }
   panic("the volumes were given")
 }
 
 test "a boundary may run along the very edge of the surveys" {
-  measurement = job(level, level + "5 5 2\n5 5 2", square).measure()
+  measurement = job(level, level + "5 5 2\n5 5 2", square).measure(none)
   expect measurement.after
     == SurveySize { points: 5, triangles: 4, squared_longest_side: i128(units(10)) * units(10) }
   expect measurement.volumes.cut.decimal() == "100" + "0".repeat(27)
@@ -54,7 +55,7 @@ test "the same grid in another order has no cut or fill" (seed: Int) {
   var lines = List.filled_by(36, at => "{at / 6 * 2} {at % 6 * 2} {rng.below(9)}")
   before = lines.join("\n")
   rng.shuffle(edit lines)
-  expect job(before, lines.join("\n"), square).measure().volumes == Volumes.zero()
+  expect job(before, lines.join("\n"), square).measure(none).volumes == Volumes.zero()
 }
 
 // The surveys' width is an odd number of ticks or an even one, and so may have no exact middle.
@@ -63,7 +64,7 @@ test "a job that reaches the limits of the map is still in range once it's cente
     each(("-4e9", "4e9"), ("-4e9", "3999999999.999999999"), ("-3999999999.999999999", "4e9"))
   corners = ["{low} {low}", "{high} {low}", "{high} {high}", "{low} {high}"]
   (before, after) = (corners.map(spot => "{spot} {high}"), corners.map(spot => "{spot} {low}"))
-  volumes = job(before.join("\n"), after.join("\n"), corners.join("\n")).measure().volumes
+  volumes = job(before.join("\n"), after.join("\n"), corners.join("\n")).measure(none).volumes
 
   // Each of the cube's two prisms is rounded up, which adds a cubic tick if its side is odd.
   side = length.parse(high) - length.parse(low)
@@ -71,4 +72,23 @@ test "a job that reaches the limits of the map is still in range once it's cente
     cut: Nat.from_u64(u64(side)).pow(3).add(Nat.from_u64(u64(side % 2))),
     fill: Nat.zero(),
   }
+}
+
+test "gaps are only looked for when nothing else is wrong" {
+  limit = units(1)
+  expect job(level, level, square).withheld(limit).before is [:gap(_), ..]
+
+  (after, outline) =
+    each((level + "0 0 6", square), ("0 0 1\n4 0 1\n0 4 1", square), (level, "0 0\n9 9\n9 0\n0 9"))
+  expect job(level, after, outline).withheld(limit) == job(level, after, outline).withheld()
+}
+
+test "a gap across the whole map is named in the files' coordinates" {
+  (low, high) = (-length.max_ticks + each(0, 1), length.max_ticks)
+  (west, east) = (length.text(low), length.text(high))
+  corners = ["{west} {west}", "{east} {west}", "{west} {east}"]
+  ground = corners.map(spot => "{spot} 0").join("\n")
+  withheld = job(ground, ground, corners.join("\n")).withheld(length.max_ticks)
+  expect withheld.after is [:gap(_), :gap(_), :gap(span)]
+    and span == Span { from: Spot { x: low, y: high }, to: Spot { x: high, y: low } }
 }

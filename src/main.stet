@@ -1,9 +1,10 @@
-// benchvol BEFORE AFTER BOUNDARY
+// benchvol [--max-side LENGTH] BEFORE AFTER BOUNDARY
 //
 // Reads two surveys of a bench and a boundary, and prints the cut and the fill between them.
 import cli
 import io
 import ./job { Job }
+import ./length { Length }
 import ./point_file { BadLine, PointNumbers }
 import ./report { Names }
 
@@ -12,9 +13,27 @@ data Options {
   before: cli.File,    // the survey before the work, with x, y and height on each line
   after: cli.File,     // the survey after the work, in the same form
   boundary: cli.File,  // the outline's corners in order, with x and y on each line
+  max_side: MaxSide?,  // withhold the volumes if they rest on a triangle with a longer side
 }
 
-Options is cli.Cli { before as "BEFORE", after as "AFTER", boundary as "BOUNDARY" }
+Options is cli.Cli {
+  before as "BEFORE", after as "AFTER", boundary as "BOUNDARY", max_side as "--max-side LENGTH"
+}
+
+type MaxSide { ticks: Length } where ticks > 0
+
+MaxSide is Shown {
+  fn text(self) -> Text { length.text(@ticks) }
+}
+
+MaxSide is FromText {
+  misfit = "must be a number above zero, and no more than 4,000,000,000"
+
+  fn read(text: Str) -> MaxSide? {
+    ticks = length.parse(text) catch _ { return none }
+    if ticks > 0 { MaxSide { ticks } } else { none }
+  }
+}
 
 type Failure = withheld(problems: List<Text>) | read_failed(io.Error) | write_failed(io.Error)
 
@@ -44,7 +63,7 @@ fn run(options: Options) {
   }
 
   // A refusal is put into words whole.
-  claim after Job.measure(_) failed withheld { report.problems(_, withheld) called }
+  claim after Job.measure(_, _) failed withheld { report.problems(_, withheld) called }
 
   names = Names {
     before: options.before.text(),
@@ -58,7 +77,10 @@ fn run(options: Options) {
     corners: load(options.boundary, point_file.parse_boundary),
   }
 
-  measurement = inputs.measure() catch e { fail Failure.withheld(report.problems(names, e)) }
+  measurement = inputs.measure(options.max_side?.ticks) catch e {
+    fail Failure.withheld(report.problems(names, e))
+  }
+
   io.write_stdout(report.volumes(names, measurement)) catch e { fail Failure.write_failed(e) }
 }
 
@@ -74,7 +96,7 @@ fn main() -> u8 {
     every line in lines { io.print_error(line) called }
   }
 
-  options = cli.read<Options>("benchvol") catch e { return cli.report(e) }
+  options = cli.read<Options>("benchvol", reject_repeats: true) catch e { return cli.report(e) }
   run(options) catch failure {
     return match failure {
       :withheld(problems) => {

@@ -381,3 +381,51 @@ test "a limit either changes nothing, or is refused with just the sides that are
     }
   })
 }
+
+const raised_plot = "0,0,11\n40,0,11\n40,30,11\n0,30,11\n"
+const small_square = "2,2\n8,2\n8,8\n2,8\n"
+
+test "a side that equals the limit passes, however the limit is written" with scenarios {
+  command = each(
+    "old new edge --max-side 50",
+    "--max-side=5e1 old new edge",
+    "old --max-side +49.9999999995 new edge",
+    "old new edge --max-side 4000000000",
+  )
+
+  with_files(level_plot, raised_plot, small_square, () => {
+    expected = """
+      Before    old   4 points, 2 triangles, longest side 50.000
+      After     new   4 points, 2 triangles, longest side 50.000
+      Boundary  edge  4 corners, 36.000 square units
+
+      Cut    0.000 cubic units
+      Fill  36.000 cubic units
+
+      """
+    expect run_command(command) == CommandResult { stdout: expected }
+  })
+}
+
+test "a side that's a tick over the limit is a gap, even if nothing moved" with scenarios {
+  with_files(level_plot, level_plot, small_square, () => {
+    expect run_command("--max-side 49.999999999 old new edge") == withheld([
+      "old: a gap of 50.000 from (0, 30) to (40, 0)",
+      "new: a gap of 50.000 from (0, 30) to (40, 0)",
+    ])
+  })
+}
+
+test "a triangle that only touches the boundary isn't held to the limit" with scenarios {
+  with_files(level_plot, "0,0,9\n40,0,11\n40,30,11\n0,30,9\n300,15,11\n", level_plot, () => {
+    expect printed_totals("--max-side 50 old new edge") == [300.0, 300.0]
+  })
+}
+
+test "a limit that isn't one number above zero is a wrong command line" with scenarios {
+  limit = each("0", "-5", "4e-10", "", "wide", "NaN", "inf", "1,5", "5m", "5e9", "9 --max-side 99")
+  with_files(level_plot, raised_plot, small_square, () => {
+    outcome = run_command("old new edge --max-side {limit}")
+    expect outcome.exit_code == 2 and outcome.stdout == "" and outcome.stderr.contains("--max-side")
+  })
+}

@@ -98,6 +98,8 @@ fn problem_text(file: Str, boundary_file: Str, problem: Problem) -> Text {
     :misses(corner, distance) =>
       "{boundary_file}:{corner.line}: the corner at {corner.spot.text()} isn't covered by {file}, "
         + "which stops {distance_text(distance)} short of it"
+    :gap(span) => "{file}: a gap of {length_text(span.squared_length())} "
+      + "from {span.from.text()} to {span.to.text()}"
   }
 }
 

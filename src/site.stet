@@ -5,7 +5,7 @@ import ./geometry { Shift, Spot }
 import ./length { Length }
 import ./overlay
 import ./prism { Volumes }
-import ./spacing
+import ./spacing { Span }
 import ./surface { Surface }
 import ./survey { Point }
 
@@ -19,23 +19,36 @@ pub data Measurement { boundary: Boundary, before: SurveySize, after: SurveySize
 // The counts are of the whole survey, and the side is of the triangles that are used.
 pub data SurveySize { points: Int, triangles: Int, squared_longest_side: i128 }
 
-pub fn Site.measure(self) -> Measurement {
-  claim @centered() returns _ and @centered().gives(result.volumes)
+// Each survey's used sides that are over the limit, in the files' coordinates.
+pub data Gaps { before: List<Span>, after: List<Span> }
+
+pub fn Site.measure(self, max_side: Length?) -> Measurement {
+  claim if succeeds { @centered() returns _ and @centered().gives(result.volumes) }
 
   centered = @centered()
   (before, after) =
     parallel.both_complete(() => Surface.new(centered.before), () => Surface.new(centered.after))
+  old_spacing = spacing.measure(before, centered.boundary, max_side)
+  new_spacing = spacing.measure(after, centered.boundary, max_side)
+  if not old_spacing.gaps.is_empty() or not new_spacing.gaps.is_empty() {
+    origin = @middle().spot
+    fail Gaps {
+      before: old_spacing.gaps.map(gap => gap.placed_at(origin)),
+      after: new_spacing.gaps.map(gap => gap.placed_at(origin)),
+    }
+  }
+
   Measurement {
     boundary: @boundary,
     before: SurveySize {
       points: @before.size,
       triangles: before.facets.size,
-      squared_longest_side: spacing.squared_longest_side(before, centered.boundary),
+      squared_longest_side: old_spacing.squared_longest_side,
     },
     after: SurveySize {
       points: @after.size,
       triangles: after.facets.size,
-      squared_longest_side: spacing.squared_longest_side(after, centered.boundary),
+      squared_longest_side: new_spacing.squared_longest_side,
     },
     volumes: overlay.volumes(before, after, centered.boundary),
   }
@@ -62,13 +75,15 @@ pub spec fn Site.moves_to(self, moved: Site, shift: Shift) -> Bool {
 fn Site.centered(self) -> Site {
   claim @centers_to(result)
 
-  origin = middle_of(@before + @after)
+  origin = @middle()
   Site {
     before: seen_from(@before, origin),
     after: seen_from(@after, origin),
     boundary: @boundary.seen_from(origin.spot),
   }
 }
+
+fn Site.middle(self) -> Point { middle_of(@before + @after) }
 
 fn seen_from(points: [Point], origin: Point) -> List<Point> {
   claim survey.all_move_to(result, points, shift_to(origin))
@@ -91,26 +106,26 @@ fn halfway(values: [Length]) -> Length {
   low + (high - low) / 2
 }
 
-pub proof fn swapping_swaps_the_totals(site: Site, swapped: Site) {
+pub proof fn swapping_swaps_the_totals(site: Site, swapped: Site, max_side: Length?) {
   require swapped == Site { before: site.after, after: site.before, boundary: site.boundary }
-  claim if site.measure() returns forward {
-    if swapped.measure() returns backward { backward.volumes == forward.volumes.swapped() }
+  claim if site.measure(max_side) returns forward {
+    if swapped.measure(max_side) returns backward { backward.volumes == forward.volumes.swapped() }
   }
 
-  if site.measure() returns _ and swapped.measure() returns _ {
+  if site.measure(max_side) returns _ and swapped.measure(max_side) returns _ {
     spec (one, other) = (site.centered(), swapped.centered())
     swapped_sites_center_alike(site, swapped, one, other)
     overlay.swapping_swaps_the_totals(Surface.new(one.before), Surface.new(one.after), one.boundary)
   }
 }
 
-pub proof fn moving_changes_no_total(site: Site, moved: Site, shift: Shift) {
+pub proof fn moving_changes_no_total(site: Site, moved: Site, shift: Shift, max_side: Length?) {
   require site.moves_to(moved, shift)
-  claim if site.measure() returns here {
-    if moved.measure() returns there { there.volumes == here.volumes }
+  claim if site.measure(max_side) returns here {
+    if moved.measure(max_side) returns there { there.volumes == here.volumes }
   }
 
-  if site.measure() returns _ and moved.measure() returns _ {
+  if site.measure(max_side) returns _ and moved.measure(max_side) returns _ {
     moved_sites_center_alike(site, moved, shift, site.centered(), moved.centered())
   }
 }
