@@ -99,7 +99,13 @@ can't stop at one of the checks below.
 Proved, for all inputs:
 - **Coverage.** A survey's hull holds a spot just if three of the survey's points surround it.
   Volumes are only given if neither survey gives a spot two heights, and each surrounds every corner
-  of the boundary. Surveys that pass both checks are only refused for a fault in the boundary itself.
+  of the boundary. Surveys that pass both checks are only refused for a fault in the boundary itself,
+  or for a gap that's over the limit.
+- **Gaps.** Each survey's longest side is the longest of the triangles that were found to be used.
+  If nothing else is wrong, the volumes are withheld just if one of those triangles has a side over
+  the limit that was given. The refusal lists just those sides, once each and in order, between the
+  survey's own points. If something else is wrong, it lists none. A limit that passes changes
+  neither the totals nor the longest sides. Finding which triangles are used is only tested.
 - **You're told where.** A refusal lists each corner that a survey misses, or that the survey
   encloses no ground at all, and at least one of any two readings that disagree. Neither survey is
   blamed for a problem that it doesn't have. Every problem in the list gets a line, and every line
@@ -116,8 +122,9 @@ Proved, for all inputs:
   triangle of each survey, and is measured between those two. No pair of triangles is counted twice.
 - **Swapping the surveys** swaps the totals exactly. **Moving the job** east, north or up, or
   reordering or repeating a survey's lines, leaves them exactly as they were. None of those changes
-  whether the job is refused. Two surveys with the same measurements give no cut and no fill. These
-  hold because the program does the same sums each time, as "How it works" says.
+  either survey's longest side, or whether the job is refused for any of the problems above. Two
+  surveys with the same measurements give no cut and no fill. These hold because the program does
+  the same sums each time, as "How it works" says.
 
 Checked on every run, before any volume is printed:
 - Each survey's triangles use all of its points, run counterclockwise, and meet edge to edge out to
@@ -137,9 +144,12 @@ Only tested:
 - That the triangles are Delaunay's, and that the boundary's verdict is right. Each is compared with
   an independent model, the boundary on every outline of up to five corners on a grid of nine, and on
   longer generated ones.
+- Which triangles are used. That's compared with an exact model that does no clipping, and so are
+  the longest sides and the gaps that are printed, on generated jobs.
 - That a full grid which both surveys share gets the same triangles, whatever they have beyond it.
   That isn't so for scattered points, as "How it works" says.
-- Reading the files, rounding the totals to three places, and the wording of what's printed,
-  including its line numbers and distances.
+- Reading the files and the limit, noticing point numbers, rounding the totals and the lengths to
+  three places, and the wording and the order of what's printed, including its line numbers and
+  distances.
 
 `stet prove --list-claims` lists the claims. The longer arguments for them are in src/proofs/.

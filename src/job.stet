@@ -4,7 +4,7 @@ import ./geometry { Shift }
 import ./hull
 import ./length { Length }
 import ./point_file { Corner, Reading }
-import ./site { Measurement, Site }
+import ./site { Gaps, Measurement, Site }
 import ./spacing { Span }
 import ./survey { Conflict, has_one_height_per_spot }
 
@@ -59,6 +59,19 @@ spec fn Problem.is_real(self, readings: [Reading], corners: [Corner], max_side: 
   }
 }
 
+// Nothing withholds the volumes, unless a limit does.
+spec fn Job.is_sound(self) -> Bool {
+  has_one_height_per_spot(@before)
+    and has_one_height_per_spot(@after)
+    and covers(@before, @corners)
+    and covers(@after, @corners)
+    and boundary.is_outline(@corners)
+}
+
+spec fn Job.has_site(self) -> Bool {
+  @is_sound() and Boundary.new(@corners) returns outline and @site(outline) returns _
+}
+
 pub fn Job.measure(self, max_side: Length?) -> Measurement {
   claim if succeeds {
     has_one_height_per_spot(@before) and has_one_height_per_spot(@after)
@@ -73,6 +86,20 @@ pub fn Job.measure(self, max_side: Length?) -> Measurement {
       and covers(@before, @corners)
       and covers(@after, @corners) {
     succeeds or fails Withheld { boundary: some(_), .. }
+  }
+
+  // If nothing else is wrong, then it's refused just for its site's gaps, and names all of them.
+  claim if @is_sound() { @has_site() }
+  claim if @is_sound() and fails Withheld { before, after, .. } {
+    @site(Boundary.new(@corners)).measure(max_side) fails gaps
+      and before == gaps.before.map(span => Problem.gap(span))
+      and after == gaps.after.map(span => Problem.gap(span))
+  }
+
+  // Otherwise it's refused, and no gap is named.
+  claim if not @is_sound() {
+    fails Withheld { before, after, .. }
+      and every problem in before + after { problem is not :gap(_) }
   }
 
   // A refusal has all that's wrong with each survey, whatever else is wrong.
@@ -132,48 +159,63 @@ fn find_problems(readings: [Reading], corners: [Corner]) -> List<Problem> {
   conflicts + missed.map(corner => Problem.misses(corner, ground.distance_to(corner.spot)))
 }
 
-// Either both jobs are refused, or each one's cut is the other's fill.
+// Either both jobs are refused, or each one's cut is the other's fill, and each survey keeps its
+// longest side.
 pub proof fn swapping_the_surveys_swaps_the_totals(job: Job, swapped: Job, max_side: Length?) {
   require swapped == Job { before: job.after, after: job.before, corners: job.corners }
   claim if job.measure(max_side) returns forward {
     if swapped.measure(max_side) returns backward {
-      backward.volumes.cut == forward.volumes.fill and backward.volumes.fill == forward.volumes.cut
+      backward.volumes.cut == forward.volumes.fill
+        and backward.volumes.fill == forward.volumes.cut
+        and backward.before.squared_longest_side == forward.after.squared_longest_side
+        and backward.after.squared_longest_side == forward.before.squared_longest_side
     }
   }
 
   claim if job.measure(max_side) returns _ { not swapped.measure(max_side) fails _ }
 
-  if job.measure(max_side) returns _ and swapped.measure(max_side) returns _ {
+  if job.measure(max_side) returns _
+      and (swapped.measure(max_side) returns _ or swapped.measure(max_side) fails _) {
     spec outline = Boundary.new(job.corners)
     site.swapping_swaps_the_totals(job.site(outline), swapped.site(outline), max_side)
   }
 }
 
-// Either both jobs are refused, or they have the same totals. The surveys' lines may be in any
-// order, so with a shift of zero, this says that their order doesn't matter.
+// Either both jobs are refused, or they have the same totals and longest sides. The surveys' lines
+// may be in any order, so with a shift of zero, this says that their order doesn't matter.
 pub proof fn moving_the_job_changes_nothing(job: Job, moved: Job, shift: Shift, max_side: Length?) {
   require survey.readings_move_to(job.before, moved.before, shift)
   require survey.readings_move_to(job.after, moved.after, shift)
   require boundary.corners_move_to(job.corners, moved.corners, shift)
   claim if job.measure(max_side) returns here {
-    if moved.measure(max_side) returns there { there.volumes == here.volumes }
+    if moved.measure(max_side) returns there { there.has_figures_of(here) }
   }
 
   claim if job.measure(max_side) returns _ { not moved.measure(max_side) fails _ }
 
   // Each check gives both jobs the same verdict, and then one's site is the other's, moved.
+  soundness_moves(job, moved, shift)
+  if job.has_site() and moved.has_site() {
+    spec here = job.site(Boundary.new(job.corners))
+    spec there = moved.site(Boundary.new(moved.corners))
+    boundary.outlines_move(job.corners, moved.corners, shift)
+    survey.distinct_points_move(job.before, moved.before, shift, here.before, there.before)
+    survey.distinct_points_move(job.after, moved.after, shift, here.after, there.after)
+    site.moving_changes_nothing(here, there, shift, max_side)
+  }
+}
+
+proof fn soundness_moves(job: Job, moved: Job, shift: Shift) {
+  require survey.readings_move_to(job.before, moved.before, shift)
+  require survey.readings_move_to(job.after, moved.after, shift)
+  require boundary.corners_move_to(job.corners, moved.corners, shift)
+  claim if job.is_sound() { moved.is_sound() }
+
   survey.conflicts_move(job.before, moved.before, shift)
   survey.conflicts_move(job.after, moved.after, shift)
   boundary.outlines_move(job.corners, moved.corners, shift)
   cover_moves(job.before, job.corners, moved.before, moved.corners, shift)
   cover_moves(job.after, job.corners, moved.after, moved.corners, shift)
-  if job.measure(max_side) returns _ and moved.measure(max_side) returns _ {
-    spec here = job.site(Boundary.new(job.corners))
-    spec there = moved.site(Boundary.new(moved.corners))
-    survey.distinct_points_move(job.before, moved.before, shift, here.before, there.before)
-    survey.distinct_points_move(job.after, moved.after, shift, here.after, there.after)
-    site.moving_changes_no_total(here, there, shift, max_side)
-  }
 }
 
 proof fn cover_moves(
@@ -192,6 +234,18 @@ proof fn cover_moves(
     moved.map(reading => reading.spot),
     shift,
   )
+}
+
+pub proof fn a_limit_that_passes_changes_nothing(job: Job, max_side: Length?) {
+  claim if job.measure(max_side) returns limited {
+    if job.measure(none) returns free { limited.has_figures_of(free) }
+  }
+
+  claim if job.measure(max_side) returns _ { not job.measure(none) fails _ }
+
+  if job.measure(max_side) returns _ {
+    site.a_limit_that_passes_changes_nothing(job.site(Boundary.new(job.corners)), max_side)
+  }
 }
 
 // It's enough that the surveys have the same measurements, whatever the order of their lines.

@@ -56,6 +56,9 @@ fn load<T: Owned>(
 fn run(options: Options) {
   claim before io.write_stdout(_) { Job.measure returned _ }
 
+  // The job is held to the limit that was given.
+  claim before Job.measure(_, max_side) { max_side == options.max_side?.ticks }
+
   // The report is of what was measured.
   claim before report.volumes(_, measurement) { Job.measure returned measurement }
   claim before io.write_stdout(bytes) {

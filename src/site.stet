@@ -9,7 +9,7 @@ import ./spacing { Span }
 import ./surface { Surface }
 import ./survey { Point }
 
-part proofs/centering
+part proofs/centering, proofs/gaps
 
 // Each survey's points are in order, with none repeated, and cover the boundary.
 pub data Site { before: List<Point>, after: List<Point>, boundary: Boundary }
@@ -19,11 +19,36 @@ pub data Measurement { boundary: Boundary, before: SurveySize, after: SurveySize
 // The counts are of the whole survey, and the side is of the triangles that are used.
 pub data SurveySize { points: Int, triangles: Int, squared_longest_side: i128 }
 
+pub spec fn Measurement.has_figures_of(self, other: Measurement) -> Bool {
+  @volumes == other.volumes
+    and @before.squared_longest_side == other.before.squared_longest_side
+    and @after.squared_longest_side == other.after.squared_longest_side
+}
+
 // Each survey's used sides that are over the limit, in the files' coordinates.
 pub data Gaps { before: List<Span>, after: List<Span> }
 
 pub fn Site.measure(self, max_side: Length?) -> Measurement {
-  claim if succeeds { @centered() returns _ and @centered().gives(result.volumes) }
+  claim @centered() returns _ and @middle() returns _
+  claim succeeds == @centered().is_within(max_side)
+  claim if succeeds {
+    @centered().gives(result.volumes) and @centered().has_longest_sides(result)
+  }
+
+  claim if fails Gaps { before, after } {
+    own = @centered()
+    shift = shift_to(@middle())
+    names_each_gap(before, own.before, own.boundary, max_side, shift)
+      and names_each_gap(after, own.after, own.boundary, max_side, shift)
+  }
+
+  // A refusal always names a gap, and each is between two of that survey's points, as they were
+  // given.
+  claim if fails Gaps { before, after } {
+    (not before.is_empty() or not after.is_empty())
+      and (every gap in before { is_gap_in(gap, @before, max_side) })
+      and every gap in after { is_gap_in(gap, @after, max_side) }
+  }
 
   centered = @centered()
   (before, after) =
@@ -31,11 +56,53 @@ pub fn Site.measure(self, max_side: Length?) -> Measurement {
   old_spacing = spacing.measure(before, centered.boundary, max_side)
   new_spacing = spacing.measure(after, centered.boundary, max_side)
   if not old_spacing.gaps.is_empty() or not new_spacing.gaps.is_empty() {
-    origin = @middle().spot
-    fail Gaps {
-      before: old_spacing.gaps.map(gap => gap.placed_at(origin)),
-      after: new_spacing.gaps.map(gap => gap.placed_at(origin)),
+    prove if old_spacing.gaps.first() is some(gap) {
+      is_used(gap, centered.before, centered.boundary) and gap.is_over(max_side)
     }
+
+    prove if new_spacing.gaps.first() is some(gap) {
+      is_used(gap, centered.after, centered.boundary) and gap.is_over(max_side)
+    }
+
+    origin = @middle()
+    gaps = Gaps {
+      before: placed_at(old_spacing.gaps, origin),
+      after: placed_at(new_spacing.gaps, origin),
+    }
+
+    proof placed_gaps_are_named(
+      old_spacing.gaps,
+      gaps.before,
+      centered.before,
+      centered.boundary,
+      max_side,
+      shift_to(origin),
+    )
+    proof placed_gaps_are_named(
+      new_spacing.gaps,
+      gaps.after,
+      centered.after,
+      centered.boundary,
+      max_side,
+      shift_to(origin),
+    )
+    proof gaps_are_between_points(
+      gaps.before,
+      centered.before,
+      @before,
+      centered.boundary,
+      max_side,
+      shift_to(origin),
+    )
+    proof gaps_are_between_points(
+      gaps.after,
+      centered.after,
+      @after,
+      centered.boundary,
+      max_side,
+      shift_to(origin),
+    )
+    fail gaps
   }
 
   Measurement {
@@ -62,6 +129,53 @@ spec fn Site.gives(self, volumes: Volumes) -> Bool {
     and volumes == overlay.volumes(Surface.new(@before), Surface.new(@after), @boundary)
 }
 
+// The span is a side of a triangle of these points that's used.
+spec fn is_used(span: Span, points: [Point], boundary: Boundary) -> Bool {
+  Surface.new(points) returns _ and span.is_used(Surface.new(points), boundary)
+}
+
+spec fn Site.is_within(self, max_side: Length?) -> Bool {
+  every span: Span {
+    if is_used(span, @before, @boundary) or is_used(span, @after, @boundary) {
+      not span.is_over(max_side)
+    }
+  }
+}
+
+spec fn Site.has_longest_sides(self, found: Measurement) -> Bool {
+  Surface.new(@before) returns _
+    and Surface.new(@after) returns _
+    and spacing.is_longest(found.before.squared_longest_side, Surface.new(@before), @boundary)
+    and spacing.is_longest(found.after.squared_longest_side, Surface.new(@after), @boundary)
+}
+
+pub spec fn is_gap_in(span: Span, points: [Point], max_side: Length?) -> Bool {
+  span.is_over(max_side)
+    and (any point in points { point.spot == span.from })
+    and any point in points { point.spot == span.to }
+}
+
+// `gaps` has just the used sides that are over the limit, moved by `shift`, once each and in order.
+spec fn names_each_gap(
+  gaps: [Span],
+  points: [Point],
+  boundary: Boundary,
+  max_side: Length?,
+  shift: Shift,
+) -> Bool {
+  (every span: Span {
+    if is_used(span, points, boundary) and span.is_over(max_side) {
+      any gap in gaps { span.moves_to(gap, shift) }
+    }
+  })
+    and (every gap in gaps {
+      any span: Span {
+        span.moves_to(gap, shift) and is_used(span, points, boundary) and span.is_over(max_side)
+      }
+    })
+    and spacing.are_in_order(gaps)
+}
+
 // `moved` has this site's points and corners, in the same order, all moved by `shift`.
 pub spec fn Site.moves_to(self, moved: Site, shift: Shift) -> Bool {
   survey.all_move_to(@before, moved.before, shift)
@@ -74,6 +188,7 @@ pub spec fn Site.moves_to(self, moved: Site, shift: Shift) -> Bool {
 // boundary.
 fn Site.centered(self) -> Site {
   claim @centers_to(result)
+  claim @middle() returns _ and result.moves_to(self, shift_to(@middle()))
 
   origin = @middle()
   Site {
@@ -89,6 +204,12 @@ fn seen_from(points: [Point], origin: Point) -> List<Point> {
   claim survey.all_move_to(result, points, shift_to(origin))
 
   points.map(point => point.seen_from(origin))
+}
+
+fn placed_at(spans: [Span], origin: Point) -> List<Span> {
+  claim spacing.all_move_to(spans, result, shift_to(origin))
+
+  spans.map(span => span.placed_at(origin.spot))
 }
 
 fn middle_of(points: [Point]) -> Point {
@@ -109,23 +230,41 @@ fn halfway(values: [Length]) -> Length {
 pub proof fn swapping_swaps_the_totals(site: Site, swapped: Site, max_side: Length?) {
   require swapped == Site { before: site.after, after: site.before, boundary: site.boundary }
   claim if site.measure(max_side) returns forward {
-    if swapped.measure(max_side) returns backward { backward.volumes == forward.volumes.swapped() }
+    if swapped.measure(max_side) returns backward {
+      backward.volumes == forward.volumes.swapped()
+        and backward.before.squared_longest_side == forward.after.squared_longest_side
+        and backward.after.squared_longest_side == forward.before.squared_longest_side
+    }
   }
 
-  if site.measure(max_side) returns _ and swapped.measure(max_side) returns _ {
+  claim if site.measure(max_side) returns _ { not swapped.measure(max_side) fails _ }
+
+  if site.measure(max_side) returns _
+      and (swapped.measure(max_side) returns _ or swapped.measure(max_side) fails _) {
     spec (one, other) = (site.centered(), swapped.centered())
     swapped_sites_center_alike(site, swapped, one, other)
     overlay.swapping_swaps_the_totals(Surface.new(one.before), Surface.new(one.after), one.boundary)
   }
 }
 
-pub proof fn moving_changes_no_total(site: Site, moved: Site, shift: Shift, max_side: Length?) {
+pub proof fn moving_changes_nothing(site: Site, moved: Site, shift: Shift, max_side: Length?) {
   require site.moves_to(moved, shift)
   claim if site.measure(max_side) returns here {
-    if moved.measure(max_side) returns there { there.volumes == here.volumes }
+    if moved.measure(max_side) returns there { there.has_figures_of(here) }
   }
 
-  if site.measure(max_side) returns _ and moved.measure(max_side) returns _ {
+  claim if site.measure(max_side) returns _ { not moved.measure(max_side) fails _ }
+
+  if site.measure(max_side) returns _
+      and (moved.measure(max_side) returns _ or moved.measure(max_side) fails _) {
     moved_sites_center_alike(site, moved, shift, site.centered(), moved.centered())
   }
+}
+
+pub proof fn a_limit_that_passes_changes_nothing(site: Site, max_side: Length?) {
+  claim if site.measure(max_side) returns limited {
+    if site.measure(none) returns free { limited.has_figures_of(free) }
+  }
+
+  claim not site.measure(none) fails _
 }
