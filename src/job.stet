@@ -211,8 +211,11 @@ proof fn soundness_moves(job: Job, moved: Job, shift: Shift) {
   require boundary.corners_move_to(job.corners, moved.corners, shift)
   claim if job.is_sound() { moved.is_sound() }
 
+  // Neither survey gains a conflict.
   survey.conflicts_move(job.before, moved.before, shift)
   survey.conflicts_move(job.after, moved.after, shift)
+
+  // The outline stays simple, and both surveys still cover it.
   boundary.outlines_move(job.corners, moved.corners, shift)
   cover_moves(job.before, job.corners, moved.before, moved.corners, shift)
   cover_moves(job.after, job.corners, moved.after, moved.corners, shift)

@@ -37,15 +37,4 @@ proof fn gaps_are_between_points(
   require names_each_gap(gaps, centered, boundary, max_side, shift)
   require survey.all_move_to(centered, points, shift)
   claim every gap in gaps { is_gap_in(gap, points, max_side) }
-
-  prove every point in centered {
-    any moved in points { point.moves_to(moved, shift) }
-  }
-
-  prove every span: Span {
-    if is_used(span, centered, boundary) {
-      (any point in centered { point.spot == span.from })
-        and any point in centered { point.spot == span.to }
-    }
-  }
 }
