@@ -89,7 +89,8 @@ prism's volume is then rounded up by less than 10⁻²⁷ cubic units, and the t
 On four cores, two surveys of 100,000 points take about 2 seconds, and two of a million points about
 20 seconds and 900 MB. A boundary of thousands of corners adds little, unless thousands of its sides
 cross the same edge of a triangle. A zigzag of 8,000 sides across a survey of four points can take
-as long as a million points do.
+as long as a million points do. Such a boundary is slow even if the two surveys are the same, since
+it's still clipped to find their longest sides.
 
 ## What's proved, what's checked and what's tested
 The proofs start from the points that were read from the files, and stop at the totals in cubic
@@ -145,7 +146,8 @@ Only tested:
   an independent model, the boundary on every outline of up to five corners on a grid of nine, and on
   longer generated ones.
 - Which triangles are used. That's compared with an exact model that does no clipping, and so are
-  the longest sides and the gaps that are printed, on generated jobs.
+  the longest sides and the gaps that are printed, on generated jobs. A hole in a grid of 100,000
+  points is tried too.
 - That a full grid which both surveys share gets the same triangles, whatever they have beyond it.
   That isn't so for scattered points, as "How it works" says.
 - Reading the files and the limit, noticing point numbers, rounding the totals and the lengths to
