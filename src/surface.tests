@@ -1,4 +1,3 @@
-import arrays
 import random
 import ./model
 import ./point_file { Corner }
@@ -10,17 +9,15 @@ table Scale | unit: Int {
   vast      | 300_000_000_000_000_000
 }
 
+fn pair(point: Point, unit: Int) -> (Int, Int) { (point.spot.x / unit, point.spot.y / unit) }
+
 fn expect_used_as_modeled(pairs: [(Int, Int)], outline: [(Int, Int)], unit: Int) {
   surface =
     Surface.new(pairs.map(((x, y)) => Point { spot: Spot { x: x * unit, y: y * unit }, height: 0 }))
   corners = outline.map(((x, y)) => Corner { spot: Spot { x: x * unit, y: y * unit }, line: 1 })
   expected = List.filled_by(surface.facets.size, at => at).filter(at => {
     facet = surface.facets[at]
-    triangle = arrays.map([facet.a, facet.b, facet.c], point => {
-      (point.spot.x / unit, point.spot.y / unit)
-    })
-
-    model.is_used(triangle, outline)
+    model.is_used([pair(facet.a, unit), pair(facet.b, unit), pair(facet.c, unit)], outline)
   })
 
   expect surface.used(Boundary.new(corners)).sorted() == expected
