@@ -56,52 +56,14 @@ pub fn Site.measure(self, max_side: Length?) -> Measurement {
   old_spacing = spacing.measure(before, centered.boundary, max_side)
   new_spacing = spacing.measure(after, centered.boundary, max_side)
   if not old_spacing.gaps.is_empty() or not new_spacing.gaps.is_empty() {
-    prove if old_spacing.gaps.first() is some(gap) {
-      is_used(gap, centered.before, centered.boundary) and gap.is_over(max_side)
-    }
-
-    prove if new_spacing.gaps.first() is some(gap) {
-      is_used(gap, centered.after, centered.boundary) and gap.is_over(max_side)
-    }
-
     origin = @middle()
     gaps = Gaps {
       before: placed_at(old_spacing.gaps, origin),
       after: placed_at(new_spacing.gaps, origin),
     }
 
-    proof placed_gaps_are_named(
-      old_spacing.gaps,
-      gaps.before,
-      centered.before,
-      centered.boundary,
-      max_side,
-      shift_to(origin),
-    )
-    proof placed_gaps_are_named(
-      new_spacing.gaps,
-      gaps.after,
-      centered.after,
-      centered.boundary,
-      max_side,
-      shift_to(origin),
-    )
-    proof gaps_are_between_points(
-      gaps.before,
-      centered.before,
-      @before,
-      centered.boundary,
-      max_side,
-      shift_to(origin),
-    )
-    proof gaps_are_between_points(
-      gaps.after,
-      centered.after,
-      @after,
-      centered.boundary,
-      max_side,
-      shift_to(origin),
-    )
+    spec found = Gaps { before: old_spacing.gaps, after: new_spacing.gaps }
+    proof gaps_are_placed(found, gaps, centered, self, max_side, shift_to(origin))
     fail gaps
   }
 

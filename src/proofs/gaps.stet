@@ -1,6 +1,48 @@
 // Why the gaps that are found on the centered site are the ones to report.
 part of site
 
+spec fn are_gaps_of(found: [Span], points: [Point], boundary: Boundary, max_side: Length?) -> Bool {
+  spacing.are_in_order(found) and every span: Span {
+    found.has(span) == (is_used(span, points, boundary) and span.is_over(max_side))
+  }
+}
+
+// `found` is on the centered site's map, and `gaps` is the same on the site's own.
+proof fn gaps_are_placed(
+  found: Gaps,
+  gaps: Gaps,
+  centered: Site,
+  site: Site,
+  max_side: Length?,
+  shift: Shift,
+) {
+  require centered.moves_to(site, shift)
+  require are_gaps_of(found.before, centered.before, centered.boundary, max_side)
+  require are_gaps_of(found.after, centered.after, centered.boundary, max_side)
+  require spacing.all_move_to(found.before, gaps.before, shift)
+  require spacing.all_move_to(found.after, gaps.after, shift)
+  claim names_each_gap(gaps.before, centered.before, centered.boundary, max_side, shift)
+  claim names_each_gap(gaps.after, centered.after, centered.boundary, max_side, shift)
+  claim every gap in gaps.before { is_gap_in(gap, site.before, max_side) }
+  claim every gap in gaps.after { is_gap_in(gap, site.after, max_side) }
+  claim if centered.is_within(max_side) { found.before.is_empty() and found.after.is_empty() }
+
+  spec outline = centered.boundary
+  placed_gaps_are_named(found.before, gaps.before, centered.before, outline, max_side, shift)
+  placed_gaps_are_named(found.after, gaps.after, centered.after, outline, max_side, shift)
+  gaps_are_between_points(gaps.before, centered.before, site.before, outline, max_side, shift)
+  gaps_are_between_points(gaps.after, centered.after, site.after, outline, max_side, shift)
+
+  // Any one gap is enough to put the site over the limit.
+  prove if found.before.first() is some(gap) {
+    is_used(gap, centered.before, outline) and gap.is_over(max_side)
+  }
+
+  prove if found.after.first() is some(gap) {
+    is_used(gap, centered.after, outline) and gap.is_over(max_side)
+  }
+}
+
 proof fn placed_gaps_are_named(
   found: [Span],
   gaps: [Span],
@@ -9,11 +51,8 @@ proof fn placed_gaps_are_named(
   max_side: Length?,
   shift: Shift,
 ) {
-  require every span: Span {
-    found.has(span) == (is_used(span, points, boundary) and span.is_over(max_side))
-  }
-
-  require spacing.are_in_order(found), spacing.all_move_to(found, gaps, shift)
+  require are_gaps_of(found, points, boundary, max_side)
+  require spacing.all_move_to(found, gaps, shift)
   claim names_each_gap(gaps, points, boundary, max_side, shift)
 
   prove spacing.are_in_order(gaps)
