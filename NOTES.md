@@ -1,23 +1,32 @@
 # Notes
 
 ## Open questions
-None.
+- A point's name is "any text", but a `#` that starts a line or follows a space already starts a
+  comment. I kept the comments. So `#4,0,0,10,TOE` is skipped, and `Peg #4,0,0,10,TOE` is just `Peg`,
+  which is refused, or is taken for the header on a first line. Do any of your names look like that?
 
 ## Rules that must always hold
 1. Cut and fill never cancel. Where the surfaces cross, each side of that line counts in full.
 2. All of the ground inside the boundary is counted once, and none outside it, even if the boundary
    is concave.
-3. Swapping the surveys swaps cut and fill.
-4. Moving the whole job to other map coordinates doesn't change the answer.
+3. Swapping the surveys swaps cut and fill, with or without breaklines.
+4. Moving the whole job to other map coordinates doesn't change the answer, with or without
+   breaklines.
 5. If a survey doesn't cover the boundary, I'm told where, and I get no volumes.
 6. If a survey gives one spot two heights, I'm told where, and I get no volumes.
-7. Two surveys with the same measurements show no cut and no fill, whatever the order of the lines
-   in the files. They're held to a limit like any others, and get no volumes if they're over it.
+7. Two surveys with the same points and the same segments show no cut and no fill. The order of the
+   lines in a file only matters through the segments that it makes. Such surveys are held to a limit
+   like any others, and get no volumes if they're over it.
 8. If I give a limit, I get volumes only when no used triangle of either survey has a longer side,
    and otherwise I'm told each such side. Gaps are only looked for when nothing else is wrong.
 9. A limit that passes never changes the volumes.
 10. Swapping the surveys or moving the job changes neither survey's longest side, nor whether I'm
     refused.
+11. No triangle that my volumes rest on cuts across a breakline of its survey.
+12. If two segments of one survey cross away from that survey's points, I'm told each such pair, and
+    I get no volumes.
+13. If I name a kind that has no breakline in either survey, I'm told which, and I get no volumes.
+14. Codes change nothing unless I give `--breaklines`.
 
 ## Other rules
 - Spots are the same only if they're equal to nine places. Coverage has no tolerance either.
@@ -34,9 +43,16 @@ None.
 - A total that's halfway between two thousandths is rounded up.
 - A line may end with LF, CR LF or a bare CR, and one file may mix them.
 - A line that isn't a point stops the run at once, so only the first is reported. Otherwise one run
-  reports every conflict, every corner that isn't covered, and the boundary's first fault.
+  reports every conflict, every corner that isn't covered, every crossing, every kind with no
+  breakline, and the boundary's first fault.
 - A boundary that looks numbered stops the run too, unless a line of any file has already done so.
   It takes two lines to look numbered, and a last line only repeats the first if all three of its
   numbers do.
-- A header's words aren't read, so all three files need their columns in the same order.
+- A header's words aren't read, so all three files need x and y in the same order.
 - A first line with no digits is a header, unless it has `NaN`, `inf` or a spreadsheet's error in it.
+- A survey's first point sets its form, so a change of form is blamed on the later line.
+- A point's name may be empty. After its first letter, a code may hold anything that doesn't end its
+  column.
+- The kinds in `--breaklines` aren't trimmed, so `CREST, TOE` is a wrong command line.
+- If a string has one spot twice in a row, its next segment starts at the later of the two lines.
+- A stretch that's shot twice is two segments, so whatever crosses it gets a line for each.
