@@ -19,6 +19,10 @@ height: metres in give cubic metres out.
 
 ## The files
 - A survey has `x y height` on each line, in any order. A point that's repeated counts once.
+- Or it has `name x y height code` on every line. The name is any text, and is ignored, though a `#`
+  can still start a comment there. A code begins with a letter from A to Z, in either case, or is
+  empty after its comma. Numeric codes aren't read, and withhold the volumes. One survey may be coded
+  and the other not.
 - A boundary has `x y` on each line, in order around the outline, either way. It may be concave, but
   mustn't cross or touch itself. A last corner that repeats the first is ignored. So is a third
   column, which has to be on every line or on none.
@@ -26,8 +30,7 @@ height: metres in give cubic metres out.
   to the next, leaving aside a last line that repeats the first, since that looks like
   `number,x,y`. If it really is `x,y,height`, remove the heights. Other numberings, such as one that
   counts down or starts again, aren't noticed, and are read as `x,y,height`.
-- Columns are split by commas, or else by spaces or tabs. Remove any column of point numbers or
-  codes.
+- Columns are split by commas, or else by spaces or tabs. Remove any other columns.
 - Blank lines, comments and a header line with no digits in it are skipped. A comment runs from a
   `#` that starts the line or follows a space or a tab. A missing value, such as `NaN`, `-1.#IND` or
   `#N/A`, withholds the volumes.

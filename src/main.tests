@@ -429,3 +429,47 @@ test "a limit that isn't one number above zero is a wrong command line" with sce
     expect outcome.exit_code == 2 and outcome.stdout == "" and outcome.stderr.contains("--max-side")
   })
 }
+
+const bench_top = "0,0,10\n40,0,10\n40,20,10\n0,20,10\n"
+const bench_edge = "0,0\n40,0\n40,20\n0,20\n"
+
+const face = """
+  Point,East,North,Height,Code
+  1,0,6,0,TOE
+  2,0,10,10,CREST
+  3,20,6,0,TOE
+  4,40,10,10,CREST
+  5,40,6,0,TOE
+  6,20,12,10,SPOT
+  7,0,0,0,TOES
+  8,40,0,0,toe
+  STN1,0,20,10,
+  STN2,40,20,10,
+  """
+
+test "codes change nothing by themselves" with scenarios {
+  with_files(bench_top, face, bench_edge, () => {
+    expected = """
+      Before    old   4 points, 2 triangles, longest side 44.722
+      After     new   10 points, 10 triangles, longest side 40.000
+      Boundary  edge  4 corners, 800.000 square units
+
+      Cut   3333.333 cubic units
+      Fill     0.000 cubic units
+
+      """
+    expect run_command("old new edge") == CommandResult { stdout: expected }
+  })
+}
+
+test "a numeric code or a change of form is named" with scenarios {
+  (line, reason) = each(
+    ("3,40,20,8,5", "column 5 isn't a code, as it doesn't begin with a letter"),
+    ("3,40,20,8", "has 4 columns, but line 1 has 5"),
+    ("40,20,8", "has 3 columns, but line 1 has 5"),
+  )
+
+  with_files(bench_top, "1,0,0,8,SPOT\n2,40,0,8,SPOT\n{line}\n4,0,20,8,SPOT\n", bench_edge, () => {
+    expect run_command("old new edge") == withheld(["new:3: {reason}"])
+  })
+}

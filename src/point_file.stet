@@ -2,8 +2,8 @@
 import ./geometry { Spot }
 import ./length { Length }
 
-// A measured point of a survey, and the line of the file that gave it.
-pub data Reading { spot: Spot, height: Length, line: Int }
+// A measured point of a survey, and the line of the file that gave it. Its code may be empty.
+pub data Reading { spot: Spot, height: Length, line: Int, code: Text = "" }
 
 // A corner of a boundary, and the line of the file that gave it.
 pub data Corner { spot: Spot, line: Int }
@@ -17,14 +17,37 @@ pub type Reason =
   | survey_columns(found: Int)
   | boundary_columns(found: Int)
   | uneven_columns(found: Int, first_line: Int, expected: Int)
+  | changed_form(found: Int, first_line: Int, expected: Int)
+  | not_a_code
   | not_a_number(column: Int)
   | out_of_range(column: Int)
 
+// A name, x, y, height and a code.
+const coded_columns = 5
+
+// Either every line is coded, or none is.
 pub fn parse_survey(text: Str) -> List<Reading> {
-  var readings = List<Reading>()
-  for_each_row(text, (line, numbers) => {
+  var readings = List<Reading>(), columns = 0
+  for_each_row(text, (line, fields) => {
+    if readings.is_empty() { columns = fields.size }
+    is_coded = fields.size == coded_columns
+    if is_coded != (columns == coded_columns) {
+      fail BadLine { line, reason: :changed_form(fields.size, readings[0].line, columns) }
+    }
+
+    numbers = if is_coded {
+      parse_numbers(fields[1..4], line, first_column: 2)
+    } else {
+      parse_numbers(fields, line)
+    }
+
     [x, y, height] = numbers else fail BadLine { line, reason: :survey_columns(numbers.size) }
-    readings.push(Reading { spot: Spot { x, y }, height, line })
+    code = if is_coded { fields[4] } else { "" }
+    if not code.is_empty() and not code[0].is_letter() {
+      fail BadLine { line, reason: :not_a_code }
+    }
+
+    readings.push(Reading { spot: Spot { x, y }, height, line, code })
   })
 
   readings
@@ -34,7 +57,8 @@ pub fn parse_survey(text: Str) -> List<Reading> {
 // be on every line, or 9,5,10 with its decimal comma would pass for a corner with a height.
 pub fn parse_boundary(text: Str) -> List<Corner> {
   var corners = List<Corner>(), columns = 0, triples = List<[Length; 3]>()
-  for_each_row(text, (line, numbers) => {
+  for_each_row(text, (line, fields) => {
+    numbers = parse_numbers(fields, line)
     if corners.is_empty() { columns = numbers.size }
     match numbers {
       [x, y] | [x, y, _] => corners.push(Corner { spot: Spot { x, y }, line })
@@ -64,8 +88,8 @@ fn look_numbered(rows: [[Length; 3]]) -> Bool {
   count > 1
 }
 
-// Passes on each line's number and its numbers. Skips comments, blank lines and a header.
-fn for_each_row(text: Str, handle: fn(Int, [Length]) fails BadLine) {
+// Passes on each line's number and its fields. Skips comments, blank lines and a header.
+fn for_each_row(text: Str, handle: fn(Int, [Str]) fails BadLine) {
   var is_first = true
   for index, whole_line in lines_of(text) {
     content = without_comment(whole_line).trim()
@@ -74,7 +98,7 @@ fn for_each_row(text: Str, handle: fn(Int, [Length]) fails BadLine) {
     fields = split_fields(content)
     is_header = is_first and fields.all(field => is_title(field))
     is_first = false
-    if not is_header { handle(index + 1, parse_numbers(fields, index + 1)) }
+    if not is_header { handle(index + 1, fields) }
   }
 }
 
@@ -131,13 +155,13 @@ fn split_fields(content: Str) -> List<Str> {
   }
 }
 
-fn parse_numbers(fields: [Str], line: Int) -> List<Length> {
+fn parse_numbers(fields: [Str], line: Int, first_column: Int = 1) -> List<Length> {
   var numbers = List<Length>()
   for index, field in fields {
     number = length.parse(field) catch e {
       reason: Reason = match e {
-        :not_a_number => :not_a_number(index + 1)
-        :out_of_range => :out_of_range(index + 1)
+        :not_a_number => :not_a_number(first_column + index)
+        :out_of_range => :out_of_range(first_column + index)
       }
 
       fail BadLine { line, reason }

@@ -114,6 +114,9 @@ pub fn bad_line(file: Str, bad: BadLine) -> Text {
       "expected 2 or 3 numbers (x, y and perhaps height), but found {found}"
     :uneven_columns(found, first_line, expected) =>
       "has {found} numbers, but line {first_line} has {expected}"
+    :changed_form(found, first_line, expected) =>
+      "has {found.with_noun("column", "columns")}, but line {first_line} has {expected}"
+    :not_a_code => "column 5 isn't a code, as it doesn't begin with a letter"
     :not_a_number(column) => "column {column} isn't a number"
     :out_of_range(column) =>
       "column {column} is more than {length.max_units.with_commas()} from zero"
