@@ -62,6 +62,17 @@ fn Mesh.detach(edit self, edge: Int) {
   @links[edge].previous = edge
 }
 
+// An edge that leaves each of the first `count` vertices, if any does.
+pub fn Mesh.exits(self, count: Size) -> List<Int?> {
+  var exits: List<Int?> = List.filled(count, none)
+  for edge, link in @links {
+    is_detached = link.next == edge and @counterclockwise(opposite(edge)) == opposite(edge)
+    if not is_detached { exits[link.origin] = edge }
+  }
+
+  exits
+}
+
 // The vertices of each face that has three edges, with the face on their left.
 pub fn Mesh.triangles(self) -> List<[Int; 3]> {
   var triangles = List<[Int; 3]>()

@@ -72,14 +72,18 @@ pub fn random_outline(edit rng: random.Rng, side: Int, tries: Int) -> List<(Int,
   if rng.chance(0.5) { outline.reversed() } else { outline }
 }
 
-// Lifts each spot onto a bowl, and keeps each triangle that has all the other spots above its
-// plane. Later spots are lifted a hair higher, which breaks ties. The spots must be in order.
-pub fn delaunay(spots: [(Int, Int)]) -> List<[Int; 3]> {
-  lifts = List.filled_by(spots.size, at => {
+// Lifts each spot onto a bowl. Later spots are lifted a hair higher, which breaks ties.
+fn lifts_of(spots: [(Int, Int)]) -> List<Integer> {
+  List.filled_by(spots.size, at => {
     (x, y) = spots[at]
     Integer.from_int(x * x + y * y).shl(32 * spots.size).add(Integer.from_int(1).shl(32 * at))
   })
+}
 
+// Keeps each triangle that has all the other spots above its plane, once they're lifted. The spots
+// must be in order.
+pub fn delaunay(spots: [(Int, Int)]) -> List<[Int; 3]> {
+  lifts = lifts_of(spots)
   var triangles = List<[Int; 3]>()
   for a in 0..spots.size {
     for b in a + 1..spots.size {
@@ -95,14 +99,116 @@ pub fn delaunay(spots: [(Int, Int)]) -> List<[Int; 3]> {
 }
 
 fn has_none_below(spots: [(Int, Int)], lifts: [Integer], a: Int, b: Int, c: Int) -> Bool {
-  for at, spot in spots {
-    plane = lifts[a].mul_int(cross(spot, spots[b], spots[c]))
-      .add(lifts[b].mul_int(cross(spots[a], spot, spots[c])))
-      .add(lifts[c].mul_int(cross(spots[a], spots[b], spot)))
-    if lifts[at].mul_int(cross(spots[a], spots[b], spots[c])).compare(plane) < 0 { return false }
+  for at in 0..spots.size {
+    if is_below(spots, lifts, a, b, c, at) { return false }
   }
 
   true
+}
+
+fn is_below(spots: [(Int, Int)], lifts: [Integer], a: Int, b: Int, c: Int, at: Int) -> Bool {
+  spot = spots[at]
+  plane = lifts[a].mul_int(cross(spot, spots[b], spots[c]))
+    .add(lifts[b].mul_int(cross(spots[a], spot, spots[c])))
+    .add(lifts[c].mul_int(cross(spots[a], spots[b], spot)))
+  lifts[at].mul_int(cross(spots[a], spots[b], spots[c])).compare(plane) < 0
+}
+
+// Whether two segments have just one place in common, and none of the spots is there.
+pub fn cross_between(spots: [(Int, Int)], one: Segment, other: Segment) -> Bool {
+  contact(one, other) is :one_place
+    and not spots.any(spot => is_on(one, spot) and is_on(other, spot))
+}
+
+fn is_on(segment: Segment, spot: (Int, Int)) -> Bool {
+  (a, b) = segment
+  cross(a, b, spot) == 0 and (a.0 - spot.0) * (b.0 - spot.0) + (a.1 - spot.1) * (b.1 - spot.1) <= 0
+}
+
+// Starts from any triangles that follow the segments, and flips each other side that fails the
+// circle test, until none does. The spots must be in order.
+pub fn constrained_delaunay(spots: [(Int, Int)], segments: [Segment]) -> List<[Int; 3]> {
+  if segments.is_empty() { return delaunay(spots) }
+
+  lifts = lifts_of(spots)
+  var sides = any_sides_along(spots, segments)
+  loop {
+    apexes = apexes_of(spots, sides)
+    failing = sides.keys().filter(((a, b)) => {
+      not is_along(segments, spots[a], spots[b])
+        and apexes.get((a, b)) is some(c)
+        and apexes.get((b, a)) is some(d)
+        and is_below(spots, lifts, a, b, c, d)
+    })
+
+    (from, to) = failing.first()
+      else return apexes.map(((a, b), c) => [a, b, c]).filter(([a, b, c]) => a < b and a < c)
+
+    (some(left), some(right)) =
+      (apexes.get((from, to)), apexes.get((to, from))) else panic("it has both")
+    _ = sides.swap_remove((from, to))
+    sides.add((min(left, right), max(left, right)))
+  }
+}
+
+fn is_along(segments: [Segment], a: (Int, Int), b: (Int, Int)) -> Bool {
+  segments.any(segment => is_on(segment, a) and is_on(segment, b))
+}
+
+// Joins each two spots that have nothing in the way yet, beginning with those along a segment.
+fn any_sides_along(spots: [(Int, Int)], segments: [Segment]) -> Set<(Int, Int)> {
+  var sides = Set<(Int, Int)>()
+  for wants_along in [true, false] {
+    for b, to in spots {
+      for a, from in spots[..b] {
+        if is_along(segments, from, to) == wants_along
+            and spots.count(spot => is_on((from, to), spot)) == 2
+            and not sides.any(((c, d)) => cross_between(spots, (from, to), (spots[c], spots[d]))) {
+          sides.add((a, b))
+        }
+      }
+    }
+  }
+
+  sides
+}
+
+// The third corner of the triangle on the left of each side, taken either way.
+fn apexes_of(spots: [(Int, Int)], sides: Set<(Int, Int)>) -> Map<(Int, Int), Int> {
+  var apexes = Map<(Int, Int), Int>()
+  for (low, middle) in sides {
+    for high in middle + 1..spots.size {
+      if not sides.has((low, high)) or not sides.has((middle, high)) { continue }
+
+      (a, b, c) = if cross(spots[low], spots[middle], spots[high]) > 0 {
+        (low, middle, high)
+      } else {
+        (low, high, middle)
+      }
+
+      turns = [(a, b, c), (b, c, a), (c, a, b)]
+      if spots.any(spot => turns.all(((i, j, _)) => cross(spots[i], spots[j], spot) > 0)) {
+        continue
+      }
+
+      for (i, j, apex) in turns { apexes[(i, j)] = apex }
+    }
+  }
+
+  apexes
+}
+
+// Segments between the spots, which may touch, overlap, repeat or cross at a spot.
+pub fn random_segments(edit rng: random.Rng, spots: [(Int, Int)], tries: Int) -> List<Segment> {
+  var segments = List<Segment>()
+  for _ in 0..tries {
+    tried = (spots[rng.below(spots.size)], spots[rng.below(spots.size)])
+    if tried.0 != tried.1 and not segments.any(other => cross_between(spots, tried, other)) {
+      segments.push(tried)
+    }
+  }
+
+  segments
 }
 
 // Whether a triangle, which runs counterclockwise, shares some area with the inside of an outline.
