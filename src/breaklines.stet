@@ -1,0 +1,36 @@
+// Joins a survey's coded points into the strings that its surface has to follow.
+import ./point_file { Reading }
+
+// Joins a reading to the next in its file that has the same code.
+pub data Segment { from: Reading, to: Reading }
+
+pub fn is_kind(text: Str) -> Bool {
+  not text.is_empty() and text[0].is_letter() and not text[text.size - 1].is_digit()
+}
+
+fn matches(code: Str, kind: Str) -> Bool {
+  code.strip_prefix(kind) is some(rest) and rest.bytes.all(byte => byte.is_digit())
+}
+
+// The segments of the strings of these kinds, in the order of the lines that they start on.
+pub fn find_segments(readings: [Reading], kinds: [Text]) -> List<Segment> {
+  var next_positions = Map<Text, Int>(), segments = List<Segment>()
+  for at, from in reverse readings {
+    if not kinds.any(kind => matches(from.code, kind)) { continue }
+
+    if next_positions.get(from.code) is some(next) and readings[next].spot != from.spot {
+      segments.push(Segment { from, to: readings[next] })
+    }
+
+    next_positions[from.code] = at
+  }
+
+  segments.reversed()
+}
+
+// A breakline is a code that has a segment.
+pub fn count(segments: [Segment]) -> Int { Set.of(segments.map(segment => segment.from.code)).size }
+
+pub fn has_kind(segments: [Segment], kind: Str) -> Bool {
+  segments.any(segment => matches(segment.from.code, kind))
+}
