@@ -1,8 +1,15 @@
 // Joins a survey's coded points into the strings that its surface has to follow.
+import ./box_tree { Bounds }
+import ./geometry { Spot, turn }
 import ./point_file { Reading }
 
 // Joins a reading to the next in its file that has the same code.
 pub data Segment { from: Reading, to: Reading }
+
+pub fn Segment.bounds(self) -> Bounds { Bounds.of(@from.spot).union(Bounds.of(@to.spot)) }
+
+// 1 if the spot is left of this segment's line, -1 if it's right of it, and 0 if it's on it.
+pub fn Segment.side_of(self, spot: Spot) -> Int { Int(turn(@from.spot, @to.spot, spot).sign()) }
 
 pub fn is_kind(text: Str) -> Bool {
   not text.is_empty() and text[0].is_letter() and not text[text.size - 1].is_digit()
