@@ -6,7 +6,7 @@ import ./length { Length }
 import ./point_file { Corner, Reading }
 import ./site { Gaps, Measurement, Site }
 import ./spacing { Span }
-import ./survey { Conflict, has_one_height_per_spot }
+import ./survey { Conflict, Survey, has_one_height_per_spot }
 
 pub data Job { before: List<Reading>, after: List<Reading>, corners: List<Corner> }
 
@@ -141,10 +141,15 @@ pub fn Job.measure(self, max_side: Length?) -> Measurement {
 
 fn Job.site(self, take boundary: Boundary) -> Site {
   proved require has_one_height_per_spot(@before), has_one_height_per_spot(@after)
-  claim survey.are_points_of(result.before, @before) and survey.are_points_of(result.after, @after)
+  claim survey.are_points_of(result.before.points, @before)
+    and survey.are_points_of(result.after.points, @after)
   claim result.boundary == old boundary
 
-  Site { before: survey.distinct_points(@before), after: survey.distinct_points(@after), boundary }
+  Site {
+    before: Survey { points: survey.distinct_points(@before) },
+    after: Survey { points: survey.distinct_points(@after) },
+    boundary,
+  }
 }
 
 fn find_problems(readings: [Reading], corners: [Corner]) -> List<Problem> {
@@ -199,8 +204,12 @@ pub proof fn moving_the_job_changes_nothing(job: Job, moved: Job, shift: Shift, 
     spec here = job.site(Boundary.new(job.corners))
     spec there = moved.site(Boundary.new(moved.corners))
     boundary.outlines_move(job.corners, moved.corners, shift)
-    survey.distinct_points_move(job.before, moved.before, shift, here.before, there.before)
-    survey.distinct_points_move(job.after, moved.after, shift, here.after, there.after)
+    survey.distinct_points_move(
+      job.before, moved.before, shift, here.before.points, there.before.points,
+    )
+    survey.distinct_points_move(
+      job.after, moved.after, shift, here.after.points, there.after.points,
+    )
     site.moving_changes_nothing(here, there, shift, max_side)
   }
 }
@@ -264,8 +273,8 @@ pub proof fn unchanged_ground_has_no_cut_or_fill(job: Job, max_side: Length?) {
       job.before,
       job.after,
       Shift { x: 0, y: 0, height: 0 },
-      own.before,
-      own.after,
+      own.before.points,
+      own.after.points,
     )
     prove own.before == own.after
   }

@@ -3,7 +3,7 @@ import random
 import ./model
 import ./point_file { Corner }
 import ./region { Linear }
-import ./survey { Point }
+import ./survey { Point, Survey }
 
 type Ground = List<(Int, Int, Int)>
 
@@ -39,9 +39,11 @@ fn boundary_at(outline: [(Int, Int)], placing: Placing) -> Boundary {
 }
 
 fn surface_at(ground: Ground, placing: Placing) -> Surface {
-  Surface.new(ground.map(((x, y, z)) => {
+  points = ground.map(((x, y, z)) => {
     Point { spot: placing.spot(x, y), height: placing.height + z * placing.unit }
-  }))
+  })
+
+  Surface.new(Survey { points })
 }
 
 fn Job.volumes(self, placing: Placing = Placing {}) -> Volumes {

@@ -7,12 +7,12 @@ import ./overlay
 import ./prism { Volumes }
 import ./spacing { Span }
 import ./surface { Surface }
-import ./survey { Point }
+import ./survey { Point, Survey }
 
 part proofs/centering, proofs/gaps
 
 // Each survey's points are in order, with none repeated, and cover the boundary.
-pub data Site { before: List<Point>, after: List<Point>, boundary: Boundary }
+pub data Site { before: Survey, after: Survey, boundary: Boundary }
 
 pub data Measurement { boundary: Boundary, before: SurveySize, after: SurveySize, volumes: Volumes }
 
@@ -46,8 +46,8 @@ pub fn Site.measure(self, max_side: Length?) -> Measurement {
   // given.
   claim if fails Gaps { before, after } {
     (not before.is_empty() or not after.is_empty())
-      and (every gap in before { is_gap_in(gap, @before, max_side) })
-      and every gap in after { is_gap_in(gap, @after, max_side) }
+      and (every gap in before { is_gap_in(gap, @before.points, max_side) })
+      and every gap in after { is_gap_in(gap, @after.points, max_side) }
   }
 
   centered = @centered()
@@ -70,12 +70,12 @@ pub fn Site.measure(self, max_side: Length?) -> Measurement {
   Measurement {
     boundary: @boundary,
     before: SurveySize {
-      points: @before.size,
+      points: @before.points.size,
       triangles: before.facets.size,
       squared_longest_side: old_spacing.squared_longest_side,
     },
     after: SurveySize {
-      points: @after.size,
+      points: @after.points.size,
       triangles: after.facets.size,
       squared_longest_side: new_spacing.squared_longest_side,
     },
@@ -83,7 +83,7 @@ pub fn Site.measure(self, max_side: Length?) -> Measurement {
   }
 }
 
-// The volumes are those between the surfaces of this site's points, inside its boundary.
+// The volumes are those between the surfaces of this site's surveys, inside its boundary.
 spec fn Site.gives(self, volumes: Volumes) -> Bool {
   Surface.new(@before) returns _
     and Surface.new(@after) returns _
@@ -91,9 +91,9 @@ spec fn Site.gives(self, volumes: Volumes) -> Bool {
     and volumes == overlay.volumes(Surface.new(@before), Surface.new(@after), @boundary)
 }
 
-// The span is a side of a triangle of these points that's used.
-spec fn is_used(span: Span, points: [Point], boundary: Boundary) -> Bool {
-  Surface.new(points) returns _ and span.is_used(Surface.new(points), boundary)
+// The span is a side of a triangle of this survey that's used.
+spec fn is_used(span: Span, survey: Survey, boundary: Boundary) -> Bool {
+  Surface.new(survey) returns _ and span.is_used(Surface.new(survey), boundary)
 }
 
 spec fn Site.is_within(self, max_side: Length?) -> Bool {
@@ -120,28 +120,28 @@ pub spec fn is_gap_in(span: Span, points: [Point], max_side: Length?) -> Bool {
 // `gaps` has just the used sides that are over the limit, moved by `shift`, once each and in order.
 spec fn names_each_gap(
   gaps: [Span],
-  points: [Point],
+  survey: Survey,
   boundary: Boundary,
   max_side: Length?,
   shift: Shift,
 ) -> Bool {
   (every span: Span {
-    if is_used(span, points, boundary) and span.is_over(max_side) {
+    if is_used(span, survey, boundary) and span.is_over(max_side) {
       any gap in gaps { span.moves_to(gap, shift) }
     }
   })
     and (every gap in gaps {
       any span: Span {
-        span.moves_to(gap, shift) and is_used(span, points, boundary) and span.is_over(max_side)
+        span.moves_to(gap, shift) and is_used(span, survey, boundary) and span.is_over(max_side)
       }
     })
     and spacing.are_in_order(gaps)
 }
 
-// `moved` has this site's points and corners, in the same order, all moved by `shift`.
+// `moved` has this site's surveys and corners, in the same order, all moved by `shift`.
 pub spec fn Site.moves_to(self, moved: Site, shift: Shift) -> Bool {
-  survey.all_move_to(@before, moved.before, shift)
-    and survey.all_move_to(@after, moved.after, shift)
+  @before.moves_to(moved.before, shift)
+    and @after.moves_to(moved.after, shift)
     and geometry.all_move_to(@boundary.spots, moved.boundary.spots, shift)
 }
 
@@ -160,12 +160,12 @@ fn Site.centered(self) -> Site {
   }
 }
 
-fn Site.middle(self) -> Point { middle_of(@before + @after) }
+fn Site.middle(self) -> Point { middle_of(@before.points + @after.points) }
 
-fn seen_from(points: [Point], origin: Point) -> List<Point> {
-  claim survey.all_move_to(result, points, shift_to(origin))
+fn seen_from(survey: Survey, origin: Point) -> Survey {
+  claim result.moves_to(survey, shift_to(origin))
 
-  points.map(point => point.seen_from(origin))
+  Survey { points: survey.points.map(point => point.seen_from(origin)), joins: survey.joins }
 }
 
 fn placed_at(spans: [Span], origin: Point) -> List<Span> {

@@ -7,7 +7,7 @@ import ./geometry { Spot, is_well_inside, triangle_holds, turn }
 import ./hull
 import ./prism { Plane, Prism }
 import ./region { Region, Slope, side_from }
-import ./survey { Point }
+import ./survey { Point, Survey }
 import ./tiling
 
 // One triangle of a surface. Its corners run counterclockwise.
@@ -24,14 +24,14 @@ pub type Surface { pub readonly facets: List<Facet>, pub readonly tree: BoxTree 
   }
 
 // The points must be in order of their spots, with none repeated, and not all in one line.
-pub fn Surface.new(points: [Point]) -> Surface {
+pub fn Surface.new(survey: Survey) -> Surface {
   claim every facet in result.facets {
-    points.has(facet.a) and points.has(facet.b) and points.has(facet.c)
+    survey.points.has(facet.a) and survey.points.has(facet.b) and survey.points.has(facet.c)
   }
 
   // All the ground inside the points' hull is in a facet.
   claim every target: Spot {
-    if hull.around(points.map(point => point.spot)) is some(ground)
+    if hull.around(survey.points.map(point => point.spot)) is some(ground)
         and hull.is_well_within(ground.sides, target) {
       any facet in result.facets {
         triangle_holds(facet.a.spot, facet.b.spot, facet.c.spot, target)
@@ -39,9 +39,10 @@ pub fn Surface.new(points: [Point]) -> Surface {
     }
   }
 
+  points = survey.points
   spots = points.map(point => point.spot)
   ground = hull.around(spots) else panic("the points are all in one line")
-  triangles = delaunay.triangulate(spots)
+  triangles = delaunay.triangulate(spots, survey.joins)
   if not tiling.tiles(triangles, spots, ground) {
     panic("a survey's triangles don't cover its ground just once, so no volumes can be given")
   }
@@ -55,7 +56,15 @@ pub fn Surface.new(points: [Point]) -> Surface {
   }
 
   tree = box_tree.build(facets.map(facet => facet.bounds()))
+  if survey.joins.any(((from, to)) => any_cuts_across(facets, tree, spots[from], spots[to])) {
+    panic("a survey's triangles cut across a breakline, so no volumes can be given")
+  }
+
   Surface { facets, tree }
+}
+
+fn any_cuts_across(facets: [Facet], tree: BoxTree, from: Spot, to: Spot) -> Bool {
+  tree.search(Bounds.of(from).union(Bounds.of(to))).any(at => facets[at].cuts_across(from, to))
 }
 
 proof fn counts_agree(facets: [Facet], triangles: [[Int; 3]], spots: [Spot], target: Spot) {
@@ -146,6 +155,15 @@ fn Facet.shuts_out(self, other: Facet) -> Bool {
   other.is_right_of(@a.spot, @b.spot)
     or other.is_right_of(@b.spot, @c.spot)
     or other.is_right_of(@c.spot, @a.spot)
+}
+
+// Whether a segment passes through the inside of this facet. Only the segment's line, or one of the
+// facet's, could keep the two apart.
+fn Facet.cuts_across(self, from: Spot, to: Spot) -> Bool {
+  (a, b, c) = (@a.spot, @b.spot, @c.spot)
+  not @is_right_of(from, to)
+    and not @is_right_of(to, from)
+    and [(a, b), (b, c), (c, a)].all(((p, q)) => turn(p, q, from) > 0 or turn(p, q, to) > 0)
 }
 
 fn Facet.is_right_of(self, from: Spot, to: Spot) -> Bool {

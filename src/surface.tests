@@ -12,8 +12,8 @@ table Scale | unit: Int {
 fn pair(point: Point, unit: Int) -> (Int, Int) { (point.spot.x / unit, point.spot.y / unit) }
 
 fn expect_used_as_modeled(pairs: [(Int, Int)], outline: [(Int, Int)], unit: Int) {
-  surface =
-    Surface.new(pairs.map(((x, y)) => Point { spot: Spot { x: x * unit, y: y * unit }, height: 0 }))
+  points = pairs.map(((x, y)) => Point { spot: Spot { x: x * unit, y: y * unit }, height: 0 })
+  surface = Surface.new(Survey { points })
   corners = outline.map(((x, y)) => Corner { spot: Spot { x: x * unit, y: y * unit }, line: 1 })
   expected = List.filled_by(surface.facets.size, at => at).filter(at => {
     facet = surface.facets[at]
@@ -60,4 +60,28 @@ test "ground that the boundary only wraps around isn't used" {
   ]
 
   expect_used_as_modeled(full_grid(12), outline, each(Scale.all).unit)
+}
+
+// The triangles are made without the segment. It's only along their sides if it runs with the grid,
+// or with the diagonals that the grid's squares are split by.
+test "triangles that cut across a segment are noticed" {
+  points = full_grid(4).map(((x, y)) => Point { spot: Spot { x, y }, height: 0 })
+  surface = Surface.new(Survey { points })
+  for from in points {
+    for to in points {
+      (east, north) = (to.spot.x - from.spot.x, to.spot.y - from.spot.y)
+      expect any_cuts_across(surface.facets, surface.tree, from.spot, to.spot)
+        == (east != 0 and north != 0 and east != -north)
+    }
+  }
+}
+
+test "a point on a segment splits it, and keeps its own height" {
+  points = [(0, 0, 0), (4, -1, 0), (4, 1, 0), (8, 0, 7), (9, 0, 0)].map(((x, y, height)) => Point {
+    spot: Spot { x, y },
+    height,
+  })
+
+  facets = Surface.new(Survey { points, joins: [(0, 4)] }).facets
+  expect facets.size == 4 and facets.all(facet => [facet.a, facet.b, facet.c].has(points[3]))
 }

@@ -21,6 +21,14 @@ pub spec fn all_move_to(points: [Point], moved: [Point], shift: Shift) -> Bool {
   moved.size == points.size and every at in 0..points.size { points[at].moves_to(moved[at], shift) }
 }
 
+// All that a surface is made from. Each join is the two ends of a segment, as positions in `points`
+// with the lesser first.
+pub data Survey { points: List<Point>, joins: List<(Int, Int)> = [] }
+
+pub spec fn Survey.moves_to(self, moved: Survey, shift: Shift) -> Bool {
+  all_move_to(@points, moved.points, shift) and moved.joins == @joins
+}
+
 // A later reading that disagrees with the first one at its spot.
 pub data Conflict { first: Reading, later: Reading }
 

@@ -19,9 +19,11 @@ spec fn is_middle(origin: Point, points: [Point]) -> Bool {
     and is_halfway(origin.height, points.map(point => point.height))
 }
 
+spec fn Site.points(self) -> [Point] { @before.points + @after.points }
+
 spec fn Site.centers_to(self, centered: Site) -> Bool {
   any origin: Point {
-    is_middle(origin, @before + @after) and centered.moves_to(self, shift_to(origin))
+    is_middle(origin, @points()) and centered.moves_to(self, shift_to(origin))
   }
 }
 
@@ -75,7 +77,7 @@ proof fn moved_sites_center_alike(site: Site, moved: Site, shift: Shift, one: Si
   require site.moves_to(moved, shift), site.centers_to(one), moved.centers_to(other)
   claim one == other
 
-  spec (points, moved_points) = (site.before + site.after, moved.before + moved.after)
+  spec (points, moved_points) = (site.points(), moved.points())
   prove every origin: Point {
     every moved_origin: Point {
       if is_middle(origin, points) and is_middle(moved_origin, moved_points) {
@@ -92,7 +94,7 @@ proof fn swapped_sites_center_alike(site: Site, swapped: Site, one: Site, other:
   require site.centers_to(one), swapped.centers_to(other)
   claim other == Site { before: one.after, after: one.before, boundary: one.boundary }
 
-  spec (points, swapped_points) = (site.before + site.after, site.after + site.before)
+  spec (points, swapped_points) = (site.points(), swapped.points())
   prove every origin: Point {
     every swapped_origin: Point {
       if is_middle(origin, points) and is_middle(swapped_origin, swapped_points) {

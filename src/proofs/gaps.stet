@@ -1,9 +1,9 @@
 // Why the gaps that are found on the centered site are the ones to report.
 part of site
 
-spec fn are_gaps_of(found: [Span], points: [Point], boundary: Boundary, max_side: Length?) -> Bool {
+spec fn are_gaps_of(found: [Span], survey: Survey, boundary: Boundary, max_side: Length?) -> Bool {
   spacing.are_in_order(found) and every span: Span {
-    found.has(span) == (is_used(span, points, boundary) and span.is_over(max_side))
+    found.has(span) == (is_used(span, survey, boundary) and span.is_over(max_side))
   }
 }
 
@@ -23,8 +23,8 @@ proof fn gaps_are_placed(
   require spacing.all_move_to(found.after, gaps.after, shift)
   claim names_each_gap(gaps.before, centered.before, centered.boundary, max_side, shift)
   claim names_each_gap(gaps.after, centered.after, centered.boundary, max_side, shift)
-  claim every gap in gaps.before { is_gap_in(gap, site.before, max_side) }
-  claim every gap in gaps.after { is_gap_in(gap, site.after, max_side) }
+  claim every gap in gaps.before { is_gap_in(gap, site.before.points, max_side) }
+  claim every gap in gaps.after { is_gap_in(gap, site.after.points, max_side) }
   claim if centered.is_within(max_side) { found.before.is_empty() and found.after.is_empty() }
 
   spec outline = centered.boundary
@@ -46,14 +46,14 @@ proof fn gaps_are_placed(
 proof fn placed_gaps_are_named(
   found: [Span],
   gaps: [Span],
-  points: [Point],
+  survey: Survey,
   boundary: Boundary,
   max_side: Length?,
   shift: Shift,
 ) {
-  require are_gaps_of(found, points, boundary, max_side)
+  require are_gaps_of(found, survey, boundary, max_side)
   require spacing.all_move_to(found, gaps, shift)
-  claim names_each_gap(gaps, points, boundary, max_side, shift)
+  claim names_each_gap(gaps, survey, boundary, max_side, shift)
 
   prove spacing.are_in_order(gaps)
   prove every span in found {
@@ -67,13 +67,13 @@ proof fn placed_gaps_are_named(
 
 proof fn gaps_are_between_points(
   gaps: [Span],
-  centered: [Point],
-  points: [Point],
+  centered: Survey,
+  survey: Survey,
   boundary: Boundary,
   max_side: Length?,
   shift: Shift,
 ) {
   require names_each_gap(gaps, centered, boundary, max_side, shift)
-  require survey.all_move_to(centered, points, shift)
-  claim every gap in gaps { is_gap_in(gap, points, max_side) }
+  require centered.moves_to(survey, shift)
+  claim every gap in gaps { is_gap_in(gap, survey.points, max_side) }
 }
