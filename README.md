@@ -36,6 +36,37 @@ height: metres in give cubic metres out.
   `#N/A`, withholds the volumes.
 - Numbers are read to nine decimal places, and can be up to 4,000,000,000 either side of zero.
 
+## Breaklines
+Triangles can cut across a crest or a toe. To have them follow your coded strings, give
+`--breaklines CREST,TOE`, before or after the files. Without it, codes change nothing.
+
+- The option names the *kinds* of string to follow in both surveys. Each begins with a letter, and
+  doesn't end with a digit. A repeated kind counts once.
+- A code matches if it's exactly a kind, in the same case, and then any digits or none. `TOE`, `TOE1`
+  and `TOE01` are three strings. `TOES` and `toe` don't match.
+- A *segment* joins each matching point to the next in its file with the same code, whatever lines
+  lie between, unless both are one spot. So the order of the lines matters, but only through the
+  segments. Repeat a point to close a string, or to share it with another.
+- A *breakline* is a code with at least one segment. The report counts each survey's, as in
+  `10 points, 10 triangles, 2 breaklines, longest side 40.000`.
+
+A survey's triangles have sides along all of its segments, inside the boundary or not. A point that's
+exactly on a segment splits it, and keeps its own height. No point is added. Sides along a breakline
+count toward the longest side and `--max-side`, like any others.
+
+Segments may touch, overlap along a line, or cross at one of that survey's points. Two of one survey
+that cross anywhere else withhold the volumes, even outside the boundary or at equal heights. So does
+a kind with no breakline in either survey:
+
+```
+after.csv:2: CREST from line 2 to line 4 crosses TOE from line 3 to line 5
+benchvol: neither survey has a breakline coded TOW
+benchvol: the volumes are withheld
+```
+
+Crossings follow that survey's other problems, in order of the lines that the two segments start on.
+The kinds come last, in the order that you gave them.
+
 ## Gaps in a survey
 A survey covers the convex hull of its points, which is the shape of a string pulled tight around
 them. Gaps inside that are bridged by triangles, so the report shows the widest gap that the volumes

@@ -2,6 +2,7 @@
 import ./box_tree { Bounds }
 import ./geometry { Spot, turn }
 import ./point_file { Reading }
+import ./survey { Point }
 
 // Joins a reading to the next in its file that has the same code.
 pub data Segment { from: Reading, to: Reading }
@@ -40,4 +41,24 @@ pub fn count(segments: [Segment]) -> Int { Set.of(segments.map(segment => segmen
 
 pub fn has_kind(segments: [Segment], kind: Str) -> Bool {
   segments.any(segment => matches(segment.from.code, kind))
+}
+
+// Each segment's ends as positions in `points`, once each and in order. So it doesn't matter which
+// way a string was shot, or how often.
+pub fn joins(segments: [Segment], points: [Point]) -> List<(Int, Int)> {
+  var pairs = segments.map(segment => segment.join_in(points))
+  pairs.sort()
+  pairs.dedup()
+  pairs
+}
+
+fn Segment.join_in(self, points: [Point]) -> (Int, Int) {
+  (from, to) = (position_of(@from.spot, points), position_of(@to.spot, points))
+  (min(from, to), max(from, to))
+}
+
+fn position_of(spot: Spot, points: [Point]) -> Int {
+  at = points.partition_point(point => point.spot < spot)
+  if points.get(at)?.spot != spot { panic("a segment's end isn't one of its survey's points") }
+  at
 }

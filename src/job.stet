@@ -1,5 +1,7 @@
 // Decides whether a job's volumes can be given, and works them out if so.
 import ./boundary { Boundary }
+import ./breaklines { find_segments }
+import ./crossings { Crossing }
 import ./geometry { Shift }
 import ./hull
 import ./length { Length }
@@ -8,16 +10,28 @@ import ./site { Gaps, Measurement, Site }
 import ./spacing { Span }
 import ./survey { Conflict, Survey, has_one_height_per_spot }
 
-pub data Job { before: List<Reading>, after: List<Reading>, corners: List<Corner> }
+// `kinds` has the kinds of string to follow in both surveys, if any.
+pub data Job {
+  before: List<Reading>,
+  after: List<Reading>,
+  corners: List<Corner>,
+  kinds: List<Text> = [],
+}
 
 // Why the volumes are withheld. It has all that's wrong, so that one visit to the files can mend
 // it. But gaps are only looked for if nothing else is wrong.
-pub data Withheld { boundary: boundary.Fault?, before: List<Problem>, after: List<Problem> }
+pub data Withheld {
+  boundary: boundary.Fault?,
+  before: List<Problem>,
+  after: List<Problem>,
+  absent_kinds: List<Text>,
+}
 
 pub type Problem =
   | conflict(Conflict)
   | encloses_nothing
   | misses(corner: Corner, distance: F64)
+  | crossing(Crossing)
   | gap(Span)
 
 // A hull is convex, so if it holds a boundary's corners, it holds all of the ground inside them.
@@ -55,6 +69,7 @@ spec fn Problem.is_real(self, readings: [Reading], corners: [Corner], max_side: 
     :conflict(conflict) => survey.is_conflict_in(readings, conflict)
     :encloses_nothing => not hull.enclose_ground(spots)
     :misses(corner, _) => corners.has(corner) and not hull.surround(spots, corner.spot)
+    :crossing(crossing) => readings.has(crossing.first.from) and readings.has(crossing.second.from)
     :gap(span) => spots.has(span.from) and spots.has(span.to) and span.is_over(max_side)
   }
 }
@@ -120,14 +135,17 @@ pub fn Job.measure(self, max_side: Length?) -> Measurement {
   claim if succeeds { result == @site(Boundary.new(@corners)).measure(max_side) }
   claim if fails Withheld { boundary: some(_), .. } { Boundary.new(@corners) fails _ }
 
-  before_problems = find_problems(@before, @corners)
-  after_problems = find_problems(@after, @corners)
+  before_problems = find_problems(@before, @corners, @kinds)
+  after_problems = find_problems(@after, @corners, @kinds)
+  absent_kinds = @absent_kinds()
   outline = Boundary.new(@corners) catch fault {
-    fail Withheld { boundary: fault, before: before_problems, after: after_problems }
+    fail Withheld { boundary: fault, before: before_problems, after: after_problems, absent_kinds }
   }
 
-  if not before_problems.is_empty() or not after_problems.is_empty() {
-    fail Withheld { boundary: none, before: before_problems, after: after_problems }
+  if not before_problems.is_empty()
+      or not after_problems.is_empty()
+      or not absent_kinds.is_empty() {
+    fail Withheld { boundary: none, before: before_problems, after: after_problems, absent_kinds }
   }
 
   @site(outline).measure(max_side) catch gaps {
@@ -135,6 +153,7 @@ pub fn Job.measure(self, max_side: Length?) -> Measurement {
       boundary: none,
       before: gaps.before.map(span => Problem.gap(span)),
       after: gaps.after.map(span => Problem.gap(span)),
+      absent_kinds,
     }
   }
 }
@@ -145,23 +164,47 @@ fn Job.site(self, take boundary: Boundary) -> Site {
     and survey.are_points_of(result.after.points, @after)
   claim result.boundary == old boundary
 
-  Site {
-    before: Survey { points: survey.distinct_points(@before) },
-    after: Survey { points: survey.distinct_points(@after) },
-    boundary,
-  }
+  Site { before: survey_of(@before, @kinds), after: survey_of(@after, @kinds), boundary }
 }
 
-fn find_problems(readings: [Reading], corners: [Corner]) -> List<Problem> {
+fn survey_of(readings: [Reading], kinds: [Text]) -> Survey {
+  proved require has_one_height_per_spot(readings)
+
+  points = survey.distinct_points(readings)
+  joins = breaklines.joins(find_segments(readings, kinds), points)
+  Survey { points, joins }
+}
+
+// The kinds that neither survey has a breakline of.
+fn Job.absent_kinds(self) -> List<Text> {
+  (before, after) = (find_segments(@before, @kinds), find_segments(@after, @kinds))
+  @kinds.filter(
+    kind => not breaklines.has_kind(before, kind) and not breaklines.has_kind(after, kind)
+  )
+}
+
+// How many breaklines there are before and after, or none if no strings are followed.
+pub fn Job.breakline_counts(self) -> (Int, Int)? {
+  if @kinds.is_empty() { return none }
+
+  (before, after) = (find_segments(@before, @kinds), find_segments(@after, @kinds))
+  (breaklines.count(before), breaklines.count(after))
+}
+
+fn find_problems(readings: [Reading], corners: [Corner], kinds: [Text]) -> List<Problem> {
   claim result.is_empty() == (has_one_height_per_spot(readings) and covers(readings, corners))
   claim names_each_conflict(result, readings) and names_each_miss(result, readings, corners)
   claim every problem in result { problem.is_real(readings, corners, none) }
 
   conflicts = survey.find_conflicts(readings).map(conflict => Problem.conflict(conflict))
-  ground = hull.around(readings.map(reading => reading.spot))
-    else return conflicts + [Problem.encloses_nothing]
+  spots = readings.map(reading => reading.spot)
+  crossed =
+    crossings.find(find_segments(readings, kinds), spots).map(pair => Problem.crossing(pair))
+  ground = hull.around(spots) else return conflicts + [Problem.encloses_nothing] + crossed
   missed = corners.filter(corner => not ground.covers(corner.spot))
-  conflicts + missed.map(corner => Problem.misses(corner, ground.distance_to(corner.spot)))
+  conflicts
+    + missed.map(corner => Problem.misses(corner, ground.distance_to(corner.spot)))
+    + crossed
 }
 
 // Either both jobs are refused, or each one's cut is the other's fill, and each survey keeps its

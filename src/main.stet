@@ -1,8 +1,9 @@
-// benchvol [--max-side LENGTH] BEFORE AFTER BOUNDARY
+// benchvol [--breaklines KINDS] [--max-side LENGTH] BEFORE AFTER BOUNDARY
 //
 // Reads two surveys of a bench and a boundary, and prints the cut and the fill between them.
 import cli
 import io
+import ./breaklines
 import ./job { Job }
 import ./length { Length }
 import ./point_file { BadLine, PointNumbers }
@@ -10,14 +11,19 @@ import ./report { Names }
 
 // Reports the cut and the fill between two surveys, inside a boundary.
 data Options {
-  before: cli.File,    // the survey before the work, with x, y and height on each line
+  before: cli.File,    // the survey before the work, as lines of x y height or name x y height code
   after: cli.File,     // the survey after the work, in the same form
   boundary: cli.File,  // the outline's corners in order, with x and y on each line
+  breaklines: Kinds?,  // follow the strings with these codes, such as CREST,TOE
   max_side: MaxSide?,  // withhold the volumes if they rest on a triangle with a longer side
 }
 
 Options is cli.Cli {
-  before as "BEFORE", after as "AFTER", boundary as "BOUNDARY", max_side as "--max-side LENGTH"
+  before as "BEFORE",
+  after as "AFTER",
+  boundary as "BOUNDARY",
+  breaklines as "--breaklines KINDS",
+  max_side as "--max-side LENGTH"
 }
 
 type MaxSide { ticks: Length } where ticks > 0
@@ -32,6 +38,28 @@ MaxSide is FromText {
   fn read(text: Str) -> MaxSide? {
     ticks = length.parse(text) catch _ { return none }
     if ticks > 0 { MaxSide { ticks } } else { none }
+  }
+}
+
+// Each kind once, in the order given.
+type Kinds { names: List<Text> }
+
+Kinds is Shown {
+  fn text(self) -> Text { @names.join(",") }
+}
+
+Kinds is FromText {
+  misfit =
+    "must be kinds such as CREST,TOE, which each begin with a letter and don't end with a digit"
+
+  fn read(text: Str) -> Kinds? {
+    var names = List<Text>()
+    for name in text.split(',') {
+      if not breaklines.is_kind(name) { return none }
+      names.push_unique(name)
+    }
+
+    Kinds { names }
   }
 }
 
@@ -60,9 +88,9 @@ fn run(options: Options) {
   claim before Job.measure(_, max_side) { max_side == options.max_side?.ticks }
 
   // The report is of what was measured.
-  claim before report.volumes(_, measurement) { Job.measure returned measurement }
+  claim before report.volumes(_, measurement, _) { Job.measure returned measurement }
   claim before io.write_stdout(bytes) {
-    any report.volumes(_, _) returned text { bytes == text.bytes }
+    any report.volumes(_, _, _) returned text { bytes == text.bytes }
   }
 
   // A refusal is put into words whole.
@@ -78,13 +106,15 @@ fn run(options: Options) {
     before: load(options.before, point_file.parse_survey),
     after: load(options.after, point_file.parse_survey),
     corners: load(options.boundary, point_file.parse_boundary),
+    kinds: options.breaklines?.names else [],
   }
 
   measurement = inputs.measure(options.max_side?.ticks) catch e {
     fail Failure.withheld(report.problems(names, e))
   }
 
-  io.write_stdout(report.volumes(names, measurement)) catch e { fail Failure.write_failed(e) }
+  text = report.volumes(names, measurement, inputs.breakline_counts())
+  io.write_stdout(text) catch e { fail Failure.write_failed(e) }
 }
 
 fn print_problems(problems: [Text]) {

@@ -473,3 +473,119 @@ test "a numeric code or a change of form is named" with scenarios {
     expect run_command("old new edge") == withheld(["new:3: {reason}"])
   })
 }
+
+test "the surface follows the crest and the toe" with scenarios {
+  command = each("--breaklines CREST,TOE old new edge", "old new edge --breaklines=TOE,CREST,TOE")
+  with_files(bench_top, face, bench_edge, () => {
+    expected = """
+      Before    old   4 points, 2 triangles, 0 breaklines, longest side 44.722
+      After     new   10 points, 10 triangles, 2 breaklines, longest side 40.000
+      Boundary  edge  4 corners, 800.000 square units
+
+      Cut   3200.000 cubic units
+      Fill     0.000 cubic units
+
+      """
+    expect run_command(command) == CommandResult { stdout: expected }
+  })
+}
+
+const plot_edge = "0,0\n40,0\n40,30\n0,30\n"
+
+test "the same points with different segments are measured" with scenarios {
+  drain = "1 0 0 10 SPOT\n2 40 0 7 DRAIN\n3 40 30 10 SPOT\n4 0 30 7 DRAIN\n"
+  ridge = "1 0 0 10 RIDGE\n2 40 0 7 SPOT\n3 40 30 10 RIDGE\n4 0 30 7 RIDGE2\n"
+  with_files(drain, ridge, plot_edge, () => {
+    expected = """
+      Before    old   4 points, 2 triangles, 1 breakline, longest side 50.000
+      After     new   4 points, 2 triangles, 1 breakline, longest side 50.000
+      Boundary  edge  4 corners, 1200.000 square units
+
+      Cut      0.000 cubic units
+      Fill  1200.000 cubic units
+
+      """
+    expect run_command("old new edge --breaklines RIDGE,DRAIN")
+      == CommandResult { stdout: expected }
+  })
+}
+
+const crossed_toes = "1,0,0,10,TOE1\n2,40,0,10,TOE01\n3,40,30,10,TOE1\n4,0,30,10,TOE01\n"
+
+test "strings that cross are refused, even outside the boundary and at one height" with scenarios {
+  with_files(level_plot, crossed_toes, small_square, () => {
+    expect run_command("--breaklines TOE old new edge")
+      == withheld(["new:1: TOE1 from line 1 to line 3 crosses TOE01 from line 2 to line 4"])
+    expect printed_totals("old new edge") == [0.0, 0.0]
+  })
+}
+
+test "strings may cross at a point, and one may close" with scenarios {
+  rim = "6,0,0,10,CREST\n7,40,0,10,CREST\n8,40,30,10,CREST\n9,0,30,10,CREST\n6,0,0,10,CREST\n"
+  with_files(level_plot, crossed_toes + "5,20,15,7,SPOT\n" + rim, plot_edge, () => {
+    expected = """
+      Before    old   4 points, 2 triangles, 0 breaklines, longest side 50.000
+      After     new   5 points, 4 triangles, 3 breaklines, longest side 40.000
+      Boundary  edge  4 corners, 1200.000 square units
+
+      Cut   1200.000 cubic units
+      Fill     0.000 cubic units
+
+      """
+    expect run_command("--breaklines TOE,CREST old new edge") == CommandResult { stdout: expected }
+  })
+}
+
+test "a point of the other survey doesn't excuse a crossing" with scenarios {
+  with_files(level_plot + "20,15,7\n", crossed_toes, plot_edge, () => {
+    expect run_command("--breaklines TOE old new edge")
+      == withheld(["new:1: TOE1 from line 1 to line 3 crosses TOE01 from line 2 to line 4"])
+  })
+}
+
+test "a side along a breakline is held to the limit" with scenarios {
+  before = "0,0,10\n0,20,10\n20,0,10\n20,20,10\n40,0,10\n40,20,10\n"
+  with_files(before, face, "15,7\n25,7\n25,9\n15,9\n", () => {
+    expect run_command("--breaklines CREST,TOE --max-side 30 old new edge")
+      == withheld(["new: a gap of 40.000 from (0, 10) to (40, 10)"])
+  })
+}
+
+test "a kind that neither survey has is refused, and gaps wait for it" with scenarios {
+  limit = each("", " --max-side 1")
+  with_files(bench_top, face, bench_edge, () => {
+    expect run_command("--breaklines CREST,TOW old new edge{limit}")
+      == withheld(["benchvol: neither survey has a breakline coded TOW"])
+  })
+}
+
+test "crossings follow a survey's other problems, and absent kinds come last" with scenarios {
+  before = crossed_toes + "5,0,0,11,PEG\n"
+  star = "a 0 0 1 TOE\nb 20 50 1 TOE\nc 50 0 1 TOE\nd -5 30 1 TOE\ne 50 30 1 TOE\na 0 0 1 TOE"
+  with_files(before, star, "0 0\n41 9\n9 0\n0 9", () => {
+    expect run_command("old new edge --max-side 1 --breaklines PEG,TOE,BERM,PEG") == withheld([
+      "edge:1: the boundary crosses or touches itself: the side from (0, 0) to (41, 9) "
+        + "meets the side from (9, 0) to (0, 9), which starts on line 3",
+      "old:5: conflicting heights at (0, 0): 11 here, but 10 on line 1",
+      "edge:2: the corner at (41, 9) isn't covered by old, which stops 1.000 short of it",
+      "old:1: TOE1 from line 1 to line 3 crosses TOE01 from line 2 to line 4",
+      "new:1: TOE from line 1 to line 2 crosses TOE from line 3 to line 4",
+      "new:1: TOE from line 1 to line 2 crosses TOE from line 4 to line 5",
+      "new:2: TOE from line 2 to line 3 crosses TOE from line 4 to line 5",
+      "new:2: TOE from line 2 to line 3 crosses TOE from line 5 to line 6",
+      "new:3: TOE from line 3 to line 4 crosses TOE from line 5 to line 6",
+      "benchvol: neither survey has a breakline coded PEG",
+      "benchvol: neither survey has a breakline coded BERM",
+    ])
+  })
+}
+
+test "anything but one list of kinds is a wrong command line" with scenarios {
+  kinds =
+    each("", "=", " TOE1", " 1TOE", " TOE,", " ,TOE", " CREST,,TOE", " _", " TOE --breaklines TOE")
+  with_files(bench_top, face, bench_edge, () => {
+    outcome = run_command("old new edge --breaklines{kinds}")
+    expect outcome.exit_code == 2 and outcome.stdout == ""
+    expect outcome.stderr.lines()[0].contains("--breaklines")
+  })
+}

@@ -2,6 +2,7 @@
 import big { Integer }
 import unicode
 import ./boundary { Fault, Side }
+import ./breaklines { Segment }
 import ./job { Problem, Withheld }
 import ./length
 import ./point_file { BadLine }
@@ -12,13 +13,13 @@ pub data Names { before: Text, after: Text, boundary: Text }
 
 const places = 3
 
-pub fn volumes(names: Names, measurement: Measurement) -> Text {
+pub fn volumes(names: Names, measurement: Measurement, breaklines: (Int, Int)?) -> Text {
   unit = Integer.from_int(length.ticks_per_unit)
   area = figure(measurement.boundary.doubled_area(), unit.pow(2).mul_int(2))
   corners = measurement.boundary.spots.size
   inputs: List<List<Text>> = [
-    ["Before", names.before, size_text(measurement.before)],
-    ["After", names.after, size_text(measurement.after)],
+    ["Before", names.before, size_text(measurement.before, breaklines?.0)],
+    ["After", names.after, size_text(measurement.after, breaklines?.1)],
     ["Boundary", names.boundary, "{corners} corners, {area} square units"],
   ]
 
@@ -30,10 +31,14 @@ pub fn volumes(names: Names, measurement: Measurement) -> Text {
   unicode.format_table(inputs, []) + "\n" + unicode.format_table(totals, [:left, :right])
 }
 
-fn size_text(size: SurveySize) -> Text {
-  triangles = "{size.triangles} {if size.triangles == 1 { "triangle" } else { "triangles" }}"
-  "{size.points} points, {triangles}, longest side {length_text(size.squared_longest_side)}"
+fn size_text(size: SurveySize, breaklines: Int?) -> Text {
+  strings = if breaklines is some(count) { ", {counted(count, "breakline")}" } else { "" }
+  longest = length_text(size.squared_longest_side)
+  "{size.points} points, {counted(size.triangles, "triangle")}{strings}, longest side {longest}"
 }
+
+// Unlike `with_noun`, this puts no commas in the number.
+fn counted(count: Int, noun: Str) -> Text { "{count} {noun}{if count == 1 { "" } else { "s" }}" }
 
 // Shows the length whose square is `square`, which is above zero. It's rounded up, so that the
 // figure passes as a limit.
@@ -51,7 +56,7 @@ fn figure(amount: Integer, per_unit: Integer) -> Text {
   "{digits[..digits.size - places]}.{digits[digits.size - places..]}"
 }
 
-// One line for each problem, which begins with the file and the line to look at.
+// One line for each problem, which begins with the file and the line to look at, if any.
 pub fn problems(names: Names, withheld: Withheld) -> List<Text> {
   claim if withheld.boundary is some(fault) { result.has(fault_text(names.boundary, fault)) }
   claim every problem in withheld.before {
@@ -61,6 +66,8 @@ pub fn problems(names: Names, withheld: Withheld) -> List<Text> {
   claim every problem in withheld.after {
     result.has(problem_text(names.after, names.boundary, problem))
   }
+
+  claim every kind in withheld.absent_kinds { result.has(absent_text(kind)) }
 
   var lines = List<Text>()
   if withheld.boundary is some(fault) { lines.push(fault_text(names.boundary, fault)) }
@@ -72,8 +79,11 @@ pub fn problems(names: Names, withheld: Withheld) -> List<Text> {
     lines.push(problem_text(names.after, names.boundary, problem))
   }
 
+  for kind in withheld.absent_kinds { lines.push(absent_text(kind)) }
   lines
 }
+
+fn absent_text(kind: Str) -> Text { "benchvol: neither survey has a breakline coded {kind}" }
 
 fn fault_text(file: Str, fault: Fault) -> Text {
   match fault {
@@ -98,9 +108,15 @@ fn problem_text(file: Str, boundary_file: Str, problem: Problem) -> Text {
     :misses(corner, distance) =>
       "{boundary_file}:{corner.line}: the corner at {corner.spot.text()} isn't covered by {file}, "
         + "which stops {distance_text(distance)} short of it"
+    :crossing(pair) => "{file}:{pair.first.from.line}: {segment_text(pair.first)} "
+      + "crosses {segment_text(pair.second)}"
     :gap(span) => "{file}: a gap of {length_text(span.squared_length())} "
       + "from {span.from.text()} to {span.to.text()}"
   }
+}
+
+fn segment_text(segment: Segment) -> Text {
+  "{segment.from.code} from line {segment.from.line} to line {segment.to.line}"
 }
 
 fn distance_text(distance: F64) -> Text {
