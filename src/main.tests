@@ -291,8 +291,12 @@ fn three_places(thousandths: Int) -> Text {
   "{thousandths / 1000}.{(thousandths % 1000).zero_pad(3)}"
 }
 
-fn longest_side(ground: [(Int, Int, Int)], outline: [(Int, Int)]) -> Int {
-  model.used_sides(ground, outline).map(side => model.thousandths(side)).max()
+fn longest_side(
+  ground: [(Int, Int, Int)],
+  outline: [(Int, Int)],
+  segments: [model.Segment] = [],
+) -> Int {
+  model.used_sides(ground, outline, segments).map(side => model.thousandths(side)).max()
     else panic("some triangle is used")
 }
 
@@ -347,11 +351,14 @@ fn gap_lines(
   outline: [(Int, Int)],
   origin: [Offset; 3],
   limit: Int,
+  segments: [model.Segment] = [],
 ) -> List<Text> {
-  model.used_sides(ground, outline).filter(side => model.thousandths(side) > limit).map(side => {
-    ends = [side.0, side.1].map(((x, y)) => "({x + origin[0]}, {y + origin[1]})")
-    "{file}: a gap of {three_places(model.thousandths(side))} from {ends[0]} to {ends[1]}"
-  })
+  model.used_sides(ground, outline, segments)
+    .filter(side => model.thousandths(side) > limit)
+    .map(side => {
+      ends = [side.0, side.1].map(((x, y)) => "({x + origin[0]}, {y + origin[1]})")
+      "{file}: a gap of {three_places(model.thousandths(side))} from {ends[0]} to {ends[1]}"
+    })
 }
 
 // The limit is the length of one of the job's own sides, or just short of it.
@@ -587,5 +594,168 @@ test "anything but one list of kinds is a wrong command line" with scenarios {
     outcome = run_command("old new edge --breaklines{kinds}")
     expect outcome.exit_code == 2 and outcome.stdout == ""
     expect outcome.stderr.lines()[0].contains("--breaklines")
+  })
+}
+
+const string_codes: List<Text> = ["TOE", "TOE1", "TOE01", "CREST"]
+const other_codes: List<Text> = ["", "SPOT", "TOES", "toe", "TOE1A"]
+
+// A coded survey. Each line is a position in `ground`, and a code.
+type DrawnSurvey { ground: List<(Int, Int, Int)>, lines: List<(Int, Text)> }
+
+// It has a breakline of each kind, as both start from one corner.
+fn DrawnSurvey.new(
+  edit rng: random.Rng,
+  ground: [(Int, Int, Int)],
+  may_cross: Bool,
+) -> DrawnSurvey {
+  var lines = List.filled_by(ground.size, at => (at, copy other_codes[rng.below(other_codes.size)]))
+  lines.append([(0, "TOE7"), (1, "TOE7"), (0, "CREST7"), (ground.size - 1, "CREST7")])
+  rng.shuffle(edit lines)
+  var drawn = DrawnSurvey { ground, lines }
+  for _ in 0..rng.below(25) {
+    var tried = copy drawn
+    (at, code) = (rng.below(drawn.lines.size + 1), rng.below(string_codes.size))
+    tried.lines.insert(at, (rng.below(ground.size), string_codes[code]))
+    if may_cross or tried.crossing_lines("").is_empty() { drawn = tried }
+  }
+
+  drawn
+}
+
+fn DrawnSurvey.spot_on(self, line: Int) -> (Int, Int) {
+  (x, y, _) = @ground[@lines[line].0]
+  (x, y)
+}
+
+// Each segment, with the positions of its two lines.
+fn DrawnSurvey.joined(self) -> List<(Int, Int, model.Segment)> {
+  var joined = List<(Int, Int, model.Segment)>()
+  for from, (_, code) in @lines {
+    skipped = @lines[from + 1..].find_where(line => line.1 == code) else continue
+    to = from + 1 + skipped
+    if not other_codes.has(code) and @spot_on(from) != @spot_on(to) {
+      joined.push((from, to, (@spot_on(from), @spot_on(to))))
+    }
+  }
+
+  joined
+}
+
+fn DrawnSurvey.segments(self) -> List<model.Segment> { @joined().map(((_, _, segment)) => segment) }
+
+fn DrawnSurvey.crossing_lines(self, file: Str) -> List<Text> {
+  (joined, spots) = (@joined(), @ground.map(((x, y, _)) => (x, y)))
+  var found = List<Text>()
+  for at, (a, b, one) in joined {
+    for (c, d, other) in joined[at + 1..] {
+      if not model.cross_between(spots, one, other) { continue }
+      found.push(
+        "{file}:{a + 1}: {@lines[a].1} from line {a + 1} to line {b + 1} "
+          + "crosses {@lines[c].1} from line {c + 1} to line {d + 1}"
+      )
+    }
+  }
+
+  found
+}
+
+fn DrawnSurvey.text(self, origin: [Offset; 3]) -> Text {
+  lines = @lines.map(((at, code)) => {
+    (x, y, z) = @ground[at]
+    "P{at},{x + origin[0]},{y + origin[1]},{z + origin[2]},{code}"
+  })
+
+  lines.join("\n")
+}
+
+fn with_coded_files(
+  before: DrawnSurvey,
+  after: DrawnSurvey,
+  outline: [(Int, Int)],
+  origin: [Offset; 3],
+  scene: fn(),
+) {
+  edge = outline.map(((x, y)) => "{x + origin[0]} {y + origin[1]}").join("\n")
+  with_files(before.text(origin), after.text(origin), edge, scene)
+}
+
+const follow = "--breaklines CREST,TOE"
+
+test "with breaklines, the totals are the model's, anywhere on the map and either way round" (
+  seed: Int,
+  origin: [Offset; 3],
+) with scenarios {
+  var rng = random.new(seed)
+  drawn = DrawnJob(edit rng)
+  before = DrawnSurvey(edit rng, drawn.before, may_cross: false)
+  after = DrawnSurvey(edit rng, drawn.after, may_cross: false)
+  followed =
+    model.volumes(drawn.before, drawn.after, drawn.outline, before.segments(), after.segments())
+  ignored = model.volumes(drawn.before, drawn.after, drawn.outline)
+  with_coded_files(before, after, drawn.outline, origin, () => {
+    for (option, (cut, fill)) in [(follow, followed), ("", ignored)] {
+      totals = printed_totals("old new edge {option}")
+      expect (totals[0] - cut).abs() < 0.000_500_01 and (totals[1] - fill).abs() < 0.000_500_01
+      expect printed_totals("new old edge {option}") == totals.reversed()
+    }
+  })
+}
+
+test "so are the longest sides and the gaps" (seed: Int, origin: [Offset; 3]) with scenarios {
+  var rng = random.new(seed)
+  drawn = DrawnJob(edit rng)
+  before = DrawnSurvey(edit rng, drawn.before, may_cross: false)
+  after = DrawnSurvey(edit rng, drawn.after, may_cross: false)
+  old_longest = longest_side(drawn.before, drawn.outline, before.segments())
+  new_longest = longest_side(drawn.after, drawn.outline, after.segments())
+  limit = min(old_longest, new_longest) - 1
+  gaps = gap_lines("old", drawn.before, drawn.outline, origin, limit, before.segments())
+    + gap_lines("new", drawn.after, drawn.outline, origin, limit, after.segments())
+  with_coded_files(before, after, drawn.outline, origin, () => {
+    report = run_command("old new edge {follow}").stdout
+    expect report.lines()[0].ends_with("breaklines, longest side {three_places(old_longest)}")
+    expect report.lines()[1].ends_with("breaklines, longest side {three_places(new_longest)}")
+    expect run_command("old new edge {follow} --max-side {three_places(limit)}")
+      == withheld(gaps.map(line => line[..]))
+  })
+}
+
+test "strings are refused just if they cross, with a line for each pair" (
+  seed: Int,
+  origin: [Offset; 3],
+) with scenarios {
+  var rng = random.new(seed)
+  drawn = DrawnJob(edit rng)
+  before = DrawnSurvey(edit rng, drawn.before, may_cross: true)
+  after = DrawnSurvey(edit rng, drawn.after, may_cross: true)
+  crossings = before.crossing_lines("old") + after.crossing_lines("new")
+  with_coded_files(before, after, drawn.outline, origin, () => {
+    outcome = run_command("old new edge {follow}")
+    if crossings.is_empty() {
+      expect outcome.exit_code == 0
+    } else {
+      expect outcome == withheld(crossings.map(line => line[..]))
+    }
+  })
+}
+
+// Afterward, each segment is shot once or twice as a string of its own, in either direction.
+test "the same points and segments have no cut or fill, however they're shot" (seed: Int)
+    with scenarios {
+  var rng = random.new(seed)
+  drawn = DrawnJob(edit rng)
+  before = DrawnSurvey(edit rng, drawn.before, may_cross: false)
+  var lines: List<(Int, Text)> = before.lines.map(((at, _)) => (at, "SPOT"))
+  for (from, to, _) in before.joined() {
+    for _ in 0..=rng.below(2) {
+      code = "TOE{lines.size}"
+      for end in [from, to] { lines.push((before.lines[end].0, code)) }
+    }
+  }
+
+  rng.shuffle(edit lines)
+  with_coded_files(before, DrawnSurvey { ..before, lines }, drawn.outline, [0, 0, 0], () => {
+    expect printed_totals("old new edge {follow}") == [0.0, 0.0]
   })
 }

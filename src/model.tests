@@ -240,10 +240,14 @@ fn passes_through(segment: Segment, triangle: [(Int, Int); 3]) -> Bool {
 }
 
 // Each side of a used triangle, once and in order, with its lesser end first.
-pub fn used_sides(ground: [(Int, Int, Int)], outline: [(Int, Int)]) -> List<Segment> {
+pub fn used_sides(
+  ground: [(Int, Int, Int)],
+  outline: [(Int, Int)],
+  segments: [Segment] = [],
+) -> List<Segment> {
   spots = ground.map(((x, y, _)) => (x, y))
   var sides = Set<Segment>()
-  for [a, b, c] in delaunay(spots) {
+  for [a, b, c] in constrained_delaunay(spots, segments) {
     if not is_used([spots[a], spots[b], spots[c]], outline) { continue }
     for (i, j) in [(a, b), (b, c), (c, a)] { sides.add((spots[min(i, j)], spots[max(i, j)])) }
   }
@@ -269,8 +273,11 @@ pub fn volumes(
   before: [(Int, Int, Int)],
   after: [(Int, Int, Int)],
   boundary: [(Int, Int)],
+  old_segments: [Segment] = [],
+  new_segments: [Segment] = [],
 ) -> (F64, F64) {
-  (old_triangles, new_triangles) = (triangles_of(before), triangles_of(after))
+  (old_triangles, new_triangles) =
+    (triangles_of(before, old_segments), triangles_of(after, new_segments))
   var cut = 0.0, fill = 0.0, area = 0
   for at in 2..boundary.size {
     blade = [boundary[0], boundary[at - 1], boundary[at]].map(((x, y)) => (F64(x), F64(y)))
@@ -287,9 +294,10 @@ pub fn volumes(
   if area > 0 { (cut, fill) } else { (-cut, -fill) }
 }
 
-fn triangles_of(points: [(Int, Int, Int)]) -> List<Triangle> {
+fn triangles_of(points: [(Int, Int, Int)], segments: [Segment]) -> List<Triangle> {
   floats = points.map(((x, y, z)) => (F64(x), F64(y), F64(z)))
-  delaunay(points.map(((x, y, _)) => (x, y))).map(([a, b, c]) => [floats[a], floats[b], floats[c]])
+  constrained_delaunay(points.map(((x, y, _)) => (x, y)), segments)
+    .map(([a, b, c]) => [floats[a], floats[b], floats[c]])
 }
 
 fn signed_area(a: Place, b: Place, c: Place) -> F64 {
