@@ -54,6 +54,28 @@ pub spec fn is_well_inside(a: Spot, b: Spot, c: Spot, spot: Spot) -> Bool {
   exact_turn(a, b, spot) > 0 and exact_turn(b, c, spot) > 0 and exact_turn(c, a, spot) > 0
 }
 
+// A place on a segment, as the weights of its two ends. It needn't be on a whole tick.
+pub spec data Blend { from: Int, to: Int }
+
+spec fn Blend.turn(self, a: Spot, b: Spot, from: Spot, to: Spot) -> Int {
+  @from * exact_turn(a, b, from) + @to * exact_turn(a, b, to)
+}
+
+spec fn Blend.is_well_inside(self, a: Spot, b: Spot, c: Spot, from: Spot, to: Spot) -> Bool {
+  @from >= 0
+    and @to >= 0
+    and @turn(a, b, from, to) > 0
+    and @turn(b, c, from, to) > 0
+    and @turn(c, a, from, to) > 0
+}
+
+// No place on the segment is inside the triangle, which runs counterclockwise. Its edge doesn't
+// count.
+pub spec fn triangle_avoids(a: Spot, b: Spot, c: Spot, from: Spot, to: Spot) -> Bool {
+  opaque
+  every place: Blend { not place.is_well_inside(a, b, c, from, to) }
+}
+
 // Whether an edge passes south of a spot: 1 if it does so going east, and -1 if going west. Added
 // up around a ring, that's how many times the ring goes counterclockwise around the spot.
 pub spec fn winding(from: Spot, to: Spot, spot: Spot) -> Int {

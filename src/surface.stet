@@ -10,6 +10,8 @@ import ./region { Region, Slope, side_from }
 import ./survey { Point, Survey }
 import ./tiling
 
+part proofs/avoidance
+
 // One triangle of a surface. Its corners run counterclockwise.
 pub data Facet { a: Point, b: Point, c: Point }
 
@@ -39,6 +41,15 @@ pub fn Surface.new(survey: Survey) -> Surface {
     }
   }
 
+  // No facet cuts across a segment.
+  claim every join in survey.joins {
+    if survey.points.get(join.0) is some(from)
+        and survey.points.get(join.1) is some(to)
+        and from.spot != to.spot {
+      all_avoid(result.facets, from.spot, to.spot)
+    }
+  }
+
   points = survey.points
   spots = points.map(point => point.spot)
   ground = hull.around(spots) else panic("the points are all in one line")
@@ -55,7 +66,7 @@ pub fn Surface.new(survey: Survey) -> Surface {
     counts_agree(facets, triangles, spots, target)
   }
 
-  tree = box_tree.build(facets.map(facet => facet.bounds()))
+  tree = tree_of(facets)
   if survey.joins.any(((from, to)) => any_cuts_across(facets, tree, spots[from], spots[to])) {
     panic("a survey's triangles cut across a breakline, so no volumes can be given")
   }
@@ -63,7 +74,34 @@ pub fn Surface.new(survey: Survey) -> Surface {
   Surface { facets, tree }
 }
 
+fn tree_of(facets: [Facet]) -> BoxTree {
+  claim is_tree_of(result, facets)
+  claim every index: Int { result.times_listed(index) <= 1 }
+
+  tree = box_tree.build(facets.map(facet => facet.bounds()))
+  prove every at in 0..facets.size {
+    any entry in box_tree.entries_in(tree.contents) { entry.index == at }
+  } by {
+    prove tree.times_listed(at) == 1
+  }
+
+  tree
+}
+
+pub spec fn all_avoid(facets: [Facet], from: Spot, to: Spot) -> Bool {
+  opaque
+  every facet in facets { facet.avoids(from, to) }
+}
+
 fn any_cuts_across(facets: [Facet], tree: BoxTree, from: Spot, to: Spot) -> Bool {
+  claim if from != to and is_tree_of(tree, facets) and not result { all_avoid(facets, from, to) }
+
+  prove every facet in facets {
+    facet.bounds().meets(Bounds.of(from).union(Bounds.of(to))) or facet.avoids(from, to)
+  } by {
+    distant_facet_avoids(facet, from, to)
+  }
+
   tree.search(Bounds.of(from).union(Bounds.of(to))).any(at => facets[at].cuts_across(from, to))
 }
 
@@ -157,9 +195,16 @@ fn Facet.shuts_out(self, other: Facet) -> Bool {
     or other.is_right_of(@c.spot, @a.spot)
 }
 
+spec fn Facet.avoids(self, from: Spot, to: Spot) -> Bool {
+  geometry.triangle_avoids(@a.spot, @b.spot, @c.spot, from, to)
+}
+
 // Whether a segment passes through the inside of this facet. Only the segment's line, or one of the
 // facet's, could keep the two apart.
 fn Facet.cuts_across(self, from: Spot, to: Spot) -> Bool {
+  claim result or from == to or @avoids(from, to)
+
+  proof own_lines_keep_apart(self, from, to)
   (a, b, c) = (@a.spot, @b.spot, @c.spot)
   not @is_right_of(from, to)
     and not @is_right_of(to, from)

@@ -78,3 +78,54 @@ pub proof fn windings_join(start: Spot, end: Spot, a: Spot, b: Spot) {
     triangle_winds_once(start, a, b, spot)
   }
 }
+
+// A triangle avoids a segment if there's a line, from p to q, that has one on each side.
+pub proof fn line_keeps_apart(p: Spot, q: Spot, a: Spot, b: Spot, c: Spot, from: Spot, to: Spot) {
+  claim if p != q
+      and exact_turn(p, q, a) <= 0
+      and exact_turn(p, q, b) <= 0
+      and exact_turn(p, q, c) <= 0
+      and exact_turn(p, q, from) >= 0
+      and exact_turn(p, q, to) >= 0 {
+    triangle_avoids(a, b, c, from, to)
+  } by {
+    prove every place: Blend { not place.is_well_inside(a, b, c, from, to) } by {
+      place_is_kept_out(p, q, a, b, c, from, to, place)
+    }
+  }
+}
+
+proof fn place_is_kept_out(
+  p: Spot,
+  q: Spot,
+  a: Spot,
+  b: Spot,
+  c: Spot,
+  from: Spot,
+  to: Spot,
+  place: Blend,
+) {
+  require p != q, exact_turn(p, q, from) >= 0, exact_turn(p, q, to) >= 0
+  require exact_turn(p, q, a) <= 0, exact_turn(p, q, b) <= 0, exact_turn(p, q, c) <= 0
+  claim not place.is_well_inside(a, b, c, from, to)
+
+  if place.is_well_inside(a, b, c, from, to) {
+    spec (wa, wb, wc) =
+      (place.turn(b, c, from, to), place.turn(c, a, from, to), place.turn(a, b, from, to))
+    spec (ta, tb, tc) = (exact_turn(p, q, a), exact_turn(p, q, b), exact_turn(p, q, c))
+    spec area = exact_turn(a, b, c)
+
+    // The triangle would have some area, and so a corner that's off the line.
+    prove wa + wb + wc == (place.from + place.to) * area
+    sign_of_product(place.from + place.to, area)
+    if ta == 0 and tb == 0 and tc == 0 { stay_in_line(p, q, a, b, c) }
+
+    // The place would be a weighted mean of the corners, and so on the wrong side of the line.
+    prove wa * ta + wb * tb + wc * tc == place.turn(p, q, from, to) * area
+    prove place.turn(p, q, from, to) >= 0
+    sign_of_product(place.turn(p, q, from, to), area)
+    sign_of_product(wa, ta)
+    sign_of_product(wb, tb)
+    sign_of_product(wc, tc)
+  }
+}
