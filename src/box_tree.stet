@@ -51,6 +51,13 @@ pub spec fn BoxTree.times_listed(self, index: Int) -> Int {
   entries_in(@contents).count(entry => entry.index == index)
 }
 
+pub spec fn BoxTree.lists(self, boxes: [Bounds]) -> Bool {
+  opaque
+  every index, bounds in boxes {
+    any entry in entries_in(@contents) { entry.index == index and entry.bounds == bounds }
+  }
+}
+
 const leaf_size = 8
 
 pub fn build(boxes: [Bounds]) -> BoxTree {
@@ -62,9 +69,17 @@ pub fn build(boxes: [Bounds]) -> BoxTree {
   }
 
   claim every entry in entries_in(result.contents) { boxes.get(entry.index) == entry.bounds }
+  claim result.lists(boxes)
 
   var entries = List.filled_by(boxes.size, index => Entry { bounds: boxes[index], index })
-  build_from(edit entries)
+  tree = build_from(edit entries)
+  prove every index in 0..boxes.size {
+    any entry in entries_in(tree.contents) { entry.index == index }
+  } by {
+    prove tree.times_listed(index) == 1
+  }
+
+  tree
 }
 
 // Halves the entries across the longer side of their bounds, until few are left.

@@ -10,7 +10,15 @@ pub data Segment { from: Reading, to: Reading }
 pub fn Segment.bounds(self) -> Bounds { Bounds.of(@from.spot).union(Bounds.of(@to.spot)) }
 
 // 1 if the spot is left of this segment's line, -1 if it's right of it, and 0 if it's on it.
-pub fn Segment.side_of(self, spot: Spot) -> Int { Int(turn(@from.spot, @to.spot, spot).sign()) }
+pub fn Segment.side_of(self, spot: Spot) -> Int {
+  claim result == @turn_to(spot).sign()
+
+  Int(turn(@from.spot, @to.spot, spot).sign())
+}
+
+pub spec fn Segment.turn_to(self, spot: Spot) -> Int {
+  geometry.exact_turn(@from.spot, @to.spot, spot)
+}
 
 pub fn is_kind(text: Str) -> Bool {
   not text.is_empty() and text[0].is_letter() and not text[text.size - 1].is_digit()

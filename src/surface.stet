@@ -66,26 +66,12 @@ pub fn Surface.new(survey: Survey) -> Surface {
     counts_agree(facets, triangles, spots, target)
   }
 
-  tree = tree_of(facets)
+  tree = box_tree.build(facets.map(facet => facet.bounds()))
   if survey.joins.any(((from, to)) => any_cuts_across(facets, tree, spots[from], spots[to])) {
     panic("a survey's triangles cut across a breakline, so no volumes can be given")
   }
 
   Surface { facets, tree }
-}
-
-fn tree_of(facets: [Facet]) -> BoxTree {
-  claim is_tree_of(result, facets)
-  claim every index: Int { result.times_listed(index) <= 1 }
-
-  tree = box_tree.build(facets.map(facet => facet.bounds()))
-  prove every at in 0..facets.size {
-    any entry in box_tree.entries_in(tree.contents) { entry.index == at }
-  } by {
-    prove tree.times_listed(at) == 1
-  }
-
-  tree
 }
 
 pub spec fn all_avoid(facets: [Facet], from: Spot, to: Spot) -> Bool {
@@ -94,7 +80,8 @@ pub spec fn all_avoid(facets: [Facet], from: Spot, to: Spot) -> Bool {
 }
 
 fn any_cuts_across(facets: [Facet], tree: BoxTree, from: Spot, to: Spot) -> Bool {
-  claim if from != to and is_tree_of(tree, facets) and not result { all_avoid(facets, from, to) }
+  proved require tree.lists(facets.map(facet => facet.bounds()))
+  claim if from != to and not result { all_avoid(facets, from, to) }
 
   prove every facet in facets {
     facet.bounds().meets(Bounds.of(from).union(Bounds.of(to))) or facet.avoids(from, to)

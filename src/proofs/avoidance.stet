@@ -1,15 +1,6 @@
 // Why facets that pass the check don't cut across a segment.
 part of surface
 
-spec fn is_tree_of(tree: BoxTree, facets: [Facet]) -> Bool {
-  opaque
-  every at, facet in facets {
-    any entry in box_tree.entries_in(tree.contents) {
-      entry.index == at and entry.bounds == facet.bounds()
-    }
-  }
-}
-
 proof fn own_lines_keep_apart(facet: Facet, from: Spot, to: Spot) {
   spec (a, b, c) = (facet.a.spot, facet.b.spot, facet.c.spot)
   claim if from != to and (facet.is_right_of(from, to) or facet.is_right_of(to, from)) {
