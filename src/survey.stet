@@ -90,7 +90,7 @@ pub spec fn readings_move_to(readings: [Reading], moved: [Reading], shift: Shift
     }
 }
 
-spec fn are_in_order(points: [Point]) -> Bool {
+pub spec fn are_in_order(points: [Point]) -> Bool {
   every i in 0..points.size {
     every j in i + 1..points.size { points[i].spot < points[j].spot }
   }
