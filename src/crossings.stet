@@ -1,9 +1,9 @@
 // Finds the segments that no triangles could follow, because they cross where there's no point.
 import ./box_tree { BoxTree, Bounds }
 import ./breaklines { Segment }
-import ./geometry { Spot }
+import ./geometry { Shift, Spot }
 
-part proofs/meeting
+part proofs/meeting, proofs/moved_crossings
 
 // `first` is the one that starts earlier.
 pub data Crossing { first: Segment, second: Segment }

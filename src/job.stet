@@ -1,6 +1,6 @@
 // Decides whether a job's volumes can be given, and works them out if so.
 import ./boundary { Boundary }
-import ./breaklines { find_segments }
+import ./breaklines { find_segments, segments_of }
 import ./crossings { Crossing }
 import ./geometry { Shift }
 import ./hull
@@ -63,15 +63,60 @@ spec fn names_each_miss(problems: [Problem], readings: [Reading], corners: [Corn
   }
 }
 
-spec fn Problem.is_real(self, readings: [Reading], corners: [Corner], max_side: Length?) -> Bool {
+spec fn is_crossing_in(crossing: Crossing, readings: [Reading], kinds: [Text]) -> Bool {
+  crossing.is_among(segments_of(readings, kinds), readings.map(reading => reading.spot))
+}
+
+spec fn has_no_crossing(readings: [Reading], kinds: [Text]) -> Bool {
+  opaque
+
+  claim if kinds.is_empty() { result }
+
+  crossings.none_clash(segments_of(readings, kinds), readings.map(reading => reading.spot))
+}
+
+spec fn names_each_crossing(problems: [Problem], readings: [Reading], kinds: [Text]) -> Bool {
+  opaque
+  every crossing: Crossing {
+    if is_crossing_in(crossing, readings, kinds) { problems.has(:crossing(crossing)) }
+  }
+}
+
+spec fn Problem.is_real(
+  self,
+  readings: [Reading],
+  corners: [Corner],
+  kinds: [Text],
+  max_side: Length?,
+) -> Bool {
   spots = readings.map(reading => reading.spot)
   match self {
     :conflict(conflict) => survey.is_conflict_in(readings, conflict)
     :encloses_nothing => not hull.enclose_ground(spots)
     :misses(corner, _) => corners.has(corner) and not hull.surround(spots, corner.spot)
-    :crossing(crossing) => readings.has(crossing.first.from) and readings.has(crossing.second.from)
+    :crossing(crossing) => is_crossing_in(crossing, readings, kinds)
     :gap(span) => spots.has(span.from) and spots.has(span.to) and span.is_over(max_side)
   }
+}
+
+spec fn Job.has_kind(self, kind: Str) -> Bool {
+  breaklines.any_is_of_kind(segments_of(@before, @kinds), kind)
+    or breaklines.any_is_of_kind(segments_of(@after, @kinds), kind)
+}
+
+spec fn Job.lacks_just(self, absent: [Text]) -> Bool {
+  opaque
+  every kind: Text {
+    absent.has(kind) == (@kinds.has(kind) and not @has_kind(kind))
+  }
+}
+
+spec fn Job.has_sound_strings(self) -> Bool {
+  claim if @kinds.is_empty() { result }
+
+  has_no_crossing(@before, @kinds)
+    and has_no_crossing(@after, @kinds)
+    and every kind in @kinds { @has_kind(kind) }
 }
 
 // Nothing withholds the volumes, unless a limit does.
@@ -81,6 +126,7 @@ spec fn Job.is_sound(self) -> Bool {
     and covers(@before, @corners)
     and covers(@after, @corners)
     and boundary.is_outline(@corners)
+    and @has_sound_strings()
 }
 
 spec fn Job.has_site(self) -> Bool {
@@ -93,13 +139,15 @@ pub fn Job.measure(self, max_side: Length?) -> Measurement {
   }
 
   claim if succeeds { covers(@before, @corners) and covers(@after, @corners) }
+  claim if succeeds { @has_sound_strings() }
 
   // With no limit, good surveys are only ever refused for a fault in the boundary itself.
   claim if max_side is none
       and has_one_height_per_spot(@before)
       and has_one_height_per_spot(@after)
       and covers(@before, @corners)
-      and covers(@after, @corners) {
+      and covers(@after, @corners)
+      and @has_sound_strings() {
     succeeds or fails Withheld { boundary: some(_), .. }
   }
 
@@ -125,10 +173,16 @@ pub fn Job.measure(self, max_side: Length?) -> Measurement {
       and names_each_miss(after, @after, @corners)
   }
 
+  claim if fails Withheld { before, after, .. } {
+    names_each_crossing(before, @before, @kinds) and names_each_crossing(after, @after, @kinds)
+  }
+
+  claim if fails Withheld { absent_kinds: named, .. } { @lacks_just(named) }
+
   // Neither survey is blamed for a problem that it doesn't have.
   claim if fails Withheld { before, after, .. } {
-    (every problem in before { problem.is_real(@before, @corners, max_side) })
-      and every problem in after { problem.is_real(@after, @corners, max_side) }
+    (every problem in before { problem.is_real(@before, @corners, @kinds, max_side) })
+      and every problem in after { problem.is_real(@after, @corners, @kinds, max_side) }
   }
 
   // What's measured is this job's own points, inside its own boundary.
@@ -162,13 +216,19 @@ fn Job.site(self, take boundary: Boundary) -> Site {
   proved require has_one_height_per_spot(@before), has_one_height_per_spot(@after)
   claim survey.are_points_of(result.before.points, @before)
     and survey.are_points_of(result.after.points, @after)
+  claim has_joins_of(result.before, @before, @kinds) and has_joins_of(result.after, @after, @kinds)
   claim result.boundary == old boundary
 
   Site { before: survey_of(@before, @kinds), after: survey_of(@after, @kinds), boundary }
 }
 
+spec fn has_joins_of(made: Survey, readings: [Reading], kinds: [Text]) -> Bool {
+  breaklines.are_joins_of(made.joins, segments_of(readings, kinds), made.points)
+}
+
 fn survey_of(readings: [Reading], kinds: [Text]) -> Survey {
   proved require has_one_height_per_spot(readings)
+  claim survey.are_points_of(result.points, readings) and has_joins_of(result, readings, kinds)
 
   points = survey.distinct_points(readings)
   joins = breaklines.joins(find_segments(readings, kinds), points)
@@ -177,6 +237,9 @@ fn survey_of(readings: [Reading], kinds: [Text]) -> Survey {
 
 // The kinds that neither survey has a breakline of.
 fn Job.absent_kinds(self) -> List<Text> {
+  claim @lacks_just(result)
+  claim result.is_empty() == every kind in @kinds { @has_kind(kind) }
+
   (before, after) = (find_segments(@before, @kinds), find_segments(@after, @kinds))
   @kinds.filter(
     kind => not breaklines.has_kind(before, kind) and not breaklines.has_kind(after, kind)
@@ -192,9 +255,13 @@ pub fn Job.breakline_counts(self) -> (Int, Int)? {
 }
 
 fn find_problems(readings: [Reading], corners: [Corner], kinds: [Text]) -> List<Problem> {
-  claim result.is_empty() == (has_one_height_per_spot(readings) and covers(readings, corners))
+  claim result.is_empty()
+    == (has_one_height_per_spot(readings)
+      and covers(readings, corners)
+      and has_no_crossing(readings, kinds))
   claim names_each_conflict(result, readings) and names_each_miss(result, readings, corners)
-  claim every problem in result { problem.is_real(readings, corners, none) }
+  claim names_each_crossing(result, readings, kinds)
+  claim every problem in result { problem.is_real(readings, corners, kinds, none) }
 
   conflicts = survey.find_conflicts(readings).map(conflict => Problem.conflict(conflict))
   spots = readings.map(reading => reading.spot)
@@ -210,7 +277,7 @@ fn find_problems(readings: [Reading], corners: [Corner], kinds: [Text]) -> List<
 // Either both jobs are refused, or each one's cut is the other's fill, and each survey keeps its
 // longest side.
 pub proof fn swapping_the_surveys_swaps_the_totals(job: Job, swapped: Job, max_side: Length?) {
-  require swapped == Job { before: job.after, after: job.before, corners: job.corners }
+  require swapped == Job { ..job, before: job.after, after: job.before }
   claim if job.measure(max_side) returns forward {
     if swapped.measure(max_side) returns backward {
       backward.volumes.cut == forward.volumes.fill
@@ -230,10 +297,12 @@ pub proof fn swapping_the_surveys_swaps_the_totals(job: Job, swapped: Job, max_s
 }
 
 // Either both jobs are refused, or they have the same totals and longest sides. The surveys' lines
-// may be in any order, so with a shift of zero, this says that their order doesn't matter.
+// may be in any order that makes the same segments, so with a shift of zero, this says that their
+// order doesn't otherwise matter.
 pub proof fn moving_the_job_changes_nothing(job: Job, moved: Job, shift: Shift, max_side: Length?) {
-  require survey.readings_move_to(job.before, moved.before, shift)
-  require survey.readings_move_to(job.after, moved.after, shift)
+  require moved.kinds == job.kinds
+  require breaklines.survey_moves_to(job.before, moved.before, job.kinds, shift)
+  require breaklines.survey_moves_to(job.after, moved.after, job.kinds, shift)
   require boundary.corners_move_to(job.corners, moved.corners, shift)
   claim if job.measure(max_side) returns here {
     if moved.measure(max_side) returns there { there.has_figures_of(here) }
@@ -247,19 +316,44 @@ pub proof fn moving_the_job_changes_nothing(job: Job, moved: Job, shift: Shift, 
     spec here = job.site(Boundary.new(job.corners))
     spec there = moved.site(Boundary.new(moved.corners))
     boundary.outlines_move(job.corners, moved.corners, shift)
-    survey.distinct_points_move(
-      job.before, moved.before, shift, here.before.points, there.before.points,
-    )
-    survey.distinct_points_move(
-      job.after, moved.after, shift, here.after.points, there.after.points,
-    )
+    survey_moves(here.before, there.before, job.before, moved.before, job.kinds, shift)
+    survey_moves(here.after, there.after, job.after, moved.after, job.kinds, shift)
     site.moving_changes_nothing(here, there, shift, max_side)
   }
 }
 
+proof fn survey_moves(
+  here: Survey,
+  there: Survey,
+  readings: [Reading],
+  moved: [Reading],
+  kinds: [Text],
+  shift: Shift,
+) {
+  require survey.readings_move_to(readings, moved, shift)
+  require breaklines.segments_move_to(
+    segments_of(readings, kinds),
+    segments_of(moved, kinds),
+    shift,
+  )
+  require survey.are_points_of(here.points, readings), has_joins_of(here, readings, kinds)
+  require survey.are_points_of(there.points, moved), has_joins_of(there, moved, kinds)
+  claim here.moves_to(there, shift)
+
+  survey.distinct_points_move(readings, moved, shift, here.points, there.points)
+  breaklines.joins_are_kept(
+    here,
+    there,
+    segments_of(readings, kinds),
+    segments_of(moved, kinds),
+    shift,
+  )
+}
+
 proof fn soundness_moves(job: Job, moved: Job, shift: Shift) {
-  require survey.readings_move_to(job.before, moved.before, shift)
-  require survey.readings_move_to(job.after, moved.after, shift)
+  require moved.kinds == job.kinds
+  require breaklines.survey_moves_to(job.before, moved.before, job.kinds, shift)
+  require breaklines.survey_moves_to(job.after, moved.after, job.kinds, shift)
   require boundary.corners_move_to(job.corners, moved.corners, shift)
   claim if job.is_sound() { moved.is_sound() }
 
@@ -267,10 +361,27 @@ proof fn soundness_moves(job: Job, moved: Job, shift: Shift) {
   survey.conflicts_move(job.before, moved.before, shift)
   survey.conflicts_move(job.after, moved.after, shift)
 
+  // Nor a crossing.
+  crossings_move(job.before, moved.before, job.kinds, shift)
+  crossings_move(job.after, moved.after, job.kinds, shift)
+
   // The outline stays simple, and both surveys still cover it.
   boundary.outlines_move(job.corners, moved.corners, shift)
   cover_moves(job.before, job.corners, moved.before, moved.corners, shift)
   cover_moves(job.after, job.corners, moved.after, moved.corners, shift)
+}
+
+proof fn crossings_move(readings: [Reading], moved: [Reading], kinds: [Text], shift: Shift) {
+  require breaklines.survey_moves_to(readings, moved, kinds, shift)
+  claim if has_no_crossing(readings, kinds) { has_no_crossing(moved, kinds) }
+
+  crossings.clashes_move(
+    segments_of(readings, kinds),
+    readings.map(reading => reading.spot),
+    segments_of(moved, kinds),
+    moved.map(reading => reading.spot),
+    shift,
+  )
 }
 
 proof fn cover_moves(
@@ -303,22 +414,36 @@ pub proof fn a_limit_that_passes_changes_nothing(job: Job, max_side: Length?) {
   }
 }
 
-// It's enough that the surveys have the same measurements, whatever the order of their lines.
+// It's enough that the surveys have the same measurements and segments, whatever the order of their
+// lines.
 pub proof fn unchanged_ground_has_no_cut_or_fill(job: Job, max_side: Length?) {
-  require survey.readings_move_to(job.before, job.after, Shift { x: 0, y: 0, height: 0 })
+  spec in_place = Shift { x: 0, y: 0, height: 0 }
+
+  require survey.readings_move_to(job.before, job.after, in_place)
+  require breaklines.segments_move_to(
+    segments_of(job.before, job.kinds),
+    segments_of(job.after, job.kinds),
+    in_place,
+  )
+
   claim if job.measure(max_side) returns found {
     found.volumes.cut.is_zero() and found.volumes.fill.is_zero()
   }
 
   if job.measure(max_side) returns _ {
     spec own = job.site(Boundary.new(job.corners))
-    survey.distinct_points_move(
-      job.before,
-      job.after,
-      Shift { x: 0, y: 0, height: 0 },
-      own.before.points,
-      own.after.points,
-    )
+    survey_moves(own.before, own.after, job.before, job.after, job.kinds, in_place)
     prove own.before == own.after
+  }
+}
+
+pub proof fn no_triangle_cuts_across_a_breakline(job: Job, max_side: Length?) {
+  spec (before, after) = (segments_of(job.before, job.kinds), segments_of(job.after, job.kinds))
+  claim if job.measure(max_side) returns found {
+    job.site(Boundary.new(job.corners)).gives_along(found.volumes, before, after)
+  }
+
+  if job.measure(max_side) returns _ {
+    site.volumes_follow_the_segments(job.site(Boundary.new(job.corners)), before, after, max_side)
   }
 }

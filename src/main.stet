@@ -87,6 +87,15 @@ fn run(options: Options) {
   // The job is held to the limit that was given.
   claim before Job.measure(_, max_side) { max_side == options.max_side?.ticks }
 
+  // It follows the kinds that were given, and none otherwise.
+  claim before Job.measure(given, _) {
+    if options.breaklines is some(kinds) {
+      given.kinds == kinds.names
+    } else {
+      given.kinds.is_empty()
+    }
+  }
+
   // The report is of what was measured.
   claim before report.volumes(_, measurement, _) { Job.measure returned measurement }
   claim before io.write_stdout(bytes) {

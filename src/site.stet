@@ -1,6 +1,7 @@
 // A job whose files have passed their checks, and what's measured on it.
 import parallel
 import ./boundary { Boundary }
+import ./breaklines { Segment }
 import ./geometry { Shift, Spot }
 import ./length { Length }
 import ./overlay
@@ -9,7 +10,7 @@ import ./spacing { Span }
 import ./surface { Surface }
 import ./survey { Point, Survey }
 
-part proofs/centering, proofs/gaps
+part proofs/centering, proofs/following, proofs/gaps
 
 // Each survey's points are in order, with none repeated, and cover the boundary.
 pub data Site { before: Survey, after: Survey, boundary: Boundary }
@@ -89,6 +90,32 @@ spec fn Site.gives(self, volumes: Volumes) -> Bool {
     and Surface.new(@after) returns _
     and overlay.volumes(Surface.new(@before), Surface.new(@after), @boundary) returns _
     and volumes == overlay.volumes(Surface.new(@before), Surface.new(@after), @boundary)
+}
+
+// The volumes are those between two surfaces that each follow their own segments.
+pub spec fn Site.gives_along(self, volumes: Volumes, before: [Segment], after: [Segment]) -> Bool {
+  opaque
+  @centered() returns _
+    and @middle() returns _
+    and @centered().gives(volumes)
+    and follows(@centered().before, before, shift_to(@middle()))
+    and follows(@centered().after, after, shift_to(@middle()))
+}
+
+// No facet of the survey's surface cuts across any of the segments, once it's moved by `shift`.
+spec fn follows(survey: Survey, segments: [Segment], shift: Shift) -> Bool {
+  opaque
+  Surface.new(survey) returns _
+    and every segment in segments { is_avoided(segment, Surface.new(survey), shift) }
+}
+
+spec fn is_avoided(segment: Segment, made: Surface, shift: Shift) -> Bool {
+  opaque
+  any a: Spot {
+    any b: Spot {
+      segment.has_ends(a, b, shift) and surface.all_avoid(made.facets, a, b)
+    }
+  }
 }
 
 // The span is a side of a triangle of this survey that's used.
