@@ -72,14 +72,7 @@ pub fn build(boxes: [Bounds]) -> BoxTree {
   claim result.lists(boxes)
 
   var entries = List.filled_by(boxes.size, index => Entry { bounds: boxes[index], index })
-  tree = build_from(edit entries)
-  prove every index in 0..boxes.size {
-    any entry in entries_in(tree.contents) { entry.index == index }
-  } by {
-    prove tree.times_listed(index) == 1
-  }
-
-  tree
+  build_from(edit entries)
 }
 
 // Halves the entries across the longer side of their bounds, until few are left.

@@ -17,6 +17,8 @@ pub proof fn volumes_follow_the_segments(
 
   if site.measure(max_side) returns _ {
     spec (own, shift) = (site.centered(), shift_to(site.middle()))
+
+    // Centering moves each survey's points, and keeps its joins.
     centered_survey_follows(own.before, site.before, before, shift)
     centered_survey_follows(own.after, site.after, after, shift)
   }

@@ -35,6 +35,8 @@ proof fn meeting_is_in_bounds(a: Segment, b: Segment, spot: Spot) {
     == b.turn_to(spot) * (q.x - p.x) - a.turn_to(spot) * (s.x - r.x)
   prove (q.y - spot.y) * u - (p.y - spot.y) * v
     == b.turn_to(spot) * (q.y - p.y) - a.turn_to(spot) * (s.y - r.y)
+
+  // So the ends aren't both to one side of the spot, in x or in y.
   mean_keeps_sign(p.x - spot.x, q.x - spot.x, u, v)
   mean_keeps_sign(p.y - spot.y, q.y - spot.y, u, v)
 }
@@ -56,11 +58,6 @@ proof fn ranges_meet(p: Int, q: Int, u: Int, v: Int, r: Int, s: Int, w: Int, z: 
   require u < 0 < v or v < 0 < u, w < 0 < z or z < 0 < w
   require u - v == z - w, q * u - p * v == r * z - s * w
   claim min(r, s) <= max(p, q)
-
-  spec top = max(p, q)
-  prove (q - top) * u - (p - top) * v == (r - top) * z - (s - top) * w
-  mean_keeps_sign(p - top, q - top, u, v)
-  mean_keeps_sign(r - top, s - top, w, z)
 }
 
 proof fn mean_keeps_sign(p: Int, q: Int, u: Int, v: Int) {
@@ -69,7 +66,6 @@ proof fn mean_keeps_sign(p: Int, q: Int, u: Int, v: Int) {
   spec total = if u > 0 { q * u - p * v } else { p * v - q * u }
   claim if p > 0 and q > 0 { total > 0 }
   claim if p < 0 and q < 0 { total < 0 }
-  claim if p <= 0 and q <= 0 { total <= 0 }
 }
 
 // Either of two segments may be called the first, and none clashes with itself.

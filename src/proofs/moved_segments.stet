@@ -54,6 +54,7 @@ pub proof fn joins_are_kept(
     are_joins_of(there.joins, moved, there.points)
   claim there.joins == here.joins
 
+  // A join comes from a segment, whose moved twin has its ends at the same positions.
   prove every join in here.joins { there.joins.has(join) } by {
     if segments.first_where(one => one.is_at(join, here.points)) is some(segment)
         and moved.first_where(one => one.has_ends(segment.from.spot, segment.to.spot, shift))
@@ -63,6 +64,7 @@ pub proof fn joins_are_kept(
     }
   }
 
+  // The same goes the other way.
   prove every join in there.joins { here.joins.has(join) } by {
     if moved.first_where(one => one.is_at(join, there.points)) is some(other)
         and segments.first_where(one => other.has_ends(one.from.spot, one.to.spot, shift))

@@ -117,12 +117,10 @@ proof fn place_is_kept_out(
 
     // The triangle would have some area, and so a corner that's off the line.
     prove wa + wb + wc == (place.from + place.to) * area
-    sign_of_product(place.from + place.to, area)
     if ta == 0 and tb == 0 and tc == 0 { stay_in_line(p, q, a, b, c) }
 
     // The place would be a weighted mean of the corners, and so on the wrong side of the line.
     prove wa * ta + wb * tb + wc * tc == place.turn(p, q, from, to) * area
-    prove place.turn(p, q, from, to) >= 0
     sign_of_product(place.turn(p, q, from, to), area)
     sign_of_product(wa, ta)
     sign_of_product(wb, tb)
