@@ -31,7 +31,7 @@ pub type Problem =
   | conflict(Conflict)
   | encloses_nothing
   | misses(corner: Corner, distance: F64)
-  | crossing(Crossing)
+  | crossing(Box<Crossing>)  // It's large, and would set the size of each of millions of gaps.
   | gap(Span)
 
 // A hull is convex, so if it holds a boundary's corners, it holds all of the ground inside them.
@@ -78,7 +78,9 @@ spec fn has_no_crossing(readings: [Reading], kinds: [Text]) -> Bool {
 spec fn names_each_crossing(problems: [Problem], readings: [Reading], kinds: [Text]) -> Bool {
   opaque
   every crossing: Crossing {
-    if is_crossing_in(crossing, readings, kinds) { problems.has(:crossing(crossing)) }
+    if is_crossing_in(crossing, readings, kinds) {
+      any problem in problems { problem is :crossing(named) and named.value == crossing }
+    }
   }
 }
 
@@ -94,7 +96,7 @@ spec fn Problem.is_real(
     :conflict(conflict) => survey.is_conflict_in(readings, conflict)
     :encloses_nothing => not hull.enclose_ground(spots)
     :misses(corner, _) => corners.has(corner) and not hull.surround(spots, corner.spot)
-    :crossing(crossing) => is_crossing_in(crossing, readings, kinds)
+    :crossing(crossing) => is_crossing_in(crossing.value, readings, kinds)
     :gap(span) => spots.has(span.from) and spots.has(span.to) and span.is_over(max_side)
   }
 }
@@ -265,8 +267,8 @@ fn find_problems(readings: [Reading], corners: [Corner], kinds: [Text]) -> List<
 
   conflicts = survey.find_conflicts(readings).map(conflict => Problem.conflict(conflict))
   spots = readings.map(reading => reading.spot)
-  crossed =
-    crossings.find(find_segments(readings, kinds), spots).map(pair => Problem.crossing(pair))
+  crossed = crossings.find(find_segments(readings, kinds), spots)
+    .map(pair => Problem.crossing(Box.of(pair)))
   ground = hull.around(spots) else return conflicts + [Problem.encloses_nothing] + crossed
   missed = corners.filter(corner => not ground.covers(corner.spot))
   conflicts
