@@ -111,7 +111,9 @@ whichever survey is named first.
 
 Each survey becomes a Delaunay triangulation. Where four points share a circle, as on a grid, the
 diagonal avoids the one with the greatest x, and then y. Points that are nearly in line are neither
-snapped nor dropped, and just make thin triangles.
+snapped nor dropped, and just make thin triangles. With breaklines it's the constrained Delaunay
+triangulation: the sides that cross a segment are removed, and the holes are filled by the same
+circle test and the same tie rule.
 
 All of a survey's points are joined, including those outside the boundary. So a point that only one
 survey has can change the triangles near it, and show cut or fill between points that didn't move.
@@ -126,6 +128,10 @@ cross the same edge of a triangle. A zigzag of 8,000 sides across a survey of fo
 as long as a million points do. Such a boundary is slow even if the two surveys are the same, since
 it's still clipped to find their longest sides.
 
+5,000 short segments add next to nothing to surveys of 100,000 points. Segments that run right across
+a survey make long, thin triangles, and a hundred of those can triple the time. A string whose lines
+have been shuffled crosses itself all over: one of 5,000 points gets 3 million lines.
+
 ## What's proved, what's checked and what's tested
 The proofs start from the points that were read from the files, and stop at the totals in cubic
 billionths and the list of problems. They're about runs that finish: none says that the program
@@ -135,7 +141,10 @@ Proved, for all inputs:
 - **Coverage.** A survey's hull holds a spot just if three of the survey's points surround it.
   Volumes are only given if neither survey gives a spot two heights, and each surrounds every corner
   of the boundary. Surveys that pass both checks are only refused for a fault in the boundary itself,
-  or for a gap that's over the limit.
+  a crossing, a kind with no breakline, or a gap that's over the limit.
+- **Breaklines.** A survey's segments are just those that "Breaklines" describes, and there are none
+  without the option. If two of them cross away from that survey's points, or a kind has no breakline
+  in either survey, the volumes are withheld. A refusal lists just those pairs and those kinds.
 - **Gaps.** Each survey's longest side is the longest of the triangles that were found to be used.
   If nothing else is wrong, the volumes are withheld just if one of those triangles has a side over
   the limit that was given. The refusal lists just those sides, once each and in order, between the
@@ -156,19 +165,22 @@ Proved, for all inputs:
 - **The totals** are the sums of the prisms' cuts and of their fills. Each prism stands inside one
   triangle of each survey, and is measured between those two. No pair of triangles is counted twice.
 - **Swapping the surveys** swaps the totals exactly. **Moving the job** east, north or up, or
-  reordering or repeating a survey's lines, leaves them exactly as they were. None of those changes
-  either survey's longest side, or whether the job is refused for any of the problems above. Two
-  surveys with the same measurements give no cut and no fill. These hold because the program does
-  the same sums each time, as "How it works" says.
+  reordering or repeating a survey's lines so that each string keeps its segments, leaves them
+  exactly as they were. None of those changes either survey's longest side, or whether the job is
+  refused for any of the problems above. Two surveys with the same measurements and segments give no
+  cut and no fill. These hold with or without breaklines, because the program does the same sums each
+  time, as "How it works" says.
 
 Checked on every run, before any volume is printed:
 - Each survey's triangles use all of its points, run counterclockwise, and meet edge to edge out to
   its hull. It's proved that if they pass, then no spot is inside two of them, and each spot inside
   the hull is in one. A spot here is any place that can be written to nine decimal places.
+- No triangle cuts across a segment of its survey. It's proved that if the triangles pass, then no
+  place on a segment is inside one of them, and that the volumes rest on those very triangles.
 - The ground that was measured, after all clipping and splitting, adds up to the boundary's area, to
   within 2 × 10⁻¹⁸ square units for each prism. As no pair of triangles is counted twice, one that's
   lost can't be made up for by one that's doubled. This check is skipped if the two surveys have the
-  same measurements, since nothing is measured then.
+  same measurements and segments, since nothing is measured then.
 - No area or volume is negative.
 
 Only tested:
@@ -179,13 +191,17 @@ Only tested:
 - That the triangles are Delaunay's, and that the boundary's verdict is right. Each is compared with
   an independent model, the boundary on every outline of up to five corners on a grid of nine, and on
   longer generated ones.
+- That with breaklines, every other side obeys the circle test. The triangles are compared with a
+  model that flips sides until they do, and so are the totals, the gaps and the crossings that are
+  printed. Benches of 100,000 points and 5,000 segments give their exact volume.
+- Counting the breaklines, and that each crossing and each kind is listed only once.
 - Which triangles are used. That's compared with an exact model that does no clipping, and so are
   the longest sides and the gaps that are printed, on generated jobs. A hole in a grid of 100,000
   points is tried too.
 - That a full grid which both surveys share gets the same triangles, whatever they have beyond it.
   That isn't so for scattered points, as "How it works" says.
-- Reading the files and the limit, noticing point numbers, rounding the totals and the lengths to
-  three places, and the wording and the order of what's printed, including its line numbers and
-  distances.
+- Reading the files, the limit and the kinds, noticing point numbers, rounding the totals and the
+  lengths to three places, and the wording and the order of what's printed, including its line
+  numbers and distances.
 
 `stet prove --list-claims` lists the claims. The longer arguments for them are in src/proofs/.
