@@ -1,14 +1,16 @@
 # Notes
 
 ## Open questions
-- A point's name is "any text", but a `#` that starts a line or follows a space already starts a
-  comment. I kept the comments. So `#4,0,0,10,TOE` is skipped, and `Peg #4,0,0,10,TOE` is just `Peg`,
-  which is refused, or is taken for the header on a first line. Do any of your names look like that?
+- The ticket on blocks says to add them up, but not what to do if two overlap, or one is named twice.
+  Adding would pay for that ground twice, against rule 2, so I withhold the volumes and name the two
+  blocks. There's no tolerance, so a corner that was rounded onto a neighbor's slanted side can be
+  refused, until the neighbor has that corner too. Would you rather have totals that count shared
+  ground once, and so are less than the sum of the blocks' lines?
 
 ## Rules that must always hold
 1. Cut and fill never cancel. Where the surfaces cross, each side of that line counts in full.
 2. All of the ground inside the boundary is counted once, and none outside it, even if the boundary
-   is concave.
+   is concave. So blocks that share any ground get no volumes.
 3. Swapping the surveys swaps cut and fill, with or without breaklines.
 4. Moving the whole job to other map coordinates doesn't change the answer, with or without
    breaklines.
@@ -27,6 +29,11 @@
     I get no volumes.
 13. If I name a kind that has no breakline in either survey, I'm told which, and I get no volumes.
 14. Codes change nothing unless I give `--breaklines`.
+15. The figures on a block's line are those that it gets when run alone.
+16. The order in which I name the blocks changes neither the totals nor whether I get them.
+17. With one boundary, every report and refusal is as it was before there were blocks.
+18. The totals are the blocks' volumes, added before rounding. A problem with any block withholds all
+    of them.
 
 ## Other rules
 - Spots are the same only if they're equal to nine places. Coverage has no tolerance either.
@@ -44,10 +51,13 @@
 - A line may end with LF, CR LF or a bare CR, and one file may mix them.
 - A line that isn't a point stops the run at once, so only the first is reported. Otherwise one run
   reports every conflict, every corner that isn't covered, every crossing, every kind with no
-  breakline, and the boundary's first fault.
-- A boundary that looks numbered stops the run too, unless a line of any file has already done so.
-  It takes two lines to look numbered, and a last line only repeats the first if all three of its
-  numbers do.
+  breakline, and each boundary's first fault. If no boundary has a fault, it reports every overlap.
+- A boundary that looks numbered stops the run too, unless one of its lines or an earlier file has
+  already done so. It takes two lines to look numbered, and a last line only repeats the first if all
+  three of its numbers do.
+- A file that's named twice is two blocks, so its fault or its missed corners are listed twice.
+- A `#` starts a comment even in a point's name. So `#4,0,0,10,TOE` is skipped, and
+  `Peg #4,0,0,10,TOE` is just `Peg`, which is refused, or is taken for the header on a first line.
 - A header's words aren't read, so all three files need x and y in the same order.
 - A first line with no digits is a header, unless it has `NaN`, `inf` or a spreadsheet's error in it.
 - A survey's first point sets its form, so a change of form is blamed on the later line.
