@@ -294,6 +294,23 @@ pub fn volumes(
   if area > 0 { (cut, fill) } else { (-cut, -fill) }
 }
 
+// Whether two outlines have any area in common, as a fan of one's triangles measures it. On a small
+// grid, the least that they could share is far more than a float's rounding.
+pub fn share_ground(one: [(Int, Int)], other: [(Int, Int)]) -> Bool {
+  polygon = other.map(((x, y)) => (F64(x), F64(y)))
+  var area = 0.0
+  for at in 2..one.size {
+    sign = cross(one[0], one[at - 1], one[at]).sign()
+    [a, b, c] = [one[0], one[at - 1], one[at]].map(((x, y)) => (F64(x), F64(y), 0.0))
+      else panic("three corners")
+    if sign != 0 {
+      area += F64(sign) * positive_volume(inside([a, b, c], polygon), _ => 1.0)
+    }
+  }
+
+  area.abs() > 1e-9
+}
+
 fn triangles_of(points: [(Int, Int, Int)], segments: [Segment]) -> List<Triangle> {
   floats = points.map(((x, y, z)) => (F64(x), F64(y), F64(z)))
   constrained_delaunay(points.map(((x, y, _)) => (x, y)), segments)

@@ -1,0 +1,100 @@
+// Finds the blocks that share ground, which a job's totals would count twice.
+//
+// Two outlines share ground if their sides cross, or if both have the same ground around a place
+// where they touch. Failing that, one could only be wholly inside the other.
+import ./boundary { Boundary }
+import ./box_tree { BoxTree, Bounds }
+import ./geometry { Spot, turn }
+
+// Two blocks' positions, the earlier first, and a side of one that reaches their shared ground.
+pub data Overlap { first: Int, second: Int, side: (Spot, Spot) }
+
+// A place on an outline, whose ground is on its left. Its own side is the one from `at` to `to`.
+data Bend { from: Spot, at: Spot, to: Spot }
+
+// The tree's entries are positions in `bends`.
+type Ring { bends: List<Bend>, tree: BoxTree }
+
+// Returns each two boundaries that share some area, and don't just touch, in the boundaries' order.
+pub fn find(boundaries: [Boundary]) -> List<Overlap> {
+  rings = boundaries.map(boundary => Ring.of(boundary.spots))
+  var overlaps = List<Overlap>()
+  for first, one in rings {
+    for second in first + 1..rings.size {
+      found = one.side_into(rings[second]) else rings[second].side_into(one)
+      if found is some(side) { overlaps.push(Overlap { first, second, side }) }
+    }
+  }
+
+  overlaps
+}
+
+fn Ring.of(spots: [Spot]) -> Ring {
+  bends = List.filled_by(spots.size, at => Bend {
+    from: spots[if at > 0 { at - 1 } else { spots.size - 1 }],
+    at: spots[at],
+    to: spots[if at + 1 < spots.size { at + 1 } else { 0 }],
+  })
+
+  Ring { bends, tree: box_tree.build(bends.map(bend => bend.bounds())) }
+}
+
+// A side of this ring that crosses the other, or that starts at ground which they share.
+fn Ring.side_into(self, other: Ring) -> (Spot, Spot)? {
+  for bend in @bends {
+    if other.is_entered_at(bend) { return (bend.at, bend.to) }
+  }
+
+  first = @bends[0]
+  if other.surrounds(first.at) { (first.at, first.to) } else { none }
+}
+
+fn Ring.is_entered_at(self, bend: Bend) -> Bool {
+  @tree.search(bend.bounds()).any(near => bend.enters(@bends[near]))
+}
+
+// Whether a spot is inside the ring, and isn't on it.
+fn Ring.surrounds(self, spot: Spot) -> Bool {
+  @bends.count(bend => bend.passes_south_of(spot)) % 2 == 1
+    and not @bends.any(bend => bend.passes_through(spot))
+}
+
+fn Bend.bounds(self) -> Bounds { Bounds.of(@at).union(Bounds.of(@to)) }
+
+fn Bend.enters(self, other: Bend) -> Bool {
+  @bounds().meets(other.bounds())
+    and ((@straddles(other) and other.straddles(self)) or @starts_on_ground_of(other))
+}
+
+// Whether this side has an end on either side of the other's line.
+fn Bend.straddles(self, other: Bend) -> Bool {
+  (start, end) = (turn(other.at, other.to, @at), turn(other.at, other.to, @to))
+  start < 0 < end or end < 0 < start
+}
+
+// Whether this bend is on the other's side, and they have some of the same ground around it.
+fn Bend.starts_on_ground_of(self, other: Bend) -> Bool {
+  if not other.passes_through(@at) { return false }
+
+  here = if @at == other.at { other } else { Bend { from: other.at, at: @at, to: other.to } }
+  here.has_ground_toward(@to) or @has_ground_toward(here.to)
+}
+
+// Whether a line from this bend to `target` sets out with the bend's ground just on its left.
+fn Bend.has_ground_toward(self, target: Spot) -> Bool {
+  (arriving, leaving) = (turn(@from, @at, target), turn(@at, @to, target))
+  own = turn(@from, @at, @to)
+  if own > 0 { return arriving > 0 and leaving >= 0 }
+  if own < 0 { return arriving > 0 or leaving >= 0 }
+  leaving > 0 or (leaving == 0 and (@at < target) == (@at < @to))
+}
+
+// A side's end is left to the next side.
+fn Bend.passes_through(self, spot: Spot) -> Bool {
+  (@at <= spot < @to or @to < spot <= @at) and turn(@at, @to, spot) == 0
+}
+
+fn Bend.passes_south_of(self, spot: Spot) -> Bool {
+  (@at <= spot < @to and turn(@at, @to, spot) > 0)
+    or (@to <= spot < @at and turn(@at, @to, spot) < 0)
+}
