@@ -47,6 +47,12 @@ pub spec fn corners_move_to(corners: [Corner], moved: [Corner], shift: Shift) ->
     and every at in 0..corners.size { corners[at].spot.moves_to(moved[at].spot, shift) }
 }
 
+pub spec fn all_move_to(boundaries: [Boundary], moved: [Boundary], shift: Shift) -> Bool {
+  moved.size == boundaries.size and every at in 0..moved.size {
+    geometry.all_move_to(boundaries[at].spots, moved[at].spots, shift)
+  }
+}
+
 // The last corner joins the first, and a corner that repeats the one before it is ignored.
 pub fn Boundary.new(corners: [Corner]) -> Boundary {
   claim succeeds == is_outline(corners)

@@ -219,9 +219,13 @@ fn Job.site(self, take boundary: Boundary) -> Site {
   claim survey.are_points_of(result.before.points, @before)
     and survey.are_points_of(result.after.points, @after)
   claim has_joins_of(result.before, @before, @kinds) and has_joins_of(result.after, @after, @kinds)
-  claim result.boundary == old boundary
+  claim result.boundaries == [old boundary]
 
-  Site { before: survey_of(@before, @kinds), after: survey_of(@after, @kinds), boundary }
+  Site {
+    before: survey_of(@before, @kinds),
+    after: survey_of(@after, @kinds),
+    boundaries: [boundary],
+  }
 }
 
 spec fn has_joins_of(made: Survey, readings: [Reading], kinds: [Text]) -> Bool {
@@ -442,7 +446,7 @@ pub proof fn unchanged_ground_has_no_cut_or_fill(job: Job, max_side: Length?) {
 pub proof fn no_triangle_cuts_across_a_breakline(job: Job, max_side: Length?) {
   spec (before, after) = (segments_of(job.before, job.kinds), segments_of(job.after, job.kinds))
   claim if job.measure(max_side) returns found {
-    job.site(Boundary.new(job.corners)).gives_along(found.volumes, before, after)
+    job.site(Boundary.new(job.corners)).gives_along(found.blocks, before, after)
   }
 
   if job.measure(max_side) returns _ {

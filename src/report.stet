@@ -15,8 +15,8 @@ const places = 3
 
 pub fn volumes(names: Names, measurement: Measurement, breaklines: (Int, Int)?) -> Text {
   unit = Integer.from_int(length.ticks_per_unit)
-  area = figure(measurement.boundary.doubled_area(), unit.pow(2).mul_int(2))
-  corners = measurement.boundary.spots.size
+  area = figure(measurement.blocks[0].boundary.doubled_area(), unit.pow(2).mul_int(2))
+  corners = measurement.blocks[0].boundary.spots.size
   inputs: List<List<Text>> = [
     ["Before", names.before, size_text(measurement.before, breaklines?.0)],
     ["After", names.after, size_text(measurement.after, breaklines?.1)],

@@ -12,16 +12,25 @@ import ./survey { Point, Survey }
 
 part proofs/centering, proofs/following, proofs/gaps
 
-// Each survey's points are in order, with none repeated, and cover the boundary.
-pub data Site { before: Survey, after: Survey, boundary: Boundary }
+// Each survey's points are in order, with none repeated, and cover the boundaries.
+pub data Site { before: Survey, after: Survey, boundaries: List<Boundary> }
 
-pub data Measurement { boundary: Boundary, before: SurveySize, after: SurveySize, volumes: Volumes }
+// `volumes` has the totals of the blocks.
+pub data Measurement {
+  blocks: List<Block>,
+  before: SurveySize,
+  after: SurveySize,
+  volumes: Volumes,
+}
 
-// The counts are of the whole survey, and the side is of the triangles that are used.
+pub data Block { boundary: Boundary, volumes: Volumes }
+
+// The counts are of the whole survey, and the side is of the triangles that any block uses.
 pub data SurveySize { points: Int, triangles: Int, squared_longest_side: i128 }
 
 pub spec fn Measurement.has_figures_of(self, other: Measurement) -> Bool {
   @volumes == other.volumes
+    and @blocks.map(block => block.volumes) == other.blocks.map(block => block.volumes)
     and @before.squared_longest_side == other.before.squared_longest_side
     and @after.squared_longest_side == other.after.squared_longest_side
 }
@@ -33,14 +42,17 @@ pub fn Site.measure(self, max_side: Length?) -> Measurement {
   claim @centered() returns _ and @middle() returns _
   claim succeeds == @centered().is_within(max_side)
   claim if succeeds {
-    @centered().gives(result.volumes) and @centered().has_longest_sides(result)
+    @centered().gives(result.blocks) and @centered().has_longest_sides(result)
   }
+
+  claim if succeeds { result.blocks.map(block => block.boundary) == @boundaries }
+  claim if succeeds { is_total(result.volumes, result.blocks) }
 
   claim if fails Gaps { before, after } {
     own = @centered()
     shift = shift_to(@middle())
-    names_each_gap(before, own.before, own.boundary, max_side, shift)
-      and names_each_gap(after, own.after, own.boundary, max_side, shift)
+    names_each_gap(before, own.before, own.boundaries, max_side, shift)
+      and names_each_gap(after, own.after, own.boundaries, max_side, shift)
   }
 
   // A refusal always names a gap, and each is between two of that survey's points, as they were
@@ -54,8 +66,8 @@ pub fn Site.measure(self, max_side: Length?) -> Measurement {
   centered = @centered()
   (before, after) =
     parallel.both_complete(() => Surface.new(centered.before), () => Surface.new(centered.after))
-  old_spacing = spacing.measure(before, centered.boundary, max_side)
-  new_spacing = spacing.measure(after, centered.boundary, max_side)
+  old_spacing = spacing.measure(before, centered.boundaries, max_side)
+  new_spacing = spacing.measure(after, centered.boundaries, max_side)
   if not old_spacing.gaps.is_empty() or not new_spacing.gaps.is_empty() {
     origin = @middle()
     gaps = Gaps {
@@ -68,8 +80,13 @@ pub fn Site.measure(self, max_side: Length?) -> Measurement {
     fail gaps
   }
 
+  blocks = List.filled_by(@boundaries.size, at => Block {
+    boundary: @boundaries[at],
+    volumes: overlay.volumes(before, after, centered.boundaries[at]),
+  })
+
   Measurement {
-    boundary: @boundary,
+    blocks,
     before: SurveySize {
       points: @before.points.size,
       triangles: before.facets.size,
@@ -80,24 +97,43 @@ pub fn Site.measure(self, max_side: Length?) -> Measurement {
       triangles: after.facets.size,
       squared_longest_side: new_spacing.squared_longest_side,
     },
-    volumes: overlay.volumes(before, after, centered.boundary),
+    volumes: total(blocks),
   }
 }
 
-// The volumes are those between the surfaces of this site's surveys, inside its boundary.
-spec fn Site.gives(self, volumes: Volumes) -> Bool {
+pub spec fn is_total(volumes: Volumes, blocks: [Block]) -> Bool {
+  volumes.cut.value() == blocks.sum(block => block.volumes.cut.value())
+    and volumes.fill.value() == blocks.sum(block => block.volumes.fill.value())
+}
+
+fn total(blocks: [Block]) -> Volumes {
+  claim is_total(result, blocks)
+
+  var sum = Volumes.zero()
+  for block in blocks { sum.add(block.volumes) }
+  sum
+}
+
+// Each block has the volumes inside the boundary that's at its position.
+spec fn Site.gives(self, blocks: [Block]) -> Bool {
+  blocks.size == @boundaries.size
+    and every at, block in blocks { @gives_inside(@boundaries[at], block.volumes) }
+}
+
+// The volumes are those between the surfaces of this site's surveys, inside the boundary.
+spec fn Site.gives_inside(self, boundary: Boundary, volumes: Volumes) -> Bool {
   Surface.new(@before) returns _
     and Surface.new(@after) returns _
-    and overlay.volumes(Surface.new(@before), Surface.new(@after), @boundary) returns _
-    and volumes == overlay.volumes(Surface.new(@before), Surface.new(@after), @boundary)
+    and overlay.volumes(Surface.new(@before), Surface.new(@after), boundary) returns _
+    and volumes == overlay.volumes(Surface.new(@before), Surface.new(@after), boundary)
 }
 
 // The volumes are those between two surfaces that each follow their own segments.
-pub spec fn Site.gives_along(self, volumes: Volumes, before: [Segment], after: [Segment]) -> Bool {
+pub spec fn Site.gives_along(self, blocks: [Block], before: [Segment], after: [Segment]) -> Bool {
   opaque
   @centered() returns _
     and @middle() returns _
-    and @centered().gives(volumes)
+    and @centered().gives(blocks)
     and follows(@centered().before, before, shift_to(@middle()))
     and follows(@centered().after, after, shift_to(@middle()))
 }
@@ -119,13 +155,13 @@ spec fn is_avoided(segment: Segment, made: Surface, shift: Shift) -> Bool {
 }
 
 // The span is a side of a triangle of this survey that's used.
-spec fn is_used(span: Span, survey: Survey, boundary: Boundary) -> Bool {
-  Surface.new(survey) returns _ and span.is_used(Surface.new(survey), boundary)
+spec fn is_used(span: Span, survey: Survey, boundaries: [Boundary]) -> Bool {
+  Surface.new(survey) returns _ and span.is_used(Surface.new(survey), boundaries)
 }
 
 spec fn Site.is_within(self, max_side: Length?) -> Bool {
   every span: Span {
-    if is_used(span, @before, @boundary) or is_used(span, @after, @boundary) {
+    if is_used(span, @before, @boundaries) or is_used(span, @after, @boundaries) {
       not span.is_over(max_side)
     }
   }
@@ -134,8 +170,8 @@ spec fn Site.is_within(self, max_side: Length?) -> Bool {
 spec fn Site.has_longest_sides(self, found: Measurement) -> Bool {
   Surface.new(@before) returns _
     and Surface.new(@after) returns _
-    and spacing.is_longest(found.before.squared_longest_side, Surface.new(@before), @boundary)
-    and spacing.is_longest(found.after.squared_longest_side, Surface.new(@after), @boundary)
+    and spacing.is_longest(found.before.squared_longest_side, Surface.new(@before), @boundaries)
+    and spacing.is_longest(found.after.squared_longest_side, Surface.new(@after), @boundaries)
 }
 
 pub spec fn is_gap_in(span: Span, points: [Point], max_side: Length?) -> Bool {
@@ -148,18 +184,18 @@ pub spec fn is_gap_in(span: Span, points: [Point], max_side: Length?) -> Bool {
 spec fn names_each_gap(
   gaps: [Span],
   survey: Survey,
-  boundary: Boundary,
+  boundaries: [Boundary],
   max_side: Length?,
   shift: Shift,
 ) -> Bool {
   (every span: Span {
-    if is_used(span, survey, boundary) and span.is_over(max_side) {
+    if is_used(span, survey, boundaries) and span.is_over(max_side) {
       any gap in gaps { span.moves_to(gap, shift) }
     }
   })
     and (every gap in gaps {
       any span: Span {
-        span.moves_to(gap, shift) and is_used(span, survey, boundary) and span.is_over(max_side)
+        span.moves_to(gap, shift) and is_used(span, survey, boundaries) and span.is_over(max_side)
       }
     })
     and spacing.are_in_order(gaps)
@@ -169,12 +205,12 @@ spec fn names_each_gap(
 pub spec fn Site.moves_to(self, moved: Site, shift: Shift) -> Bool {
   @before.moves_to(moved.before, shift)
     and @after.moves_to(moved.after, shift)
-    and geometry.all_move_to(@boundary.spots, moved.boundary.spots, shift)
+    and boundary.all_move_to(@boundaries, moved.boundaries, shift)
 }
 
 // The same site, on a map whose origin is in the middle of its surveys. So a job is worked out from
 // the very same numbers wherever it is. Everything is in range there, as the surveys cover the
-// boundary.
+// boundaries.
 fn Site.centered(self) -> Site {
   claim @centers_to(result)
   claim @middle() returns _ and result.moves_to(self, shift_to(@middle()))
@@ -183,7 +219,7 @@ fn Site.centered(self) -> Site {
   Site {
     before: seen_from(@before, origin),
     after: seen_from(@after, origin),
-    boundary: @boundary.seen_from(origin.spot),
+    boundaries: @boundaries.map(outline => outline.seen_from(origin.spot)),
   }
 }
 
@@ -217,7 +253,7 @@ fn halfway(values: [Length]) -> Length {
 }
 
 pub proof fn swapping_swaps_the_totals(site: Site, swapped: Site, max_side: Length?) {
-  require swapped == Site { before: site.after, after: site.before, boundary: site.boundary }
+  require swapped == Site { before: site.after, after: site.before, boundaries: site.boundaries }
   claim if site.measure(max_side) returns forward {
     if swapped.measure(max_side) returns backward {
       backward.volumes == forward.volumes.swapped()
@@ -232,7 +268,6 @@ pub proof fn swapping_swaps_the_totals(site: Site, swapped: Site, max_side: Leng
       and (swapped.measure(max_side) returns _ or swapped.measure(max_side) fails _) {
     spec (one, other) = (site.centered(), swapped.centered())
     swapped_sites_center_alike(site, swapped, one, other)
-    overlay.swapping_swaps_the_totals(Surface.new(one.before), Surface.new(one.after), one.boundary)
   }
 }
 

@@ -60,8 +60,10 @@ spec fn Span.is_side_at(self, facets: [Facet], positions: [Int]) -> Bool {
   any at in positions { facets.get(at) is some(facet) and @is_side_of(facet) }
 }
 
-pub spec fn Span.is_used(self, surface: Surface, boundary: Boundary) -> Bool {
-  surface.used(boundary) returns _ and @is_side_at(surface.facets, surface.used(boundary))
+pub spec fn Span.is_used(self, surface: Surface, boundaries: [Boundary]) -> Bool {
+  any boundary in boundaries {
+    surface.used(boundary) returns _ and @is_side_at(surface.facets, surface.used(boundary))
+  }
 }
 
 pub spec fn are_in_order(spans: [Span]) -> Bool {
@@ -89,26 +91,33 @@ fn longest_of(sides: [Span; 3]) -> i128 {
 pub data Spacing { squared_longest_side: i128, gaps: List<Span> }
 
 // No used side is longer, and one is that long, if there are any.
-pub spec fn is_longest(square: Int, surface: Surface, boundary: Boundary) -> Bool {
+pub spec fn is_longest(square: Int, surface: Surface, boundaries: [Boundary]) -> Bool {
   (every span: Span {
-    if span.is_used(surface, boundary) { span.exact_square() <= square }
+    if span.is_used(surface, boundaries) { span.exact_square() <= square }
   })
     and square >= 0
     and (square == 0 or any span: Span {
-      span.is_used(surface, boundary) and span.exact_square() == square
+      span.is_used(surface, boundaries) and span.exact_square() == square
     })
 }
 
-// A side counts whole, even where it runs outside the boundary.
-pub fn measure(surface: Surface, boundary: Boundary, max_side: Length?) -> Spacing {
-  claim is_longest(result.squared_longest_side, surface, boundary)
+// A facet is listed once for each boundary that uses it.
+fn used_by_any(surface: Surface, boundaries: [Boundary]) -> List<Int> {
+  var used = List<Int>()
+  for boundary in boundaries { used.append(surface.used(boundary)) }
+  used
+}
+
+// A side counts whole, even where it runs outside the boundaries.
+pub fn measure(surface: Surface, boundaries: [Boundary], max_side: Length?) -> Spacing {
+  claim is_longest(result.squared_longest_side, surface, boundaries)
   claim every span: Span {
-    result.gaps.has(span) == (span.is_used(surface, boundary) and span.is_over(max_side))
+    result.gaps.has(span) == (span.is_used(surface, boundaries) and span.is_over(max_side))
   }
 
   claim are_in_order(result.gaps)
 
-  used = surface.used(boundary)
+  used = used_by_any(surface, boundaries)
   var longest: i128 = 0, gaps = List<Span>()
   for done, at in used {
     invariant every span: Span {

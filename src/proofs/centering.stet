@@ -90,9 +90,9 @@ proof fn moved_sites_center_alike(site: Site, moved: Site, shift: Shift, one: Si
 }
 
 proof fn swapped_sites_center_alike(site: Site, swapped: Site, one: Site, other: Site) {
-  require swapped == Site { before: site.after, after: site.before, boundary: site.boundary }
+  require swapped == Site { before: site.after, after: site.before, boundaries: site.boundaries }
   require site.centers_to(one), swapped.centers_to(other)
-  claim other == Site { before: one.after, after: one.before, boundary: one.boundary }
+  claim other == Site { before: one.after, after: one.before, boundaries: one.boundaries }
 
   spec (points, swapped_points) = (site.points(), swapped.points())
   prove every origin: Point {

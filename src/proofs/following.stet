@@ -13,7 +13,7 @@ pub proof fn volumes_follow_the_segments(
   max_side: Length?,
 ) {
   require has_segments(site.before, before), has_segments(site.after, after)
-  claim if site.measure(max_side) returns found { site.gives_along(found.volumes, before, after) }
+  claim if site.measure(max_side) returns found { site.gives_along(found.blocks, before, after) }
 
   if site.measure(max_side) returns _ {
     spec (own, shift) = (site.centered(), shift_to(site.middle()))
