@@ -1,27 +1,30 @@
 // Decides whether a job's volumes can be given, and works them out if so.
-import ./boundary { Boundary }
+import ./boundary { Boundary, Fault }
 import ./breaklines { find_segments, segments_of }
 import ./crossings { Crossing }
 import ./geometry { Shift }
-import ./hull
+import ./hull { Hull }
 import ./length { Length }
+import ./overlaps { Overlap }
 import ./point_file { Corner, Reading }
 import ./site { Gaps, Measurement, Site }
 import ./spacing { Span }
 import ./survey { Conflict, Survey, has_one_height_per_spot }
 
-// `kinds` has the kinds of string to follow in both surveys, if any.
+// `blocks` has each boundary's corners, and `kinds` has the kinds of string to follow in both
+// surveys, if any.
 pub data Job {
   before: List<Reading>,
   after: List<Reading>,
-  corners: List<Corner>,
+  blocks: List<List<Corner>>,
   kinds: List<Text> = [],
 }
 
 // Why the volumes are withheld. It has all that's wrong, so that one visit to the files can mend
-// it. But gaps are only looked for if nothing else is wrong.
+// it. But gaps are only looked for if nothing else is wrong. A block is named by its position.
 pub data Withheld {
-  boundary: boundary.Fault?,
+  faults: List<(Int, Fault)> = [],
+  overlaps: List<Overlap> = [],
   before: List<Problem>,
   after: List<Problem>,
   absent_kinds: List<Text>,
@@ -30,14 +33,16 @@ pub data Withheld {
 pub type Problem =
   | conflict(Conflict)
   | encloses_nothing
-  | misses(corner: Corner, distance: F64)
+  | misses(block: Int, corner: Corner, distance: F64)
   | crossing(Box<Crossing>)  // It's large, and would set the size of each of millions of gaps.
   | gap(Span)
 
 // A hull is convex, so if it holds a boundary's corners, it holds all of the ground inside them.
-spec fn covers(readings: [Reading], corners: [Corner]) -> Bool {
+spec fn covers(readings: [Reading], blocks: [List<Corner>]) -> Bool {
   spots = readings.map(reading => reading.spot)
-  hull.enclose_ground(spots) and every corner in corners { hull.surround(spots, corner.spot) }
+  hull.enclose_ground(spots) and every corners in blocks {
+    every corner in corners { hull.surround(spots, corner.spot) }
+  }
 }
 
 // Of any two readings that disagree, at least one is among the problems.
@@ -53,13 +58,16 @@ spec fn names_each_conflict(problems: [Problem], readings: [Reading]) -> Bool {
   }
 }
 
-spec fn names_each_miss(problems: [Problem], readings: [Reading], corners: [Corner]) -> Bool {
+spec fn names_each_miss(problems: [Problem], readings: [Reading], blocks: [List<Corner>]) -> Bool {
   spots = readings.map(reading => reading.spot)
   if not hull.enclose_ground(spots) { return problems.has(:encloses_nothing) }
 
-  every corner in corners {
-    hull.surround(spots, corner.spot)
-      or any problem in problems { problem is :misses(named, _) and named == corner }
+  every block, corners in blocks {
+    every corner in corners {
+      hull.surround(spots, corner.spot) or any problem in problems {
+        problem is :misses(at, named, _) and at == block and named == corner
+      }
+    }
   }
 }
 
@@ -87,7 +95,7 @@ spec fn names_each_crossing(problems: [Problem], readings: [Reading], kinds: [Te
 spec fn Problem.is_real(
   self,
   readings: [Reading],
-  corners: [Corner],
+  blocks: [List<Corner>],
   kinds: [Text],
   max_side: Length?,
 ) -> Bool {
@@ -95,7 +103,9 @@ spec fn Problem.is_real(
   match self {
     :conflict(conflict) => survey.is_conflict_in(readings, conflict)
     :encloses_nothing => not hull.enclose_ground(spots)
-    :misses(corner, _) => corners.has(corner) and not hull.surround(spots, corner.spot)
+    :misses(block, corner, _) => blocks.get(block) is some(corners)
+      and corners.has(corner)
+      and not hull.surround(spots, corner.spot)
     :crossing(crossing) => is_crossing_in(crossing.value, readings, kinds)
     :gap(span) => spots.has(span.from) and spots.has(span.to) and span.is_over(max_side)
   }
@@ -121,18 +131,38 @@ spec fn Job.has_sound_strings(self) -> Bool {
     and every kind in @kinds { @has_kind(kind) }
 }
 
+spec fn are_outlines(blocks: [List<Corner>]) -> Bool {
+  every corners in blocks { boundary.is_outline(corners) }
+}
+
+spec fn share_ground(one: [Corner], other: [Corner]) -> Bool {
+  overlaps.share_ground(boundary.spots_around(one), boundary.spots_around(other))
+}
+
+spec fn are_apart(blocks: [List<Corner>]) -> Bool {
+  every i in 0..blocks.size {
+    every j in i + 1..blocks.size { not share_ground(blocks[i], blocks[j]) }
+  }
+}
+
+spec fn blocks_move_to(blocks: [List<Corner>], moved: [List<Corner>], shift: Shift) -> Bool {
+  moved.size == blocks.size
+    and every at in 0..blocks.size { boundary.corners_move_to(blocks[at], moved[at], shift) }
+}
+
 // Nothing withholds the volumes, unless a limit does.
 spec fn Job.is_sound(self) -> Bool {
   has_one_height_per_spot(@before)
     and has_one_height_per_spot(@after)
-    and covers(@before, @corners)
-    and covers(@after, @corners)
-    and boundary.is_outline(@corners)
+    and covers(@before, @blocks)
+    and covers(@after, @blocks)
+    and are_outlines(@blocks)
+    and are_apart(@blocks)
     and @has_sound_strings()
 }
 
 spec fn Job.has_site(self) -> Bool {
-  @is_sound() and Boundary.new(@corners) returns outline and @site(outline) returns _
+  @is_sound() and boundaries_of(@blocks) returns outlines and @site(outlines) returns _
 }
 
 pub fn Job.measure(self, max_side: Length?) -> Measurement {
@@ -140,23 +170,23 @@ pub fn Job.measure(self, max_side: Length?) -> Measurement {
     has_one_height_per_spot(@before) and has_one_height_per_spot(@after)
   }
 
-  claim if succeeds { covers(@before, @corners) and covers(@after, @corners) }
+  claim if succeeds { covers(@before, @blocks) and covers(@after, @blocks) }
   claim if succeeds { @has_sound_strings() }
 
-  // With no limit, good surveys are only ever refused for a fault in the boundary itself.
+  // With no limit, good surveys are only ever refused for a fault in a boundary, or an overlap.
   claim if max_side is none
       and has_one_height_per_spot(@before)
       and has_one_height_per_spot(@after)
-      and covers(@before, @corners)
-      and covers(@after, @corners)
+      and covers(@before, @blocks)
+      and covers(@after, @blocks)
       and @has_sound_strings() {
-    succeeds or fails Withheld { boundary: some(_), .. }
+    succeeds or fails Withheld { faults: [_, ..], .. } or fails Withheld { overlaps: [_, ..], .. }
   }
 
   // If nothing else is wrong, then it's refused just for its site's gaps, and names all of them.
   claim if @is_sound() { @has_site() }
   claim if @is_sound() and fails Withheld { before, after, .. } {
-    @site(Boundary.new(@corners)).measure(max_side) fails gaps
+    @site(boundaries_of(@blocks)).measure(max_side) fails gaps
       and before == gaps.before.map(span => Problem.gap(span))
       and after == gaps.after.map(span => Problem.gap(span))
   }
@@ -171,8 +201,8 @@ pub fn Job.measure(self, max_side: Length?) -> Measurement {
   claim if fails Withheld { before, after, .. } {
     names_each_conflict(before, @before)
       and names_each_conflict(after, @after)
-      and names_each_miss(before, @before, @corners)
-      and names_each_miss(after, @after, @corners)
+      and names_each_miss(before, @before, @blocks)
+      and names_each_miss(after, @after, @blocks)
   }
 
   claim if fails Withheld { before, after, .. } {
@@ -183,49 +213,63 @@ pub fn Job.measure(self, max_side: Length?) -> Measurement {
 
   // Neither survey is blamed for a problem that it doesn't have.
   claim if fails Withheld { before, after, .. } {
-    (every problem in before { problem.is_real(@before, @corners, @kinds, max_side) })
-      and every problem in after { problem.is_real(@after, @corners, @kinds, max_side) }
+    (every problem in before { problem.is_real(@before, @blocks, @kinds, max_side) })
+      and every problem in after { problem.is_real(@after, @blocks, @kinds, max_side) }
   }
 
-  // What's measured is this job's own points, inside its own boundary.
-  claim if succeeds { result == @site(Boundary.new(@corners)).measure(max_side) }
-  claim if fails Withheld { boundary: some(_), .. } { Boundary.new(@corners) fails _ }
+  // What's measured is this job's own points, inside its own boundaries.
+  claim if succeeds { result == @site(boundaries_of(@blocks)).measure(max_side) }
+  claim if fails Withheld { faults: [_, ..], .. } { boundaries_of(@blocks) fails _ }
 
-  before_problems = find_problems(@before, @corners, @kinds)
-  after_problems = find_problems(@after, @corners, @kinds)
-  absent_kinds = @absent_kinds()
-  outline = Boundary.new(@corners) catch fault {
-    fail Withheld { boundary: fault, before: before_problems, after: after_problems, absent_kinds }
+  problems = Withheld {
+    before: find_problems(@before, @blocks, @kinds),
+    after: find_problems(@after, @blocks, @kinds),
+    absent_kinds: @absent_kinds(),
   }
 
-  if not before_problems.is_empty()
-      or not after_problems.is_empty()
-      or not absent_kinds.is_empty() {
-    fail Withheld { boundary: none, before: before_problems, after: after_problems, absent_kinds }
+  outlines = boundaries_of(@blocks) catch e { fail Withheld { ..problems, faults: e.faults } }
+  shared = overlaps.find(outlines)
+  if not shared.is_empty()
+      or not problems.before.is_empty()
+      or not problems.after.is_empty()
+      or not problems.absent_kinds.is_empty() {
+    fail Withheld { ..problems, overlaps: shared }
   }
 
-  @site(outline).measure(max_side) catch gaps {
+  @site(outlines).measure(max_side) catch gaps {
     fail Withheld {
-      boundary: none,
+      ..problems,
       before: gaps.before.map(span => Problem.gap(span)),
       after: gaps.after.map(span => Problem.gap(span)),
-      absent_kinds,
     }
   }
 }
 
-fn Job.site(self, take boundary: Boundary) -> Site {
+data BadBoundaries { faults: List<(Int, Fault)> }
+
+fn boundaries_of(blocks: [List<Corner>]) -> List<Boundary> {
+  var boundaries = List<Boundary>(), faults = List<(Int, Fault)>()
+  for block, corners in blocks {
+    outline = Boundary.new(corners) catch fault {
+      faults.push((block, fault))
+      continue
+    }
+
+    boundaries.push(outline)
+  }
+
+  if not faults.is_empty() { fail BadBoundaries { faults } }
+  boundaries
+}
+
+fn Job.site(self, take boundaries: List<Boundary>) -> Site {
   proved require has_one_height_per_spot(@before), has_one_height_per_spot(@after)
   claim survey.are_points_of(result.before.points, @before)
     and survey.are_points_of(result.after.points, @after)
   claim has_joins_of(result.before, @before, @kinds) and has_joins_of(result.after, @after, @kinds)
-  claim result.boundaries == [old boundary]
+  claim result.boundaries == old boundaries
 
-  Site {
-    before: survey_of(@before, @kinds),
-    after: survey_of(@after, @kinds),
-    boundaries: [boundary],
-  }
+  Site { before: survey_of(@before, @kinds), after: survey_of(@after, @kinds), boundaries }
 }
 
 spec fn has_joins_of(made: Survey, readings: [Reading], kinds: [Text]) -> Bool {
@@ -260,24 +304,33 @@ pub fn Job.breakline_counts(self) -> (Int, Int)? {
   (breaklines.count(before), breaklines.count(after))
 }
 
-fn find_problems(readings: [Reading], corners: [Corner], kinds: [Text]) -> List<Problem> {
+fn find_problems(readings: [Reading], blocks: [List<Corner>], kinds: [Text]) -> List<Problem> {
   claim result.is_empty()
     == (has_one_height_per_spot(readings)
-      and covers(readings, corners)
+      and covers(readings, blocks)
       and has_no_crossing(readings, kinds))
-  claim names_each_conflict(result, readings) and names_each_miss(result, readings, corners)
+  claim names_each_conflict(result, readings) and names_each_miss(result, readings, blocks)
   claim names_each_crossing(result, readings, kinds)
-  claim every problem in result { problem.is_real(readings, corners, kinds, none) }
+  claim every problem in result { problem.is_real(readings, blocks, kinds, none) }
 
   conflicts = survey.find_conflicts(readings).map(conflict => Problem.conflict(conflict))
   spots = readings.map(reading => reading.spot)
   crossed = crossings.find(find_segments(readings, kinds), spots)
     .map(pair => Problem.crossing(Box.of(pair)))
   ground = hull.around(spots) else return conflicts + [Problem.encloses_nothing] + crossed
-  missed = corners.filter(corner => not ground.covers(corner.spot))
-  conflicts
-    + missed.map(corner => Problem.misses(corner, ground.distance_to(corner.spot)))
-    + crossed
+  conflicts + find_misses(ground, blocks) + crossed
+}
+
+fn find_misses(ground: Hull, blocks: [List<Corner>]) -> List<Problem> {
+  var misses = List<Problem>()
+  for block, corners in blocks {
+    missed = corners.filter(corner => not ground.covers(corner.spot))
+    misses.append(
+      missed.map(corner => Problem.misses(block, corner, ground.distance_to(corner.spot)))
+    )
+  }
+
+  misses
 }
 
 // Either both jobs are refused, or each one's cut is the other's fill, and each survey keeps its
@@ -297,8 +350,8 @@ pub proof fn swapping_the_surveys_swaps_the_totals(job: Job, swapped: Job, max_s
 
   if job.measure(max_side) returns _
       and (swapped.measure(max_side) returns _ or swapped.measure(max_side) fails _) {
-    spec outline = Boundary.new(job.corners)
-    site.swapping_swaps_the_totals(job.site(outline), swapped.site(outline), max_side)
+    spec outlines = boundaries_of(job.blocks)
+    site.swapping_swaps_the_totals(job.site(outlines), swapped.site(outlines), max_side)
   }
 }
 
@@ -309,7 +362,7 @@ pub proof fn moving_the_job_changes_nothing(job: Job, moved: Job, shift: Shift, 
   require moved.kinds == job.kinds
   require breaklines.survey_moves_to(job.before, moved.before, job.kinds, shift)
   require breaklines.survey_moves_to(job.after, moved.after, job.kinds, shift)
-  require boundary.corners_move_to(job.corners, moved.corners, shift)
+  require blocks_move_to(job.blocks, moved.blocks, shift)
   claim if job.measure(max_side) returns here {
     if moved.measure(max_side) returns there { there.has_figures_of(here) }
   }
@@ -319,9 +372,8 @@ pub proof fn moving_the_job_changes_nothing(job: Job, moved: Job, shift: Shift, 
   // Each check gives both jobs the same verdict, and then one's site is the other's, moved.
   soundness_moves(job, moved, shift)
   if job.has_site() and moved.has_site() {
-    spec here = job.site(Boundary.new(job.corners))
-    spec there = moved.site(Boundary.new(moved.corners))
-    boundary.outlines_move(job.corners, moved.corners, shift)
+    spec here = job.site(boundaries_of(job.blocks))
+    spec there = moved.site(boundaries_of(moved.blocks))
     survey_moves(here.before, there.before, job.before, moved.before, job.kinds, shift)
     survey_moves(here.after, there.after, job.after, moved.after, job.kinds, shift)
     site.moving_changes_nothing(here, there, shift, max_side)
@@ -360,7 +412,7 @@ proof fn soundness_moves(job: Job, moved: Job, shift: Shift) {
   require moved.kinds == job.kinds
   require breaklines.survey_moves_to(job.before, moved.before, job.kinds, shift)
   require breaklines.survey_moves_to(job.after, moved.after, job.kinds, shift)
-  require boundary.corners_move_to(job.corners, moved.corners, shift)
+  require blocks_move_to(job.blocks, moved.blocks, shift)
   claim if job.is_sound() { moved.is_sound() }
 
   // Neither survey gains a conflict.
@@ -372,9 +424,8 @@ proof fn soundness_moves(job: Job, moved: Job, shift: Shift) {
   crossings_move(job.after, moved.after, job.kinds, shift)
 
   // The outline stays simple, and both surveys still cover it.
-  boundary.outlines_move(job.corners, moved.corners, shift)
-  cover_moves(job.before, job.corners, moved.before, moved.corners, shift)
-  cover_moves(job.after, job.corners, moved.after, moved.corners, shift)
+  cover_moves(job.before, job.blocks, moved.before, moved.blocks, shift)
+  cover_moves(job.after, job.blocks, moved.after, moved.blocks, shift)
 }
 
 proof fn crossings_move(readings: [Reading], moved: [Reading], kinds: [Text], shift: Shift) {
@@ -392,14 +443,14 @@ proof fn crossings_move(readings: [Reading], moved: [Reading], kinds: [Text], sh
 
 proof fn cover_moves(
   readings: [Reading],
-  corners: [Corner],
+  blocks: [List<Corner>],
   moved: [Reading],
-  moved_corners: [Corner],
+  moved_blocks: [List<Corner>],
   shift: Shift,
 ) {
   require survey.readings_move_to(readings, moved, shift)
-  require boundary.corners_move_to(corners, moved_corners, shift)
-  claim if covers(readings, corners) { covers(moved, moved_corners) }
+  require blocks_move_to(blocks, moved_blocks, shift)
+  claim if covers(readings, blocks) { covers(moved, moved_blocks) }
 
   hull.ground_moves(
     readings.map(reading => reading.spot),
@@ -416,7 +467,7 @@ pub proof fn a_limit_that_passes_changes_nothing(job: Job, max_side: Length?) {
   claim if job.measure(max_side) returns _ { not job.measure(none) fails _ }
 
   if job.measure(max_side) returns _ {
-    site.a_limit_that_passes_changes_nothing(job.site(Boundary.new(job.corners)), max_side)
+    site.a_limit_that_passes_changes_nothing(job.site(boundaries_of(job.blocks)), max_side)
   }
 }
 
@@ -437,7 +488,7 @@ pub proof fn unchanged_ground_has_no_cut_or_fill(job: Job, max_side: Length?) {
   }
 
   if job.measure(max_side) returns _ {
-    spec own = job.site(Boundary.new(job.corners))
+    spec own = job.site(boundaries_of(job.blocks))
     survey_moves(own.before, own.after, job.before, job.after, job.kinds, in_place)
     prove own.before == own.after
   }
@@ -446,10 +497,10 @@ pub proof fn unchanged_ground_has_no_cut_or_fill(job: Job, max_side: Length?) {
 pub proof fn no_triangle_cuts_across_a_breakline(job: Job, max_side: Length?) {
   spec (before, after) = (segments_of(job.before, job.kinds), segments_of(job.after, job.kinds))
   claim if job.measure(max_side) returns found {
-    job.site(Boundary.new(job.corners)).gives_along(found.blocks, before, after)
+    job.site(boundaries_of(job.blocks)).gives_along(found.blocks, before, after)
   }
 
   if job.measure(max_side) returns _ {
-    site.volumes_follow_the_segments(job.site(Boundary.new(job.corners)), before, after, max_side)
+    site.volumes_follow_the_segments(job.site(boundaries_of(job.blocks)), before, after, max_side)
   }
 }

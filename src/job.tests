@@ -11,7 +11,11 @@ const level = "0 0 5\n10 0 5\n10 10 5\n0 10 5\n"
 const square = "0 0\n10 0\n10 10\n0 10\n"
 
 fn job(before: Str, after: Str, outline: Str) -> Job {
-  Job { before: parse_survey(before), after: parse_survey(after), corners: parse_boundary(outline) }
+  Job {
+    before: parse_survey(before),
+    after: parse_survey(after),
+    blocks: [parse_boundary(outline)],
+  }
 }
 
 fn Job.withheld(self, max_side: Length? = none) -> Withheld {
@@ -28,8 +32,8 @@ test "a boundary may run along the very edge of the surveys" {
 
 test "a corner one tick outside a survey withholds the volumes" {
   short = "0 0 5\n10 0 5\n10 9.999999999 5\n0 10 5"
-  expect job(short, level, square).withheld().before is [:misses(Corner { line: 3, .. }, _)]
-  expect job(level, short, square).withheld().after is [:misses(Corner { line: 3, .. }, _)]
+  expect job(short, level, square).withheld().before is [:misses(0, Corner { line: 3, .. }, _)]
+  expect job(level, short, square).withheld().after is [:misses(0, Corner { line: 3, .. }, _)]
 }
 
 test "a conflict withholds the volumes, even outside the boundary" {
@@ -45,9 +49,9 @@ test "a survey that encloses no ground covers nothing" {
 
 test "all the problems are found in one run" {
   withheld = job(level + "0 0 6", "0 0 1\n4 0 1\n0 4 1\n0 4 2", "0 0\n9 9\n9 0\n0 9").withheld()
-  expect withheld.boundary is some(:meets_itself(_, _))
+  expect withheld.faults is [(0, :meets_itself(_, _))]
   expect withheld.before is [:conflict(_)]
-  expect withheld.after is [:conflict(_), :misses(_, _), :misses(_, _), :misses(_, _)]
+  expect withheld.after is [:conflict(_), :misses(0, _, _), :misses(0, _, _), :misses(0, _, _)]
 }
 
 test "the same grid in another order has no cut or fill" (seed: Int) {

@@ -1,6 +1,7 @@
-// benchvol [--breaklines KINDS] [--max-side LENGTH] BEFORE AFTER BOUNDARY
+// benchvol [--breaklines KINDS] [--max-side LENGTH] BEFORE AFTER BOUNDARY...
 //
-// Reads two surveys of a bench and a boundary, and prints the cut and the fill between them.
+// Reads two surveys of a bench and each block's boundary, and prints the cut and the fill between
+// them.
 import cli
 import io
 import ./breaklines
@@ -9,11 +10,11 @@ import ./length { Length }
 import ./point_file { BadLine, PointNumbers }
 import ./report { Names }
 
-// Reports the cut and the fill between two surveys, inside a boundary.
+// Reports the cut and the fill between two surveys, inside one or more boundaries.
 data Options {
   before: cli.File,    // the survey before the work, as lines of x y height or name x y height code
   after: cli.File,     // the survey after the work, in the same form
-  boundary: cli.File,  // the outline's corners in order, with x and y on each line
+  boundaries: Files,   // each block's corners in order, with x and y on each line
   breaklines: Kinds?,  // follow the strings with these codes, such as CREST,TOE
   max_side: MaxSide?,  // withhold the volumes if they rest on a triangle with a longer side
 }
@@ -21,10 +22,12 @@ data Options {
 Options is cli.Cli {
   before as "BEFORE",
   after as "AFTER",
-  boundary as "BOUNDARY",
+  boundaries as "BOUNDARY",
   breaklines as "--breaklines KINDS",
   max_side as "--max-side LENGTH"
 }
+
+type Files = List<cli.File> where it.size > 0
 
 type MaxSide { ticks: Length } where ticks > 0
 
@@ -108,13 +111,13 @@ fn run(options: Options) {
   names = Names {
     before: options.before.text(),
     after: options.after.text(),
-    boundary: options.boundary.text(),
+    boundaries: options.boundaries.map(file => file.text()),
   }
 
   inputs = Job {
     before: load(options.before, point_file.parse_survey),
     after: load(options.after, point_file.parse_survey),
-    corners: load(options.boundary, point_file.parse_boundary),
+    blocks: options.boundaries.map(file => load(file, point_file.parse_boundary)),
     kinds: options.breaklines?.names else [],
   }
 

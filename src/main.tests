@@ -759,3 +759,161 @@ test "the same points and segments have no cut or fill, however they're shot" (s
     expect printed_totals("old new edge {follow}") == [0.0, 0.0]
   })
 }
+
+const lowered_plot = "0,0,9\n40,0,9\n40,30,9\n0,30,9\n"
+const west_half = "0,0\n20,0\n20,30\n0,30\n"
+const east_half = "20,0\n40,0\n40,30\n20,30\n"
+
+// Each block is a file's name, and what it holds.
+fn with_blocks(before: [u8], after: [u8], blocks: [(Str, Str)], scene: fn()) {
+  with_files(before, after, "", () => {
+    for (name, outline) in blocks { scenarios.write_file(name, outline) }
+    scene()
+  })
+}
+
+test "each block has its own line, and cut in one doesn't cancel fill in another" with scenarios {
+  blocks = [("west", west_half), ("east", east_half)]
+  with_blocks(level_plot, "0,0,9\n40,0,11\n40,30,11\n0,30,9\n", blocks, () => {
+    expected = """
+      Before    old   4 points, 2 triangles, longest side 50.000
+      After     new   4 points, 2 triangles, longest side 50.000
+      Boundary  west  4 corners, 600.000 square units, cut 300.000, fill 0.000
+      Boundary  east  4 corners, 600.000 square units, cut 0.000, fill 300.000
+
+      Cut   300.000 cubic units
+      Fill  300.000 cubic units
+
+      """
+    expect run_command("old new west east") == CommandResult { stdout: expected }
+  })
+}
+
+test "a block may sit in the crook of another, or touch it at a corner" with scenarios {
+  blocks = [
+    ("ramp", "0,0\n30,0\n30,10\n10,10\n10,30\n0,30\n"),
+    ("b2", "10,20\n20,20\n20,10\n10,10\n"),
+    ("northeast", "20,20\n40,20\n40,30\n20,30\n"),
+  ]
+  with_blocks(level_plot, "0,0,8\n40,0,8\n40,30,8\n0,30,8\n", blocks, () => {
+    expected = """
+      Before    old        4 points, 2 triangles, longest side 50.000
+      After     new        4 points, 2 triangles, longest side 50.000
+      Boundary  ramp       6 corners, 500.000 square units, cut 1000.000, fill 0.000
+      Boundary  b2         4 corners, 100.000 square units, cut 200.000, fill 0.000
+      Boundary  northeast  4 corners, 200.000 square units, cut 400.000, fill 0.000
+
+      Cut   1600.000 cubic units
+      Fill     0.000 cubic units
+
+      """
+    expect run_command("old new ramp b2 northeast") == CommandResult { stdout: expected }
+  })
+}
+
+test "the blocks are added before they're rounded" with scenarios {
+  blocks = [("one", "0,0\n10,0\n0,8\n"), ("two", "0,20\n10,20\n0,28\n")]
+  with_blocks(level_plot, "0,0,10\n40,0,9\n40,30,9\n0,30,10\n", blocks, () => {
+    expected = """
+      Before    old  4 points, 2 triangles, longest side 50.000
+      After     new  4 points, 2 triangles, longest side 50.000
+      Boundary  one  3 corners, 40.000 square units, cut 3.333, fill 0.000
+      Boundary  two  3 corners, 40.000 square units, cut 3.333, fill 0.000
+
+      Cut   6.667 cubic units
+      Fill  0.000 cubic units
+
+      """
+    expect run_command("old new one two") == CommandResult { stdout: expected }
+  })
+}
+
+test "the ground between blocks isn't held to the limit" with scenarios {
+  before = "0,0,10\n0,3,10\n4,0,10\n4,3,10\n10,0,10\n10,3,10\n50,0,10\n50,3,10\n54,0,10\n54,3,10\n"
+  after = "0,0,9\n0,3,9\n4,0,9\n4,3,9\n10,0,9\n10,3,9\n50,0,9\n50,3,9\n54,0,9\n54,3,9\n"
+  blocks = [("far", "50,0\n54,0\n54,3\n50,3\n"), ("near", "4,0\n10,0\n10,3\n4,3\n")]
+  with_blocks(before, after, blocks, () => {
+    expected = """
+      Before    old   10 points, 8 triangles, longest side 6.709
+      After     new   10 points, 8 triangles, longest side 6.709
+      Boundary  far   4 corners, 12.000 square units, cut 12.000, fill 0.000
+      Boundary  near  4 corners, 18.000 square units, cut 18.000, fill 0.000
+
+      Cut   30.000 cubic units
+      Fill   0.000 cubic units
+
+      """
+    expect run_command("old new far near --max-side 7") == CommandResult { stdout: expected }
+  })
+}
+
+test "a gap that two blocks rest on is told once" with scenarios {
+  blocks = [("west", west_half), ("east", east_half)]
+  with_blocks(level_plot, lowered_plot, blocks, () => {
+    expect run_command("--max-side 45 old new west east") == withheld([
+      "old: a gap of 50.000 from (0, 30) to (40, 0)",
+      "new: a gap of 50.000 from (0, 30) to (40, 0)",
+    ])
+  })
+}
+
+test "every block follows the breaklines" with scenarios {
+  after = "1,0,0,13,CREST\n2,40,30,13,CREST\n3,40,0,10,SPOT\n4,0,30,10,SPOT\n"
+  blocks = [("south", "0,0\n40,0\n40,30\n"), ("north", "0,0\n40,30\n0,30\n")]
+  with_blocks(level_plot, after, blocks, () => {
+    expected = """
+      Before    old    4 points, 2 triangles, 0 breaklines, longest side 50.000
+      After     new    4 points, 2 triangles, 1 breakline, longest side 50.000
+      Boundary  south  3 corners, 600.000 square units, cut 0.000, fill 1200.000
+      Boundary  north  3 corners, 600.000 square units, cut 0.000, fill 1200.000
+
+      Cut      0.000 cubic units
+      Fill  2400.000 cubic units
+
+      """
+    expect run_command("--breaklines CREST old new south north")
+      == CommandResult { stdout: expected }
+  })
+}
+
+test "a survey's missed corners go by boundary, and its conflict is told once" with scenarios {
+  blocks = [
+    ("east", "30,0\n42,10\n30,30\n"),
+    ("mid", "10,0\n30,0\n30,30\n10,30\n"),
+    ("west", "-1,10\n10,0\n10,30\n"),
+  ]
+  with_blocks(level_plot, "0,0,9\n40,0,9\n40,30,9\n0,30,9\n0,0,8\n", blocks, () => {
+    expect run_command("old new east mid west") == withheld([
+      "east:2: the corner at (42, 10) isn't covered by old, which stops 2.000 short of it",
+      "west:1: the corner at (-1, 10) isn't covered by old, which stops 1.000 short of it",
+      "new:5: conflicting heights at (0, 0): 8 here, but 9 on line 1",
+      "east:2: the corner at (42, 10) isn't covered by new, which stops 2.000 short of it",
+      "west:1: the corner at (-1, 10) isn't covered by new, which stops 1.000 short of it",
+    ])
+  })
+}
+
+test "each boundary's fault is listed" with scenarios {
+  blocks = [("west", "0,0\n5,5\n"), ("mid", "10,0\n30,0\n30,30\n10,30\n"), ("east", "35,0\n40,5\n")]
+  with_blocks(level_plot, lowered_plot, blocks, () => {
+    expect run_command("old new west mid east") == withheld([
+      "west: a boundary needs at least three different corners",
+      "east: a boundary needs at least three different corners",
+    ])
+  })
+}
+
+fn overlap(one: Str, other: Str, side: Str) -> Text {
+  "{one}: overlaps {other} at the side from {side}, so some ground would count twice"
+}
+
+test "blocks that overlap get no volumes, and nor does one that's named twice" with scenarios {
+  blocks = [("west", west_half), ("east", east_half), ("pit", small_square)]
+  limit = each("", " --max-side 1")
+  with_blocks(level_plot, each(lowered_plot, level_plot), blocks, () => {
+    expect run_command("old new west east pit{limit}")
+      == withheld([overlap("west", "pit", "(2, 2) to (8, 2)")])
+    expect run_command("old new east west east{limit}")
+      == withheld([overlap("east", "east", "(20, 0) to (40, 0)")])
+  })
+}

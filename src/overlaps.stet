@@ -15,6 +15,31 @@ data Bend { from: Spot, at: Spot, to: Spot }
 // The tree's entries are positions in `bends`.
 type Ring { bends: List<Bend>, tree: BoxTree }
 
+spec fn bends_of(spots: [Spot]) -> [Bend] {
+  range_list(0, spots.size).map(at => Bend {
+    from: spots[if at > 0 { at - 1 } else { spots.size - 1 }],
+    at: spots[at],
+    to: spots[if at + 1 < spots.size { at + 1 } else { 0 }],
+  })
+}
+
+spec fn is_inside(spot: Spot, bends: [Bend]) -> Bool {
+  bends.count(bend => bend.passes_south_of(spot)) % 2 == 1
+    and every bend in bends { not bend.passes_through(spot) }
+}
+
+// This tries every pair of bends, where the code searches a tree.
+spec fn reaches_into(bends: [Bend], others: [Bend]) -> Bool {
+  opaque
+  (any bend in bends {
+    any other in others { bend.enters(other) }
+  }) or (bends.first() is some(first) and is_inside(first.at, others))
+}
+
+pub spec fn share_ground(one: [Spot], other: [Spot]) -> Bool {
+  reaches_into(bends_of(one), bends_of(other)) or reaches_into(bends_of(other), bends_of(one))
+}
+
 // Returns each two boundaries that share some area, and don't just touch, in the boundaries' order.
 pub fn find(boundaries: [Boundary]) -> List<Overlap> {
   rings = boundaries.map(boundary => Ring.of(boundary.spots))

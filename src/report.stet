@@ -1,34 +1,48 @@
 // The words and the layout of all that the program prints.
-import big { Integer }
+import big { Integer, Nat }
 import unicode
 import ./boundary { Fault, Side }
 import ./breaklines { Segment }
 import ./job { Problem, Withheld }
 import ./length
+import ./overlaps { Overlap }
 import ./point_file { BadLine }
-import ./site { Measurement, SurveySize }
+import ./site { Block, Measurement, SurveySize }
 
 // The files' names, as the user gave them.
-pub data Names { before: Text, after: Text, boundary: Text }
+pub data Names { before: Text, after: Text, boundaries: List<Text> }
 
 const places = 3
 
 pub fn volumes(names: Names, measurement: Measurement, breaklines: (Int, Int)?) -> Text {
-  unit = Integer.from_int(length.ticks_per_unit)
-  area = figure(measurement.blocks[0].boundary.doubled_area(), unit.pow(2).mul_int(2))
-  corners = measurement.blocks[0].boundary.spots.size
-  inputs: List<List<Text>> = [
+  var inputs: List<List<Text>> = [
     ["Before", names.before, size_text(measurement.before, breaklines?.0)],
     ["After", names.after, size_text(measurement.after, breaklines?.1)],
-    ["Boundary", names.boundary, "{corners} corners, {area} square units"],
   ]
 
+  for at, block in measurement.blocks {
+    inputs.push(["Boundary", names.boundaries[at], block_text(block, measurement.blocks.size == 1)])
+  }
+
   totals: List<List<Text>> = [
-    ["Cut", "{figure(measurement.volumes.cut.to_integer(), unit.pow(3))} cubic units"],
-    ["Fill", "{figure(measurement.volumes.fill.to_integer(), unit.pow(3))} cubic units"],
+    ["Cut", "{volume_text(measurement.volumes.cut)} cubic units"],
+    ["Fill", "{volume_text(measurement.volumes.fill)} cubic units"],
   ]
 
   unicode.format_table(inputs, []) + "\n" + unicode.format_table(totals, [:left, :right])
+}
+
+fn block_text(block: Block, is_alone: Bool) -> Text {
+  unit = Integer.from_int(length.ticks_per_unit)
+  area = figure(block.boundary.doubled_area(), unit.pow(2).mul_int(2))
+  outline = "{block.boundary.spots.size} corners, {area} square units"
+  if is_alone { return outline }
+
+  "{outline}, cut {volume_text(block.volumes.cut)}, fill {volume_text(block.volumes.fill)}"
+}
+
+fn volume_text(cubic_ticks: Nat) -> Text {
+  figure(cubic_ticks.to_integer(), Integer.from_int(length.ticks_per_unit).pow(3))
 }
 
 fn size_text(size: SurveySize, breaklines: Int?) -> Text {
@@ -58,25 +72,30 @@ fn figure(amount: Integer, per_unit: Integer) -> Text {
 
 // One line for each problem, which begins with the file and the line to look at, if any.
 pub fn problems(names: Names, withheld: Withheld) -> List<Text> {
-  claim if withheld.boundary is some(fault) { result.has(fault_text(names.boundary, fault)) }
+  claim every fault in withheld.faults {
+    result.has(fault_text(names.boundaries, fault.0, fault.1))
+  }
+
+  claim every overlap in withheld.overlaps { result.has(overlap_text(names.boundaries, overlap)) }
   claim every problem in withheld.before {
-    result.has(problem_text(names.before, names.boundary, problem))
+    result.has(problem_text(names.before, names.boundaries, problem))
   }
 
   claim every problem in withheld.after {
-    result.has(problem_text(names.after, names.boundary, problem))
+    result.has(problem_text(names.after, names.boundaries, problem))
   }
 
   claim every kind in withheld.absent_kinds { result.has(absent_text(kind)) }
 
   var lines = List<Text>()
-  if withheld.boundary is some(fault) { lines.push(fault_text(names.boundary, fault)) }
+  for (block, fault) in withheld.faults { lines.push(fault_text(names.boundaries, block, fault)) }
+  for overlap in withheld.overlaps { lines.push(overlap_text(names.boundaries, overlap)) }
   for problem in withheld.before {
-    lines.push(problem_text(names.before, names.boundary, problem))
+    lines.push(problem_text(names.before, names.boundaries, problem))
   }
 
   for problem in withheld.after {
-    lines.push(problem_text(names.after, names.boundary, problem))
+    lines.push(problem_text(names.after, names.boundaries, problem))
   }
 
   for kind in withheld.absent_kinds { lines.push(absent_text(kind)) }
@@ -85,7 +104,14 @@ pub fn problems(names: Names, withheld: Withheld) -> List<Text> {
 
 fn absent_text(kind: Str) -> Text { "benchvol: neither survey has a breakline coded {kind}" }
 
-fn fault_text(file: Str, fault: Fault) -> Text {
+fn overlap_text(files: [Text], overlap: Overlap) -> Text {
+  (from, to) = overlap.side
+  "{files[overlap.first]}: overlaps {files[overlap.second]} at the side from {from.text()} "
+    + "to {to.text()}, so some ground would count twice"
+}
+
+fn fault_text(files: [Text], block: Int, fault: Fault) -> Text {
+  file = files[block]
   match fault {
     :too_few_corners => "{file}: a boundary needs at least three different corners"
     :meets_itself(a, b) =>
@@ -96,7 +122,7 @@ fn fault_text(file: Str, fault: Fault) -> Text {
 
 fn side_text(side: Side) -> Text { "from {side.from.spot.text()} to {side.to.spot.text()}" }
 
-fn problem_text(file: Str, boundary_file: Str, problem: Problem) -> Text {
+fn problem_text(file: Str, boundary_files: [Text], problem: Problem) -> Text {
   match problem {
     :conflict(conflict) => {
       (first, later) = (conflict.first, conflict.later)
@@ -105,9 +131,9 @@ fn problem_text(file: Str, boundary_file: Str, problem: Problem) -> Text {
     }
     :encloses_nothing =>
       "{file}: covers none of the boundary, as it doesn't have three points that are out of line"
-    :misses(corner, distance) =>
-      "{boundary_file}:{corner.line}: the corner at {corner.spot.text()} isn't covered by {file}, "
-        + "which stops {distance_text(distance)} short of it"
+    :misses(block, corner, distance) =>
+      "{boundary_files[block]}:{corner.line}: the corner at {corner.spot.text()} "
+        + "isn't covered by {file}, which stops {distance_text(distance)} short of it"
     :crossing(pair) => "{file}:{pair.first.from.line}: {segment_text(pair.first)} "
       + "crosses {segment_text(pair.second)}"
     :gap(span) => "{file}: a gap of {length_text(span.squared_length())} "
