@@ -353,12 +353,14 @@ fn gap_lines(
   limit: Int,
   segments: [model.Segment] = [],
 ) -> List<Text> {
-  model.used_sides(ground, outline, segments)
-    .filter(side => model.thousandths(side) > limit)
-    .map(side => {
-      ends = [side.0, side.1].map(((x, y)) => "({x + origin[0]}, {y + origin[1]})")
-      "{file}: a gap of {three_places(model.thousandths(side))} from {ends[0]} to {ends[1]}"
-    })
+  lines_over(limit, file, model.used_sides(ground, outline, segments), origin)
+}
+
+fn lines_over(limit: Int, file: Str, sides: [model.Segment], origin: [Offset; 3]) -> List<Text> {
+  sides.filter(side => model.thousandths(side) > limit).map(side => {
+    ends = [side.0, side.1].map(((x, y)) => "({x + origin[0]}, {y + origin[1]})")
+    "{file}: a gap of {three_places(model.thousandths(side))} from {ends[0]} to {ends[1]}"
+  })
 }
 
 // The limit is the length of one of the job's own sides, or just short of it.
@@ -915,5 +917,130 @@ test "blocks that overlap get no volumes, and nor does one that's named twice" w
       == withheld([overlap("west", "pit", "(2, 2) to (8, 2)")])
     expect run_command("old new east west east{limit}")
       == withheld([overlap("east", "east", "(20, 0) to (40, 0)")])
+  })
+}
+
+test "the first file that can't be used stops the run, whatever the others hold" with scenarios {
+  blocks = [("short", "0,0\n5,5"), ("torn", "0,0\n5,x"), ("listed", "1,1,1\n2,9,1\n3,9,9")]
+  (first, later) = (each("torn", "listed", "gone"), each("torn", "listed", "gone"))
+  with_blocks(level_plot, lowered_plot, blocks, () => {
+    expect run_command("old new short {first} {later}") == run_command("old new {first}")
+  })
+}
+
+test "overlaps come first, and other problems are told once for all the blocks" with scenarios {
+  blocks = [("west", west_half), ("east", east_half), ("pit", small_square)]
+  with_blocks(crossed_toes, "", blocks, () => {
+    expect run_command("old new pit east west --breaklines TOE,TOW") == withheld([
+      overlap("pit", "west", "(2, 2) to (8, 2)"),
+      "old:1: TOE1 from line 1 to line 3 crosses TOE01 from line 2 to line 4",
+      "new: covers none of the boundary, as it doesn't have three points that are out of line",
+      "benchvol: neither survey has a breakline coded TOW",
+    ])
+  })
+}
+
+type DrawnBlock { name: Text, outline: List<(Int, Int)> }
+
+// Two to four blocks, on the ground that a DrawnJob's surveys cover.
+fn draw_blocks(edit rng: random.Rng, may_overlap: Bool) -> List<DrawnBlock> {
+  count = 2 + rng.below(3)
+  var blocks = List<DrawnBlock>()
+  while blocks.size < count {
+    (side, tries) = (2 + rng.below(3), rng.below(10))
+    (east, north) = (rng.below(9 - side), rng.below(9 - side))
+    outline = model.random_outline(edit rng, side, tries).map(((x, y)) => (x + east, y + north))
+    if may_overlap or not blocks.any(block => model.share_ground(block.outline, outline)) {
+      blocks.push(DrawnBlock { name: "b{blocks.size}", outline })
+    }
+  }
+
+  blocks
+}
+
+fn write_blocks(blocks: [DrawnBlock], origin: [Offset; 3]) {
+  for block in blocks {
+    lines = block.outline.map(((x, y)) => "{x + origin[0]} {y + origin[1]}")
+    scenarios.write_file(block.name, lines.join("\n"))
+  }
+}
+
+fn names_of(blocks: [DrawnBlock]) -> Text { blocks.map(block => copy block.name).join(" ") }
+
+test "blocks get the figures that they get alone, and the model's totals in any order" (
+  seed: Int,
+  origin: [Offset; 3],
+) with scenarios {
+  var rng = random.new(seed)
+  drawn = DrawnJob(edit rng)
+  blocks = draw_blocks(edit rng, may_overlap: false)
+  var shuffled = copy blocks
+  rng.shuffle(edit shuffled)
+  modeled = blocks.map(block => model.volumes(drawn.before, drawn.after, block.outline))
+  (cut, fill) = (modeled.sum(volumes => volumes.0), modeled.sum(volumes => volumes.1))
+  drawn.with_files(edit rng, origin, () => {
+    write_blocks(blocks, origin)
+    report = run_command("old new {names_of(blocks)}").stdout
+    for at, block in blocks {
+      alone = run_command("old new {block.name}").stdout
+      figures = alone.lines().last_items(2).filter_map(line => line.words().get(1))
+      expect report.lines()[2 + at] == "{alone.lines()[2]}, cut {figures[0]}, fill {figures[1]}"
+    }
+
+    totals = printed_totals("old new {names_of(blocks)}")
+    expect (totals[0] - cut).abs() < 0.000_500_01 and (totals[1] - fill).abs() < 0.000_500_01
+    expect printed_totals("new old {names_of(shuffled)}") == totals.reversed()
+  })
+}
+
+test "the longest sides and the gaps are those of the triangles that any block uses" (
+  seed: Int,
+  origin: [Offset; 3],
+) with scenarios {
+  var rng = random.new(seed)
+  drawn = DrawnJob(edit rng)
+  blocks = draw_blocks(edit rng, may_overlap: false)
+  outlines = blocks.map(block => copy block.outline)
+  sides = [drawn.before, drawn.after].map(ground => model.sides_used_by_any(ground, outlines))
+  longest = sides.filter_map(used => used.map(side => model.thousandths(side)).max())
+  limit = 1 + rng.below(max(longest[0], longest[1]) - 1)
+  gaps = lines_over(limit, "old", sides[0], origin) + lines_over(limit, "new", sides[1], origin)
+  drawn.with_files(edit rng, origin, () => {
+    write_blocks(blocks, origin)
+    report = run_command("old new {names_of(blocks)}").stdout
+    for at, side in longest {
+      expect report.lines()[at].ends_with(" side {three_places(side)}")
+    }
+
+    expect run_command("old new {names_of(blocks)} --max-side {three_places(limit)}")
+      == withheld(gaps.map(line => line[..]))
+  })
+}
+
+test "blocks are refused just if they overlap, with a line for each pair" (
+  seed: Int,
+  origin: [Offset; 3],
+) with scenarios {
+  var rng = random.new(seed), pairs = List<Text>()
+  drawn = DrawnJob(edit rng)
+  blocks = draw_blocks(edit rng, may_overlap: true)
+  for at, one in blocks {
+    for other in blocks[at + 1..] {
+      if model.share_ground(one.outline, other.outline) {
+        pairs.push("{one.name}: overlaps {other.name} at")
+      }
+    }
+  }
+
+  drawn.with_files(edit rng, origin, () => {
+    write_blocks(blocks, origin)
+    outcome = run_command("old new {names_of(blocks)}")
+    if pairs.is_empty() {
+      expect outcome.exit_code == 0
+    } else {
+      lines = outcome.stderr.lines()
+      expect outcome.exit_code == 1 and outcome.stdout == "" and lines.size == pairs.size + 1
+      for at, pair in pairs { expect lines[at].starts_with(pair) }
+    }
   })
 }

@@ -255,6 +255,11 @@ pub fn used_sides(
   sides.keys().sorted()
 }
 
+// The same for several blocks, with no breaklines.
+pub fn sides_used_by_any(ground: [(Int, Int, Int)], outlines: [List<(Int, Int)>]) -> List<Segment> {
+  Set.of(outlines.flat_map(outline => used_sides(ground, outline))).keys().sorted()
+}
+
 // The fewest thousandths that are at least as long as a segment.
 pub fn thousandths(segment: Segment) -> Int {
   (a, b) = segment
