@@ -7,9 +7,11 @@ import ./hull { Hull }
 import ./length { Length }
 import ./overlaps { Overlap }
 import ./point_file { Corner, Reading }
-import ./site { Gaps, Measurement, Site }
+import ./site { Block, Gaps, Measurement, Site }
 import ./spacing { Span }
 import ./survey { Conflict, Survey, has_one_height_per_spot }
+
+part proofs/blocks, proofs/moved_blocks
 
 // `blocks` has each boundary's corners, and `kinds` has the kinds of string to follow in both
 // surveys, if any.
@@ -58,15 +60,19 @@ spec fn names_each_conflict(problems: [Problem], readings: [Reading]) -> Bool {
   }
 }
 
+spec fn names_miss(problems: [Problem], block: Int, corner: Corner) -> Bool {
+  any problem in problems {
+    problem is :misses(at, named, _) and at == block and named == corner
+  }
+}
+
 spec fn names_each_miss(problems: [Problem], readings: [Reading], blocks: [List<Corner>]) -> Bool {
   spots = readings.map(reading => reading.spot)
   if not hull.enclose_ground(spots) { return problems.has(:encloses_nothing) }
 
   every block, corners in blocks {
     every corner in corners {
-      hull.surround(spots, corner.spot) or any problem in problems {
-        problem is :misses(at, named, _) and at == block and named == corner
-      }
+      hull.surround(spots, corner.spot) or names_miss(problems, block, corner)
     }
   }
 }
@@ -132,16 +138,48 @@ spec fn Job.has_sound_strings(self) -> Bool {
 }
 
 spec fn are_outlines(blocks: [List<Corner>]) -> Bool {
+  opaque
   every corners in blocks { boundary.is_outline(corners) }
 }
 
+spec fn are_boundaries_of(boundaries: [Boundary], blocks: [List<Corner>]) -> Bool {
+  opaque
+  boundaries.size == blocks.size
+    and every at in 0..blocks.size { boundaries[at].spots == boundary.spots_around(blocks[at]) }
+}
+
+spec fn names_just_the_faulty(faults: [(Int, Fault)], blocks: [List<Corner>]) -> Bool {
+  opaque
+  (every fault in faults {
+    0 <= fault.0 < blocks.size and not boundary.is_outline(blocks[fault.0])
+  })
+    and every at in 0..blocks.size {
+      boundary.is_outline(blocks[at]) or any fault in faults { fault.0 == at }
+    }
+}
+
 spec fn share_ground(one: [Corner], other: [Corner]) -> Bool {
+  opaque
   overlaps.share_ground(boundary.spots_around(one), boundary.spots_around(other))
 }
 
 spec fn are_apart(blocks: [List<Corner>]) -> Bool {
+  opaque
+
+  claim if blocks.size == 1 { result }
+
   every i in 0..blocks.size {
     every j in i + 1..blocks.size { not share_ground(blocks[i], blocks[j]) }
+  }
+}
+
+spec fn names_just_the_overlaps(named: [Overlap], blocks: [List<Corner>]) -> Bool {
+  opaque
+  every i: Int {
+    every j: Int {
+      overlaps.has_pair(named, i, j)
+        == (0 <= i < j < blocks.size and share_ground(blocks[i], blocks[j]))
+    }
   }
 }
 
@@ -172,6 +210,7 @@ pub fn Job.measure(self, max_side: Length?) -> Measurement {
 
   claim if succeeds { covers(@before, @blocks) and covers(@after, @blocks) }
   claim if succeeds { @has_sound_strings() }
+  claim if succeeds { are_outlines(@blocks) and are_apart(@blocks) }
 
   // With no limit, good surveys are only ever refused for a fault in a boundary, or an overlap.
   claim if max_side is none
@@ -185,6 +224,7 @@ pub fn Job.measure(self, max_side: Length?) -> Measurement {
 
   // If nothing else is wrong, then it's refused just for its site's gaps, and names all of them.
   claim if @is_sound() { @has_site() }
+  claim if @is_sound() and fails { @site(boundaries_of(@blocks)).is_refused(max_side) }
   claim if @is_sound() and fails Withheld { before, after, .. } {
     @site(boundaries_of(@blocks)).measure(max_side) fails gaps
       and before == gaps.before.map(span => Problem.gap(span))
@@ -211,6 +251,12 @@ pub fn Job.measure(self, max_side: Length?) -> Measurement {
 
   claim if fails Withheld { absent_kinds: named, .. } { @lacks_just(named) }
 
+  // It names just the boundaries that have a fault, or if none has, just the pairs that overlap.
+  claim if fails Withheld { faults, overlaps: named, .. } {
+    names_just_the_faulty(faults, @blocks)
+      and if faults.is_empty() { names_just_the_overlaps(named, @blocks) } else { named.is_empty() }
+  }
+
   // Neither survey is blamed for a problem that it doesn't have.
   claim if fails Withheld { before, after, .. } {
     (every problem in before { problem.is_real(@before, @blocks, @kinds, max_side) })
@@ -218,6 +264,7 @@ pub fn Job.measure(self, max_side: Length?) -> Measurement {
   }
 
   // What's measured is this job's own points, inside its own boundaries.
+  claim if succeeds { @site(boundaries_of(@blocks)).measure(max_side) returns _ }
   claim if succeeds { result == @site(boundaries_of(@blocks)).measure(max_side) }
   claim if fails Withheld { faults: [_, ..], .. } { boundaries_of(@blocks) fails _ }
 
@@ -229,6 +276,7 @@ pub fn Job.measure(self, max_side: Length?) -> Measurement {
 
   outlines = boundaries_of(@blocks) catch e { fail Withheld { ..problems, faults: e.faults } }
   shared = overlaps.find(outlines)
+  proof overlaps_are_named(shared, outlines, @blocks)
   if not shared.is_empty()
       or not problems.before.is_empty()
       or not problems.after.is_empty()
@@ -248,8 +296,20 @@ pub fn Job.measure(self, max_side: Length?) -> Measurement {
 data BadBoundaries { faults: List<(Int, Fault)> }
 
 fn boundaries_of(blocks: [List<Corner>]) -> List<Boundary> {
+  claim succeeds == are_outlines(blocks)
+  claim if succeeds {
+    are_boundaries_of(result, blocks) and names_just_the_faulty([], blocks)
+  }
+
+  claim if fails BadBoundaries { faults: named } {
+    not named.is_empty() and names_just_the_faulty(named, blocks)
+  }
+
   var boundaries = List<Boundary>(), faults = List<(Int, Fault)>()
   for block, corners in blocks {
+    invariant if faults.is_empty() { are_boundaries_of(boundaries, blocks[..block]) }
+    invariant names_just_the_faulty(faults, blocks[..block])
+
     outline = Boundary.new(corners) catch fault {
       faults.push((block, fault))
       continue
@@ -322,8 +382,27 @@ fn find_problems(readings: [Reading], blocks: [List<Corner>], kinds: [Text]) -> 
 }
 
 fn find_misses(ground: Hull, blocks: [List<Corner>]) -> List<Problem> {
+  claim result.is_empty() == every own in blocks {
+    every corner in own { ground.holds(corner.spot) }
+  }
+
+  claim every problem in result {
+    problem is :misses(at, corner, _)
+      and blocks.get(at) is some(own)
+      and own.has(corner)
+      and not ground.holds(corner.spot)
+  }
+
+  claim every at, own in blocks {
+    every corner in own { ground.holds(corner.spot) or names_miss(result, at, corner) }
+  }
+
   var misses = List<Problem>()
   for block, corners in blocks {
+    invariant every at in 0..block {
+      every corner in blocks[at] { ground.holds(corner.spot) or names_miss(misses, at, corner) }
+    }
+
     missed = corners.filter(corner => not ground.covers(corner.spot))
     misses.append(
       missed.map(corner => Problem.misses(block, corner, ground.distance_to(corner.spot)))
@@ -374,6 +453,7 @@ pub proof fn moving_the_job_changes_nothing(job: Job, moved: Job, shift: Shift, 
   if job.has_site() and moved.has_site() {
     spec here = job.site(boundaries_of(job.blocks))
     spec there = moved.site(boundaries_of(moved.blocks))
+    boundaries_move(job.blocks, moved.blocks, here.boundaries, there.boundaries, shift)
     survey_moves(here.before, there.before, job.before, moved.before, job.kinds, shift)
     survey_moves(here.after, there.after, job.after, moved.after, job.kinds, shift)
     site.moving_changes_nothing(here, there, shift, max_side)
@@ -423,7 +503,8 @@ proof fn soundness_moves(job: Job, moved: Job, shift: Shift) {
   crossings_move(job.before, moved.before, job.kinds, shift)
   crossings_move(job.after, moved.after, job.kinds, shift)
 
-  // The outline stays simple, and both surveys still cover it.
+  // The outlines stay simple and apart, and both surveys still cover them.
+  blocks_move(job.blocks, moved.blocks, shift)
   cover_moves(job.before, job.blocks, moved.before, moved.blocks, shift)
   cover_moves(job.after, job.blocks, moved.after, moved.blocks, shift)
 }
@@ -491,6 +572,7 @@ pub proof fn unchanged_ground_has_no_cut_or_fill(job: Job, max_side: Length?) {
     spec own = job.site(boundaries_of(job.blocks))
     survey_moves(own.before, own.after, job.before, job.after, job.kinds, in_place)
     prove own.before == own.after
+    site.unchanged_ground_has_no_cut_or_fill(own, max_side)
   }
 }
 
@@ -502,5 +584,40 @@ pub proof fn no_triangle_cuts_across_a_breakline(job: Job, max_side: Length?) {
 
   if job.measure(max_side) returns _ {
     site.volumes_follow_the_segments(job.site(boundaries_of(job.blocks)), before, after, max_side)
+  }
+}
+
+// A block of a job that gets its volumes isn't refused alone, and has the same figures then.
+pub proof fn a_block_is_measured_as_if_alone(job: Job, alone: Job, at: Int, max_side: Length?) {
+  require 0 <= at < job.blocks.size, alone == Job { ..job, blocks: [job.blocks[at]] }
+  claim if job.measure(max_side) returns whole {
+    if alone.measure(max_side) returns own {
+      own.blocks == [whole.blocks[at]] and own.volumes == whole.blocks[at].volumes
+    }
+  }
+
+  claim if job.measure(max_side) returns _ { not alone.measure(max_side) fails _ }
+
+  chosen_blocks_keep_their_figures(job, alone, max_side)
+  if job.measure(max_side) returns _ and alone.measure(max_side) returns own {
+    own.volumes.cut.equals_by_value(own.blocks[0].volumes.cut)
+    own.volumes.fill.equals_by_value(own.blocks[0].volumes.fill)
+  }
+}
+
+// Either both jobs are refused, or they have the same totals.
+pub proof fn the_order_of_the_blocks_changes_nothing(job: Job, reordered: Job, max_side: Length?) {
+  require reordered == Job { ..job, blocks: reordered.blocks }
+  require is_permutation(job.blocks, reordered.blocks)
+  claim if job.measure(max_side) returns one {
+    if reordered.measure(max_side) returns other { other.volumes == one.volumes }
+  }
+
+  claim if job.measure(max_side) returns _ { not reordered.measure(max_side) fails _ }
+
+  reordered_blocks_stay_apart(job.blocks, reordered.blocks)
+  chosen_blocks_keep_their_figures(job, reordered, max_side)
+  if job.measure(max_side) returns one and reordered.measure(max_side) returns other {
+    reordered_totals_agree(job.blocks, one, reordered.blocks, other)
   }
 }

@@ -4,7 +4,9 @@
 // where they touch. Failing that, one could only be wholly inside the other.
 import ./boundary { Boundary }
 import ./box_tree { BoxTree, Bounds }
-import ./geometry { Spot, turn }
+import ./geometry { Shift, Spot, turn }
+
+part proofs/moved_overlaps
 
 // Two blocks' positions, the earlier first, and a side of one that reaches their shared ground.
 pub data Overlap { first: Int, second: Int, side: (Spot, Spot) }
@@ -14,6 +16,7 @@ data Bend { from: Spot, at: Spot, to: Spot }
 
 // The tree's entries are positions in `bends`.
 type Ring { bends: List<Bend>, tree: BoxTree }
+  claim @tree.lists(@bends.map(bend => bend.bounds()))
 
 spec fn bends_of(spots: [Spot]) -> [Bend] {
   range_list(0, spots.size).map(at => Bend {
@@ -40,12 +43,42 @@ pub spec fn share_ground(one: [Spot], other: [Spot]) -> Bool {
   reaches_into(bends_of(one), bends_of(other)) or reaches_into(bends_of(other), bends_of(one))
 }
 
+pub spec fn is_overlap(first: Int, second: Int, boundaries: [Boundary]) -> Bool {
+  0 <= first < second < boundaries.size
+    and share_ground(boundaries[first].spots, boundaries[second].spots)
+}
+
+pub spec fn has_pair(overlaps: [Overlap], first: Int, second: Int) -> Bool {
+  any overlap in overlaps { overlap.first == first and overlap.second == second }
+}
+
 // Returns each two boundaries that share some area, and don't just touch, in the boundaries' order.
 pub fn find(boundaries: [Boundary]) -> List<Overlap> {
+  claim every overlap in result { is_overlap(overlap.first, overlap.second, boundaries) }
+  claim every i: Int {
+    every j: Int {
+      if is_overlap(i, j, boundaries) { has_pair(result, i, j) }
+    }
+  }
+
   rings = boundaries.map(boundary => Ring.of(boundary.spots))
   var overlaps = List<Overlap>()
   for first, one in rings {
+    invariant every i: Int {
+      every j: Int {
+        if i < first and is_overlap(i, j, boundaries) { has_pair(overlaps, i, j) }
+      }
+    }
+
     for second in first + 1..rings.size {
+      invariant every i: Int {
+        every j: Int {
+          if (i < first or (i == first and j < second)) and is_overlap(i, j, boundaries) {
+            has_pair(overlaps, i, j)
+          }
+        }
+      }
+
       found = one.side_into(rings[second]) else rings[second].side_into(one)
       if found is some(side) { overlaps.push(Overlap { first, second, side }) }
     }
@@ -55,6 +88,8 @@ pub fn find(boundaries: [Boundary]) -> List<Overlap> {
 }
 
 fn Ring.of(spots: [Spot]) -> Ring {
+  claim result.bends == bends_of(spots)
+
   bends = List.filled_by(spots.size, at => Bend {
     from: spots[if at > 0 { at - 1 } else { spots.size - 1 }],
     at: spots[at],
@@ -66,6 +101,8 @@ fn Ring.of(spots: [Spot]) -> Ring {
 
 // A side of this ring that crosses the other, or that starts at ground which they share.
 fn Ring.side_into(self, other: Ring) -> (Spot, Spot)? {
+  claim (result is not none) == reaches_into(@bends, other.bends)
+
   for bend in @bends {
     if other.is_entered_at(bend) { return (bend.at, bend.to) }
   }
@@ -75,11 +112,15 @@ fn Ring.side_into(self, other: Ring) -> (Spot, Spot)? {
 }
 
 fn Ring.is_entered_at(self, bend: Bend) -> Bool {
+  claim result == any own in @bends { bend.enters(own) }
+
   @tree.search(bend.bounds()).any(near => bend.enters(@bends[near]))
 }
 
 // Whether a spot is inside the ring, and isn't on it.
 fn Ring.surrounds(self, spot: Spot) -> Bool {
+  claim result == is_inside(spot, @bends)
+
   @bends.count(bend => bend.passes_south_of(spot)) % 2 == 1
     and not @bends.any(bend => bend.passes_through(spot))
 }

@@ -10,7 +10,7 @@ import ./spacing { Span }
 import ./surface { Surface }
 import ./survey { Point, Survey }
 
-part proofs/centering, proofs/following, proofs/gaps
+part proofs/centering, proofs/following, proofs/gaps, proofs/totals
 
 // Each survey's points are in order, with none repeated, and cover the boundaries.
 pub data Site { before: Survey, after: Survey, boundaries: List<Boundary> }
@@ -112,6 +112,12 @@ fn total(blocks: [Block]) -> Volumes {
   var sum = Volumes.zero()
   for block in blocks { sum.add(block.volumes) }
   sum
+}
+
+// The measurement ends, and with a refusal.
+pub spec fn Site.is_refused(self, max_side: Length?) -> Bool {
+  if @measure(max_side) fails _ { return true }
+  false
 }
 
 // Each block has the volumes inside the boundary that's at its position.
@@ -268,6 +274,11 @@ pub proof fn swapping_swaps_the_totals(site: Site, swapped: Site, max_side: Leng
       and (swapped.measure(max_side) returns _ or swapped.measure(max_side) fails _) {
     spec (one, other) = (site.centered(), swapped.centered())
     swapped_sites_center_alike(site, swapped, one, other)
+    if swapped.measure(max_side) returns backward {
+      spec forward = site.measure(max_side)
+      swapped_blocks_swap(one, other, forward.blocks, backward.blocks)
+      totals_swap(forward, backward)
+    }
   }
 }
 
@@ -282,6 +293,9 @@ pub proof fn moving_changes_nothing(site: Site, moved: Site, shift: Shift, max_s
   if site.measure(max_side) returns _
       and (moved.measure(max_side) returns _ or moved.measure(max_side) fails _) {
     moved_sites_center_alike(site, moved, shift, site.centered(), moved.centered())
+    if moved.measure(max_side) returns there {
+      volumes_agree(site.centered(), site.measure(max_side), there)
+    }
   }
 }
 
@@ -291,4 +305,54 @@ pub proof fn a_limit_that_passes_changes_nothing(site: Site, max_side: Length?) 
   }
 
   claim not site.measure(none) fails _
+
+  if site.measure(max_side) returns limited and site.measure(none) returns free {
+    volumes_agree(site.centered(), limited, free)
+  }
+}
+
+pub proof fn unchanged_ground_has_no_cut_or_fill(site: Site, max_side: Length?) {
+  require site.before == site.after
+  claim if site.measure(max_side) returns found {
+    found.volumes.cut.is_zero() and found.volumes.fill.is_zero()
+  }
+
+  if site.measure(max_side) returns found { unchanged_totals_are_zero(site.centered(), found) }
+}
+
+// `chosen` has some of the site's boundaries, in any order.
+pub proof fn chosen_blocks_keep_their_figures(site: Site, chosen: Site, max_side: Length?) {
+  require chosen.before == site.before, chosen.after == site.after
+  require every outline in chosen.boundaries { site.boundaries.has(outline) }
+  claim if site.measure(max_side) returns whole {
+    if chosen.measure(max_side) returns own {
+      every i in 0..site.boundaries.size {
+        every j in 0..chosen.boundaries.size {
+          if site.boundaries[i] == chosen.boundaries[j] { whole.blocks[i] == own.blocks[j] }
+        }
+      }
+    }
+  }
+
+  claim if site.measure(max_side) returns _ { not chosen.measure(max_side) fails _ }
+
+  if site.measure(max_side) returns _
+      and (chosen.measure(max_side) returns _ or chosen.measure(max_side) fails _) {
+    chosen_blocks_center_alike(
+      site,
+      chosen,
+      shift_to(site.middle()),
+      site.centered(),
+      chosen.centered(),
+    )
+    fewer_blocks_have_fewer_gaps(site.centered(), chosen.centered(), max_side)
+    if chosen.measure(max_side) returns own {
+      same_boundary_same_volumes(
+        site.centered(),
+        site.measure(max_side).blocks,
+        chosen.centered(),
+        own.blocks,
+      )
+    }
+  }
 }

@@ -103,6 +103,10 @@ pub spec fn is_longest(square: Int, surface: Surface, boundaries: [Boundary]) ->
 
 // A facet is listed once for each boundary that uses it.
 fn used_by_any(surface: Surface, boundaries: [Boundary]) -> List<Int> {
+  claim every span: Span {
+    span.is_side_at(surface.facets, result) == span.is_used(surface, boundaries)
+  }
+
   var used = List<Int>()
   for boundary in boundaries { used.append(surface.used(boundary)) }
   used

@@ -105,3 +105,24 @@ proof fn swapped_sites_center_alike(site: Site, swapped: Site, one: Site, other:
     middle_moves(points, swapped_points, Shift { x: 0, y: 0, height: 0 }, origin, swapped_origin)
   }
 }
+
+// The middle is that of the surveys alone, so both sites are moved by the same shift.
+proof fn chosen_blocks_center_alike(
+  site: Site,
+  chosen: Site,
+  shift: Shift,
+  one: Site,
+  other: Site,
+) {
+  require chosen.before == site.before, chosen.after == site.after
+  require every outline in chosen.boundaries { site.boundaries.has(outline) }
+  require one.moves_to(site, shift), other.moves_to(chosen, shift)
+  claim one.before == other.before and one.after == other.after
+  claim every i in 0..site.boundaries.size {
+    every j in 0..chosen.boundaries.size {
+      if site.boundaries[i] == chosen.boundaries[j] { one.boundaries[i] == other.boundaries[j] }
+    }
+  }
+
+  claim every outline in other.boundaries { one.boundaries.has(outline) }
+}

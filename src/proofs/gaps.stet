@@ -82,3 +82,9 @@ proof fn gaps_are_between_points(
   require centered.moves_to(survey, shift)
   claim every gap in gaps { is_gap_in(gap, survey.points, max_side) }
 }
+
+proof fn fewer_blocks_have_fewer_gaps(site: Site, chosen: Site, max_side: Length?) {
+  require chosen.before == site.before, chosen.after == site.after
+  require every outline in chosen.boundaries { site.boundaries.has(outline) }
+  claim if site.is_within(max_side) { chosen.is_within(max_side) }
+}

@@ -1,0 +1,79 @@
+// Why two outlines that are moved together share ground just if they did before.
+part of overlaps
+
+spec fn Bend.moves_to(self, moved: Bend, shift: Shift) -> Bool {
+  @from.moves_to(moved.from, shift)
+    and @at.moves_to(moved.at, shift)
+    and @to.moves_to(moved.to, shift)
+}
+
+spec fn bends_move_to(bends: [Bend], moved: [Bend], shift: Shift) -> Bool {
+  moved.size == bends.size and every at in 0..bends.size { bends[at].moves_to(moved[at], shift) }
+}
+
+pub proof fn shared_ground_moves(
+  a: [Spot],
+  b: [Spot],
+  moved_a: [Spot],
+  moved_b: [Spot],
+  shift: Shift,
+) {
+  require geometry.all_move_to(a, moved_a, shift), geometry.all_move_to(b, moved_b, shift)
+  claim share_ground(a, b) == share_ground(moved_a, moved_b)
+
+  reach_moves(bends_of(a), bends_of(b), bends_of(moved_a), bends_of(moved_b), shift)
+  reach_moves(bends_of(b), bends_of(a), bends_of(moved_b), bends_of(moved_a), shift)
+}
+
+proof fn reach_moves(a: [Bend], b: [Bend], moved_a: [Bend], moved_b: [Bend], shift: Shift) {
+  require bends_move_to(a, moved_a, shift), bends_move_to(b, moved_b, shift)
+  claim reaches_into(a, b) == reaches_into(moved_a, moved_b)
+
+  prove every i in 0..a.size {
+    every j in 0..b.size { a[i].enters(b[j]) == moved_a[i].enters(moved_b[j]) }
+  } by {
+    entry_moves(a[i], b[j], moved_a[i], moved_b[j], shift)
+  }
+
+  if a.size > 0 { inside_moves(a[0].at, b, moved_a[0].at, moved_b, shift) }
+}
+
+proof fn entry_moves(a: Bend, b: Bend, moved_a: Bend, moved_b: Bend, shift: Shift) {
+  require a.moves_to(moved_a, shift), b.moves_to(moved_b, shift)
+  claim a.enters(b) == moved_a.enters(moved_b)
+
+  prove a.straddles(b) == moved_a.straddles(moved_b)
+  prove b.straddles(a) == moved_b.straddles(moved_a)
+
+  touching_moves(a, b, moved_a, moved_b, shift)
+}
+
+proof fn touching_moves(a: Bend, b: Bend, moved_a: Bend, moved_b: Bend, shift: Shift) {
+  require a.moves_to(moved_a, shift), b.moves_to(moved_b, shift)
+  claim a.starts_on_ground_of(b) == moved_a.starts_on_ground_of(moved_b)
+
+  spec along = Bend { from: b.at, at: a.at, to: b.to }
+  spec moved_along = Bend { from: moved_b.at, at: moved_a.at, to: moved_b.to }
+  prove b.passes_through(a.at) == moved_b.passes_through(moved_a.at)
+  ground_moves(a, b.to, moved_a, moved_b.to, shift)
+  ground_moves(b, a.to, moved_b, moved_a.to, shift)
+  ground_moves(along, a.to, moved_along, moved_a.to, shift)
+}
+
+proof fn ground_moves(bend: Bend, target: Spot, moved: Bend, moved_target: Spot, shift: Shift) {
+  require bend.moves_to(moved, shift), target.moves_to(moved_target, shift)
+  claim bend.has_ground_toward(target) == moved.has_ground_toward(moved_target)
+}
+
+proof fn inside_moves(spot: Spot, bends: [Bend], moved_spot: Spot, moved: [Bend], shift: Shift) {
+  require spot.moves_to(moved_spot, shift), bends_move_to(bends, moved, shift)
+  claim is_inside(spot, bends) == is_inside(moved_spot, moved)
+
+  prove every at in 0..bends.size {
+    bends[at].passes_south_of(spot) == moved[at].passes_south_of(moved_spot)
+      and bends[at].passes_through(spot) == moved[at].passes_through(moved_spot)
+  }
+
+  prove bends.count(bend => bend.passes_south_of(spot))
+    == moved.count(bend => bend.passes_south_of(moved_spot))
+}
