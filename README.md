@@ -1,6 +1,6 @@
 # benchvol
 
-Reports the cut and the fill between two surveys of a mine bench, inside a boundary.
+Reports the cut and the fill between two surveys of a mine bench, inside one or more boundaries.
 
     stet build -o tmp/benchvol    # or, to ship it, stet release -o out/benchvol
     tmp/benchvol example/before.csv example/after.csv example/boundary.csv
@@ -35,6 +35,37 @@ height: metres in give cubic metres out.
   `#` that starts the line or follows a space or a tab. A missing value, such as `NaN`, `-1.#IND` or
   `#N/A`, withholds the volumes.
 - Numbers are read to nine decimal places, and can be up to 4,000,000,000 either side of zero.
+
+## Several blocks
+Every file after the two surveys is the boundary of a block, and the options apply to all of them:
+
+    benchvol before.csv after.csv west.csv east.csv
+
+```
+Before    before.csv  4 points, 2 triangles, longest side 50.000
+After     after.csv   4 points, 2 triangles, longest side 50.000
+Boundary  west.csv    4 corners, 600.000 square units, cut 300.000, fill 0.000
+Boundary  east.csv    4 corners, 600.000 square units, cut 0.000, fill 300.000
+
+Cut   300.000 cubic units
+Fill  300.000 cubic units
+```
+
+A block's figures are those that it gets alone. The totals are added before rounding, so their last
+places may differ from the sum of the lines. A problem with any block withholds all of the volumes.
+Each boundary's first fault is listed in the order given, and so are the corners that a survey misses.
+
+Blocks may share sides and corners, but no ground, as that would be paid for twice. Two that overlap
+by any amount withhold the volumes, and so does a block that's inside another or is named twice:
+
+```
+west.csv: overlaps pit.csv at the side from (2, 2) to (8, 2), so some ground would count twice
+benchvol: the volumes are withheld
+```
+
+Each such pair gets one line, ahead of the surveys' problems, and the side belongs to one of the two.
+Overlaps are only looked for when no boundary has a fault. Where one block's corner is partway along
+another's slanted side, rounding can put it just over. Give both blocks that corner.
 
 ## Breaklines
 Triangles can cut across a crest or a toe. To have them follow your coded strings, give
@@ -73,7 +104,7 @@ them. Gaps inside that are bridged by triangles, so the report shows the widest 
 rest on, as each survey's longest side.
 
 That's the longest side of any triangle that's *used*, which is one that shares some area with the
-inside of the boundary. Touching it along a line or at a point isn't enough. A side is measured on
+inside of any boundary. Touching it along a line or at a point isn't enough. A side is measured on
 the map, without heights, and whole, even where it runs outside the boundary. Its length is rounded
 up to three places. The counts of points and triangles are of the whole survey.
 
@@ -128,6 +159,9 @@ cross the same edge of a triangle. A zigzag of 8,000 sides across a survey of fo
 as long as a million points do. Such a boundary is slow even if the two surveys are the same, since
 it's still clipped to find their longest sides.
 
+Each survey is joined once, however many blocks there are. On 100,000 points, twenty blocks of four
+corners take about a third longer than one outline around them, and twenty of 1,000 corners about 60%.
+
 5,000 short segments add next to nothing to surveys of 100,000 points. Segments that run right across
 a survey make long, thin triangles, and a hundred of those can triple the time. A string whose lines
 have been shuffled crosses itself all over: one of 5,000 points gets 3 million lines.
@@ -140,8 +174,8 @@ can't stop at one of the checks below.
 Proved, for all inputs:
 - **Coverage.** A survey's hull holds a spot just if three of the survey's points surround it.
   Volumes are only given if neither survey gives a spot two heights, and each surrounds every corner
-  of the boundary. Surveys that pass both checks are only refused for a fault in the boundary itself,
-  a crossing, a kind with no breakline, or a gap that's over the limit.
+  of every boundary. Surveys that pass both checks are only refused for a fault in a boundary, an
+  overlap, a crossing, a kind with no breakline, or a gap that's over the limit.
 - **Breaklines.** A survey's segments are just those that "Breaklines" describes, and there are none
   without the option. If two of them cross away from that survey's points, or a kind has no breakline
   in either survey, the volumes are withheld. A refusal lists just those pairs and those kinds.
@@ -156,14 +190,21 @@ Proved, for all inputs:
   is printed to standard error.
 - **The boundary** is accepted just if it has at least three sides, and trying every pair finds none
   that share more than the corner between neighbors. The test of one pair is only tested.
+- **Blocks.** If a job gets its volumes, none of its blocks is refused alone, and each has the same
+  outline and volumes then. The order of the blocks changes neither the totals nor whether they're
+  withheld. A refusal lists just the boundaries that have a fault.
+- **Overlaps.** If no boundary has a fault, every two blocks are tested for shared ground. Any pair
+  that fails withholds the volumes, and just those pairs are listed. That the test finds all shared
+  ground, and nothing else, is only tested.
 - **The surfaces** are made of the survey's own points. Merging repeated points loses no measurement
   and invents none, and a triangle's plane goes through its three points.
 - **A prism's cut** is the exact volume between its two planes, over the part that's measured as cut,
   rounded up by less than 10⁻²⁷ cubic units. That part has every corner of the prism where the ground
   went down, and none where it rose. If the ground went down somewhere and rose nowhere, it's the
   whole prism. The same goes for fill, so the two never cancel.
-- **The totals** are the sums of the prisms' cuts and of their fills. Each prism stands inside one
-  triangle of each survey, and is measured between those two. No pair of triangles is counted twice.
+- **The totals** are the sums of the blocks' cuts and of their fills, and a block's are the sums of
+  its prisms'. Each prism stands inside one triangle of each survey, and is measured between those
+  two. No pair of triangles is counted twice in a block.
 - **Swapping the surveys** swaps the totals exactly. **Moving the job** east, north or up, or
   reordering or repeating a survey's lines so that each string keeps its segments, leaves them
   exactly as they were. None of those changes either survey's longest side, or whether the job is
@@ -177,7 +218,7 @@ Checked on every run, before any volume is printed:
   the hull is in one. A spot here is any place that can be written to nine decimal places.
 - No triangle cuts across a segment of its survey. It's proved that if the triangles pass, then no
   place on a segment is inside one of them, and that the volumes rest on those very triangles.
-- The ground that was measured, after all clipping and splitting, adds up to the boundary's area, to
+- Each block's measured ground, after all clipping and splitting, adds up to its boundary's area, to
   within 2 × 10⁻¹⁸ square units for each prism. As no pair of triangles is counted twice, one that's
   lost can't be made up for by one that's doubled. This check is skipped if the two surveys have the
   same measurements and segments, since nothing is measured then.
@@ -194,6 +235,9 @@ Only tested:
 - That with breaklines, every other side obeys the circle test. The triangles are compared with a
   model that flips sides until they do, and so are the totals, the gaps and the crossings that are
   printed. Benches of 100,000 points and 5,000 segments give their exact volume.
+- Whether two blocks share ground. That's compared with a model that measures the area in both, on
+  generated outlines that often touch. Twenty blocks that fill an outline give its totals on 100,000
+  points. The side that's named, and that each fault and overlap is listed once, are only tested too.
 - Counting the breaklines, and that each crossing and each kind is listed only once.
 - Which triangles are used. That's compared with an exact model that does no clipping, and so are
   the longest sides and the gaps that are printed, on generated jobs. A hole in a grid of 100,000
