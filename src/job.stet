@@ -307,7 +307,6 @@ fn boundaries_of(blocks: [List<Corner>]) -> List<Boundary> {
 
   var boundaries = List<Boundary>(), faults = List<(Int, Fault)>()
   for block, corners in blocks {
-    invariant if faults.is_empty() { are_boundaries_of(boundaries, blocks[..block]) }
     invariant names_just_the_faulty(faults, blocks[..block])
 
     outline = Boundary.new(corners) catch fault {
@@ -571,7 +570,6 @@ pub proof fn unchanged_ground_has_no_cut_or_fill(job: Job, max_side: Length?) {
   if job.measure(max_side) returns _ {
     spec own = job.site(boundaries_of(job.blocks))
     survey_moves(own.before, own.after, job.before, job.after, job.kinds, in_place)
-    prove own.before == own.after
     site.unchanged_ground_has_no_cut_or_fill(own, max_side)
   }
 }

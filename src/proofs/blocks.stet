@@ -55,10 +55,6 @@ proof fn chosen_blocks_are_sound(job: Job, chosen: Job) {
   require chosen == Job { ..job, blocks: chosen.blocks }
   require every corners in chosen.blocks { job.blocks.has(corners) }
   claim if job.is_sound() and are_apart(chosen.blocks) { chosen.is_sound() }
-
-  prove if are_outlines(job.blocks) { are_outlines(chosen.blocks) }
-  prove if covers(job.before, job.blocks) { covers(job.before, chosen.blocks) }
-  prove if covers(job.after, job.blocks) { covers(job.after, chosen.blocks) }
 }
 
 proof fn chosen_boundaries_agree(
@@ -83,8 +79,6 @@ proof fn reordered_blocks_stay_apart(blocks: [List<Corner>], reordered: [List<Co
   require is_permutation(blocks, reordered)
   claim are_apart(blocks) == are_apart(reordered)
   claim every corners in reordered { blocks.has(corners) }
-
-  permutation_all_pairs(blocks, reordered, (a, b) => not share_ground(a, b))
 }
 
 proof fn reordered_totals_agree(
@@ -120,7 +114,6 @@ spec fn amount_for<K: Exact>(key: K, keys: [K], amounts: [Int]) -> Int {
   }
 }
 
-// Each key has one amount, so both sums add up the same function of the keys.
 proof fn keyed_sums_agree<K: Exact>(keys: [K], amounts: [Int], others: [K], other_amounts: [Int]) {
   require is_permutation(keys, others), amounts.size == keys.size, other_amounts.size == others.size
   require every i in 0..keys.size {
@@ -131,14 +124,7 @@ proof fn keyed_sums_agree<K: Exact>(keys: [K], amounts: [Int], others: [K], othe
 
   claim amounts.sum() == other_amounts.sum()
 
-  prove every i in 0..keys.size {
-    any j in 0..others.size { identical(keys[i], others[j]) }
-  }
-
-  prove every j in 0..others.size {
-    any i in 0..keys.size { identical(keys[i], others[j]) }
-  }
-
+  // Each key has one amount, so both sums add up the same function of the keys.
   prove amounts == keys.map(key => amount_for(key, keys, amounts))
   prove other_amounts == others.map(key => amount_for(key, keys, amounts))
 

@@ -6,6 +6,7 @@ proof fn blocks_move(blocks: [List<Corner>], moved: [List<Corner>], shift: Shift
   claim if are_outlines(blocks) { are_outlines(moved) }
   claim if are_apart(blocks) { are_apart(moved) }
 
+  // Each outline keeps its own verdict, and then so does each pair.
   prove every at in 0..blocks.size {
     boundary.is_outline(blocks[at]) == boundary.is_outline(moved[at])
   } by {

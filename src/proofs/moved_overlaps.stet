@@ -21,6 +21,7 @@ pub proof fn shared_ground_moves(
   require geometry.all_move_to(a, moved_a, shift), geometry.all_move_to(b, moved_b, shift)
   claim share_ground(a, b) == share_ground(moved_a, moved_b)
 
+  // Either outline may be the one that reaches into the other.
   reach_moves(bends_of(a), bends_of(b), bends_of(moved_a), bends_of(moved_b), shift)
   reach_moves(bends_of(b), bends_of(a), bends_of(moved_b), bends_of(moved_a), shift)
 }
@@ -54,7 +55,8 @@ proof fn touching_moves(a: Bend, b: Bend, moved_a: Bend, moved_b: Bend, shift: S
 
   spec along = Bend { from: b.at, at: a.at, to: b.to }
   spec moved_along = Bend { from: moved_b.at, at: moved_a.at, to: moved_b.to }
-  prove b.passes_through(a.at) == moved_b.passes_through(moved_a.at)
+
+  // The same ground is around a's corner, b's corner and a place partway along b's side.
   ground_moves(a, b.to, moved_a, moved_b.to, shift)
   ground_moves(b, a.to, moved_b, moved_a.to, shift)
   ground_moves(along, a.to, moved_along, moved_a.to, shift)
@@ -73,7 +75,4 @@ proof fn inside_moves(spot: Spot, bends: [Bend], moved_spot: Spot, moved: [Bend]
     bends[at].passes_south_of(spot) == moved[at].passes_south_of(moved_spot)
       and bends[at].passes_through(spot) == moved[at].passes_through(moved_spot)
   }
-
-  prove bends.count(bend => bend.passes_south_of(spot))
-    == moved.count(bend => bend.passes_south_of(moved_spot))
 }

@@ -7,8 +7,6 @@ proof fn volumes_agree(centered: Site, one: Measurement, other: Measurement) {
   claim one.blocks.map(block => block.volumes) == other.blocks.map(block => block.volumes)
   claim one.volumes == other.volumes
 
-  prove every at in 0..one.blocks.size { one.blocks[at].volumes == other.blocks[at].volumes }
-
   one.volumes.cut.equals_by_value(other.volumes.cut)
   one.volumes.fill.equals_by_value(other.volumes.fill)
 }
@@ -45,10 +43,6 @@ proof fn unchanged_totals_are_zero(centered: Site, found: Measurement) {
   require centered.before == centered.after
   require centered.gives(found.blocks), is_total(found.volumes, found.blocks)
   claim found.volumes.cut.is_zero() and found.volumes.fill.is_zero()
-
-  prove every block in found.blocks {
-    block.volumes.cut.value() == 0 and block.volumes.fill.value() == 0
-  }
 }
 
 proof fn same_boundary_same_volumes(one: Site, blocks: [Block], other: Site, others: [Block]) {
