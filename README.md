@@ -160,7 +160,7 @@ as long as a million points do. Such a boundary is slow even if the two surveys 
 it's still clipped to find their longest sides.
 
 Each survey is joined once, however many blocks there are. On 100,000 points, twenty blocks of four
-corners take about a third longer than one outline around them, and twenty of 1,000 corners about 60%.
+corners take about 30% longer than one outline around them, and twenty of 1,000 corners about 60%.
 
 5,000 short segments add next to nothing to surveys of 100,000 points. Segments that run right across
 a survey make long, thin triangles, and a hundred of those can triple the time. A string whose lines
