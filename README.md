@@ -167,50 +167,50 @@ a survey make long, thin triangles, and a hundred of those can triple the time. 
 have been shuffled crosses itself all over: one of 5,000 points gets 3 million lines.
 
 ## What's proved, what's checked and what's tested
-The proofs start from the points that were read from the files, and stop at the totals in cubic
-billionths and the list of problems. They're about runs that finish: none says that the program
-can't stop at one of the checks below.
+The proofs start from the points that were read, and stop at the unrounded figures and the list of
+problems. So reading the files, and what each printed line says, are only tested. The proofs are about
+runs that finish: none says that the program can't stop at one of the checks below.
 
 Proved, for all inputs:
-- **Coverage.** A survey's hull holds a spot just if three of the survey's points surround it.
-  Volumes are only given if neither survey gives a spot two heights, and each surrounds every corner
-  of every boundary. Surveys that pass both checks are only refused for a fault in a boundary, an
-  overlap, a crossing, a kind with no breakline, or a gap that's over the limit.
-- **Breaklines.** A survey's segments are just those that "Breaklines" describes, and there are none
-  without the option. If two of them cross away from that survey's points, or a kind has no breakline
-  in either survey, the volumes are withheld. A refusal lists just those pairs and those kinds.
-- **Gaps.** Each survey's longest side is the longest of the triangles that were found to be used.
-  If nothing else is wrong, the volumes are withheld just if one of those triangles has a side over
-  the limit that was given. The refusal lists just those sides, once each and in order, between the
-  survey's own points. If something else is wrong, it lists none. A limit that passes changes
-  neither the totals nor the longest sides. Finding which triangles are used is only tested.
-- **You're told where.** A refusal lists each corner that a survey misses, or that the survey
-  encloses no ground at all, and at least one of any two readings that disagree. Neither survey is
-  blamed for a problem that it doesn't have. Every problem in the list gets a line, and every line
-  is printed to standard error.
-- **The boundary** is accepted just if it has at least three sides, and trying every pair finds none
-  that share more than the corner between neighbors. The test of one pair is only tested.
-- **Blocks.** If a job gets its volumes, none of its blocks is refused alone, and each has the same
-  outline and volumes then. The order of the blocks changes neither the totals nor whether they're
-  withheld. A refusal lists just the boundaries that have a fault.
-- **Overlaps.** If no boundary has a fault, every two blocks are tested for shared ground. Any pair
-  that fails withholds the volumes, and just those pairs are listed. That the test finds all shared
-  ground, and nothing else, is only tested.
+- **Coverage.** You only get volumes if neither survey gives a spot two heights, and each covers
+  every corner of every boundary. A corner is covered if it's in or on a triangle of any three of the
+  survey's points. Such surveys are only refused for a fault in a boundary, an overlap, a crossing, a
+  kind with no breakline, or a gap that's over the limit.
+- **Breaklines.** A survey's segments are exactly those that "Breaklines" describes, and there are
+  none without the option. If two of them cross away from that survey's points, or a kind has no
+  breakline in either survey, the volumes are withheld. A refusal lists exactly those pairs and kinds.
+- **Gaps.** A survey's longest side is the longest side of its used triangles. If nothing else is
+  wrong, the volumes are withheld exactly when a used triangle has a side over your limit, and those
+  sides are listed, once each and in order. If something else is wrong, none is listed. A limit that
+  passes changes neither the volumes nor the longest sides. Finding the used triangles is only tested.
+- **You're told where.** A refusal lists each corner that a survey misses, or says that the survey
+  encloses no ground at all. Of any two shots that give one spot different heights, it lists at least
+  one. Neither survey is blamed for a problem that it doesn't have. Every problem in the list gets a
+  line on standard error.
+- **A boundary** is accepted exactly when it has at least three sides, and no two are found to cross
+  or touch, other than neighbors at their corner. A refusal names each boundary that isn't accepted.
+  Telling whether two sides cross or touch is only tested.
+- **Blocks.** If a job gets its volumes, each of its blocks gets the same outline and volumes when
+  it's run alone. The order of the blocks changes neither the totals nor whether you get them.
+- **Overlaps.** If no boundary has a fault, every two blocks are compared. Any two that are found to
+  share ground withhold the volumes, and exactly those pairs are listed. Telling whether two blocks
+  share ground is only tested.
 - **The surfaces** are made of the survey's own points. Merging repeated points loses no measurement
   and invents none, and a triangle's plane goes through its three points.
-- **A prism's cut** is the exact volume between its two planes, over the part that's measured as cut,
-  rounded up by less than 10⁻²⁷ cubic units. That part has every corner of the prism where the ground
-  went down, and none where it rose. If the ground went down somewhere and rose nowhere, it's the
-  whole prism. The same goes for fill, so the two never cancel.
+- **Cut and fill never cancel.** The part of a prism that's measured as cut has every corner where
+  the ground went down, and none where it rose. If the ground went down somewhere and rose nowhere,
+  it's the whole prism. Its volume is exact, and then rounded up by less than 10⁻²⁷ cubic units. The
+  same goes for fill. It isn't proved that both parts reach the line where the surfaces cross, with
+  no ground lost between them. That rests on the check of areas below.
 - **The totals** are the sums of the blocks' cuts and of their fills, and a block's are the sums of
   its prisms'. Each prism stands inside one triangle of each survey, and is measured between those
-  two. No pair of triangles is counted twice in a block.
-- **Swapping the surveys** swaps the totals exactly. **Moving the job** east, north or up, or
-  reordering or repeating a survey's lines so that each string keeps its segments, leaves them
-  exactly as they were. None of those changes either survey's longest side, or whether the job is
-  refused for any of the problems above. Two surveys with the same measurements and segments give no
-  cut and no fill. These hold with or without breaklines, because the program does the same sums each
-  time, as "How it works" says.
+  two. No pair of triangles is counted twice in a block. That the prisms have the boundary's area is
+  checked on each run, and that they lie inside the boundary is only tested.
+- **Swapping the surveys** swaps the totals exactly. **Moving the job** east, north or up leaves them
+  exactly as they were. So does reordering or repeating a survey's lines, if each string keeps its
+  segments. None of those changes either survey's longest side, or whether the job is refused for any
+  of the problems above. Two surveys with the same measurements and segments give no cut and no fill.
+  All of this holds with or without breaklines.
 
 Checked on every run, before any volume is printed:
 - Each survey's triangles use all of its points, run counterclockwise, and meet edge to edge out to
@@ -245,7 +245,7 @@ Only tested:
 - That a full grid which both surveys share gets the same triangles, whatever they have beyond it.
   That isn't so for scattered points, as "How it works" says.
 - Reading the files, the limit and the kinds, noticing point numbers, rounding the totals and the
-  lengths to three places, and the wording and the order of what's printed, including its line
-  numbers and distances.
+  lengths to three places, the exit codes, and the wording and the order of what's printed. That
+  includes which file, line, place or figure a printed line gives.
 
 `stet prove --list-claims` lists the claims. The longer arguments for them are in src/proofs/.
