@@ -68,13 +68,12 @@ Kinds is FromText {
 
 type Failure = withheld(problems: List<Text>) | read_failed(io.Error) | write_failed(io.Error)
 
-// Bytes that aren't UTF-8 do no harm in a comment or a header, and anywhere else aren't a number.
 fn load<T: Owned>(
   file: cli.File,
-  parse: fn(Str) -> List<T> fails BadLine | PointNumbers,
+  parse: fn([u8]) -> List<T> fails BadLine | PointNumbers,
 ) -> List<T> {
   bytes = io.reader(file.path()).read_all() catch e { fail Failure.read_failed(e) }
-  parse(bytes.utf8_lossy()) catch e {
+  parse(bytes) catch e {
     problem = match e {
       BadLine(bad) => report.bad_line(file.text(), bad)
       PointNumbers(_) => report.point_numbers(file.text())

@@ -1,4 +1,5 @@
-// Reads the text of a survey or a boundary, which has one point on each line.
+// Reads the text of a survey or a boundary, which has one point on each line. It's read as bytes,
+// since names, headers and comments may be in any encoding.
 import ./geometry { Spot }
 import ./length { Length }
 
@@ -26,7 +27,7 @@ pub type Reason =
 const coded_columns = 5
 
 // Either every line is coded, or none is.
-pub fn parse_survey(text: Str) -> List<Reading> {
+pub fn parse_survey(text: [u8]) -> List<Reading> {
   var readings = List<Reading>(), columns = 0
   for_each_row(text, (line, fields) => {
     if readings.is_empty() { columns = fields.size }
@@ -42,12 +43,12 @@ pub fn parse_survey(text: Str) -> List<Reading> {
     }
 
     [x, y, height] = numbers else fail BadLine { line, reason: :survey_columns(numbers.size) }
-    code = if is_coded { fields[4] } else { "" }
+    code = if is_coded { fields[4] } else { "".bytes }
     if not code.is_empty() and not code[0].is_letter() {
       fail BadLine { line, reason: :not_a_code }
     }
 
-    readings.push(Reading { spot: Spot { x, y }, height, line, code })
+    readings.push(Reading { spot: Spot { x, y }, height, line, code: code.utf8_lossy() })
   })
 
   readings
@@ -55,7 +56,7 @@ pub fn parse_survey(text: Str) -> List<Reading> {
 
 // Outlines are often exported with heights, so a third column is allowed, and isn't used. It has to
 // be on every line, or 9,5,10 with its decimal comma would pass for a corner with a height.
-pub fn parse_boundary(text: Str) -> List<Corner> {
+pub fn parse_boundary(text: [u8]) -> List<Corner> {
   var corners = List<Corner>(), columns = 0, triples = List<[Length; 3]>()
   for_each_row(text, (line, fields) => {
     numbers = parse_numbers(fields, line)
@@ -89,7 +90,7 @@ fn look_numbered(rows: [[Length; 3]]) -> Bool {
 }
 
 // Passes on each line's number and its fields. Skips comments, blank lines and a header.
-fn for_each_row(text: Str, handle: fn(Int, [Str]) fails BadLine) {
+fn for_each_row(text: [u8], handle: fn(Int, [[u8]]) fails BadLine) {
   var is_first = true
   for index, whole_line in lines_of(text) {
     content = without_comment(whole_line).trim()
@@ -102,10 +103,13 @@ fn for_each_row(text: Str, handle: fn(Int, [Str]) fails BadLine) {
   }
 }
 
+const byte_order_mark = "\u{feff}"
+
 // A line ends with LF, with CR, or with any number of CRs and then LF.
-fn lines_of(text: Str) -> List<Str> {
-  var lines = List<Str>()
-  for stretch in text.trim_prefix("\u{feff}").lines() {
+fn lines_of(text: [u8]) -> List<[u8]> {
+  var body = text, lines = List<[u8]>()
+  while body.strip_prefix(byte_order_mark) is some(rest) { body = rest }
+  for stretch in body.lines() {
     var end = stretch.size
     while end > 0 and stretch[end - 1] == '\r' { end -= 1 }
     for line in stretch[..end].split('\r') { lines.push(line) }
@@ -121,13 +125,13 @@ const spreadsheet_errors: List<Text> = [
 
 const float_errors: List<Text> = ["nan", "nan(ind)", "inf", "infinity"]
 
-fn starts_with_spreadsheet_error(text: Str) -> Bool {
+fn starts_with_spreadsheet_error(text: [u8]) -> Bool {
   spreadsheet_errors.any(error => text.starts_with(error))
 }
 
 // A comment never starts inside a field, or a height of -1.#IND would be read as -1.
-fn without_comment(line: Str) -> Str {
-  for at, byte in line.bytes {
+fn without_comment(line: [u8]) -> [u8] {
+  for at, byte in line {
     if byte == '#'
         and (at == 0 or line[at - 1].is_space())
         and not starts_with_spreadsheet_error(line[at..]) {
@@ -139,15 +143,16 @@ fn without_comment(line: Str) -> Str {
 }
 
 // Whether a field could be in a header, and can't be from a first point that's mistyped or missing.
-fn is_title(field: Str) -> Bool {
-  not field.bytes.any(byte => byte.is_digit())
+fn is_title(field: [u8]) -> Bool {
+  unsigned = field.strip_prefix("-") else field
+  not field.any(byte => byte.is_digit())
     and not starts_with_spreadsheet_error(field)
-    and not float_errors.has(field.trim_prefix("-").lower_ascii())
+    and not float_errors.any(error => unsigned.equals_no_case_ascii(error))
 }
 
 // A line is split by commas or by spaces, never by both, so that a decimal comma is an error and
 // not a column.
-fn split_fields(content: Str) -> List<Str> {
+fn split_fields(content: [u8]) -> List<[u8]> {
   if content.has(',') {
     content.split(',').map(field => field.trim())
   } else {
@@ -155,10 +160,11 @@ fn split_fields(content: Str) -> List<Str> {
   }
 }
 
-fn parse_numbers(fields: [Str], line: Int, first_column: Int = 1) -> List<Length> {
+fn parse_numbers(fields: [[u8]], line: Int, first_column: Int = 1) -> List<Length> {
   var numbers = List<Length>()
   for index, field in fields {
-    number = length.parse(field) catch e {
+    text = field.utf8() else fail BadLine { line, reason: :not_a_number(first_column + index) }
+    number = length.parse(text) catch e {
       reason: Reason = match e {
         :not_a_number => :not_a_number(first_column + index)
         :out_of_range => :out_of_range(first_column + index)

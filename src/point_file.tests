@@ -203,3 +203,18 @@ test "a survey is coded on every line or on none" {
 }
 
 expect parse_boundary("7,1,2,3,TOE") fails BadLine { line: 1, reason: :not_a_number(5) }
+
+test "bytes that aren't UTF-8 may be anywhere but in a number" {
+  odd: [u8] = [0xd6]
+  text = concat(["# ", odd, "\nH", odd, "HE\n", odd, ",1,2,3,B", odd, "K # ", odd])
+  expect parse_survey(text)
+    == [Reading { spot: spot(1, 2), height: units(3), line: 3, code: "B\u{fffd}K" }]
+  expect parse_survey(concat(["1,2", odd, ",3"])) fails BadLine {
+    line: 1,
+    reason: :not_a_number(2),
+  }
+}
+
+test "a byte order mark is skipped, even if the file has been given another" {
+  expect parse_boundary("\u{feff}\u{feff}1,2") == [Corner { spot: spot(1, 2), line: 1 }]
+}
