@@ -1044,3 +1044,26 @@ test "blocks are refused just if they overlap, with a line for each pair" (
     }
   })
 }
+
+const square_edge = "0,0\n100,0\n100,100\n0,100\n"
+
+fn coded_square(height: Int, separator: Str = ",") -> Text {
+  "p1,0,0,{height},G\np2,100,0,{height},G\np3,100,100,{height},G\np4,0,100,{height},G\n".replace(
+    ",",
+    separator,
+  )
+}
+
+test "a first corner that's missing isn't taken for a header" with scenarios {
+  first = each("NA,NA", "NULL,NULL", "+Inf,+Inf")
+  with_files(high_square, low_square, "{first}\n100,0\n100,100\n0,100\n", () => {
+    expect run_command("old new edge") == withheld(["edge:1: column 1 isn't a number"])
+  })
+}
+
+test "nor is a first point whose name has a comment in it" with scenarios {
+  name = each("Peg #4", "Old peg #4")
+  with_files(high_square, "{name},50,50,4,G\n" + coded_square(10), square_edge, () => {
+    expect run_command("old new edge") == withheld(["new:1: column 1 isn't a number"])
+  })
+}
