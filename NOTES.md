@@ -31,9 +31,11 @@
 14. Codes change nothing unless I give `--breaklines`.
 15. The figures on a block's line are those that it gets when run alone.
 16. The order in which I name the blocks changes neither the totals nor whether I get them.
-17. With one boundary, every report and refusal is as it was before there were blocks.
+17. With one boundary, blocks add nothing to a report or a refusal.
 18. The totals are the blocks' volumes, added before rounding. A problem with any block withholds all
     of them.
+19. Every line that isn't blank, a comment or the header is either read as the point that it gives,
+    or stops the run.
 
 ## Other rules
 - Spots are the same only if they're equal to nine places. Coverage has no tolerance either.
@@ -57,9 +59,9 @@
   three of its numbers do.
 - A file that's named twice is two blocks, so its fault or its missed corners are listed twice.
 - A `#` starts a comment even in a point's name. So `#4,0,0,10,TOE` is skipped, and
-  `Peg #4,0,0,10,TOE` is just `Peg`, which is refused, or is taken for the header on a first line.
+  `Peg #4,0,0,10,TOE` is just `Peg`, which is refused.
 - A header's words aren't read, so all three files need x and y in the same order.
-- A first line with no digits is a header, unless it has `NaN`, `inf` or a spreadsheet's error in it.
+- A header's neighboring columns are only the same if their bytes are, so `x,X` is a header.
 - A survey's first point sets its form, so a change of form is blamed on the later line.
 - A point's name may be empty. After its first letter, a code may hold anything that doesn't end its
   column.

@@ -31,9 +31,13 @@ height: metres in give cubic metres out.
   `number,x,y`. If it really is `x,y,height`, remove the heights. Other numberings, such as one that
   counts down or starts again, aren't noticed, and are read as `x,y,height`.
 - Columns are split by commas, or else by spaces or tabs. Remove any other columns.
-- Blank lines, comments and a header line with no digits in it are skipped. A comment runs from a
-  `#` that starts the line or follows a space or a tab. A missing value, such as `NaN`, `-1.#IND` or
-  `#N/A`, withholds the volumes.
+- Blank lines, comments and a header are skipped. A comment runs from a `#` that starts the line or
+  follows a space or a tab. A missing value, such as `NaN`, `-1.#IND` or `#N/A`, withholds the
+  volumes.
+- The first line that isn't blank or a comment is a header, unless it has a digit, even in its
+  comment, or two neighboring columns that are the same, even empty ones. Nor is it one if a column
+  is `NaN`, `nan(ind)`, `inf` or `infinity`, in any case, or starts with a spreadsheet's error. Those
+  also count with a sign or in double quotes.
 - Numbers are read to nine decimal places, and can be up to 4,000,000,000 either side of zero.
 
 ## Several blocks

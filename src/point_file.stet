@@ -97,9 +97,8 @@ fn for_each_row(text: [u8], handle: fn(Int, [[u8]]) fails BadLine) {
     if content.is_empty() { continue }
 
     fields = split_fields(content)
-    is_header = is_first and fields.all(field => is_title(field))
+    if not (is_first and is_header(whole_line, fields)) { handle(index + 1, fields) }
     is_first = false
-    if not is_header { handle(index + 1, fields) }
   }
 }
 
@@ -142,12 +141,18 @@ fn without_comment(line: [u8]) -> [u8] {
   line
 }
 
-// Whether a field could be in a header, and can't be from a first point that's mistyped or missing.
-fn is_title(field: [u8]) -> Bool {
-  unsigned = field.strip_prefix("-") else field
-  not field.any(byte => byte.is_digit())
-    and not starts_with_spreadsheet_error(field)
-    and not float_errors.any(error => unsigned.equals_no_case_ascii(error))
+// Whether a first line can't be a point that's mistyped or missing. Its comment may be the rest of
+// a point, as in `Peg #4,1,2,3,TOE`, and a file writes all of its missing values in the same way.
+fn is_header(whole_line: [u8], fields: [[u8]]) -> Bool {
+  not whole_line.any(byte => byte.is_digit())
+    and not fields.any(field => is_missing_value(field))
+    and every at in 1..fields.size { fields[at - 1] != fields[at] }
+}
+
+fn is_missing_value(field: [u8]) -> Bool {
+  unquoted = if field is ['"', .., '"'] { field[1..field.size - 1] } else { field }
+  bare = if unquoted is ['+' | '-', ..] { unquoted[1..] } else { unquoted }
+  starts_with_spreadsheet_error(bare) or float_errors.any(error => bare.equals_no_case_ascii(error))
 }
 
 // A line is split by commas or by spaces, never by both, so that a decimal comma is an error and

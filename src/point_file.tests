@@ -247,8 +247,11 @@ test "a first point is read or refused, whatever stands for the values that it l
   values = gaps.map(is_gap => if is_gap { copy missing } else { copy "7".bytes })
   plain = values.join(separator)
   name = each("Peg", "Peg #4", "Old peg\t#4")
-  expect first_line_heeded(each(plain, concat([name, separator, plain, separator, "G"]))) == 1
-  expect parse_boundary(concat([missing, separator, missing])) fails BadLine { line: 1, .. }
+  point = each(plain, concat([name, separator, plain, separator, "G"]))
+
+  // After a blank line, no drawn bytes can be taken for the file's byte order mark.
+  expect first_line_heeded(concat(["\n", point])) == 2
+  expect parse_boundary(concat(["\n", missing, separator, missing])) fails BadLine { line: 2, .. }
 }
 
 test "a first line with a known missing value is refused, whatever its sign, quotes or neighbors" {
@@ -262,13 +265,13 @@ test "a first line with a known missing value is refused, whatever its sign, quo
   }
 }
 
-// Each title ends with a bracket, so that it can't be a missing value.
+// Each title begins with a bracket, so that it can't be a missing value.
 test "titles in any encoding make a header, unless there's a digit or two neighbors are the same" (
   first: List<u8>,
   rest: List<List<u8>>,
   note: List<u8>,
 ) {
-  titles = ([first] + rest).map(bytes => concat([word_of(without_digits(bytes)), ")"]))
+  titles = ([first] + rest).map(bytes => concat(["(", word_of(without_digits(bytes))]))
   header = concat([titles.join(each(",", " , ", " ", "\t", "\t\t\t")), " # ", word_of(note)])
   is_refused = note.any(byte => byte.is_digit())
     or any at in 1..titles.size { titles[at - 1] == titles[at] }
