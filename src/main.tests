@@ -1067,3 +1067,40 @@ test "nor is a first point whose name has a comment in it" with scenarios {
     expect run_command("old new edge") == withheld(["new:1: column 1 isn't a number"])
   })
 }
+
+test "a spreadsheet's error doesn't make its line a comment" with scenarios {
+  error = each("#SPILL!", "#ERROR!", "########")
+  with_files(high_square, low_square, "0,0\n100,0\n{error},100\n0,100\n", () => {
+    expect run_command("old new edge") == withheld(["edge:3: column 1 isn't a number"])
+  })
+}
+
+test "nor does a column that was too narrow for its number, before a tab" with scenarios {
+  with_files(
+    high_square,
+    low_square.replace(",", "\t") + "########\t########\t5\n",
+    square_edge,
+    () => {
+      expect run_command("old new edge") == withheld(["new:5: column 1 isn't a number"])
+    },
+  )
+}
+
+const square_report = """
+  Before    old   4 points, 2 triangles, longest side 141.422
+  After     new   4 points, 2 triangles, longest side 141.422
+  Boundary  edge  4 corners, 10000.000 square units
+
+  Cut   20000.000 cubic units
+  Fill      0.000 cubic units
+
+  """
+
+test "other comments and headers are skipped" with scenarios {
+  top = "########\n### Bench 4 ###\nEasting (m),Northing (m),Height (m) # mine grid\n"
+  before = top + high_square + "#50,50,0\n"
+  after = "#4,50,50,4,G\n" + coded_square(8) + "#checked!\n"
+  with_files(before, after, "East (m) North (m)\n" + square_edge.replace(",", " "), () => {
+    expect run_command("old new edge") == CommandResult { stdout: square_report }
+  })
+}
