@@ -32,8 +32,11 @@ height: metres in give cubic metres out.
   counts down or starts again, aren't noticed, and are read as `x,y,height`.
 - Columns are split by commas, or else by spaces or tabs. Remove any other columns.
 - Blank lines, comments and a header are skipped. A comment runs from a `#` that starts the line or
-  follows a space or a tab. A missing value, such as `NaN`, `-1.#IND` or `#N/A`, withholds the
-  volumes.
+  follows a space or a tab. A missing value, such as `NaN`, `-1.#IND` or a spreadsheet's error,
+  withholds the volumes.
+- A *spreadsheet's error* never starts a comment. It's `#N/A`, `#DIV/0!`, a `#` with one or more
+  capitals from A to Z and then `!` or `?`, as in `#SPILL!`, or three or more `#` with a comma or a
+  tab right after. A row of `#` alone is a comment, and so is `#4,50,50,4,G`.
 - The first line that isn't blank or a comment is a header, unless it has a digit, even in its
   comment, or two neighboring columns that are the same, even empty ones. Nor is it one if a column
   is `NaN`, `nan(ind)`, `inf` or `infinity`, in any case, or starts with a spreadsheet's error. Those

@@ -117,15 +117,16 @@ fn lines_of(text: [u8]) -> List<[u8]> {
   lines
 }
 
-// What spreadsheets and other programs write where they have no number.
-const spreadsheet_errors: List<Text> = [
-  "#N/A", "#REF!", "#VALUE!", "#DIV/0!", "#NUM!", "#NAME?", "#NULL!",
-]
+const capitals = ascii_set_where(c => c is 'A'..='Z')
 
-const float_errors: List<Text> = ["nan", "nan(ind)", "inf", "infinity"]
-
+// Errors such as #REF! and #NAME?, or the row of # that's written for a number that's too wide for
+// its column. Only the end of that column tells such a row from a comment.
 fn starts_with_spreadsheet_error(text: [u8]) -> Bool {
-  spreadsheet_errors.any(error => text.starts_with(error))
+  name = text.strip_prefix("#") else return false
+  name.starts_with("N/A")
+    or name.starts_with("DIV/0!")
+    or (name is ['A'..='Z', ..] and name.trim_start_chars(capitals) is ['!' | '?', ..])
+    or (text.starts_with("###") and text.trim_start_chars("#") is [',' | '\t', ..])
 }
 
 // A comment never starts inside a field, or a height of -1.#IND would be read as -1.
@@ -144,15 +145,25 @@ fn without_comment(line: [u8]) -> [u8] {
 // Whether a first line can't be a point that's mistyped or missing. Its comment may be the rest of
 // a point, as in `Peg #4,1,2,3,TOE`, and a file writes all of its missing values in the same way.
 fn is_header(whole_line: [u8], fields: [[u8]]) -> Bool {
+  var rest = whole_line
+  for field in fields {
+    start = rest.find_bytes(field) else panic("a line has its fields in order")
+    rest = rest[start + field.size..]
+    if is_missing_value(field, next_byte: rest.first_items(1)) { return false }
+  }
+
   not whole_line.any(byte => byte.is_digit())
-    and not fields.any(field => is_missing_value(field))
     and every at in 1..fields.size { fields[at - 1] != fields[at] }
 }
 
-fn is_missing_value(field: [u8]) -> Bool {
+// What programs other than spreadsheets write where they have no number.
+const float_errors: List<Text> = ["nan", "nan(ind)", "inf", "infinity"]
+
+fn is_missing_value(field: [u8], next_byte: [u8]) -> Bool {
   unquoted = if field is ['"', .., '"'] { field[1..field.size - 1] } else { field }
   bare = if unquoted is ['+' | '-', ..] { unquoted[1..] } else { unquoted }
-  starts_with_spreadsheet_error(bare) or float_errors.any(error => bare.equals_no_case_ascii(error))
+  starts_with_spreadsheet_error(concat([bare, next_byte]))
+    or float_errors.any(error => bare.equals_no_case_ascii(error))
 }
 
 // A line is split by commas or by spaces, never by both, so that a decimal comma is an error and
