@@ -1104,3 +1104,27 @@ test "other comments and headers are skipped" with scenarios {
     expect run_command("old new edge") == CommandResult { stdout: square_report }
   })
 }
+
+test "a missing height between tabs doesn't make a point of the name" with scenarios {
+  after = coded_square(10, separator: "\t") + "Peg 4\t30\t30\t\tTOE\n"
+  with_files(high_square, after, square_edge, () => {
+    expect run_command("old new edge") == withheld(["new:5: has 4 columns, but line 1 has 5"])
+  })
+}
+
+test "between tabs, columns may be aligned, and a name or a code may hold spaces" with scenarios {
+  before = "0\t\t0\t\t10\n100\t0\t\t10\t\n\t100 \t 100\t10\n0 100 10\t# by hand\n"
+  after = coded_square(10, separator: "\t") + "Peg 4\t30\t30\t7\tOLD TOE\n"
+  with_files(before, after, square_edge, () => {
+    expected = """
+      Before    old   4 points, 2 triangles, longest side 141.422
+      After     new   5 points, 4 triangles, longest side 100.000
+      Boundary  edge  4 corners, 10000.000 square units
+
+      Cut   10000.000 cubic units
+      Fill      0.000 cubic units
+
+      """
+    expect run_command("old new edge") == CommandResult { stdout: expected }
+  })
+}
