@@ -363,3 +363,49 @@ test "whatever else starts with # is a comment" {
 test "a row of # with no comma or tab right after it may be a title" {
   expect first_line_heeded("{each("x,###", "x,### ,y", "x###,###", "x,##,y")}\n1,2,3") == 2
 }
+
+// Any bytes that make one column between either commas or tabs. They may hold spaces and digits.
+fn column_of(bytes: [u8]) -> List<u8> {
+  column = bytes.filter(byte => byte is not ',' | '\t' | '\n' | '\r' | '#')
+  if column.trim().is_empty() { concat([column, "Peg 4"]) } else { column }
+}
+
+type Column = number(Length) | two_numbers(Digit, Digit) | other(List<u8>)
+
+fn Column.bytes(self) -> List<u8> {
+  match self {
+    :number(ticks) => concat([length.text(ticks)])
+    :two_numbers(first, second) => concat(["{first} {second}"])
+    :other(bytes) => column_of(bytes)
+  }
+}
+
+test "any columns fare the same between tabs as between commas" (
+  first: Column,
+  second: Column,
+  rest: List<Column>,
+) {
+  columns = ([first, second] + rest).map(column => column.bytes())
+  above = each("\n", "4,5,6\n", "p,4,5,6,G\n")
+  expect outcomes(concat([above, columns.join(each("\t", " \t ", "\t\t", "\t \t"))]))
+    == outcomes(concat([above, columns.join(",")]))
+}
+
+test "a coded point is read as it's given, and is refused without a value, whatever its name" (
+  name: Column,
+  point: [Length; 3],
+  code_end: List<u8>,
+) {
+  code = concat(["T", column_of(code_end)])
+  var columns = [name.bytes()] + point.map(ticks => Column.number(ticks).bytes()) + [code]
+  (above, separator) = ("p,4,5,6,G\n", each(",", "\t", " \t\t"))
+  expect parse_survey(concat([above, columns.join(separator)]))[1] == Reading {
+    spot: Spot { x: point[0], y: point[1] },
+    height: point[2],
+    line: 2,
+    code: code.trim().utf8_lossy(),
+  }
+
+  columns[each(1..4)] = []
+  expect parse_survey(concat([above, columns.join(separator)])) fails BadLine { line: 2, .. }
+}
