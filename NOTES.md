@@ -36,6 +36,7 @@
     of them.
 19. Every line that isn't blank, a comment or the header is either read as the point that it gives,
     or stops the run.
+20. Points with no empty column or `#` read the same with tabs as with commas.
 
 ## Other rules
 - Spots are the same only if they're equal to nine places. Coverage has no tolerance either.
@@ -63,8 +64,8 @@
 - A header's words aren't read, so all three files need x and y in the same order.
 - A header's neighboring columns are only the same if their bytes are, so `x,X` is a header.
 - A survey's first point sets its form, so a change of form is blamed on the later line.
-- A point's name may be empty. After its first letter, a code may hold anything that doesn't end its
-  column.
+- Between commas, a point's name may be empty. After its first letter, a code may hold anything that
+  doesn't end its column.
 - The kinds in `--breaklines` aren't trimmed, so `CREST, TOE` is a wrong command line.
 - If a string has one spot twice in a row, its next segment starts at the later of the two lines.
 - A stretch that's shot twice is two segments, so whatever crosses it gets a line for each.

@@ -30,7 +30,11 @@ height: metres in give cubic metres out.
   to the next, leaving aside a last line that repeats the first, since that looks like
   `number,x,y`. If it really is `x,y,height`, remove the heights. Other numberings, such as one that
   counts down or starts again, aren't noticed, and are read as `x,y,height`.
-- Columns are split by commas, or else by spaces or tabs. Remove any other columns.
+- Leaving aside its comment and outer blanks, a line is split at its commas, or else at its tabs, or
+  else at its spaces. Spaces around a column are dropped. Between commas or tabs, a name or a code may
+  hold spaces, and `0 0` is one column, which isn't a number. Remove any other columns.
+- Empty columns between tabs aren't counted, so that tabs can line the columns up. A line with a
+  missing value then has too few, and is refused. So is one with an empty name or code.
 - Blank lines, comments and a header are skipped. A comment runs from a `#` that starts the line or
   follows a space or a tab. A missing value, such as `NaN`, `-1.#IND` or a spreadsheet's error,
   withholds the volumes.

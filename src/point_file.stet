@@ -166,11 +166,13 @@ fn is_missing_value(field: [u8], next_byte: [u8]) -> Bool {
     or float_errors.any(error => bare.equals_no_case_ascii(error))
 }
 
-// A line is split by commas or by spaces, never by both, so that a decimal comma is an error and
-// not a column.
+// A line is split in only one way, so that neither a decimal comma nor a space in a name makes a
+// column. Several tabs in a row may just be lining the columns up.
 fn split_fields(content: [u8]) -> List<[u8]> {
   if content.has(',') {
     content.split(',').map(field => field.trim())
+  } else if content.has('\t') {
+    content.split('\t').map(field => field.trim()).filter(field => not field.is_empty())
   } else {
     content.words().list()
   }

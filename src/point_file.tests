@@ -1,7 +1,8 @@
 import ./samples { spot, units }
 
 test "columns are split by commas, spaces or tabs" {
-  text = each("1,2,3", "1 2 3", " 1 ,\t2, 3 \r\n", "1\t2   3\n", "\u{feff}1,2,3", "1 2 3 # peg, 4")
+  text =
+    each("1,2,3", "1 2 3", " 1 ,\t2, 3 \r\n", "1\t2 \t\t 3\n", "\u{feff}1,2,3", "1 2 3 # peg, 4")
   expect parse_survey(text) == [Reading { spot: spot(1, 2), height: units(3), line: 1 }]
 }
 
@@ -17,6 +18,13 @@ test "a line that isn't a point is never skipped" {
   expect parse_survey("1 2 NaN") fails BadLine { line: 1, reason: :not_a_number(3) }
   expect parse_survey("1 5e9 3") fails BadLine { line: 1, reason: :out_of_range(2) }
   expect parse_survey("1 2") fails BadLine { line: 1, reason: :survey_columns(2) }
+}
+
+test "a space doesn't split a line that has a tab between its columns" {
+  expect parse_survey(each("0 0\t10", "1\t2   3", "peg 1\t2  3 TOE")) fails BadLine { line: 1, .. }
+  expect parse_boundary("0 0\t10") fails BadLine { line: 1, reason: :not_a_number(1) }
+  expect parse_survey(each("\t1 2 3\t", "1 2 3\t# peg\t4, bent"))
+    == [Reading { spot: spot(1, 2), height: units(3), line: 1 }]
 }
 
 test "a point number or a decimal comma isn't mistaken for a coordinate" {
@@ -180,7 +188,7 @@ test "a coded line has any name, and a code that's empty or begins with a letter
 }
 
 test "a coded line may be split by spaces, and isn't taken for a header" {
-  expect parse_survey("peg 1\t2  3 TOE")
+  expect parse_survey("peg 1 2  3 TOE")
     == [Reading { spot: spot(1, 2), height: units(3), line: 1, code: "TOE" }]
 }
 
