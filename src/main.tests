@@ -1128,3 +1128,29 @@ test "between tabs, columns may be aligned, and a name or a code may hold spaces
     expect run_command("old new edge") == CommandResult { stdout: expected }
   })
 }
+
+const accented_string = "1,10,50,4,BÖK\n2,90,50,4,BÖK\n5,50,45,10,G\n6,50,55,10,G\n"
+
+fn not_utf8(place: Str) -> CommandResult {
+  withheld(["{place}: column 5 isn't UTF-8, which it has to be if a kind isn't plain ASCII"])
+}
+
+test "a breakline with an accent is followed in UTF-8, and refused in Windows-1252" with scenarios {
+  survey = coded_square(10) + accented_string
+  with_files(survey, survey.replace(",", "\t"), square_edge, () => {
+    expected = """
+      Before    old   8 points, 10 triangles, 1 breakline, longest side 100.000
+      After     new   8 points, 10 triangles, 1 breakline, longest side 100.000
+      Boundary  edge  4 corners, 10000.000 square units
+
+      Cut   0.000 cubic units
+      Fill  0.000 cubic units
+
+      """
+    expect run_command("--breaklines BÖK old new edge") == CommandResult { stdout: expected }
+
+    scenarios.write_file("old", survey.bytes.replace("Ö", [0xd6]))
+    expect run_command("--breaklines BÖK old new edge") == not_utf8("old:5")
+    expect run_command("--breaklines G,BÖK new old edge") == not_utf8("old:5")
+  })
+}
