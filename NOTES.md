@@ -37,6 +37,7 @@
 19. Every line that isn't blank, a comment or the header is either read as the point that it gives,
     or stops the run.
 20. Points with no empty column or `#` read the same with tabs as with commas.
+21. Saving a survey as Windows-1252 may withhold my volumes, but never changes them.
 
 ## Other rules
 - Spots are the same only if they're equal to nine places. Coverage has no tolerance either.

@@ -86,6 +86,9 @@ Triangles can cut across a crest or a toe. To have them follow your coded string
   doesn't end with a digit. A repeated kind counts once.
 - A code matches if it's exactly a kind, in the same case, and then any digits or none. `TOE`, `TOE1`
   and `TOE01` are three strings. `TOES` and `toe` don't match.
+- If any kind has a character outside ASCII, every code has to be UTF-8. One that isn't is refused
+  like any bad line, and so is one that spells a kind in Windows-1252. Names, headers and comments
+  may hold any bytes, and so may codes if the kinds are all ASCII.
 - A *segment* joins each matching point to the next in its file with the same code, whatever lines
   lie between, unless both are one spot. So the order of the lines matters, but only through the
   segments. Repeat a point to close a string, or to share it with another.

@@ -41,6 +41,8 @@ spec fn is_followed(code: Str, kinds: [Text]) -> Bool {
   any kind in kinds { is_of_kind(code, kind) }
 }
 
+pub fn matches_any(code: Str, kinds: [Text]) -> Bool { kinds.any(kind => matches(code, kind)) }
+
 // The first reading from `start` on that has this code.
 spec fn next_coded(readings: [Reading], code: Str, start: Int) -> Reading? {
   decreases readings.size - start
@@ -82,7 +84,7 @@ pub fn find_segments(readings: [Reading], kinds: [Text]) -> List<Segment> {
       if is_followed(code, kinds) { next_readings.get(code) == next_coded(readings, code, at) }
     }
 
-    if not kinds.any(kind => matches(from.code, kind)) { continue }
+    if not matches_any(from.code, kinds) { continue }
 
     if next_readings.get(from.code) is some(to) and to.spot != from.spot {
       segments.push(Segment { from, to })

@@ -113,11 +113,12 @@ fn run(options: Options) {
     boundaries: options.boundaries.map(file => file.text()),
   }
 
+  kinds: List<Text> = options.breaklines?.names else []
   inputs = Job {
-    before: load(options.before, point_file.parse_survey),
-    after: load(options.after, point_file.parse_survey),
+    before: load(options.before, text => point_file.parse_survey(text, kinds)),
+    after: load(options.after, text => point_file.parse_survey(text, kinds)),
     blocks: options.boundaries.map(file => load(file, point_file.parse_boundary)),
-    kinds: options.breaklines?.names else [],
+    kinds,
   }
 
   measurement = inputs.measure(options.max_side?.ticks) catch e {

@@ -1,5 +1,6 @@
 // Reads the text of a survey or a boundary, which has one point on each line. It's read as bytes,
 // since names, headers and comments may be in any encoding.
+import ./breaklines
 import ./geometry { Spot }
 import ./length { Length }
 
@@ -20,14 +21,16 @@ pub type Reason =
   | uneven_columns(found: Int, first_line: Int, expected: Int)
   | changed_form(found: Int, first_line: Int, expected: Int)
   | not_a_code
+  | code_not_utf8
   | not_a_number(column: Int)
   | out_of_range(column: Int)
 
 // A name, x, y, height and a code.
 const coded_columns = 5
 
-// Either every line is coded, or none is.
-pub fn parse_survey(text: [u8]) -> List<Reading> {
+// Either every line is coded, or none is. `kinds` are those that the codes will be matched with.
+pub fn parse_survey(text: [u8], kinds: [Text] = []) -> List<Reading> {
+  needs_utf8 = kinds.any(kind => not kind.bytes.is_ascii())
   var readings = List<Reading>(), columns = 0
   for_each_row(text, (line, fields) => {
     if readings.is_empty() { columns = fields.size }
@@ -44,6 +47,10 @@ pub fn parse_survey(text: [u8]) -> List<Reading> {
 
     [x, y, height] = numbers else fail BadLine { line, reason: :survey_columns(numbers.size) }
     code = if is_coded { fields[4] } else { "".bytes }
+    if needs_utf8 and not is_saved_as_utf8(code, kinds) {
+      fail BadLine { line, reason: :code_not_utf8 }
+    }
+
     if not code.is_empty() and not code[0].is_letter() {
       fail BadLine { line, reason: :not_a_code }
     }
@@ -52,6 +59,25 @@ pub fn parse_survey(text: [u8]) -> List<Reading> {
   })
 
   readings
+}
+
+// A code in another encoding would fail to match its kind, and so lose its breakline. A few are
+// valid UTF-8 by chance, such as VÝŠKA in Windows-1252, and only the kind gives those away.
+fn is_saved_as_utf8(code: [u8], kinds: [Text]) -> Bool {
+  code.is_ascii()
+    or (code.utf8() is not none and not breaklines.matches_any(from_windows_1252(code), kinds))
+}
+
+// What the bytes from 0x80 to 0x9f stand for. Any other is the character with its own number.
+const windows_1252_extras = "€\u{81}‚ƒ„…†‡ˆ‰Š‹Œ\u{8d}Ž\u{8f}\u{90}‘’“”•–—˜™š›œ\u{9d}žŸ".char_list()
+
+fn from_windows_1252(bytes: [u8]) -> Text {
+  var text = ""
+  for byte in bytes {
+    text.push_char(if byte is 0x80..=0x9f { windows_1252_extras[byte - 0x80] } else { Char(byte) })
+  }
+
+  text
 }
 
 // Outlines are often exported with heights, so a third column is allowed, and isn't used. It has to

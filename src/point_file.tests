@@ -417,3 +417,19 @@ test "a coded point is read as it's given, and is refused without a value, whate
   columns[each(1..4)] = []
   expect parse_survey(concat([above, columns.join(separator)])) fails BadLine { line: 2, .. }
 }
+
+test "if a kind isn't ASCII, any code that isn't UTF-8 is refused, in its turn" {
+  code = each(concat(["B", [0xd6], "K"]), concat([[0xd6], "L"]), concat(["G", [0xc3]]))
+  text = concat(["7,1,2,3,BÖK\n8,1,2,3,", code, "\n9,x"])
+  expect parse_survey(text, ["TOE", "BÖK"]) fails BadLine { line: 2, reason: :code_not_utf8 }
+  expect parse_survey(concat(["9,x\n", text]), ["BÖK"]) fails BadLine { line: 1, .. }
+}
+
+test "a code that is UTF-8 is read, whatever the name, the header and the comments hold" {
+  (odd, code) = ([u8(0xd6)], each("BÖK", "B\u{fffd}K", "V\u{74a}KA", "TOE", ""))
+  text = concat(["H", odd, "HE\n", odd, ",1,2,3,", code, " # ", odd])
+  expect parse_survey(text, ["BÖK", "TOE"])
+    == [Reading { spot: spot(1, 2), height: units(3), line: 2, code }]
+}
+
+expect from_windows_1252([0x7f, 0x80, 0x8a, 0x9f, 0xa0, 0xff]) == "\u{7f}€ŠŸ\u{a0}ÿ"

@@ -159,6 +159,7 @@ pub fn bad_line(file: Str, bad: BadLine) -> Text {
     :changed_form(found, first_line, expected) =>
       "has {found.with_noun("column", "columns")}, but line {first_line} has {expected}"
     :not_a_code => "column 5 isn't a code, as it doesn't begin with a letter"
+    :code_not_utf8 => "column 5 isn't UTF-8, which it has to be if a kind isn't plain ASCII"
     :not_a_number(column) => "column {column} isn't a number"
     :out_of_range(column) =>
       "column {column} is more than {length.max_units.with_commas()} from zero"
