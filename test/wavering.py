@@ -4,11 +4,15 @@
 Each test of speed compares two runs, so that the machine's speed doesn't matter.
 """
 import os
+import random
 import resource
 import subprocess
+from fractions import Fraction
 
 TICKS = 10**9  # Every length here is in ticks.
 SQUARE = [(x * TICKS, y * TICKS) for x in (0, 100) for y in (0, 100)]
+
+random.seed(1)
 
 
 def measure(depth, boundary):
@@ -50,4 +54,47 @@ def a_boundary_along_the_edge_of_the_cut_takes_seconds():
             raise SystemExit(f"{corners} corners took {on_edge:.2f} s, but {off_edge:.2f} s off the edge")
 
 
+def volume_where_positive(depth, boundary):
+    """As it's printed. Each side is the far edge of a wedge whose apex is where the depth is zero."""
+    apex = (0, Fraction(depth(0, 0) * 100 * TICKS, depth(0, 0) - depth(0, 100 * TICKS)))
+    total = 0
+    for p, q in zip(boundary, boundary[1:] + boundary[:1]):
+        here, there = depth(*p), depth(*q)
+        if max(here, there) > 0:
+            share = Fraction(max(here, 0) + max(there, 0), abs(here) + abs(there))
+            doubled_area = (p[0] - apex[0]) * (q[1] - apex[1]) - (p[1] - apex[1]) * (q[0] - apex[0])
+            total += share * doubled_area * (max(here, 0) + max(there, 0)) // 6
+    thousandths = (2000 * total + TICKS**3) // (2 * TICKS**3)
+    return f"{thousandths // 1000}.{thousandths % 1000:03}"
+
+
+def the_time_grows_about_as_the_corners_do(name, north):
+    """The ground tilts both ways, and no two sides cross a line at the same fraction of a tick."""
+    east_slope, north_slope = (Fraction(random.randrange(size, 2 * size), 10**11) for size in (10**8, 10**10))
+
+    def depth(x, y):
+        return east_slope * x + north_slope * y - int(north_slope * 80 * TICKS)
+
+    def edge_of_cut(x):
+        return int(-depth(x, 0) / north_slope)
+
+    seconds = []
+    for corners in (1000, 16_000):
+        boundary = wavering(corners, lambda x, sign: north(x, edge_of_cut(x), sign))
+        totals, taken = measure(depth, boundary)
+        expect(totals, [volume_where_positive(f, boundary) for f in (depth, lambda x, y: -depth(x, y))])
+        seconds.append(taken)
+
+    # Sixteen times the corners would take 256 times as long, if the time grew as their square.
+    if seconds[1] > 128 * seconds[0]:
+        raise SystemExit(f"{name}, 1,000 corners took {seconds[0]:.2f} s, but 16,000 took {seconds[1]:.2f} s")
+
+
+def some(most):
+    return random.randrange(1, most * TICKS)
+
+
 a_boundary_along_the_edge_of_the_cut_takes_seconds()
+the_time_grows_about_as_the_corners_do("along the cut", lambda _, cut, sign: cut + sign * some(1))
+the_time_grows_about_as_the_corners_do("along a triangle", lambda x, _, sign: 100 * TICKS - x + sign * some(1))
+the_time_grows_about_as_the_corners_do("across both", lambda _, cut, sign: cut + some(1) if sign > 0 else some(1))
