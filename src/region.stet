@@ -222,15 +222,30 @@ fn Fraction.zero() -> Fraction {
   Fraction { numerator: Integer.from_int(0), denominator: Integer.from_int(1) }
 }
 
-fn Fraction.add(edit self, take other: Fraction) {
+fn Fraction.add(edit self, other: Fraction) {
   claim @value() == (old self).value().plus(other.value())
 
-  if @numerator.is_zero() and @denominator.to_int() == 1 {
-    self = other
-  } else {
-    @numerator = @numerator.mul(other.denominator).add(other.numerator.mul(@denominator))
-    @denominator = @denominator.mul(other.denominator)
-  }
+  @numerator = @numerator.mul(other.denominator).add(other.numerator.mul(@denominator))
+  @denominator = @denominator.mul(other.denominator)
+}
+
+spec fn exact_sum(terms: [Fraction]) -> Ratio {
+  last = terms.last() else return ratio.whole(0)
+  exact_sum(terms[..terms.size - 1]).plus(last.value())
+}
+
+// A sum's denominator is as long as all of its terms' together. Adding them one by one would take
+// time as the square of their number, so each half is added up by itself.
+fn Fraction.sum(terms: [Fraction]) -> Fraction {
+  claim result.value() == exact_sum(terms)
+
+  if terms.size <= 1 { return terms.first() else Fraction.zero() }
+
+  half = terms.size / 2
+  var total = Fraction.sum(terms[..half])
+  total.add(Fraction.sum(terms[half..]))
+  proof halves_add_up(terms, half)
+  total
 }
 
 pub fn Fraction.over(take self, divisor: Integer) -> Fraction {
@@ -304,13 +319,15 @@ pub fn Region.integrals(self, height: Linear) -> Integrals {
   claim result.area.value().equals(area_of(@edges))
   claim result.volume.value().equals(volume_over(@edges, height.slope()))
 
-  var area = Fraction.zero(), volume = Fraction.zero()
-  if @edges.size < 3 { return Integrals { area, volume } }
+  if @edges.size < 3 {
+    return Integrals { area: Fraction.zero(), volume: Fraction.zero() }
+  }
 
+  var bases = List<Fraction>(), columns = List<Fraction>()
   heights = @edges.map(edge => height.at(edge.start))
   apex = @edges[0].start
   for at in 2..@edges.size {
-    invariant is_fan_so_far(area.value(), volume.value(), @edges[..at], height.slope())
+    invariant is_fan_so_far(exact_sum(bases), exact_sum(columns), @edges[..at], height.slope())
 
     (p, q) = (@edges[at - 1].start, @edges[at].start)
     base = Fraction { numerator: determinant(apex, p, q), denominator: p.w.mul(q.w) }
@@ -321,31 +338,33 @@ pub fn Region.integrals(self, height: Linear) -> Integrals {
       denominator: base.denominator.mul(base.denominator),
     }
 
+    // The prover finds this by itself, but only after a long search.
+    prove all_heights.value() == scaled_heights(apex, p, q, height.slope())
     proof area_is_determinant(apex, p, q)
     proof column_is_term(apex, p, q, height.slope(), column.value())
     proof fan_grows(
-      area.value(),
-      volume.value(),
+      exact_sum(bases),
+      exact_sum(columns),
       base.value(),
       column.value(),
       @edges[..at + 1],
       height.slope(),
     )
-    area.add(base)
-    volume.add(column)
+    bases.push(base)
+    columns.push(column)
   }
 
   Integrals {
-    area: area.over(apex.w.mul_int(2)),
-    volume: volume.over(apex.w.mul(apex.w).mul_int(6)),
+    area: Fraction.sum(bases).over(apex.w.mul_int(2)),
+    volume: Fraction.sum(columns).over(apex.w.mul(apex.w).mul_int(6)),
   }
 }
 
 // Whether the region has any area. One that isn't empty may still have none, if all that's left of
 // it is edges that run along a cut and back.
 //
-// The exact area takes time as the square of the number of edges. Rounding each triangle of the fan
-// down is quick, and settles all but the tiniest regions.
+// The exact area takes very long numbers if there are many edges. Rounding each triangle of the fan
+// down is quicker, and settles all but the tiniest regions.
 pub fn Region.encloses_ground(self) -> Bool {
   var at_least = Integer.from_int(0)
   for at in 2..@edges.size {

@@ -26,11 +26,17 @@ proof fn difference_reduces(left: Ratio, right: Ratio, top: Int, apex: Int, rest
   claim Ratio { top, bottom: rest }.over(2 * apex).equals(left.minus(right).over(2))
 }
 
+// The sum of three heights, times the w of each vertex.
+spec fn scaled_heights(a: Vertex, b: Vertex, c: Vertex, height: Slope) -> Int {
+  (aw, bw, cw) = (a.w.value(), b.w.value(), c.w.value())
+  height.at(a).top * bw * cw + (height.at(b).top * cw + height.at(c).top * bw) * aw
+}
+
 proof fn column_is_term(a: Vertex, b: Vertex, c: Vertex, height: Slope, term: Ratio) {
   require a.w.value() > 0, b.w.value() > 0, c.w.value() > 0
 
   spec (aw, bw, cw) = (a.w.value(), b.w.value(), c.w.value())
-  spec heights = height.at(a).top * bw * cw + (height.at(b).top * cw + height.at(c).top * bw) * aw
+  spec heights = scaled_heights(a, b, c, height)
 
   require term.top == exact_determinant(a, b, c) * heights, term.bottom == bw * cw * bw * cw
 
@@ -41,6 +47,17 @@ proof fn column_is_term(a: Vertex, b: Vertex, c: Vertex, height: Slope, term: Ra
   area_is_determinant(a, b, c)
   ratio.equal_products(area, mean, triangle_area(a, b, c), mean)
   prove term.over(6 * aw * aw) == area.times(mean)
+}
+
+proof fn halves_add_up(terms: [Fraction], half: Int) {
+  require 0 <= half <= terms.size
+  claim exact_sum(terms[..half]).plus(exact_sum(terms[half..])) == exact_sum(terms)
+
+  if half < terms.size {
+    last = terms.size - 1
+    halves_add_up(terms[..last], half)
+    ratio.sums_regroup(exact_sum(terms[..half]), exact_sum(terms[half..last]), terms[last].value())
+  }
 }
 
 // A divisor that all the terms share can be left until the end.
