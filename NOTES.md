@@ -1,16 +1,18 @@
 # Notes
 
 ## Open questions
-- The ticket on blocks says to add them up, but not what to do if two overlap, or one is named twice.
-  Adding would pay for that ground twice, against rule 2, so I withhold the volumes and name the two
-  blocks. There's no tolerance, so a corner that was rounded onto a neighbor's slanted side can be
-  refused, until the neighbor has that corner too. Would you rather have totals that count shared
-  ground once, and so are less than the sum of the blocks' lines?
+- Rule 21 can't be kept for a code that saving turns into another valid one, as when `BŐK` becomes
+  `B?K`, since the file no longer shows that it changed. README.md lists those cases. Would you like a
+  kind that has a breakline in only one survey to be refused? That would catch most of them, but
+  would also refuse a crest that's new.
+- A spreadsheet's error counts wherever it stands, so a note such as `#CHECK!` isn't a comment. After
+  a code, as in `7,1,2,3,TOE #CHECK!`, it's part of that code, as `#N/A` is. The point is read, but
+  leaves its string with no warning. `# CHECK!` is still a comment. Should such a code be refused?
 
 ## Rules that must always hold
 1. Cut and fill never cancel. Where the surfaces cross, each side of that line counts in full.
 2. All of the ground inside the boundary is counted once, and none outside it, even if the boundary
-   is concave. So blocks that share any ground get no volumes.
+   is concave. So blocks that share any ground get no volumes, with no tolerance.
 3. Swapping the surveys swaps cut and fill, with or without breaklines.
 4. Moving the whole job to other map coordinates doesn't change the answer, with or without
    breaklines.
@@ -64,6 +66,7 @@
   `Peg #4,0,0,10,TOE` is just `Peg`, which is refused.
 - A header's words aren't read, so all three files need x and y in the same order.
 - A header's neighboring columns are only the same if their bytes are, so `x,X` is a header.
+- A missing value in a first line may have one sign, inside one pair of double quotes.
 - A survey's first point sets its form, so a change of form is blamed on the later line.
 - Between commas, a point's name may be empty. After its first letter, a code may hold anything that
   doesn't end its column.

@@ -47,6 +47,20 @@ height: metres in give cubic metres out.
   also count with a sign or in double quotes.
 - Numbers are read to nine decimal places, and can be up to 4,000,000,000 either side of zero.
 
+### What these rules can't notice
+Each of these gives volumes with no warning, so check the report's counts of points and corners.
+- A line that begins with any other `#` is a comment. So `#NV,100`, `##,100` and `######## 100` lose
+  their corner, and a point named `#4` is skipped.
+- Between spaces, `Peg 4 30 30 TOE` is a point named `Peg`, at (4, 30) and height 30, even if it was
+  meant as `Peg 4` with no height. Use commas or tabs if a name has a space.
+- Between tabs, a missing value is only noticed by the count of columns. A line that has one column
+  too many as well is read with its numbers shifted.
+- A first line with no digit, no known missing value and no two neighbors the same is a header, as
+  `NA,NULL` is. So is a name and a code with only tabs between them.
+- A code that's changed as it's saved, but is still valid UTF-8, is just another code. Windows-1252
+  has no `Ő`, so `BŐK` may be saved as `B?K` or `BOK`, and lose its breakline. A code that was already
+  garbled, such as `BÃ–K`, is saved as the very bytes that `BÖK` has in UTF-8, and matches that kind.
+
 ## Several blocks
 Every file after the two surveys is the boundary of a block, and the options apply to all of them:
 
@@ -168,10 +182,12 @@ is split along the line where the two triangles cross. That's all done in exact 
 prism's volume is then rounded up by less than 10⁻²⁷ cubic units, and the totals to three places.
 
 On four cores, two surveys of 100,000 points take about 2 seconds, and two of a million points about
-20 seconds and 900 MB. A boundary of thousands of corners adds little, unless thousands of its sides
-cross the same edge of a triangle. A zigzag of 8,000 sides across a survey of four points can take
-as long as a million points do. Such a boundary is slow even if the two surveys are the same, since
-it's still clipped to find their longest sides.
+20 seconds and 900 MB. A million that cross each other nearly everywhere took a minute and 1,050 MB.
+
+A boundary of thousands of corners adds little, unless thousands of its sides cross the same line.
+On surveys of four points, 24,000 corners that waver across the line between cut and fill take 3
+seconds, and a zigzag of 24,000 sides across the triangles too takes 10. That zigzag takes 4 even if
+the two surveys are the same, since it's still clipped to find their longest sides.
 
 Each survey is joined once, however many blocks there are. On 100,000 points, twenty blocks of four
 corners take about 30% longer than one outline around them, and twenty of 1,000 corners about 60%.
@@ -258,6 +274,12 @@ Only tested:
   points is tried too.
 - That a full grid which both surveys share gets the same triangles, whatever they have beyond it.
   That isn't so for scattered points, as "How it works" says.
+- That every line which isn't blank, a comment or the header is read as its point or refused, and
+  that tabs read as commas do. Those are tried on generated names, codes, headers and missing values.
+- That saving a survey as Windows-1252 doesn't change the volumes, on generated jobs with accented
+  kinds. "What these rules can't notice" has the exceptions.
+- That the time grows about as the corners do, for boundaries that cross one line 16,000 times. Their
+  totals are compared with an exact model.
 - Reading the files, the limit and the kinds, noticing point numbers, rounding the totals and the
   lengths to three places, the exit codes, and the wording and the order of what's printed. That
   includes which file, line, place or figure a printed line gives.
