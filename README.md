@@ -55,6 +55,8 @@ Each of these gives volumes with no warning, so check the report's counts of poi
   meant as `Peg 4` with no height. Use commas or tabs if a name has a space.
 - Between tabs, a missing value is only noticed by the count of columns. A line that has one column
   too many as well is read with its numbers shifted.
+- An error after a code, as in `7,1,2,3,TOE #CHECK!`, is part of that code, so the point leaves its
+  string. Write `# CHECK!` for a comment.
 - A first line with no digit, no known missing value and no two neighbors the same is a header, as
   `NA,NULL` is. So is a name and a code with only tabs between them.
 - A code that's changed as it's saved, but is still valid UTF-8, is just another code. Windows-1252
