@@ -46,6 +46,7 @@ proof fn column_is_term(a: Vertex, b: Vertex, c: Vertex, height: Slope, term: Ra
   spec mean = height.at(a).plus(height.at(b)).plus(height.at(c)).over(3)
   area_is_determinant(a, b, c)
   ratio.equal_products(area, mean, triangle_area(a, b, c), mean)
+  prove mean.top == heights
   prove term.over(6 * aw * aw) == area.times(mean)
 }
 
