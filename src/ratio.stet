@@ -30,10 +30,6 @@ pub spec fn Ratio.rounds_up_to(self, number: Int) -> Bool {
   @bottom > 0 and (number - 1) * @bottom < @top <= number * @bottom
 }
 
-pub proof fn sums_regroup(a: Ratio, b: Ratio, c: Ratio) {
-  claim a.plus(b).plus(c) == a.plus(b.plus(c))
-}
-
 pub proof fn equal_products(a: Ratio, b: Ratio, c: Ratio, d: Ratio) {
   require a.equals(c), b.equals(d)
   claim a.times(b).equals(c.times(d))

@@ -46,6 +46,8 @@ proof fn column_is_term(a: Vertex, b: Vertex, c: Vertex, height: Slope, term: Ra
   spec mean = height.at(a).plus(height.at(b)).plus(height.at(c)).over(3)
   area_is_determinant(a, b, c)
   ratio.equal_products(area, mean, triangle_area(a, b, c), mean)
+
+  // So the term is that very product, top and bottom.
   prove mean.top == heights
   prove term.over(6 * aw * aw) == area.times(mean)
 }
@@ -54,11 +56,7 @@ proof fn halves_add_up(terms: [Fraction], half: Int) {
   require 0 <= half <= terms.size
   claim exact_sum(terms[..half]).plus(exact_sum(terms[half..])) == exact_sum(terms)
 
-  if half < terms.size {
-    last = terms.size - 1
-    halves_add_up(terms[..last], half)
-    ratio.sums_regroup(exact_sum(terms[..half]), exact_sum(terms[half..last]), terms[last].value())
-  }
+  if half < terms.size { halves_add_up(terms[..terms.size - 1], half) }
 }
 
 // A divisor that all the terms share can be left until the end.
