@@ -1,45 +1,31 @@
 # Notes
 
-## Open questions
-- Rule 21 can't be kept for a code that saving turns into another valid one, as when `BŐK` becomes
-  `B?K`, since the file no longer shows that it changed. README.md lists those cases. Would you like a
-  kind that has a breakline in only one survey to be refused? That would catch most of them, but
-  would also refuse a crest that's new.
-- A spreadsheet's error counts wherever it stands, so a note such as `#CHECK!` isn't a comment. After
-  a code, as in `7,1,2,3,TOE #CHECK!`, it's part of that code, as `#N/A` is. The point is read, but
-  leaves its string with no warning. `# CHECK!` is still a comment. Should such a code be refused?
-
 ## Rules that must always hold
 1. Cut and fill never cancel. Where the surfaces cross, each side of that line counts in full.
 2. All of the ground inside the boundary is counted once, and none outside it, even if the boundary
    is concave. So blocks that share any ground get no volumes, with no tolerance.
-3. Swapping the surveys swaps cut and fill, with or without breaklines.
-4. Moving the whole job to other map coordinates doesn't change the answer, with or without
-   breaklines.
-5. If a survey doesn't cover the boundary, I'm told where, and I get no volumes.
-6. If a survey gives one spot two heights, I'm told where, and I get no volumes.
-7. Two surveys with the same points and the same segments show no cut and no fill. The order of the
-   lines in a file only matters through the segments that it makes. Such surveys are held to a limit
-   like any others, and get no volumes if they're over it.
-8. If I give a limit, I get volumes only when no used triangle of either survey has a longer side,
-   and otherwise I'm told each such side. Gaps are only looked for when nothing else is wrong.
-9. A limit that passes never changes the volumes.
-10. Swapping the surveys or moving the job changes neither survey's longest side, nor whether I'm
-    refused.
-11. No triangle that my volumes rest on cuts across a breakline of its survey.
-12. If two segments of one survey cross away from that survey's points, I'm told each such pair, and
-    I get no volumes.
-13. If I name a kind that has no breakline in either survey, I'm told which, and I get no volumes.
-14. Codes change nothing unless I give `--breaklines`.
-15. The figures on a block's line are those that it gets when run alone.
-16. The order in which I name the blocks changes neither the totals nor whether I get them.
-17. With one boundary, blocks add nothing to a report or a refusal.
-18. The totals are the blocks' volumes, added before rounding. A problem with any block withholds all
-    of them.
-19. Every line that isn't blank, a comment or the header is either read as the point that it gives,
-    or stops the run.
-20. Points with no empty column or `#` read the same with tabs as with commas.
-21. Saving a survey as Windows-1252 may withhold my volumes, but never changes them.
+3. Swapping the surveys swaps cut and fill, and moving the whole job to other map coordinates changes
+   neither. Nor does either change a survey's longest side, or whether I'm refused. That holds with
+   or without breaklines.
+4. If a survey doesn't cover the boundary, or gives one spot two heights, I'm told where, and I get
+   no volumes.
+5. Two surveys with the same points and the same segments show no cut and no fill. The order of the
+   lines in a file only matters through the segments that it makes.
+6. If I give a limit, I get volumes only when no used triangle of either survey has a longer side,
+   even if the two surveys are the same, and they're the volumes that I'd get without it. Otherwise
+   I'm told each such side. Gaps are only looked for when nothing else is wrong.
+7. No triangle that my volumes rest on cuts across a breakline of its survey. Codes change nothing
+   unless I give `--breaklines`.
+8. If two segments of one survey cross away from that survey's points, or a kind that I name has no
+   breakline in either survey, I'm told each such pair or kind, and I get no volumes.
+9. The figures on a block's line are those that it gets when run alone, and the totals are the
+   blocks' volumes, added before rounding. A problem with any block withholds all of them. The order
+   in which I name the blocks changes neither the totals nor whether I get them.
+10. Every line that isn't blank, a comment or the header is either read as the point that it gives,
+    or stops the run. Points with no empty column or `#` read the same with tabs as with commas.
+11. Saving a survey as Windows-1252 may withhold my volumes, but never changes them, unless it turns
+    a code into another valid one, as when `BŐK` becomes `B?K`. The file no longer shows that change,
+    and a kind that only one survey has is accepted.
 
 ## Other rules
 - Spots are the same only if they're equal to nine places. Coverage has no tolerance either.
