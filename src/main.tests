@@ -1210,3 +1210,89 @@ test "a kind is known in Windows-1252 even if its bytes there pass for UTF-8" wi
     expect run_command("--breaklines VÝŠKA old new edge") == not_utf8("old:5")
   })
 }
+
+test "files on the mine's grid are read with any line endings, and with repeated points"
+    with scenarios {
+  before = "\u{feff}East,North,RL\r\n512345.678,7412345.125,1205.500\r\n"
+    + "512355.678,7412345.125,1205.500\r\n512355.678,7412355.125,1205.500\r\n"
+    + "512345.678,7412355.125,1205.500\r\n512355.678,7412345.125,1205.500\r\n"
+  after = "512345.678,7412345.125,1200.500\r512355.678,7412345.125,1210.500\r"
+    + "512355.678,7412355.125,1210.500\r512345.678,7412355.125,1200.500\r"
+  outline = "East,### ,North\n512345.678,7412345.125\n512345.678,7412355.125\n"
+    + "512350.678,7412355.125\n512350.678,7412349.125\n512355.678,7412349.125\n"
+    + "512355.678,7412345.125\n512345.678,7412345.125\n"
+  with_files(before, after, outline, () => {
+    expected = """
+      Before    old   4 points, 2 triangles, longest side 14.143
+      After     new   4 points, 2 triangles, longest side 14.143
+      Boundary  edge  6 corners, 70.000 square units
+
+      Cut   125.000 cubic units
+      Fill   50.000 cubic units
+
+      """
+    expect run_command("old new edge") == CommandResult { stdout: expected }
+  })
+}
+
+test "a breakline that passes through a point is counted once" with scenarios {
+  before = "1,0,0,10,CREST\n2,40,0,10,G\n3,40,30,10,CREST\n4,0,30,10,G\n"
+    + "5,10,7.5,13,G\n6,22,19,10,G\n7,25,15,10,G\n"
+  with_files(before, level_plot, plot_edge, () => {
+    expected = """
+      Before    old   7 points, 8 triangles, 1 breakline, longest side 40.000
+      After     new   4 points, 2 triangles, 0 breaklines, longest side 50.000
+      Boundary  edge  4 corners, 1200.000 square units
+
+      Cut   755.000 cubic units
+      Fill    0.000 cubic units
+
+      """
+    expect run_command("--breaklines CREST old new edge") == CommandResult { stdout: expected }
+  })
+}
+
+test "overlaps are listed in the order of the blocks" with scenarios {
+  blocks = [("west", west_half), ("east", east_half), ("pit", small_square)]
+  with_blocks(level_plot, lowered_plot, blocks, () => {
+    expect run_command("old new west east pit east") == withheld([
+      overlap("west", "pit", "(2, 2) to (8, 2)"),
+      overlap("east", "east", "(20, 0) to (40, 0)"),
+    ])
+  })
+}
+
+test "a boundary that crosses itself and a survey in one line are both named" with scenarios {
+  with_files(level_plot, "0,0,9\n20,15,9\n40,30,9\n", "0,0\n30,30\n30,0\n0,30\n", () => {
+    expect run_command("old new edge") == withheld([
+      "edge:1: the boundary crosses or touches itself: the side from (0, 0) to (30, 30) "
+        + "meets the side from (30, 0) to (0, 30), which starts on line 3",
+      "new: covers none of the boundary, as it doesn't have three points that are out of line",
+    ])
+  })
+}
+
+test "an uneven line is compared with the first point, and not with a header or a comment"
+    with scenarios {
+  with_files(level_plot, lowered_plot, "x,y\n0,0\n40,0\n39,5,30\n0,30\n", () => {
+    expect run_command("old new edge") == withheld(["edge:4: has 3 numbers, but line 2 has 2"])
+  })
+
+  after = "# after the blast\n1,0,0,9,G\n2,40,0,9,G\n40,30,9\n4,0,30,9,G\n"
+  with_files(level_plot, after, plot_edge, () => {
+    expect run_command("old new edge") == withheld(["new:4: has 3 columns, but line 2 has 5"])
+  })
+}
+
+test "a first line with a column that was too narrow for its number isn't a header" with scenarios {
+  with_files(level_plot, lowered_plot, "East,###,North\n" + plot_edge, () => {
+    expect run_command("old new edge") == withheld(["edge:1: column 1 isn't a number"])
+  })
+}
+
+test "a code in valid UTF-8 is refused if its bytes spell a kind in Windows-1252" with scenarios {
+  before = "1,0,0,10,VÝŠKA1\n2,40,0,10,G\n3,40,30,10,VÝŠKA1\n4,0,30,10,G\n"
+  with_files(before, before.replace("ÝŠ", "\u{74a}"), plot_edge, () => {
+    expect run_command("--breaklines VÝŠKA old new edge") == not_utf8("new:1")
+  })
+}
