@@ -2,9 +2,11 @@
 import big { Integer }
 import ./box_tree { Bounds }
 import ./geometry { Shift, Spot, exact_turn, turn }
-import ./point_file { Corner }
 
 part proofs/moved_boundary
+
+// A corner of a boundary, and the line of the file that gave it.
+pub data Corner { spot: Spot, line: Int }
 
 // An outline that never meets itself. Its spots run counterclockwise, whichever way the file's did.
 pub type Boundary { pub readonly spots: List<Spot> }

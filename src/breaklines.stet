@@ -1,8 +1,7 @@
 // Joins a survey's coded points into the strings that its surface has to follow.
 import ./box_tree { Bounds }
 import ./geometry { Shift, Spot, turn }
-import ./point_file { Reading }
-import ./survey { Point, Survey }
+import ./survey { Point, Reading, Survey }
 
 part proofs/moved_segments
 

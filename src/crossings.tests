@@ -1,7 +1,7 @@
 import random
 import ./length
 import ./model
-import ./point_file { Reading }
+import ./survey { Reading }
 
 fn ticks(pair: (Int, Int)) -> Spot { Spot { x: pair.0, y: pair.1 } }
 

@@ -1,15 +1,14 @@
 // Decides whether a job's volumes can be given, and works them out if so.
-import ./boundary { Boundary, Fault }
+import ./boundary { Boundary, Corner, Fault }
 import ./breaklines { find_segments, segments_of }
 import ./crossings { Crossing }
 import ./geometry { Shift }
 import ./hull { Hull }
 import ./length { Length }
 import ./overlaps { Overlap }
-import ./point_file { Corner, Reading }
 import ./site { Block, Gaps, Measurement, Site }
 import ./spacing { Span }
-import ./survey { Conflict, Survey, has_one_height_per_spot }
+import ./survey { Conflict, Reading, Survey, has_one_height_per_spot }
 
 part proofs/blocks, proofs/moved_blocks
 

@@ -1,6 +1,6 @@
 import random
+import ./boundary { Corner }
 import ./model
-import ./point_file { Corner }
 
 // In ticks.
 fn outline(pairs: [(Int, Int)]) -> Boundary {

@@ -1,7 +1,7 @@
 import big { Nat }
 import random
+import ./boundary { Corner }
 import ./model
-import ./point_file { Corner }
 import ./region { Linear }
 import ./survey { Point, Survey }
 

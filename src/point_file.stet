@@ -1,14 +1,10 @@
 // Reads the text of a survey or a boundary, which has one point on each line. It's read as bytes,
 // since names, headers and comments may be in any encoding.
+import ./boundary { Corner }
 import ./breaklines
 import ./geometry { Spot }
 import ./length { Length }
-
-// A measured point of a survey, and the line of the file that gave it. Its code may be empty.
-pub data Reading { spot: Spot, height: Length, line: Int, code: Text = "" }
-
-// A corner of a boundary, and the line of the file that gave it.
-pub data Corner { spot: Spot, line: Int }
+import ./survey { Reading }
 
 pub data BadLine { line: Int, reason: Reason }
 

@@ -1,6 +1,6 @@
 import random
+import ./boundary { Corner }
 import ./model
-import ./point_file { Corner }
 
 // How many ticks make a unit. At one tick, some facets share less than a square tick.
 table Scale | unit: Int {

@@ -1,9 +1,11 @@
 // Turns a survey's readings into one height for each spot.
 import ./geometry { Shift, Spot }
 import ./length { Length }
-import ./point_file { Reading }
 
 part proofs/moved_survey
+
+// A measured point of a survey, and the line of the file that gave it. Its code may be empty.
+pub data Reading { spot: Spot, height: Length, line: Int, code: Text = "" }
 
 pub data Point { spot: Spot, height: Length }
 
