@@ -42,7 +42,7 @@ pub fn parse_survey(text: [u8], kinds: [Text] = []) -> List<Reading> {
     }
 
     [x, y, height] = numbers else fail BadLine { line, reason: :survey_columns(numbers.size) }
-    code = if is_coded { fields[4] } else { "".bytes }
+    code = if is_coded { fields[4].text } else { "".bytes }
     if needs_utf8 and not is_saved_as_utf8(code, kinds) {
       fail BadLine { line, reason: :code_not_utf8 }
     }
@@ -112,13 +112,12 @@ fn look_numbered(rows: [[Length; 3]]) -> Bool {
 }
 
 // Passes on each line's number and its fields. Skips comments, blank lines and a header.
-fn for_each_row(text: [u8], handle: fn(Int, [[u8]]) fails BadLine) {
+fn for_each_row(text: [u8], handle: fn(Int, [Field]) fails BadLine) {
   var is_first = true
   for index, whole_line in lines_of(text) {
-    content = without_comment(whole_line).trim()
-    if content.is_empty() { continue }
+    fields = split_fields(without_comment(whole_line))
+    if fields.is_empty() { continue }
 
-    fields = split_fields(content)
     if not (is_first and is_header(whole_line, fields)) { handle(index + 1, fields) }
     is_first = false
   }
@@ -142,13 +141,21 @@ fn lines_of(text: [u8]) -> List<[u8]> {
 const capitals = ascii_set_where(c => c is 'A'..='Z')
 
 // Errors such as #REF! and #NAME?, or the row of # that's written for a number that's too wide for
-// its column. Only the end of that column tells such a row from a comment.
-fn starts_with_spreadsheet_error(text: [u8]) -> Bool {
+// its column. Only a comma or a tab right after such a row tells it from a comment or a title.
+// `touches_separator` says that one comes right after the whole text.
+fn starts_with_spreadsheet_error(text: [u8], touches_separator: Bool = false) -> Bool {
   name = text.strip_prefix("#") else return false
+  after_row = text.trim_start_chars("#")
+  row_is_closed = if after_row.first() is some(next) {
+    next is ',' | '\t'
+  } else {
+    touches_separator
+  }
+
   name.starts_with("N/A")
     or name.starts_with("DIV/0!")
     or (name is ['A'..='Z', ..] and name.trim_start_chars(capitals) is ['!' | '?', ..])
-    or (text.starts_with("###") and text.trim_start_chars("#") is [',' | '\t', ..])
+    or (text.starts_with("###") and row_is_closed)
 }
 
 // A comment never starts inside a field, or a height of -1.#IND would be read as -1.
@@ -166,44 +173,59 @@ fn without_comment(line: [u8]) -> [u8] {
 
 // Whether a first line can't be a point that's mistyped or missing. Its comment may be the rest of
 // a point, as in `Peg #4,1,2,3,TOE`, and a file writes all of its missing values in the same way.
-fn is_header(whole_line: [u8], fields: [[u8]]) -> Bool {
-  var rest = whole_line
-  for field in fields {
-    start = rest.find_bytes(field) else panic("a line has its fields in order")
-    rest = rest[start + field.size..]
-    if is_missing_value(field, next_byte: rest.first_items(1)) { return false }
-  }
-
+fn is_header(whole_line: [u8], fields: [Field]) -> Bool {
   not whole_line.any(byte => byte.is_digit())
-    and every at in 1..fields.size { fields[at - 1] != fields[at] }
+    and not fields.any(field => is_missing_value(field))
+    and every at in 1..fields.size { fields[at - 1].text != fields[at].text }
 }
 
 // What programs other than spreadsheets write where they have no number.
 const float_errors: List<Text> = ["nan", "nan(ind)", "inf", "infinity"]
 
-fn is_missing_value(field: [u8], next_byte: [u8]) -> Bool {
-  unquoted = if field is ['"', .., '"'] { field[1..field.size - 1] } else { field }
+fn is_missing_value(field: Field) -> Bool {
+  text = field.text
+  unquoted = if text is ['"', .., '"'] { text[1..text.size - 1] } else { text }
   bare = if unquoted is ['+' | '-', ..] { unquoted[1..] } else { unquoted }
-  starts_with_spreadsheet_error(concat([bare, next_byte]))
+  starts_with_spreadsheet_error(bare, field.touches_separator)
     or float_errors.any(error => bare.equals_no_case_ascii(error))
 }
 
+// One column of a line, without the blanks around it. Whether a comma or a tab came right after it
+// is all that tells a spreadsheet's row of # from a title, and the text alone no longer shows that.
+data Field { text: [u8], touches_separator: Bool }
+
+const blanks = ascii_set_where(c => c.is_space())
+
 // A line is split in only one way, so that neither a decimal comma nor a space in a name makes a
 // column. Several tabs in a row may just be lining the columns up.
-fn split_fields(content: [u8]) -> List<[u8]> {
-  if content.has(',') {
-    content.split(',').map(field => field.trim())
-  } else if content.has('\t') {
-    content.split('\t').map(field => field.trim()).filter(field => not field.is_empty())
+fn split_fields(line: [u8]) -> List<Field> {
+  has_commas = line.has(',')
+  separators: AsciiSet = if has_commas {
+    ","
+  } else if line.trim().has('\t') {
+    "\t"
   } else {
-    content.words().list()
+    blanks
+  }
+
+  var fields = List<Field>(), rest = line
+  loop {
+    end = rest.find_in(separators) else rest.size
+    indented = rest[..end].trim_end()
+    if has_commas or not indented.is_empty() {
+      touches_separator = rest[indented.size..] is [',' | '\t', ..]
+      fields.push(Field { text: indented.trim_start(), touches_separator })
+    }
+
+    if end == rest.size { return fields }
+    rest = rest[end + 1..]
   }
 }
 
-fn parse_numbers(fields: [[u8]], line: Int, first_column: Int = 1) -> List<Length> {
+fn parse_numbers(fields: [Field], line: Int, first_column: Int = 1) -> List<Length> {
   var numbers = List<Length>()
   for index, field in fields {
-    text = field.utf8() else fail BadLine { line, reason: :not_a_number(first_column + index) }
+    text = field.text.utf8() else fail BadLine { line, reason: :not_a_number(first_column + index) }
     number = length.parse(text) catch e {
       reason: Reason = match e {
         :not_a_number => :not_a_number(first_column + index)
