@@ -14,12 +14,45 @@ pub data PointNumbers {}
 pub type Reason =
   | survey_columns(found: Int)
   | boundary_columns(found: Int)
-  | uneven_columns(found: Int, first_line: Int, expected: Int)
-  | changed_form(found: Int, first_line: Int, expected: Int)
+  | uneven(counted: Counted, found: Int, first: Width)
   | not_a_code
-  | code_not_utf8
+  | code_in_wrong_encoding
   | not_a_number(column: Int)
   | out_of_range(column: Int)
+
+// What a message calls a row's fields. A boundary's are all numbers, but a survey's may not be.
+pub table Counted | noun: Str {
+  columns         | "column"
+  numbers         | "number"
+}
+
+// How many fields a line has.
+pub data Width { line: Int, fields: Int }
+
+// A line that has to give a point. `first` is the file's first such line, which sets its form.
+data Row { line: Int, fields: [Field], first: Width }
+
+fn Row.bad(self, reason: Reason) -> BadLine { BadLine { line: @line, reason } }
+
+fn Row.uneven(self, counted: Counted) -> BadLine { @bad(:uneven(counted, @fields.size, @first)) }
+
+// The numbers in the fields from `start` up to `end`.
+fn Row.numbers(self, start: Int, end: Int) -> List<Length> {
+  var numbers = List<Length>()
+  for at in start..end {
+    text = @fields[at].text.utf8() else fail @bad(:not_a_number(at + 1))
+    number = length.parse(text) catch e {
+      fail match e {
+        :not_a_number => @bad(:not_a_number(at + 1))
+        :out_of_range => @bad(:out_of_range(at + 1))
+      }
+    }
+
+    numbers.push(number)
+  }
+
+  numbers
+}
 
 // A name, x, y, height and a code.
 const coded_columns = 5
@@ -27,31 +60,18 @@ const coded_columns = 5
 // Either every line is coded, or none is. `kinds` are those that the codes will be matched with.
 pub fn parse_survey(text: [u8], kinds: [Text] = []) -> List<Reading> {
   needs_utf8 = kinds.any(kind => not kind.bytes.is_ascii())
-  var readings = List<Reading>(), columns = 0
-  for_each_row(text, (line, fields) => {
-    if readings.is_empty() { columns = fields.size }
-    is_coded = fields.size == coded_columns
-    if is_coded != (columns == coded_columns) {
-      fail BadLine { line, reason: :changed_form(fields.size, readings[0].line, columns) }
-    }
+  var readings = List<Reading>()
+  for_each_row(text, row => {
+    is_coded = row.fields.size == coded_columns
+    if is_coded != (row.first.fields == coded_columns) { fail row.uneven(:columns) }
 
-    numbers = if is_coded {
-      parse_numbers(fields[1..4], line, first_column: 2)
-    } else {
-      parse_numbers(fields, line)
-    }
+    numbers = if is_coded { row.numbers(1, 4) } else { row.numbers(0, row.fields.size) }
+    [x, y, height] = numbers else fail row.bad(:survey_columns(numbers.size))
+    code = if is_coded { row.fields[4].text } else { "".bytes }
+    if needs_utf8 and not is_saved_as_utf8(code, kinds) { fail row.bad(:code_in_wrong_encoding) }
+    if not code.is_empty() and not code[0].is_letter() { fail row.bad(:not_a_code) }
 
-    [x, y, height] = numbers else fail BadLine { line, reason: :survey_columns(numbers.size) }
-    code = if is_coded { fields[4].text } else { "".bytes }
-    if needs_utf8 and not is_saved_as_utf8(code, kinds) {
-      fail BadLine { line, reason: :code_not_utf8 }
-    }
-
-    if not code.is_empty() and not code[0].is_letter() {
-      fail BadLine { line, reason: :not_a_code }
-    }
-
-    readings.push(Reading { spot: Spot { x, y }, height, line, code: code.utf8_lossy() })
+    readings.push(Reading { spot: Spot { x, y }, height, line: row.line, code: code.utf8_lossy() })
   })
 
   readings
@@ -79,19 +99,15 @@ fn from_windows_1252(bytes: [u8]) -> Text {
 // Outlines are often exported with heights, so a third column is allowed, and isn't used. It has to
 // be on every line, or 9,5,10 with its decimal comma would pass for a corner with a height.
 pub fn parse_boundary(text: [u8]) -> List<Corner> {
-  var corners = List<Corner>(), columns = 0, triples = List<[Length; 3]>()
-  for_each_row(text, (line, fields) => {
-    numbers = parse_numbers(fields, line)
-    if corners.is_empty() { columns = numbers.size }
+  var corners = List<Corner>(), triples = List<[Length; 3]>()
+  for_each_row(text, row => {
+    numbers = row.numbers(0, row.fields.size)
     match numbers {
-      [x, y] | [x, y, _] => corners.push(Corner { spot: Spot { x, y }, line })
-      else => fail BadLine { line, reason: :boundary_columns(numbers.size) }
+      [x, y] | [x, y, _] => corners.push(Corner { spot: Spot { x, y }, line: row.line })
+      else => fail row.bad(:boundary_columns(numbers.size))
     }
 
-    if numbers.size != columns {
-      fail BadLine { line, reason: :uneven_columns(numbers.size, corners[0].line, columns) }
-    }
-
+    if numbers.size != row.first.fields { fail row.uneven(:numbers) }
     if numbers is [first, second, third] { triples.push([first, second, third]) }
   })
 
@@ -111,15 +127,20 @@ fn look_numbered(rows: [[Length; 3]]) -> Bool {
   count > 1
 }
 
-// Passes on each line's number and its fields. Skips comments, blank lines and a header.
-fn for_each_row(text: [u8], handle: fn(Int, [Field]) fails BadLine) {
-  var is_first = true
+// Skips comments, blank lines and a header, and passes on every other line.
+fn for_each_row(text: [u8], handle: fn(Row) fails BadLine) {
+  var may_be_header = true, first: Width? = none
   for index, whole_line in lines_of(text) {
     fields = split_fields(without_comment(whole_line))
     if fields.is_empty() { continue }
 
-    if not (is_first and is_header(whole_line, fields)) { handle(index + 1, fields) }
-    is_first = false
+    is_skipped = may_be_header and is_header(whole_line, fields)
+    may_be_header = false
+    if is_skipped { continue }
+
+    width = first else Width { line: index + 1, fields: fields.size }
+    first = width
+    handle(Row { line: index + 1, fields, first: width })
   }
 }
 
@@ -220,23 +241,4 @@ fn split_fields(line: [u8]) -> List<Field> {
     if end == rest.size { return fields }
     rest = rest[end + 1..]
   }
-}
-
-fn parse_numbers(fields: [Field], line: Int, first_column: Int = 1) -> List<Length> {
-  var numbers = List<Length>()
-  for index, field in fields {
-    text = field.text.utf8() else fail BadLine { line, reason: :not_a_number(first_column + index) }
-    number = length.parse(text) catch e {
-      reason: Reason = match e {
-        :not_a_number => :not_a_number(first_column + index)
-        :out_of_range => :out_of_range(first_column + index)
-      }
-
-      fail BadLine { line, reason }
-    }
-
-    numbers.push(number)
-  }
-
-  numbers
 }

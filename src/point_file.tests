@@ -77,7 +77,7 @@ test "no character in or beside a number makes the rest of it go unread" {
   }
 }
 
-type Row = point(Length, Length, Length) | noted_point(Length, Length, Length) | comment | blank
+type Line = point(Length, Length, Length) | noted_point(Length, Length, Length) | comment | blank
 
 // A CSV that Python writes on Windows often has two CRs.
 table Ending | text: Str {
@@ -88,7 +88,7 @@ table Ending | text: Str {
 }
 
 test "every point is read, on its own line, however the file is laid out" (
-  rows: List<(Row, Ending)>,
+  rows: List<(Line, Ending)>,
 ) {
   var text = "", expected = List<Reading>()
   for index, (row, ending) in rows {
@@ -206,8 +206,9 @@ test "a coded line's columns are counted from its name" {
 test "a survey is coded on every line or on none" {
   (line, count) = each(("1,2,3", 3), ("8,1,2,3", 4), ("8 1 2 3 ", 4), ("8,1,2,3,TOE,", 6))
   expect parse_survey("\n7,1,2,3,TOE\n{line}") fails BadLine { line: 3, reason }
-    and reason == :changed_form(count, 2, 5)
-  expect parse_survey("1,2,3\n7,1,2,3,") fails BadLine { line: 2, reason: :changed_form(5, 1, 3) }
+    and reason == :uneven(:columns, count, Width { line: 2, fields: 5 })
+  expect parse_survey("1,2,3\n7,1,2,3,") fails BadLine { line: 2, reason }
+    and reason == :uneven(:columns, 5, Width { line: 1, fields: 3 })
 }
 
 expect parse_boundary("7,1,2,3,TOE") fails BadLine { line: 1, reason: :not_a_number(5) }
@@ -421,7 +422,11 @@ test "a coded point is read as it's given, and is refused without a value, whate
 test "if a kind isn't ASCII, any code that isn't UTF-8 is refused, in its turn" {
   code = each(concat(["B", [0xd6], "K"]), concat([[0xd6], "L"]), concat(["G", [0xc3]]))
   text = concat(["7,1,2,3,BÖK\n8,1,2,3,", code, "\n9,x"])
-  expect parse_survey(text, ["TOE", "BÖK"]) fails BadLine { line: 2, reason: :code_not_utf8 }
+  expect parse_survey(text, ["TOE", "BÖK"]) fails BadLine {
+    line: 2,
+    reason: :code_in_wrong_encoding,
+  }
+
   expect parse_survey(concat(["9,x\n", text]), ["BÖK"]) fails BadLine { line: 1, .. }
 }
 

@@ -154,12 +154,11 @@ pub fn bad_line(file: Str, bad: BadLine) -> Text {
     :survey_columns(found) => "expected 3 numbers (x, y and height), but found {found}"
     :boundary_columns(found) =>
       "expected 2 or 3 numbers (x, y and perhaps height), but found {found}"
-    :uneven_columns(found, first_line, expected) =>
-      "has {found} numbers, but line {first_line} has {expected}"
-    :changed_form(found, first_line, expected) =>
-      "has {found.with_noun("column", "columns")}, but line {first_line} has {expected}"
+    :uneven(what, found, first) =>
+      "has {found.with_noun(what.noun)}, but line {first.line} has {first.fields}"
     :not_a_code => "column 5 isn't a code, as it doesn't begin with a letter"
-    :code_not_utf8 => "column 5 isn't UTF-8, which it has to be if a kind isn't plain ASCII"
+    :code_in_wrong_encoding =>
+      "column 5 isn't UTF-8, which it has to be if a kind isn't plain ASCII"
     :not_a_number(column) => "column {column} isn't a number"
     :out_of_range(column) =>
       "column {column} is more than {length.max_units.with_commas()} from zero"
