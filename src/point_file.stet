@@ -1,8 +1,9 @@
-// Reads the text of a survey or a boundary, which has one point on each line. It's read as bytes,
-// since names, headers and comments may be in any encoding.
+// Reads the text of a survey or a boundary, which has one point on each line.
 import ./boundary { Corner }
-import ./breaklines
 import ./geometry { Spot }
+import ./input/encoding { is_saved_as_utf8 }
+import ./input/header { is_header }
+import ./input/splitting { Field, lines_of, split_fields, without_comment }
 import ./length { Length }
 import ./survey { Reading }
 
@@ -77,25 +78,6 @@ pub fn parse_survey(text: [u8], kinds: [Text] = []) -> List<Reading> {
   readings
 }
 
-// A code in another encoding would fail to match its kind, and so lose its breakline. A few are
-// valid UTF-8 by chance, such as VÝŠKA in Windows-1252, and only the kind gives those away.
-fn is_saved_as_utf8(code: [u8], kinds: [Text]) -> Bool {
-  code.is_ascii()
-    or (code.utf8() is not none and not breaklines.matches_any(from_windows_1252(code), kinds))
-}
-
-// What the bytes from 0x80 to 0x9f stand for. Any other is the character with its own number.
-const windows_1252_extras = "€\u{81}‚ƒ„…†‡ˆ‰Š‹Œ\u{8d}Ž\u{8f}\u{90}‘’“”•–—˜™š›œ\u{9d}žŸ".char_list()
-
-fn from_windows_1252(bytes: [u8]) -> Text {
-  var text = ""
-  for byte in bytes {
-    text.push_char(if byte is 0x80..=0x9f { windows_1252_extras[byte - 0x80] } else { Char(byte) })
-  }
-
-  text
-}
-
 // Outlines are often exported with heights, so a third column is allowed, and isn't used. It has to
 // be on every line, or 9,5,10 with its decimal comma would pass for a corner with a height.
 pub fn parse_boundary(text: [u8]) -> List<Corner> {
@@ -141,104 +123,5 @@ fn for_each_row(text: [u8], handle: fn(Row) fails BadLine) {
     width = first else Width { line: index + 1, fields: fields.size }
     first = width
     handle(Row { line: index + 1, fields, first: width })
-  }
-}
-
-const byte_order_mark = "\u{feff}"
-
-// A line ends with LF, with CR, or with any number of CRs and then LF.
-fn lines_of(text: [u8]) -> List<[u8]> {
-  var body = text, lines = List<[u8]>()
-  while body.strip_prefix(byte_order_mark) is some(rest) { body = rest }
-  for stretch in body.lines() {
-    var end = stretch.size
-    while end > 0 and stretch[end - 1] == '\r' { end -= 1 }
-    for line in stretch[..end].split('\r') { lines.push(line) }
-  }
-
-  lines
-}
-
-const capitals = ascii_set_where(c => c is 'A'..='Z')
-
-// Errors such as #REF! and #NAME?, or the row of # that's written for a number that's too wide for
-// its column. Only a comma or a tab right after such a row tells it from a comment or a title.
-// `touches_separator` says that one comes right after the whole text.
-fn starts_with_spreadsheet_error(text: [u8], touches_separator: Bool = false) -> Bool {
-  name = text.strip_prefix("#") else return false
-  after_row = text.trim_start_chars("#")
-  row_is_closed = if after_row.first() is some(next) {
-    next is ',' | '\t'
-  } else {
-    touches_separator
-  }
-
-  name.starts_with("N/A")
-    or name.starts_with("DIV/0!")
-    or (name is ['A'..='Z', ..] and name.trim_start_chars(capitals) is ['!' | '?', ..])
-    or (text.starts_with("###") and row_is_closed)
-}
-
-// A comment never starts inside a field, or a height of -1.#IND would be read as -1.
-fn without_comment(line: [u8]) -> [u8] {
-  for at, byte in line {
-    if byte == '#'
-        and (at == 0 or line[at - 1].is_space())
-        and not starts_with_spreadsheet_error(line[at..]) {
-      return line[..at]
-    }
-  }
-
-  line
-}
-
-// Whether a first line can't be a point that's mistyped or missing. Its comment may be the rest of
-// a point, as in `Peg #4,1,2,3,TOE`, and a file writes all of its missing values in the same way.
-fn is_header(whole_line: [u8], fields: [Field]) -> Bool {
-  not whole_line.any(byte => byte.is_digit())
-    and not fields.any(field => is_missing_value(field))
-    and every at in 1..fields.size { fields[at - 1].text != fields[at].text }
-}
-
-// What programs other than spreadsheets write where they have no number.
-const float_errors: List<Text> = ["nan", "nan(ind)", "inf", "infinity"]
-
-fn is_missing_value(field: Field) -> Bool {
-  text = field.text
-  unquoted = if text is ['"', .., '"'] { text[1..text.size - 1] } else { text }
-  bare = if unquoted is ['+' | '-', ..] { unquoted[1..] } else { unquoted }
-  starts_with_spreadsheet_error(bare, field.touches_separator)
-    or float_errors.any(error => bare.equals_no_case_ascii(error))
-}
-
-// One column of a line, without the blanks around it. Whether a comma or a tab came right after it
-// is all that tells a spreadsheet's row of # from a title, and the text alone no longer shows that.
-data Field { text: [u8], touches_separator: Bool }
-
-const blanks = ascii_set_where(c => c.is_space())
-
-// A line is split in only one way, so that neither a decimal comma nor a space in a name makes a
-// column. Several tabs in a row may just be lining the columns up.
-fn split_fields(line: [u8]) -> List<Field> {
-  has_commas = line.has(',')
-  separators: AsciiSet = if has_commas {
-    ","
-  } else if line.trim().has('\t') {
-    "\t"
-  } else {
-    blanks
-  }
-
-  var fields = List<Field>(), rest = line
-  loop {
-    end = rest.find_in(separators) else rest.size
-    indented = rest[..end].trim_end()
-    if has_commas or not indented.is_empty() {
-      touches_separator = rest[indented.size..] is [',' | '\t', ..]
-      fields.push(Field { text: indented.trim_start(), touches_separator })
-    }
-
-    if end == rest.size { return fields }
-    rest = rest[end + 1..]
   }
 }
