@@ -1,8 +1,9 @@
 import big { Nat }
 import random
 import ./geometry { Spot }
+import ./input/boundary_file { parse_boundary }
+import ./input/survey_file { parse_survey }
 import ./length
-import ./point_file { parse_boundary, parse_survey }
 import ./prism { Volumes }
 import ./samples { units }
 import ./site { SurveySize }

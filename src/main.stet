@@ -5,9 +5,11 @@
 import cli
 import io
 import ./breaklines
+import ./input/boundary_file { PointNumbers, parse_boundary }
+import ./input/rows { BadLine }
+import ./input/survey_file { parse_survey }
 import ./job { Job }
 import ./length { Length }
-import ./point_file { BadLine, PointNumbers }
 import ./report { Names }
 
 // Reports the cut and the fill between two surveys, inside one or more boundaries.
@@ -115,9 +117,9 @@ fn run(options: Options) {
 
   kinds: List<Text> = options.breaklines?.names else []
   inputs = Job {
-    before: load(options.before, text => point_file.parse_survey(text, kinds)),
-    after: load(options.after, text => point_file.parse_survey(text, kinds)),
-    blocks: options.boundaries.map(file => load(file, point_file.parse_boundary)),
+    before: load(options.before, text => parse_survey(text, kinds)),
+    after: load(options.after, text => parse_survey(text, kinds)),
+    blocks: options.boundaries.map(file => load(file, parse_boundary)),
     kinds,
   }
 

@@ -3,10 +3,10 @@ import big { Integer, Nat }
 import unicode
 import ./boundary { Fault, Side }
 import ./breaklines { Segment }
+import ./input/rows { BadLine }
 import ./job { Problem, Withheld }
 import ./length
 import ./overlaps { Overlap }
-import ./point_file { BadLine }
 import ./site { Block, Measurement, SurveySize }
 
 // The files' names, as the user gave them.

@@ -1,5 +1,5 @@
 import big { Nat }
-import ./point_file { parse_boundary }
+import ./input/boundary_file { parse_boundary }
 import ./samples { spot, units }
 
 // Two plots that are 4 and 6 wide, with ground between them that's 40 wide.

@@ -1,4 +1,4 @@
-import ./point_file { parse_survey }
+import ./input/survey_file { parse_survey }
 import ./samples { spot, units }
 
 fn conflicting_lines(text: Str) -> List<(Int, Int)> {

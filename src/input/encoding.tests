@@ -1,6 +1,7 @@
-import ../point_file { BadLine, parse_survey }
 import ../samples { spot, units }
 import ../survey { Reading }
+import ./rows { BadLine }
+import ./survey_file { parse_survey }
 
 test "bytes that aren't UTF-8 may be anywhere but in a number" {
   odd: [u8] = [0xd6]

@@ -1,5 +1,7 @@
-import ../point_file { BadLine, parse_boundary, parse_survey }
+import ./boundary_file { parse_boundary }
 import ./outcomes { placeholders }
+import ./rows { BadLine }
+import ./survey_file { parse_survey }
 
 // Any bytes that make one column, however the line is split, and that can't start a comment.
 fn word_of(bytes: [u8]) -> List<u8> {

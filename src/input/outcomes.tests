@@ -1,6 +1,8 @@
 // What the tests of reading share.
 import ../geometry { Spot }
-import ../point_file { BadLine, PointNumbers, parse_boundary, parse_survey }
+import ./boundary_file { PointNumbers, parse_boundary }
+import ./rows { BadLine }
+import ./survey_file { parse_survey }
 
 // What C libraries, Python and spreadsheets write where they have no number.
 pub const placeholders: List<Text> = [

@@ -1,10 +1,12 @@
 import ../boundary { Corner }
 import ../geometry { Spot }
 import ../length { Length }
-import ../point_file { BadLine, parse_boundary, parse_survey }
 import ../samples { spot, units }
 import ../survey { Reading }
+import ./boundary_file { parse_boundary }
 import ./outcomes { Digit, outcomes }
+import ./rows { BadLine }
+import ./survey_file { parse_survey }
 
 test "columns are split by commas, spaces or tabs" {
   text =
