@@ -71,11 +71,27 @@ fn survey_text(edit rng: random.Rng, ground: [(Int, Int, Int)], origin: [Offset;
   lines.join("\n")
 }
 
+fn outline_text(outline: [(Int, Int)], origin: [Offset; 3]) -> Text {
+  outline.map(((x, y)) => "{x + origin[0]} {y + origin[1]}").join("\n")
+}
+
 // The cut and the fill, as they're printed.
 fn printed_totals(command: Str) -> List<F64> {
   outcome = run_command(command)
   expect outcome.exit_code == 0
   outcome.stdout.lines().last_items(2).filter_map(line => (try line.words().get(1)).to_float())
+}
+
+// A total is printed to three places, and the model works in floats.
+const half_a_last_place = 0.0005
+const float_error = 1e-8
+
+// `swapped` is the same job as `command`, with its surveys the other way round.
+fn expect_modeled_totals(command: Str, swapped: Str, modeled: (F64, F64)) {
+  totals = printed_totals(command)
+  expect (totals[0] - modeled.0).abs() < half_a_last_place + float_error
+  expect (totals[1] - modeled.1).abs() < half_a_last_place + float_error
+  expect printed_totals(swapped) == totals.reversed()
 }
 
 test "the printed totals are the model's, anywhere on the map and either way round" (
@@ -86,15 +102,8 @@ test "the printed totals are the model's, anywhere on the map and either way rou
   before = model.random_ground(edit rng, 12)
   after = model.random_ground(edit rng, 12)
   outline = model.random_outline(edit rng, 12, 15)
-  (cut, fill) = model.volumes(before, after, outline)
-
-  before_text = survey_text(edit rng, before, origin)
-  after_text = survey_text(edit rng, after, origin)
-  outline_text = outline.map(((x, y)) => "{x + origin[0]} {y + origin[1]}").join("\n")
-  with_files(before_text, after_text, outline_text, () => {
-    totals = printed_totals("old new edge")
-    expect (totals[0] - cut).abs() < 0.000_500_01 and (totals[1] - fill).abs() < 0.000_500_01
-    expect printed_totals("new old edge") == totals.reversed()
+  DrawnJob { before, after, outline }.with_files(edit rng, origin, () => {
+    expect_modeled_totals("old new edge", "new old edge", model.volumes(before, after, outline))
   })
 }
 
@@ -283,8 +292,7 @@ fn DrawnJob.new(edit rng: random.Rng) -> DrawnJob {
 fn DrawnJob.with_files(self, edit rng: random.Rng, origin: [Offset; 3], scene: fn()) {
   before = survey_text(edit rng, @before, origin)
   after = survey_text(edit rng, @after, origin)
-  outline = @outline.map(((x, y)) => "{x + origin[0]} {y + origin[1]}").join("\n")
-  with_files(before, after, outline, scene)
+  with_files(before, after, outline_text(@outline, origin), scene)
 }
 
 fn three_places(thousandths: Int) -> Text {
@@ -678,8 +686,7 @@ fn with_coded_files(
   origin: [Offset; 3],
   scene: fn(),
 ) {
-  edge = outline.map(((x, y)) => "{x + origin[0]} {y + origin[1]}").join("\n")
-  with_files(before.text(origin), after.text(origin), edge, scene)
+  with_files(before.text(origin), after.text(origin), outline_text(outline, origin), scene)
 }
 
 const follow = "--breaklines CREST,TOE"
@@ -696,10 +703,8 @@ test "with breaklines, the totals are the model's, anywhere on the map and eithe
     model.volumes(drawn.before, drawn.after, drawn.outline, before.segments(), after.segments())
   ignored = model.volumes(drawn.before, drawn.after, drawn.outline)
   with_coded_files(before, after, drawn.outline, origin, () => {
-    for (option, (cut, fill)) in [(follow, followed), ("", ignored)] {
-      totals = printed_totals("old new edge {option}")
-      expect (totals[0] - cut).abs() < 0.000_500_01 and (totals[1] - fill).abs() < 0.000_500_01
-      expect printed_totals("new old edge {option}") == totals.reversed()
+    for (option, modeled) in [(follow, followed), ("", ignored)] {
+      expect_modeled_totals("old new edge {option}", "new old edge {option}", modeled)
     }
   })
 }
@@ -960,8 +965,7 @@ fn draw_blocks(edit rng: random.Rng, may_overlap: Bool) -> List<DrawnBlock> {
 
 fn write_blocks(blocks: [DrawnBlock], origin: [Offset; 3]) {
   for block in blocks {
-    lines = block.outline.map(((x, y)) => "{x + origin[0]} {y + origin[1]}")
-    scenarios.write_file(block.name, lines.join("\n"))
+    scenarios.write_file(block.name, outline_text(block.outline, origin))
   }
 }
 
@@ -977,7 +981,7 @@ test "blocks get the figures that they get alone, and the model's totals in any 
   var shuffled = copy blocks
   rng.shuffle(edit shuffled)
   modeled = blocks.map(block => model.volumes(drawn.before, drawn.after, block.outline))
-  (cut, fill) = (modeled.sum(volumes => volumes.0), modeled.sum(volumes => volumes.1))
+  totals = (modeled.sum(volumes => volumes.0), modeled.sum(volumes => volumes.1))
   drawn.with_files(edit rng, origin, () => {
     write_blocks(blocks, origin)
     report = run_command("old new {names_of(blocks)}").stdout
@@ -987,9 +991,7 @@ test "blocks get the figures that they get alone, and the model's totals in any 
       expect report.lines()[2 + at] == "{alone.lines()[2]}, cut {figures[0]}, fill {figures[1]}"
     }
 
-    totals = printed_totals("old new {names_of(blocks)}")
-    expect (totals[0] - cut).abs() < 0.000_500_01 and (totals[1] - fill).abs() < 0.000_500_01
-    expect printed_totals("new old {names_of(shuffled)}") == totals.reversed()
+    expect_modeled_totals("old new {names_of(blocks)}", "new old {names_of(shuffled)}", totals)
   })
 }
 
@@ -1187,8 +1189,7 @@ test "saving a survey as Windows-1252 may withhold the volumes, but never change
       + survey.text([0, 0, 0]).replace("TOE", "T{accents}E").replace("\nP", "\nP{accents}")
   }) else panic("two surveys")
 
-  edge = drawn.outline.map(((x, y)) => "{x} {y}").join("\n")
-  with_files(old_text, new_text, edge, () => {
+  with_files(old_text, new_text, outline_text(drawn.outline, [0, 0, 0]), () => {
     for option in ["", "--breaklines CREST", "--breaklines CREST,T{accents}E"] {
       scenarios.write_file("new", new_text)
       expected = run_command("old new edge {option}")
