@@ -1,11 +1,13 @@
 // These tests run the real main on a simulated machine.
 import random
 import server/scenarios { CommandResult, run_command }
+import ./end_to_end/sites {
+  bench_at_10, bench_edge, bench_face, pad_at_5, pad_ell_edge, pad_ramp, plot_at_10, plot_at_11,
+  plot_at_9, plot_crossed_toes, plot_east_edge, plot_edge, plot_pit_edge, plot_tilted,
+  plot_west_edge, square_at_10, square_at_8, square_coded_at, square_crook_edge, square_edge,
+  square_ell_at_8, square_grid_at_10,
+}
 import ./model
-
-const level = "0 0 5\n10 0 5\n10 10 5\n0 10 5\n"
-const ramp = "0 0 0\n10 0 10\n10 10 10\n0 10 0\n"
-const ell = "0 0\n10 0\n10 4\n5 4\n5 10\n0 10\n"
 
 fn with_files(before: [u8], after: [u8], outline: [u8], scene: fn()) {
   scenarios.run(main, autostart: false, () => {
@@ -26,7 +28,7 @@ fn withheld(problems: [Str]) -> CommandResult {
 // West of x = 5 a wedge 10 long is cut, and east of it one 4 long is filled. Each is 5 by 5 in
 // section.
 test "a ramp through level ground, inside an L" with scenarios {
-  with_files(level, ramp, ell, () => {
+  with_files(pad_at_5, pad_ramp, pad_ell_edge, () => {
     expected = """
       Before    old   4 points, 2 triangles, longest side 14.143
       After     new   4 points, 2 triangles, longest side 14.143
@@ -108,7 +110,7 @@ test "the printed totals are the model's, anywhere on the map and either way rou
 }
 
 test "a corner that isn't covered is named, with the survey that misses it" with scenarios {
-  with_files(level, "0 0 1\n10 0 1\n10 9.75 1\n0 9.75 1", ell, () => {
+  with_files(pad_at_5, "0 0 1\n10 0 1\n10 9.75 1\n0 9.75 1", pad_ell_edge, () => {
     expect run_command("old new edge") == withheld([
       "edge:5: the corner at (5, 10) isn't covered by new, which stops 0.250 short of it",
       "edge:6: the corner at (0, 10) isn't covered by new, which stops 0.250 short of it",
@@ -117,7 +119,7 @@ test "a corner that isn't covered is named, with the survey that misses it" with
 }
 
 test "a conflict is named, with both lines and both heights" with scenarios {
-  with_files(level + "10 0 5.02", ramp, ell, () => {
+  with_files(pad_at_5 + "10 0 5.02", pad_ramp, pad_ell_edge, () => {
     expect run_command("old new edge")
       == withheld(["old:5: conflicting heights at (10, 0): 5.02 here, but 5 on line 2"])
   })
@@ -152,7 +154,7 @@ test "however many problems there are, each is printed once and in order" with s
 }
 
 test "an empty survey and an empty boundary are both named" with scenarios {
-  with_files(level, "", "", () => {
+  with_files(pad_at_5, "", "", () => {
     expect run_command("old new edge") == withheld([
       "edge: a boundary needs at least three different corners",
       "new: covers none of the boundary, as it doesn't have three points that are out of line",
@@ -161,7 +163,7 @@ test "an empty survey and an empty boundary are both named" with scenarios {
 }
 
 test "a boundary that crosses itself is refused" with scenarios {
-  with_files(level, ramp, "0 0\n9 9\n9 0\n0 9", () => {
+  with_files(pad_at_5, pad_ramp, "0 0\n9 9\n9 0\n0 9", () => {
     expect run_command("old new edge") == withheld([
       "edge:1: the boundary crosses or touches itself: the side from (0, 0) to (9, 9) "
         + "meets the side from (9, 0) to (0, 9), which starts on line 3",
@@ -176,13 +178,13 @@ test "a line that isn't a point is named" with scenarios {
     ("1e10 2 3", "column 1 is more than 4,000,000,000 from zero"),
   )
 
-  with_files(level, ramp + line, ell, () => {
+  with_files(pad_at_5, pad_ramp + line, pad_ell_edge, () => {
     expect run_command("old new edge") == withheld(["new:5: {reason}"])
   })
 }
 
 test "a wrong command line or a missing file exits with 2" with scenarios {
-  with_files(level, ramp, ell, () => {
+  with_files(pad_at_5, pad_ramp, pad_ell_edge, () => {
     expect run_command("old new").exit_code == 2
     expect run_command("old gone edge")
       == CommandResult { exit_code: 2, stderr: "benchvol: \"gone\": no such file or folder\n" }
@@ -193,7 +195,7 @@ test "a wrong command line or a missing file exits with 2" with scenarios {
 // Changes one byte of one file, or truncates the file there.
 test "a damaged file gives either volumes or a reason" (which: u8, position: u8, new_byte: u8?)
     with scenarios {
-  var files = [level, ramp, ell].map(text => copy text.bytes)
+  var files = [pad_at_5, pad_ramp, pad_ell_edge].map(text => copy text.bytes)
   edit damaged = files[which % 3]
   index = Int(position) % damaged.size
   if new_byte is some(byte) { damaged[index] = byte } else { damaged.truncate(index) }
@@ -211,31 +213,28 @@ test "a damaged file gives either volumes or a reason" (which: u8, position: u8,
 // Windows programs print a failed calculation as -1.#IND or 1.#QNAN, and spreadsheets as #N/A.
 test "a value that's missing withholds the volumes" with scenarios {
   (after, outline, problem) = each(
-    (level + "5 5 -1.#IND", ell, "new:5: column 3 isn't a number"),
-    (level + "#REF!,5,2", ell, "new:5: column 1 isn't a number"),
-    (ramp, "NaN,NaN\n10,0\n10,10\n0,10", "edge:1: column 1 isn't a number"),
+    (pad_at_5 + "5 5 -1.#IND", pad_ell_edge, "new:5: column 3 isn't a number"),
+    (pad_at_5 + "#REF!,5,2", pad_ell_edge, "new:5: column 1 isn't a number"),
+    (pad_ramp, "NaN,NaN\n10,0\n10,10\n0,10", "edge:1: column 1 isn't a number"),
   )
 
-  with_files(level, after, outline, () => {
+  with_files(pad_at_5, after, outline, () => {
     expect run_command("old new edge") == withheld([problem])
   })
 }
 
 test "a comment ends at a carriage return, and doesn't hide the points after it" with scenarios {
-  with_files(level, level + "# the pit\r5 5 2\r", "0 0\n10 0\n10 10\n0 10", () => {
+  with_files(pad_at_5, pad_at_5 + "# the pit\r5 5 2\r", "0 0\n10 0\n10 10\n0 10", () => {
     expect printed_totals("old new edge") == [100.0, 0.0]
   })
 }
 
 // The third corner was meant to be (9.5, 10).
 test "a decimal comma in a boundary withholds the volumes" with scenarios {
-  with_files(level, ramp, "0,0\n10,0\n9,5,10\n0,10", () => {
+  with_files(pad_at_5, pad_ramp, "0,0\n10,0\n9,5,10\n0,10", () => {
     expect run_command("old new edge") == withheld(["edge:3: has 3 numbers, but line 1 has 2"])
   })
 }
-
-const high_square = "0,0,10\n100,0,10\n100,100,10\n0,100,10\n"
-const low_square = "0,0,8\n100,0,8\n100,100,8\n0,100,8\n"
 
 test "a boundary with point numbers withholds the volumes" with scenarios {
   outline = each(
@@ -243,7 +242,7 @@ test "a boundary with point numbers withholds the volumes" with scenarios {
     "11,10,10\n12,90,10\n15,90,90\n20,10,90\n11,10,10\n",
   )
 
-  with_files(high_square, low_square, outline, () => {
+  with_files(square_at_10, square_at_8, outline, () => {
     expect run_command("old new edge") == withheld([
       "edge: the first column looks like point numbers: remove it, "
         + "or remove the third column if that holds heights",
@@ -251,14 +250,8 @@ test "a boundary with point numbers withholds the volumes" with scenarios {
   })
 }
 
-const grid =
-  "0,0,10\n0,50,10\n0,100,10\n50,0,10\n50,50,10\n50,100,10\n" + "100,0,10\n100,50,10\n100,100,10\n"
-
-const ell_survey = "0,0,8\n100,0,8\n100,10,8\n10,10,8\n10,100,8\n0,100,8\n"
-const crook = "20,20\n50,20\n50,50\n20,50\n"
-
 test "the report shows the gap that a boundary in the crook of an L rests on" with scenarios {
-  with_files(grid, ell_survey, crook, () => {
+  with_files(square_grid_at_10, square_ell_at_8, square_crook_edge, () => {
     expected = """
       Before    old   9 points, 8 triangles, longest side 70.711
       After     new   6 points, 5 triangles, longest side 127.280
@@ -324,11 +317,9 @@ test "each survey's longest side is the model's, anywhere on the map and either 
   })
 }
 
-const level_plot = "0,0,10\n40,0,10\n40,30,10\n0,30,10\n"
-
 // The triangle out to (300, 15) shares only a side with the boundary.
 test "a triangle that only touches the boundary is counted, but not measured" with scenarios {
-  with_files(level_plot, "0,0,9\n40,0,11\n40,30,11\n0,30,9\n300,15,11\n", level_plot, () => {
+  with_files(plot_at_10, plot_tilted + "300,15,11\n", plot_at_10, () => {
     expected = """
       Before    old   4 points, 2 triangles, longest side 50.000
       After     new   5 points, 3 triangles, longest side 50.000
@@ -343,7 +334,7 @@ test "a triangle that only touches the boundary is counted, but not measured" wi
 }
 
 test "a gap that's wider than the limit withholds the volumes" with scenarios {
-  with_files(grid, ell_survey, crook, () => {
+  with_files(square_grid_at_10, square_ell_at_8, square_crook_edge, () => {
     expect run_command("--max-side 80 old new edge") == withheld([
       "new: a gap of 90.000 from (10, 10) to (10, 100)",
       "new: a gap of 90.000 from (10, 10) to (100, 10)",
@@ -399,9 +390,6 @@ test "a limit either changes nothing, or is refused with just the sides that are
   })
 }
 
-const raised_plot = "0,0,11\n40,0,11\n40,30,11\n0,30,11\n"
-const small_square = "2,2\n8,2\n8,8\n2,8\n"
-
 test "a side that equals the limit passes, however the limit is written" with scenarios {
   command = each(
     "old new edge --max-side 50",
@@ -410,7 +398,7 @@ test "a side that equals the limit passes, however the limit is written" with sc
     "old new edge --max-side 4000000000",
   )
 
-  with_files(level_plot, raised_plot, small_square, () => {
+  with_files(plot_at_10, plot_at_11, plot_pit_edge, () => {
     expected = """
       Before    old   4 points, 2 triangles, longest side 50.000
       After     new   4 points, 2 triangles, longest side 50.000
@@ -425,7 +413,7 @@ test "a side that equals the limit passes, however the limit is written" with sc
 }
 
 test "a side that's a tick over the limit is a gap, even if nothing moved" with scenarios {
-  with_files(level_plot, level_plot, small_square, () => {
+  with_files(plot_at_10, plot_at_10, plot_pit_edge, () => {
     expect run_command("--max-side 49.999999999 old new edge") == withheld([
       "old: a gap of 50.000 from (0, 30) to (40, 0)",
       "new: a gap of 50.000 from (0, 30) to (40, 0)",
@@ -434,38 +422,21 @@ test "a side that's a tick over the limit is a gap, even if nothing moved" with 
 }
 
 test "a triangle that only touches the boundary isn't held to the limit" with scenarios {
-  with_files(level_plot, "0,0,9\n40,0,11\n40,30,11\n0,30,9\n300,15,11\n", level_plot, () => {
+  with_files(plot_at_10, plot_tilted + "300,15,11\n", plot_at_10, () => {
     expect printed_totals("--max-side 50 old new edge") == [300.0, 300.0]
   })
 }
 
 test "a limit that isn't one number above zero is a wrong command line" with scenarios {
   limit = each("0", "-5", "4e-10", "", "wide", "NaN", "inf", "1,5", "5m", "5e9", "9 --max-side 99")
-  with_files(level_plot, raised_plot, small_square, () => {
+  with_files(plot_at_10, plot_at_11, plot_pit_edge, () => {
     outcome = run_command("old new edge --max-side {limit}")
     expect outcome.exit_code == 2 and outcome.stdout == "" and outcome.stderr.contains("--max-side")
   })
 }
 
-const bench_top = "0,0,10\n40,0,10\n40,20,10\n0,20,10\n"
-const bench_edge = "0,0\n40,0\n40,20\n0,20\n"
-
-const face = """
-  Point,East,North,Height,Code
-  1,0,6,0,TOE
-  2,0,10,10,CREST
-  3,20,6,0,TOE
-  4,40,10,10,CREST
-  5,40,6,0,TOE
-  6,20,12,10,SPOT
-  7,0,0,0,TOES
-  8,40,0,0,toe
-  STN1,0,20,10,
-  STN2,40,20,10,
-  """
-
 test "codes change nothing by themselves" with scenarios {
-  with_files(bench_top, face, bench_edge, () => {
+  with_files(bench_at_10, bench_face, bench_edge, () => {
     expected = """
       Before    old   4 points, 2 triangles, longest side 44.722
       After     new   10 points, 10 triangles, longest side 40.000
@@ -486,14 +457,19 @@ test "a numeric code or a change of form is named" with scenarios {
     ("40,20,8", "has 3 columns, but line 1 has 5"),
   )
 
-  with_files(bench_top, "1,0,0,8,SPOT\n2,40,0,8,SPOT\n{line}\n4,0,20,8,SPOT\n", bench_edge, () => {
-    expect run_command("old new edge") == withheld(["new:3: {reason}"])
-  })
+  with_files(
+    bench_at_10,
+    "1,0,0,8,SPOT\n2,40,0,8,SPOT\n{line}\n4,0,20,8,SPOT\n",
+    bench_edge,
+    () => {
+      expect run_command("old new edge") == withheld(["new:3: {reason}"])
+    },
+  )
 }
 
 test "the surface follows the crest and the toe" with scenarios {
   command = each("--breaklines CREST,TOE old new edge", "old new edge --breaklines=TOE,CREST,TOE")
-  with_files(bench_top, face, bench_edge, () => {
+  with_files(bench_at_10, bench_face, bench_edge, () => {
     expected = """
       Before    old   4 points, 2 triangles, 0 breaklines, longest side 44.722
       After     new   10 points, 10 triangles, 2 breaklines, longest side 40.000
@@ -506,8 +482,6 @@ test "the surface follows the crest and the toe" with scenarios {
     expect run_command(command) == CommandResult { stdout: expected }
   })
 }
-
-const plot_edge = "0,0\n40,0\n40,30\n0,30\n"
 
 test "the same points with different segments are measured" with scenarios {
   drain = "1 0 0 10 SPOT\n2 40 0 7 DRAIN\n3 40 30 10 SPOT\n4 0 30 7 DRAIN\n"
@@ -527,10 +501,8 @@ test "the same points with different segments are measured" with scenarios {
   })
 }
 
-const crossed_toes = "1,0,0,10,TOE1\n2,40,0,10,TOE01\n3,40,30,10,TOE1\n4,0,30,10,TOE01\n"
-
 test "strings that cross are refused, even outside the boundary and at one height" with scenarios {
-  with_files(level_plot, crossed_toes, small_square, () => {
+  with_files(plot_at_10, plot_crossed_toes, plot_pit_edge, () => {
     expect run_command("--breaklines TOE old new edge")
       == withheld(["new:1: TOE1 from line 1 to line 3 crosses TOE01 from line 2 to line 4"])
     expect printed_totals("old new edge") == [0.0, 0.0]
@@ -539,7 +511,7 @@ test "strings that cross are refused, even outside the boundary and at one heigh
 
 test "strings may cross at a point, and one may close" with scenarios {
   rim = "6,0,0,10,CREST\n7,40,0,10,CREST\n8,40,30,10,CREST\n9,0,30,10,CREST\n6,0,0,10,CREST\n"
-  with_files(level_plot, crossed_toes + "5,20,15,7,SPOT\n" + rim, plot_edge, () => {
+  with_files(plot_at_10, plot_crossed_toes + "5,20,15,7,SPOT\n" + rim, plot_edge, () => {
     expected = """
       Before    old   4 points, 2 triangles, 0 breaklines, longest side 50.000
       After     new   5 points, 4 triangles, 3 breaklines, longest side 40.000
@@ -554,7 +526,7 @@ test "strings may cross at a point, and one may close" with scenarios {
 }
 
 test "a point of the other survey doesn't excuse a crossing" with scenarios {
-  with_files(level_plot + "20,15,7\n", crossed_toes, plot_edge, () => {
+  with_files(plot_at_10 + "20,15,7\n", plot_crossed_toes, plot_edge, () => {
     expect run_command("--breaklines TOE old new edge")
       == withheld(["new:1: TOE1 from line 1 to line 3 crosses TOE01 from line 2 to line 4"])
   })
@@ -562,7 +534,7 @@ test "a point of the other survey doesn't excuse a crossing" with scenarios {
 
 test "a side along a breakline is held to the limit" with scenarios {
   before = "0,0,10\n0,20,10\n20,0,10\n20,20,10\n40,0,10\n40,20,10\n"
-  with_files(before, face, "15,7\n25,7\n25,9\n15,9\n", () => {
+  with_files(before, bench_face, "15,7\n25,7\n25,9\n15,9\n", () => {
     expect run_command("--breaklines CREST,TOE --max-side 30 old new edge")
       == withheld(["new: a gap of 40.000 from (0, 10) to (40, 10)"])
   })
@@ -570,14 +542,14 @@ test "a side along a breakline is held to the limit" with scenarios {
 
 test "a kind that neither survey has is refused, and gaps wait for it" with scenarios {
   limit = each("", " --max-side 1")
-  with_files(bench_top, face, bench_edge, () => {
+  with_files(bench_at_10, bench_face, bench_edge, () => {
     expect run_command("--breaklines CREST,TOW old new edge{limit}")
       == withheld(["benchvol: neither survey has a breakline coded TOW"])
   })
 }
 
 test "crossings follow a survey's other problems, and absent kinds come last" with scenarios {
-  before = crossed_toes + "5,0,0,11,PEG\n"
+  before = plot_crossed_toes + "5,0,0,11,PEG\n"
   star = "a 0 0 1 TOE\nb 20 50 1 TOE\nc 50 0 1 TOE\nd -5 30 1 TOE\ne 50 30 1 TOE\na 0 0 1 TOE"
   with_files(before, star, "0 0\n41 9\n9 0\n0 9", () => {
     expect run_command("old new edge --max-side 1 --breaklines PEG,TOE,BERM,PEG") == withheld([
@@ -600,7 +572,7 @@ test "crossings follow a survey's other problems, and absent kinds come last" wi
 test "anything but one list of kinds is a wrong command line" with scenarios {
   kinds =
     each("", "=", " TOE1", " 1TOE", " TOE,", " ,TOE", " CREST,,TOE", " _", " TOE --breaklines TOE")
-  with_files(bench_top, face, bench_edge, () => {
+  with_files(bench_at_10, bench_face, bench_edge, () => {
     outcome = run_command("old new edge --breaklines{kinds}")
     expect outcome.exit_code == 2 and outcome.stdout == ""
     expect outcome.stderr.lines()[0].contains("--breaklines")
@@ -767,10 +739,6 @@ test "the same points and segments have no cut or fill, however they're shot" (s
   })
 }
 
-const lowered_plot = "0,0,9\n40,0,9\n40,30,9\n0,30,9\n"
-const west_half = "0,0\n20,0\n20,30\n0,30\n"
-const east_half = "20,0\n40,0\n40,30\n20,30\n"
-
 // Each block is a file's name, and what it holds.
 fn with_blocks(before: [u8], after: [u8], blocks: [(Str, Str)], scene: fn()) {
   with_files(before, after, "", () => {
@@ -780,8 +748,8 @@ fn with_blocks(before: [u8], after: [u8], blocks: [(Str, Str)], scene: fn()) {
 }
 
 test "each block has its own line, and cut in one doesn't cancel fill in another" with scenarios {
-  blocks = [("west", west_half), ("east", east_half)]
-  with_blocks(level_plot, "0,0,9\n40,0,11\n40,30,11\n0,30,9\n", blocks, () => {
+  blocks = [("west", plot_west_edge), ("east", plot_east_edge)]
+  with_blocks(plot_at_10, plot_tilted, blocks, () => {
     expected = """
       Before    old   4 points, 2 triangles, longest side 50.000
       After     new   4 points, 2 triangles, longest side 50.000
@@ -802,7 +770,7 @@ test "a block may sit in the crook of another, or touch it at a corner" with sce
     ("b2", "10,20\n20,20\n20,10\n10,10\n"),
     ("northeast", "20,20\n40,20\n40,30\n20,30\n"),
   ]
-  with_blocks(level_plot, "0,0,8\n40,0,8\n40,30,8\n0,30,8\n", blocks, () => {
+  with_blocks(plot_at_10, "0,0,8\n40,0,8\n40,30,8\n0,30,8\n", blocks, () => {
     expected = """
       Before    old        4 points, 2 triangles, longest side 50.000
       After     new        4 points, 2 triangles, longest side 50.000
@@ -820,7 +788,7 @@ test "a block may sit in the crook of another, or touch it at a corner" with sce
 
 test "the blocks are added before they're rounded" with scenarios {
   blocks = [("one", "0,0\n10,0\n0,8\n"), ("two", "0,20\n10,20\n0,28\n")]
-  with_blocks(level_plot, "0,0,10\n40,0,9\n40,30,9\n0,30,10\n", blocks, () => {
+  with_blocks(plot_at_10, "0,0,10\n40,0,9\n40,30,9\n0,30,10\n", blocks, () => {
     expected = """
       Before    old  4 points, 2 triangles, longest side 50.000
       After     new  4 points, 2 triangles, longest side 50.000
@@ -855,8 +823,8 @@ test "the ground between blocks isn't held to the limit" with scenarios {
 }
 
 test "a gap that two blocks rest on is told once" with scenarios {
-  blocks = [("west", west_half), ("east", east_half)]
-  with_blocks(level_plot, lowered_plot, blocks, () => {
+  blocks = [("west", plot_west_edge), ("east", plot_east_edge)]
+  with_blocks(plot_at_10, plot_at_9, blocks, () => {
     expect run_command("--max-side 45 old new west east") == withheld([
       "old: a gap of 50.000 from (0, 30) to (40, 0)",
       "new: a gap of 50.000 from (0, 30) to (40, 0)",
@@ -867,7 +835,7 @@ test "a gap that two blocks rest on is told once" with scenarios {
 test "every block follows the breaklines" with scenarios {
   after = "1,0,0,13,CREST\n2,40,30,13,CREST\n3,40,0,10,SPOT\n4,0,30,10,SPOT\n"
   blocks = [("south", "0,0\n40,0\n40,30\n"), ("north", "0,0\n40,30\n0,30\n")]
-  with_blocks(level_plot, after, blocks, () => {
+  with_blocks(plot_at_10, after, blocks, () => {
     expected = """
       Before    old    4 points, 2 triangles, 0 breaklines, longest side 50.000
       After     new    4 points, 2 triangles, 1 breakline, longest side 50.000
@@ -889,7 +857,7 @@ test "a survey's missed corners go by boundary, and its conflict is told once" w
     ("mid", "10,0\n30,0\n30,30\n10,30\n"),
     ("west", "-1,10\n10,0\n10,30\n"),
   ]
-  with_blocks(level_plot, "0,0,9\n40,0,9\n40,30,9\n0,30,9\n0,0,8\n", blocks, () => {
+  with_blocks(plot_at_10, plot_at_9 + "0,0,8\n", blocks, () => {
     expect run_command("old new east mid west") == withheld([
       "east:2: the corner at (42, 10) isn't covered by old, which stops 2.000 short of it",
       "west:1: the corner at (-1, 10) isn't covered by old, which stops 1.000 short of it",
@@ -902,7 +870,7 @@ test "a survey's missed corners go by boundary, and its conflict is told once" w
 
 test "each boundary's fault is listed" with scenarios {
   blocks = [("west", "0,0\n5,5\n"), ("mid", "10,0\n30,0\n30,30\n10,30\n"), ("east", "35,0\n40,5\n")]
-  with_blocks(level_plot, lowered_plot, blocks, () => {
+  with_blocks(plot_at_10, plot_at_9, blocks, () => {
     expect run_command("old new west mid east") == withheld([
       "west: a boundary needs at least three different corners",
       "east: a boundary needs at least three different corners",
@@ -915,9 +883,9 @@ fn overlap(one: Str, other: Str, side: Str) -> Text {
 }
 
 test "blocks that overlap get no volumes, and nor does one that's named twice" with scenarios {
-  blocks = [("west", west_half), ("east", east_half), ("pit", small_square)]
+  blocks = [("west", plot_west_edge), ("east", plot_east_edge), ("pit", plot_pit_edge)]
   limit = each("", " --max-side 1")
-  with_blocks(level_plot, each(lowered_plot, level_plot), blocks, () => {
+  with_blocks(plot_at_10, each(plot_at_9, plot_at_10), blocks, () => {
     expect run_command("old new west east pit{limit}")
       == withheld([overlap("west", "pit", "(2, 2) to (8, 2)")])
     expect run_command("old new east west east{limit}")
@@ -928,14 +896,14 @@ test "blocks that overlap get no volumes, and nor does one that's named twice" w
 test "the first file that can't be used stops the run, whatever the others hold" with scenarios {
   blocks = [("short", "0,0\n5,5"), ("torn", "0,0\n5,x"), ("listed", "1,1,1\n2,9,1\n3,9,9")]
   (first, later) = (each("torn", "listed", "gone"), each("torn", "listed", "gone"))
-  with_blocks(level_plot, lowered_plot, blocks, () => {
+  with_blocks(plot_at_10, plot_at_9, blocks, () => {
     expect run_command("old new short {first} {later}") == run_command("old new {first}")
   })
 }
 
 test "overlaps come first, and other problems are told once for all the blocks" with scenarios {
-  blocks = [("west", west_half), ("east", east_half), ("pit", small_square)]
-  with_blocks(crossed_toes, "", blocks, () => {
+  blocks = [("west", plot_west_edge), ("east", plot_east_edge), ("pit", plot_pit_edge)]
+  with_blocks(plot_crossed_toes, "", blocks, () => {
     expect run_command("old new pit east west --breaklines TOE,TOW") == withheld([
       overlap("pit", "west", "(2, 2) to (8, 2)"),
       "old:1: TOE1 from line 1 to line 3 crosses TOE01 from line 2 to line 4",
@@ -1047,40 +1015,31 @@ test "blocks are refused just if they overlap, with a line for each pair" (
   })
 }
 
-const square_edge = "0,0\n100,0\n100,100\n0,100\n"
-
-fn coded_square(height: Int, separator: Str = ",") -> Text {
-  "p1,0,0,{height},G\np2,100,0,{height},G\np3,100,100,{height},G\np4,0,100,{height},G\n".replace(
-    ",",
-    separator,
-  )
-}
-
 test "a first corner that's missing isn't taken for a header" with scenarios {
   first = each("NA,NA", "NULL,NULL", "+Inf,+Inf")
-  with_files(high_square, low_square, "{first}\n100,0\n100,100\n0,100\n", () => {
+  with_files(square_at_10, square_at_8, "{first}\n100,0\n100,100\n0,100\n", () => {
     expect run_command("old new edge") == withheld(["edge:1: column 1 isn't a number"])
   })
 }
 
 test "nor is a first point whose name has a comment in it" with scenarios {
   name = each("Peg #4", "Old peg #4")
-  with_files(high_square, "{name},50,50,4,G\n" + coded_square(10), square_edge, () => {
+  with_files(square_at_10, "{name},50,50,4,G\n" + square_coded_at(10), square_edge, () => {
     expect run_command("old new edge") == withheld(["new:1: column 1 isn't a number"])
   })
 }
 
 test "a spreadsheet's error doesn't make its line a comment" with scenarios {
   error = each("#SPILL!", "#ERROR!", "########")
-  with_files(high_square, low_square, "0,0\n100,0\n{error},100\n0,100\n", () => {
+  with_files(square_at_10, square_at_8, "0,0\n100,0\n{error},100\n0,100\n", () => {
     expect run_command("old new edge") == withheld(["edge:3: column 1 isn't a number"])
   })
 }
 
 test "nor does a column that was too narrow for its number, before a tab" with scenarios {
   with_files(
-    high_square,
-    low_square.replace(",", "\t") + "########\t########\t5\n",
+    square_at_10,
+    square_at_8.replace(",", "\t") + "########\t########\t5\n",
     square_edge,
     () => {
       expect run_command("old new edge") == withheld(["new:5: column 1 isn't a number"])
@@ -1100,23 +1059,23 @@ const square_report = """
 
 test "other comments and headers are skipped" with scenarios {
   top = "########\n### Bench 4 ###\nEasting (m),Northing (m),Height (m) # mine grid\n"
-  before = top + high_square + "#50,50,0\n"
-  after = "#4,50,50,4,G\n" + coded_square(8) + "#checked!\n"
+  before = top + square_at_10 + "#50,50,0\n"
+  after = "#4,50,50,4,G\n" + square_coded_at(8) + "#checked!\n"
   with_files(before, after, "East (m) North (m)\n" + square_edge.replace(",", " "), () => {
     expect run_command("old new edge") == CommandResult { stdout: square_report }
   })
 }
 
 test "a missing height between tabs doesn't make a point of the name" with scenarios {
-  after = coded_square(10, separator: "\t") + "Peg 4\t30\t30\t\tTOE\n"
-  with_files(high_square, after, square_edge, () => {
+  after = square_coded_at(10, separator: "\t") + "Peg 4\t30\t30\t\tTOE\n"
+  with_files(square_at_10, after, square_edge, () => {
     expect run_command("old new edge") == withheld(["new:5: has 4 columns, but line 1 has 5"])
   })
 }
 
 test "between tabs, columns may be aligned, and a name or a code may hold spaces" with scenarios {
   before = "0\t\t0\t\t10\n100\t0\t\t10\t\n\t100 \t 100\t10\n0 100 10\t# by hand\n"
-  after = coded_square(10, separator: "\t") + "Peg 4\t30\t30\t7\tOLD TOE\n"
+  after = square_coded_at(10, separator: "\t") + "Peg 4\t30\t30\t7\tOLD TOE\n"
   with_files(before, after, square_edge, () => {
     expected = """
       Before    old   4 points, 2 triangles, longest side 141.422
@@ -1138,7 +1097,7 @@ fn not_utf8(place: Str) -> CommandResult {
 }
 
 test "a breakline with an accent is followed in UTF-8, and refused in Windows-1252" with scenarios {
-  survey = coded_square(10) + accented_string
+  survey = square_coded_at(10) + accented_string
   with_files(survey, survey.replace(",", "\t"), square_edge, () => {
     expected = """
       Before    old   8 points, 10 triangles, 1 breakline, longest side 100.000
@@ -1206,7 +1165,7 @@ test "saving a survey as Windows-1252 may withhold the volumes, but never change
 }
 
 test "a kind is known in Windows-1252 even if its bytes there pass for UTF-8" with scenarios {
-  survey = coded_square(10) + accented_string.replace("BÖK", "VÝŠKA1")
+  survey = square_coded_at(10) + accented_string.replace("BÖK", "VÝŠKA1")
   with_files(survey.bytes.replace("ÝŠ", [0xdd, 0x8a]), survey, square_edge, () => {
     expect run_command("--breaklines VÝŠKA old new edge") == not_utf8("old:5")
   })
@@ -1239,7 +1198,7 @@ test "files on the mine's grid are read with any line endings, and with repeated
 test "a breakline that passes through a point is counted once" with scenarios {
   before = "1,0,0,10,CREST\n2,40,0,10,G\n3,40,30,10,CREST\n4,0,30,10,G\n"
     + "5,10,7.5,13,G\n6,22,19,10,G\n7,25,15,10,G\n"
-  with_files(before, level_plot, plot_edge, () => {
+  with_files(before, plot_at_10, plot_edge, () => {
     expected = """
       Before    old   7 points, 8 triangles, 1 breakline, longest side 40.000
       After     new   4 points, 2 triangles, 0 breaklines, longest side 50.000
@@ -1254,8 +1213,8 @@ test "a breakline that passes through a point is counted once" with scenarios {
 }
 
 test "overlaps are listed in the order of the blocks" with scenarios {
-  blocks = [("west", west_half), ("east", east_half), ("pit", small_square)]
-  with_blocks(level_plot, lowered_plot, blocks, () => {
+  blocks = [("west", plot_west_edge), ("east", plot_east_edge), ("pit", plot_pit_edge)]
+  with_blocks(plot_at_10, plot_at_9, blocks, () => {
     expect run_command("old new west east pit east") == withheld([
       overlap("west", "pit", "(2, 2) to (8, 2)"),
       overlap("east", "east", "(20, 0) to (40, 0)"),
@@ -1264,7 +1223,7 @@ test "overlaps are listed in the order of the blocks" with scenarios {
 }
 
 test "a boundary that crosses itself and a survey in one line are both named" with scenarios {
-  with_files(level_plot, "0,0,9\n20,15,9\n40,30,9\n", "0,0\n30,30\n30,0\n0,30\n", () => {
+  with_files(plot_at_10, "0,0,9\n20,15,9\n40,30,9\n", "0,0\n30,30\n30,0\n0,30\n", () => {
     expect run_command("old new edge") == withheld([
       "edge:1: the boundary crosses or touches itself: the side from (0, 0) to (30, 30) "
         + "meets the side from (30, 0) to (0, 30), which starts on line 3",
@@ -1275,18 +1234,18 @@ test "a boundary that crosses itself and a survey in one line are both named" wi
 
 test "an uneven line is compared with the first point, and not with a header or a comment"
     with scenarios {
-  with_files(level_plot, lowered_plot, "x,y\n0,0\n40,0\n39,5,30\n0,30\n", () => {
+  with_files(plot_at_10, plot_at_9, "x,y\n0,0\n40,0\n39,5,30\n0,30\n", () => {
     expect run_command("old new edge") == withheld(["edge:4: has 3 numbers, but line 2 has 2"])
   })
 
   after = "# after the blast\n1,0,0,9,G\n2,40,0,9,G\n40,30,9\n4,0,30,9,G\n"
-  with_files(level_plot, after, plot_edge, () => {
+  with_files(plot_at_10, after, plot_edge, () => {
     expect run_command("old new edge") == withheld(["new:4: has 3 columns, but line 2 has 5"])
   })
 }
 
 test "a first line with a column that was too narrow for its number isn't a header" with scenarios {
-  with_files(level_plot, lowered_plot, "East,###,North\n" + plot_edge, () => {
+  with_files(plot_at_10, plot_at_9, "East,###,North\n" + plot_edge, () => {
     expect run_command("old new edge") == withheld(["edge:1: column 1 isn't a number"])
   })
 }
