@@ -1,6 +1,10 @@
 // These tests run the real main on a simulated machine.
 import random
 import server/scenarios { CommandResult, run_command }
+import ./end_to_end/drawn { DrawnJob, DrawnSurvey, Offset, outline_text, with_coded_files }
+import ./end_to_end/modeled {
+  expect_modeled_totals, gap_lines, lines_over, longest_side, three_places,
+}
 import ./end_to_end/sites {
   bench_at_10, bench_edge, bench_face, pad_at_5, pad_ell_edge, pad_ramp, plot_at_10, plot_at_11,
   plot_at_9, plot_crossed_toes, plot_east_edge, plot_edge, plot_pit_edge, plot_tilted,
@@ -9,7 +13,7 @@ import ./end_to_end/sites {
 }
 import ./model
 
-fn with_files(before: [u8], after: [u8], outline: [u8], scene: fn()) {
+pub fn with_files(before: [u8], after: [u8], outline: [u8], scene: fn()) {
   scenarios.run(main, autostart: false, () => {
     scenarios.write_file("old", before)
     scenarios.write_file("new", after)
@@ -18,7 +22,7 @@ fn with_files(before: [u8], after: [u8], outline: [u8], scene: fn()) {
   })
 }
 
-fn withheld(problems: [Str]) -> CommandResult {
+pub fn withheld(problems: [Str]) -> CommandResult {
   CommandResult {
     exit_code: 1,
     stderr: problems.join("\n") + "\nbenchvol: the volumes are withheld\n",
@@ -63,37 +67,11 @@ test "the README's example, whose surveys differ in size" with scenarios {
   })
 }
 
-type Offset = Int where -3_999_999_000 <= it <= 3_999_999_000
-
-// The lines are in any order, and one is repeated.
-fn survey_text(edit rng: random.Rng, ground: [(Int, Int, Int)], origin: [Offset; 3]) -> Text {
-  var lines = ground.map(((x, y, z)) => "{x + origin[0]} {y + origin[1]} {z + origin[2]}")
-  lines.push(copy lines[0])
-  rng.shuffle(edit lines)
-  lines.join("\n")
-}
-
-fn outline_text(outline: [(Int, Int)], origin: [Offset; 3]) -> Text {
-  outline.map(((x, y)) => "{x + origin[0]} {y + origin[1]}").join("\n")
-}
-
 // The cut and the fill, as they're printed.
-fn printed_totals(command: Str) -> List<F64> {
+pub fn printed_totals(command: Str) -> List<F64> {
   outcome = run_command(command)
   expect outcome.exit_code == 0
   outcome.stdout.lines().last_items(2).filter_map(line => (try line.words().get(1)).to_float())
-}
-
-// A total is printed to three places, and the model works in floats.
-const half_a_last_place = 0.0005
-const float_error = 1e-8
-
-// `swapped` is the same job as `command`, with its surveys the other way round.
-fn expect_modeled_totals(command: Str, swapped: Str, modeled: (F64, F64)) {
-  totals = printed_totals(command)
-  expect (totals[0] - modeled.0).abs() < half_a_last_place + float_error
-  expect (totals[1] - modeled.1).abs() < half_a_last_place + float_error
-  expect printed_totals(swapped) == totals.reversed()
 }
 
 test "the printed totals are the model's, anywhere on the map and either way round" (
@@ -265,42 +243,6 @@ test "the report shows the gap that a boundary in the crook of an L rests on" wi
   })
 }
 
-// Two surveys and an outline, in whole units. They're crowded, so that many triangles only touch
-// the outline, and the surveys reach well past it. Now and then the two surveys are the same.
-type DrawnJob {
-  before: List<(Int, Int, Int)>,
-  after: List<(Int, Int, Int)>,
-  outline: List<(Int, Int)>,
-}
-
-fn DrawnJob.new(edit rng: random.Rng) -> DrawnJob {
-  before = model.random_ground(edit rng, 8)
-  after = if rng.chance(0.2) { copy before } else { model.random_ground(edit rng, 8) }
-  (side, tries) = (2 + rng.below(7), rng.below(15))
-  (east, north) = (rng.below(9 - side), rng.below(9 - side))
-  outline = model.random_outline(edit rng, side, tries).map(((x, y)) => (x + east, y + north))
-  DrawnJob { before, after, outline }
-}
-
-fn DrawnJob.with_files(self, edit rng: random.Rng, origin: [Offset; 3], scene: fn()) {
-  before = survey_text(edit rng, @before, origin)
-  after = survey_text(edit rng, @after, origin)
-  with_files(before, after, outline_text(@outline, origin), scene)
-}
-
-fn three_places(thousandths: Int) -> Text {
-  "{thousandths / 1000}.{(thousandths % 1000).zero_pad(3)}"
-}
-
-fn longest_side(
-  ground: [(Int, Int, Int)],
-  outline: [(Int, Int)],
-  segments: [model.Segment] = [],
-) -> Int {
-  model.used_sides(ground, outline, segments).map(side => model.thousandths(side)).max()
-    else panic("some triangle is used")
-}
-
 test "each survey's longest side is the model's, anywhere on the map and either way round" (
   seed: Int,
   origin: [Offset; 3],
@@ -340,25 +282,6 @@ test "a gap that's wider than the limit withholds the volumes" with scenarios {
       "new: a gap of 90.000 from (10, 10) to (100, 10)",
       "new: a gap of 127.280 from (10, 100) to (100, 10)",
     ])
-  })
-}
-
-// The line for each used side that's longer than the limit, which is in thousandths.
-fn gap_lines(
-  file: Str,
-  ground: [(Int, Int, Int)],
-  outline: [(Int, Int)],
-  origin: [Offset; 3],
-  limit: Int,
-  segments: [model.Segment] = [],
-) -> List<Text> {
-  lines_over(limit, file, model.used_sides(ground, outline, segments), origin)
-}
-
-fn lines_over(limit: Int, file: Str, sides: [model.Segment], origin: [Offset; 3]) -> List<Text> {
-  sides.filter(side => model.thousandths(side) > limit).map(side => {
-    ends = [side.0, side.1].map(((x, y)) => "({x + origin[0]}, {y + origin[1]})")
-    "{file}: a gap of {three_places(model.thousandths(side))} from {ends[0]} to {ends[1]}"
   })
 }
 
@@ -579,88 +502,6 @@ test "anything but one list of kinds is a wrong command line" with scenarios {
   })
 }
 
-const string_codes: List<Text> = ["TOE", "TOE1", "TOE01", "CREST"]
-const other_codes: List<Text> = ["", "SPOT", "TOES", "toe", "TOE1A"]
-
-// A coded survey. Each line is a position in `ground`, and a code.
-type DrawnSurvey { ground: List<(Int, Int, Int)>, lines: List<(Int, Text)> }
-
-// It has a breakline of each kind, as both start from one corner.
-fn DrawnSurvey.new(
-  edit rng: random.Rng,
-  ground: [(Int, Int, Int)],
-  may_cross: Bool,
-) -> DrawnSurvey {
-  var lines = List.filled_by(ground.size, at => (at, copy other_codes[rng.below(other_codes.size)]))
-  lines.append([(0, "TOE7"), (1, "TOE7"), (0, "CREST7"), (ground.size - 1, "CREST7")])
-  rng.shuffle(edit lines)
-  var drawn = DrawnSurvey { ground, lines }
-  for _ in 0..rng.below(25) {
-    var tried = copy drawn
-    (at, code) = (rng.below(drawn.lines.size + 1), rng.below(string_codes.size))
-    tried.lines.insert(at, (rng.below(ground.size), string_codes[code]))
-    if may_cross or tried.crossing_lines("").is_empty() { drawn = tried }
-  }
-
-  drawn
-}
-
-fn DrawnSurvey.spot_on(self, line: Int) -> (Int, Int) {
-  (x, y, _) = @ground[@lines[line].0]
-  (x, y)
-}
-
-// Each segment, with the positions of its two lines.
-fn DrawnSurvey.joined(self) -> List<(Int, Int, model.Segment)> {
-  var joined = List<(Int, Int, model.Segment)>()
-  for from, (_, code) in @lines {
-    skipped = @lines[from + 1..].find_where(line => line.1 == code) else continue
-    to = from + 1 + skipped
-    if not other_codes.has(code) and @spot_on(from) != @spot_on(to) {
-      joined.push((from, to, (@spot_on(from), @spot_on(to))))
-    }
-  }
-
-  joined
-}
-
-fn DrawnSurvey.segments(self) -> List<model.Segment> { @joined().map(((_, _, segment)) => segment) }
-
-fn DrawnSurvey.crossing_lines(self, file: Str) -> List<Text> {
-  (joined, spots) = (@joined(), @ground.map(((x, y, _)) => (x, y)))
-  var found = List<Text>()
-  for at, (a, b, one) in joined {
-    for (c, d, other) in joined[at + 1..] {
-      if not model.cross_between(spots, one, other) { continue }
-      found.push(
-        "{file}:{a + 1}: {@lines[a].1} from line {a + 1} to line {b + 1} "
-          + "crosses {@lines[c].1} from line {c + 1} to line {d + 1}"
-      )
-    }
-  }
-
-  found
-}
-
-fn DrawnSurvey.text(self, origin: [Offset; 3]) -> Text {
-  lines = @lines.map(((at, code)) => {
-    (x, y, z) = @ground[at]
-    "P{at},{x + origin[0]},{y + origin[1]},{z + origin[2]},{code}"
-  })
-
-  lines.join("\n")
-}
-
-fn with_coded_files(
-  before: DrawnSurvey,
-  after: DrawnSurvey,
-  outline: [(Int, Int)],
-  origin: [Offset; 3],
-  scene: fn(),
-) {
-  with_files(before.text(origin), after.text(origin), outline_text(outline, origin), scene)
-}
-
 const follow = "--breaklines CREST,TOE"
 
 test "with breaklines, the totals are the model's, anywhere on the map and either way round" (
@@ -740,7 +581,7 @@ test "the same points and segments have no cut or fill, however they're shot" (s
 }
 
 // Each block is a file's name, and what it holds.
-fn with_blocks(before: [u8], after: [u8], blocks: [(Str, Str)], scene: fn()) {
+pub fn with_blocks(before: [u8], after: [u8], blocks: [(Str, Str)], scene: fn()) {
   with_files(before, after, "", () => {
     for (name, outline) in blocks { scenarios.write_file(name, outline) }
     scene()
