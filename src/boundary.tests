@@ -79,7 +79,7 @@ test "each outline of up to five corners on a grid of nine is judged as the mode
 }
 
 // These have enough sides for the tree of boxes to branch, and a fault is usually the only one.
-test "so is a long outline, and the same with one corner nudged" (seed: Int) {
+test "a long outline is judged as the model judges it, even with one corner nudged" (seed: Int) {
   var rng = random.new(seed)
   pairs = model.random_outline(edit rng, 12, 100)
   expect_same_as_model(pairs)

@@ -21,13 +21,13 @@ test "a few crowded spots are joined as the model joins them" (pairs: List<(Smal
   expect_same_as_model(pairs.map(((x, y)) => (x, y)))
 }
 
-test "so are more spots, on a grid or scattered" {
+test "thirty spots, on a grid or scattered, are joined as the model joins them" {
   var rng = random.new(each(0..20))
   (width, height) = each((3, 20), (20, 2), (7, 7), (1000, 1000))
   expect_same_as_model(List.filled_by(30, _ => (rng.below(width), rng.below(height))))
 }
 
-test "so are twelve spots on one circle" {
+test "twelve spots on one circle are joined as the model joins them" {
   quarter = [(5, 0), (4, 3), (3, 4)]
   expect_same_as_model(quarter.flat_map(((x, y)) => [(x, y), (-y, x), (-x, -y), (y, -x)]))
 }
@@ -69,7 +69,7 @@ test "segments are followed as the model follows them, on a grid or scattered" {
   expect_followed_as_modeled(pairs, model.random_segments(edit rng, pairs, tries))
 }
 
-test "so are chords of one circle, where every test is a tie" (seed: Int) {
+test "chords of one circle, where every test is a tie, are followed as in the model" (seed: Int) {
   var rng = random.new(seed)
   quarter = [(5, 0), (4, 3), (3, 4)]
   pairs = quarter.flat_map(((x, y)) => [(x, y), (-y, x), (-x, -y), (y, -x)]).sorted()
@@ -78,7 +78,7 @@ test "so are chords of one circle, where every test is a tie" (seed: Int) {
 
 // The long segment passes through every triangle around (50, 1), which is left hanging in the hole
 // by its edge to (50, 4). That edge may be a segment too.
-test "so is a segment that leaves a spot with just one edge" {
+test "a segment that leaves a spot with just one edge is followed as the model follows it" {
   pairs = [(0, 0), (47, -1), (50, 1), (50, 4), (53, -1), (100, 0)]
   segments = [((50, 1), (50, 4)), ((0, 0), (100, 0))]
   expect_followed_as_modeled(pairs, segments[each(0, 1)..])

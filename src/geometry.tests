@@ -26,7 +26,12 @@ test "a square is always split along the diagonal that avoids its greatest corne
   expect is_in_circle(a, b, c, d) == (a == spot(1, 1) or c == spot(1, 1))
 }
 
-test "the estimate never contradicts the exact answer" (a: Spot, b: Spot, c: Spot, d: Spot) {
+test "the circle test's estimate never contradicts its exact answer" (
+  a: Spot,
+  b: Spot,
+  c: Spot,
+  d: Spot,
+) {
   if estimated_circle_side(a, b, c, d) is some(side) {
     expect side == exact_circle_side(a, b, c, d)
   }
@@ -34,7 +39,10 @@ test "the estimate never contradicts the exact answer" (a: Spot, b: Spot, c: Spo
 
 type Nudge = Int where -2 <= it <= 2
 
-test "nor does it for spots that are nearly on one circle" (a: Spot, nudge: Nudge) {
+test "the circle test's estimate is never wrong for spots that are nearly on one circle" (
+  a: Spot,
+  nudge: Nudge,
+) {
   (x, y) = (a.x / 2, a.y / 2)
   (p, q, r) = (Spot { x, y }, Spot { x: -y, y: x }, Spot { x: -x, y: -y })
   near = Spot { x: y + nudge, y: -x }

@@ -10,13 +10,13 @@ test "spots that enclose nothing have no hull" {
   expect around(spots([(0, 0), (2, 2), (1, 1), (2, 2)])) is none
 }
 
-test "the edge is covered, and one tick beyond it isn't" {
+test "a hull's edge is covered, and one tick beyond it isn't" {
   on_edge = spot(4, 3)
   expect wedge().covers(each(on_edge, spot(0, 0), spot(2, 1)))
   expect not wedge().covers(Spot { ..on_edge, y: on_edge.y + 1 })
 }
 
-test "distance is to the nearest side or corner" {
+test "the distance to a hull is to its nearest side or corner" {
   expect wedge().distance_to(spot(4, -2)) == 2.0
   expect wedge().distance_to(spot(-3, -4)) == 5.0
 }

@@ -41,7 +41,7 @@ test "blocks can overlap though no sides cross" {
   expect are_found(square, [(-1, -1), (5, 5), (-1, 5)])
 }
 
-test "or though neither has a corner in the other" {
+test "blocks can overlap though neither has a corner in the other" {
   expect are_found(rectangle(0, 2, 6, 4), rectangle(2, 0, 4, 6))
 }
 
@@ -52,7 +52,7 @@ test "one tick decides whether blocks overlap, across the whole map" {
   expect are_found(south, [(-far, -far), (7, 7 + lift), (far, far), (-far, far)]) == (lift < 0)
 }
 
-test "each pair is listed once, in order, with a side that reaches their shared ground" {
+test "each overlap is listed once, in order, with a side that reaches the shared ground" {
   blocks = [
     rectangle(0, 0, 9, 9),
     rectangle(9, 0, 12, 9),

@@ -62,7 +62,7 @@ test "the volumes match the model's" (seed: Int, square: Square) {
 }
 
 // Each of the two facets that lead has enough of the boundary, and of the other surface, to halve.
-test "so do those of a bare survey over a fine one, inside a long outline" (seed: Int) {
+test "a bare survey over a fine one has the model's volumes, inside a long outline" (seed: Int) {
   var rng = random.new(seed)
   before = [(0, 0), (0, 12), (12, 0), (12, 12)].map(((x, y)) => (x, y, rng.below(5) - 2))
   after = List.filled_by(25, at => (at / 5 * 3, at % 5 * 3, rng.below(5) - 2))

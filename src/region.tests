@@ -51,7 +51,7 @@ fn Cut.side(self, sign: Int) -> Linear {
   linear(a, b, -a * @x - b * @y)
 }
 
-test "however it's cut up, the parts' volumes add up to the whole's" (cuts: [Cut; 3]) {
+test "however a region is cut up, its parts' volumes add up to the whole's" (cuts: [Cut; 3]) {
   var parts: List<Region> = [horseshoe()]
   for cut in cuts {
     parts = parts.flat_map(part => [part.clip(cut.side(1)), part.clip(cut.side(-1))])

@@ -35,7 +35,7 @@ fn full_grid(side: Int) -> List<(Int, Int)> {
 }
 
 // Whole branches of the tree are inside the outline or outside it, and it runs along many sides.
-test "so are those of a fine grid" (seed: Int, scale: Scale) {
+test "the facets of a fine grid that are used are the model's" (seed: Int, scale: Scale) {
   var rng = random.new(seed)
   tries = rng.below(20)
   outline = model.random_outline(edit rng, 4, tries).map(((x, y)) => (3 * x, 3 * y))

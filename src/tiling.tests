@@ -38,7 +38,7 @@ test "a spot that no triangle uses is noticed" {
   expect not is_tiled_by(spots([(0, 0), (2, 1), (2, 4), (4, 0)]), [[0, 3, 2]])
 }
 
-test "the triangles that the program makes always pass" (pairs: List<(Small, Small)>) {
+test "the triangles that the program makes always tile their hull" (pairs: List<(Small, Small)>) {
   all = Set.of(small_spots(pairs)).keys().sorted()
   if hull.around(all) is some(ground) { expect tiles(triangulate(all), all, ground) }
 }

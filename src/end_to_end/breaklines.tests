@@ -163,7 +163,10 @@ test "with breaklines, the totals are the model's, anywhere on the map and eithe
   })
 }
 
-test "so are the longest sides and the gaps" (seed: Int, origin: [Offset; 3]) with scenarios {
+test "with breaklines, the longest sides and the gaps are the model's" (
+  seed: Int,
+  origin: [Offset; 3],
+) with scenarios {
   var rng = random.new(seed)
   drawn = DrawnJob(edit rng)
   before = DrawnSurvey(edit rng, drawn.before, may_cross: false)

@@ -112,7 +112,7 @@ test "a spreadsheet's error doesn't make its line a comment" with scenarios {
   })
 }
 
-test "nor does a column that was too narrow for its number, before a tab" with scenarios {
+test "a row of # before a tab doesn't make its line a comment" with scenarios {
   with_files(
     square_at_10,
     square_at_8.replace(",", "\t") + "########\t########\t5\n",
@@ -130,7 +130,7 @@ test "a first corner that's missing isn't taken for a header" with scenarios {
   })
 }
 
-test "nor is a first point whose name has a comment in it" with scenarios {
+test "a first point whose name has a comment in it isn't taken for a header" with scenarios {
   name = each("Peg #4", "Old peg #4")
   with_files(square_at_10, "{name},50,50,4,G\n" + square_coded_at(10), square_edge, () => {
     expect run_command("old new edge") == withheld(["new:1: column 1 isn't a number"])
@@ -153,7 +153,7 @@ const square_report = """
 
   """
 
-test "other comments and headers are skipped" with scenarios {
+test "comments and headers that only look like errors or points are skipped" with scenarios {
   top = "########\n### Bench 4 ###\nEasting (m),Northing (m),Height (m) # mine grid\n"
   before = top + square_at_10 + "#50,50,0\n"
   after = "#4,50,50,4,G\n" + square_coded_at(8) + "#checked!\n"

@@ -9,7 +9,7 @@ import ./sites { pad_at_5, pad_ell_edge, pad_ramp }
 
 // West of x = 5 a wedge 10 long is cut, and east of it one 4 long is filled. Each is 5 by 5 in
 // section.
-test "a ramp through level ground, inside an L" with scenarios {
+test "a ramp through level ground gives both cut and fill, inside an L" with scenarios {
   with_files(pad_at_5, pad_ramp, pad_ell_edge, () => {
     expected = """
       Before    old   4 points, 2 triangles, longest side 14.143
@@ -30,7 +30,7 @@ const example_before: [u8] = embed "../../example/before.csv"
 const example_after: [u8] = embed "../../example/after.csv"
 const example_boundary: [u8] = embed "../../example/boundary.csv"
 
-test "the README's example, whose surveys differ in size" with scenarios {
+test "the README's example, whose surveys differ in size, gives its report" with scenarios {
   with_files(example_before, example_after, example_boundary, () => {
     expected = """
       Before    old   8 points, 10 triangles, longest side 60.000

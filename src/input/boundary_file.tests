@@ -63,6 +63,6 @@ test "a rising first column is read if there's no third, or the last line doesn'
   expect parse_boundary("1,10,5\n2,90,5\n3,10,5\n{last}") is [_, _, _, _, ..]
 }
 
-test "one corner has no step to go by" {
+test "a boundary of one corner doesn't look numbered" {
   expect parse_boundary(each("1,10,5", "1,10,5\n1,10,5")) is [_, ..]
 }

@@ -41,7 +41,7 @@ test "any spreadsheet's error fares as #N/A does, wherever it stands" (
 // The pieces that errors are made of, and their near misses.
 const comment_pieces: List<Text> = ["", "#", "A", "Z", "a", "4", "É", "!", "?", ",", "\t", " "]
 
-test "whatever else starts with # is a comment" {
+test "whatever starts with # is a comment, unless it's a spreadsheet's error" {
   (a, b) =
     (comment_pieces[each(0..comment_pieces.size)], comment_pieces[each(0..comment_pieces.size)])
   for c in comment_pieces {

@@ -20,7 +20,7 @@ test "a coded line may be split by spaces, and isn't taken for a header" {
     == [Reading { spot: spot(1, 2), height: units(3), line: 1, code: "TOE" }]
 }
 
-test "any other code is refused" {
+test "a code that doesn't begin with a letter is refused" {
   code = each("5", "1TOE", "_TOE", "-", "\"TOE\"", "#N/A", "É")
   expect parse_survey("7,1,2,3,{code}") fails BadLine { line: 1, reason: :not_a_code }
 }
