@@ -1,14 +1,16 @@
 #!/usr/bin/env python3
 """Runs the built program, $PROGRAM, on surveys of 100,000 points with 5,000 short segments."""
-import os
 import random
-import resource
-import subprocess
+
+from harness import SIDE, expect, expect_time_within, run, write_lines
 
 # Every length here is in millimeters. The ground rises to the north in benches, and each ends in a
 # face whose toe and crest are shot more sparsely than the ground between them.
-POINTS, SIDE = 95_000, 1_000_000
+POINTS = 95_000
 BENCH, RISE, SHOTS = 40_000, 10_000, 100
+
+# The middle of each of 25 faces, 10 meters high and 1,000 long, goes back by 4.5.
+EXACT_TOTALS = "Cut   1125000.000 cubic units\nFill        0.000 cubic units\n"
 
 random.seed(1)
 
@@ -25,38 +27,28 @@ def write_survey(name, toe, crest):
     for bench, south in enumerate(range(0, SIDE, BENCH)):
         for x in range(0, SIDE + 1, SIDE // SHOTS):
             rows += [(x, south + toe, f"TOE{bench}"), (x, south + crest, f"CREST{bench}")]
-    with open(name, "w") as file:
-        for number, (x, y, code) in enumerate(sorted(rows)):
-            print(f"P{number},{x}e-3,{y}e-3,{height(y)}e-3,{code}", file=file)
+    write_lines(name, (f"P{at},{x}e-3,{y}e-3,{height(y)}e-3,{code}" for at, (x, y, code) in enumerate(sorted(rows))))
 
 
-def run(*options):
-    """Returns the report, and the processor's time."""
-    start = resource.getrusage(resource.RUSAGE_CHILDREN).ru_utime
-    command = [os.environ["PROGRAM"], "before", "after", "boundary", *options]
-    report = subprocess.run(command, check=True, stdout=subprocess.PIPE, text=True).stdout
-    return report, resource.getrusage(resource.RUSAGE_CHILDREN).ru_utime - start
+def following_the_faces_gives_their_exact_volume():
+    expect(followed.report.split("\n\n")[1], EXACT_TOTALS)
+    expect(followed.report.count(", 50 breaklines, "), 2)
 
 
-def expect(found, expected):
-    if found != expected:
-        raise SystemExit(f"expected {expected}, but got {found}")
+def ignoring_the_faces_gives_another_volume():
+    expect(ignored.report.endswith(EXACT_TOTALS), False)
+
+
+def short_segments_cost_little_time():
+    expect_time_within(2, followed, ignored, "following the breaklines")
 
 
 write_survey("before", toe=10_000, crest=12_000)
 write_survey("after", toe=13_000, crest=18_000)
-with open("boundary", "w") as file:
-    file.write("0 0\n1000 0\n1000 1000\n0 1000\n")
+write_lines("boundary", ["0 0", "1000 0", "1000 1000", "0 1000"])
+followed = run("before", "after", "boundary", "--breaklines", "CREST,TOE")
+ignored = run("before", "after", "boundary")
 
-followed, followed_seconds = run("--breaklines", "CREST,TOE")
-ignored, ignored_seconds = run()
-
-# The middle of each of 25 faces, 10 meters high and 1,000 long, goes back by 4.5.
-exact = "Cut   1125000.000 cubic units\nFill        0.000 cubic units\n"
-expect(followed.split("\n\n")[1], exact)
-expect(followed.count(", 50 breaklines, "), 2)
-expect(ignored.endswith(exact), False)
-
-# It compares two runs, so that the machine's speed doesn't matter.
-if followed_seconds > 2 * ignored_seconds:
-    raise SystemExit(f"it took {ignored_seconds:.1f} s, but {followed_seconds:.1f} s with breaklines")
+following_the_faces_gives_their_exact_volume()
+ignoring_the_faces_gives_another_volume()
+short_segments_cost_little_time()

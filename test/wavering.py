@@ -1,13 +1,9 @@
 #!/usr/bin/env python3
-"""Runs the built program, $PROGRAM, on boundaries that cross one line thousands of times.
-
-Each test of speed compares two runs, so that the machine's speed doesn't matter.
-"""
-import os
+"""Runs the built program, $PROGRAM, on boundaries that cross one line thousands of times."""
 import random
-import resource
-import subprocess
 from fractions import Fraction
+
+from harness import expect, expect_time_within, measure
 
 TICKS = 10**9  # Every length here is in ticks.
 SQUARE = [(x * TICKS, y * TICKS) for x in (0, 100) for y in (0, 100)]
@@ -15,24 +11,11 @@ SQUARE = [(x * TICKS, y * TICKS) for x in (0, 100) for y in (0, 100)]
 random.seed(1)
 
 
-def measure(depth, boundary):
-    """Returns the printed cut and fill where level ground goes down by `depth`, and the seconds taken."""
+def dig(depth, boundary):
+    """Runs a job in which level ground goes down by `depth`."""
     before = [(x, y, 10 * TICKS) for x, y in SQUARE]
     after = [(x, y, 10 * TICKS - depth(x, y)) for x, y in SQUARE]
-    for name, rows in (("before", before), ("after", after), ("boundary", boundary)):
-        with open(name, "w") as file:
-            for row in rows:
-                print(*(f"{value}e-9" for value in row), file=file)
-    command = [os.environ["PROGRAM"], "before", "after", "boundary"]
-    start = resource.getrusage(resource.RUSAGE_CHILDREN).ru_utime
-    report = subprocess.run(command, check=True, stdout=subprocess.PIPE, text=True).stdout
-    seconds = resource.getrusage(resource.RUSAGE_CHILDREN).ru_utime - start
-    return [line.split()[1] for line in report.splitlines()[-2:]], seconds
-
-
-def expect(found, expected):
-    if found != expected:
-        raise SystemExit(f"expected {expected}, but got {found}")
+    return measure(before, after, boundary, places=9)
 
 
 def wavering(corners, north):
@@ -45,13 +28,12 @@ def wavering(corners, north):
 def a_boundary_along_the_edge_of_the_cut_takes_seconds():
     def along(y, corners):
         boundary = wavering(corners, lambda _, sign: y * TICKS + sign * TICKS // 1000)
-        return measure(lambda _, y: y // 10 - 8 * TICKS, boundary)
+        return dig(lambda _, y: y // 10 - 8 * TICKS, boundary)
 
     for corners, cut in ((8000, "299.987"), (24_000, "299.996")):
-        (totals, on_edge), (_, off_edge) = along(80, corners), along(81, corners)
-        expect(totals, [cut, "0.000"])
-        if on_edge > 100 * off_edge:
-            raise SystemExit(f"{corners} corners took {on_edge:.2f} s, but {off_edge:.2f} s off the edge")
+        on_edge, off_edge = along(80, corners), along(81, corners)
+        expect(on_edge.totals(), [cut, "0.000"])
+        expect_time_within(100, on_edge, off_edge, f"{corners} corners on the edge")
 
 
 def volume_where_positive(depth, boundary):
@@ -78,16 +60,15 @@ def the_time_grows_about_as_the_corners_do(name, north):
     def edge_of_cut(x):
         return int(-depth(x, 0) / north_slope)
 
-    seconds = []
-    for corners in (1000, 16_000):
+    def checked_run(corners):
         boundary = wavering(corners, lambda x, sign: north(x, edge_of_cut(x), sign))
-        totals, taken = measure(depth, boundary)
-        expect(totals, [volume_where_positive(f, boundary) for f in (depth, lambda x, y: -depth(x, y))])
-        seconds.append(taken)
+        outcome = dig(depth, boundary)
+        expect(outcome.totals(), [volume_where_positive(f, boundary) for f in (depth, lambda x, y: -depth(x, y))])
+        return outcome
 
     # Sixteen times the corners would take 256 times as long, if the time grew as their square.
-    if seconds[1] > 128 * seconds[0]:
-        raise SystemExit(f"{name}, 1,000 corners took {seconds[0]:.2f} s, but 16,000 took {seconds[1]:.2f} s")
+    few, many = checked_run(1000), checked_run(16_000)
+    expect_time_within(128, many, few, f"16,000 corners {name}")
 
 
 def some(most):
