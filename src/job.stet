@@ -10,7 +10,7 @@ import ./site { Block, Gaps, Measurement, Site }
 import ./spacing { Span }
 import ./survey { Conflict, Reading, Survey, has_one_height_per_spot }
 
-part proofs/blocks, proofs/moved_blocks
+part proofs/blocks, proofs/moved_blocks, proofs/moved_job, proofs/named_overlaps
 
 // `blocks` has each boundary's corners, and `kinds` has the kinds of string to follow in both
 // surveys, if any.
@@ -456,86 +456,6 @@ pub proof fn moving_the_job_changes_nothing(job: Job, moved: Job, shift: Shift, 
     survey_moves(here.after, there.after, job.after, moved.after, job.kinds, shift)
     site.moving_changes_nothing(here, there, shift, max_side)
   }
-}
-
-proof fn survey_moves(
-  here: Survey,
-  there: Survey,
-  readings: [Reading],
-  moved: [Reading],
-  kinds: [Text],
-  shift: Shift,
-) {
-  require survey.readings_move_to(readings, moved, shift)
-  require breaklines.segments_move_to(
-    segments_of(readings, kinds),
-    segments_of(moved, kinds),
-    shift,
-  )
-  require survey.are_points_of(here.points, readings), has_joins_of(here, readings, kinds)
-  require survey.are_points_of(there.points, moved), has_joins_of(there, moved, kinds)
-  claim here.moves_to(there, shift)
-
-  survey.distinct_points_move(readings, moved, shift, here.points, there.points)
-  breaklines.joins_are_kept(
-    here,
-    there,
-    segments_of(readings, kinds),
-    segments_of(moved, kinds),
-    shift,
-  )
-}
-
-proof fn soundness_moves(job: Job, moved: Job, shift: Shift) {
-  require moved.kinds == job.kinds
-  require breaklines.survey_moves_to(job.before, moved.before, job.kinds, shift)
-  require breaklines.survey_moves_to(job.after, moved.after, job.kinds, shift)
-  require blocks_move_to(job.blocks, moved.blocks, shift)
-  claim if job.is_sound() { moved.is_sound() }
-
-  // Neither survey gains a conflict.
-  survey.conflicts_move(job.before, moved.before, shift)
-  survey.conflicts_move(job.after, moved.after, shift)
-
-  // Nor a crossing.
-  crossings_move(job.before, moved.before, job.kinds, shift)
-  crossings_move(job.after, moved.after, job.kinds, shift)
-
-  // The outlines stay simple and apart, and both surveys still cover them.
-  blocks_move(job.blocks, moved.blocks, shift)
-  cover_moves(job.before, job.blocks, moved.before, moved.blocks, shift)
-  cover_moves(job.after, job.blocks, moved.after, moved.blocks, shift)
-}
-
-proof fn crossings_move(readings: [Reading], moved: [Reading], kinds: [Text], shift: Shift) {
-  require breaklines.survey_moves_to(readings, moved, kinds, shift)
-  claim if has_no_crossing(readings, kinds) { has_no_crossing(moved, kinds) }
-
-  crossings.clashes_move(
-    segments_of(readings, kinds),
-    readings.map(reading => reading.spot),
-    segments_of(moved, kinds),
-    moved.map(reading => reading.spot),
-    shift,
-  )
-}
-
-proof fn cover_moves(
-  readings: [Reading],
-  blocks: [List<Corner>],
-  moved: [Reading],
-  moved_blocks: [List<Corner>],
-  shift: Shift,
-) {
-  require survey.readings_move_to(readings, moved, shift)
-  require blocks_move_to(blocks, moved_blocks, shift)
-  claim if covers(readings, blocks) { covers(moved, moved_blocks) }
-
-  hull.ground_moves(
-    readings.map(reading => reading.spot),
-    moved.map(reading => reading.spot),
-    shift,
-  )
 }
 
 pub proof fn a_limit_that_passes_changes_nothing(job: Job, max_side: Length?) {

@@ -1,18 +1,6 @@
 // Why a block's figures don't depend on which others are named, or in what order.
 part of job
 
-proof fn overlaps_are_named(found: [Overlap], outlines: [Boundary], blocks: [List<Corner>]) {
-  require are_boundaries_of(outlines, blocks)
-  require every overlap in found { overlaps.is_overlap(overlap.first, overlap.second, outlines) }
-  require every i: Int {
-    every j: Int {
-      if overlaps.is_overlap(i, j, outlines) { overlaps.has_pair(found, i, j) }
-    }
-  }
-
-  claim names_just_the_overlaps(found, blocks) and found.is_empty() == are_apart(blocks)
-}
-
 // Each measurement adds up its own blocks, and a block that's in both has the same figures in both.
 spec fn agree(
   blocks: [List<Corner>],
