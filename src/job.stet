@@ -1,6 +1,6 @@
 // Decides whether a job's volumes can be given, and works them out if so.
 import ./boundary { Boundary, Corner, Fault }
-import ./breaklines { find_segments, segments_of }
+import ./breaklines { Segment, find_segments, has_kind, segments_of }
 import ./crossings { Crossing }
 import ./geometry { Shift }
 import ./hull { Hull }
@@ -11,7 +11,7 @@ import ./spacing { Span }
 import ./survey { Conflict, Reading, Survey, has_one_height_per_spot }
 
 part job_terms, job_guarantees
-part proofs/blocks, proofs/moved_blocks, proofs/moved_job, proofs/named_overlaps
+part proofs/blocks, proofs/moved_blocks, proofs/moved_job, proofs/refusals
 
 // `blocks` has each boundary's corners, and `kinds` has the kinds of string to follow in both
 // surveys, if any.
@@ -29,7 +29,7 @@ pub data Withheld {
   overlaps: List<Overlap> = [],
   before: List<Problem>,
   after: List<Problem>,
-  absent_kinds: List<Text>,
+  absent_kinds: List<Text> = [],
 }
 
 pub type Problem =
@@ -40,79 +40,51 @@ pub type Problem =
   | gap(Span)
 
 pub fn Job.measure(self, max_side: Length?) -> Measurement {
+  // Only a sound job gets volumes, and they're those of its own site.
+  claim if @is_sound() { @has_site() } else { fails withheld and withheld.has_no_gap() }
   claim if succeeds {
-    has_one_height_per_spot(@before) and has_one_height_per_spot(@after)
+    @site().measure(max_side) returns _ and result == @site().measure(max_side)
   }
 
-  claim if succeeds { covers(@before, @blocks) and covers(@after, @blocks) }
-  claim if succeeds { @has_sound_strings() }
-  claim if succeeds { are_outlines(@blocks) and are_apart(@blocks) }
+  // A sound job is refused just for its site's gaps, and with no limit there are none.
+  claim if @is_sound() and fails withheld { withheld.lists_gaps_of(@site(), max_side) }
+  claim if @has_sound_surveys() and max_side is none and fails withheld { withheld.blames_blocks() }
 
-  // With no limit, good surveys are only ever refused for a fault in a boundary, or an overlap.
-  claim if max_side is none
-      and has_one_height_per_spot(@before)
-      and has_one_height_per_spot(@after)
-      and covers(@before, @blocks)
-      and covers(@after, @blocks)
-      and @has_sound_strings() {
-    succeeds or fails Withheld { faults: [_, ..], .. } or fails Withheld { overlaps: [_, ..], .. }
+  // A refusal has all that's wrong, and nothing that isn't.
+  claim if fails withheld {
+    withheld.is_complete(self) and withheld.is_fair(self, max_side)
   }
 
-  // If nothing else is wrong, then it's refused just for its site's gaps, and names all of them.
-  claim if @is_sound() { @has_site() }
-  claim if @is_sound() and fails { @site(boundaries_of(@blocks)).is_refused(max_side) }
-  claim if @is_sound() and fails Withheld { before, after, .. } {
-    @site(boundaries_of(@blocks)).measure(max_side) fails gaps
-      and before == gaps.before.map(span => Problem.gap(span))
-      and after == gaps.after.map(span => Problem.gap(span))
+  own = @site()
+  own.measure(max_side) catch gaps {
+    refusal = Withheld {
+      before: gaps.before.map(span => Problem.gap(span)),
+      after: gaps.after.map(span => Problem.gap(span)),
+    }
+
+    proof gaps_are_real(self, own, gaps, refusal, max_side)
+    fail refusal
   }
+}
 
-  // Otherwise it's refused, and no gap is named.
-  claim if not @is_sound() {
-    fails Withheld { before, after, .. }
-      and every problem in before + after { problem is not :gap(_) }
-  }
+// Checks everything but the limit, and returns what's to be measured.
+fn Job.site(self) -> Site {
+  claim succeeds == @is_sound()
+  claim if succeeds { @is_made_into(result) }
+  claim if fails withheld { withheld.is_complete(self) and withheld.is_fair(self, none) }
 
-  // A refusal has all that's wrong with each survey, whatever else is wrong.
-  claim if fails Withheld { before, after, .. } {
-    names_each_conflict(before, @before)
-      and names_each_conflict(after, @after)
-      and names_each_miss(before, @before, @blocks)
-      and names_each_miss(after, @after, @blocks)
-  }
-
-  claim if fails Withheld { before, after, .. } {
-    names_each_crossing(before, @before, @kinds) and names_each_crossing(after, @after, @kinds)
-  }
-
-  claim if fails Withheld { absent_kinds: named, .. } { @lacks_just(named) }
-
-  // It names just the boundaries that have a fault, or if none has, just the pairs that overlap.
-  claim if fails Withheld { faults, overlaps: named, .. } {
-    names_just_the_faulty(faults, @blocks)
-      and if faults.is_empty() { names_just_the_overlaps(named, @blocks) } else { named.is_empty() }
-  }
-
-  // Neither survey is blamed for a problem that it doesn't have.
-  claim if fails Withheld { before, after, .. } {
-    (every problem in before { problem.is_real(@before, @blocks, @kinds, max_side) })
-      and every problem in after { problem.is_real(@after, @blocks, @kinds, max_side) }
-  }
-
-  // What's measured is this job's own points, inside its own boundaries.
-  claim if succeeds { @site(boundaries_of(@blocks)).measure(max_side) returns _ }
-  claim if succeeds { result == @site(boundaries_of(@blocks)).measure(max_side) }
-  claim if fails Withheld { faults: [_, ..], .. } { boundaries_of(@blocks) fails _ }
-
+  (old_segments, new_segments) = (find_segments(@before, @kinds), find_segments(@after, @kinds))
   problems = Withheld {
-    before: find_problems(@before, @blocks, @kinds),
-    after: find_problems(@after, @blocks, @kinds),
-    absent_kinds: @absent_kinds(),
+    before: find_problems(@before, old_segments, @blocks),
+    after: find_problems(@after, new_segments, @blocks),
+    absent_kinds: @kinds.filter(
+      kind => not has_kind(old_segments, kind) and not has_kind(new_segments, kind)
+    ),
   }
 
-  outlines = boundaries_of(@blocks) catch e { fail Withheld { ..problems, faults: e.faults } }
-  shared = overlaps.find(outlines)
-  proof overlaps_are_named(shared, outlines, @blocks)
+  boundaries = boundaries_of(@blocks) catch e { fail Withheld { ..problems, faults: e.faults } }
+  shared = overlaps.find(boundaries)
+  proof overlaps_are_named(shared, boundaries, @blocks)
   if not shared.is_empty()
       or not problems.before.is_empty()
       or not problems.after.is_empty()
@@ -120,12 +92,10 @@ pub fn Job.measure(self, max_side: Length?) -> Measurement {
     fail Withheld { ..problems, overlaps: shared }
   }
 
-  @site(outlines).measure(max_side) catch gaps {
-    fail Withheld {
-      ..problems,
-      before: gaps.before.map(span => Problem.gap(span)),
-      after: gaps.after.map(span => Problem.gap(span)),
-    }
+  Site {
+    before: survey_of(@before, old_segments),
+    after: survey_of(@after, new_segments),
+    boundaries,
   }
 }
 
@@ -157,34 +127,13 @@ fn boundaries_of(blocks: [List<Corner>]) -> List<Boundary> {
   boundaries
 }
 
-fn Job.site(self, take boundaries: List<Boundary>) -> Site {
-  proved require has_one_height_per_spot(@before), has_one_height_per_spot(@after)
-  claim survey.are_points_of(result.before.points, @before)
-    and survey.are_points_of(result.after.points, @after)
-  claim has_joins_of(result.before, @before, @kinds) and has_joins_of(result.after, @after, @kinds)
-  claim result.boundaries == old boundaries
-
-  Site { before: survey_of(@before, @kinds), after: survey_of(@after, @kinds), boundaries }
-}
-
-fn survey_of(readings: [Reading], kinds: [Text]) -> Survey {
+fn survey_of(readings: [Reading], segments: [Segment]) -> Survey {
   proved require has_one_height_per_spot(readings)
-  claim survey.are_points_of(result.points, readings) and has_joins_of(result, readings, kinds)
+  claim is_survey_of(result, readings, segments)
 
   points = survey.distinct_points(readings)
-  joins = breaklines.joins(find_segments(readings, kinds), points)
+  joins = breaklines.joins(segments, points)
   Survey { points, joins }
-}
-
-// The kinds that neither survey has a breakline of.
-fn Job.absent_kinds(self) -> List<Text> {
-  claim @lacks_just(result)
-  claim result.is_empty() == every kind in @kinds { @has_kind(kind) }
-
-  (before, after) = (find_segments(@before, @kinds), find_segments(@after, @kinds))
-  @kinds.filter(
-    kind => not breaklines.has_kind(before, kind) and not breaklines.has_kind(after, kind)
-  )
 }
 
 // How many breaklines there are before and after, or none if no strings are followed.
@@ -195,19 +144,22 @@ pub fn Job.breakline_counts(self) -> (Int, Int)? {
   (breaklines.count(before), breaklines.count(after))
 }
 
-fn find_problems(readings: [Reading], blocks: [List<Corner>], kinds: [Text]) -> List<Problem> {
+fn find_problems(
+  readings: [Reading],
+  segments: [Segment],
+  blocks: [List<Corner>],
+) -> List<Problem> {
   claim result.is_empty()
     == (has_one_height_per_spot(readings)
       and covers(readings, blocks)
-      and has_no_crossing(readings, kinds))
+      and has_no_crossing(readings, segments))
   claim names_each_conflict(result, readings) and names_each_miss(result, readings, blocks)
-  claim names_each_crossing(result, readings, kinds)
-  claim every problem in result { problem.is_real(readings, blocks, kinds, none) }
+  claim names_each_crossing(result, readings, segments)
+  claim every problem in result { problem.is_real(readings, segments, blocks, none) }
 
   conflicts = survey.find_conflicts(readings).map(conflict => Problem.conflict(conflict))
   spots = readings.map(reading => reading.spot)
-  crossed = crossings.find(find_segments(readings, kinds), spots)
-    .map(pair => Problem.crossing(Box.of(pair)))
+  crossed = crossings.find(segments, spots).map(pair => Problem.crossing(Box.of(pair)))
   ground = hull.around(spots) else return conflicts + [Problem.encloses_nothing] + crossed
   conflicts + find_misses(ground, blocks) + crossed
 }

@@ -18,8 +18,7 @@ pub proof fn swapping_the_surveys_swaps_the_totals(job: Job, swapped: Job, max_s
 
   if job.measure(max_side) returns _
       and (swapped.measure(max_side) returns _ or swapped.measure(max_side) fails _) {
-    spec outlines = boundaries_of(job.blocks)
-    site.swapping_swaps_the_totals(job.site(outlines), swapped.site(outlines), max_side)
+    site.swapping_swaps_the_totals(job.site(), swapped.site(), max_side)
   }
 }
 
@@ -40,8 +39,8 @@ pub proof fn moving_the_job_changes_nothing(job: Job, moved: Job, shift: Shift, 
   // Each check gives both jobs the same verdict, and then one's site is the other's, moved.
   soundness_moves(job, moved, shift)
   if job.has_site() and moved.has_site() {
-    spec here = job.site(boundaries_of(job.blocks))
-    spec there = moved.site(boundaries_of(moved.blocks))
+    spec here = job.site()
+    spec there = moved.site()
     boundaries_move(job.blocks, moved.blocks, here.boundaries, there.boundaries, shift)
     survey_moves(here.before, there.before, job.before, moved.before, job.kinds, shift)
     survey_moves(here.after, there.after, job.after, moved.after, job.kinds, shift)
@@ -57,7 +56,7 @@ pub proof fn a_limit_that_passes_changes_nothing(job: Job, max_side: Length?) {
   claim if job.measure(max_side) returns _ { not job.measure(none) fails _ }
 
   if job.measure(max_side) returns _ {
-    site.a_limit_that_passes_changes_nothing(job.site(boundaries_of(job.blocks)), max_side)
+    site.a_limit_that_passes_changes_nothing(job.site(), max_side)
   }
 }
 
@@ -67,31 +66,27 @@ pub proof fn unchanged_ground_has_no_cut_or_fill(job: Job, max_side: Length?) {
   spec in_place = Shift { x: 0, y: 0, height: 0 }
 
   require survey.readings_move_to(job.before, job.after, in_place)
-  require breaklines.segments_move_to(
-    segments_of(job.before, job.kinds),
-    segments_of(job.after, job.kinds),
-    in_place,
-  )
+  require breaklines.segments_move_to(job.old_segments(), job.new_segments(), in_place)
 
   claim if job.measure(max_side) returns found {
     found.volumes.cut.is_zero() and found.volumes.fill.is_zero()
   }
 
   if job.measure(max_side) returns _ {
-    spec own = job.site(boundaries_of(job.blocks))
+    spec own = job.site()
     survey_moves(own.before, own.after, job.before, job.after, job.kinds, in_place)
     site.unchanged_ground_has_no_cut_or_fill(own, max_side)
   }
 }
 
 pub proof fn no_triangle_cuts_across_a_breakline(job: Job, max_side: Length?) {
-  spec (before, after) = (segments_of(job.before, job.kinds), segments_of(job.after, job.kinds))
+  spec (before, after) = (job.old_segments(), job.new_segments())
   claim if job.measure(max_side) returns found {
-    job.site(boundaries_of(job.blocks)).gives_along(found.blocks, before, after)
+    job.site().gives_along(found.blocks, before, after)
   }
 
   if job.measure(max_side) returns _ {
-    site.volumes_follow_the_segments(job.site(boundaries_of(job.blocks)), before, after, max_side)
+    site.volumes_follow_the_segments(job.site(), before, after, max_side)
   }
 }
 

@@ -32,8 +32,7 @@ proof fn chosen_blocks_keep_their_figures(job: Job, chosen: Job, max_side: Lengt
 
   chosen_blocks_are_sound(job, chosen)
   if job.has_site() and chosen.has_site() {
-    spec (all, few) =
-      (job.site(boundaries_of(job.blocks)), chosen.site(boundaries_of(chosen.blocks)))
+    spec (all, few) = (job.site(), chosen.site())
     chosen_boundaries_agree(job.blocks, all.boundaries, chosen.blocks, few.boundaries)
     site.chosen_blocks_keep_their_figures(all, few, max_side)
   }

@@ -24,7 +24,9 @@ proof fn soundness_moves(job: Job, moved: Job, shift: Shift) {
 
 proof fn crossings_move(readings: [Reading], moved: [Reading], kinds: [Text], shift: Shift) {
   require breaklines.survey_moves_to(readings, moved, kinds, shift)
-  claim if has_no_crossing(readings, kinds) { has_no_crossing(moved, kinds) }
+  claim if has_no_crossing(readings, segments_of(readings, kinds)) {
+    has_no_crossing(moved, segments_of(moved, kinds))
+  }
 
   crossings.clashes_move(
     segments_of(readings, kinds),
@@ -67,8 +69,8 @@ proof fn survey_moves(
     segments_of(moved, kinds),
     shift,
   )
-  require survey.are_points_of(here.points, readings), has_joins_of(here, readings, kinds)
-  require survey.are_points_of(there.points, moved), has_joins_of(there, moved, kinds)
+  require is_survey_of(here, readings, segments_of(readings, kinds))
+  require is_survey_of(there, moved, segments_of(moved, kinds))
   claim here.moves_to(there, shift)
 
   survey.distinct_points_move(readings, moved, shift, here.points, there.points)
