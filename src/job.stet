@@ -93,8 +93,8 @@ fn Job.site(self) -> Site {
   }
 
   Site {
-    before: survey_of(@before, old_segments),
-    after: survey_of(@after, new_segments),
+    before: @survey_of(@before, old_segments),
+    after: @survey_of(@after, new_segments),
     boundaries,
   }
 }
@@ -127,21 +127,17 @@ fn boundaries_of(blocks: [List<Corner>]) -> List<Boundary> {
   boundaries
 }
 
-fn survey_of(readings: [Reading], segments: [Segment]) -> Survey {
+fn Job.survey_of(self, readings: [Reading], segments: [Segment]) -> Survey {
   proved require has_one_height_per_spot(readings)
   claim is_survey_of(result, readings, segments)
 
   points = survey.distinct_points(readings)
   joins = breaklines.joins(segments, points)
-  Survey { points, joins }
-}
-
-// How many breaklines there are before and after, or none if no strings are followed.
-pub fn Job.breakline_counts(self) -> (Int, Int)? {
-  if @kinds.is_empty() { return none }
-
-  (before, after) = (find_segments(@before, @kinds), find_segments(@after, @kinds))
-  (breaklines.count(before), breaklines.count(after))
+  Survey {
+    points,
+    joins,
+    breaklines: if @kinds.is_empty() { none } else { breaklines.count(segments) },
+  }
 }
 
 fn find_problems(

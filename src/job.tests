@@ -26,8 +26,13 @@ fn Job.withheld(self, max_side: Length? = none) -> Withheld {
 
 test "a boundary may run along the very edge of the surveys" {
   measurement = job(level, level + "5 5 2\n5 5 2", square).measure(none)
-  expect measurement.after
-    == SurveySize { points: 5, triangles: 4, squared_longest_side: i128(units(10)) * units(10) }
+  expect measurement.after == SurveySize {
+    points: 5,
+    triangles: 4,
+    breaklines: none,
+    squared_longest_side: i128(units(10)) * units(10),
+  }
+
   expect measurement.volumes.cut.decimal() == "100" + "0".repeat(27)
 }
 

@@ -101,9 +101,9 @@ fn run(options: Options) {
   }
 
   // The report is of what was measured.
-  claim before report.volumes(_, measurement, _) { Job.measure returned measurement }
+  claim before report.volumes(_, measurement) { Job.measure returned measurement }
   claim before io.write_stdout(bytes) {
-    any report.volumes(_, _, _) returned text { bytes == text.bytes }
+    any report.volumes(_, _) returned text { bytes == text.bytes }
   }
 
   // A refusal is put into words whole.
@@ -127,7 +127,7 @@ fn run(options: Options) {
     fail Failure.withheld(report.problems(names, e))
   }
 
-  text = report.volumes(names, measurement, inputs.breakline_counts())
+  text = report.volumes(names, measurement)
   io.write_stdout(text) catch e { fail Failure.write_failed(e) }
 }
 

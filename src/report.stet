@@ -14,10 +14,10 @@ pub data Names { before: Text, after: Text, boundaries: List<Text> }
 
 const places = 3
 
-pub fn volumes(names: Names, measurement: Measurement, breaklines: (Int, Int)?) -> Text {
+pub fn volumes(names: Names, measurement: Measurement) -> Text {
   var inputs: List<List<Text>> = [
-    ["Before", names.before, size_text(measurement.before, breaklines?.0)],
-    ["After", names.after, size_text(measurement.after, breaklines?.1)],
+    ["Before", names.before, size_text(measurement.before)],
+    ["After", names.after, size_text(measurement.after)],
   ]
 
   for at, block in measurement.blocks {
@@ -45,8 +45,8 @@ fn volume_text(cubic_ticks: Nat) -> Text {
   figure(cubic_ticks.to_integer(), Integer.from_int(length.ticks_per_unit).pow(3))
 }
 
-fn size_text(size: SurveySize, breaklines: Int?) -> Text {
-  strings = if breaklines is some(count) { ", {counted(count, "breakline")}" } else { "" }
+fn size_text(size: SurveySize) -> Text {
+  strings = if size.breaklines is some(count) { ", {counted(count, "breakline")}" } else { "" }
   longest = length_text(size.squared_longest_side)
   "{size.points} points, {counted(size.triangles, "triangle")}{strings}, longest side {longest}"
 }

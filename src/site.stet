@@ -6,7 +6,7 @@ import ./geometry { Shift, Spot }
 import ./length { Length }
 import ./overlay
 import ./prism { Volumes }
-import ./spacing { Span }
+import ./spacing { Spacing, Span }
 import ./surface { Surface }
 import ./survey { Point, Survey }
 
@@ -26,7 +26,7 @@ pub data Measurement {
 pub data Block { boundary: Boundary, volumes: Volumes }
 
 // The counts are of the whole survey, and the side is of the triangles that any block uses.
-pub data SurveySize { points: Int, triangles: Int, squared_longest_side: i128 }
+pub data SurveySize { points: Int, triangles: Int, breaklines: Int?, squared_longest_side: i128 }
 
 pub spec fn Measurement.has_figures_of(self, other: Measurement) -> Bool {
   @volumes == other.volumes
@@ -87,17 +87,18 @@ pub fn Site.measure(self, max_side: Length?) -> Measurement {
 
   Measurement {
     blocks,
-    before: SurveySize {
-      points: @before.points.size,
-      triangles: before.facets.size,
-      squared_longest_side: old_spacing.squared_longest_side,
-    },
-    after: SurveySize {
-      points: @after.points.size,
-      triangles: after.facets.size,
-      squared_longest_side: new_spacing.squared_longest_side,
-    },
+    before: size_of(@before, before, old_spacing),
+    after: size_of(@after, after, new_spacing),
     volumes: total(blocks),
+  }
+}
+
+fn size_of(survey: Survey, made: Surface, used: Spacing) -> SurveySize {
+  SurveySize {
+    points: survey.points.size,
+    triangles: made.facets.size,
+    breaklines: survey.breaklines,
+    squared_longest_side: used.squared_longest_side,
   }
 }
 
@@ -231,8 +232,9 @@ fn Site.centered(self) -> Site {
 
 fn Site.middle(self) -> Point { middle_of(@before.points + @after.points) }
 
+// The count of breaklines is left behind, so that no figure can depend on how strings were coded.
 fn seen_from(survey: Survey, origin: Point) -> Survey {
-  claim result.moves_to(survey, shift_to(origin))
+  claim result.moves_to(survey, shift_to(origin)) and result.breaklines is none
 
   Survey { points: survey.points.map(point => point.seen_from(origin)), joins: survey.joins }
 }
@@ -312,7 +314,7 @@ pub proof fn a_limit_that_passes_changes_nothing(site: Site, max_side: Length?) 
 }
 
 pub proof fn unchanged_ground_has_no_cut_or_fill(site: Site, max_side: Length?) {
-  require site.before == site.after
+  require site.before.points == site.after.points, site.before.joins == site.after.joins
   claim if site.measure(max_side) returns found {
     found.volumes.cut.is_zero() and found.volumes.fill.is_zero()
   }

@@ -23,9 +23,10 @@ pub spec fn all_move_to(points: [Point], moved: [Point], shift: Shift) -> Bool {
   moved.size == points.size and every at in 0..points.size { points[at].moves_to(moved[at], shift) }
 }
 
-// All that a surface is made from. Each join is the two ends of a segment, as positions in `points`
-// with the lesser first.
-pub data Survey { points: List<Point>, joins: List<(Int, Int)> = [] }
+// A surface is made from the points and the joins. Each join is the two ends of a segment, as
+// positions in `points` with the lesser first. `breaklines` is how many codes have a segment, for
+// the report, and is none if no strings are followed.
+pub data Survey { points: List<Point>, joins: List<(Int, Int)> = [], breaklines: Int? = none }
 
 pub spec fn Survey.moves_to(self, moved: Survey, shift: Shift) -> Bool {
   all_move_to(@points, moved.points, shift) and moved.joins == @joins

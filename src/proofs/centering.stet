@@ -21,8 +21,12 @@ spec fn is_middle(origin: Point, points: [Point]) -> Bool {
 
 spec fn Site.points(self) -> [Point] { @before.points + @after.points }
 
+spec fn Site.has_no_counts(self) -> Bool {
+  @before.breaklines is none and @after.breaklines is none
+}
+
 spec fn Site.centers_to(self, centered: Site) -> Bool {
-  any origin: Point {
+  centered.has_no_counts() and any origin: Point {
     is_middle(origin, @points()) and centered.moves_to(self, shift_to(origin))
   }
 }
@@ -117,6 +121,7 @@ proof fn chosen_blocks_center_alike(
   require chosen.before == site.before, chosen.after == site.after
   require every outline in chosen.boundaries { site.boundaries.has(outline) }
   require one.moves_to(site, shift), other.moves_to(chosen, shift)
+  require one.has_no_counts(), other.has_no_counts()
   claim one.before == other.before and one.after == other.after
   claim every i in 0..site.boundaries.size {
     every j in 0..chosen.boundaries.size {
