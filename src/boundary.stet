@@ -1,7 +1,8 @@
 // The outline that volumes are measured inside.
 import big { Integer }
-import ./box_tree { Bounds }
+import ./box_tree
 import ./geometry { Shift, Spot, exact_turn, turn }
+import ./span { Span }
 
 part proofs/moved_boundary
 
@@ -11,7 +12,9 @@ pub data Corner { spot: Spot, line: Int }
 // An outline that never meets itself. Its spots run counterclockwise, whichever way the file's did.
 pub type Boundary { pub readonly spots: List<Spot> }
 
-pub data Side { from: Corner, to: Corner }
+// `line` is that of the corner which the side starts at.
+pub data Side { span: Span, line: Int }
+
 pub type Fault = too_few_corners | meets_itself(Side, Side)
 
 // The sides that start at the first `count` corners, and have some length.
@@ -19,7 +22,8 @@ spec fn sides_of(corners: [Corner], count: Int) -> [Side] {
   if count <= 0 or count > corners.size { return [] }
 
   (from, to) = (corners[count - 1], corners[if count < corners.size { count } else { 0 }])
-  sides_of(corners, count - 1) + if from.spot == to.spot { [] } else { [Side { from, to }] }
+  side = Side { span: Span { from: from.spot, to: to.spot }, line: from.line }
+  sides_of(corners, count - 1) + if from.spot == to.spot { [] } else { [side] }
 }
 
 // The side at `at` doesn't double back along the next one, and meets no later one but its
@@ -28,7 +32,7 @@ spec fn is_clear(sides: [Side], at: Int) -> Bool {
   0 <= at < sides.size
     and not doubles_back(sides[at], sides[if at + 1 < sides.size { at + 1 } else { 0 }])
     and every other in at + 2..sides.size {
-      (at == 0 and other == sides.size - 1) or not sides[at].meets(sides[other])
+      (at == 0 and other == sides.size - 1) or not sides[at].span.meets(sides[other].span)
     }
 }
 
@@ -40,7 +44,7 @@ pub spec fn is_outline(corners: [Corner]) -> Bool { is_simple(sides_of(corners, 
 
 // The start of each side, in counterclockwise order.
 pub spec fn spots_around(corners: [Corner]) -> [Spot] {
-  spots = sides_of(corners, corners.size).map(side => side.from.spot)
+  spots = sides_of(corners, corners.size).map(side => side.span.from)
   if exact_doubled_area(spots) > 0 { spots } else { spots.reversed() }
 }
 
@@ -64,7 +68,7 @@ pub fn Boundary.new(corners: [Corner]) -> Boundary {
   if sides.size < 3 { fail Fault.too_few_corners }
   check_simple(sides)
 
-  spots = sides.map(side => side.from.spot)
+  spots = sides.map(side => side.span.from)
   Boundary { spots: if doubled_area_of(spots).sign() > 0 { spots } else { spots.reversed() } }
 }
 
@@ -104,7 +108,8 @@ fn sides_between(corners: [Corner]) -> List<Side> {
   var sides = List<Side>()
   for at, from in corners {
     to = corners[(at + 1) % corners.size]
-    if from.spot != to.spot { sides.push(Side { from, to }) }
+    span = Span { from: from.spot, to: to.spot }
+    if span.from != span.to { sides.push(Side { span, line: from.line }) }
   }
 
   sides
@@ -115,16 +120,16 @@ fn check_simple(sides: [Side]) {
   require sides.size >= 3
   claim succeeds == is_simple(sides)
 
-  tree = box_tree.build(sides.map(side => side.bounds()))
+  tree = box_tree.build(sides.map(side => side.span.bounds()))
   for at, side in sides {
     invariant every done in 0..at { is_clear(sides, done) }
 
     next = (at + 1) % sides.size
     if doubles_back(side, sides[next]) { fail Fault.meets_itself(side, sides[next]) }
 
-    near = tree.search(side.bounds()).sorted()
+    near = tree.search(side.span.bounds()).sorted()
     prove every other in 0..sides.size {
-      if side.meets(sides[other]) { near.has(other) }
+      if side.span.meets(sides[other].span) { near.has(other) }
     } by {
       prove tree.times_listed(other) == 1
       prove any entry in box_tree.entries_in(tree.contents) { entry.index == other }
@@ -134,11 +139,11 @@ fn check_simple(sides: [Side]) {
       invariant every done in near[..tried] {
         not (at + 1 < done < sides.size)
           or (at == 0 and done == sides.size - 1)
-          or not side.meets(sides[done])
+          or not side.span.meets(sides[done].span)
       }
 
       are_neighbors = other == next or (other + 1) % sides.size == at
-      if other > at and not are_neighbors and side.meets(sides[other]) {
+      if other > at and not are_neighbors and side.span.meets(sides[other].span) {
         fail Fault.meets_itself(side, sides[other])
       }
     }
@@ -146,17 +151,6 @@ fn check_simple(sides: [Side]) {
 }
 
 fn doubles_back(side: Side, next: Side) -> Bool {
-  (a, b, c) = (side.from.spot, side.to.spot, next.to.spot)
+  (a, b, c) = (side.span.from, side.span.to, next.span.to)
   turn(a, b, c) == 0 and (a < b) != (b < c)
-}
-
-fn Side.bounds(self) -> Bounds { Bounds.of(@from.spot).union(Bounds.of(@to.spot)) }
-
-fn Side.meets(self, other: Side) -> Bool {
-  @bounds().meets(other.bounds()) and @reaches_line_of(other) and other.reaches_line_of(self)
-}
-
-fn Side.reaches_line_of(self, other: Side) -> Bool {
-  (a, b) = (other.from.spot, other.to.spot)
-  turn(a, b, @from.spot).sign() * turn(a, b, @to.spot).sign() <= 0
 }

@@ -11,7 +11,7 @@ fn outline(pairs: [(Int, Int)]) -> Boundary {
 fn meeting_lines(pairs: [(Int, Int)]) -> (Int, Int)? {
   _ = outline(pairs) catch fault {
     :meets_itself(a, b) = fault else return none
-    return (a.from.line, b.from.line)
+    return (a.line, b.line)
   }
 
   none
@@ -55,7 +55,7 @@ fn expect_same_as_model(pairs: [(Int, Int)]) {
     match fault {
       :too_few_corners => expect sides.size < 3
       :meets_itself(a, b) => {
-        (one, other) = (a.from.line - 1, b.from.line - 1)
+        (one, other) = (a.line - 1, b.line - 1)
         expect sides.size >= 3 and model.clashes(pairs).has((min(one, other), max(one, other)))
       }
     }

@@ -7,7 +7,7 @@ import ./hull { Hull }
 import ./length { Length }
 import ./overlaps { Overlap }
 import ./site { Block, Gaps, Measurement, Site }
-import ./spacing { Span }
+import ./span { Span }
 import ./survey { Conflict, Reading, Survey, has_one_height_per_spot }
 
 part job_terms, job_guarantees

@@ -3,26 +3,26 @@
 // Two outlines share ground if their sides cross, or if both have the same ground around a place
 // where they touch. Failing that, one could only be wholly inside the other.
 import ./boundary { Boundary }
-import ./box_tree { BoxTree, Bounds }
+import ./box_tree { BoxTree }
 import ./geometry { Shift, Spot, turn }
+import ./span { Span }
 
 part proofs/moved_overlaps
 
 // Two blocks' positions, the earlier first, and a side of one that reaches their shared ground.
-pub data Overlap { first: Int, second: Int, side: (Spot, Spot) }
+pub data Overlap { first: Int, second: Int, side: Span }
 
-// A place on an outline, whose ground is on its left. Its own side is the one from `at` to `to`.
-data Bend { from: Spot, at: Spot, to: Spot }
+// Where an outline, whose ground is on its left, comes from `previous` and turns along `side`.
+data Bend { previous: Spot, side: Span }
 
 // The tree's entries are positions in `bends`.
 type Ring { bends: List<Bend>, tree: BoxTree }
-  claim @tree.lists(@bends.map(bend => bend.bounds()))
+  claim @tree.lists(@bends.map(bend => bend.side.bounds()))
 
 spec fn bends_of(spots: [Spot]) -> [Bend] {
   range_list(0, spots.size).map(at => Bend {
-    from: spots[if at > 0 { at - 1 } else { spots.size - 1 }],
-    at: spots[at],
-    to: spots[if at + 1 < spots.size { at + 1 } else { 0 }],
+    previous: spots[if at > 0 { at - 1 } else { spots.size - 1 }],
+    side: Span { from: spots[at], to: spots[if at + 1 < spots.size { at + 1 } else { 0 }] },
   })
 }
 
@@ -36,7 +36,7 @@ spec fn reaches_into(bends: [Bend], others: [Bend]) -> Bool {
   opaque
   (any bend in bends {
     any other in others { bend.enters(other) }
-  }) or (bends.first() is some(first) and is_inside(first.at, others))
+  }) or (bends.first() is some(first) and is_inside(first.side.from, others))
 }
 
 pub spec fn share_ground(one: [Spot], other: [Spot]) -> Bool {
@@ -91,30 +91,29 @@ fn Ring.of(spots: [Spot]) -> Ring {
   claim result.bends == bends_of(spots)
 
   bends = List.filled_by(spots.size, at => Bend {
-    from: spots[if at > 0 { at - 1 } else { spots.size - 1 }],
-    at: spots[at],
-    to: spots[if at + 1 < spots.size { at + 1 } else { 0 }],
+    previous: spots[if at > 0 { at - 1 } else { spots.size - 1 }],
+    side: Span { from: spots[at], to: spots[if at + 1 < spots.size { at + 1 } else { 0 }] },
   })
 
-  Ring { bends, tree: box_tree.build(bends.map(bend => bend.bounds())) }
+  Ring { bends, tree: box_tree.build(bends.map(bend => bend.side.bounds())) }
 }
 
 // A side of this ring that crosses the other, or that starts at ground which they share.
-fn Ring.side_into(self, other: Ring) -> (Spot, Spot)? {
+fn Ring.side_into(self, other: Ring) -> Span? {
   claim (result is not none) == reaches_into(@bends, other.bends)
 
   for bend in @bends {
-    if other.is_entered_at(bend) { return (bend.at, bend.to) }
+    if other.is_entered_at(bend) { return bend.side }
   }
 
   first = @bends[0]
-  if other.surrounds(first.at) { (first.at, first.to) } else { none }
+  if other.surrounds(first.side.from) { first.side } else { none }
 }
 
 fn Ring.is_entered_at(self, bend: Bend) -> Bool {
   claim result == any own in @bends { bend.enters(own) }
 
-  @tree.search(bend.bounds()).any(near => bend.enters(@bends[near]))
+  @tree.search(bend.side.bounds()).any(near => bend.enters(@bends[near]))
 }
 
 // Whether a spot is inside the ring, and isn't on it.
@@ -125,42 +124,43 @@ fn Ring.surrounds(self, spot: Spot) -> Bool {
     and not @bends.any(bend => bend.passes_through(spot))
 }
 
-fn Bend.bounds(self) -> Bounds { Bounds.of(@at).union(Bounds.of(@to)) }
-
 fn Bend.enters(self, other: Bend) -> Bool {
-  @bounds().meets(other.bounds())
-    and ((@straddles(other) and other.straddles(self)) or @starts_on_ground_of(other))
-}
-
-// Whether this side has an end on either side of the other's line.
-fn Bend.straddles(self, other: Bend) -> Bool {
-  (start, end) = (turn(other.at, other.to, @at), turn(other.at, other.to, @to))
-  start < 0 < end or end < 0 < start
+  @side.bounds().meets(other.side.bounds())
+    and (@side.crosses(other.side) or @starts_on_ground_of(other))
 }
 
 // Whether this bend is on the other's side, and they have some of the same ground around it.
 fn Bend.starts_on_ground_of(self, other: Bend) -> Bool {
-  if not other.passes_through(@at) { return false }
+  at = @side.from
+  if not other.passes_through(at) { return false }
 
-  here = if @at == other.at { other } else { Bend { from: other.at, at: @at, to: other.to } }
-  here.has_ground_toward(@to) or @has_ground_toward(here.to)
+  here = if at == other.side.from { other } else { other.partway(at) }
+  here.has_ground_toward(@side.to) or @has_ground_toward(here.side.to)
+}
+
+// The outline as it goes straight on through a spot on this bend's side.
+fn Bend.partway(self, spot: Spot) -> Bend {
+  Bend { previous: @side.from, side: Span { from: spot, to: @side.to } }
 }
 
 // Whether a line from this bend to `target` sets out with the bend's ground just on its left.
 fn Bend.has_ground_toward(self, target: Spot) -> Bool {
-  (arriving, leaving) = (turn(@from, @at, target), turn(@at, @to, target))
-  own = turn(@from, @at, @to)
+  (at, to) = (@side.from, @side.to)
+  (arriving, leaving) = (turn(@previous, at, target), turn(at, to, target))
+  own = turn(@previous, at, to)
   if own > 0 { return arriving > 0 and leaving >= 0 }
   if own < 0 { return arriving > 0 or leaving >= 0 }
-  leaving > 0 or (leaving == 0 and (@at < target) == (@at < @to))
+  leaving > 0 or (leaving == 0 and (at < target) == (at < to))
 }
 
 // A side's end is left to the next side.
 fn Bend.passes_through(self, spot: Spot) -> Bool {
-  (@at <= spot < @to or @to < spot <= @at) and turn(@at, @to, spot) == 0
+  (from, to) = (@side.from, @side.to)
+  (from <= spot < to or to < spot <= from) and turn(from, to, spot) == 0
 }
 
 fn Bend.passes_south_of(self, spot: Spot) -> Bool {
-  (@at <= spot < @to and turn(@at, @to, spot) > 0)
-    or (@to <= spot < @at and turn(@at, @to, spot) < 0)
+  (from, to) = (@side.from, @side.to)
+  (from <= spot < to and turn(from, to, spot) > 0)
+    or (to <= spot < from and turn(from, to, spot) < 0)
 }

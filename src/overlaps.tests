@@ -60,7 +60,7 @@ test "each overlap is listed once, in order, with a side that reaches the shared
     rectangle(1, 1, 2, 2),
   ]
   found = find(blocks.map(block => outline(block))).map(overlap => {
-    (from, to) = overlap.side
+    (from, to) = (overlap.side.from, overlap.side.to)
     (overlap.first, overlap.second, (from.x, from.y), (to.x, to.y))
   })
 

@@ -1,13 +1,14 @@
 // The words and the layout of all that the program prints.
 import big { Integer, Nat }
 import unicode
-import ./boundary { Fault, Side }
+import ./boundary { Fault }
 import ./breaklines { Segment }
 import ./input/rows { BadLine }
 import ./job { Problem, Withheld }
 import ./length
 import ./overlaps { Overlap }
 import ./site { Block, Measurement, SurveySize }
+import ./span { Span }
 
 // The files' names, as the user gave them.
 pub data Names { before: Text, after: Text, boundaries: List<Text> }
@@ -105,9 +106,8 @@ pub fn problems(names: Names, withheld: Withheld) -> List<Text> {
 fn absent_text(kind: Str) -> Text { "benchvol: neither survey has a breakline coded {kind}" }
 
 fn overlap_text(files: [Text], overlap: Overlap) -> Text {
-  (from, to) = overlap.side
-  "{files[overlap.first]}: overlaps {files[overlap.second]} at the side from {from.text()} "
-    + "to {to.text()}, so some ground would count twice"
+  "{files[overlap.first]}: overlaps {files[overlap.second]} at the side {span_text(overlap.side)}, "
+    + "so some ground would count twice"
 }
 
 fn fault_text(files: [Text], block: Int, fault: Fault) -> Text {
@@ -115,12 +115,12 @@ fn fault_text(files: [Text], block: Int, fault: Fault) -> Text {
   match fault {
     :too_few_corners => "{file}: a boundary needs at least three different corners"
     :meets_itself(a, b) =>
-      "{file}:{a.from.line}: the boundary crosses or touches itself: the side {side_text(a)} "
-        + "meets the side {side_text(b)}, which starts on line {b.from.line}"
+      "{file}:{a.line}: the boundary crosses or touches itself: the side {span_text(a.span)} "
+        + "meets the side {span_text(b.span)}, which starts on line {b.line}"
   }
 }
 
-fn side_text(side: Side) -> Text { "from {side.from.spot.text()} to {side.to.spot.text()}" }
+fn span_text(span: Span) -> Text { "from {span.from.text()} to {span.to.text()}" }
 
 fn problem_text(file: Str, boundary_files: [Text], problem: Problem) -> Text {
   match problem {
@@ -136,8 +136,7 @@ fn problem_text(file: Str, boundary_files: [Text], problem: Problem) -> Text {
         + "isn't covered by {file}, which stops {distance_text(distance)} short of it"
     :crossing(pair) => "{file}:{pair.first.from.line}: {segment_text(pair.first)} "
       + "crosses {segment_text(pair.second)}"
-    :gap(span) => "{file}: a gap of {length_text(span.squared_length())} "
-      + "from {span.from.text()} to {span.to.text()}"
+    :gap(span) => "{file}: a gap of {length_text(span.squared_length())} {span_text(span)}"
   }
 }
 

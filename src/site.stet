@@ -6,7 +6,8 @@ import ./geometry { Shift, Spot }
 import ./length { Length }
 import ./overlay
 import ./prism { Volumes }
-import ./spacing { Spacing, Span }
+import ./spacing { Spacing }
+import ./span { Span }
 import ./surface { Surface }
 import ./survey { Point, Survey }
 
@@ -163,7 +164,7 @@ spec fn is_avoided(segment: Segment, made: Surface, shift: Shift) -> Bool {
 
 // The span is a side of a triangle of this survey that's used.
 spec fn is_used(span: Span, survey: Survey, boundaries: [Boundary]) -> Bool {
-  Surface.new(survey) returns _ and span.is_used(Surface.new(survey), boundaries)
+  Surface.new(survey) returns _ and spacing.is_used(span, Surface.new(survey), boundaries)
 }
 
 spec fn Site.is_within(self, max_side: Length?) -> Bool {

@@ -1,68 +1,35 @@
 // How far apart a survey's points are, where the volumes rest on them.
 import ./boundary { Boundary }
-import ./geometry { Shift, Spot, squared_distance }
+import ./geometry { Shift, Spot }
 import ./length { Length }
+import ./span { Span }
 import ./surface { Facet, Surface }
 
-// A side of a facet, on the map. The lesser end comes first.
-pub data Span { from: Spot, to: Spot }
-
-pub Span is Ordered
-
-fn Span.between(a: Spot, b: Spot) -> Span {
+// A side of a facet has its lesser end first, so that it's the same in both facets that share it.
+fn side_between(a: Spot, b: Spot) -> Span {
   if a < b { Span { from: a, to: b } } else { Span { from: b, to: a } }
-}
-
-// In square ticks, so that it's exact.
-pub fn Span.squared_length(self) -> i128 {
-  claim result == @exact_square()
-
-  squared_distance(@from, @to)
-}
-
-pub spec fn Span.exact_square(self) -> Int {
-  (@to.x - @from.x) * (@to.x - @from.x) + (@to.y - @from.y) * (@to.y - @from.y)
-}
-
-pub spec fn Span.is_over(self, max_side: Length?) -> Bool {
-  max_side is some(limit) and @exact_square() > limit * limit
-}
-
-fn Span.exceeds(self, max_side: Length?) -> Bool {
-  claim result == @is_over(max_side)
-
-  max_side is some(limit) and @squared_length() > i128(limit) * limit
-}
-
-pub spec fn Span.moves_to(self, moved: Span, shift: Shift) -> Bool {
-  @from.moves_to(moved.from, shift) and @to.moves_to(moved.to, shift)
 }
 
 pub spec fn all_move_to(spans: [Span], moved: [Span], shift: Shift) -> Bool {
   moved.size == spans.size and every at in 0..spans.size { spans[at].moves_to(moved[at], shift) }
 }
 
-// Where this span is on the whole map, if it's on one whose origin is at `origin`.
-pub fn Span.placed_at(self, origin: Spot) -> Span {
-  Span { from: @from.placed_at(origin), to: @to.placed_at(origin) }
+spec fn has_ends(span: Span, a: Spot, b: Spot) -> Bool {
+  span.from <= span.to and ((span.from == a and span.to == b) or (span.from == b and span.to == a))
 }
 
-spec fn Span.joins(self, a: Spot, b: Spot) -> Bool {
-  @from <= @to and ((@from == a and @to == b) or (@from == b and @to == a))
-}
-
-spec fn Span.is_side_of(self, facet: Facet) -> Bool {
+spec fn is_side_of(span: Span, facet: Facet) -> Bool {
   (a, b, c) = (facet.a.spot, facet.b.spot, facet.c.spot)
-  @joins(a, b) or @joins(b, c) or @joins(c, a)
+  has_ends(span, a, b) or has_ends(span, b, c) or has_ends(span, c, a)
 }
 
-spec fn Span.is_side_at(self, facets: [Facet], positions: [Int]) -> Bool {
-  any at in positions { facets.get(at) is some(facet) and @is_side_of(facet) }
+spec fn is_side_at(span: Span, facets: [Facet], positions: [Int]) -> Bool {
+  any at in positions { facets.get(at) is some(facet) and is_side_of(span, facet) }
 }
 
-pub spec fn Span.is_used(self, surface: Surface, boundaries: [Boundary]) -> Bool {
+pub spec fn is_used(span: Span, surface: Surface, boundaries: [Boundary]) -> Bool {
   any boundary in boundaries {
-    surface.used(boundary) returns _ and @is_side_at(surface.facets, surface.used(boundary))
+    surface.used(boundary) returns _ and is_side_at(span, surface.facets, surface.used(boundary))
   }
 }
 
@@ -73,10 +40,10 @@ pub spec fn are_in_order(spans: [Span]) -> Bool {
 }
 
 fn sides_of(facet: Facet) -> [Span; 3] {
-  claim every span: Span { result.has(span) == span.is_side_of(facet) }
+  claim every span: Span { result.has(span) == is_side_of(span, facet) }
 
   (a, b, c) = (facet.a.spot, facet.b.spot, facet.c.spot)
-  [Span.between(a, b), Span.between(b, c), Span.between(c, a)]
+  [side_between(a, b), side_between(b, c), side_between(c, a)]
 }
 
 fn longest_of(sides: [Span; 3]) -> i128 {
@@ -93,18 +60,18 @@ pub data Spacing { squared_longest_side: i128, gaps: List<Span> }
 // No used side is longer, and one is that long, if there are any.
 pub spec fn is_longest(square: Int, surface: Surface, boundaries: [Boundary]) -> Bool {
   (every span: Span {
-    if span.is_used(surface, boundaries) { span.exact_square() <= square }
+    if is_used(span, surface, boundaries) { span.exact_square() <= square }
   })
     and square >= 0
     and (square == 0 or any span: Span {
-      span.is_used(surface, boundaries) and span.exact_square() == square
+      is_used(span, surface, boundaries) and span.exact_square() == square
     })
 }
 
 // A facet is listed once for each boundary that uses it.
 fn used_by_any(surface: Surface, boundaries: [Boundary]) -> List<Int> {
   claim every span: Span {
-    span.is_side_at(surface.facets, result) == span.is_used(surface, boundaries)
+    is_side_at(span, surface.facets, result) == is_used(span, surface, boundaries)
   }
 
   var used = List<Int>()
@@ -116,7 +83,7 @@ fn used_by_any(surface: Surface, boundaries: [Boundary]) -> List<Int> {
 pub fn measure(surface: Surface, boundaries: [Boundary], max_side: Length?) -> Spacing {
   claim is_longest(result.squared_longest_side, surface, boundaries)
   claim every span: Span {
-    result.gaps.has(span) == (span.is_used(surface, boundaries) and span.is_over(max_side))
+    result.gaps.has(span) == (is_used(span, surface, boundaries) and span.is_over(max_side))
   }
 
   claim are_in_order(result.gaps)
@@ -125,16 +92,16 @@ pub fn measure(surface: Surface, boundaries: [Boundary], max_side: Length?) -> S
   var longest: i128 = 0, gaps = List<Span>()
   for done, at in used {
     invariant every span: Span {
-      gaps.has(span) == (span.is_side_at(surface.facets, used[..done]) and span.is_over(max_side))
+      gaps.has(span) == (is_side_at(span, surface.facets, used[..done]) and span.is_over(max_side))
     }
 
     invariant every span: Span {
-      if span.is_side_at(surface.facets, used[..done]) { span.exact_square() <= longest }
+      if is_side_at(span, surface.facets, used[..done]) { span.exact_square() <= longest }
     }
 
     invariant longest >= 0
     invariant longest == 0 or any span: Span {
-      span.is_side_at(surface.facets, used[..done]) and span.exact_square() == longest
+      is_side_at(span, surface.facets, used[..done]) and span.exact_square() == longest
     }
 
     sides = sides_of(surface.facets[at])

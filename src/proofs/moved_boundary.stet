@@ -1,12 +1,9 @@
 // Why an outline that's moved gets the same verdict, and runs the same way round.
 part of boundary
 
-spec fn Side.moves_to(self, moved: Side, shift: Shift) -> Bool {
-  @from.spot.moves_to(moved.from.spot, shift) and @to.spot.moves_to(moved.to.spot, shift)
-}
-
 spec fn sides_move_to(sides: [Side], moved: [Side], shift: Shift) -> Bool {
-  moved.size == sides.size and every at in 0..sides.size { sides[at].moves_to(moved[at], shift) }
+  moved.size == sides.size
+    and every at in 0..sides.size { sides[at].span.moves_to(moved[at].span, shift) }
 }
 
 pub proof fn outlines_move(corners: [Corner], moved: [Corner], shift: Shift) {
@@ -20,7 +17,7 @@ pub proof fn outlines_move(corners: [Corner], moved: [Corner], shift: Shift) {
     clear_sides_move(sides, moved_sides, shift, at)
   }
 
-  area_is_kept(sides.map(side => side.from.spot), moved_sides.map(side => side.from.spot), shift)
+  area_is_kept(sides.map(side => side.span.from), moved_sides.map(side => side.span.from), shift)
 }
 
 proof fn sides_move(corners: [Corner], moved: [Corner], shift: Shift, count: Int) {
@@ -35,19 +32,13 @@ proof fn clear_sides_move(sides: [Side], moved: [Side], shift: Shift, at: Int) {
   claim is_clear(sides, at) == is_clear(moved, at)
 
   prove every other in 0..sides.size {
-    sides[at].meets(sides[other]) == moved[at].meets(moved[other])
+    sides[at].span.meets(sides[other].span) == moved[at].span.meets(moved[other].span)
   } by {
-    meetings_move(sides[at], sides[other], moved[at], moved[other], shift)
+    span.meetings_move(sides[at].span, sides[other].span, moved[at].span, moved[other].span, shift)
   }
-}
 
-proof fn meetings_move(a: Side, b: Side, moved_a: Side, moved_b: Side, shift: Shift) {
-  require a.moves_to(moved_a, shift), b.moves_to(moved_b, shift)
-  claim a.meets(b) == moved_a.meets(moved_b)
-  claim doubles_back(a, b) == doubles_back(moved_a, moved_b)
-
-  prove a.reaches_line_of(b) == moved_a.reaches_line_of(moved_b)
-  prove b.reaches_line_of(a) == moved_b.reaches_line_of(moved_a)
+  spec next = if at + 1 < sides.size { at + 1 } else { 0 }
+  prove doubles_back(sides[at], sides[next]) == doubles_back(moved[at], moved[next])
 }
 
 proof fn area_is_kept(spots: [Spot], moved: [Spot], shift: Shift) {

@@ -2,9 +2,7 @@
 part of overlaps
 
 spec fn Bend.moves_to(self, moved: Bend, shift: Shift) -> Bool {
-  @from.moves_to(moved.from, shift)
-    and @at.moves_to(moved.at, shift)
-    and @to.moves_to(moved.to, shift)
+  @previous.moves_to(moved.previous, shift) and @side.moves_to(moved.side, shift)
 }
 
 spec fn bends_move_to(bends: [Bend], moved: [Bend], shift: Shift) -> Bool {
@@ -36,16 +34,16 @@ proof fn reach_moves(a: [Bend], b: [Bend], moved_a: [Bend], moved_b: [Bend], shi
     entry_moves(a[i], b[j], moved_a[i], moved_b[j], shift)
   }
 
-  if a.size > 0 { inside_moves(a[0].at, b, moved_a[0].at, moved_b, shift) }
+  if a.size > 0 {
+    inside_moves(a[0].side.from, b, moved_a[0].side.from, moved_b, shift)
+  }
 }
 
 proof fn entry_moves(a: Bend, b: Bend, moved_a: Bend, moved_b: Bend, shift: Shift) {
   require a.moves_to(moved_a, shift), b.moves_to(moved_b, shift)
   claim a.enters(b) == moved_a.enters(moved_b)
 
-  prove a.straddles(b) == moved_a.straddles(moved_b)
-  prove b.straddles(a) == moved_b.straddles(moved_a)
-
+  span.meetings_move(a.side, b.side, moved_a.side, moved_b.side, shift)
   touching_moves(a, b, moved_a, moved_b, shift)
 }
 
@@ -53,13 +51,13 @@ proof fn touching_moves(a: Bend, b: Bend, moved_a: Bend, moved_b: Bend, shift: S
   require a.moves_to(moved_a, shift), b.moves_to(moved_b, shift)
   claim a.starts_on_ground_of(b) == moved_a.starts_on_ground_of(moved_b)
 
-  spec along = Bend { from: b.at, at: a.at, to: b.to }
-  spec moved_along = Bend { from: moved_b.at, at: moved_a.at, to: moved_b.to }
+  spec along = b.partway(a.side.from)
+  spec moved_along = moved_b.partway(moved_a.side.from)
 
   // The same ground is around a's corner, b's corner and a place partway along b's side.
-  ground_moves(a, b.to, moved_a, moved_b.to, shift)
-  ground_moves(b, a.to, moved_b, moved_a.to, shift)
-  ground_moves(along, a.to, moved_along, moved_a.to, shift)
+  ground_moves(a, b.side.to, moved_a, moved_b.side.to, shift)
+  ground_moves(b, a.side.to, moved_b, moved_a.side.to, shift)
+  ground_moves(along, a.side.to, moved_along, moved_a.side.to, shift)
 }
 
 proof fn ground_moves(bend: Bend, target: Spot, moved: Bend, moved_target: Spot, shift: Shift) {
