@@ -1,25 +1,12 @@
 // Joins a survey's coded points into the strings that its surface has to follow.
-import ./box_tree { Bounds }
-import ./geometry { Shift, Spot, turn }
+import ./geometry { Shift, Spot }
+import ./span { Span }
 import ./survey { Point, Reading, Survey }
 
 part proofs/moved_segments
 
 // Joins a reading to the next in its file that has the same code.
-pub data Segment { from: Reading, to: Reading }
-
-pub fn Segment.bounds(self) -> Bounds { Bounds.of(@from.spot).union(Bounds.of(@to.spot)) }
-
-// 1 if the spot is left of this segment's line, -1 if it's right of it, and 0 if it's on it.
-pub fn Segment.side_of(self, spot: Spot) -> Int {
-  claim result == @turn_to(spot).sign()
-
-  Int(turn(@from.spot, @to.spot, spot).sign())
-}
-
-pub spec fn Segment.turn_to(self, spot: Spot) -> Int {
-  geometry.exact_turn(@from.spot, @to.spot, spot)
-}
+pub data Segment { span: Span, code: Text, from_line: Int, to_line: Int }
 
 pub fn is_kind(text: Str) -> Bool {
   not text.is_empty() and text[0].is_letter() and not text[text.size - 1].is_digit()
@@ -54,7 +41,7 @@ spec fn next_coded(readings: [Reading], code: Str, start: Int) -> Reading? {
 spec fn segments_from(readings: [Reading], kinds: [Text], start: Int) -> [Segment] {
   decreases readings.size - start
   claim if kinds.is_empty() { result.is_empty() }
-  claim every segment in result { segment.from.spot != segment.to.spot }
+  claim every segment in result { segment.span.from != segment.span.to }
 
   if start < 0 or start >= readings.size { return [] }
 
@@ -62,7 +49,8 @@ spec fn segments_from(readings: [Reading], kinds: [Text], start: Int) -> [Segmen
   if is_followed(from.code, kinds)
       and next_coded(readings, from.code, start + 1) is some(to)
       and to.spot != from.spot {
-    [Segment { from, to }] + rest
+    span = Span { from: from.spot, to: to.spot }
+    [Segment { span, code: from.code, from_line: from.line, to_line: to.line }] + rest
   } else {
     rest
   }
@@ -86,7 +74,8 @@ pub fn find_segments(readings: [Reading], kinds: [Text]) -> List<Segment> {
     if not matches_any(from.code, kinds) { continue }
 
     if next_readings.get(from.code) is some(to) and to.spot != from.spot {
-      segments.push(Segment { from, to })
+      span = Span { from: from.spot, to: to.spot }
+      segments.push(Segment { span, code: from.code, from_line: from.line, to_line: to.line })
     }
 
     next_readings[from.code] = from
@@ -96,23 +85,23 @@ pub fn find_segments(readings: [Reading], kinds: [Text]) -> List<Segment> {
 }
 
 // A breakline is a code that has a segment.
-pub fn count(segments: [Segment]) -> Int { Set.of(segments.map(segment => segment.from.code)).size }
+pub fn count(segments: [Segment]) -> Int { Set.of(segments.map(segment => segment.code)).size }
 
 pub spec fn any_is_of_kind(segments: [Segment], kind: Str) -> Bool {
   opaque
-  any segment in segments { is_of_kind(segment.from.code, kind) }
+  any segment in segments { is_of_kind(segment.code, kind) }
 }
 
 pub fn has_kind(segments: [Segment], kind: Str) -> Bool {
   claim result == any_is_of_kind(segments, kind)
 
-  segments.any(segment => matches(segment.from.code, kind))
+  segments.any(segment => matches(segment.code, kind))
 }
 
 // The segment's ends are a and b, either way round, once those are moved by `shift`.
 pub spec fn Segment.has_ends(self, a: Spot, b: Spot, shift: Shift) -> Bool {
-  (a.moves_to(@from.spot, shift) and b.moves_to(@to.spot, shift))
-    or (b.moves_to(@from.spot, shift) and a.moves_to(@to.spot, shift))
+  (a.moves_to(@span.from, shift) and b.moves_to(@span.to, shift))
+    or (b.moves_to(@span.from, shift) and a.moves_to(@span.to, shift))
 }
 
 // The two lists join the same spots, once they're moved. Their order, directions, repeats and codes
@@ -120,10 +109,10 @@ pub spec fn Segment.has_ends(self, a: Spot, b: Spot, shift: Shift) -> Bool {
 pub spec fn segments_move_to(segments: [Segment], moved: [Segment], shift: Shift) -> Bool {
   opaque
   (every segment in segments {
-    any other in moved { other.has_ends(segment.from.spot, segment.to.spot, shift) }
+    any other in moved { other.has_ends(segment.span.from, segment.span.to, shift) }
   })
     and every other in moved {
-      any segment in segments { other.has_ends(segment.from.spot, segment.to.spot, shift) }
+      any segment in segments { other.has_ends(segment.span.from, segment.span.to, shift) }
     }
 }
 
@@ -185,7 +174,7 @@ pub fn joins(segments: [Segment], points: [Point]) -> List<(Int, Int)> {
 fn Segment.join_in(self, points: [Point]) -> (Int, Int) {
   claim @is_at(result, points)
 
-  (from, to) = (position_of(@from.spot, points), position_of(@to.spot, points))
+  (from, to) = (position_of(@span.from, points), position_of(@span.to, points))
   (min(from, to), max(from, to))
 }
 

@@ -10,7 +10,7 @@ fn segments_along(points: [(Str, Int)]) -> List<Segment> {
 }
 
 fn joined_lines(points: [(Str, Int)]) -> List<(Int, Int)> {
-  segments_along(points).map(segment => (segment.from.line, segment.to.line))
+  segments_along(points).map(segment => (segment.from_line, segment.to_line))
 }
 
 test "a kind begins with a letter and doesn't end with a digit" {

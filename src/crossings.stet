@@ -2,26 +2,23 @@
 import ./box_tree { BoxTree, Bounds }
 import ./breaklines { Segment }
 import ./geometry { Shift, Spot }
+import ./span { Span }
 
 part proofs/meeting, proofs/moved_crossings
 
 // `first` is the one that starts earlier.
 pub data Crossing { first: Segment, second: Segment }
 
-spec fn has_ends_astride(segment: Segment, other: Segment) -> Bool {
-  (start, end) = (other.turn_to(segment.from.spot), other.turn_to(segment.to.spot))
-  start < 0 < end or end < 0 < start
-}
-
-spec fn cross(a: Segment, b: Segment) -> Bool {
+spec fn cross(a: Span, b: Span) -> Bool {
   opaque
-  has_ends_astride(a, b) and has_ends_astride(b, a)
+  a.has_ends_astride(b) and b.has_ends_astride(a)
 }
 
 // The segments cross, and none of the spots is where they do.
 pub spec fn clash(a: Segment, b: Segment, spots: [Spot]) -> Bool {
   opaque
-  cross(a, b) and every spot in spots { a.turn_to(spot) != 0 or b.turn_to(spot) != 0 }
+  cross(a.span, b.span)
+    and every spot in spots { a.span.turn_to(spot) != 0 or b.span.turn_to(spot) != 0 }
 }
 
 pub spec fn none_clash(segments: [Segment], spots: [Spot]) -> Bool {
@@ -53,7 +50,7 @@ pub fn find(segments: [Segment], spots: [Spot]) -> List<Crossing> {
 
   if segments.is_empty() { return [] }
 
-  tree = box_tree.build(segments.map(segment => segment.bounds()))
+  tree = box_tree.build(segments.map(segment => segment.span.bounds()))
   spot_tree = box_tree.build(spots.map(spot => Bounds.of(spot)))
   var crossings = List<Crossing>()
   for at in 0..segments.size {
@@ -75,7 +72,7 @@ fn find_from(
   spots: [Spot],
   spot_tree: BoxTree,
 ) -> List<Crossing> {
-  proved require tree.lists(segments.map(segment => segment.bounds()))
+  proved require tree.lists(segments.map(segment => segment.span.bounds()))
   proved require spot_tree.lists(spots.map(spot => Bounds.of(spot)))
   claim every crossing: Crossing {
     result.has(crossing) == crossing.starts_at(at, segments, spots)
@@ -85,14 +82,14 @@ fn find_from(
   crossed = crossed_after(at, segments, tree)
   if crossed.is_empty() { return [] }
 
-  stops = spots_on(first, spots, spot_tree)
+  stops = spots_on(first.span, spots, spot_tree)
   prove every other in crossed {
-    clash(first, segments[other], spots) == line_misses(segments[other], stops)
+    clash(first, segments[other], spots) == line_misses(segments[other].span, stops)
   } by {
     only_stops_matter(first, segments[other], spots, stops)
   }
 
-  clashing = crossed.filter(other => misses_all(segments[other], stops))
+  clashing = crossed.filter(other => misses_all(segments[other].span, stops))
   prove every other: Int {
     clashing.has(other) == (at < other < segments.size and clash(first, segments[other], spots))
   }
@@ -102,40 +99,33 @@ fn find_from(
 
 // The positions of the later segments that cross the one at `at`, at a spot or not, in order.
 fn crossed_after(at: Int, segments: [Segment], tree: BoxTree) -> List<Int> {
-  proved require tree.lists(segments.map(segment => segment.bounds()))
+  proved require tree.lists(segments.map(segment => segment.span.bounds()))
   claim every other: Int {
-    result.has(other) == (0 <= at < other < segments.size and cross(segments[at], segments[other]))
+    result.has(other)
+      == (0 <= at < other < segments.size and cross(segments[at].span, segments[other].span))
   }
 
-  first = segments[at]
+  first = segments[at].span
   near = tree.search(first.bounds())
   prove every other in 0..segments.size {
-    if cross(first, segments[other]) { near.has(other) }
+    if cross(first, segments[other].span) { near.has(other) }
   } by {
-    crossing_bounds_meet(first, segments[other])
+    crossing_bounds_meet(first, segments[other].span)
   }
 
-  near.filter(other => other > at and crosses(first, segments[other])).sorted()
+  near.filter(other => other > at and first.crosses(segments[other].span)).sorted()
 }
 
-// Whether each segment has an end on either side of the other's line.
-fn crosses(a: Segment, b: Segment) -> Bool {
-  claim result == cross(a, b)
-
-  a.side_of(b.from.spot) * a.side_of(b.to.spot) < 0
-    and b.side_of(a.from.spot) * b.side_of(a.to.spot) < 0
-}
-
-fn misses_all(segment: Segment, spots: [Spot]) -> Bool {
+fn misses_all(span: Span, spots: [Spot]) -> Bool {
   claim never panics
-  claim result == line_misses(segment, spots)
+  claim result == line_misses(span, spots)
 
-  spots.all(spot => segment.side_of(spot) != 0)
+  spots.all(spot => span.side_of(spot) != 0)
 }
 
-fn spots_on(segment: Segment, spots: [Spot], tree: BoxTree) -> List<Spot> {
+fn spots_on(span: Span, spots: [Spot], tree: BoxTree) -> List<Spot> {
   proved require tree.lists(spots.map(spot => Bounds.of(spot)))
-  claim are_spots_on(result, segment, spots)
+  claim are_spots_on(result, span, spots)
 
-  tree.search(segment.bounds()).map(at => spots[at]).filter(spot => segment.side_of(spot) == 0)
+  tree.search(span.bounds()).map(at => spots[at]).filter(spot => span.side_of(spot) == 0)
 }

@@ -1,19 +1,20 @@
 import random
 import ./length
 import ./model
-import ./survey { Reading }
 
 fn ticks(pair: (Int, Int)) -> Spot { Spot { x: pair.0, y: pair.1 } }
 
 // The positions of each two lines that cross. The survey has their ends, and `others`.
 fn crossing_pairs(lines: [model.Segment], others: [(Int, Int)] = []) -> List<(Int, Int)> {
   segments = List.filled_by(lines.size, line => Segment {
-    from: Reading { spot: ticks(lines[line].0), height: 0, line },
-    to: Reading { spot: ticks(lines[line].1), height: 0, line },
+    span: Span { from: ticks(lines[line].0), to: ticks(lines[line].1) },
+    code: "TOE",
+    from_line: line,
+    to_line: line,
   })
 
   spots = (lines.flat_map(((from, to)) => [from, to]) + others).map(pair => ticks(pair))
-  find(segments, spots).map(crossing => (crossing.first.from.line, crossing.second.from.line))
+  find(segments, spots).map(crossing => (crossing.first.from_line, crossing.second.from_line))
 }
 
 test "segments may touch, or overlap along a line" {

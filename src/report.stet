@@ -134,14 +134,14 @@ fn problem_text(file: Str, boundary_files: [Text], problem: Problem) -> Text {
     :misses(block, corner, distance) =>
       "{boundary_files[block]}:{corner.line}: the corner at {corner.spot.text()} "
         + "isn't covered by {file}, which stops {distance_text(distance)} short of it"
-    :crossing(pair) => "{file}:{pair.first.from.line}: {segment_text(pair.first)} "
+    :crossing(pair) => "{file}:{pair.first.from_line}: {segment_text(pair.first)} "
       + "crosses {segment_text(pair.second)}"
     :gap(span) => "{file}: a gap of {length_text(span.squared_length())} {span_text(span)}"
   }
 }
 
 fn segment_text(segment: Segment) -> Text {
-  "{segment.from.code} from line {segment.from.line} to line {segment.to.line}"
+  "{segment.code} from line {segment.from_line} to line {segment.to_line}"
 }
 
 fn distance_text(distance: F64) -> Text {

@@ -7,6 +7,7 @@ import ./geometry { Spot, is_well_inside, triangle_holds, turn }
 import ./hull
 import ./prism { Plane, Prism }
 import ./region { Region, Slope, side_from }
+import ./span { Span }
 import ./survey { Point, Survey }
 import ./tiling
 
@@ -67,7 +68,8 @@ pub fn Surface.new(survey: Survey) -> Surface {
   }
 
   tree = box_tree.build(facets.map(facet => facet.bounds()))
-  if survey.joins.any(((from, to)) => any_cuts_across(facets, tree, spots[from], spots[to])) {
+  spans = survey.joins.map(((from, to)) => Span { from: spots[from], to: spots[to] })
+  if spans.any(span => any_cuts_across(facets, tree, span)) {
     panic("a survey's triangles cut across a breakline, so no volumes can be given")
   }
 
@@ -79,17 +81,17 @@ pub spec fn all_avoid(facets: [Facet], from: Spot, to: Spot) -> Bool {
   every facet in facets { facet.avoids(from, to) }
 }
 
-fn any_cuts_across(facets: [Facet], tree: BoxTree, from: Spot, to: Spot) -> Bool {
+fn any_cuts_across(facets: [Facet], tree: BoxTree, span: Span) -> Bool {
   proved require tree.lists(facets.map(facet => facet.bounds()))
-  claim if from != to and not result { all_avoid(facets, from, to) }
+  claim if span.from != span.to and not result { all_avoid(facets, span.from, span.to) }
 
   prove every facet in facets {
-    facet.bounds().meets(Bounds.of(from).union(Bounds.of(to))) or facet.avoids(from, to)
+    facet.bounds().meets(span.bounds()) or facet.avoids(span.from, span.to)
   } by {
-    distant_facet_avoids(facet, from, to)
+    distant_facet_avoids(facet, span)
   }
 
-  tree.search(Bounds.of(from).union(Bounds.of(to))).any(at => facets[at].cuts_across(from, to))
+  tree.search(span.bounds()).any(at => facets[at].cuts_across(span))
 }
 
 proof fn counts_agree(facets: [Facet], triangles: [[Int; 3]], spots: [Spot], target: Spot) {
@@ -188,9 +190,10 @@ spec fn Facet.avoids(self, from: Spot, to: Spot) -> Bool {
 
 // Whether a segment passes through the inside of this facet. Only the segment's line, or one of the
 // facet's, could keep the two apart.
-fn Facet.cuts_across(self, from: Spot, to: Spot) -> Bool {
-  claim result or from == to or @avoids(from, to)
+fn Facet.cuts_across(self, span: Span) -> Bool {
+  claim result or span.from == span.to or @avoids(span.from, span.to)
 
+  (from, to) = (span.from, span.to)
   proof own_lines_keep_apart(self, from, to)
   (a, b, c) = (@a.spot, @b.spot, @c.spot)
   not @is_right_of(from, to)

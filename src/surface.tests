@@ -70,7 +70,7 @@ test "triangles that cut across a segment are noticed" {
   for from in points {
     for to in points {
       (east, north) = (to.spot.x - from.spot.x, to.spot.y - from.spot.y)
-      expect any_cuts_across(surface.facets, surface.tree, from.spot, to.spot)
+      expect any_cuts_across(surface.facets, surface.tree, Span { from: from.spot, to: to.spot })
         == (east != 0 and north != 0 and east != -north)
     }
   }

@@ -20,11 +20,12 @@ spec fn is_outside(a: Spot, b: Spot, from: Spot, to: Spot) -> Bool {
 }
 
 // If their boxes don't meet, then a side of the segment's box keeps them apart.
-proof fn distant_facet_avoids(facet: Facet, from: Spot, to: Spot) {
-  claim facet.bounds().meets(Bounds.of(from).union(Bounds.of(to))) or facet.avoids(from, to)
+proof fn distant_facet_avoids(facet: Facet, span: Span) {
+  spec (from, to) = (span.from, span.to)
+  claim facet.bounds().meets(span.bounds()) or facet.avoids(from, to)
 
   spec (a, b, c) = (facet.a.spot, facet.b.spot, facet.c.spot)
-  spec box = Bounds.of(from).union(Bounds.of(to))
+  spec box = span.bounds()
   spec (west, south, east, north) = (box.low.x, box.low.y, box.high.x, box.high.y)
   geometry.line_keeps_apart(Spot { x: west, y: 1 }, Spot { x: west, y: 0 }, a, b, c, from, to)
   geometry.line_keeps_apart(Spot { x: east, y: 0 }, Spot { x: east, y: 1 }, a, b, c, from, to)

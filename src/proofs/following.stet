@@ -3,7 +3,7 @@ part of site
 
 spec fn has_segments(survey: Survey, segments: [Segment]) -> Bool {
   breaklines.are_joins_of(survey.joins, segments, survey.points)
-    and every segment in segments { segment.from.spot != segment.to.spot }
+    and every segment in segments { segment.span.from != segment.span.to }
 }
 
 pub proof fn volumes_follow_the_segments(

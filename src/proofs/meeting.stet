@@ -1,35 +1,35 @@
 // Why it's enough to look for crossings, and the spots that excuse them, within a segment's bounds.
 part of crossings
 
-spec fn are_spots_on(stops: [Spot], segment: Segment, spots: [Spot]) -> Bool {
+spec fn are_spots_on(stops: [Spot], span: Span, spots: [Spot]) -> Bool {
   opaque
-  (every spot in stops { spots.has(spot) and segment.turn_to(spot) == 0 }) and every spot in spots {
-    if segment.turn_to(spot) == 0 and Bounds.of(spot).meets(segment.bounds()) { stops.has(spot) }
+  (every spot in stops { spots.has(spot) and span.turn_to(spot) == 0 }) and every spot in spots {
+    if span.turn_to(spot) == 0 and Bounds.of(spot).meets(span.bounds()) { stops.has(spot) }
   }
 }
 
-spec fn line_misses(segment: Segment, spots: [Spot]) -> Bool {
+spec fn line_misses(span: Span, spots: [Spot]) -> Bool {
   opaque
-  every spot in spots { segment.turn_to(spot) != 0 }
+  every spot in spots { span.turn_to(spot) != 0 }
 }
 
 proof fn only_stops_matter(a: Segment, b: Segment, spots: [Spot], stops: [Spot]) {
-  require cross(a, b), are_spots_on(stops, a, spots)
-  claim clash(a, b, spots) == line_misses(b, stops)
+  require cross(a.span, b.span), are_spots_on(stops, a.span, spots)
+  claim clash(a, b, spots) == line_misses(b.span, stops)
 
   prove every spot in spots {
-    if a.turn_to(spot) == 0 and b.turn_to(spot) == 0 { stops.has(spot) }
+    if a.span.turn_to(spot) == 0 and b.span.turn_to(spot) == 0 { stops.has(spot) }
   } by {
-    meeting_is_in_bounds(a, b, spot)
+    meeting_is_in_bounds(a.span, b.span, spot)
   }
 }
 
 // The lines meet at a weighted mean of a's ends.
-proof fn meeting_is_in_bounds(a: Segment, b: Segment, spot: Spot) {
+proof fn meeting_is_in_bounds(a: Span, b: Span, spot: Spot) {
   require cross(a, b), a.turn_to(spot) == 0, b.turn_to(spot) == 0
   claim Bounds.of(spot).meets(a.bounds())
 
-  spec (p, q, r, s) = (a.from.spot, a.to.spot, b.from.spot, b.to.spot)
+  spec (p, q, r, s) = (a.from, a.to, b.from, b.to)
   spec (u, v) = (b.turn_to(p), b.turn_to(q))
   prove (q.x - spot.x) * u - (p.x - spot.x) * v
     == b.turn_to(spot) * (q.x - p.x) - a.turn_to(spot) * (s.x - r.x)
@@ -42,11 +42,11 @@ proof fn meeting_is_in_bounds(a: Segment, b: Segment, spot: Spot) {
 }
 
 // A weighted mean of a's ends is also one of b's.
-proof fn crossing_bounds_meet(a: Segment, b: Segment) {
+proof fn crossing_bounds_meet(a: Span, b: Span) {
   require cross(a, b)
   claim b.bounds().meets(a.bounds())
 
-  spec (p, q, r, s) = (a.from.spot, a.to.spot, b.from.spot, b.to.spot)
+  spec (p, q, r, s) = (a.from, a.to, b.from, b.to)
   spec (u, v, w, z) = (b.turn_to(p), b.turn_to(q), a.turn_to(r), a.turn_to(s))
   ranges_meet(p.x, q.x, u, v, r.x, s.x, w, z)
   ranges_meet(r.x, s.x, w, z, p.x, q.x, u, v)

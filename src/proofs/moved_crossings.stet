@@ -8,7 +8,7 @@ spec fn all_are_moved(spots: [Spot], moved: [Spot], shift: Shift) -> Bool {
 }
 
 spec fn is_moved(segment: Segment, moved: Segment, shift: Shift) -> Bool {
-  moved.has_ends(segment.from.spot, segment.to.spot, shift)
+  moved.has_ends(segment.span.from, segment.span.to, shift)
 }
 
 pub proof fn clashes_move(
@@ -49,13 +49,13 @@ proof fn pair_moves(
 
   ends_stay_astride(a, b, c, d, shift)
   ends_stay_astride(b, a, d, c, shift)
-  if spots.first_where(one => a.turn_to(one) == 0 and b.turn_to(one) == 0) is some(spot)
+  if spots.first_where(one => a.span.turn_to(one) == 0 and b.span.turn_to(one) == 0) is some(spot)
       and moved_spots.first_where(one => spot.moves_to(one, shift)) is some(moved) {
-    prove c.turn_to(moved) == 0 and d.turn_to(moved) == 0
+    prove c.span.turn_to(moved) == 0 and d.span.turn_to(moved) == 0
   }
 }
 
 proof fn ends_stay_astride(a: Segment, b: Segment, c: Segment, d: Segment, shift: Shift) {
   require is_moved(a, c, shift), is_moved(b, d, shift)
-  claim has_ends_astride(a, b) == has_ends_astride(c, d)
+  claim a.span.has_ends_astride(b.span) == c.span.has_ends_astride(d.span)
 }

@@ -15,8 +15,7 @@ proof fn next_moves(readings: [Reading], moved: [Reading], code: Str, shift: Shi
 
 spec fn each_moves_to(segments: [Segment], moved: [Segment], shift: Shift) -> Bool {
   moved.size == segments.size and every at in 0..segments.size {
-    line_moves_to(segments[at].from, moved[at].from, shift)
-      and line_moves_to(segments[at].to, moved[at].to, shift)
+    segments[at].span.moves_to(moved[at].span, shift) and moved[at].code == segments[at].code
   }
 }
 
@@ -57,7 +56,7 @@ pub proof fn joins_are_kept(
   // A join comes from a segment, whose moved twin has its ends at the same positions.
   prove every join in here.joins { there.joins.has(join) } by {
     if segments.first_where(one => one.is_at(join, here.points)) is some(segment)
-        and moved.first_where(one => one.has_ends(segment.from.spot, segment.to.spot, shift))
+        and moved.first_where(one => one.has_ends(segment.span.from, segment.span.to, shift))
           is some(other)
         and there.joins.first_where(one => other.is_at(one, there.points)) is some(twin) {
       prove twin == join
@@ -67,7 +66,7 @@ pub proof fn joins_are_kept(
   // The same goes the other way.
   prove every join in there.joins { here.joins.has(join) } by {
     if moved.first_where(one => one.is_at(join, there.points)) is some(other)
-        and segments.first_where(one => other.has_ends(one.from.spot, one.to.spot, shift))
+        and segments.first_where(one => other.has_ends(one.span.from, one.span.to, shift))
           is some(segment)
         and here.joins.first_where(one => segment.is_at(one, here.points)) is some(twin) {
       prove twin == join
