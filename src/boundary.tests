@@ -1,15 +1,10 @@
 import random
 import ./model
-import ./samples { spots }
-
-fn outline(pairs: [(Int, Int)]) -> Boundary {
-  all = spots(pairs)
-  Boundary.new(List.filled_by(all.size, at => Corner { spot: all[at], line: at + 1 }))
-}
+import ./samples { boundary_of, in_ticks, spots }
 
 // The lines on which the two sides that meet begin.
 fn meeting_lines(pairs: [(Int, Int)]) -> (Int, Int)? {
-  _ = outline(pairs) catch fault {
+  _ = boundary_of(pairs) catch fault {
     :meets_itself(a, b) = fault else return none
     return (a.line, b.line)
   }
@@ -19,24 +14,25 @@ fn meeting_lines(pairs: [(Int, Int)]) -> (Int, Int)? {
 
 test "a concave outline may run either way" {
   ell = [(0, 0), (4, 0), (4, 1), (1, 1), (1, 3), (0, 3)]
-  expect outline(ell).spots == spots(ell)
-  expect outline(ell.reversed()).spots == spots(ell)
-  expect outline(ell).doubled_area() == Integer.from_i128(12_000_000_000_000_000_000)
+  expect boundary_of(ell).spots == spots(ell)
+  expect boundary_of(ell.reversed()).spots == spots(ell)
+  expect boundary_of(ell).doubled_area() == Integer.from_i128(12_000_000_000_000_000_000)
 }
 
 test "repeated corners, a closing corner and corners in line are accepted" {
-  expect outline([(0, 0), (0, 0), (1, 0), (2, 0), (0, 2), (0, 0)]).spots
+  expect boundary_of([(0, 0), (0, 0), (1, 0), (2, 0), (0, 2), (0, 0)]).spots
     == spots([(0, 0), (1, 0), (2, 0), (0, 2)])
 }
 
 test "sides on one line that don't touch are accepted" {
-  expect outline([(0, 0), (3, 0), (3, 2), (2, 2), (2, 1), (1, 1), (1, 2), (0, 2)]).spots.size == 8
+  expect boundary_of([(0, 0), (3, 0), (3, 2), (2, 2), (2, 1), (1, 1), (1, 2), (0, 2)]).spots.size
+    == 8
 }
 
 test "an outline needs three corners" {
-  expect outline([]) fails :too_few_corners
-  expect outline([(1, 1)]) fails :too_few_corners
-  expect outline([(0, 0), (1, 1), (0, 0)]) fails :too_few_corners
+  expect boundary_of([]) fails :too_few_corners
+  expect boundary_of([(1, 1)]) fails :too_few_corners
+  expect boundary_of([(0, 0), (1, 1), (0, 0)]) fails :too_few_corners
 }
 
 test "an outline that crosses, touches or retraces itself is refused" {
@@ -51,7 +47,7 @@ test "an outline that crosses, touches or retraces itself is refused" {
 // accepted keeps each corner, in counterclockwise order.
 fn expect_same_as_model(pairs: [(Int, Int)]) {
   sides = model.sides_of(pairs)
-  accepted = outline(pairs) catch fault {
+  accepted = boundary_of(pairs) catch fault {
     match fault {
       :too_few_corners => expect sides.size < 3
       :meets_itself(a, b) => {
@@ -94,10 +90,9 @@ test "one tick decides whether a corner touches a side, across the whole map" {
   far = 4_000_000_000_000_000_000
   lift = each(-1, 0, 1)
   pairs = [(-far, -far), (far, far), (0, far), (7, 7 + lift), (-far, 0)]
-  corners = pairs.map(((x, y)) => Corner { spot: Spot { x, y }, line: 1 })
   if lift > 0 {
-    expect Boundary.new(corners).spots.size == 5
+    expect boundary_of(pairs, in_ticks).spots.size == 5
   } else {
-    expect Boundary.new(corners) fails :meets_itself(_, _)
+    expect boundary_of(pairs, in_ticks) fails :meets_itself(_, _)
   }
 }

@@ -1,10 +1,9 @@
 import random
-import ./boundary { Corner }
 import ./model
+import ./samples { boundary_of, in_ticks }
 
-// In ticks.
-fn outline(pairs: [(Int, Int)]) -> Boundary {
-  Boundary.new(pairs.map(((x, y)) => Corner { spot: Spot { x, y }, line: 1 }))
+fn overlaps_of(outlines: [List<(Int, Int)>]) -> List<Overlap> {
+  find(outlines.map(pairs => boundary_of(pairs, in_ticks)))
 }
 
 fn rectangle(west: Int, south: Int, east: Int, north: Int) -> List<(Int, Int)> {
@@ -13,9 +12,9 @@ fn rectangle(west: Int, south: Int, east: Int, north: Int) -> List<(Int, Int)> {
 
 // It mustn't matter which comes first, or at which corner an outline starts.
 fn are_found(one: [(Int, Int)], other: [(Int, Int)]) -> Bool {
-  count = find([outline(one), outline(other)]).size
+  count = overlaps_of([one, other]).size
   for start in 0..other.size {
-    expect find([outline(other[start..] + other[..start]), outline(one)]).size == count
+    expect overlaps_of([other[start..] + other[..start], one]).size == count
   }
 
   count == 1
@@ -59,7 +58,7 @@ test "each overlap is listed once, in order, with a side that reaches the shared
     rectangle(8, 1, 10, 2),
     rectangle(1, 1, 2, 2),
   ]
-  found = find(blocks.map(block => outline(block))).map(overlap => {
+  found = overlaps_of(blocks).map(overlap => {
     (from, to) = (overlap.side.from, overlap.side.to)
     (overlap.first, overlap.second, (from.x, from.y), (to.x, to.y))
   })

@@ -1,8 +1,8 @@
 import big { Nat }
 import random
-import ./boundary { Corner }
 import ./model
 import ./region { Linear }
+import ./samples { Placing, boundary_of, in_ticks }
 import ./survey { Point, Survey }
 
 type Ground = List<(Int, Int, Int)>
@@ -29,15 +29,6 @@ fn random_outline(edit rng: random.Rng, side: Int) -> List<(Int, Int)> {
   model.random_outline(edit rng, side, tries)
 }
 
-// Where a job's origin is on the map, and how many ticks make one of its units.
-type Placing { x: Int = 0, y: Int = 0, height: Int = 0, unit: Int = 1_000_000_000 }
-
-fn Placing.spot(self, x: Int, y: Int) -> Spot { Spot { x: @x + x * @unit, y: @y + y * @unit } }
-
-fn boundary_at(outline: [(Int, Int)], placing: Placing) -> Boundary {
-  Boundary.new(outline.map(((x, y)) => Corner { spot: placing.spot(x, y), line: 1 }))
-}
-
 fn surface_at(ground: Ground, placing: Placing) -> Surface {
   points = ground.map(((x, y, z)) => {
     Point { spot: placing.spot(x, y), height: placing.height + z * placing.unit }
@@ -48,7 +39,7 @@ fn surface_at(ground: Ground, placing: Placing) -> Surface {
 
 fn Job.volumes(self, placing: Placing = Placing {}) -> Volumes {
   (before, after) = (surface_at(@before, placing), surface_at(@after, placing))
-  measure(before, after, boundary_at(@outline, placing)).volumes
+  measure(before, after, boundary_of(@outline, placing)).volumes
 }
 
 fn cubic_units(volume: Nat) -> F64 { (volume.to_integer().to_float() else panic("finite")) / 1e27 }
@@ -76,7 +67,7 @@ test "a bare survey over a fine one has the model's volumes, inside a long outli
 test "the totals are the same whichever surface leads" (seed: Int, square: Square) {
   job = random_job(seed, square)
   (before, after) = (surface_at(job.before, Placing {}), surface_at(job.after, Placing {}))
-  expect volumes(before, after, boundary_at(job.outline, Placing {})) == job.volumes()
+  expect volumes(before, after, boundary_of(job.outline)) == job.volumes()
 }
 
 test "swapping the surveys swaps the totals, to the last cubic tick" (seed: Int, square: Square) {
@@ -98,7 +89,7 @@ test "an even layer's volume is its depth times the boundary's area" (seed: Int,
   before = job.before.map(((x, y, _)) => (x, y, x - 2 * y + 2))
   after = job.after.map(((x, y, _)) => (x, y, x - 2 * y))
   volumes = Job { ..job, before, after }.volumes()
-  exact = boundary_at(job.outline, Placing {}).doubled_area().mul_int(1_000_000_000)
+  exact = boundary_of(job.outline).doubled_area().mul_int(1_000_000_000)
 
   // Each prism is rounded up by less than a cubic tick, and there are under 34 x 34 of them.
   expect volumes.cut.to_integer().sub(exact).to_int() is some(excess) and 0 <= excess < 34 * 34
@@ -133,7 +124,7 @@ test "a triangle that's lost or counted twice is noticed" (
   job = random_job(seed, square)
   before = surface_at(job.before, Placing {})
   after = surface_at(if is_level { job.before } else { job.after }, Placing {})
-  outline = boundary_at(job.outline, Placing {})
+  outline = boundary_of(job.outline)
   area = Region.of(outline.spots)
   parts = List.filled_by(before.facets.size, at => measure_facet(at, before, after, area))
   expect sum(parts).accounts_for(outline)
@@ -148,9 +139,9 @@ test "a triangle that's lost or counted twice is noticed" (
 
 test "ground that a survey doesn't reach is noticed, even if it's only a tick wide" {
   corners = [(0, 0), (0, 999), (999, 0), (999, 999)]
-  ground = surface_at(corners.map(((x, y)) => (x, y, x)), Placing { unit: 1 })
+  ground = surface_at(corners.map(((x, y)) => (x, y, x)), in_ticks)
   east = each(999, 1000)
-  outline = boundary_at([(0, 0), (east, 0), (east, 999), (0, 999)], Placing { unit: 1 })
+  outline = boundary_of([(0, 0), (east, 0), (east, 999), (0, 999)], in_ticks)
   tally = measure_under(ground.tree, ground, ground, Region.of(outline.spots))
   expect tally.accounts_for(outline) == (east == 999)
 }

@@ -1,6 +1,6 @@
 import random
-import ./boundary { Corner }
 import ./model
+import ./samples { Placing, boundary_of }
 
 // How many ticks make a unit. At one tick, some facets share less than a square tick.
 table Scale | unit: Int {
@@ -12,15 +12,15 @@ table Scale | unit: Int {
 fn pair(point: Point, unit: Int) -> (Int, Int) { (point.spot.x / unit, point.spot.y / unit) }
 
 fn expect_used_as_modeled(pairs: [(Int, Int)], outline: [(Int, Int)], unit: Int) {
-  points = pairs.map(((x, y)) => Point { spot: Spot { x: x * unit, y: y * unit }, height: 0 })
+  placing = Placing { unit }
+  points = pairs.map(((x, y)) => Point { spot: placing.spot(x, y), height: 0 })
   surface = Surface.new(Survey { points })
-  corners = outline.map(((x, y)) => Corner { spot: Spot { x: x * unit, y: y * unit }, line: 1 })
   expected = List.filled_by(surface.facets.size, at => at).filter(at => {
     facet = surface.facets[at]
     model.is_used([pair(facet.a, unit), pair(facet.b, unit), pair(facet.c, unit)], outline)
   })
 
-  expect surface.used(Boundary.new(corners)).sorted() == expected
+  expect surface.used(boundary_of(outline, placing)).sorted() == expected
 }
 
 test "the facets that are used are the model's" (seed: Int, scale: Scale) {
