@@ -3,13 +3,13 @@
 import ./geometry { Spot, is_in_circle, turn }
 import ./mesh { Mesh, opposite }
 
-// Gives the mesh edges along each segment, which is two positions in `spots` with the lesser first.
-// The spots must be in order, and segments may only cross at one of them.
-pub fn impose(edit mesh: Mesh, spots: [Spot], segments: [(Int, Int)]) {
-  require every segment in segments { segment.0 < segment.1 }
+// Gives the mesh edges along a survey's segments. Each join is the two ends of one, as positions in
+// `spots` with the lesser first. The spots must be in order, and segments may only cross at one.
+pub fn impose(edit mesh: Mesh, spots: [Spot], joins: [(Int, Int)]) {
+  require every join in joins { join.0 < join.1 }
 
   var exits = mesh.exits(spots.size)
-  for (start, end) in segments {
+  for (start, end) in joins {
     // Each turn gets as far as the next spot that's on the segment.
     var at = start
     while at != end {

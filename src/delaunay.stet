@@ -4,16 +4,16 @@ import ./constraints
 import ./geometry { Spot, is_in_circle, turn }
 import ./mesh { Mesh, opposite }
 
-// Returns each triangle as three positions in `spots`, counterclockwise. Their sides run along each
-// of `segments`, as `constraints.impose` says.
-pub fn triangulate(spots: [Spot], segments: [(Int, Int)] = []) -> List<[Int; 3]> {
+// Returns each triangle as three positions in `spots`, counterclockwise. Their sides run along the
+// segment that each of `joins` stands for, as `constraints.impose` says.
+pub fn triangulate(spots: [Spot], joins: [(Int, Int)] = []) -> List<[Int; 3]> {
   require every at in 1..spots.size { spots[at - 1] < spots[at] }
 
   if spots.size < 3 { return [] }
 
   var builder = Builder { spots, mesh: Mesh.new() }
   _ = builder.build(0, spots.size)
-  if not segments.is_empty() { constraints.impose(edit builder.mesh, spots, segments) }
+  if not joins.is_empty() { constraints.impose(edit builder.mesh, spots, joins) }
 
   // If the hull has three sides, the face outside it is listed too, and runs clockwise.
   builder.mesh.triangles().filter(([a, b, c]) => turn(spots[a], spots[b], spots[c]) > 0)

@@ -46,12 +46,12 @@ test "spots within a tick of one long line are all used, and tile their hull" (s
 }
 
 fn expect_followed_as_modeled(pairs: [(Int, Int)], segments: [model.Segment]) {
-  positions = segments.map(((from, to)) => {
+  joins = segments.map(((from, to)) => {
     (some(a), some(b)) = (pairs.find(from), pairs.find(to)) else panic("the ends are spots")
     (min(a, b), max(a, b))
   })
 
-  expect in_order(triangulate(spots(pairs), positions))
+  expect in_order(triangulate(spots(pairs), joins))
     == in_order(model.constrained_delaunay(pairs, segments))
 }
 

@@ -12,13 +12,13 @@ import ./surface { Facet, Surface }
 data Counted { prism: Prism, facets: (Int, Int), planes: (Plane, Plane) }
 
 // The prism stands inside both of its facets, and was measured between their planes.
-spec fn Counted.is_between(self, before: Surface, after: Surface) -> Bool {
-  before.facets.get(@facets.0) is some(old_facet)
-    and after.facets.get(@facets.1) is some(new_facet)
-    and old_facet.spans(@prism)
-    and new_facet.spans(@prism)
-    and old_facet.lies_in(@planes.0)
-    and new_facet.lies_in(@planes.1)
+spec fn Counted.is_between(self, leading: Surface, trailing: Surface) -> Bool {
+  leading.facets.get(@facets.0) is some(leading_facet)
+    and trailing.facets.get(@facets.1) is some(trailing_facet)
+    and leading_facet.spans(@prism)
+    and trailing_facet.spans(@prism)
+    and leading_facet.lies_in(@planes.0)
+    and trailing_facet.lies_in(@planes.1)
     and @prism.lies_between(@planes.0, @planes.1)
 }
 
@@ -29,8 +29,8 @@ type Tally { volumes: Volumes, area: Nat, count: Int, prisms: ProofOnly<List<Cou
   claim @area.value() == @prisms.sum(counted => counted.prism.total_area())
   claim @count == @prisms.size
 
-spec fn Tally.is_between(self, before: Surface, after: Surface) -> Bool {
-  every counted in @prisms { counted.is_between(before, after) }
+spec fn Tally.is_between(self, leading: Surface, trailing: Surface) -> Bool {
+  every counted in @prisms { counted.is_between(leading, trailing) }
 }
 
 spec fn Tally.times_counted(self, facets: (Int, Int)) -> Int {
@@ -59,8 +59,8 @@ fn Tally.accounts_for(self, boundary: Boundary) -> Bool {
 
 // Each prism is between a facet of each surface, no two are between the same facets, and together
 // they stand on the boundary's area, to within two square ticks each.
-spec fn Tally.measures(self, before: Surface, after: Surface, boundary: Boundary) -> Bool {
-  @is_between(before, after)
+spec fn Tally.measures(self, leading: Surface, trailing: Surface, boundary: Boundary) -> Bool {
+  @is_between(leading, trailing)
     and (every facets: (Int, Int) { @times_counted(facets) <= 1 })
     and 0 <= 2 * @area.value() - exact_doubled_area(boundary.spots) <= 4 * @prisms.size
 }
@@ -90,10 +90,13 @@ fn leads(surface: Surface, other: Surface) -> Bool {
 // Each prism stands on the ground that the boundary shares with one facet of each surface. Its
 // volumes depend on that ground and those two planes alone, and whole numbers add up alike in any
 // order. So the totals don't depend on how the work is divided.
-fn measure(before: Surface, after: Surface, boundary: Boundary) -> Tally {
-  claim result.measures(before, after, boundary)
+//
+// Either survey may lead. The tally's cut is where `leading` is the higher surface, so `volumes`
+// swaps the totals back if that's the later one.
+fn measure(leading: Surface, trailing: Surface, boundary: Boundary) -> Tally {
+  claim result.measures(leading, trailing, boundary)
 
-  tally = measure_under(before.tree, before, after, Region.of(boundary.spots))
+  tally = measure_under(leading.tree, leading, trailing, Region.of(boundary.spots))
   if not tally.accounts_for(boundary) {
     panic("the ground that was measured isn't the boundary's area, so no volumes can be given")
   }
@@ -101,10 +104,10 @@ fn measure(before: Surface, after: Surface, boundary: Boundary) -> Tally {
   tally
 }
 
-// Covers the facets of `before` that are in `tree`. The boundary is trimmed on the way down, so
+// Covers the facets of `leading` that are in `tree`. The boundary is trimmed on the way down, so
 // that each facet has only the few sides near it to deal with.
-fn measure_under(tree: BoxTree, before: Surface, after: Surface, area: Region) -> Tally {
-  claim result.is_between(before, after)
+fn measure_under(tree: BoxTree, leading: Surface, trailing: Surface, area: Region) -> Tally {
+  claim result.is_between(leading, trailing)
   claim every facets: (Int, Int) { result.times_counted(facets) <= tree.times_listed(facets.0) }
 
   nearby = area.clip_to_bounds(tree.bounds)
@@ -112,8 +115,8 @@ fn measure_under(tree: BoxTree, before: Surface, after: Surface, area: Region) -
 
   match tree.contents {
     :branch(children) => {
-      parts = parallel.map(children, child => measure_under(child, before, after, nearby))
-      prove every at in 0..parts.size { parts[at].is_between(before, after) }
+      parts = parallel.map(children, child => measure_under(child, leading, trailing, nearby))
+      prove every at in 0..parts.size { parts[at].is_between(leading, trailing) }
       prove every facets: (Int, Int) {
         parts.sum(part => part.times_counted(facets)) <= tree.times_listed(facets.0)
       } by {
@@ -129,7 +132,7 @@ fn measure_under(tree: BoxTree, before: Surface, after: Surface, area: Region) -
           tally.times_counted(facets) <= entries[..at].count(done => done.index == facets.0)
         }
 
-        tally.add(measure_facet(entry.index, before, after, nearby))
+        tally.add(measure_facet(entry.index, leading, trailing, nearby))
       }
 
       tally
@@ -153,35 +156,35 @@ proof fn branches_count_once(parts: [Tally], children: [BoxTree], facets: (Int, 
   }
 }
 
-// Covers the facet of `before` that's at `index`.
-fn measure_facet(index: Int, before: Surface, after: Surface, area: Region) -> Tally {
-  claim result.is_between(before, after)
+// Covers the facet of `leading` that's at `index`.
+fn measure_facet(index: Int, leading: Surface, trailing: Surface, area: Region) -> Tally {
+  claim result.is_between(leading, trailing)
   claim every facets: (Int, Int) {
     result.times_counted(facets) <= if facets.0 == index { 1 } else { 0 }
   }
 
-  facet = before.facets[index]
+  facet = leading.facets[index]
   inside = facet.clip(area)
   if inside.is_empty() { return Tally.empty() }
 
-  measure_pairs(index, after.overlapping(facet), before, after, inside)
+  measure_pairs(index, trailing.overlapping(facet), leading, trailing, inside)
 }
 
 // With this few edges or facets, trimming a region costs about as much as it saves.
 const few = 8
 
-// Covers the ground in `area` that the facet of `before` at `index` shares with each of `others`,
-// which are positions in `after`. One large facet can have much of the boundary in it, so that's
+// Covers the ground in `area` that the facet of `leading` at `index` shares with each of `others`,
+// which are positions in `trailing`. One large facet can have much of the boundary in it, so that's
 // trimmed again for each half of them.
 fn measure_pairs(
   index: Int,
   others: [Int],
-  before: Surface,
-  after: Surface,
+  leading: Surface,
+  trailing: Surface,
   area: Region,
 ) -> Tally {
-  proved require before.facets.get(index) is some(facet) and facet.contains(area)
-  claim result.is_between(before, after)
+  proved require leading.facets.get(index) is some(facet) and facet.contains(area)
+  claim result.is_between(leading, trailing)
   claim every facets: (Int, Int) {
     result.times_counted(facets) <= if facets.0 == index { others.count_of(facets.1) } else { 0 }
   }
@@ -192,22 +195,28 @@ fn measure_pairs(
   if others.size > few and area.edges.size > few {
     (first, second) = (others[..others.size / 2], others[others.size / 2..])
     tally.add(
-      measure_pairs(index, first, before, after, area.clip_to_bounds(after.bounds_of(first)))
+      measure_pairs(index, first, leading, trailing, area.clip_to_bounds(trailing.bounds_of(first)))
     )
     tally.add(
-      measure_pairs(index, second, before, after, area.clip_to_bounds(after.bounds_of(second)))
+      measure_pairs(
+        index,
+        second,
+        leading,
+        trailing,
+        area.clip_to_bounds(trailing.bounds_of(second)),
+      )
     )
     return tally
   }
 
-  plane = before.facets[index].plane()
+  plane = leading.facets[index].plane()
   for at, other_index in others {
     invariant every facets: (Int, Int) {
       tally.times_counted(facets)
         <= if facets.0 == index { others[..at].count_of(facets.1) } else { 0 }
     }
 
-    other = after.facets[other_index]
+    other = trailing.facets[other_index]
     other_plane = other.plane()
     found = prism.measure(other.clip(area), plane, other_plane)
     spec counted = Counted {
@@ -216,7 +225,7 @@ fn measure_pairs(
       planes: (plane, other_plane),
     }
 
-    prove counted.is_between(before, after)
+    prove counted.is_between(leading, trailing)
     tally.add(Tally {
       volumes: found.volumes(),
       area: found.area(),

@@ -122,15 +122,15 @@ test "a triangle that's lost or counted twice is noticed" (
   is_level: Bool,
 ) {
   job = random_job(seed, square)
-  before = surface_at(job.before, Placing {})
-  after = surface_at(if is_level { job.before } else { job.after }, Placing {})
+  leading = surface_at(job.before, Placing {})
+  trailing = surface_at(if is_level { job.before } else { job.after }, Placing {})
   outline = boundary_of(job.outline)
   area = Region.of(outline.spots)
-  parts = List.filled_by(before.facets.size, at => measure_facet(at, before, after, area))
+  parts = List.filled_by(leading.facets.size, at => measure_facet(at, leading, trailing, area))
   expect sum(parts).accounts_for(outline)
 
   flat = Linear { a: Integer.from_int(0), b: Integer.from_int(0), c: Integer.from_int(0) }
-  for at, facet in before.facets {
+  for at, facet in leading.facets {
     is_outside = facet.clip(area).integrals(flat).area.numerator.is_zero()
     expect sum(parts[..at] + parts[at + 1..]).accounts_for(outline) == is_outside
     expect sum(parts + [parts[at]]).accounts_for(outline) == is_outside
