@@ -1,7 +1,6 @@
 import big { Nat }
 import random
 import ./model
-import ./region { Linear }
 import ./samples { Placing, boundary_of, in_ticks }
 import ./survey { Point, Survey }
 
@@ -129,9 +128,8 @@ test "a triangle that's lost or counted twice is noticed" (
   parts = List.filled_by(leading.facets.size, at => measure_facet(at, leading, trailing, area))
   expect sum(parts).accounts_for(outline)
 
-  flat = Linear { a: Integer.from_int(0), b: Integer.from_int(0), c: Integer.from_int(0) }
   for at, facet in leading.facets {
-    is_outside = facet.clip(area).integrals(flat).area.numerator.is_zero()
+    is_outside = facet.clip(area).area().numerator.is_zero()
     expect sum(parts[..at] + parts[at + 1..]).accounts_for(outline) == is_outside
     expect sum(parts + [parts[at]]).accounts_for(outline) == is_outside
   }

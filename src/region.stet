@@ -360,6 +360,15 @@ pub fn Region.integrals(self, height: Linear) -> Integrals {
   }
 }
 
+// In square ticks. `integrals` finds the area whatever the height, and a height of zero leaves it
+// the least to do for the volume, which isn't wanted.
+pub fn Region.area(self) -> Fraction {
+  claim result.value().equals(area_of(@edges))
+
+  zero = Linear { a: Integer.from_int(0), b: Integer.from_int(0), c: Integer.from_int(0) }
+  @integrals(zero).area
+}
+
 // Whether the region has any area. One that isn't empty may still have none, if all that's left of
 // it is edges that run along a cut and back.
 //
@@ -373,8 +382,7 @@ pub fn Region.encloses_ground(self) -> Bool {
     at_least = at_least.add(term.quotient)
   }
 
-  flat = Linear { a: Integer.from_int(0), b: Integer.from_int(0), c: Integer.from_int(0) }
-  at_least.sign() > 0 or @integrals(flat).area.numerator.sign() > 0
+  at_least.sign() > 0 or @area().numerator.sign() > 0
 }
 
 // Whether the region is exactly this rectangle, with nothing cut out of it.

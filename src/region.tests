@@ -7,10 +7,11 @@ fn linear(a: Int, b: Int, c: Int) -> Linear {
   Linear { a: Integer.from_int(a), b: Integer.from_int(b), c: Integer.from_int(c) }
 }
 
-// The area, both as it's worked out by itself and as the volume of a layer one tick deep.
+// The area, as it's worked out by itself and beside a volume, and as the volume of a layer one tick
+// deep.
 fn Region.has_area(self, numerator: Int, denominator: Int) -> Bool {
   layer = @integrals(linear(0, 0, 1))
-  [layer.area, layer.volume].all(found => found.equals(numerator, denominator))
+  [@area(), layer.area, layer.volume].all(found => found.equals(numerator, denominator))
 }
 
 fn Fraction.equals(self, numerator: Int, denominator: Int) -> Bool {
