@@ -7,7 +7,7 @@ import ./survey { Point, Survey }
 type Ground = List<(Int, Int, Int)>
 
 // Two surveys and a boundary, in whole units, inside a square that both surveys cover.
-type Job { before: Ground, after: Ground, outline: List<(Int, Int)> }
+type Sketch { before: Ground, after: Ground, outline: List<(Int, Int)> }
 
 // A small square makes points coincide and line up, and a large one puts them in general position.
 table Square | side: Int {
@@ -16,11 +16,11 @@ table Square | side: Int {
   roomy      | 200
 }
 
-fn random_job(seed: Int, square: Square) -> Job {
+fn random_sketch(seed: Int, square: Square) -> Sketch {
   var rng = random.new(seed)
   before = model.random_ground(edit rng, square.side)
   after = model.random_ground(edit rng, square.side)
-  Job { before, after, outline: random_outline(edit rng, square.side) }
+  Sketch { before, after, outline: random_outline(edit rng, square.side) }
 }
 
 fn random_outline(edit rng: random.Rng, side: Int) -> List<(Int, Int)> {
@@ -36,7 +36,7 @@ fn surface_at(ground: Ground, placing: Placing) -> Surface {
   Surface.new(Survey { points })
 }
 
-fn Job.volumes(self, placing: Placing = Placing {}) -> Volumes {
+fn Sketch.volumes(self, placing: Placing = Placing {}) -> Volumes {
   (before, after) = (surface_at(@before, placing), surface_at(@after, placing))
   measure(before, after, boundary_of(@outline, placing)).volumes
 }
@@ -44,9 +44,9 @@ fn Job.volumes(self, placing: Placing = Placing {}) -> Volumes {
 fn cubic_units(volume: Nat) -> F64 { (volume.to_integer().to_float() else panic("finite")) / 1e27 }
 
 test "the volumes match the model's" (seed: Int, square: Square) {
-  job = random_job(seed, square)
-  volumes = job.volumes()
-  (cut, fill) = model.volumes(job.before, job.after, job.outline)
+  sketch = random_sketch(seed, square)
+  volumes = sketch.volumes()
+  (cut, fill) = model.volumes(sketch.before, sketch.after, sketch.outline)
   expect (cubic_units(volumes.cut) - cut).abs() < 1e-8
   expect (cubic_units(volumes.fill) - fill).abs() < 1e-8
 }
@@ -56,39 +56,39 @@ test "a bare survey over a fine one has the model's volumes, inside a long outli
   var rng = random.new(seed)
   before = [(0, 0), (0, 12), (12, 0), (12, 12)].map(((x, y)) => (x, y, rng.below(5) - 2))
   after = List.filled_by(25, at => (at / 5 * 3, at % 5 * 3, rng.below(5) - 2))
-  job = Job { before, after, outline: model.random_outline(edit rng, 12, 100) }
-  volumes = job.volumes()
-  (cut, fill) = model.volumes(job.before, job.after, job.outline)
+  sketch = Sketch { before, after, outline: model.random_outline(edit rng, 12, 100) }
+  volumes = sketch.volumes()
+  (cut, fill) = model.volumes(sketch.before, sketch.after, sketch.outline)
   expect (cubic_units(volumes.cut) - cut).abs() < 1e-8
   expect (cubic_units(volumes.fill) - fill).abs() < 1e-8
 }
 
 test "the totals are the same whichever surface leads" (seed: Int, square: Square) {
-  job = random_job(seed, square)
-  (before, after) = (surface_at(job.before, Placing {}), surface_at(job.after, Placing {}))
-  expect volumes(before, after, boundary_of(job.outline)) == job.volumes()
+  sketch = random_sketch(seed, square)
+  (before, after) = (surface_at(sketch.before, Placing {}), surface_at(sketch.after, Placing {}))
+  expect volumes(before, after, boundary_of(sketch.outline)) == sketch.volumes()
 }
 
 test "swapping the surveys swaps the totals, to the last cubic tick" (seed: Int, square: Square) {
-  job = random_job(seed, square)
-  forward = job.volumes()
-  expect Job { ..job, before: job.after, after: job.before }.volumes()
+  sketch = random_sketch(seed, square)
+  forward = sketch.volumes()
+  expect Sketch { ..sketch, before: sketch.after, after: sketch.before }.volumes()
     == Volumes { cut: forward.fill, fill: forward.cut }
 }
 
 type Offset = Int where -3_999_999_000_000_000_000 <= it <= 3_999_999_000_000_000_000
 
 test "moving the job changes nothing" (seed: Int, square: Square, x: Offset, y: Offset, z: Offset) {
-  job = random_job(seed, square)
-  expect job.volumes(Placing { x, y, height: z }) == job.volumes()
+  sketch = random_sketch(seed, square)
+  expect sketch.volumes(Placing { x, y, height: z }) == sketch.volumes()
 }
 
 test "an even layer's volume is its depth times the boundary's area" (seed: Int, square: Square) {
-  job = random_job(seed, square)
-  before = job.before.map(((x, y, _)) => (x, y, x - 2 * y + 2))
-  after = job.after.map(((x, y, _)) => (x, y, x - 2 * y))
-  volumes = Job { ..job, before, after }.volumes()
-  exact = boundary_of(job.outline).doubled_area().mul_int(1_000_000_000)
+  sketch = random_sketch(seed, square)
+  before = sketch.before.map(((x, y, _)) => (x, y, x - 2 * y + 2))
+  after = sketch.after.map(((x, y, _)) => (x, y, x - 2 * y))
+  volumes = Sketch { ..sketch, before, after }.volumes()
+  exact = boundary_of(sketch.outline).doubled_area().mul_int(1_000_000_000)
 
   // Each prism is rounded up by less than a cubic tick, and there are under 34 x 34 of them.
   expect volumes.cut.to_integer().sub(exact).to_int() is some(excess) and 0 <= excess < 34 * 34
@@ -99,7 +99,7 @@ test "a grid that's unchanged inside the boundary has no cut or fill" (seed: Int
   var rng = random.new(seed)
   before = List.filled_by(49, at => (at / 7, at % 7, rng.below(9)))
   after = before.filter(((x, y, _)) => (x < 6 and y < 6) or rng.chance(0.5))
-  expect Job { before, after, outline: random_outline(edit rng, 5) }.volumes() == Volumes.zero()
+  expect Sketch { before, after, outline: random_outline(edit rng, 5) }.volumes() == Volumes.zero()
 }
 
 test "a job that fills the whole map doesn't overflow" {
@@ -110,7 +110,7 @@ test "a job that fills the whole map doesn't overflow" {
 
   // Each wedge is two prisms, of 1/3 and 5/3 of far cubed. Rounding both up adds one cubic tick.
   wedge = Nat.from_u64(u64(far)).pow(3).shl(1).add(Nat.from_u64(1))
-  expect Job { before, after, outline: corners }.volumes(Placing { unit: far })
+  expect Sketch { before, after, outline: corners }.volumes(Placing { unit: far })
     == Volumes { cut: wedge, fill: wedge }
 }
 
@@ -120,10 +120,10 @@ test "a triangle that's lost or counted twice is noticed" (
   square: Square,
   is_level: Bool,
 ) {
-  job = random_job(seed, square)
-  leading = surface_at(job.before, Placing {})
-  trailing = surface_at(if is_level { job.before } else { job.after }, Placing {})
-  outline = boundary_of(job.outline)
+  sketch = random_sketch(seed, square)
+  leading = surface_at(sketch.before, Placing {})
+  trailing = surface_at(if is_level { sketch.before } else { sketch.after }, Placing {})
+  outline = boundary_of(sketch.outline)
   area = Region.of(outline.spots)
   parts = List.filled_by(leading.facets.size, at => measure_facet(at, leading, trailing, area))
   expect sum(parts).accounts_for(outline)
