@@ -52,9 +52,9 @@ pub fn Row.numbers(self, start: Int, end: Int) -> List<Length> {
 
 // Skips comments, blank lines and a header, and passes on every other line.
 pub fn for_each_row(text: [u8], handle: fn(Row) fails BadLine) {
-  var may_be_header = true, first: Width? = none
+  var may_be_header = true, first: Width? = none, fields = List<Field>()
   for index, whole_line in lines_of(text) {
-    fields = split_fields(without_comment(whole_line))
+    split_fields(without_comment(whole_line), edit fields)
     if fields.is_empty() { continue }
 
     is_skipped = may_be_header and is_header(whole_line, fields)

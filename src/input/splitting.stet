@@ -38,7 +38,11 @@ const blanks = ascii_set_where(c => c.is_space())
 
 // A line is split in only one way, so that neither a decimal comma nor a space in a name makes a
 // column. Several tabs in a row may just be lining the columns up.
-pub fn split_fields(line: [u8]) -> List<Field> {
+//
+// It fills `fields` again for each line, since a new list each time would slow down a large file.
+pub fn split_fields(line: [u8], edit fields: List<Field>) {
+  from line
+
   has_commas = line.has(',')
   separators: AsciiSet = if has_commas {
     ","
@@ -48,7 +52,8 @@ pub fn split_fields(line: [u8]) -> List<Field> {
     blanks
   }
 
-  var fields = List<Field>(), rest = line
+  fields.clear()
+  var rest = line
   loop {
     end = rest.find_in(separators) else rest.size
     indented = rest[..end].trim_end()
@@ -57,7 +62,7 @@ pub fn split_fields(line: [u8]) -> List<Field> {
       fields.push(Field { text: indented.trim_start(), touches_separator })
     }
 
-    if end == rest.size { return fields }
+    if end == rest.size { return }
     rest = rest[end + 1..]
   }
 }
