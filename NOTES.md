@@ -28,34 +28,66 @@
     and a kind that only one survey has is accepted.
 
 ## Other rules
-- Spots are the same only if they're equal to nine places. Coverage has no tolerance either.
-- There's no tolerance between two shots of one spot: any difference in height is a conflict. Shots
-  that are a billionth apart on the map are different spots, and may differ by any amount.
-- A conflict withholds the volumes even if it's outside the boundary.
-- A point outside the boundary may change the triangles inside it, and so the volumes, as each
-  survey is joined whole and then clipped.
-- A boundary may run along the very edge of a survey.
-- A limit has the range of any other number. So a longest side of over 4,000,000,000, which only a
-  survey of much of the map can have, is printed but can't be given back as a limit.
-- Giving `--max-side` twice is a wrong command line, so that one limit can't undo another.
-- A number that's halfway between two billionths is rounded toward the greater, whatever its sign.
-- A total that's halfway between two thousandths is rounded up.
+
+### Lines and numbers
 - A line may end with LF, CR LF or a bare CR, and one file may mix them.
-- A line that isn't a point stops the run at once, so only the first is reported. Otherwise one run
-  reports every conflict, every corner that isn't covered, every crossing, every kind with no
-  breakline, and each boundary's first fault. If no boundary has a fault, it reports every overlap.
-- A boundary that looks numbered stops the run too, unless one of its lines or an earlier file has
-  already done so. It takes two lines to look numbered, and a last line only repeats the first if all
-  three of its numbers do.
-- A file that's named twice is two blocks, so its fault or its missed corners are listed twice.
-- A `#` starts a comment even in a point's name. So `#4,0,0,10,TOE` is skipped, and
+- Leaving aside its comment and outer blanks, a line is split at its commas, or else at its tabs, or
+  else at its spaces. Spaces around a column are dropped, but not those inside one.
+- Between tabs or spaces, empty columns aren't counted, so a missing value is only noticed if its line
+  is left with too few. `Peg 4 30 30 TOE` is a point named `Peg`.
+- A comment runs from a `#` that starts the line or follows a blank, even in a name. So
   `Peg #4,0,0,10,TOE` is just `Peg`, which is refused.
-- A header's words aren't read, so all three files need x and y in the same order.
-- A header's neighboring columns are only the same if their bytes are, so `x,X` is a header.
-- A missing value in a first line may have one sign, inside one pair of double quotes.
-- A survey's first point sets its form, so a change of form is blamed on the later line.
-- Between commas, a point's name may be empty. After its first letter, a code may hold anything that
-  doesn't end its column.
-- The kinds in `--breaklines` aren't trimmed, so `CREST, TOE` is a wrong command line.
-- If a string has one spot twice in a row, its next segment starts at the later of the two lines.
-- A stretch that's shot twice is two segments, so whatever crosses it gets a line for each.
+- A spreadsheet's error never starts a comment. It's `#N/A`, `#DIV/0!`, a `#` with capitals from A to Z
+  and then `!` or `?`, or three or more `#` with a comma or a tab right after.
+- The first line that isn't blank or a comment is a header, unless it has a digit, even in its comment,
+  or two neighboring columns with the same bytes, even empty ones, or a missing value.
+- A missing value there is `NaN`, `nan(ind)`, `inf` or `infinity`, in any case, or starts with a
+  spreadsheet's error. It may have one sign, inside one pair of double quotes.
+- Numbers are read to nine places, and can be up to 4,000,000,000 either side of zero. One that's
+  halfway between two billionths is rounded toward the greater, whatever its sign.
+- A total that's halfway between two thousandths is rounded up.
+
+### Surveys
+- A survey's first point sets whether it's coded, so a change of form is blamed on the later line. One
+  survey may be coded and the other not.
+- A name is any text, and is ignored. A code begins with a letter from A to Z, in either case, and may
+  go on with anything that doesn't end its column. Either may be empty, but only between commas.
+- A repeated point counts once. Spots are the same only if they're equal to nine places, and then any
+  difference in height is a conflict, even outside the boundary.
+- Coverage has no tolerance, but a boundary may run along the very edge of a survey.
+- Each survey is joined and counted whole, so a point outside the boundary may change the volumes.
+- Where four points share a circle, as on a grid, the diagonal avoids the one with the greatest x, and
+  then y. Points that are nearly in line are neither snapped nor dropped.
+
+### Boundaries
+- A boundary may run either way round, and a last corner that repeats the first is ignored. So is a
+  third column, which has to be on every line or on none.
+- A boundary of three columns looks numbered, and is refused, if its first column rises by a whole
+  number at every step. That takes two lines, leaving aside a last one that repeats all of the first.
+- A file that's named twice is two blocks, which overlap. Its fault or missed corners are listed twice.
+
+### Options
+- Options may come before or after the files, and apply to every block. Giving one twice is a wrong
+  command line, so that one limit can't undo another.
+- A kind begins with a letter, doesn't end with a digit, and counts once if it's repeated. Kinds aren't
+  trimmed, so `CREST, TOE` is a wrong command line.
+- If any kind isn't ASCII, a code that isn't UTF-8, or that spells a kind in Windows-1252, is a bad
+  line. Otherwise codes may hold any bytes, as names, headers and comments always may.
+- If a string has one spot twice in a row, its next segment starts at the later of the two lines. A
+  stretch that's shot twice is two segments, so whatever crosses it gets a line for each.
+- Segments may touch or overlap along a line. They're followed, and their crossings are refused, even
+  outside the boundary or at equal heights. A point that's exactly on one splits it, and keeps its own
+  height. No point is added.
+- A side is measured on the map, without heights, and whole, even along a breakline or outside the
+  boundary. Its length is printed rounded up, and one that equals the limit passes.
+- A limit is read as any other number is, and has to be above zero. So a longest side of over
+  4,000,000,000 is printed, but can't be given back as a limit.
+
+### The order of problems
+- A line that isn't a point stops the run at once, so only the first is reported. So does a boundary
+  that looks numbered, unless one of its lines or an earlier file has already done so.
+- Otherwise each boundary's first fault comes first, in the order given. If there's none, each pair of
+  blocks that overlap gets one line, which names a side of one of the two.
+- Then come the before survey's problems, and the after survey's: conflicts, then missed corners by
+  boundary, then crossings by the lines that they start on. Absent kinds come last, in the order given.
+- Gaps are listed for the before survey first, and in order of their ends, by x and then y.
