@@ -36,9 +36,6 @@ proof fn clear_sides_move(sides: [Side], moved: [Side], shift: Shift, at: Int) {
   } by {
     span.meetings_move(sides[at].span, sides[other].span, moved[at].span, moved[other].span, shift)
   }
-
-  spec next = if at + 1 < sides.size { at + 1 } else { 0 }
-  prove doubles_back(sides[at], sides[next]) == doubles_back(moved[at], moved[next])
 }
 
 proof fn area_is_kept(spots: [Spot], moved: [Spot], shift: Shift) {

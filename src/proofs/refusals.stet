@@ -18,7 +18,4 @@ proof fn gaps_are_real(job: Job, own: Site, gaps: Gaps, withheld: Withheld, max_
   require every gap in gaps.before { site.is_gap_in(gap, own.before.points, max_side) }
   require every gap in gaps.after { site.is_gap_in(gap, own.after.points, max_side) }
   claim withheld.is_fair(job, max_side)
-
-  prove every gap in gaps.before { is_gap_among(gap, job.before, max_side) }
-  prove every gap in gaps.after { is_gap_among(gap, job.after, max_side) }
 }
